@@ -1,0 +1,1 @@
+// Turns a farm drone's positions and fertilizer flow into applied amounts on the ground.
