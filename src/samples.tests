@@ -1,0 +1,33 @@
+// Fields for the tests, laid out in meters from a corner in the province of Santa Fe.
+
+import ./boundary { Boundary, Place }
+import ./grid { Grid }
+import ./plane { Plane, point }
+
+const corner = Place { latitude_e7: -330_000_000, longitude_e7: -610_000_000 }
+
+pub fn place(x: F64, y: F64) -> Place { Plane.new(corner, corner).place_of(point(x, y)) }
+
+pub fn outline(corners: [(F64, F64)]) -> List<Place> { corners.map(((x, y)) => place(x, y)) }
+
+pub fn rectangle(width: F64, height: F64) -> List<Place> {
+  outline([(0.0, 0.0), (width, 0.0), (width, height), (0.0, height)])
+}
+
+// A square of side 60, with a notch from x = 20 to 40 that's cut down from the top to y = 20.
+pub fn horseshoe() -> List<Place> {
+  outline([
+    (0.0, 0.0),
+    (60.0, 0.0),
+    (60.0, 60.0),
+    (40.0, 60.0),
+    (40.0, 20.0),
+    (20.0, 20.0),
+    (20.0, 60.0),
+    (0.0, 60.0),
+  ])
+}
+
+pub fn grid_of(corners: [Place], cell_m: F64) -> Grid {
+  Grid.new(Boundary.new(corners), cell_m, 1_000_000)
+}
