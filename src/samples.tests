@@ -3,6 +3,7 @@
 import ./boundary { Boundary, Place }
 import ./grid { Grid }
 import ./plane { Plane, point }
+import ./settings { Settings }
 
 const corner = Place { latitude_e7: -330_000_000, longitude_e7: -610_000_000 }
 
@@ -30,4 +31,9 @@ pub fn horseshoe() -> List<Place> {
 
 pub fn grid_of(corners: [Place], cell_m: F64) -> Grid {
   Grid.new(Boundary.new(corners), cell_m, 1_000_000)
+}
+
+// At 5 m/s, this sprayer meets its target with 150 microliters a millisecond.
+pub fn sprayer() -> Settings {
+  Settings { target_l_per_ha: 50.0, spray_width_m: 6.0, spray_height_m: 3.0, boom_width_m: 3.0 }
 }

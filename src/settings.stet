@@ -1,0 +1,40 @@
+// Describes the sprayer and the job. The ranges are far wider than any farm drone needs. They catch
+// a number in the wrong unit, and bound the work that one reading can cause.
+
+pub type Rate = F64 where 0.1 <= it <= 100_000.0
+pub type Length = F64 where 0.1 <= it <= 100.0
+pub type BoomWidth = F64 where 0.0 <= it <= 100.0
+pub type Speed = F64 where 0.1 <= it <= 100.0
+pub type Delay = Int where 0 <= it <= 600_000
+pub type Gap = Int where 1 <= it <= 10_000
+
+pub data Settings {
+  // The rate that the field should get.
+  target_l_per_ha: Rate,
+  // The spray's width on the ground, when the drone is at `spray_height_m`.
+  spray_width_m: Length,
+  // The height that the job is meant to be flown at.
+  spray_height_m: Length,
+  // The spray's width at the nozzles. It widens steadily from there on its way down.
+  boom_width_m: BoomWidth,
+  // Spray from higher than this drifts, so its location is unknown.
+  max_height_m: Length = 10.0,
+  // The side of a ground cell.
+  cell_m: Length = 0.5,
+  // The most cells that the rectangle around the field may take. The default is 500 ha at 0.5 m.
+  max_cells: Size = 20_000_000,
+  // How long liquid takes from the meter to the ground.
+  spray_delay_ms: Delay = 0,
+  // A sensor that's silent for longer than this has had an outage.
+  max_gap_ms: Gap = 1000,
+  // How far the radio may let one sensor's readings fall behind the others'.
+  max_delay_ms: Delay = 2000,
+  // Two positions that are farther apart than this speed allows count as an outage.
+  max_speed_m_per_s: Speed = 30.0,
+}
+  where boom_width_m <= spray_width_m, "boom_width_m can't be more than spray_width_m",
+    spray_height_m <= max_height_m, "spray_height_m can't be more than max_height_m"
+
+pub fn Settings.width_at(self, height_m: F64) -> F64 {
+  @boom_width_m + (@spray_width_m - @boom_width_m) * height_m / @spray_height_m
+}

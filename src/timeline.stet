@@ -1,0 +1,155 @@
+// Lines up the four sensors. The liquid between two flow readings is held until the other sensors
+// have had time to arrive, and is then cut into slices at each of their readings.
+
+import ./ledger { Microliters, split }
+import ./plane { Point }
+import ./settings { Settings }
+import ./sweep { Pose, turn_between }
+import ./track { Millis, Track }
+
+// A short stretch of the flight, in which no sensor gave a reading.
+pub data Slice {
+  from: Int,
+  to: Int,
+  amount: Microliters,
+  // Whether any liquid may have flowed. It can be true where `amount` was rounded down to nothing.
+  is_wet: Bool,
+  // Where the drone was at each end. It's none in a positioning outage.
+  path: (Point, Point)?,
+  // Where the spray was at each end. It's none if any sensor leaves that in doubt.
+  spray: (Pose, Pose)?,
+}
+
+// The liquid that flowed from the previous dose's time until this one's.
+data Dose { until: Int, amount: Microliters, is_well_timed: Bool }
+
+pub type Timeline {
+  settings: Settings,
+  // A position is none when the receiver says that it has no fix.
+  positions: Track<Point?> = Track.new(),
+  headings: Track<F64> = Track.new(),
+  heights: Track<F64> = Track.new(),
+  doses: List<Dose> = [],
+  flow_heard_at: Millis = 0,
+  // Liquid from readings whose times were out of order, which joins the next dose.
+  mistimed: Microliters = 0,
+  // The flight has been cut into slices up to here.
+  sliced_until: Int? = none,
+}
+
+pub fn Timeline.new(settings: Settings) -> Timeline { Timeline { settings } }
+
+// Whether a position, a heading or a height would come too late to be used.
+pub fn Timeline.is_past(self, time: Int) -> Bool { @sliced_until is some(until) and time <= until }
+
+pub fn Timeline.add_position(edit self, time: Millis, at: Point?) { @positions.add(time, at) }
+pub fn Timeline.add_heading(edit self, time: Millis, degrees: F64) { @headings.add(time, degrees) }
+pub fn Timeline.add_height(edit self, time: Millis, meters: F64) { @heights.add(time, meters) }
+
+// Adds the liquid that has passed the meter since its last reading.
+pub fn Timeline.add_flow(edit self, time: Millis, amount: Microliters) {
+  @flow_heard_at = time
+  until = time + @settings.spray_delay_ms
+  if @is_past(until) {
+    @mistimed += amount
+    return
+  }
+
+  // A dose that's this far ahead had a bad time, and would hold up all that come after it.
+  while @doses.last() is some(last) and last.until > until + @patience() {
+    @mistimed += last.amount
+    _ = @doses.pop()
+  }
+
+  if @doses.last() is some(last) and last.until >= until {
+    @mistimed += amount
+  } else {
+    @doses.push(Dose { until, amount: amount + @mistimed, is_well_timed: @mistimed == 0 })
+    @mistimed = 0
+  }
+}
+
+// How long a moment waits for the readings on both sides of it.
+fn Timeline.patience(self) -> Int { @settings.max_gap_ms + @settings.max_delay_ms }
+
+// The time up to which no more readings are expected. It goes by the sensor that's second furthest
+// ahead, so one wild time can't hurry it, and two silent sensors can't stall it.
+pub fn Timeline.settled_until(self) -> Int {
+  heard = [@positions.heard_at, @headings.heard_at, @heights.heard_at, @flow_heard_at].sorted()
+  heard[2] - @patience()
+}
+
+// Removes the doses that end by `time`, and returns their slices in order.
+pub fn Timeline.take_slices(edit self, time: Int) -> List<Slice> {
+  ready = @doses.partition_point(dose => dose.until <= time)
+  var slices = List<Slice>()
+  for i in 0..ready {
+    // The flight's first dose has no start, so there's no telling where it fell.
+    if @sliced_until is some(from) { slices.append(@slices_of(@doses[i], from)) }
+    @sliced_until = @doses[i].until
+  }
+
+  @doses.remove_range(0, ready)
+  if @sliced_until is some(until) {
+    @positions.forget_before(until)
+    @headings.forget_before(until)
+    @heights.forget_before(until)
+  }
+
+  slices
+}
+
+fn Timeline.slices_of(self, dose: Dose, from: Int) -> List<Slice> {
+  var times: List<Int> = [from], durations = List<Size>(), now = from
+  while now < dose.until {
+    next = @next_reading(now, dose.until)
+    times.push(next)
+    durations.push(next - now)
+    now = next
+  }
+
+  // Over a longer time, the pump may have been on for any part of it.
+  is_steady = dose.is_well_timed and dose.until - from <= @settings.max_gap_ms
+  amounts = split(dose.amount, durations)
+  List.filled_by(amounts.size, i => Slice {
+    from: times[i],
+    to: times[i + 1],
+    amount: amounts[i],
+    is_wet: dose.amount > 0,
+    path: @path(times[i], times[i + 1]),
+    spray: if is_steady { @spray(times[i], times[i + 1]) } else { none },
+  })
+}
+
+// The time of the first position, heading or height after `time`, or `limit` if that's sooner.
+fn Timeline.next_reading(self, time: Int, limit: Int) -> Int {
+  position = @positions.time_after(time) else limit
+  heading = @headings.time_after(time) else limit
+  height = @heights.time_after(time) else limit
+  min(min(position, heading), min(height, limit))
+}
+
+fn Timeline.path(self, from: Int, to: Int) -> (Point, Point)? {
+  fixes = try @positions.around(from, to, @settings.max_gap_ms)
+  (first, second) = (try fixes.first.value, try fixes.second.value)
+  seconds = F64(fixes.second.time - fixes.first.time) / 1000.0
+  if (second - first).length() > @settings.max_speed_m_per_s * seconds { return none }
+  (first.mix(second, fixes.fraction_at(from)), first.mix(second, fixes.fraction_at(to)))
+}
+
+fn Timeline.spray(self, from: Int, to: Int) -> (Pose, Pose)? {
+  (start, end) = try @path(from, to)
+  headings = try @headings.around(from, to, @settings.max_gap_ms)
+  heights = try @heights.around(from, to, @settings.max_gap_ms)
+  if max(heights.first.value, heights.second.value) > @settings.max_height_m { return none }
+
+  turn = turn_between(headings.first.value, headings.second.value)
+  climb = heights.second.value - heights.first.value
+  poses = [(from, start), (to, end)].map(((time, at)) => Pose {
+    at,
+    heading: headings.first.value + turn * headings.fraction_at(time),
+    width: @settings.width_at(heights.first.value + climb * heights.fraction_at(time)),
+  })
+
+  (poses[0], poses[1])
+}

@@ -1,0 +1,54 @@
+// One sensor's recent readings, in order of time however they arrived.
+
+// Milliseconds on the clock that all the sensors share. It may count from boot or from 1970.
+pub type Millis = Int where 0 <= it <= 1_000_000_000_000_000
+
+pub data Sample<T: Plain> { time: Int, value: T }
+
+// Two readings with none between them.
+pub data Interval<T: Plain> { first: Sample<T>, second: Sample<T> }
+
+pub fn Interval.fraction_at(self, time: Int) -> F64 {
+  F64(time - @first.time) / F64(@second.time - @first.time)
+}
+
+pub type Track<T: Plain> {
+  pub readonly samples: List<Sample<T>> = [],
+  // The time of the reading that arrived last. Unlike the greatest time, it recovers from a bad
+  // one.
+  pub readonly heard_at: Millis = 0,
+}
+
+pub fn Track.new() -> Track<T> { Track {} }
+
+// A reading replaces one that has the same time.
+pub fn Track.add(edit self, time: Millis, value: T) {
+  at = @index_after(time)
+  if at > 0 and @samples[at - 1].time == time {
+    @samples[at - 1].value = value
+  } else {
+    @samples.insert(at, Sample { time, value })
+  }
+
+  @heard_at = time
+}
+
+fn Track.index_after(self, time: Int) -> Size {
+  @samples.partition_point(sample => sample.time <= time)
+}
+
+pub fn Track.time_after(self, time: Int) -> Int? { @samples.get(@index_after(time))?.time }
+
+// The two readings that a span of time lies between, unless they're more than `max_gap` apart.
+pub fn Track.around(self, from: Int, to: Int, max_gap: Int) -> Interval<T>? {
+  at = @index_after(from)
+  (first, second) = (try @samples.get(at - 1), try @samples.get(at))
+  if second.time < to or second.time - first.time > max_gap { return none }
+  Interval { first, second }
+}
+
+// Drops the readings that no span from `time` onward could lie between.
+pub fn Track.forget_before(edit self, time: Int) {
+  at = @index_after(time)
+  if at > 1 { @samples.remove_range(0, at - 1) }
+}
