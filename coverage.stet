@@ -1,1 +1,100 @@
 // Turns a farm drone's positions and fertilizer flow into applied amounts on the ground.
+
+import ./src/boundary { BadBoundary, Boundary, Place }
+import ./src/grid { BadGrid, Grid }
+import ./src/ground { Ground }
+import ./src/ledger { Microliters, Volumes, max_microliters }
+import ./src/settings { Settings }
+import ./src/timeline { Timeline }
+import ./src/track { Millis }
+
+pub type Degrees = F64 where -360.0 <= it <= 360.0
+pub type Height = F64 where 0.0 <= it <= 100_000.0
+
+// Why a reading was refused. The recorder is left as it was.
+pub type Refusal = too_late | meter_went_back | meter_overflow
+
+Refusal is Shown {
+  fn text(self) -> Text {
+    match self {
+      :too_late => "that part of the flight is already recorded: raise max_delay_ms"
+      :meter_went_back => "the meter's total is less than it was: if it was zeroed, restart it"
+      :meter_overflow => "the job would come to more than a billion liters"
+    }
+  }
+}
+
+// The record of one job on one field, which may take many flights. Push each reading as it arrives,
+// call `poll` often, and call `end_flight` after each landing.
+pub type Recorder {
+  settings: Settings,
+  ground: Ground,
+  timeline: Timeline,
+  // The meter's latest total.
+  meter: Microliters? = none,
+}
+
+// Starts a job on the field that has these corners, listed in order in either direction.
+export fn Recorder.new(corners: [Place], settings: Settings) -> Recorder
+    fails BadBoundary | BadGrid {
+  grid = Grid.new(Boundary.new(corners), settings.cell_m, settings.max_cells)
+  Recorder { settings, ground: Ground.new(grid), timeline: Timeline.new(settings) }
+}
+
+// Records where the drone was. Pass no place if the receiver had no fix, or one that's too poor.
+export fn Recorder.push_position(edit self, time_ms: Millis, place: Place?) fails Refusal {
+  if @timeline.is_past(time_ms) { fail :too_late }
+  @timeline.add_position(time_ms, place.map(known => @ground.grid.plane.point_of(known)))
+}
+
+// Records where the drone's nose pointed, in degrees clockwise from true north.
+export fn Recorder.push_heading(edit self, time_ms: Millis, degrees: Degrees) fails Refusal {
+  if @timeline.is_past(time_ms) { fail :too_late }
+  @timeline.add_heading(time_ms, degrees)
+}
+
+// Records the nozzles' height above the ground.
+export fn Recorder.push_height(edit self, time_ms: Millis, meters: Height) fails Refusal {
+  if @timeline.is_past(time_ms) { fail :too_late }
+  @timeline.add_height(time_ms, meters)
+}
+
+// Records the flow meter's running total, in microliters. The job counts from the first one. Keep
+// pushing these while the pump is off, since a silent meter counts as an outage.
+export fn Recorder.push_flow(edit self, time_ms: Millis, total_ul: Microliters) fails Refusal {
+  amount = total_ul - (@meter else total_ul)
+  if amount < 0 { fail :meter_went_back }
+  if amount > max_microliters - @ground.ledger.metered { fail :meter_overflow }
+
+  @meter = total_ul
+  @ground.receive(amount)
+  @timeline.add_flow(time_ms, amount)
+}
+
+// Says that the meter has been zeroed, as by a change of battery, so all of its next total is new.
+export fn Recorder.restart_meter(edit self) { @meter = 0 }
+
+// Places the liquid whose readings have all had time to arrive.
+export fn Recorder.poll(edit self) { @record_until(@timeline.settled_until()) }
+
+// Places all the liquid that's still waiting. The next flight's clock may start from any time.
+export fn Recorder.end_flight(edit self) {
+  @record_until(Int.max_value())
+  @timeline = Timeline.new(@settings)
+}
+
+fn Recorder.record_until(edit self, time: Int) {
+  for slice in @timeline.take_slices(time) { @ground.apply(slice) }
+}
+
+// Where the job's liquid has gone. What's waiting for other readings counts as unknown until then.
+export fn Recorder.volumes(self) -> Volumes { @ground.ledger.volumes() }
+
+// What's known about one cell of the field.
+pub data Spot { l_per_ha: F64 }
+
+// Returns nothing for a place that's outside the field.
+export fn Recorder.spot(self, place: Place) -> Spot? {
+  cell = try @ground.grid.field_cell_at(@ground.grid.plane.point_of(place))
+  Spot { l_per_ha: @ground.rate(cell) }
+}

@@ -1,0 +1,157 @@
+import ./src/plane { Point, point }
+import ./src/samples { place, rectangle, sprayer }
+
+// A drone that flies at 5 m/s, and pushes every sensor's reading and polls ten times a second.
+type Drone {
+  recorder: Recorder,
+  at: Point,
+  heading: F64 = 0.0,
+  height: F64 = 3.0,
+  has_fix: Bool = true,
+  time: Millis = 0,
+  meter: Microliters = 0,
+}
+
+// The microliters in a tenth of a second that meet the target of 50 L/ha.
+const full_flow = 15_000
+
+fn drone_over(corners: [Place], x: F64, y: F64, settings: Settings = sprayer()) -> Drone {
+  var drone = Drone { recorder: Recorder.new(corners, settings), at: point(x, y) }
+  drone.tick(0)
+  drone
+}
+
+fn Drone.tick(edit self, flow: Microliters) {
+  @time += 100
+  @meter += flow
+  @recorder.push_position(@time, if @has_fix { place(@at.x, @at.y) } else { none })
+  @recorder.push_heading(@time, @heading)
+  @recorder.push_height(@time, @height)
+  @recorder.push_flow(@time, @meter)
+  @recorder.poll()
+}
+
+fn Drone.fly_to(edit self, x: F64, y: F64, flow: Microliters = full_flow) {
+  start = copy @at
+  ticks = ((point(x, y) - start).length() / 0.5).round().to_int_clamped(1)
+  for i in 1..=ticks {
+    @at = start.mix(point(x, y), F64(i) / F64(ticks))
+    @tick(flow)
+  }
+}
+
+fn Drone.land(edit self) { @recorder.end_flight() }
+
+fn Drone.spot(self, x: F64, y: F64) -> Spot {
+  @recorder.spot(place(x, y)) else panic("the test looks within the field")
+}
+
+// The mean rate over 10 m northward, which evens out the centimeter steps of the coordinates.
+fn Drone.rate_from(self, x: F64, y: F64) -> F64 {
+  var total = 0.0
+  for i in 0..20 { total += @spot(x, y + F64(i) / 2.0).l_per_ha }
+  total / 20.0
+}
+
+test "a straight pass puts the target rate under the spray, and nothing beside it" {
+  var drone = drone_over(rectangle(30.0, 40.0), 10.0, 0.0)
+  drone.fly_to(10.0, 40.0)
+  drone.land()
+  expect drone.rate_from(each(7.7, 10.2, 12.2), 10.2).is_near(50.0, 0.1)
+  expect drone.rate_from(each(6.2, 13.7), 10.2) == 0.0
+  expect drone.recorder.spot(place(31.0, 10.0)) is none
+}
+
+test "flying higher spreads the same liquid wider" {
+  var drone = drone_over(rectangle(30.0, 40.0), 10.0, 0.0)
+  drone.height = 7.0
+  drone.fly_to(10.0, 40.0)
+  drone.land()
+  expect drone.rate_from(each(5.7, 14.2), 10.2).is_near(30.0, 0.1)
+}
+
+test "a pass along the boundary puts half its liquid outside" {
+  var drone = drone_over(rectangle(30.0, 40.0), 0.0, 5.0)
+  drone.fly_to(0.0, 35.0)
+  drone.land()
+  volumes = drone.recorder.volumes()
+  expect volumes.metered_ul == 900_000 and volumes.unknown_ul == 0
+  expect (volumes.outside_ul - 450_000).abs() <= 60
+}
+
+test "the inside of a turn gets more than the outside, in proportion to its radius" {
+  var drone = drone_over(rectangle(30.0, 30.0), 10.0, 15.0)
+  for step in 1..=30 {
+    drone.heading = F64(step) * 6.0
+    angle = drone.heading.to_radians()
+    drone.at = point(15.0 - 5.0 * angle.cos(), 15.0 + 5.0 * angle.sin())
+    drone.tick(full_flow)
+  }
+
+  drone.land()
+  radius = each(2.75, 4.75, 7.25)
+  expected = 450_000.0 / 100.0 / (6.0 * 3.1416 * radius)
+  expect drone.spot(15.2, 15.0 + radius).l_per_ha.is_near(expected, expected * 0.03)
+}
+
+test "the meter is followed across restarts and flights" {
+  var recorder = Recorder.new(rectangle(10.0, 10.0), sprayer())
+  recorder.push_flow(1000, 500)
+  recorder.push_flow(1100, 600)
+  expect recorder.push_flow(1200, 599) fails :meter_went_back
+  recorder.end_flight()
+  recorder.push_flow(0, 620)
+  recorder.restart_meter()
+  recorder.push_flow(100, 3)
+  recorder.restart_meter()
+  expect recorder.push_flow(200, max_microliters) fails :meter_overflow
+  recorder.end_flight()
+  expect recorder.volumes() == Volumes { metered_ul: 123, unknown_ul: 123 }
+}
+
+test "a reading is refused once its part of the flight is recorded, until the next flight" {
+  var drone = drone_over(rectangle(30.0, 40.0), 10.0, 0.0)
+  drone.fly_to(10.0, 40.0)
+  expect drone.recorder.push_position(100, none) fails :too_late
+  expect drone.recorder.push_heading(100, 0.0) fails :too_late
+  expect drone.recorder.push_height(100, 3.0) fails :too_late
+  drone.land()
+  expect drone.recorder.push_position(100, none) succeeds
+}
+
+// Flies a curve on which each sensor has its own period, and delays each reading by one of
+// `delays`.
+fn flight_with_delays(delays: [Int]) -> Recorder {
+  var readings = List<(Int, Int, Millis)>()
+  for sensor, period in [200, 70, 330, 250] {
+    for time in 0..8000 by period {
+      // The meter's totals stay in order, since one that goes back is refused.
+      delay = delays[if sensor == 3 { 0 } else { readings.size % delays.size }]
+      readings.push((time + delay, sensor, time))
+    }
+  }
+
+  var recorder = Recorder.new(rectangle(30.0, 30.0), Settings { ..sprayer(), cell_m: 2.0 })
+  for (_, sensor, time) in readings.sorted() {
+    seconds = F64(time) / 1000.0
+    match sensor {
+      0 => recorder.push_position(time, place(seconds * seconds / 2.0, seconds * 4.0))
+      1 => recorder.push_heading(time, seconds * 8.0)
+      2 => recorder.push_height(time, 3.0 + seconds.sin())
+      else => recorder.push_flow(time, time * time / 50)
+    }
+
+    recorder.poll()
+  }
+
+  recorder.end_flight()
+  recorder
+}
+
+type RadioDelay = Int where 0 <= it <= 2000
+
+test "delays within the limit don't change any cell" (first: RadioDelay, rest: List<RadioDelay>) {
+  prompt = flight_with_delays([0])
+  expect prompt.volumes().field_ul > 500_000
+  expect flight_with_delays([first] + rest).ground.ledger == prompt.ground.ledger
+}
