@@ -2,7 +2,7 @@
 
 import ./src/boundary { BadBoundary, Boundary, Place }
 import ./src/grid { BadGrid, Grid }
-import ./src/ground { Ground }
+import ./src/ground { Coverage, Ground }
 import ./src/ledger { Microliters, Volumes, max_microliters }
 import ./src/settings { Settings }
 import ./src/timeline { Timeline }
@@ -38,7 +38,7 @@ pub type Recorder {
 export fn Recorder.new(corners: [Place], settings: Settings) -> Recorder
     fails BadBoundary | BadGrid {
   grid = Grid.new(Boundary.new(corners), settings.cell_m, settings.max_cells)
-  Recorder { settings, ground: Ground.new(grid), timeline: Timeline.new(settings) }
+  Recorder { settings, ground: Ground.new(grid, settings), timeline: Timeline.new(settings) }
 }
 
 // Records where the drone was. Pass no place if the receiver had no fix, or one that's too poor.
@@ -79,7 +79,9 @@ export fn Recorder.poll(edit self) { @record_until(@timeline.settled_until()) }
 
 // Places all the liquid that's still waiting. The next flight's clock may start from any time.
 export fn Recorder.end_flight(edit self) {
+  @timeline.end_flight()
   @record_until(Int.max_value())
+  @ground.end_flight()
   @timeline = Timeline.new(@settings)
 }
 
@@ -91,10 +93,14 @@ fn Recorder.record_until(edit self, time: Int) {
 export fn Recorder.volumes(self) -> Volumes { @ground.ledger.volumes() }
 
 // What's known about one cell of the field.
-pub data Spot { l_per_ha: F64 }
+pub data Spot {
+  coverage: Coverage,
+  // The rate that's known to have fallen there. Unverified ground may have had more.
+  l_per_ha: F64,
+}
 
 // Returns nothing for a place that's outside the field.
 export fn Recorder.spot(self, place: Place) -> Spot? {
   cell = try @ground.grid.field_cell_at(@ground.grid.plane.point_of(place))
-  Spot { l_per_ha: @ground.rate(cell) }
+  Spot { coverage: @ground.coverage(cell), l_per_ha: @ground.rate(cell) }
 }

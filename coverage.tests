@@ -1,13 +1,15 @@
 import ./src/plane { Point, point }
 import ./src/samples { place, rectangle, sprayer }
 
+type Outage = no_fix | no_positions | wild_fixes | no_headings | no_heights | no_flow | no_radio
+
 // A drone that flies at 5 m/s, and pushes every sensor's reading and polls ten times a second.
 type Drone {
   recorder: Recorder,
   at: Point,
   heading: F64 = 0.0,
   height: F64 = 3.0,
-  has_fix: Bool = true,
+  outage: Outage? = none,
   time: Millis = 0,
   meter: Microliters = 0,
 }
@@ -24,10 +26,18 @@ fn drone_over(corners: [Place], x: F64, y: F64, settings: Settings = sprayer()) 
 fn Drone.tick(edit self, flow: Microliters) {
   @time += 100
   @meter += flow
-  @recorder.push_position(@time, if @has_fix { place(@at.x, @at.y) } else { none })
-  @recorder.push_heading(@time, @heading)
-  @recorder.push_height(@time, @height)
-  @recorder.push_flow(@time, @meter)
+  if @outage == :no_radio { return }
+
+  match @outage {
+    some(:no_fix) => @recorder.push_position(@time, none)
+    some(:wild_fixes) => @recorder.push_position(@time, place(F64(@time % 300), 500.0))
+    some(:no_positions) => {}
+    else => @recorder.push_position(@time, place(@at.x, @at.y))
+  }
+
+  if @outage != :no_headings { @recorder.push_heading(@time, @heading) }
+  if @outage != :no_heights { @recorder.push_height(@time, @height) }
+  if @outage != :no_flow { @recorder.push_flow(@time, @meter) }
   @recorder.poll()
 }
 
@@ -38,6 +48,13 @@ fn Drone.fly_to(edit self, x: F64, y: F64, flow: Microliters = full_flow) {
     @at = start.mix(point(x, y), F64(i) / F64(ticks))
     @tick(flow)
   }
+}
+
+// Flies straight on during an outage, which ends on arrival.
+fn Drone.fly_in(edit self, outage: Outage, x: F64, y: F64, flow: Microliters = full_flow) {
+  @outage = outage
+  @fly_to(x, y, flow)
+  @outage = none
 }
 
 fn Drone.land(edit self) { @recorder.end_flight() }
@@ -154,4 +171,79 @@ test "delays within the limit don't change any cell" (first: RadioDelay, rest: L
   prompt = flight_with_delays([0])
   expect prompt.volumes().field_ul > 500_000
   expect flight_with_delays([first] + rest).ground.ledger == prompt.ground.ledger
+}
+
+test "coverage goes by the percentages of the target" {
+  (percent, expected) =
+    each((68, Coverage.too_little), (72, :covered), (147, :covered), (153, :too_much))
+  var drone = drone_over(rectangle(30.0, 40.0), 10.0, 0.0)
+  drone.fly_to(10.0, 40.0, full_flow * percent / 100)
+  drone.land()
+  expect drone.spot(10.2, 20.2).coverage == expected
+}
+
+test "ground crossed in an outage is unverified, even if other passes cover it" {
+  var drone = drone_over(rectangle(30.0, 60.0), 10.0, 0.0)
+  drone.fly_to(10.0, 20.0)
+  drone.fly_in(each(Outage.all), 10.0, 40.0)
+  drone.fly_to(10.0, 60.0)
+  drone.land()
+  expect drone.recorder.volumes().unknown_ul == 41 * full_flow
+  expect drone.spot(10.2, 30.2).l_per_ha == 0.0
+  expect drone.spot(10.2, 15.2).coverage == :covered and drone.spot(10.2, 45.2).coverage == :covered
+
+  drone.tick(0)
+  drone.fly_to(10.0, 0.0)
+  drone.land()
+  for x in 0..=12 {
+    for y in 0..=40 {
+      expect drone.spot(7.0 + F64(x) / 2.0, 20.0 + F64(y) / 2.0).coverage == :unverified
+    }
+  }
+
+  expect drone.spot(14.2, 30.2).coverage == :too_little
+}
+
+test "a curve that's flown blind is never shown as covered" {
+  var drone = drone_over(rectangle(30.0, 60.0), 5.0, 0.0)
+  drone.fly_to(5.0, 20.0)
+  drone.fly_in(:no_fix, 25.0, 30.0)
+  drone.fly_in(:no_fix, 5.0, 40.0)
+  drone.fly_to(5.0, 60.0)
+  drone.land()
+  for x in 0..30 {
+    for y in 20..40 {
+      spot = drone.spot(F64(x) + 0.2, F64(y) + 0.2)
+      expect spot.l_per_ha < 1.0 and spot.coverage is :too_little | :unverified
+    }
+  }
+}
+
+test "an outage with the pump off casts no doubt" {
+  var drone = drone_over(rectangle(30.0, 60.0), 10.0, 0.0)
+  drone.fly_to(10.0, 60.0)
+  drone.fly_in(each(Outage.all), 10.0, 10.0, 0)
+  drone.fly_to(10.0, 0.0, 0)
+  drone.land()
+  expect not drone.recorder.ground.is_unverified.has(true)
+}
+
+test "an outage is marked even if the meter never reports again" {
+  var drone = drone_over(rectangle(30.0, 60.0), 10.0, 0.0)
+  drone.fly_to(10.0, 20.0)
+  drone.fly_in(:no_fix, 10.0, 40.0)
+  drone.fly_in(:no_flow, 10.0, 45.0)
+  drone.land()
+  expect drone.spot(10.2, 30.2).coverage == :unverified
+}
+
+test "an outage that lasts until landing isn't joined to the next flight" {
+  var drone = drone_over(rectangle(30.0, 60.0), 10.0, 0.0)
+  drone.fly_to(10.0, 20.0)
+  drone.fly_in(:no_fix, 10.0, 55.0)
+  drone.land()
+  drone.fly_to(10.0, 60.0, 0)
+  drone.land()
+  expect drone.spot(10.2, 19.7).coverage == :unverified
+  expect drone.spot(10.2, 40.2).coverage == :too_little
 }

@@ -2,7 +2,7 @@
 // A cell belongs to the field if its center does.
 
 import ./boundary { Boundary, Place }
-import ./plane { Plane, Point, point }
+import ./plane { Plane, Point, distance_to_segment, point }
 
 // Why a field can't be divided into cells. `too_many_cells` has the number that it would need.
 pub type BadGrid = too_many_cells(Int) | no_cells
@@ -79,6 +79,8 @@ fn Grid.fill_row(edit self, row: Size) {
 // The first column whose center is at or east of x, or `columns` if there's none.
 fn Grid.column_from(self, x: F64) -> Size { (x / @cell_m - 0.5).ceil().to_int_clamped(0, @columns) }
 
+fn Grid.row_from(self, y: F64) -> Size { (y / @cell_m - 0.5).ceil().to_int_clamped(0, @rows) }
+
 pub fn Grid.cell_area(self) -> F64 { @cell_m * @cell_m }
 
 pub fn Grid.center(self, cell: Size) -> Point {
@@ -94,4 +96,19 @@ pub fn Grid.field_cell(self, column: Int, row: Int) -> Size? {
 
 pub fn Grid.field_cell_at(self, at: Point) -> Size? {
   @field_cell(try (at.x / @cell_m).floor().to_int(), try (at.y / @cell_m).floor().to_int())
+}
+
+// The field's cells that have any part within `radius` of a segment, and a few that nearly do.
+pub fn Grid.field_cells_near(self, from: Point, to: Point, radius: F64) -> List<Size> {
+  reach = radius + point(@cell_m, @cell_m).length() / 2.0
+  (low, high) = (from.min(to) - point(reach, reach), from.max(to) + point(reach, reach))
+  var cells = List<Size>()
+  for row in @row_from(low.y)..@row_from(high.y) {
+    for column in @column_from(low.x)..@column_from(high.x) {
+      cell = @field_cell(column, row) else continue
+      if distance_to_segment(@center(cell), from, to) <= reach { cells.push(cell) }
+    }
+  }
+
+  cells
 }

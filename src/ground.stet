@@ -2,22 +2,58 @@
 
 import ./grid { Grid }
 import ./ledger { Ledger, Microliters, max_microliters }
+import ./plane { Point }
+import ./settings { Settings }
 import ./sweep
 import ./timeline { Slice }
 
-pub type Ground { pub readonly grid: Grid, pub readonly ledger: Ledger }
+// How some ground has fared. It's `unverified` if liquid may have fallen on it during an outage.
+pub type Coverage = too_little | covered | too_much | unverified
 
-pub fn Ground.new(take grid: Grid) -> Ground {
-  ledger = Ledger.new(grid.in_field.size)
-  Ground { grid, ledger }
+pub type Ground {
+  pub readonly grid: Grid,
+  pub readonly ledger: Ledger,
+  pub readonly is_unverified: List<Bool>,
+  // The least and the most microliters that a covered cell has.
+  pub readonly least: Int,
+  most: Int,
+  // The drone's latest known position in this flight.
+  last_seen: Point? = none,
+  // The spray's width, if liquid has flowed since the drone was last seen.
+  blind_width: F64? = none,
 }
 
 // A liter on each hectare is 100 microliters on each square meter.
 const microliters_per_m2 = 100.0
 
+pub fn Ground.new(take grid: Grid, settings: Settings) -> Ground {
+  cell_count = grid.in_field.size
+  percent = settings.target_l_per_ha * microliters_per_m2 * grid.cell_area() / 100.0
+  Ground {
+    grid,
+    ledger: Ledger.new(cell_count),
+    is_unverified: List.filled(cell_count, false),
+    least: (percent * F64(settings.low_percent)).ceil().to_int_clamped(1),
+    most: (percent * F64(settings.high_percent)).floor().to_int_clamped(),
+  }
+}
+
 // The liters per hectare that are known to have fallen on a cell.
 pub fn Ground.rate(self, cell: Size) -> F64 {
   F64(@ledger.cells[cell]) / @grid.cell_area() / microliters_per_m2
+}
+
+pub fn Ground.is_short(self, cell: Size) -> Bool { @ledger.cells[cell] < @least }
+
+pub fn Ground.coverage(self, cell: Size) -> Coverage {
+  if @is_unverified[cell] { return :unverified }
+  if @is_short(cell) {
+    :too_little
+  } else if @ledger.cells[cell] > @most {
+    :too_much
+  } else {
+    :covered
+  }
 }
 
 pub fn Ground.receive(edit self, amount: Microliters) {
@@ -26,9 +62,31 @@ pub fn Ground.receive(edit self, amount: Microliters) {
   @ledger.receive(amount)
 }
 
-// Puts a slice's liquid where it fell, if that's known.
+// Puts a slice's liquid where it fell. If that isn't known, it marks where it's likely to have.
 pub fn Ground.apply(edit self, slice: Slice) {
+  @follow(slice)
   if slice.spray is some((from, to)) and slice.amount > 0 {
     @ledger.place(slice.amount, sweep.shares(@grid, from, to))
   }
 }
+
+// Marks the ground under a spray that can't be placed. In a positioning outage, that's taken to be
+// the straight line from the last fix to the next, and until the next comes, the ground at the
+// last.
+fn Ground.follow(edit self, slice: Slice) {
+  if slice.path is some((from, to)) {
+    if @blind_width.take() is some(width) { @mark_unverified(@last_seen else from, from, width) }
+    if slice.is_wet and slice.spray is none { @mark_unverified(from, to, slice.likely_width) }
+    @last_seen = to
+  } else if slice.is_wet {
+    width = max(slice.likely_width, @blind_width else 0.0)
+    @blind_width = width
+    if @last_seen is some(at) { @mark_unverified(at, at, width) }
+  }
+}
+
+fn Ground.mark_unverified(edit self, from: Point, to: Point, width: F64) {
+  for cell in @grid.field_cells_near(from, to, width / 2.0) { @is_unverified[cell] = true }
+}
+
+pub fn Ground.end_flight(edit self) { (@last_seen, @blind_width) = (none, none) }

@@ -45,3 +45,9 @@ pub fn Plane.place_of(self, at: Point) -> Place {
     longitude_e7: longitude.to_int_clamped(-1_800_000_000, 1_800_000_000),
   }
 }
+
+pub fn distance_to_segment(at: Point, from: Point, to: Point) -> F64 {
+  span = to - from
+  if span.length_squared() == 0.0 { return (at - from).length() }
+  (at - from.mix(to, ((at - from).dot(span) / span.length_squared()).clamp(0.0, 1.0))).length()
+}

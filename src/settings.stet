@@ -6,6 +6,8 @@ pub type Length = F64 where 0.1 <= it <= 100.0
 pub type BoomWidth = F64 where 0.0 <= it <= 100.0
 pub type Speed = F64 where 0.1 <= it <= 100.0
 pub type Delay = Int where 0 <= it <= 600_000
+pub type LowPercent = Int where 1 <= it <= 100
+pub type HighPercent = Int where 100 <= it <= 1000
 pub type Gap = Int where 1 <= it <= 10_000
 
 pub data Settings {
@@ -17,6 +19,10 @@ pub data Settings {
   spray_height_m: Length,
   // The spray's width at the nozzles. It widens steadily from there on its way down.
   boom_width_m: BoomWidth,
+  // Ground with less than this percentage of the target has too little.
+  low_percent: LowPercent = 70,
+  // Ground with more than this percentage of the target has too much.
+  high_percent: HighPercent = 150,
   // Spray from higher than this drifts, so its location is unknown.
   max_height_m: Length = 10.0,
   // The side of a ground cell.

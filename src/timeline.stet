@@ -18,6 +18,8 @@ pub data Slice {
   path: (Point, Point)?,
   // Where the spray was at each end. It's none if any sensor leaves that in doubt.
   spray: (Pose, Pose)?,
+  // The best guess at the spray's width, for when `spray` is none.
+  likely_width: F64,
 }
 
 // The liquid that flowed from the previous dose's time until this one's.
@@ -79,6 +81,15 @@ pub fn Timeline.settled_until(self) -> Int {
   heard[2] - @patience()
 }
 
+// Lets the slices run on past the last flow reading to the last position, which may end an outage.
+pub fn Timeline.end_flight(edit self) {
+  last = @positions.samples.last() else return
+  flow_ended = @doses.last()?.until else @sliced_until else return
+  if last.time > flow_ended {
+    @doses.push(Dose { until: last.time, amount: 0, is_well_timed: false })
+  }
+}
+
 // Removes the doses that end by `time`, and returns their slices in order.
 pub fn Timeline.take_slices(edit self, time: Int) -> List<Slice> {
   ready = @doses.partition_point(dose => dose.until <= time)
@@ -118,6 +129,7 @@ fn Timeline.slices_of(self, dose: Dose, from: Int) -> List<Slice> {
     is_wet: dose.amount > 0,
     path: @path(times[i], times[i + 1]),
     spray: if is_steady { @spray(times[i], times[i + 1]) } else { none },
+    likely_width: @likely_width(times[i], times[i + 1]),
   })
 }
 
@@ -152,4 +164,9 @@ fn Timeline.spray(self, from: Int, to: Int) -> (Pose, Pose)? {
   })
 
   (poses[0], poses[1])
+}
+
+fn Timeline.likely_width(self, from: Int, to: Int) -> F64 {
+  heights = @heights.around(from, to, @settings.max_gap_ms) else return @settings.spray_width_m
+  @settings.width_at(min(max(heights.first.value, heights.second.value), @settings.max_height_m))
 }
