@@ -4,6 +4,7 @@ import ./src/boundary { BadBoundary, Boundary, Place }
 import ./src/grid { BadGrid, Grid }
 import ./src/ground { Coverage, Ground }
 import ./src/ledger { Microliters, Volumes, max_microliters }
+import ./src/passes { Pass }
 import ./src/settings { Settings }
 import ./src/timeline { Timeline }
 import ./src/track { Millis }
@@ -32,6 +33,8 @@ pub type Recorder {
   timeline: Timeline,
   // The meter's latest total.
   meter: Microliters? = none,
+  pass: Pass? = none,
+  pass_count: Size = 0,
 }
 
 // Starts a job on the field that has these corners, listed in order in either direction.
@@ -74,19 +77,66 @@ export fn Recorder.push_flow(edit self, time_ms: Millis, total_ul: Microliters) 
 // Says that the meter has been zeroed, as by a change of battery, so all of its next total is new.
 export fn Recorder.restart_meter(edit self) { @meter = 0 }
 
-// Places the liquid whose readings have all had time to arrive.
-export fn Recorder.poll(edit self) { @record_until(@timeline.settled_until()) }
-
-// Places all the liquid that's still waiting. The next flight's clock may start from any time.
-export fn Recorder.end_flight(edit self) {
-  @timeline.end_flight()
-  @record_until(Int.max_value())
-  @ground.end_flight()
-  @timeline = Timeline.new(@settings)
+// A finished pass. It ends when the pump stops or the drone turns.
+pub data PassReport {
+  // The job's first pass is 1.
+  number: Int,
+  // When its liquid began and ceased to land.
+  started_ms: Int,
+  ended_ms: Int,
+  // Its first and last known positions.
+  from: Place?,
+  to: Place?,
+  volumes: Volumes,
 }
 
-fn Recorder.record_until(edit self, time: Int) {
-  for slice in @timeline.take_slices(time) { @ground.apply(slice) }
+// Places the liquid whose readings have all had time to arrive, and returns the passes that have
+// ended. That trails the drone by `max_gap_ms` and `max_delay_ms` together.
+export fn Recorder.poll(edit self) -> List<PassReport> {
+  var reports = @record_until(@timeline.settled_until())
+  if @timeline.is_meter_silent() and not @ground.is_blind() { @end_pass(edit reports) }
+  reports
+}
+
+// Places all the liquid that's still waiting, and returns the flight's remaining passes. The next
+// flight's clock may start from any time.
+export fn Recorder.end_flight(edit self) -> List<PassReport> {
+  @timeline.end_flight()
+  var reports = @record_until(Int.max_value())
+  @end_pass(edit reports)
+  @ground.end_flight()
+  @timeline = Timeline.new(@settings)
+  reports
+}
+
+fn Recorder.record_until(edit self, time: Int) -> List<PassReport> {
+  var reports = List<PassReport>()
+  for slice in @timeline.take_slices(time) {
+    field_before = copy @ground.ledger.field
+    @ground.apply(slice)
+    if slice.is_wet and @pass is none { @pass = Pass.new(slice.from) }
+    edit pass = @pass else continue
+    pass.add(slice, @ground.ledger.field - field_before, @settings.spray_width_m)
+
+    // A pass outlasts an outage, so that its report has the ground that was crossed in it.
+    has_paused = slice.to - pass.ended_ms >= @settings.pause_ms
+    if (pass.has_turned or has_paused) and not @ground.is_blind() { @end_pass(edit reports) }
+  }
+
+  reports
+}
+
+fn Recorder.end_pass(edit self, edit reports: List<PassReport>) {
+  pass = @pass.take() else return
+  @pass_count += 1
+  reports.push(PassReport {
+    number: @pass_count,
+    started_ms: pass.started_ms,
+    ended_ms: pass.ended_ms,
+    from: pass.from.map(at => @ground.grid.plane.place_of(at)),
+    to: pass.to.map(at => @ground.grid.plane.place_of(at)),
+    volumes: pass.volumes,
+  })
 }
 
 // Where the job's liquid has gone. What's waiting for other readings counts as unknown until then.

@@ -12,6 +12,7 @@ type Drone {
   outage: Outage? = none,
   time: Millis = 0,
   meter: Microliters = 0,
+  reports: List<PassReport> = [],
 }
 
 // The microliters in a tenth of a second that meet the target of 50 L/ha.
@@ -38,7 +39,7 @@ fn Drone.tick(edit self, flow: Microliters) {
   if @outage != :no_headings { @recorder.push_heading(@time, @heading) }
   if @outage != :no_heights { @recorder.push_height(@time, @height) }
   if @outage != :no_flow { @recorder.push_flow(@time, @meter) }
-  @recorder.poll()
+  @reports.append(@recorder.poll())
 }
 
 fn Drone.fly_to(edit self, x: F64, y: F64, flow: Microliters = full_flow) {
@@ -57,7 +58,12 @@ fn Drone.fly_in(edit self, outage: Outage, x: F64, y: F64, flow: Microliters = f
   @outage = none
 }
 
-fn Drone.land(edit self) { @recorder.end_flight() }
+// Hovers with the pump off, for long enough that the pass is reported.
+fn Drone.rest(edit self) {
+  for _ in 0..45 { @tick(0) }
+}
+
+fn Drone.land(edit self) { @reports.append(@recorder.end_flight()) }
 
 fn Drone.spot(self, x: F64, y: F64) -> Spot {
   @recorder.spot(place(x, y)) else panic("the test looks within the field")
@@ -116,13 +122,13 @@ test "the meter is followed across restarts and flights" {
   recorder.push_flow(1000, 500)
   recorder.push_flow(1100, 600)
   expect recorder.push_flow(1200, 599) fails :meter_went_back
-  recorder.end_flight()
+  _ = recorder.end_flight()
   recorder.push_flow(0, 620)
   recorder.restart_meter()
   recorder.push_flow(100, 3)
   recorder.restart_meter()
   expect recorder.push_flow(200, max_microliters) fails :meter_overflow
-  recorder.end_flight()
+  _ = recorder.end_flight()
   expect recorder.volumes() == Volumes { metered_ul: 123, unknown_ul: 123 }
 }
 
@@ -158,10 +164,10 @@ fn flight_with_delays(delays: [Int]) -> Recorder {
       else => recorder.push_flow(time, time * time / 50)
     }
 
-    recorder.poll()
+    _ = recorder.poll()
   }
 
-  recorder.end_flight()
+  _ = recorder.end_flight()
   recorder
 }
 
@@ -246,4 +252,37 @@ test "an outage that lasts until landing isn't joined to the next flight" {
   drone.land()
   expect drone.spot(10.2, 19.7).coverage == :unverified
   expect drone.spot(10.2, 40.2).coverage == :too_little
+}
+
+test "a pass is reported once the pump has stopped, without waiting for the landing" {
+  var drone = drone_over(rectangle(30.0, 40.0), 10.0, 5.0)
+  drone.fly_to(10.0, 35.0)
+  expect drone.reports.is_empty()
+  drone.outage = each(none, Outage.no_flow)
+  drone.rest()
+  [report] = drone.reports else panic("there's one pass")
+  expect (report.number, report.started_ms, report.ended_ms) == (1, 100, 6100)
+  expect report.from == place(10.0, 5.0) and report.to == place(10.0, 35.0)
+  expect report.volumes == Volumes { metered_ul: 900_000, field_ul: 900_000 }
+}
+
+test "a stutter of the pump or an outage doesn't end a pass" {
+  var drone = drone_over(rectangle(30.0, 60.0), 2.0, 0.0)
+  drone.fly_to(2.0, 10.0)
+  drone.fly_to(2.0, 14.0, 0)
+  drone.fly_in(each(Outage.no_fix, :no_radio), 2.0, 50.0)
+  drone.fly_to(2.0, 60.0)
+  drone.land()
+  expect drone.reports.map(report => report.volumes) == [drone.recorder.volumes()]
+}
+
+test "lanes are separate passes even if the pump stays on between them" {
+  var drone = drone_over(rectangle(30.0, 60.0), 3.0, 0.0)
+  for (x, y) in [(3.0, 60.0), (9.0, 60.0), (9.0, 0.0), (15.0, 0.0), (15.0, 60.0)] {
+    drone.fly_to(x, y)
+  }
+
+  drone.land()
+  expect drone.reports.map(report => report.number) == [1, 2, 3]
+  expect drone.reports.sum(report => report.volumes.metered_ul) == 384 * full_flow
 }

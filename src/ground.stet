@@ -89,4 +89,7 @@ fn Ground.mark_unverified(edit self, from: Point, to: Point, width: F64) {
   for cell in @grid.field_cells_near(from, to, width / 2.0) { @is_unverified[cell] = true }
 }
 
+// Whether liquid has flowed in a positioning outage that isn't over yet.
+pub fn Ground.is_blind(self) -> Bool { @blind_width is not none }
+
 pub fn Ground.end_flight(edit self) { (@last_seen, @blind_width) = (none, none) }

@@ -31,6 +31,8 @@ pub data Settings {
   max_cells: Size = 20_000_000,
   // How long liquid takes from the meter to the ground.
   spray_delay_ms: Delay = 0,
+  // A pass ends when the pump has been off for this long.
+  pause_ms: Gap = 1000,
   // A sensor that's silent for longer than this has had an outage.
   max_gap_ms: Gap = 1000,
   // How far the radio may let one sensor's readings fall behind the others'.

@@ -81,6 +81,12 @@ pub fn Timeline.settled_until(self) -> Int {
   heard[2] - @patience()
 }
 
+// Whether the meter has fallen silent while the other sensors carry on.
+pub fn Timeline.is_meter_silent(self) -> Bool {
+  until = @sliced_until else return false
+  @doses.is_empty() and @settled_until() > until + @settings.max_gap_ms
+}
+
 // Lets the slices run on past the last flow reading to the last position, which may end an outage.
 pub fn Timeline.end_flight(edit self) {
   last = @positions.samples.last() else return
