@@ -5,6 +5,7 @@ import ./src/grid { BadGrid, Grid }
 import ./src/ground { Coverage, Ground }
 import ./src/ledger { Microliters, Volumes, max_microliters }
 import ./src/passes { Pass }
+import ./src/patches { Patch }
 import ./src/settings { Settings }
 import ./src/timeline { Timeline }
 import ./src/track { Millis }
@@ -152,5 +153,38 @@ pub data Spot {
 // Returns nothing for a place that's outside the field.
 export fn Recorder.spot(self, place: Place) -> Spot? {
   cell = try @ground.grid.field_cell_at(@ground.grid.plane.point_of(place))
-  Spot { coverage: @ground.coverage(cell), l_per_ha: @ground.rate(cell) }
+  Spot { coverage: @ground.coverage(cell), l_per_ha: @ground.mean_rate([cell]) }
+}
+
+// The state of the whole field. The four areas add up to the field's, and include patches that are
+// too small to list.
+pub data Survey {
+  volumes: Volumes,
+  covered_m2: F64,
+  too_little_m2: F64,
+  too_much_m2: F64,
+  unverified_m2: F64,
+  // Largest first. Ground that hasn't been flown yet has too little.
+  patches: List<Patch>,
+}
+
+// Looks over the whole field, as before packing up. Call `end_flight` first, so that no liquid is
+// still waiting. Its time grows with the field, so it isn't for calling with each reading.
+export fn Recorder.survey(self) -> Survey {
+  var counts = [0; 4], flawed = List<Size>()
+  for cell, is_in in @ground.grid.in_field {
+    if not is_in { continue }
+    coverage = @ground.coverage(cell)
+    counts[Int(coverage)] += 1
+    if coverage != :covered { flawed.push(cell) }
+  }
+
+  Survey {
+    volumes: @volumes(),
+    covered_m2: @ground.grid.area(counts[Int(Coverage.covered)]),
+    too_little_m2: @ground.grid.area(counts[Int(Coverage.too_little)]),
+    too_much_m2: @ground.grid.area(counts[Int(Coverage.too_much)]),
+    unverified_m2: @ground.grid.area(counts[Int(Coverage.unverified)]),
+    patches: patches.find(@ground, flawed, @settings.min_patch_m2),
+  }
 }

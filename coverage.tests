@@ -1,5 +1,5 @@
 import ./src/plane { Point, point }
-import ./src/samples { place, rectangle, sprayer }
+import ./src/samples { horseshoe, place, rectangle, sprayer }
 
 type Outage = no_fix | no_positions | wild_fixes | no_headings | no_heights | no_flow | no_radio
 
@@ -285,4 +285,47 @@ test "lanes are separate passes even if the pump stays on between them" {
   drone.land()
   expect drone.reports.map(report => report.number) == [1, 2, 3]
   expect drone.reports.sum(report => report.volumes.metered_ul) == 384 * full_flow
+}
+
+// Flies a field 40 m long, up and down these lanes, with the pump off between them.
+fn drone_after_lanes(field_width: F64, lanes: [F64]) -> Drone {
+  var drone = drone_over(rectangle(field_width, 40.0), lanes[0], 0.0)
+  for i, x in lanes {
+    drone.fly_to(x, drone.at.y, 0)
+    drone.fly_to(x, if i % 2 == 0 { 40.0 } else { 0.0 })
+    drone.rest()
+  }
+
+  drone
+}
+
+fn outlines(found: [Patch]) -> List<(Coverage, F64, F64, F64)> {
+  found.map(
+    patch => (patch.coverage, patch.area_m2, patch.length_m.round(), patch.l_per_ha.round())
+  )
+}
+
+test "a well flown field is all covered" {
+  survey = drone_after_lanes(18.0, [3.0, 9.0, 15.0]).recorder.survey()
+  expect survey.covered_m2 == 720.0 and survey.patches.is_empty()
+}
+
+test "a survey finds a missed strip, a doubled patch and the ground that's left" {
+  survey = drone_after_lanes(24.0, [3.0, 11.0, 16.0]).recorder.survey()
+  expect outlines(survey.patches) == [
+    (:too_little, 200.0, 40.0, 0.0),
+    (:too_little, 80.0, 40.0, 0.0),
+    (:too_much, 40.0, 40.0, 100.0),
+  ]
+  expect (survey.covered_m2, survey.too_little_m2, survey.too_much_m2) == (640.0, 280.0, 40.0)
+
+  strip = survey.patches[1]
+  expect strip.rows.size == 80
+  expect strip.rows[0].south_west == place(6.0, 0.0) and strip.rows[0].north_east == place(8.0, 0.5)
+}
+
+test "a patch's middle is in the patch, whatever its shape" {
+  recorder = Recorder.new(horseshoe(), sprayer())
+  [patch] = recorder.survey().patches else panic("there's one patch")
+  expect patch.area_m2 == 2800.0 and recorder.spot(patch.middle) is not none
 }

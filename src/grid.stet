@@ -81,7 +81,8 @@ fn Grid.column_from(self, x: F64) -> Size { (x / @cell_m - 0.5).ceil().to_int_cl
 
 fn Grid.row_from(self, y: F64) -> Size { (y / @cell_m - 0.5).ceil().to_int_clamped(0, @rows) }
 
-pub fn Grid.cell_area(self) -> F64 { @cell_m * @cell_m }
+// The square meters in this many cells.
+pub fn Grid.area(self, cell_count: Int) -> F64 { F64(cell_count) * @cell_m * @cell_m }
 
 pub fn Grid.center(self, cell: Size) -> Point {
   point(F64(cell % @columns) + 0.5, F64(cell / @columns) + 0.5).scale(@cell_m)

@@ -3,7 +3,7 @@ import ./samples { grid_of, horseshoe, outline, rectangle }
 
 test "a field's cells add up to its area" {
   grid = grid_of(horseshoe(), each(0.5, 1.0, 2.0))
-  expect F64(grid.in_field.count(is_in => is_in)) * grid.cell_area() == 2800.0
+  expect grid.area(grid.in_field.count(is_in => is_in)) == 2800.0
 }
 
 test "a cell is in the field when the exact boundary holds its center" {

@@ -28,7 +28,7 @@ const microliters_per_m2 = 100.0
 
 pub fn Ground.new(take grid: Grid, settings: Settings) -> Ground {
   cell_count = grid.in_field.size
-  percent = settings.target_l_per_ha * microliters_per_m2 * grid.cell_area() / 100.0
+  percent = settings.target_l_per_ha * microliters_per_m2 * grid.area(1) / 100.0
   Ground {
     grid,
     ledger: Ledger.new(cell_count),
@@ -38,9 +38,9 @@ pub fn Ground.new(take grid: Grid, settings: Settings) -> Ground {
   }
 }
 
-// The liters per hectare that are known to have fallen on a cell.
-pub fn Ground.rate(self, cell: Size) -> F64 {
-  F64(@ledger.cells[cell]) / @grid.cell_area() / microliters_per_m2
+// The liters per hectare that are known to have fallen on some cells.
+pub fn Ground.mean_rate(self, cells: [Size]) -> F64 {
+  F64(cells.sum(cell => @ledger.cells[cell])) / @grid.area(cells.size) / microliters_per_m2
 }
 
 pub fn Ground.is_short(self, cell: Size) -> Bool { @ledger.cells[cell] < @least }

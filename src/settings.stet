@@ -4,6 +4,7 @@
 pub type Rate = F64 where 0.1 <= it <= 100_000.0
 pub type Length = F64 where 0.1 <= it <= 100.0
 pub type BoomWidth = F64 where 0.0 <= it <= 100.0
+pub type Area = F64 where 0.0 <= it <= 10_000.0
 pub type Speed = F64 where 0.1 <= it <= 100.0
 pub type Delay = Int where 0 <= it <= 600_000
 pub type LowPercent = Int where 1 <= it <= 100
@@ -23,6 +24,8 @@ pub data Settings {
   low_percent: LowPercent = 70,
   // Ground with more than this percentage of the target has too much.
   high_percent: HighPercent = 150,
+  // A smaller patch than this isn't listed.
+  min_patch_m2: Area = 2.0,
   // Spray from higher than this drifts, so its location is unknown.
   max_height_m: Length = 10.0,
   // The side of a ground cell.
