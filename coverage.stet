@@ -6,9 +6,11 @@ import ./src/ground { Coverage, Ground }
 import ./src/ledger { Microliters, Volumes, max_microliters }
 import ./src/passes { Pass }
 import ./src/patches { Patch }
+import ./src/plane { Point }
 import ./src/settings { Settings }
-import ./src/timeline { Timeline }
+import ./src/timeline { Slice, Timeline }
 import ./src/track { Millis }
+import ./src/wake
 
 pub type Degrees = F64 where -360.0 <= it <= 360.0
 pub type Height = F64 where 0.0 <= it <= 100_000.0
@@ -36,6 +38,7 @@ pub type Recorder {
   meter: Microliters? = none,
   pass: Pass? = none,
   pass_count: Size = 0,
+  last_pass_ends: (Point, Point)? = none,
 }
 
 // Starts a job on the field that has these corners, listed in order in either direction.
@@ -89,6 +92,9 @@ pub data PassReport {
   from: Place?,
   to: Place?,
   volumes: Volumes,
+  // The patches under the pass, and between it and earlier ones, largest first. A gap at the
+  // field's edge is only in a survey, since a later pass may be meant for it.
+  patches: List<Patch>,
 }
 
 // Places the liquid whose readings have all had time to arrive, and returns the passes that have
@@ -113,30 +119,42 @@ export fn Recorder.end_flight(edit self) -> List<PassReport> {
 fn Recorder.record_until(edit self, time: Int) -> List<PassReport> {
   var reports = List<PassReport>()
   for slice in @timeline.take_slices(time) {
-    field_before = copy @ground.ledger.field
-    @ground.apply(slice)
-    if slice.is_wet and @pass is none { @pass = Pass.new(slice.from) }
-    edit pass = @pass else continue
-    pass.add(slice, @ground.ledger.field - field_before, @settings.spray_width_m)
+    if slice.is_wet and @pass is some(pass) and pass.has_turned(slice) { @end_pass(edit reports) }
+    @record(slice)
 
     // A pass outlasts an outage, so that its report has the ground that was crossed in it.
-    has_paused = slice.to - pass.ended_ms >= @settings.pause_ms
-    if (pass.has_turned or has_paused) and not @ground.is_blind() { @end_pass(edit reports) }
+    has_paused = @pass is some(pass) and slice.to - pass.ended_ms >= @settings.pause_ms
+    if has_paused and not @ground.is_blind() { @end_pass(edit reports) }
   }
 
   reports
 }
 
+fn Recorder.record(edit self, slice: Slice) {
+  field_before = copy @ground.ledger.field
+  cells = @ground.apply(slice)
+  if slice.is_wet and @pass is none {
+    @pass = Pass.new(slice.from, @settings.spray_width_m, @last_pass_ends)
+  }
+
+  if edit @pass is some(pass) {
+    pass.add(@ground.grid, slice, @ground.ledger.field - field_before, cells)
+  }
+}
+
 fn Recorder.end_pass(edit self, edit reports: List<PassReport>) {
   pass = @pass.take() else return
   @pass_count += 1
+  @last_pass_ends = pass.ends
+  cells = wake.cells(@ground, pass, @settings.spray_width_m)
   reports.push(PassReport {
     number: @pass_count,
     started_ms: pass.started_ms,
     ended_ms: pass.ended_ms,
-    from: pass.from.map(at => @ground.grid.plane.place_of(at)),
-    to: pass.to.map(at => @ground.grid.plane.place_of(at)),
+    from: pass.ends.map(((from, _)) => @ground.grid.plane.place_of(from)),
+    to: pass.ends.map(((_, to)) => @ground.grid.plane.place_of(to)),
     volumes: pass.volumes,
+    patches: patches.find(@ground, cells, @settings.min_patch_m2),
   })
 }
 

@@ -1,4 +1,4 @@
-import ./src/plane { Point, point }
+import ./src/plane { direction_of, point }
 import ./src/samples { horseshoe, place, rectangle, sprayer }
 
 type Outage = no_fix | no_positions | wild_fixes | no_headings | no_heights | no_flow | no_radio
@@ -328,4 +328,68 @@ test "a patch's middle is in the patch, whatever its shape" {
   recorder = Recorder.new(horseshoe(), sprayer())
   [patch] = recorder.survey().patches else panic("there's one patch")
   expect patch.area_m2 == 2800.0 and recorder.spot(patch.middle) is not none
+}
+
+fn Drone.findings(self) -> List<List<(Coverage, F64, F64, F64)>> {
+  @reports.map(report => outlines(report.patches))
+}
+
+test "each pass reports the patches that it made, and not the ground that's still to come" {
+  expect drone_after_lanes(60.0, [3.0, 11.0, 16.0, 22.0, 34.0, 56.0]).findings() == [
+    [],
+    [(:too_little, 80.0, 40.0, 0.0)],
+    [(:too_much, 40.0, 40.0, 100.0)],
+    [],
+    [(:too_little, 240.0, 40.0, 0.0)],
+    [],
+  ]
+}
+
+test "lanes that meet exactly report nothing, and a gap between them is found, at any bearing" {
+  ahead = direction_of(F64(each(0..12) * 15 + each(0, 7)))
+  gap = each(0.0, 2.0)
+  var drone = drone_over(rectangle(80.0, 80.0), 0.0, 0.0)
+  for lane, offset in [-6.0, 0.0, 6.0 + gap] {
+    middle = point(40.1, 40.2) + ahead.perpendicular().scale(offset)
+    half = ahead.scale(if lane == 1 { -20.0 } else { 20.0 })
+    drone.heading = ahead.x.atan2(ahead.y).to_degrees()
+    drone.fly_to((middle - half).x, (middle - half).y, 0)
+    drone.fly_to((middle + half).x, (middle + half).y)
+  }
+
+  drone.land()
+  expect drone.reports.map(report => report.patches.size) == [0, 0, if gap > 0.0 { 1 } else { 0 }]
+  for patch in drone.reports[2].patches {
+    // The gap is 2 m by 40 m, and the partly sprayed cells around it can add one cell each way.
+    expect patch.coverage == :too_little and 70.0 <= patch.area_m2 <= 2.5 * 40.5
+  }
+}
+
+test "a pass at half the rate is reported as it ends" {
+  var drone = drone_over(rectangle(30.0, 40.0), 10.0, 0.0)
+  drone.fly_to(10.0, 40.0, full_flow / 2)
+  drone.rest()
+  [[(coverage, area, length, rate)]] = drone.findings() else panic("there's one patch")
+  expect (coverage, length, rate) == (:too_little, 40.0, 25.0) and 200.0 <= area <= 240.0
+}
+
+test "a stretch where the pump cut out is reported with the spraying that follows it" {
+  length = each(4.0, 20.0)
+  var drone = drone_over(rectangle(30.0, 60.0), 10.0, 0.0)
+  drone.fly_to(10.0, 20.0)
+  drone.fly_to(10.0, 20.0 + length, 0)
+  drone.fly_to(10.0, 60.0)
+  drone.land()
+  [patch] = drone.reports.flat_map(report => report.patches) else panic("there's one patch")
+  expect patch.coverage == :too_little and 5.0 * length <= patch.area_m2 <= 6.0 * length
+}
+
+test "a pass reports its outage, even if the pump stopped before the fix came back" {
+  var drone = drone_over(rectangle(30.0, 60.0), 10.0, 0.0)
+  drone.fly_to(10.0, 20.0)
+  drone.fly_in(:no_fix, 10.0, 30.0)
+  drone.fly_in(:no_fix, 10.0, 55.0, 0)
+  drone.rest()
+  [[(coverage, area, _, _)]] = drone.findings() else panic("there's one patch")
+  expect coverage == :unverified and area > 6.0 * 35.0
 }

@@ -113,3 +113,11 @@ pub fn Grid.field_cells_near(self, from: Point, to: Point, radius: F64) -> List<
 
   cells
 }
+
+// The field's cells that share a side or a corner with this one.
+pub fn Grid.field_neighbors(self, cell: Size) -> List<Size> {
+  (column, row) = (cell % @columns, cell / @columns)
+  [(-1, -1), (0, -1), (1, -1), (-1, 0), (1, 0), (-1, 1), (0, 1), (1, 1)].filter_map(
+    ((east, north)) => @field_cell(column + east, row + north)
+  )
+}

@@ -63,30 +63,41 @@ pub fn Ground.receive(edit self, amount: Microliters) {
 }
 
 // Puts a slice's liquid where it fell. If that isn't known, it marks where it's likely to have.
-pub fn Ground.apply(edit self, slice: Slice) {
-  @follow(slice)
-  if slice.spray is some((from, to)) and slice.amount > 0 {
-    @ledger.place(slice.amount, sweep.shares(@grid, from, to))
+// Returns the cells that it affected, some of them more than once.
+pub fn Ground.apply(edit self, slice: Slice) -> List<Size> {
+  var cells = @follow(slice)
+  if slice.spray is some((from, to)) and slice.is_wet {
+    shares = sweep.shares(@grid, from, to)
+    @ledger.place(slice.amount, shares)
+    cells.append(shares.filter_map(share => share.cell))
   }
+
+  cells
 }
 
 // Marks the ground under a spray that can't be placed. In a positioning outage, that's taken to be
 // the straight line from the last fix to the next, and until the next comes, the ground at the
 // last.
-fn Ground.follow(edit self, slice: Slice) {
+fn Ground.follow(edit self, slice: Slice) -> List<Size> {
+  var cells = List<Size>()
   if slice.path is some((from, to)) {
-    if @blind_width.take() is some(width) { @mark_unverified(@last_seen else from, from, width) }
-    if slice.is_wet and slice.spray is none { @mark_unverified(from, to, slice.likely_width) }
+    if @blind_width.take() is some(width) {
+      cells = @grid.field_cells_near(@last_seen else from, from, width / 2.0)
+    }
+
+    if slice.is_wet and slice.spray is none {
+      cells.append(@grid.field_cells_near(from, to, slice.likely_width / 2.0))
+    }
+
     @last_seen = to
   } else if slice.is_wet {
     width = max(slice.likely_width, @blind_width else 0.0)
     @blind_width = width
-    if @last_seen is some(at) { @mark_unverified(at, at, width) }
+    if @last_seen is some(at) { cells = @grid.field_cells_near(at, at, width / 2.0) }
   }
-}
 
-fn Ground.mark_unverified(edit self, from: Point, to: Point, width: F64) {
-  for cell in @grid.field_cells_near(from, to, width / 2.0) { @is_unverified[cell] = true }
+  for cell in cells { @is_unverified[cell] = true }
+  cells
 }
 
 // Whether liquid has flowed in a positioning outage that isn't over yet.

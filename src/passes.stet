@@ -1,29 +1,50 @@
 // Follows one pass: a stretch of spraying in much the same direction.
 
+import ./grid { Grid }
 import ./ledger { Volumes }
 import ./plane { Point }
+import ./regions { Axis }
 import ./timeline { Slice }
 
 pub type Pass {
+  // The spray's usual width.
+  width: F64,
   pub readonly started_ms: Int,
   pub readonly ended_ms: Int,
   pub readonly volumes: Volumes = Volumes {},
-  // The first and last known positions with the pump on.
-  pub readonly from: Point? = none,
-  pub readonly to: Point? = none,
+  // The first and last known positions with the pump on, in this pass and the one before.
+  pub readonly ends: (Point, Point)? = none,
+  previous_ends: (Point, Point)?,
   // The course is measured from one waypoint to the next. The heading won't do, since a multirotor
   // can fly back without turning its nose.
   waypoint: Point? = none,
-  pub readonly has_turned: Bool = false,
+  pub readonly course: Axis = Axis.new(),
+  // The field's cells that it has flown over.
+  pub readonly cells: Set<Size> = Set(),
 }
 
-pub fn Pass.new(started_ms: Int) -> Pass { Pass { started_ms, ended_ms: started_ms } }
+pub fn Pass.new(started_ms: Int, width: F64, previous_ends: (Point, Point)?) -> Pass {
+  Pass { width, started_ms, ended_ms: started_ms, previous_ends }
+}
 
 // Waypoints are this many meters apart, so that a receiver's jitter isn't taken for a turn.
 const stride_m = 3.0
 
-// Adds a slice, of which `field_ul` fell in the field. `width` is the spray's usual width.
-pub fn Pass.add(edit self, slice: Slice, field_ul: Int, width: F64) {
+// Whether the drone has gone more than 45 degrees off its course by the time of this slice. A pass
+// under two widths long has no course yet, so the step between lanes isn't a pass of its own.
+pub fn Pass.has_turned(self, slice: Slice) -> Bool {
+  (at, _) = slice.path else return false
+  (start, _) = @ends else return false
+  waypoint = @waypoint else return false
+  (course, stride) = (waypoint - start, at - waypoint)
+  course.length() >= 2.0 * @width
+    and stride.length() >= stride_m
+    and course.cross(stride).abs() > course.dot(stride)
+}
+
+// Adds a slice, which put `field_ul` in the field and affected these cells.
+pub fn Pass.add(edit self, grid: Grid, slice: Slice, field_ul: Int, cells: [Size]) {
+  @cells.extend(cells)
   if not slice.is_wet { return }
 
   @ended_ms = slice.to
@@ -35,18 +56,25 @@ pub fn Pass.add(edit self, slice: Slice, field_ul: Int, width: F64) {
     @volumes.outside_ul += slice.amount - field_ul
   }
 
-  (from, to) = slice.path else return
-  start = @from else from
-  waypoint = @waypoint else from
-  (@from, @to, @waypoint) = (start, to, waypoint)
-  if (to - waypoint).length() < stride_m { return }
-
-  @has_turned = is_turn(waypoint - start, to - waypoint, width)
-  @waypoint = to
+  if slice.path is some((from, to)) { @advance(grid, from, to) }
 }
 
-// Whether a stride is more than 45 degrees off the course so far. A pass under two widths long has
-// no course yet, so the step from one lane to the next doesn't become a pass of its own.
-fn is_turn(course: Point, stride: Point, width: F64) -> Bool {
-  course.length() >= 2.0 * width and course.cross(stride).abs() > course.dot(stride)
+fn Pass.advance(edit self, grid: Grid, from: Point, to: Point) {
+  // If the spray has picked up again further along its lane, the ground in between was skipped.
+  if (@ends else @previous_ends) is some((start, end)) and is_further_on(start, end, from, @width) {
+    @cells.extend(grid.field_cells_near(end, from, @width / 2.0 - grid.cell_m / 2.0))
+  }
+
+  @ends = (@ends?.0 else from, to)
+  stride = from - (@waypoint else from)
+  if @waypoint is none or stride.length() >= stride_m {
+    @course.add(stride.normalize_or_zero())
+    @waypoint = from
+  }
+}
+
+// Whether `at` is in line with the lane from `start` to `end`, and beyond it.
+fn is_further_on(start: Point, end: Point, at: Point, width: F64) -> Bool {
+  ahead = (end - start).normalize() else return false
+  ahead.dot(at - end) > 0.01 and ahead.cross(at - end).abs() < width / 3.0
 }

@@ -1,0 +1,70 @@
+// Finds the ground that a finished pass answers for. Most of the field may still have too little
+// only because the drone hasn't got there, so such ground counts only once it has been passed by,
+// which is when it has worked ground on both sides.
+
+import ./ground { Ground }
+import ./passes { Pass }
+import ./plane { Point }
+
+// `along` and `across` are steps of one cell, and `reach` is the widest gap, in such steps.
+type Wake { ground: read Ground, pass: read Pass, along: Point, across: Point, reach: Int }
+
+// A gap of up to this many spray widths is a missed strip, which takes in one skipped lane. A wider
+// one is taken to be a part of the field that's still to come.
+const widest_gap = 1.5
+
+// The cells that the pass flew over and the gaps that it closed in, in ascending order.
+pub fn cells(ground: Ground, pass: Pass, spray_width: F64) -> List<Size> {
+  grid = ground.grid
+  along = pass.course.direction().scale(grid.cell_m)
+  reach = (widest_gap * spray_width / grid.cell_m).ceil().to_int_clamped(1)
+  wake = Wake { ground, pass, along, across: along.perpendicular(), reach }
+
+  var found = List<Size>(), seen = copy pass.cells, waiting = pass.cells.keys()
+  while waiting.pop() is some(cell) {
+    if wake.includes(cell) { found.push(cell) } else if not pass.cells.has(cell) { continue }
+
+    for neighbor in grid.field_neighbors(cell) {
+      if seen.add(neighbor) { waiting.push(neighbor) }
+    }
+  }
+
+  found.sort_by_int(cell => cell)
+  found
+}
+
+fn Wake.includes(self, cell: Size) -> Bool {
+  if @ground.coverage(cell) != :too_little { return @pass.cells.has(cell) }
+
+  // The cells where a pass starts or stops are only partly sprayed, and may be finished later.
+  at = @ground.grid.center(cell)
+  @is_passed_by(at)
+    and (not @is_worked(cell) or (@carries_on(at + @along) and @carries_on(at - @along)))
+}
+
+fn Wake.carries_on(self, at: Point) -> Bool {
+  cell = @ground.grid.field_cell_at(at) else return true
+  @is_worked(cell) or @is_passed_by(@ground.grid.center(cell))
+}
+
+// Whether there's worked ground near enough on both sides, and this pass's on at least one.
+fn Wake.is_passed_by(self, at: Point) -> Bool {
+  (left_steps, left) = @nearest_worked(at, @across, @reach) else return false
+  (_, right) = @nearest_worked(at, -@across, @reach + 1 - left_steps) else return false
+  @pass.cells.has(left) or @pass.cells.has(right)
+}
+
+// The number of steps to the first worked cell, and that cell. The search stops at the field's
+// edge.
+fn Wake.nearest_worked(self, from: Point, step: Point, max_steps: Int) -> (Int, Size)? {
+  for steps in 1..=max_steps {
+    cell = try @ground.grid.field_cell_at(from + step.scale(F64(steps)))
+    if @is_worked(cell) { return (steps, cell) }
+  }
+
+  none
+}
+
+fn Wake.is_worked(self, cell: Size) -> Bool {
+  @ground.ledger.cells[cell] > 0 or @ground.is_unverified[cell] or @pass.cells.has(cell)
+}
