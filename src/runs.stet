@@ -1,0 +1,250 @@
+// Plans straight runs over the gaps. Each gap is divided into lanes in a few likely directions, and
+// the best set is kept. What that leaves is planned again, so a bent gap gets a run for each leg.
+
+import ./boundary { Edge, Place }
+import ./ground { Ground }
+import ./plane { Point, distance_to_segment }
+import ./regions
+import ./settings { Settings }
+
+// A straight line to fly, either way, with the pump on.
+pub data Run {
+  from: Place,
+  to: Place,
+  length_m: F64,
+  // The width that needs spraying, which is at most `spray_width_m`. Any more will overlap.
+  width_m: F64,
+  // The rate that would bring its gap up to the target, on average.
+  l_per_ha: F64,
+  // The area of gap that it covers.
+  gap_m2: F64,
+  // The part of that which is unverified, and may have been sprayed already.
+  unverified_m2: F64,
+}
+
+// A run with the cells that it covers.
+type Proposal { run: Run, cells: List<Size> }
+
+type Planner { ground: read Ground, settings: Settings, edges: List<(Point, Point)> }
+
+// Plans runs over those of the cells that aren't known to have enough. The cells are in ascending
+// order, and `course` is the direction that the job is being flown in.
+pub fn plan(ground: Ground, cells: [Size], course: Point, settings: Settings) -> List<Run> {
+  grid = ground.grid
+  edges =
+    grid.boundary.edges.map(edge => (grid.plane.point_of(edge.from), grid.plane.point_of(edge.to)))
+  planner = Planner { ground, settings, edges }
+
+  var runs = List<Run>()
+  var gaps = planner.gaps_in(cells.filter(cell => ground.is_short(cell)))
+  while gaps.pop() is some(gap) {
+    proposals = planner.best_proposals(gap, course)
+    for proposal in proposals { runs.push(proposal.run) }
+
+    if not proposals.is_empty() {
+      gaps.append(planner.gaps_in(left_over(gap, proposals)))
+    } else if gap.size > 1 {
+      // It bends so that every lane's middle is outside the field.
+      gaps.append(planner.gaps_in(gap[..gap.size / 2]))
+      gaps.append(planner.gaps_in(gap[gap.size / 2..]))
+    }
+  }
+
+  runs
+}
+
+fn Planner.gaps_in(self, cells: [Size]) -> List<List<Size>> {
+  regions.connected(@ground.grid, cells, @settings.min_patch_m2)
+}
+
+fn left_over(gap: [Size], proposals: [Proposal]) -> List<Size> {
+  var covered = List<Size>(), rest = List<Size>(), next = 0
+  for proposal in proposals { covered.extend(proposal.cells) }
+  covered.sort_by_int(cell => cell)
+  for cell in gap {
+    if covered.get(next) == cell { next += 1 } else { rest.push(cell) }
+  }
+
+  rest
+}
+
+fn Planner.best_proposals(self, gap: [Size], course: Point) -> List<Proposal> {
+  var best = List<Proposal>()
+  for along in [course, regions.long_axis(@ground.grid, gap), @nearest_edge_direction(gap[0])] {
+    var proposals = @proposals(gap, along)
+
+    // Stubs wait for the next round, where one run in another direction may do for them all.
+    if proposals.any(proposal => @is_long(proposal.run)) {
+      proposals.retain(proposal => @is_long(proposal.run))
+    }
+
+    if best.is_empty() or @yield(proposals) > @yield(best) { best = proposals }
+  }
+
+  best
+}
+
+fn Planner.nearest_edge_direction(self, cell: Size) -> Point {
+  at = @ground.grid.center(cell)
+  (from, to) = @edges.min_by(((a, b)) => distance_to_segment(at, a, b)) else panic("it has edges")
+  (to - from).normalize() else panic("an edge's ends differ")
+}
+
+fn Planner.is_long(self, run: Run) -> Bool { run.length_m >= 2.0 * @settings.spray_width_m }
+
+// The area that's covered for each meter of flight. Lining up for a run counts as three widths.
+fn Planner.yield(self, proposals: [Proposal]) -> F64 {
+  var area = 0.0, flight = 0.0
+  for proposal in proposals {
+    area += proposal.run.gap_m2
+    flight += proposal.run.length_m + 3.0 * @settings.spray_width_m
+  }
+
+  if proposals.is_empty() { 0.0 } else { area / flight }
+}
+
+fn Planner.proposals(self, gap: [Size], along: Point) -> List<Proposal> {
+  var found = List<Proposal>()
+  for lane in take @lanes(gap, along.perpendicular()) {
+    for stretch in @stretches(lane, along) {
+      for part in @stretches(@without_spurs(stretch, along.perpendicular()), along) {
+        found.append(@within_field(part, along))
+      }
+    }
+  }
+
+  found
+}
+
+// Divides a gap into the fewest equal lanes that the spray is wide enough for.
+fn Planner.lanes(self, gap: [Size], across: Point) -> List<List<Size>> {
+  grid = @ground.grid
+  (low, high) = regions.extent(grid, gap, across)
+  breadth = high - low + grid.cell_m
+
+  // Without the millimeter, rounding could add a lane to a gap that's an exact number of widths.
+  count = ((breadth - 0.001) / @settings.spray_width_m).ceil().to_int_clamped(1)
+  var lanes = List.filled(count, List<Size>())
+  for cell in gap {
+    fraction = (grid.center(cell).dot(across) - low + grid.cell_m / 2.0) / breadth
+    lanes[(fraction * F64(count)).to_int_clamped(0, count - 1)].push(cell)
+  }
+
+  lanes
+}
+
+// Puts a lane's cells in order along it, and breaks them wherever a spray's width needs nothing.
+fn Planner.stretches(self, lane: [Size], along: Point) -> List<List<Size>> {
+  grid = @ground.grid
+  var found = List<List<Size>>(), previous = -F64.infinity()
+  for cell in lane.sorted_by(cell => grid.center(cell).dot(along)) {
+    distance = grid.center(cell).dot(along)
+    if distance - previous > @settings.spray_width_m + grid.cell_m { found.push([]) }
+    found[found.size - 1].push(cell)
+    previous = distance
+  }
+
+  found
+}
+
+// Leaves out the sides of a stretch where they have under an eighth of the cells of its fullest
+// line. Widening the whole run for such a spur would spray mostly ground that's covered.
+fn Planner.without_spurs(self, stretch: [Size], across: Point) -> List<Size> {
+  grid = @ground.grid
+  (low, _) = regions.extent(grid, stretch, across)
+
+  // At this spacing, a slanted line has one cell in each row or column that it crosses.
+  spacing = grid.cell_m * across.max_abs_component()
+  lines =
+    stretch.map(cell => ((grid.center(cell).dot(across) - low) / spacing).round().to_int_clamped(0))
+  var counts = List<Int>()
+  for line in lines {
+    counts.grow_to(line + 1, 0)
+    counts[line] += 1
+  }
+
+  fullest = counts.max() else panic("a stretch has cells")
+  first = counts.find_where(count => count * 8 >= fullest) else panic("the fullest is enough")
+  last = counts.find_last_where(count => count * 8 >= fullest) else panic("the fullest is enough")
+  var kept = List<Size>()
+  for i, cell in stretch {
+    if first <= lines[i] <= last { kept.push(cell) }
+  }
+
+  kept
+}
+
+// A run down the middle of a stretch, for each part of that line that's within the field.
+fn Planner.within_field(self, stretch: [Size], along: Point) -> List<Proposal> {
+  grid = @ground.grid
+  across = along.perpendicular()
+  (low, high) = regions.extent(grid, stretch, across)
+  (first, last) = regions.extent(grid, stretch, along)
+  origin = across.scale((low + high) / 2.0)
+
+  var found = List<Proposal>()
+  for (start, end) in @clear_parts(
+    origin,
+    along,
+    first - grid.cell_m / 2.0,
+    last + grid.cell_m / 2.0,
+  ) {
+    cells = stretch.filter(cell => start <= grid.center(cell).dot(along) <= end)
+    from = grid.plane.place_of(origin + along.scale(start))
+    to = grid.plane.place_of(origin + along.scale(end))
+    if cells.is_empty() or not grid.boundary.holds(Edge { from, to }) { continue }
+
+    run = Run {
+      from,
+      to,
+      length_m: end - start,
+      width_m: min(high - low + grid.cell_m, @settings.spray_width_m),
+      l_per_ha: @settings.target_l_per_ha - @ground.mean_rate(cells),
+      gap_m2: grid.area(cells.size),
+      unverified_m2: grid.area(cells.count(cell => @ground.is_unverified[cell])),
+    }
+
+    found.push(Proposal { run, cells })
+  }
+
+  found
+}
+
+// Runs keep this far from the boundary, which is more than rounding their ends can move them.
+const clearance_m = 0.02
+
+// The parts of a line, between two distances along it, that are clear of the boundary. Each is all
+// inside the field or all outside.
+fn Planner.clear_parts(
+  self,
+  origin: Point,
+  along: Point,
+  start: F64,
+  end: F64,
+) -> List<(F64, F64)> {
+  var blocked = @edges.filter_map(((from, to)) => blocked_part(from - origin, to - origin, along))
+  blocked.sort_by(((low, _)) => low)
+
+  var parts = List<(F64, F64)>(), from = start
+  for (low, high) in blocked {
+    if from < min(low, end) { parts.push((from, min(low, end))) }
+    from = max(from, high)
+  }
+
+  if from < end { parts.push((from, end)) }
+  parts
+}
+
+// The distances along a line from the origin between which an edge comes too near it.
+fn blocked_part(from: Point, to: Point, along: Point) -> (F64, F64)? {
+  (a, b) = (along.cross(from), along.cross(to))
+  if min(a, b) > clearance_m or max(a, b) < -clearance_m { return none }
+
+  // Each end that's too far to the side is drawn in along the edge.
+  ends = [(from, a), (to, b)].map(((at, side)) => {
+    near = side.clamp(-clearance_m, clearance_m)
+    along.dot(if near == side { at } else { from.mix(to, (near - a) / (b - a)) })
+  })
+
+  (min(ends[0], ends[1]) - clearance_m, max(ends[0], ends[1]) + clearance_m)
+}
