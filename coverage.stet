@@ -7,6 +7,8 @@ import ./src/ledger { Microliters, Volumes, max_microliters }
 import ./src/passes { Pass }
 import ./src/patches { Patch }
 import ./src/plane { Point }
+import ./src/regions { Axis }
+import ./src/runs { Run }
 import ./src/settings { Settings }
 import ./src/timeline { Slice, Timeline }
 import ./src/track { Millis }
@@ -39,6 +41,8 @@ pub type Recorder {
   pass: Pass? = none,
   pass_count: Size = 0,
   last_pass_ends: (Point, Point)? = none,
+  // The way that the finished passes mostly lie.
+  course: Axis = Axis.new(),
 }
 
 // Starts a job on the field that has these corners, listed in order in either direction.
@@ -95,6 +99,8 @@ pub data PassReport {
   // The patches under the pass, and between it and earlier ones, largest first. A gap at the
   // field's edge is only in a survey, since a later pass may be meant for it.
   patches: List<Patch>,
+  // Runs that would cover the gaps among those patches.
+  runs: List<Run>,
 }
 
 // Places the liquid whose readings have all had time to arrive, and returns the passes that have
@@ -146,6 +152,7 @@ fn Recorder.end_pass(edit self, edit reports: List<PassReport>) {
   pass = @pass.take() else return
   @pass_count += 1
   @last_pass_ends = pass.ends
+  @course.add_all(pass.course)
   cells = wake.cells(@ground, pass, @settings.spray_width_m)
   reports.push(PassReport {
     number: @pass_count,
@@ -155,6 +162,7 @@ fn Recorder.end_pass(edit self, edit reports: List<PassReport>) {
     to: pass.ends.map(((_, to)) => @ground.grid.plane.place_of(to)),
     volumes: pass.volumes,
     patches: patches.find(@ground, cells, @settings.min_patch_m2),
+    runs: runs.plan(@ground, cells, pass.course.direction(), @settings),
   })
 }
 
@@ -184,6 +192,8 @@ pub data Survey {
   unverified_m2: F64,
   // Largest first. Ground that hasn't been flown yet has too little.
   patches: List<Patch>,
+  // Runs that would cover the field's gaps.
+  runs: List<Run>,
 }
 
 // Looks over the whole field, as before packing up. Call `end_flight` first, so that no liquid is
@@ -204,5 +214,6 @@ export fn Recorder.survey(self) -> Survey {
     too_much_m2: @ground.grid.area(counts[Int(Coverage.too_much)]),
     unverified_m2: @ground.grid.area(counts[Int(Coverage.unverified)]),
     patches: patches.find(@ground, flawed, @settings.min_patch_m2),
+    runs: runs.plan(@ground, flawed, @course.direction(), @settings),
   }
 }

@@ -29,17 +29,21 @@ fn Drone.tick(edit self, flow: Microliters) {
   @meter += flow
   if @outage == :no_radio { return }
 
+  @push_motion()
+  if @outage != :no_flow { @recorder.push_flow(@time, @meter) }
+  @reports.append(@recorder.poll())
+}
+
+fn Drone.push_motion(edit self) {
   match @outage {
     some(:no_fix) => @recorder.push_position(@time, none)
     some(:wild_fixes) => @recorder.push_position(@time, place(F64(@time % 300), 500.0))
-    some(:no_positions) => {}
+    some(:no_positions | :no_radio) => {}
     else => @recorder.push_position(@time, place(@at.x, @at.y))
   }
 
   if @outage != :no_headings { @recorder.push_heading(@time, @heading) }
   if @outage != :no_heights { @recorder.push_height(@time, @height) }
-  if @outage != :no_flow { @recorder.push_flow(@time, @meter) }
-  @reports.append(@recorder.poll())
 }
 
 fn Drone.fly_to(edit self, x: F64, y: F64, flow: Microliters = full_flow) {
@@ -365,6 +369,10 @@ test "lanes that meet exactly report nothing, and a gap between them is found, a
   }
 }
 
+test "a seam that's narrower than a cell is reported" {
+  expect drone_after_lanes(30.0, [3.25, 9.55]).findings() == [[], [(:too_little, 20.0, 40.0, 25.0)]]
+}
+
 test "a pass at half the rate is reported as it ends" {
   var drone = drone_over(rectangle(30.0, 40.0), 10.0, 0.0)
   drone.fly_to(10.0, 40.0, full_flow / 2)
@@ -392,4 +400,102 @@ test "a pass reports its outage, even if the pump stopped before the fix came ba
   drone.rest()
   [[(coverage, area, _, _)]] = drone.findings() else panic("there's one patch")
   expect coverage == :unverified and area > 6.0 * 35.0
+}
+
+// Flies a run as it's described, at the height that gives its width.
+fn Drone.fly_run(edit self, run: Run) {
+  plane = copy @recorder.ground.grid.plane
+  (from, to) = (plane.point_of(run.from), plane.point_of(run.to))
+  @heading = (to - from).x.atan2((to - from).y).to_degrees()
+  @height = run.width_m - 3.0
+  @fly_to(from.x, from.y, 0)
+  @fly_to(to.x, to.y, (run.l_per_ha * 100.0 * run.width_m * 0.5).round().to_int_clamped(0, 99_999))
+}
+
+test "flying the suggested runs finishes the job" {
+  var drone = drone_after_lanes(32.0, [3.0, 13.0])
+  drone.fly_to(19.0, 0.0, 0)
+  drone.fly_to(19.0, 40.0, full_flow / 3)
+  drone.fly_to(25.0, 40.0, 0)
+  drone.fly_to(25.0, 0.0)
+  drone.land()
+  expect drone.reports.map(report => report.runs.size) == [0, 1, 1, 0]
+
+  for run in drone.recorder.survey().runs { drone.fly_run(run) }
+  drone.land()
+  survey = drone.recorder.survey()
+  expect survey.covered_m2 == 32.0 * 40.0 and survey.runs.is_empty()
+}
+
+test "a run over an outage says that it's unverified, and isn't suggested twice" {
+  var drone = drone_over(rectangle(6.0, 60.0), 3.0, 0.0)
+  drone.fly_to(3.0, 20.0)
+  drone.fly_in(:no_fix, 3.0, 40.0)
+  drone.fly_to(3.0, 60.0)
+  drone.land()
+  [run] = copy drone.reports[0].runs else panic("there's one run")
+  expect run.gap_m2 == 123.0 and run.unverified_m2 == 123.0
+
+  drone.fly_run(run)
+  drone.land()
+  expect drone.recorder.survey().runs.is_empty() and drone.spot(3.2, 30.2).coverage == :unverified
+}
+
+// How a station might garble one tick's readings.
+type Mishap =
+  | time(Millis)
+  | position(Place?)
+  | heading(Degrees)
+  | height(Height)
+  | total(Microliters)
+  | outage(Outage?)
+  | swerve(i8, i8)
+  | restart
+  | land
+
+type Mishaps = List<Mishap> where it.size <= 12
+
+test "no run of bad readings loses the record or any liquid" (mishaps: Mishaps) {
+  var drone = drone_over(horseshoe(), 10.0, 0.0, Settings { ..sprayer(), cell_m: 2.0 })
+  var meter = 0, metered = 0
+  for mishap in mishaps {
+    match mishap {
+      :time(time) => drone.time = min(time, 999_999_999_000_000)
+      :position(at) => drone.recorder.push_position(drone.time, at) catch :too_late {}
+      :heading(degrees) => drone.heading = degrees
+      :height(meters) => drone.height = meters
+      :total(total) => drone.meter = min(total, max_microliters - 1_000_000)
+      :outage(outage) => drone.outage = outage
+      :swerve(east, north) => drone.at += point(F64(east), F64(north)).scale(0.1)
+      :restart => {
+        drone.recorder.restart_meter()
+        (drone.meter, meter) = (0, 0)
+      }
+      :land => drone.land()
+    }
+
+    for _ in 0..5 {
+      drone.at.y += 0.5
+      drone.time += 400
+      drone.meter += full_flow
+      drone.push_motion() catch :too_late {}
+      is_refused = drone.meter < meter or metered + drone.meter - meter > max_microliters
+      if drone.outage != :no_flow and is_refused {
+        expect drone.recorder.push_flow(drone.time, drone.meter) fails _
+      } else if drone.outage != :no_flow {
+        drone.recorder.push_flow(drone.time, drone.meter)
+        (meter, metered) = (drone.meter, metered + drone.meter - meter)
+      }
+
+      drone.reports.append(drone.recorder.poll())
+    }
+  }
+
+  drone.land()
+  volumes = drone.recorder.survey().volumes
+  expect volumes.metered_ul == metered
+  expect volumes.field_ul + volumes.outside_ul + volumes.unknown_ul == metered
+  expect drone.reports.sum(report => report.volumes.field_ul) == volumes.field_ul
+  expect drone.reports.sum(report => report.volumes.outside_ul) == volumes.outside_ul
+  expect drone.reports.sum(report => report.volumes.unknown_ul) <= volumes.unknown_ul
 }

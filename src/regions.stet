@@ -65,6 +65,8 @@ pub fn Axis.new() -> Axis { Axis {} }
 
 pub fn Axis.add(edit self, line: Point) { @doubled += line.rotate(line) }
 
+pub fn Axis.add_all(edit self, other: Axis) { @doubled += other.doubled }
+
 // A unit vector, which is east if the lines have no main direction.
 pub fn Axis.direction(self) -> Point {
   angle = @doubled.y.atan2(@doubled.x) / 2.0

@@ -36,10 +36,20 @@ pub fn cells(ground: Ground, pass: Pass, spray_width: F64) -> List<Size> {
 fn Wake.includes(self, cell: Size) -> Bool {
   if @ground.coverage(cell) != :too_little { return @pass.cells.has(cell) }
 
-  // The cells where a pass starts or stops are only partly sprayed, and may be finished later.
   at = @ground.grid.center(cell)
-  @is_passed_by(at)
-    and (not @is_worked(cell) or (@carries_on(at + @along) and @carries_on(at - @along)))
+  if not @is_passed_by(at) { return false }
+  if not @is_worked(cell) { return true }
+
+  // The rim of an earlier pass that was too thin belongs with that pass's report.
+  is_old_rim = [@across, -@across].any(step => @was_thin(at + step) and @was_thin(at + step + step))
+
+  // The cells where a pass starts or stops are only partly sprayed, and may be finished later.
+  not is_old_rim and @carries_on(at + @along) and @carries_on(at - @along)
+}
+
+fn Wake.was_thin(self, at: Point) -> Bool {
+  cell = @ground.grid.field_cell_at(at) else return false
+  @is_worked(cell) and @ground.is_short(cell) and not @pass.cells.has(cell)
 }
 
 fn Wake.carries_on(self, at: Point) -> Bool {
