@@ -4,3 +4,9 @@ set -eu
 
 stet build --lib rust coverage.stet -o dist/rust
 cargo test --offline --quiet --manifest-path hosts/rust/Cargo.toml
+
+# The demo finds each of its flight's three flaws.
+cargo run --offline --quiet --manifest-path hosts/rust/Cargo.toml > dist/demo.txt
+grep -q '^  TooLittle: 138 m2' dist/demo.txt
+grep -q '^  TooMuch: 136 m2' dist/demo.txt
+grep -q '^  Unverified: 184 m2' dist/demo.txt

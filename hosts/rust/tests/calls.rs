@@ -4,10 +4,7 @@ use stet_coverage::{stet, Place, Recorder, RecorderNewFailure, Refusal, Settings
 
 /// A place near Rosario. A unit is about a meter.
 fn place(east: i64, north: i64) -> Place {
-    Place {
-        latitude_e7: -330_000_000 + north * 90,
-        longitude_e7: -610_000_000 + east * 107,
-    }
+    Place { latitude_e7: -330_000_000 + north * 90, longitude_e7: -610_000_000 + east * 107 }
 }
 
 fn field() -> [Place; 4] {
@@ -22,9 +19,7 @@ fn settings() -> Settings {
 fn fly(recorder: &mut Recorder) {
     for tick in 0..=30 {
         let time = tick * 200;
-        recorder
-            .push_position(time, Some(&place(10, 5 + tick)))
-            .unwrap();
+        recorder.push_position(time, Some(&place(10, 5 + tick))).unwrap();
         recorder.push_heading(time, 0.0).unwrap();
         recorder.push_height(time, 3.0).unwrap();
         recorder.push_flow(time, tick * 30_000).unwrap();
@@ -47,10 +42,7 @@ fn a_pass_lands_on_the_field() {
 fn bad_readings_leave_the_record_as_it_was() {
     let mut recorder = Recorder::new(&field(), &settings()).unwrap();
     fly(&mut recorder);
-    let off_the_globe = Place {
-        latitude_e7: i64::from(i32::MAX),
-        longitude_e7: 0,
-    };
+    let off_the_globe = Place { latitude_e7: i64::from(i32::MAX), longitude_e7: 0 };
     assert!(recorder.push_position(3100, Some(&off_the_globe)).is_err());
     assert!(recorder.push_heading(3100, f64::NAN).is_err());
     assert!(recorder.push_heading(3100, 655.35).is_err());
@@ -73,10 +65,7 @@ fn a_bad_job_is_refused_with_a_reason() {
         Err(stet::Error::Failed(RecorderNewFailure::BadBoundary(_)))
     ));
 
-    let wide_boom = Settings {
-        boom_width_m: 7.0,
-        ..settings()
-    };
+    let wide_boom = Settings { boom_width_m: 7.0, ..settings() };
     let error = Recorder::new(&field(), &wide_boom).unwrap_err();
     assert!(error.to_string().contains("boom_width_m"), "{error}");
 }

@@ -1,0 +1,64 @@
+//! Records a whole job at its real size. Set SIDE_M and JITTER_M to try others.
+
+use station::drone::{place, settings, Drone};
+use std::time::{Duration, Instant};
+use stet_coverage::{Coverage, Recorder};
+
+fn setting(name: &str, default: f64) -> f64 {
+    std::env::var(name).map_or(default, |text| text.parse().unwrap())
+}
+
+#[test]
+fn one_skipped_lane_is_found_in_a_hundred_hectares() {
+    let lanes = (setting("SIDE_M", 1002.0) / 6.0) as i32;
+    let side = f64::from(lanes) * 6.0;
+    let corners = [place(0.0, 0.0), place(side, 0.0), place(side, side), place(0.0, side)];
+    let mut recorder = Recorder::new(&corners, &settings()).unwrap();
+
+    let start = Instant::now();
+    assert_eq!(recorder.survey().unwrap().runs.len(), lanes as usize);
+    println!("survey of the unsprayed field: {:?}", start.elapsed());
+
+    let mut drone = Drone::new(setting("JITTER_M", 0.02));
+    let (mut passes, mut slowest, start) = (Vec::new(), Duration::ZERO, Instant::now());
+    for lane in (0..lanes).filter(|lane| *lane != 7) {
+        let east = f64::from(lane) * 6.0 + 3.0;
+        let (from, to) = if lane % 2 == 0 { (-1.0, side + 1.0) } else { (side + 1.0, -1.0) };
+        drone.spray((east, from), (east, to));
+        if lane == lanes - 1 {
+            drone.fly_home();
+        }
+
+        for packet in drone.packets() {
+            let call = Instant::now();
+            passes.extend(station::receive(&mut recorder, &packet).unwrap());
+            slowest = slowest.max(call.elapsed());
+        }
+    }
+    passes.extend(recorder.end_flight().unwrap());
+    println!("recording: {:?}, and its slowest packet: {slowest:?}", start.elapsed());
+
+    let start = Instant::now();
+    let survey = recorder.survey().unwrap();
+    println!(
+        "survey: {:?}, with {} patches and {} runs",
+        start.elapsed(),
+        survey.patches.len(),
+        survey.runs.len()
+    );
+
+    let volumes = &survey.volumes;
+    assert_eq!(volumes.field_ul + volumes.outside_ul + volumes.unknown_ul, volumes.metered_ul);
+    assert_eq!((volumes.metered_ul, volumes.unknown_ul), (drone.meter_ul, 0));
+    assert_eq!(passes.len(), lanes as usize - 1);
+
+    let flawed: Vec<_> = passes.iter().filter(|pass| !pass.patches.is_empty()).collect();
+    assert_eq!(flawed.iter().map(|pass| pass.number).collect::<Vec<_>>(), [8]);
+    for (patches, runs) in [(&flawed[0].patches, &flawed[0].runs), (&survey.patches, &survey.runs)]
+    {
+        assert_eq!((patches.len(), runs.len()), (1, 1));
+        assert_eq!(patches[0].coverage, Coverage::TooLittle);
+        assert!((patches[0].area_m2 / (6.0 * side) - 1.0).abs() < 0.02);
+        assert!((runs[0].length_m - side).abs() < 1.0);
+    }
+}
