@@ -499,3 +499,14 @@ test "no run of bad readings loses the record or any liquid" (mishaps: Mishaps) 
   expect drone.reports.sum(report => report.volumes.outside_ul) == volumes.outside_ul
   expect drone.reports.sum(report => report.volumes.unknown_ul) <= volumes.unknown_ul
 }
+
+test "an outage isn't reported again by the next lane" {
+  var drone = drone_over(rectangle(30.0, 60.0), 3.0, 0.0)
+  drone.fly_to(3.0, 20.0)
+  drone.fly_in(:no_fix, 3.0, 40.0)
+  drone.fly_to(3.0, 60.0)
+  drone.fly_to(9.0, 60.0, 0)
+  drone.fly_to(9.0, 0.0)
+  drone.land()
+  expect drone.reports.map(report => report.patches.size) == [1, 0]
+}

@@ -34,8 +34,15 @@ pub fn cells(ground: Ground, pass: Pass, spray_width: F64) -> List<Size> {
 }
 
 fn Wake.includes(self, cell: Size) -> Bool {
-  if @ground.coverage(cell) != :too_little { return @pass.cells.has(cell) }
+  match @ground.coverage(cell) {
+    :too_little => @is_missed(cell)
+    :too_much | :covered => @pass.cells.has(cell)
+    // A pass that only brushes an earlier outage doesn't report it again.
+    :unverified => @pass.cells.has(cell) and @pass.volumes.unknown_ul > 0
+  }
+}
 
+fn Wake.is_missed(self, cell: Size) -> Bool {
   at = @ground.grid.center(cell)
   if not @is_passed_by(at) { return false }
   if not @is_worked(cell) { return true }
