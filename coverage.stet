@@ -44,6 +44,8 @@ pub type Recorder {
   // The way that the finished passes mostly lie.
   course: Axis = Axis.new(),
 }
+  // **No liquid is lost or invented.** Only a flow reading changes the total.
+  claim every method except [push_flow] { @ground.ledger.metered == old @ground.ledger.metered }
 
 // Starts a job on the field that has these corners, listed in order in either direction.
 export fn Recorder.new(corners: [Place], settings: Settings) -> Recorder
@@ -73,6 +75,15 @@ export fn Recorder.push_height(edit self, time_ms: Millis, meters: Height) fails
 // Records the flow meter's running total, in microliters. The job counts from the first one. Keep
 // pushing these while the pump is off, since a silent meter counts as an outage.
 export fn Recorder.push_flow(edit self, time_ms: Millis, total_ul: Microliters) fails Refusal {
+  // **No liquid is lost or invented.** Whatever its time, all that the meter gained is counted.
+  spec gain = total_ul - (old @meter else total_ul)
+  claim succeeds == (gain >= 0 and old @ground.ledger.metered + gain <= max_microliters)
+  claim if succeeds {
+    @meter == total_ul and @ground.ledger.metered == old @ground.ledger.metered + gain
+  }
+
+  claim if fails { identical(self, old self) }
+
   amount = total_ul - (@meter else total_ul)
   if amount < 0 { fail :meter_went_back }
   if amount > max_microliters - @ground.ledger.metered { fail :meter_overflow }
@@ -167,7 +178,15 @@ fn Recorder.end_pass(edit self, edit reports: List<PassReport>) {
 }
 
 // Where the job's liquid has gone. What's waiting for other readings counts as unknown until then.
-export fn Recorder.volumes(self) -> Volumes { @ground.ledger.volumes() }
+export fn Recorder.volumes(self) -> Volumes {
+  // **No liquid is lost or invented.**
+  claim result.field_ul + result.outside_ul + result.unknown_ul == result.metered_ul
+  claim result.field_ul >= 0 and result.outside_ul >= 0 and result.unknown_ul >= 0
+  claim result.metered_ul == @ground.ledger.metered
+    and result.field_ul == @ground.ledger.cells.sum()
+
+  @ground.ledger.volumes()
+}
 
 // What's known about one cell of the field.
 pub data Spot {
@@ -199,6 +218,8 @@ pub data Survey {
 // Looks over the whole field, as before packing up. Call `end_flight` first, so that no liquid is
 // still waiting. Its time grows with the field, so it isn't for calling with each reading.
 export fn Recorder.survey(self) -> Survey {
+  claim result.volumes == @volumes()
+
   var counts = [0; 4], flawed = List<Size>()
   for cell, is_in in @ground.grid.in_field {
     if not is_in { continue }

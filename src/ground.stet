@@ -65,6 +65,8 @@ pub fn Ground.receive(edit self, amount: Microliters) {
 // Puts a slice's liquid where it fell. If that isn't known, it marks where it's likely to have.
 // Returns the cells that it affected, some of them more than once.
 pub fn Ground.apply(edit self, slice: Slice) -> List<Size> {
+  claim @ledger.metered == old @ledger.metered
+
   var cells = @follow(slice)
   if slice.spray is some((from, to)) and slice.is_wet {
     shares = sweep.shares(@grid, from, to)
