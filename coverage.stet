@@ -46,6 +46,7 @@ pub type Recorder {
 }
   // **No liquid is lost or invented.** Only a flow reading changes the total.
   claim every method except [push_flow] { @ground.ledger.metered == old @ground.ledger.metered }
+  claim every method { @ground.grid.boundary == old @ground.grid.boundary }
 
 // Starts a job on the field that has these corners, listed in order in either direction.
 export fn Recorder.new(corners: [Place], settings: Settings) -> Recorder
@@ -114,9 +115,16 @@ pub data PassReport {
   runs: List<Run>,
 }
 
+// **A run never leaves the field.**
+spec fn runs_stay_within(reports: [PassReport], boundary: Boundary) -> Bool {
+  every report in reports { runs.stay_within(report.runs, boundary) }
+}
+
 // Places the liquid whose readings have all had time to arrive, and returns the passes that have
 // ended. That trails the drone by `max_gap_ms` and `max_delay_ms` together.
 export fn Recorder.poll(edit self) -> List<PassReport> {
+  claim runs_stay_within(result, @ground.grid.boundary)
+
   var reports = @record_until(@timeline.settled_until())
   if @timeline.is_meter_silent() and not @ground.is_blind() { @end_pass(edit reports) }
   reports
@@ -125,6 +133,8 @@ export fn Recorder.poll(edit self) -> List<PassReport> {
 // Places all the liquid that's still waiting, and returns the flight's remaining passes. The next
 // flight's clock may start from any time.
 export fn Recorder.end_flight(edit self) -> List<PassReport> {
+  claim runs_stay_within(result, @ground.grid.boundary)
+
   @timeline.end_flight()
   var reports = @record_until(Int.max_value())
   @end_pass(edit reports)
@@ -134,6 +144,8 @@ export fn Recorder.end_flight(edit self) -> List<PassReport> {
 }
 
 fn Recorder.record_until(edit self, time: Int) -> List<PassReport> {
+  claim runs_stay_within(result, @ground.grid.boundary)
+
   var reports = List<PassReport>()
   for slice in @timeline.take_slices(time) {
     if slice.is_wet and @pass is some(pass) and pass.has_turned(slice) { @end_pass(edit reports) }
@@ -160,6 +172,10 @@ fn Recorder.record(edit self, slice: Slice) {
 }
 
 fn Recorder.end_pass(edit self, edit reports: List<PassReport>) {
+  claim if runs_stay_within(old reports, @ground.grid.boundary) {
+    runs_stay_within(reports, @ground.grid.boundary)
+  }
+
   pass = @pass.take() else return
   @pass_count += 1
   @last_pass_ends = pass.ends
@@ -219,6 +235,7 @@ pub data Survey {
 // still waiting. Its time grows with the field, so it isn't for calling with each reading.
 export fn Recorder.survey(self) -> Survey {
   claim result.volumes == @volumes()
+  claim runs.stay_within(result.runs, @ground.grid.boundary)
 
   var counts = [0; 4], flawed = List<Size>()
   for cell, is_in in @ground.grid.in_field {

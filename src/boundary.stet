@@ -50,6 +50,16 @@ pub fn Boundary.new(corners: [Place]) -> Boundary fails BadBoundary {
 
 // Whether the whole straight line is in the field, without touching its edge.
 pub fn Boundary.holds(self, line: Edge) -> Bool {
+  // It starts inside, since a ray from there crosses the boundary an odd number of times, and it
+  // never meets the boundary.
+  claim if result {
+    @edges.count(edge => passes_east_of(edge, line.from)) % 2 == 1
+  }
+
+  claim if result {
+    every edge in @edges { are_apart(line, edge) }
+  }
+
   @edges.all(edge => are_apart(line, edge))
     and @edges.count(edge => passes_east_of(edge, line.from)) % 2 == 1
 }
@@ -96,4 +106,47 @@ fn compass(edge: Edge) -> (Int, Int) {
   north = edge.to.latitude_e7 - edge.from.latitude_e7
   east = edge.to.longitude_e7 - edge.from.longitude_e7
   (north.sign(), east.sign())
+}
+
+// Whether the point that's i/n of the way along `a` is also j/n of the way along `b`.
+spec fn meet_at(a: Edge, b: Edge, i: Int, j: Int, n: Int) -> Bool {
+  (n - i) * a.from.latitude_e7 + i * a.to.latitude_e7
+      == (n - j) * b.from.latitude_e7 + j * b.to.latitude_e7
+    and (n - i) * a.from.longitude_e7 + i * a.to.longitude_e7
+      == (n - j) * b.from.longitude_e7 + j * b.to.longitude_e7
+}
+
+// **A run never leaves the field.** No point of a line that's held is on any edge of the field.
+pub proof fn held_lines_touch_no_edge(
+  field: Boundary,
+  line: Edge,
+  edge: Edge,
+  i: Int,
+  j: Int,
+  n: Int,
+) {
+  require field.edges.has(edge), n > 0, 0 <= i <= n, 0 <= j <= n
+  claim if field.holds(line) { not meet_at(line, edge, i, j, n) }
+
+  cannot_meet(line, edge, i, j, n)
+  cannot_meet(edge, line, j, i, n)
+}
+
+proof fn cannot_meet(a: Edge, b: Edge, i: Int, j: Int, n: Int) {
+  require n > 0, 0 <= i <= n, 0 <= j <= n
+  claim if is_south_or_west_of(a, b) or is_beside(a, b) { not meet_at(a, b, i, j, n) }
+
+  stays_between(a.from.latitude_e7, a.to.latitude_e7, i, n)
+  stays_between(b.from.latitude_e7, b.to.latitude_e7, j, n)
+  stays_between(a.from.longitude_e7, a.to.longitude_e7, i, n)
+  stays_between(b.from.longitude_e7, b.to.longitude_e7, j, n)
+
+  // A point's side changes steadily along `a`, and is zero on `b`.
+  stays_between(side(b, a.from), side(b, a.to), i, n)
+  prove if meet_at(a, b, i, j, n) { (n - i) * side(b, a.from) + i * side(b, a.to) == 0 }
+}
+
+proof fn stays_between(from: Int, to: Int, i: Int, n: Int) {
+  require 0 <= i <= n
+  claim n * min(from, to) <= (n - i) * from + i * to <= n * max(from, to)
 }

@@ -1,7 +1,7 @@
 // Plans straight runs over the gaps. Each gap is divided into lanes in a few likely directions, and
 // the best set is kept. What that leaves is planned again, so a bent gap gets a run for each leg.
 
-import ./boundary { Edge, Place }
+import ./boundary { Boundary, Edge, Place }
 import ./ground { Ground }
 import ./plane { Point, distance_to_segment }
 import ./regions
@@ -22,6 +22,10 @@ pub data Run {
   unverified_m2: F64,
 }
 
+pub spec fn stay_within(runs: [Run], boundary: Boundary) -> Bool {
+  every run in runs { boundary.holds(Edge { from: run.from, to: run.to }) }
+}
+
 // A run with the cells that it covers.
 type Proposal { run: Run, cells: List<Size> }
 
@@ -30,6 +34,9 @@ type Planner { ground: read Ground, settings: Settings, edges: List<(Point, Poin
 // Plans runs over those of the cells that aren't known to have enough. The cells are in ascending
 // order, and `course` is the direction that the job is being flown in.
 pub fn plan(ground: Ground, cells: [Size], course: Point, settings: Settings) -> List<Run> {
+  // **A run never leaves the field.**
+  claim stay_within(result, ground.grid.boundary)
+
   grid = ground.grid
   edges =
     grid.boundary.edges.map(edge => (grid.plane.point_of(edge.from), grid.plane.point_of(edge.to)))
@@ -53,6 +60,12 @@ pub fn plan(ground: Ground, cells: [Size], course: Point, settings: Settings) ->
   runs
 }
 
+spec fn Planner.are_within_field(self, proposals: [Proposal]) -> Bool {
+  every proposal in proposals {
+    @ground.grid.boundary.holds(Edge { from: proposal.run.from, to: proposal.run.to })
+  }
+}
+
 fn Planner.gaps_in(self, cells: [Size]) -> List<List<Size>> {
   regions.connected(@ground.grid, cells, @settings.min_patch_m2)
 }
@@ -69,6 +82,8 @@ fn left_over(gap: [Size], proposals: [Proposal]) -> List<Size> {
 }
 
 fn Planner.best_proposals(self, gap: [Size], course: Point) -> List<Proposal> {
+  claim @are_within_field(result)
+
   var best = List<Proposal>()
   for along in [course, regions.long_axis(@ground.grid, gap), @nearest_edge_direction(gap[0])] {
     var proposals = @proposals(gap, along)
@@ -104,6 +119,8 @@ fn Planner.yield(self, proposals: [Proposal]) -> F64 {
 }
 
 fn Planner.proposals(self, gap: [Size], along: Point) -> List<Proposal> {
+  claim @are_within_field(result)
+
   var found = List<Proposal>()
   for lane in take @lanes(gap, along.perpendicular()) {
     for stretch in @stretches(lane, along) {
@@ -176,6 +193,8 @@ fn Planner.without_spurs(self, stretch: [Size], across: Point) -> List<Size> {
 
 // A run down the middle of a stretch, for each part of that line that's within the field.
 fn Planner.within_field(self, stretch: [Size], along: Point) -> List<Proposal> {
+  claim @are_within_field(result)
+
   grid = @ground.grid
   across = along.perpendicular()
   (low, high) = regions.extent(grid, stretch, across)
