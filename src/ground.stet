@@ -22,6 +22,14 @@ pub type Ground {
   // The spray's width, if liquid has flowed since the drone was last seen.
   blind_width: F64? = none,
 }
+  claim @least >= 1
+  // **An outage is never shown as covered.** Nothing clears its mark.
+  claim every method {
+    @is_unverified.size == old @is_unverified.size
+      and every cell, was_unverified in old @is_unverified {
+        @is_unverified[cell] or not was_unverified
+      }
+  }
 
 // A liter on each hectare is 100 microliters on each square meter.
 const microliters_per_m2 = 100.0
@@ -46,6 +54,10 @@ pub fn Ground.mean_rate(self, cells: [Size]) -> F64 {
 pub fn Ground.is_short(self, cell: Size) -> Bool { @ledger.cells[cell] < @least }
 
 pub fn Ground.coverage(self, cell: Size) -> Coverage {
+  // **An outage is never shown as covered.**
+  claim (result == :unverified) == @is_unverified[cell]
+  claim if result is :covered | :too_much { @ledger.cells[cell] > 0 }
+
   if @is_unverified[cell] { return :unverified }
   if @is_short(cell) {
     :too_little
@@ -66,6 +78,9 @@ pub fn Ground.receive(edit self, amount: Microliters) {
 // Returns the cells that it affected, some of them more than once.
 pub fn Ground.apply(edit self, slice: Slice) -> List<Size> {
   claim @ledger.metered == old @ledger.metered
+
+  // **An outage is never shown as covered.** Liquid with no place stays unknown.
+  claim if slice.spray is none { @ledger == old @ledger }
 
   var cells = @follow(slice)
   if slice.spray is some((from, to)) and slice.is_wet {

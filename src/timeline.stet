@@ -5,7 +5,7 @@ import ./ledger { Microliters, split }
 import ./plane { Point }
 import ./settings { Settings }
 import ./sweep { Pose, turn_between }
-import ./track { Millis, Track }
+import ./track { Millis, Sample, Track }
 
 // A short stretch of the flight, in which no sensor gave a reading.
 pub data Slice {
@@ -96,8 +96,25 @@ pub fn Timeline.end_flight(edit self) {
   }
 }
 
+// Whether the span lies between two positions in a row that both have a fix, and are close in time.
+spec fn had_fix(positions: [Sample<Point?>], from: Int, to: Int, max_gap: Int) -> Bool {
+  any i in 1..positions.size {
+    positions[i - 1].value is not none
+      and positions[i].value is not none
+      and positions[i - 1].time <= from
+      and to <= positions[i].time
+      and positions[i].time - positions[i - 1].time <= max_gap
+  }
+}
+
 // Removes the doses that end by `time`, and returns their slices in order.
 pub fn Timeline.take_slices(edit self, time: Int) -> List<Slice> {
+  // **An outage is never shown as covered.** No liquid is given a place during one.
+  claim every slice in result {
+    slice.spray is none
+      or had_fix(old @positions.samples, slice.from, slice.to, @settings.max_gap_ms)
+  }
+
   ready = @doses.partition_point(dose => dose.until <= time)
   var slices = List<Slice>()
   for i in 0..ready {
@@ -117,6 +134,11 @@ pub fn Timeline.take_slices(edit self, time: Int) -> List<Slice> {
 }
 
 fn Timeline.slices_of(self, dose: Dose, from: Int) -> List<Slice> {
+  claim result.sum(slice => slice.amount) == dose.amount
+  claim every slice in result {
+    slice.spray is none or had_fix(@positions.samples, slice.from, slice.to, @settings.max_gap_ms)
+  }
+
   var times: List<Int> = [from], durations = List<Size>(), now = from
   while now < dose.until {
     next = @next_reading(now, dose.until)
@@ -148,6 +170,8 @@ fn Timeline.next_reading(self, time: Int, limit: Int) -> Int {
 }
 
 fn Timeline.path(self, from: Int, to: Int) -> (Point, Point)? {
+  claim result is none or had_fix(@positions.samples, from, to, @settings.max_gap_ms)
+
   fixes = try @positions.around(from, to, @settings.max_gap_ms)
   (first, second) = (try fixes.first.value, try fixes.second.value)
   seconds = F64(fixes.second.time - fixes.first.time) / 1000.0

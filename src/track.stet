@@ -18,6 +18,7 @@ pub type Track<T: Plain> {
   // one.
   pub readonly heard_at: Millis = 0,
 }
+  claim every i in 1..@samples.size { @samples[i - 1].time < @samples[i].time }
 
 pub fn Track.new() -> Track<T> { Track {} }
 
