@@ -18,13 +18,14 @@ pub type Degrees = F64 where -360.0 <= it <= 360.0
 pub type Height = F64 where 0.0 <= it <= 100_000.0
 
 // Why a reading was refused. The recorder is left as it was.
-pub type Refusal = too_late | meter_went_back | meter_overflow
+pub type Refusal = too_late | meter_went_back | meter_jumped | meter_overflow
 
 Refusal is Shown {
   fn text(self) -> Text {
     match self {
       :too_late => "that part of the flight is already recorded: raise max_delay_ms"
       :meter_went_back => "the meter's total is less than it was: if it was zeroed, restart it"
+      :meter_jumped => "the meter's total has gained more than max_meter_step_ul"
       :meter_overflow => "the job would come to more than a billion liters"
     }
   }
@@ -78,7 +79,9 @@ export fn Recorder.push_height(edit self, time_ms: Millis, meters: Height) fails
 export fn Recorder.push_flow(edit self, time_ms: Millis, total_ul: Microliters) fails Refusal {
   // **No liquid is lost or invented.** Whatever its time, all that the meter gained is counted.
   spec gain = total_ul - (old @meter else total_ul)
-  claim succeeds == (gain >= 0 and old @ground.ledger.metered + gain <= max_microliters)
+  claim succeeds
+    == (0 <= gain <= @settings.max_meter_step_ul
+      and old @ground.ledger.metered + gain <= max_microliters)
   claim if succeeds {
     @meter == total_ul and @ground.ledger.metered == old @ground.ledger.metered + gain
   }
@@ -87,6 +90,7 @@ export fn Recorder.push_flow(edit self, time_ms: Millis, total_ul: Microliters) 
 
   amount = total_ul - (@meter else total_ul)
   if amount < 0 { fail :meter_went_back }
+  if amount > @settings.max_meter_step_ul { fail :meter_jumped }
   if amount > max_microliters - @ground.ledger.metered { fail :meter_overflow }
 
   @meter = total_ul
@@ -94,8 +98,8 @@ export fn Recorder.push_flow(edit self, time_ms: Millis, total_ul: Microliters) 
   @timeline.add_flow(time_ms, amount)
 }
 
-// Says that the meter has been zeroed, as by a change of battery, so all of its next total is new.
-export fn Recorder.restart_meter(edit self) { @meter = 0 }
+// Says that the meter now counts from this total, which is 0 if a change of battery has zeroed it.
+export fn Recorder.restart_meter(edit self, total_ul: Microliters) { @meter = total_ul }
 
 // A finished pass. It ends when the pump stops or the drone turns.
 pub data PassReport {

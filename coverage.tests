@@ -128,12 +128,30 @@ test "the meter is followed across restarts and flights" {
   expect recorder.push_flow(1200, 599) fails :meter_went_back
   _ = recorder.end_flight()
   recorder.push_flow(0, 620)
-  recorder.restart_meter()
+  recorder.restart_meter(0)
   recorder.push_flow(100, 3)
-  recorder.restart_meter()
-  expect recorder.push_flow(200, max_microliters) fails :meter_overflow
+  recorder.restart_meter(9000)
+  recorder.push_flow(200, 9004)
   _ = recorder.end_flight()
-  expect recorder.volumes() == Volumes { metered_ul: 123, unknown_ul: 123 }
+  expect recorder.volumes() == Volumes { metered_ul: 127, unknown_ul: 127 }
+}
+
+test "a garbled total is refused, and the true ones carry on" {
+  var drone = drone_over(rectangle(30.0, 40.0), 10.0, 0.0)
+  drone.fly_to(10.0, 20.0)
+  expect drone.recorder.push_flow(drone.time + 50, 0xffff_ffff) fails :meter_jumped
+  drone.fly_to(10.0, 40.0)
+  drone.land()
+  expect drone.recorder.volumes().metered_ul == 80 * full_flow
+}
+
+test "a total that the ledger couldn't hold is refused" {
+  settings = Settings { ..sprayer(), max_meter_step_ul: max_microliters }
+  var recorder = Recorder.new(rectangle(10.0, 10.0), settings)
+  recorder.restart_meter(0)
+  recorder.push_flow(100, max_microliters)
+  recorder.restart_meter(0)
+  expect recorder.push_flow(200, 1) fails :meter_overflow
 }
 
 test "a reading is refused once its part of the flight is recorded, until the next flight" {
@@ -468,7 +486,7 @@ test "no run of bad readings loses the record or any liquid" (mishaps: Mishaps) 
       :outage(outage) => drone.outage = outage
       :swerve(east, north) => drone.at += point(F64(east), F64(north)).scale(0.1)
       :restart => {
-        drone.recorder.restart_meter()
+        drone.recorder.restart_meter(0)
         (drone.meter, meter) = (0, 0)
       }
       :land => drone.land()
@@ -479,7 +497,7 @@ test "no run of bad readings loses the record or any liquid" (mishaps: Mishaps) 
       drone.time += 400
       drone.meter += full_flow
       drone.push_motion() catch :too_late {}
-      is_refused = drone.meter < meter or metered + drone.meter - meter > max_microliters
+      is_refused = drone.meter < meter or drone.meter - meter > 500_000_000
       if drone.outage != :no_flow and is_refused {
         expect drone.recorder.push_flow(drone.time, drone.meter) fails _
       } else if drone.outage != :no_flow {

@@ -1,6 +1,8 @@
 // Describes the sprayer and the job. The ranges are far wider than any farm drone needs. They catch
 // a number in the wrong unit, and bound the work that one reading can cause.
 
+import ./ledger { Microliters }
+
 pub type Rate = F64 where 0.1 <= it <= 100_000.0
 pub type Length = F64 where 0.1 <= it <= 100.0
 pub type BoomWidth = F64 where 0.0 <= it <= 100.0
@@ -42,6 +44,10 @@ pub data Settings {
   max_delay_ms: Delay = 2000,
   // Two positions that are farther apart than this speed allows count as an outage.
   max_speed_m_per_s: Speed = 30.0,
+  // The most that the meter's total may gain in one reading. The default is 500 L, which is more
+  // than a tank. If a garbled total were accepted, the true ones after it would all seem to go
+  // back.
+  max_meter_step_ul: Microliters = 500_000_000,
 }
   where boom_width_m <= spray_width_m, "boom_width_m can't be more than spray_width_m",
     spray_height_m <= max_height_m, "spray_height_m can't be more than max_height_m"
