@@ -8,6 +8,9 @@
    lost radio packet loses no liquid. A station that only has a rate has to add it up.
 3. **Does a run's spray have to stay within the field too?** Only its line of flight does. Where a
    run meets the boundary at a slant, a corner of its spray can fall outside.
+4. **Where was the drone in an outage?** Nobody knows, so the ground that's marked `unverified` is
+   the straight line between the fixes on either side. If it curved, the ground that it really
+   crossed gets nothing from that pass, and shows only what other passes put there.
 
 ## Rules that must always hold
 1. **No liquid is lost or invented.** Every milliliter that the meter counts is in the field,
@@ -15,6 +18,37 @@
 2. **Ground crossed during a positioning outage is never shown as covered.**
 3. **A suggested run never leaves the field.**
 4. **The map shows where the liquid fell,** in turns too, and however the radio shuffles the sensors.
-5. **I'm told of a missed strip or a doubled patch when the pass that made it ends,** and ground
-   that I haven't reached yet isn't called missed.
+5. **I'm told of a doubled patch, or a strip missed between passes, when the pass that made it
+   ends,** and ground that I haven't reached yet isn't called missed.
 6. **A bad reading never costs me the job's record.**
+
+## Other rules
+The settings and their defaults are in src/settings.stet.
+
+**The field**
+- It's one outline with no holes, which may be concave but may not touch itself.
+- A cell is in the field if its center is, and all the liquid on it counts the same way.
+
+**Readings**
+- A position, heading or height replaces one with the same time, and is refused once that time has
+  been recorded. A height below zero is refused.
+- The job counts from the first flow reading. A total that goes back, or gains more than
+  `max_meter_step_ul`, is refused.
+- Liquid has an unknown location if any sensor is silent for over `max_gap_ms`, the fix is lost or
+  jumps, the drone is above `max_height_m`, or a flow reading's time is out of order. The ground along
+  the drone's path is then `unverified`. With the pump off, an outage marks nothing.
+- Liquid that's still waiting for other readings counts as unknown. So does what the meter gains
+  between flights, which belongs to no pass.
+- If the readings stop while the pump is on, the last moment of spraying is unverified.
+
+**Passes**
+- A pass ends when the pump has been off for `pause_ms`, the meter falls silent, the course turns by
+  over 45 degrees, or the flight ends. One that's in a positioning outage waits for the next fix.
+- A pass reports ground with too little if it flew over it, skipped it with the pump off and then
+  carried on in the same lane, or closed it in to a gap of at most 1.5 spray widths. Wider gaps, and
+  those at the field's edge, are only in the survey.
+
+**Runs**
+- They cover ground that isn't known to have enough, including unverified ground, and say how much
+  of that there is.
+- They keep about 2 cm from the boundary. Scraps under `min_patch_m2` get no run.

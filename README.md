@@ -1,4 +1,89 @@
 # Field Coverage Recorder
 
-A library for a Rust ground station. It turns a farm drone's positions and fertilizer flow into
-applied amounts on the ground.
+A library for a Rust ground station. Push it a spraying drone's positions, headings, heights and
+flow readings, and it works out how much liquid fell on each cell of the field. As each pass ends it
+reports the missed strips and doubled patches, with straight runs that would cover the gaps.
+
+## Try it
+
+    stet build --lib rust coverage.stet -o dist/rust
+    cargo run --manifest-path hosts/rust/Cargo.toml
+
+The demo records a simulated flight with a lane out of place and a positioning outage, and prints
+each pass, a map and the runs to fly. To ship the crate, build it with `stet release` in place of
+`stet build`.
+
+## Use it
+
+Add `stet_coverage = { path = "dist/rust" }` to your dependencies. `cargo doc` describes each call
+and setting, and hosts/rust/src/lib.rs is a receive loop to start from.
+
+```rust
+use stet_coverage::{Place, Recorder, Settings};
+
+fn main() -> Result<(), Box<dyn std::error::Error>> {
+    // Places are in ten-millionths of a degree, as in MAVLink.
+    let at = |north: i64, east: i64| Place {
+        latitude_e7: -330_000_000 + north,
+        longitude_e7: -610_000_000 + east,
+    };
+    let corners = [at(0, 0), at(0, 1284), at(4500, 1284), at(4500, 0)];
+
+    // 50 L/ha, with a spray that's 6 m wide from a height of 3 m, and 3 m wide at the nozzles.
+    let mut recorder = Recorder::new(&corners, &Settings::with_defaults(50.0, 6.0, 3.0, 3.0))?;
+
+    let mut passes = Vec::new();
+    for tick in 0..=50 {
+        let time_ms = tick * 200;
+        let results = [
+            recorder.push_position(time_ms, Some(&at(tick * 90, 321))), // None if there's no fix.
+            recorder.push_heading(time_ms, 0.0),
+            recorder.push_height(time_ms, 3.0),
+            recorder.push_flow(time_ms, tick * 30_000), // The meter's total, in microliters.
+        ];
+        for error in results.into_iter().filter_map(Result::err) {
+            eprintln!("skipped a reading: {error}"); // The job carries on.
+        }
+        passes.extend(recorder.poll()?);
+    }
+    passes.extend(recorder.end_flight()?);
+
+    let survey = recorder.survey()?;
+    println!("{} pass, {} m2 to go, {} run", passes.len(), survey.too_little_m2, survey.runs.len());
+    Ok(()) // It prints: 1 pass, 300 m2 to go, 1 run
+}
+```
+
+- **Stamp every reading with when it was measured, on one clock.** The sensors may have different
+  rates, and may arrive up to `max_delay_ms` out of step.
+- **Keep pushing flow readings while the pump is off.** If the meter is zeroed or swapped, call
+  `restart_meter`.
+- **Volumes are whole microliters,** since a cell gets only about a milliliter.
+- **The map is as good as the positions.** Half-meter cells need an RTK fix: fixes that jitter by
+  30 cm give thousands of false patches in 100 ha. The spray is taken to be even across its width,
+  with no wind. The record is in memory only.
+
+A 100 ha job, which is nine hours of flight, takes about 5 s to record, and 20 ms at each pass's
+end. The default limit of 500 ha takes 24 s, and surveying it unsprayed takes 5 s and 900 MB.
+
+## What's proved, and what's tested
+
+**Proved**
+- The field, outside and unknown volumes are never negative, and add up exactly to the metered
+  volume. The field's is the sum of its cells. The metered volume grows by just what the meter gains
+  in each accepted reading, and a refused flow reading changes nothing.
+- Liquid is put on the ground only between two positions in a row that both have a fix and are at
+  most `max_gap_ms` apart. A cell that got none is never covered, and nor is one that's marked
+  unverified. Nothing clears that mark. Choosing the cells to mark is only tested.
+
+**Checked on every call**
+- Each suggested run is tested against the boundary in exact arithmetic, on the coordinates that you
+  receive. It's proved that no run skips that test, and that a line which passes it touches no edge
+  of the field. That the test tells inside from outside is only tested.
+
+**Only tested**
+- Which cells the liquid falls on, against a model that follows single drops, and that radio delays
+  don't change them.
+- Where passes end, their own volumes, which patches they report, and that runs cover the gaps.
+- That garbled readings cause no panic. Indexes and sums are checked as the library runs, and a
+  failed check would close the recorder.
