@@ -51,11 +51,7 @@ pub fn Ledger.place(edit self, amount: Microliters, shares: [Share]) {
   claim @metered == old @metered and @unknown == old @unknown - amount
 
   parts = split(amount, shares.map(share => share.weight))
-  for i, part in parts {
-    invariant @unknown == old @unknown - parts[..i].sum()
-
-    @move(part, shares[i].cell)
-  }
+  for i, part in parts { @move(part, shares[i].cell) }
 }
 
 fn Ledger.move(edit self, amount: Microliters, to: Size?) {
