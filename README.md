@@ -74,7 +74,8 @@ end. The default limit of 500 ha takes 24 s, and surveying it unsprayed takes 5 
   in each accepted reading, and a refused flow reading changes nothing.
 - Liquid is put on the ground only between two positions in a row that both have a fix and are at
   most `max_gap_ms` apart. A cell that got none is never covered, and nor is one that's marked
-  unverified. Nothing clears that mark. Choosing the cells to mark is only tested.
+  unverified. Nothing clears that mark. Choosing the cells to mark is only tested, as is the code
+  that carries readings to these steps and their answers to the reports.
 
 **Checked on every call**
 - Each suggested run is tested against the boundary in exact arithmetic, on the coordinates that you
