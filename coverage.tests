@@ -528,3 +528,17 @@ test "an outage isn't reported again by the next lane" {
   drone.land()
   expect drone.reports.map(report => report.patches.size) == [1, 0]
 }
+
+test "a doubled patch is shown and reported, even on ground that's in doubt" {
+  var drone = drone_over(rectangle(6.0, 60.0), 3.0, 0.0)
+  drone.fly_to(3.0, 20.0, 0)
+  drone.fly_in(each(Outage.all), 3.0, 40.0)
+  drone.fly_to(3.0, 60.0, 0)
+  drone.land()
+  drone.tick(0)
+  drone.fly_to(3.0, 0.0, 2 * full_flow)
+  drone.land()
+  expect drone.spot(3.2, 30.2).coverage == :too_much
+  expect drone.findings().last() == [(:too_much, 360.0, 60.0, 100.0)]
+  expect drone.recorder.survey().too_much_m2 == 360.0
+}
