@@ -22,7 +22,8 @@ pub type Ground {
   // The spray's width, if liquid has flowed since the drone was last seen.
   blind_width: F64? = none,
 }
-  claim @least >= 1
+  claim @least >= 1 and @most >= 0
+  claim @is_unverified.size == @ledger.cells.size
   // **An outage is never shown as covered.** Nothing clears its mark.
   claim every method {
     @is_unverified.size == old @is_unverified.size
@@ -42,7 +43,7 @@ pub fn Ground.new(take grid: Grid, settings: Settings) -> Ground {
     ledger: Ledger.new(cell_count),
     is_unverified: List.filled(cell_count, false),
     least: (percent * F64(settings.low_percent)).ceil().to_int_clamped(1),
-    most: (percent * F64(settings.high_percent)).floor().to_int_clamped(),
+    most: (percent * F64(settings.high_percent)).floor().to_int_clamped(0),
   }
 }
 
@@ -55,8 +56,11 @@ pub fn Ground.is_short(self, cell: Size) -> Bool { @ledger.cells[cell] < @least 
 
 pub fn Ground.coverage(self, cell: Size) -> Coverage {
   // **An outage is never shown as covered.**
-  claim (result == :unverified) == @is_unverified[cell]
+  claim if @is_unverified[cell] { result is :unverified | :too_much } else { result != :unverified }
   claim if result is :covered | :too_much { @ledger.cells[cell] > 0 }
+
+  // **Doubt hides no flaw.**
+  claim (result == :too_much) == (@ledger.cells[cell] > @most)
 
   if @is_unverified[cell] { return :unverified }
   if @is_short(cell) {
