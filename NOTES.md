@@ -21,6 +21,7 @@
 5. **I'm told of a doubled patch, or a strip missed between passes, when the pass that made it
    ends,** and ground that I haven't reached yet isn't called missed.
 6. **A bad reading never costs me the job's record.**
+7. **An outage never hides a doubled patch that's known.** It's shown and reported as too much.
 
 ## Other rules
 The settings and their defaults are in src/settings.stet.

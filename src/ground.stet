@@ -7,7 +7,8 @@ import ./settings { Settings }
 import ./sweep
 import ./timeline { Slice }
 
-// How some ground has fared. It's `unverified` if liquid may have fallen on it during an outage.
+// How some ground has fared. It's `unverified` if liquid may have fallen on it during an outage,
+// unless it's known to have too much.
 pub type Coverage = too_little | covered | too_much | unverified
 
 pub type Ground {
@@ -62,11 +63,12 @@ pub fn Ground.coverage(self, cell: Size) -> Coverage {
   // **Doubt hides no flaw.**
   claim (result == :too_much) == (@ledger.cells[cell] > @most)
 
-  if @is_unverified[cell] { return :unverified }
-  if @is_short(cell) {
-    :too_little
-  } else if @ledger.cells[cell] > @most {
+  if @ledger.cells[cell] > @most {
     :too_much
+  } else if @is_unverified[cell] {
+    :unverified
+  } else if @is_short(cell) {
+    :too_little
   } else {
     :covered
   }
