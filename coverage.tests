@@ -544,3 +544,67 @@ test "a doubled patch is shown and reported, even on ground that's in doubt" {
   expect drone.findings().last() == [(:too_much, 360.0, 60.0, 100.0)]
   expect drone.recorder.survey().too_much_m2 == 360.0
 }
+
+// The coverage at each of these distances north, on the line that's `x` east.
+fn Drone.coverages(self, x: F64, ys: [F64]) -> List<Coverage> { ys.map(y => @spot(x, y).coverage) }
+
+// Begins another flight, and sprays one line.
+fn Drone.spray_again(edit self, x: F64, from_y: F64, to_y: F64) {
+  @at = point(x, from_y)
+  @tick(0)
+  @fly_to(x, to_y)
+  @land()
+}
+
+// Two lanes, with no fix for the last 20 m of the first and the first 20 m of the second.
+fn drone_after_blind_turn(settings: Settings = sprayer()) -> Drone {
+  var drone = drone_over(rectangle(12.0, 100.0), 3.0, 0.0, settings)
+  drone.fly_to(3.0, 80.0)
+  drone.fly_in(:no_fix, 3.0, 100.0)
+  drone.fly_in(:no_fix, 9.0, 100.0, 0)
+  drone.fly_in(:no_fix, 9.0, 80.0)
+  drone.fly_to(9.0, 0.0)
+  drone.land()
+  drone
+}
+
+test "the ends of two lanes are unverified if the fix is lost over the turn" {
+  var drone = drone_after_blind_turn()
+  survey = drone.recorder.survey()
+  expect (survey.volumes.metered_ul, survey.volumes.unknown_ul) == (6_000_000, 1_215_000)
+  expect drone.coverages(3.2, [92.0, 50.0, 20.0]) == [:unverified, :unverified, :covered]
+  expect drone.spot(9.2, 92.0).coverage == :unverified
+  expect survey.runs.size == 2 and survey.runs.all(run => run.unverified_m2 == run.gap_m2)
+
+  drone.spray_again(3.0, 80.0, 100.0)
+  drone.spray_again(9.0, 80.0, 100.0)
+  for spot in [drone.spot(3.2, 92.0), drone.spot(9.2, 92.0)] {
+    expect spot.coverage == :unverified and spot.l_per_ha.is_near(50.0, 1.0)
+  }
+}
+
+test "ground that's sprayed blind is unverified, whether or not the fix comes back" {
+  var drone = drone_over(rectangle(6.0, 200.0), 3.0, 0.0)
+  drone.fly_to(3.0, 100.0)
+  drone.fly_in(:no_fix, 3.0, 120.0)
+  for _ in 0..600 { drone.fly_in(:no_fix, 3.0, 120.0, 0) }
+  for _ in 0..each(0, 1, 10) { drone.tick(0) }
+  drone.land()
+  expect drone.coverages(3.2, [50.0, 60.0, 115.0, 140.0, 150.0])
+    == [:covered, :unverified, :unverified, :unverified, :too_little]
+
+  drone.spray_again(3.0, 100.0, 200.0)
+  expect drone.coverages(3.2, [115.0, 150.0]) == [:unverified, :covered]
+}
+
+test "a lane is unverified if the drone drifts over it blind" {
+  var drone = drone_over(rectangle(12.0, 100.0), 3.0, 0.0)
+  drone.fly_to(3.0, 100.0)
+  drone.fly_to(9.0, 100.0, 0)
+  drone.fly_to(9.0, 70.0)
+  drone.fly_in(:no_fix, 3.0, 50.0)
+  drone.fly_in(:no_fix, 9.0, 30.0)
+  drone.fly_to(9.0, 0.0)
+  drone.land()
+  expect drone.coverages(3.2, [50.0, 2.0]) == [:unverified, :covered]
+}
