@@ -608,3 +608,67 @@ test "a lane is unverified if the drone drifts over it blind" {
   drone.land()
   expect drone.coverages(3.2, [50.0, 2.0]) == [:unverified, :covered]
 }
+
+type LegSpeed = Int where 0 <= it <= 10
+type LegTicks = Int where 3 <= it <= 15
+
+// A straight part of a blind flight. The bearing and the heading are in 256ths of a turn.
+data Leg { bearing: u8, heading: u8, m_per_s: LegSpeed, ticks: LegTicks, is_wet: Bool }
+
+// Flies a leg, and returns points on the ground that it sprayed.
+fn Drone.fly_leg(edit self, leg: Leg) -> List<Point> {
+  var sprayed = List<Point>()
+  @heading = F64(leg.heading) * 360.0 / 256.0
+  for _ in 0..leg.ticks {
+    @at += direction_of(F64(leg.bearing) * 360.0 / 256.0).scale(F64(leg.m_per_s) / 10.0)
+    @tick(if leg.is_wet { full_flow } else { 0 })
+    if not leg.is_wet { continue }
+
+    // The spray's ends are drawn in by what rounding the coordinates could add.
+    half_spray = direction_of(@heading + 90.0).scale((3.0 + @height) / 2.0 - 0.03)
+    for part in [-1.0, -0.5, 0.0, 0.5, 1.0] { sprayed.push(@at + half_spray.scale(part)) }
+  }
+
+  sprayed
+}
+
+// Covers a field that's 60 m square, in flights of its own.
+fn Drone.cover_field(edit self) {
+  (@heading, @height, @outage) = (0.0, 3.0, none)
+  for lane in 0..10 { @spray_again(3.0 + 6.0 * F64(lane), 0.0, 60.0) }
+}
+
+fn Drone.shows_as_covered(self, at: Point) -> Bool {
+  @recorder.spot(place(at.x, at.y))?.coverage == :covered
+}
+
+const positioning_outages = [Outage.no_fix, :no_positions, :wild_fixes, :no_radio]
+
+type OutageKind = Int where 0 <= it < 4
+
+test "ground that's sprayed blind is never shown as covered, whatever the path" (
+  legs: [Leg; 4],
+  kind: OutageKind,
+  does_fix_return: Bool,
+  is_covered_first: Bool,
+) {
+  var drone = drone_over(rectangle(60.0, 60.0), 0.0, 0.0, Settings { ..sprayer(), cell_m: 1.0 })
+  drone.land()
+  if is_covered_first { drone.cover_field() }
+
+  drone.at = point(30.0, 30.0)
+  for _ in 0..2 { drone.tick(0) }
+  drone.outage = positioning_outages[kind]
+  var sprayed = List<Point>()
+  for leg in legs { sprayed.append(drone.fly_leg(leg)) }
+
+  // Nothing can be known after every reading has stopped for good.
+  if does_fix_return or drone.outage == :no_radio {
+    drone.outage = none
+    for _ in 0..2 { drone.tick(0) }
+  }
+
+  drone.land()
+  if not is_covered_first { drone.cover_field() }
+  expect sprayed.first_where(at => drone.shows_as_covered(at)) is none
+}
