@@ -1,0 +1,52 @@
+// Works out the ground that a drone could have sprayed in a positioning outage.
+
+import ./grid { Grid }
+import ./plane { Point, point }
+
+// Where the drone was at some time.
+pub data Fix { time: Int, at: Point }
+
+// The first and last moments at which liquid may have flowed, and the spray's greatest width.
+pub data Flow { first: Int, last: Int, width: F64 }
+
+// An outage in which liquid may have flowed. The flight may have no fix on one side of it.
+pub data Reach { before: Fix?, after: Fix?, flow: Flow, top_speed: F64 }
+
+// The field's cells that have any part in reach, and a few that nearly do, in ascending order.
+pub fn Reach.cells(self, grid: Grid) -> List<Size> {
+  fix = [@before, @after].filter_map(side => side).min_by(side => @radius(side)) else return []
+  var cells = grid.field_cells_near(fix.at, fix.at, @radius(fix))
+  cells.retain(cell => @touches(grid, cell))
+  cells
+}
+
+// Whether the drone had time to bring its spray to the cell from the fix before, to get from there
+// to the fix after, and to do both. With no fix at all, nothing is known.
+pub fn Reach.touches(self, grid: Grid, cell: Size) -> Bool {
+  var total = 0.0, total_slope = point(0.0, 0.0)
+  for side in [@before, @after] {
+    fix = side else continue
+    offset = grid.center(cell) - fix.at
+    (distance, slope) = (offset.length(), offset.normalize_or_zero())
+    if least_in_cell(distance, slope, grid.cell_m) > @radius(fix) { return false }
+    total += distance
+    total_slope += slope
+  }
+
+  before = @before else return @after is not none
+  after = @after else return true
+  least_in_cell(total, total_slope, grid.cell_m) <= @flight(after.time - before.time) + @flow.width
+}
+
+// How far from a fix the spray can have fallen.
+fn Reach.radius(self, fix: Fix) -> F64 {
+  @flight(max(@flow.last - fix.time, fix.time - @flow.first)) + @flow.width / 2.0
+}
+
+fn Reach.flight(self, ms: Int) -> F64 { @top_speed * F64(ms) / 1000.0 }
+
+// A lower bound for a distance, or a sum of them, that has this value and slope at a cell's center.
+// It's safe because distances are convex, so they never fall below their tangent.
+fn least_in_cell(value: F64, slope: Point, cell_m: F64) -> F64 {
+  value - (slope.x.abs() + slope.y.abs()) * cell_m / 2.0
+}
