@@ -8,14 +8,12 @@
    lost radio packet loses no liquid. A station that only has a rate has to add it up.
 3. **Does a run's spray have to stay within the field too?** Only its line of flight does. Where a
    run meets the boundary at a slant, a corner of its spray can fall outside.
-4. **Where was the drone in an outage?** Nobody knows, so the ground that's marked `unverified` is
-   the straight line between the fixes on either side. If it curved, the ground that it really
-   crossed gets nothing from that pass, and shows only what other passes put there.
 
 ## Rules that must always hold
 1. **No liquid is lost or invented.** Every milliliter that the meter counts is in the field,
    outside it or at an unknown location, and the three add up exactly.
-2. **Ground crossed during a positioning outage is never shown as covered.**
+2. **Ground that's sprayed in a positioning outage is never shown as covered,** whatever path the
+   drone takes within the top speed, and whatever is flown before or after.
 3. **A suggested run never leaves the field.**
 4. **The map shows where the liquid fell,** in turns too, and however the radio shuffles the sensors.
 5. **I'm told of a doubled patch, or a strip missed between passes, when the pass that made it
@@ -42,12 +40,22 @@ The settings and their defaults are in src/settings.stet.
   between flights, which belongs to no pass.
 - If the readings stop while the pump is on, the last moment of spraying is unverified.
 
+**Positioning outages**
+- If liquid may have flowed in one, all ground in reach is `unverified`. Take the ground's distance
+  from the fix before and from the fix after, each less half the spray's width. It's in reach if, at
+  `top_speed_m_per_s`, the drone could fly the first by some moment between the outage's first flow
+  and its last, and the second in the time left. A cell that's partly in reach counts.
+- If the flight has no fix on one side, the other alone limits the reach.
+- The straight line between the fixes is unverified too, even if it's too long for the top speed.
+
 **Passes**
 - A pass ends when the pump has been off for `pause_ms`, the meter falls silent, the course turns by
   over 45 degrees, or the flight ends. One that's in a positioning outage waits for the next fix.
 - A pass reports ground with too little if it flew over it, skipped it with the pump off and then
   carried on in the same lane, or closed it in to a gap of at most 1.5 spray widths. Wider gaps, and
   those at the field's edge, are only in the survey.
+- The pass that had an outage reports all that it left unverified, and has runs for the straight
+  line. Being in reach doesn't by itself earn ground a run there.
 
 **Runs**
 - They cover ground that isn't known to have enough, including unverified ground, and say how much

@@ -7,12 +7,14 @@ import ./src/ledger { Microliters, Volumes, max_microliters }
 import ./src/passes { Pass }
 import ./src/patches { Patch }
 import ./src/plane { Point }
+import ./src/reach { Fix }
 import ./src/regions { Axis }
 import ./src/runs { Run }
 import ./src/settings { Settings }
 import ./src/timeline { Slice, Timeline }
 import ./src/track { Millis }
 import ./src/wake
+import ./src/watch { Watch }
 
 pub type Degrees = F64 where -360.0 <= it <= 360.0
 pub type Height = F64 where 0.0 <= it <= 100_000.0
@@ -37,6 +39,7 @@ pub type Recorder {
   settings: Settings,
   ground: Ground,
   timeline: Timeline,
+  watch: Watch,
   // The meter's latest total.
   meter: Microliters? = none,
   pass: Pass? = none,
@@ -53,7 +56,12 @@ pub type Recorder {
 export fn Recorder.new(corners: [Place], settings: Settings) -> Recorder
     fails BadBoundary | BadGrid {
   grid = Grid.new(Boundary.new(corners), settings.cell_m, settings.max_cells)
-  Recorder { settings, ground: Ground.new(grid, settings), timeline: Timeline.new(settings) }
+  Recorder {
+    settings,
+    ground: Ground.new(grid, settings),
+    timeline: Timeline.new(settings),
+    watch: Watch.new(settings.top_speed_m_per_s),
+  }
 }
 
 // Records where the drone was. Pass no place if the receiver had no fix, or one that's too poor.
@@ -112,10 +120,11 @@ pub data PassReport {
   from: Place?,
   to: Place?,
   volumes: Volumes,
-  // The patches under the pass, and between it and earlier ones, largest first. A gap at the
-  // field's edge is only in a survey, since a later pass may be meant for it.
+  // The patches under the pass, in reach of its outages, and between it and earlier ones, largest
+  // first. A gap at the field's edge is only in a survey, since a later pass may be meant for it.
   patches: List<Patch>,
-  // Runs that would cover the gaps among those patches.
+  // Runs that would cover the gaps among those patches. Ground that was only in reach of an outage
+  // gets none, since its lane may be still to come.
   runs: List<Run>,
 }
 
@@ -130,7 +139,7 @@ export fn Recorder.poll(edit self) -> List<PassReport> {
   claim runs_stay_within(result, @ground.grid.boundary)
 
   var reports = @record_until(@timeline.settled_until())
-  if @timeline.is_meter_silent() and not @ground.is_blind() { @end_pass(edit reports) }
+  if @timeline.is_meter_silent() and not @watch.is_blind() { @end_pass(edit reports) }
   reports
 }
 
@@ -141,8 +150,8 @@ export fn Recorder.end_flight(edit self) -> List<PassReport> {
 
   @timeline.end_flight()
   var reports = @record_until(Int.max_value())
+  @end_outage(none)
   @end_pass(edit reports)
-  @ground.end_flight()
   @timeline = Timeline.new(@settings)
   reports
 }
@@ -152,12 +161,14 @@ fn Recorder.record_until(edit self, time: Int) -> List<PassReport> {
 
   var reports = List<PassReport>()
   for slice in @timeline.take_slices(time) {
+    // This comes first, since the pass that had the outage ends here if the drone turned in it.
+    if slice.path is some((from, _)) { @end_outage(Fix { time: slice.from, at: from }) }
     if slice.is_wet and @pass is some(pass) and pass.has_turned(slice) { @end_pass(edit reports) }
     @record(slice)
 
     // A pass outlasts an outage, so that its report has the ground that was crossed in it.
     has_paused = @pass is some(pass) and slice.to - pass.ended_ms >= @settings.pause_ms
-    if has_paused and not @ground.is_blind() { @end_pass(edit reports) }
+    if has_paused and not @watch.is_blind() { @end_pass(edit reports) }
   }
 
   reports
@@ -166,6 +177,7 @@ fn Recorder.record_until(edit self, time: Int) -> List<PassReport> {
 fn Recorder.record(edit self, slice: Slice) {
   field_before = copy @ground.ledger.field
   cells = @ground.apply(slice)
+  @watch.follow(slice)
   if slice.is_wet and @pass is none {
     @pass = Pass.new(slice.from, @settings.spray_width_m, @last_pass_ends)
   }
@@ -173,6 +185,12 @@ fn Recorder.record(edit self, slice: Slice) {
   if edit @pass is some(pass) {
     pass.add(@ground.grid, slice, @ground.ledger.field - field_before, cells)
   }
+}
+
+fn Recorder.end_outage(edit self, after: Fix?) {
+  reach = @watch.end_outage(after) else return
+  doubt = @ground.mark_outage(reach)
+  if edit @pass is some(pass) { pass.add_outage(@ground.grid, doubt) }
 }
 
 fn Recorder.end_pass(edit self, edit reports: List<PassReport>) {
@@ -192,7 +210,7 @@ fn Recorder.end_pass(edit self, edit reports: List<PassReport>) {
     from: pass.ends.map(((from, _)) => @ground.grid.plane.place_of(from)),
     to: pass.ends.map(((_, to)) => @ground.grid.plane.place_of(to)),
     volumes: pass.volumes,
-    patches: patches.find(@ground, cells, @settings.min_patch_m2),
+    patches: patches.find(@ground, wake.with_reach(@ground, pass, cells), @settings.min_patch_m2),
     runs: runs.plan(@ground, cells, pass.course.direction(), @settings),
   })
 }

@@ -3,6 +3,8 @@ import ./src/samples { horseshoe, place, rectangle, sprayer }
 
 type Outage = no_fix | no_positions | wild_fixes | no_headings | no_heights | no_flow | no_radio
 
+const positioning_outages = [Outage.no_fix, :no_positions, :wild_fixes, :no_radio]
+
 // A drone that flies at 5 m/s, and pushes every sensor's reading and polls ten times a second.
 type Drone {
   recorder: Recorder,
@@ -23,6 +25,8 @@ fn drone_over(corners: [Place], x: F64, y: F64, settings: Settings = sprayer()) 
   drone.tick(0)
   drone
 }
+
+fn with_top_speed(m_per_s: F64) -> Settings { Settings { ..sprayer(), top_speed_m_per_s: m_per_s } }
 
 fn Drone.tick(edit self, flow: Microliters) {
   @time += 100
@@ -212,13 +216,17 @@ test "coverage goes by the percentages of the target" {
 
 test "ground crossed in an outage is unverified, even if other passes cover it" {
   var drone = drone_over(rectangle(30.0, 60.0), 10.0, 0.0)
+  outage = each(Outage.all)
+  is_blind = positioning_outages.has(outage)
   drone.fly_to(10.0, 20.0)
-  drone.fly_in(each(Outage.all), 10.0, 40.0)
+  drone.fly_in(outage, 10.0, 40.0)
   drone.fly_to(10.0, 60.0)
   drone.land()
   expect drone.recorder.volumes().unknown_ul == 41 * full_flow
   expect drone.spot(10.2, 30.2).l_per_ha == 0.0
-  expect drone.spot(10.2, 15.2).coverage == :covered and drone.spot(10.2, 45.2).coverage == :covered
+  expect drone.spot(10.2, each(15.2, 45.2)).coverage
+    == if is_blind { :unverified } else { :covered }
+  expect drone.coverages(10.2, [6.2, 54.7]) == [:covered, :covered]
 
   drone.tick(0)
   drone.fly_to(10.0, 0.0)
@@ -231,7 +239,7 @@ test "ground crossed in an outage is unverified, even if other passes cover it" 
     }
   }
 
-  expect drone.spot(14.2, 30.2).coverage == :too_little
+  expect drone.spot(14.2, 30.2).coverage == if is_blind { :unverified } else { :too_little }
 }
 
 test "a curve that's flown blind is never shown as covered" {
@@ -268,7 +276,7 @@ test "an outage is marked even if the meter never reports again" {
 }
 
 test "an outage that lasts until landing isn't joined to the next flight" {
-  var drone = drone_over(rectangle(30.0, 60.0), 10.0, 0.0)
+  var drone = drone_over(rectangle(30.0, 60.0), 10.0, 0.0, with_top_speed(1.0))
   drone.fly_to(10.0, 20.0)
   drone.fly_in(:no_fix, 10.0, 55.0)
   drone.land()
@@ -641,8 +649,6 @@ fn Drone.cover_field(edit self) {
 fn Drone.shows_as_covered(self, at: Point) -> Bool {
   @recorder.spot(place(at.x, at.y))?.coverage == :covered
 }
-
-const positioning_outages = [Outage.no_fix, :no_positions, :wild_fixes, :no_radio]
 
 type OutageKind = Int where 0 <= it < 4
 

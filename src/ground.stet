@@ -2,7 +2,7 @@
 
 import ./grid { Grid }
 import ./ledger { Ledger, Microliters, max_microliters }
-import ./plane { Point }
+import ./reach { Reach }
 import ./settings { Settings }
 import ./sweep
 import ./timeline { Slice }
@@ -15,13 +15,11 @@ pub type Ground {
   pub readonly grid: Grid,
   pub readonly ledger: Ledger,
   pub readonly is_unverified: List<Bool>,
+  // The unverified cells that the drone is taken to have flown over. The rest were only in reach.
+  pub readonly is_crossed: List<Bool>,
   // The least and the most microliters that a covered cell has.
   pub readonly least: Int,
   most: Int,
-  // The drone's latest known position in this flight.
-  last_seen: Point? = none,
-  // The spray's width, if liquid has flowed since the drone was last seen.
-  blind_width: F64? = none,
 }
   claim @least >= 1 and @most >= 0
   claim @is_unverified.size == @ledger.cells.size
@@ -43,6 +41,7 @@ pub fn Ground.new(take grid: Grid, settings: Settings) -> Ground {
     grid,
     ledger: Ledger.new(cell_count),
     is_unverified: List.filled(cell_count, false),
+    is_crossed: List.filled(cell_count, false),
     least: (percent * F64(settings.low_percent)).ceil().to_int_clamped(1),
     most: (percent * F64(settings.high_percent)).floor().to_int_clamped(0),
   }
@@ -80,50 +79,37 @@ pub fn Ground.receive(edit self, amount: Microliters) {
   @ledger.receive(amount)
 }
 
-// Puts a slice's liquid where it fell. If that isn't known, it marks where it's likely to have.
-// Returns the cells that it affected, some of them more than once.
+// Puts a slice's liquid where it fell. If only the drone's path is known, it marks the ground
+// there. Returns the cells that it affected, some of them more than once.
 pub fn Ground.apply(edit self, slice: Slice) -> List<Size> {
   claim @ledger.metered == old @ledger.metered
 
   // **An outage is never shown as covered.** Liquid with no place stays unknown.
   claim if slice.spray is none { @ledger == old @ledger }
 
-  var cells = @follow(slice)
-  if slice.spray is some((from, to)) and slice.is_wet {
+  if not slice.is_wet { return [] }
+  if slice.spray is some((from, to)) {
     shares = sweep.shares(@grid, from, to)
     @ledger.place(slice.amount, shares)
-    cells.append(shares.filter_map(share => share.cell))
+    return shares.filter_map(share => share.cell)
   }
 
+  (from, to) = slice.path else return []
+  cells = @grid.field_cells_near(from, to, slice.likely_width / 2.0)
+  @mark_crossed(cells)
   cells
 }
 
-// Marks the ground under a spray that can't be placed. In a positioning outage, that's taken to be
-// the straight line from the last fix to the next, and until the next comes, the ground at the
-// last.
-fn Ground.follow(edit self, slice: Slice) -> List<Size> {
-  var cells = List<Size>()
-  if slice.path is some((from, to)) {
-    if @blind_width.take() is some(width) {
-      cells = @grid.field_cells_near(@last_seen else from, from, width / 2.0)
-    }
+// The cells that a positioning outage has left unverified.
+pub data Doubt { crossed: List<Size>, in_reach: List<Size> }
 
-    if slice.is_wet and slice.spray is none {
-      cells.append(@grid.field_cells_near(from, to, slice.likely_width / 2.0))
-    }
-
-    @last_seen = to
-  } else if slice.is_wet {
-    width = max(slice.likely_width, @blind_width else 0.0)
-    @blind_width = width
-    if @last_seen is some(at) { cells = @grid.field_cells_near(at, at, width / 2.0) }
-  }
-
-  for cell in cells { @is_unverified[cell] = true }
-  cells
+pub fn Ground.mark_outage(edit self, reach: Reach) -> Doubt {
+  doubt = Doubt { crossed: reach.line(@grid), in_reach: reach.cells(@grid) }
+  @mark_crossed(doubt.crossed)
+  for cell in doubt.in_reach { @is_unverified[cell] = true }
+  doubt
 }
 
-// Whether liquid has flowed in a positioning outage that isn't over yet.
-pub fn Ground.is_blind(self) -> Bool { @blind_width is not none }
-
-pub fn Ground.end_flight(edit self) { (@last_seen, @blind_width) = (none, none) }
+fn Ground.mark_crossed(edit self, cells: [Size]) {
+  for cell in cells { (@is_unverified[cell], @is_crossed[cell]) = (true, true) }
+}

@@ -1,6 +1,7 @@
 // Follows one pass: a stretch of spraying in much the same direction.
 
 import ./grid { Grid }
+import ./ground { Doubt }
 import ./ledger { Volumes }
 import ./plane { Point }
 import ./regions { Axis }
@@ -21,6 +22,8 @@ pub type Pass {
   pub readonly course: Axis = Axis.new(),
   // The field's cells that it has flown over.
   pub readonly cells: Set<Size> = Set(),
+  // The cells that were in reach of its outages, some of them more than once.
+  pub readonly in_reach: List<Size> = [],
 }
 
 pub fn Pass.new(started_ms: Int, width: F64, previous_ends: (Point, Point)?) -> Pass {
@@ -57,6 +60,14 @@ pub fn Pass.add(edit self, grid: Grid, slice: Slice, field_ul: Int, cells: [Size
   }
 
   if slice.path is some((from, to)) { @advance(grid, from, to) }
+}
+
+pub fn Pass.add_outage(edit self, grid: Grid, doubt: Doubt) {
+  @cells.extend(doubt.crossed)
+  @in_reach.extend(doubt.in_reach)
+
+  // Each of many outages may reach the whole field.
+  if @in_reach.size > 2 * grid.in_field.size { regions.put_in_order(edit @in_reach) }
 }
 
 fn Pass.advance(edit self, grid: Grid, from: Point, to: Point) {

@@ -12,6 +12,13 @@ pub data Flow { first: Int, last: Int, width: F64 }
 // An outage in which liquid may have flowed. The flight may have no fix on one side of it.
 pub data Reach { before: Fix?, after: Fix?, flow: Flow, top_speed: F64 }
 
+// The field's cells under the straight line between the fixes, even if it's too long for the top
+// speed. With only one fix, they're those under the spray there.
+pub fn Reach.line(self, grid: Grid) -> List<Size> {
+  from = @before else @after else return []
+  grid.field_cells_near(from.at, (@after else from).at, @flow.width / 2.0)
+}
+
 // The field's cells that have any part in reach, and a few that nearly do, in ascending order.
 pub fn Reach.cells(self, grid: Grid) -> List<Size> {
   fix = [@before, @after].filter_map(side => side).min_by(side => @radius(side)) else return []

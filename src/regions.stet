@@ -5,6 +5,12 @@ import graph
 import ./grid { Grid }
 import ./plane { Point, point }
 
+// Sorts the cells, and drops their repeats.
+pub fn put_in_order(edit cells: List<Size>) {
+  cells.sort_by_int(cell => cell)
+  cells.dedup()
+}
+
 // Consecutive cells in one row.
 pub data Span { first: Size, last: Size }
 

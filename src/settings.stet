@@ -44,6 +44,9 @@ pub data Settings {
   max_delay_ms: Delay = 2000,
   // Two positions that are farther apart than this speed allows count as an outage.
   max_speed_m_per_s: Speed = 30.0,
+  // The fastest that the drone flies. All the ground that it could have sprayed at this speed in a
+  // positioning outage is unverified, so a close setting keeps the doubt small.
+  top_speed_m_per_s: Speed = 10.0,
   // The most that the meter's total may gain in one reading. The default is 500 L, which is more
   // than a tank. If a garbled total were accepted, the true ones after it would all seem to go
   // back.

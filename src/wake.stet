@@ -5,6 +5,7 @@
 import ./ground { Ground }
 import ./passes { Pass }
 import ./plane { Point }
+import ./regions
 
 // `along` and `across` are steps of one cell, and `reach` is the widest gap, in such steps.
 type Wake { ground: read Ground, pass: read Pass, along: Point, across: Point, reach: Int }
@@ -33,12 +34,22 @@ pub fn cells(ground: Ground, pass: Pass, spray_width: F64) -> List<Size> {
   found
 }
 
+// Adds the ground that the pass's outages left unverified, which it reports but plans no runs for.
+pub fn with_reach(ground: Ground, pass: Pass, cells: [Size]) -> List<Size> {
+  var all = pass.in_reach.filter(cell => ground.coverage(cell) == :unverified)
+  all.extend(cells)
+  regions.put_in_order(edit all)
+  all
+}
+
 fn Wake.includes(self, cell: Size) -> Bool {
   match @ground.coverage(cell) {
     :too_little => @is_missed(cell)
     :too_much | :covered => @pass.cells.has(cell)
     // A pass that only brushes an earlier outage doesn't report it again.
-    :unverified => @pass.cells.has(cell) and @pass.volumes.unknown_ul > 0
+    :unverified if @ground.is_crossed[cell] =>
+      @pass.cells.has(cell) and @pass.volumes.unknown_ul > 0
+    :unverified => @ground.is_short(cell) and @is_missed(cell)
   }
 }
 
@@ -83,5 +94,5 @@ fn Wake.nearest_worked(self, from: Point, step: Point, max_steps: Int) -> (Int, 
 }
 
 fn Wake.is_worked(self, cell: Size) -> Bool {
-  @ground.ledger.cells[cell] > 0 or @ground.is_unverified[cell] or @pass.cells.has(cell)
+  @ground.ledger.cells[cell] > 0 or @ground.is_crossed[cell] or @pass.cells.has(cell)
 }

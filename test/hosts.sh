@@ -9,4 +9,7 @@ cargo test --offline --quiet --manifest-path hosts/rust/Cargo.toml
 cargo run --offline --quiet --manifest-path hosts/rust/Cargo.toml > dist/demo.txt
 grep -q '^  TooLittle: 138 m2' dist/demo.txt
 grep -q '^  TooMuch: 136 m2' dist/demo.txt
-grep -q '^  Unverified: 184 m2' dist/demo.txt
+
+# The doubled patch runs through the outage's reach, and cuts it in two.
+grep -q '^  Unverified: 760 m2' dist/demo.txt
+grep -q '^  Unverified: 414 m2' dist/demo.txt
