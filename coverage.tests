@@ -617,6 +617,84 @@ test "a lane is unverified if the drone drifts over it blind" {
   expect drone.coverages(3.2, [50.0, 2.0]) == [:unverified, :covered]
 }
 
+test "a close top speed keeps the doubt small" {
+  drone = drone_after_blind_turn(with_top_speed(5.0))
+  expect drone.coverages(3.2, [99.7, 92.0, 50.0]) == [:unverified, :unverified, :covered]
+  expect drone.spot(9.2, 92.0).coverage == :unverified
+}
+
+test "an outage over a turn is reported by the pass that had it" {
+  drone = drone_after_blind_turn()
+  expect drone.reports.map(report => report.patches.map(patch => patch.coverage))
+    == [[:unverified], []]
+  expect drone.reports[0].patches[0].area_m2 == drone.recorder.survey().unverified_m2
+}
+
+// Sprays north along a lane of 100 m, with no fix from 40 to 60.
+fn Drone.spray_blind_lane(edit self, x: F64) {
+  @fly_to(x, 0.0, 0)
+  @fly_to(x, 40.0)
+  @fly_in(:no_fix, x, 60.0)
+  @fly_to(x, 100.0)
+}
+
+// Sprays whole lanes of 100 m, each from the end that the drone is at.
+fn Drone.spray_lanes(edit self, lanes: [F64]) {
+  for x in lanes {
+    @fly_to(x, @at.y, 0)
+    @fly_to(x, 100.0 - @at.y)
+  }
+}
+
+fn Drone.east_of(self, at: Place) -> F64 { @recorder.ground.grid.plane.point_of(at).x }
+
+test "later passes report their own flaws in an outage's reach, and nothing else" {
+  var drone = drone_over(rectangle(30.0, 100.0), 3.0, 0.0)
+  drone.spray_blind_lane(3.0)
+  drone.spray_lanes([9.0, 17.0, 21.0])
+  drone.land()
+  [first, second, third, fourth] = drone.reports else panic("there are four passes")
+  expect first.patches.map(patch => patch.coverage) == [:unverified]
+  expect first.runs.all(run => max(drone.east_of(run.from), drone.east_of(run.to)) < 6.0)
+  expect second.runs.is_empty() and second.patches.is_empty()
+
+  [run] = third.runs else panic("the strip has one run")
+  expect run.gap_m2 == 200.0 and 80.0 <= run.unverified_m2 <= 90.0
+  expect drone.east_of(run.from).is_near(13.0, 0.05) and run.width_m.is_near(2.0, 0.05)
+
+  expect outlines(fourth.patches) == [(:too_much, 200.0, 100.0, 100.0)]
+  expect [9.2, 19.2, 28.0].map(x => drone.spot(x, 50.0).coverage)
+    == [:unverified, :too_much, :too_little]
+}
+
+test "the straight line is unverified even if it's too long for the top speed" {
+  var drone = drone_over(rectangle(30.0, 100.0), 3.0, 0.0, with_top_speed(1.0))
+  drone.spray_blind_lane(3.0)
+  drone.land()
+  expect [3.2, 9.2].map(x => drone.spot(x, 50.0).coverage) == [:unverified, :too_little]
+}
+
+test "flying home blind with the pump off leaves the field covered" {
+  var drone = drone_over(rectangle(6.0, 100.0), 3.0, 0.0)
+  drone.fly_to(3.0, 100.0)
+  drone.fly_in(:no_fix, 3.0, 0.0, 0)
+  drone.land()
+  expect drone.recorder.survey().covered_m2 == 600.0
+}
+
+test "the reach goes by when the pump ran, and not by the whole outage" {
+  var drone = drone_over(rectangle(6.0, 200.0), 3.0, 100.0)
+  drone.tick(0)
+  for _ in 0..600 { drone.fly_in(:no_fix, 3.0, 100.0, 0) }
+  drone.fly_in(:no_fix, 3.0, 120.0)
+  for _ in 0..2 { drone.tick(0) }
+  drone.land()
+
+  // The pump started 4.1 s before the fix came back, so the reach is 44 m from there.
+  expect drone.coverages(3.2, [75.2, 76.2, 163.7, 164.7])
+    == [:too_little, :unverified, :unverified, :too_little]
+}
+
 type LegSpeed = Int where 0 <= it <= 10
 type LegTicks = Int where 3 <= it <= 15
 

@@ -69,3 +69,12 @@ fn a_bad_job_is_refused_with_a_reason() {
     let error = Recorder::new(&field(), &wide_boom).unwrap_err();
     assert!(error.to_string().contains("boom_width_m"), "{error}");
 }
+
+#[test]
+fn the_top_speed_is_from_a_tenth_to_a_hundred() {
+    assert_eq!(settings().top_speed_m_per_s, 10.0);
+    for (speed, is_allowed) in [(0.0, false), (0.1, true), (100.0, true), (101.0, false)] {
+        let job = Recorder::new(&field(), &Settings { top_speed_m_per_s: speed, ..settings() });
+        assert_eq!(job.is_ok(), is_allowed, "{speed} m/s");
+    }
+}

@@ -62,3 +62,32 @@ fn one_skipped_lane_is_found_in_a_hundred_hectares() {
         assert!((runs[0].length_m - side).abs() < 1.0);
     }
 }
+
+#[test]
+fn ten_minutes_blind_over_a_hundred_hectares_take_under_ten_seconds() {
+    let side = setting("SIDE_M", 1000.0);
+    let corners = [place(0.0, 0.0), place(side, 0.0), place(side, side), place(0.0, side)];
+    let mut drone = Drone::new(0.0);
+    drone.spray((3.0, 0.0), (3.0, 100.0));
+    drone.has_lost_fix = true;
+    for (east, north) in [(3.0, side), (9.0, side), (9.0, 0.0), (15.0, 0.0), (15.0, side)] {
+        drone.fly_to(east, north);
+    }
+    drone.has_lost_fix = false;
+    drone.fly_home();
+
+    let start = Instant::now();
+    let mut recorder = Recorder::new(&corners, &settings()).unwrap();
+    for packet in drone.packets() {
+        station::receive(&mut recorder, &packet).unwrap();
+    }
+    recorder.end_flight().unwrap();
+    println!("recording: {:?}", start.elapsed());
+
+    let survey = recorder.survey().unwrap();
+    println!("recording and survey: {:?}", start.elapsed());
+    assert!(start.elapsed() < Duration::from_secs(10));
+    assert_eq!(survey.unverified_m2, side * side);
+    let spot = recorder.spot(&place(900.0, 900.0)).unwrap().unwrap();
+    assert_eq!(spot.coverage, Coverage::Unverified);
+}
