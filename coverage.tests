@@ -695,6 +695,16 @@ test "the reach goes by when the pump ran, and not by the whole outage" {
     == [:too_little, :unverified, :unverified, :too_little]
 }
 
+test "ground is unverified while its outage is still going on" {
+  var drone = drone_over(rectangle(6.0, 100.0), 3.0, 0.0)
+  drone.fly_to(3.0, 100.0)
+  drone.fly_in(:no_fix, 3.0, 80.0)
+  drone.outage = :no_fix
+  drone.rest()
+  expect drone.coverages(3.2, [85.0, 58.0, 56.0]) == [:unverified, :unverified, :covered]
+  expect drone.recorder.survey().unverified_m2.is_near(6.0 * 43.0, 3.0)
+}
+
 type LegSpeed = Int where 0 <= it <= 10
 type LegTicks = Int where 3 <= it <= 15
 
