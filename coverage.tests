@@ -739,11 +739,12 @@ fn Drone.shows_as_covered(self, at: Point) -> Bool {
 }
 
 type OutageKind = Int where 0 <= it < 4
+type Ending = fix_returns | lands_blind | stays_blind
 
 test "ground that's sprayed blind is never shown as covered, whatever the path" (
   legs: [Leg; 4],
   kind: OutageKind,
-  does_fix_return: Bool,
+  ending: Ending,
   is_covered_first: Bool,
 ) {
   var drone = drone_over(rectangle(60.0, 60.0), 0.0, 0.0, Settings { ..sprayer(), cell_m: 1.0 })
@@ -757,10 +758,13 @@ test "ground that's sprayed blind is never shown as covered, whatever the path" 
   for leg in legs { sprayed.append(drone.fly_leg(leg)) }
 
   // Nothing can be known after every reading has stopped for good.
-  if does_fix_return or drone.outage == :no_radio {
+  if ending == :fix_returns or drone.outage == :no_radio {
     drone.outage = none
     for _ in 0..2 { drone.tick(0) }
   }
+
+  if ending == :stays_blind { drone.rest() } else { drone.land() }
+  expect sprayed.first_where(at => drone.shows_as_covered(at)) is none
 
   drone.land()
   if not is_covered_first { drone.cover_field() }
