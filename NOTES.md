@@ -45,7 +45,8 @@ The settings and their defaults are in src/settings.stet.
   from the fix before and from the fix after, each less half the spray's width. It's in reach if, at
   `top_speed_m_per_s`, the drone could fly the first by some moment between the outage's first flow
   and its last, and the second in the time left. A cell that's partly in reach counts.
-- If the flight has no fix on one side, the other alone limits the reach.
+- If the flight has no fix on one side, the other alone limits the reach. That goes for an outage
+  that's still going on too, so its doubt can shrink when the fix comes back.
 - The straight line between the fixes is unverified too, even if it's too long for the top speed.
 
 **Passes**

@@ -14,7 +14,6 @@ import ./src/settings { Settings }
 import ./src/timeline { Slice, Timeline }
 import ./src/track { Millis }
 import ./src/wake
-import ./src/watch { Watch }
 
 pub type Degrees = F64 where -360.0 <= it <= 360.0
 pub type Height = F64 where 0.0 <= it <= 100_000.0
@@ -39,7 +38,6 @@ pub type Recorder {
   settings: Settings,
   ground: Ground,
   timeline: Timeline,
-  watch: Watch,
   // The meter's latest total.
   meter: Microliters? = none,
   pass: Pass? = none,
@@ -56,12 +54,7 @@ pub type Recorder {
 export fn Recorder.new(corners: [Place], settings: Settings) -> Recorder
     fails BadBoundary | BadGrid {
   grid = Grid.new(Boundary.new(corners), settings.cell_m, settings.max_cells)
-  Recorder {
-    settings,
-    ground: Ground.new(grid, settings),
-    timeline: Timeline.new(settings),
-    watch: Watch.new(settings.top_speed_m_per_s),
-  }
+  Recorder { settings, ground: Ground.new(grid, settings), timeline: Timeline.new(settings) }
 }
 
 // Records where the drone was. Pass no place if the receiver had no fix, or one that's too poor.
@@ -139,7 +132,7 @@ export fn Recorder.poll(edit self) -> List<PassReport> {
   claim runs_stay_within(result, @ground.grid.boundary)
 
   var reports = @record_until(@timeline.settled_until())
-  if @timeline.is_meter_silent() and not @watch.is_blind() { @end_pass(edit reports) }
+  if @timeline.is_meter_silent() and not @ground.watch.is_blind() { @end_pass(edit reports) }
   reports
 }
 
@@ -168,7 +161,7 @@ fn Recorder.record_until(edit self, time: Int) -> List<PassReport> {
 
     // A pass outlasts an outage, so that its report has the ground that was crossed in it.
     has_paused = @pass is some(pass) and slice.to - pass.ended_ms >= @settings.pause_ms
-    if has_paused and not @watch.is_blind() { @end_pass(edit reports) }
+    if has_paused and not @ground.watch.is_blind() { @end_pass(edit reports) }
   }
 
   reports
@@ -177,7 +170,6 @@ fn Recorder.record_until(edit self, time: Int) -> List<PassReport> {
 fn Recorder.record(edit self, slice: Slice) {
   field_before = copy @ground.ledger.field
   cells = @ground.apply(slice)
-  @watch.follow(slice)
   if slice.is_wet and @pass is none {
     @pass = Pass.new(slice.from, @settings.spray_width_m, @last_pass_ends)
   }
@@ -188,8 +180,7 @@ fn Recorder.record(edit self, slice: Slice) {
 }
 
 fn Recorder.end_outage(edit self, after: Fix?) {
-  reach = @watch.end_outage(after) else return
-  doubt = @ground.mark_outage(reach)
+  doubt = @ground.end_outage(after) else return
   if edit @pass is some(pass) { pass.add_outage(@ground.grid, doubt) }
 }
 

@@ -2,10 +2,11 @@
 
 import ./grid { Grid }
 import ./ledger { Ledger, Microliters, max_microliters }
-import ./reach { Reach }
+import ./reach { Fix }
 import ./settings { Settings }
 import ./sweep
 import ./timeline { Slice }
+import ./watch { Watch }
 
 // How some ground has fared. It's `unverified` if liquid may have fallen on it during an outage,
 // unless it's known to have too much.
@@ -20,6 +21,7 @@ pub type Ground {
   // The least and the most microliters that a covered cell has.
   pub readonly least: Int,
   most: Int,
+  pub readonly watch: Watch,
 }
   claim @least >= 1 and @most >= 0
   claim @is_unverified.size == @ledger.cells.size
@@ -44,6 +46,7 @@ pub fn Ground.new(take grid: Grid, settings: Settings) -> Ground {
     is_crossed: List.filled(cell_count, false),
     least: (percent * F64(settings.low_percent)).ceil().to_int_clamped(1),
     most: (percent * F64(settings.high_percent)).floor().to_int_clamped(0),
+    watch: Watch.new(settings.top_speed_m_per_s),
   }
 }
 
@@ -54,9 +57,16 @@ pub fn Ground.mean_rate(self, cells: [Size]) -> F64 {
 
 pub fn Ground.is_short(self, cell: Size) -> Bool { @ledger.cells[cell] < @least }
 
+// The reach of an outage that isn't over counts too. It isn't marked yet, since the next fix may
+// narrow it.
+fn Ground.is_in_doubt(self, cell: Size) -> Bool {
+  @is_unverified[cell] or (@watch.reach_so_far() is some(reach) and reach.touches(@grid, cell))
+}
+
 pub fn Ground.coverage(self, cell: Size) -> Coverage {
   // **An outage is never shown as covered.**
-  claim if @is_unverified[cell] { result is :unverified | :too_much } else { result != :unverified }
+  claim if @is_unverified[cell] { result is :unverified | :too_much }
+  claim if result == :unverified { @is_unverified[cell] or @watch.is_blind() }
   claim if result is :covered | :too_much { @ledger.cells[cell] > 0 }
 
   // **Doubt hides no flaw.**
@@ -64,7 +74,7 @@ pub fn Ground.coverage(self, cell: Size) -> Coverage {
 
   if @ledger.cells[cell] > @most {
     :too_much
-  } else if @is_unverified[cell] {
+  } else if @is_in_doubt(cell) {
     :unverified
   } else if @is_short(cell) {
     :too_little
@@ -87,6 +97,7 @@ pub fn Ground.apply(edit self, slice: Slice) -> List<Size> {
   // **An outage is never shown as covered.** Liquid with no place stays unknown.
   claim if slice.spray is none { @ledger == old @ledger }
 
+  @watch.follow(slice)
   if not slice.is_wet { return [] }
   if slice.spray is some((from, to)) {
     shares = sweep.shares(@grid, from, to)
@@ -103,7 +114,9 @@ pub fn Ground.apply(edit self, slice: Slice) -> List<Size> {
 // The cells that a positioning outage has left unverified.
 pub data Doubt { crossed: List<Size>, in_reach: List<Size> }
 
-pub fn Ground.mark_outage(edit self, reach: Reach) -> Doubt {
+// Marks the ground of any outage that ends at this fix, or with none, at the end of the flight.
+pub fn Ground.end_outage(edit self, after: Fix?) -> Doubt? {
+  reach = try @watch.end_outage(after)
   doubt = Doubt { crossed: reach.line(@grid), in_reach: reach.cells(@grid) }
   @mark_crossed(doubt.crossed)
   for cell in doubt.in_reach { @is_unverified[cell] = true }

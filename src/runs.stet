@@ -220,7 +220,7 @@ fn Planner.within_field(self, stretch: [Size], along: Point) -> List<Proposal> {
       width_m: min(high - low + grid.cell_m, @settings.spray_width_m),
       l_per_ha: @settings.target_l_per_ha - @ground.mean_rate(cells),
       gap_m2: grid.area(cells.size),
-      unverified_m2: grid.area(cells.count(cell => @ground.is_unverified[cell])),
+      unverified_m2: grid.area(cells.count(cell => @ground.coverage(cell) == :unverified)),
     }
 
     found.push(Proposal { run, cells })

@@ -28,6 +28,11 @@ pub fn Watch.follow(edit self, slice: Slice) {
   }
 }
 
+// What's in reach if the fix never comes back.
+pub fn Watch.reach_so_far(self) -> Reach? {
+  Reach { before: @last_seen, after: none, flow: try @flow, top_speed: @top_speed }
+}
+
 // Ends the outage at the start of a known path, or with none, at the end of the flight.
 pub fn Watch.end_outage(edit self, after: Fix?) -> Reach? {
   before = @last_seen.take()
