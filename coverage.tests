@@ -705,6 +705,23 @@ test "ground is unverified while its outage is still going on" {
   expect drone.recorder.survey().unverified_m2.is_near(6.0 * 43.0, 3.0)
 }
 
+test "a flight's only fix limits the reach" {
+  var drone = drone_over(rectangle(6.0, 100.0), 3.0, 0.0)
+  drone.fly_in(:no_fix, 3.0, 20.0)
+  drone.land()
+  expect drone.coverages(3.2, [15.0, 42.0, 44.0]) == [:unverified, :unverified, :too_little]
+}
+
+test "a fix from before the meter's first reading limits the reach" {
+  var drone = drone_over(rectangle(6.0, 100.0), 3.0, 0.0)
+  drone.land()
+  for _ in 0..5 { drone.fly_in(:no_flow, 3.0, 0.0, 0) }
+  drone.fly_in(:no_fix, 3.0, 0.0, 0)
+  drone.fly_in(:no_fix, 3.0, 20.0)
+  drone.land()
+  expect drone.coverages(3.2, [15.0, 43.0, 45.0]) == [:unverified, :unverified, :too_little]
+}
+
 type LegSpeed = Int where 0 <= it <= 10
 type LegTicks = Int where 3 <= it <= 15
 
