@@ -756,33 +756,54 @@ fn Drone.shows_as_covered(self, at: Point) -> Bool {
 }
 
 type OutageKind = Int where 0 <= it < 4
-type Ending = fix_returns | lands_blind | stays_blind
+type FixCount = Int where 0 <= it <= 2
+
+// What a receiver with no fix may give for one reading. A stray fix is far from the drone.
+type Flicker = nothing | true_fix | stray_fix
+
+fn Drone.flicker(edit self, flicker: Flicker) {
+  match flicker {
+    :nothing => {}
+    :true_fix => @recorder.push_position(@time, place(@at.x, @at.y))
+    :stray_fix => @recorder.push_position(@time, place(@at.x + 200.0, @at.y))
+  }
+}
 
 test "ground that's sprayed blind is never shown as covered, whatever the path" (
-  legs: [Leg; 4],
+  legs: [(Leg, Flicker); 4],
   kind: OutageKind,
-  ending: Ending,
+  fixes_before: FixCount,
+  fixes_after: FixCount,
+  is_looked_at_blind: Bool,
   is_covered_first: Bool,
 ) {
+  // Nothing can be known of a flight with no fix at all, or outside its first and last readings.
+  outage = positioning_outages[kind]
+  if fixes_before + fixes_after == 0 { return }
+  if outage == :no_radio and min(fixes_before, fixes_after) == 0 { return }
+
   var drone = drone_over(rectangle(60.0, 60.0), 0.0, 0.0, Settings { ..sprayer(), cell_m: 1.0 })
   drone.land()
   if is_covered_first { drone.cover_field() }
 
   drone.at = point(30.0, 30.0)
-  for _ in 0..2 { drone.tick(0) }
-  drone.outage = positioning_outages[kind]
-  var sprayed = List<Point>()
-  for leg in legs { sprayed.append(drone.fly_leg(leg)) }
+  for _ in 0..fixes_before { drone.tick(0) }
+  drone.outage = outage
+  if fixes_before == 0 { drone.tick(0) }
 
-  // Nothing can be known after every reading has stopped for good.
-  if ending == :fix_returns or drone.outage == :no_radio {
-    drone.outage = none
-    for _ in 0..2 { drone.tick(0) }
+  var sprayed = List<Point>()
+  for i, (leg, flicker) in legs {
+    if i > 0 and outage == :no_fix { drone.flicker(flicker) }
+    sprayed.append(drone.fly_leg(leg))
   }
 
-  if ending == :stays_blind { drone.rest() } else { drone.land() }
-  expect sprayed.first_where(at => drone.shows_as_covered(at)) is none
+  if is_looked_at_blind and fixes_before > 0 and outage != :no_radio {
+    drone.rest()
+    expect sprayed.first_where(at => drone.shows_as_covered(at)) is none
+  }
 
+  drone.outage = none
+  for _ in 0..fixes_after { drone.tick(0) }
   drone.land()
   if not is_covered_first { drone.cover_field() }
   expect sprayed.first_where(at => drone.shows_as_covered(at)) is none
