@@ -48,6 +48,9 @@ The settings and their defaults are in src/settings.stet.
 - If the flight has no fix on one side, the other alone limits the reach. That goes for an outage
   that's still going on too, so its doubt can shrink when the fix comes back.
 - The straight line between the fixes is unverified too, even if it's too long for the top speed.
+- A lone fix, with no path to the next, divides an outage into two. A false one would hide where the
+  drone went, so if it couldn't have flown through all an outage's fixes at top speed, the outage
+  also counts as a whole. If one of them is a jump, it only counts as a whole.
 
 **Passes**
 - A pass ends when the pump has been off for `pause_ms`, the meter falls silent, the course turns by

@@ -180,8 +180,10 @@ fn Recorder.record(edit self, slice: Slice) {
 }
 
 fn Recorder.end_outage(edit self, after: Fix?) {
-  doubt = @ground.end_outage(after) else return
-  if edit @pass is some(pass) { pass.add_outage(@ground.grid, doubt) }
+  for reach in @ground.end_outage(after) {
+    doubt = @ground.mark(reach)
+    if edit @pass is some(pass) { pass.add_outage(@ground.grid, doubt) }
+  }
 }
 
 fn Recorder.end_pass(edit self, edit reports: List<PassReport>) {

@@ -722,6 +722,29 @@ test "a fix from before the meter's first reading limits the reach" {
   expect drone.coverages(3.2, [15.0, 43.0, 45.0]) == [:unverified, :unverified, :too_little]
 }
 
+test "lone fixes keep the doubt near the lane, unless one of them strays" {
+  (middle, expected) = each((Flicker.true_fix, Coverage.too_little), (:stray_fix, :unverified))
+  var drone = drone_over(rectangle(60.0, 100.0), 3.0, 0.0)
+  drone.fly_to(3.0, 10.0)
+  for y in 15..=90 by 5 {
+    drone.fly_in(:no_fix, 3.0, F64(y))
+    drone.flicker(if y == 50 { middle } else { :true_fix })
+  }
+
+  drone.fly_to(3.0, 100.0)
+  drone.land()
+  expect [3.2, 12.2].map(x => drone.spot(x, 50.0).coverage) == [:unverified, expected]
+  expect drone.reports.size == 1
+}
+
+test "the straight line runs to a lone fix too, even if it's too far for the top speed" {
+  var drone = drone_over(rectangle(30.0, 100.0), 3.0, 0.0, with_top_speed(1.0))
+  drone.fly_in(:no_fix, 3.0, 60.0)
+  drone.tick(0)
+  drone.land()
+  expect [3.2, 9.2].map(x => drone.spot(x, 30.0).coverage) == [:unverified, :too_little]
+}
+
 type LegSpeed = Int where 0 <= it <= 10
 type LegTicks = Int where 3 <= it <= 15
 

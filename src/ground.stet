@@ -2,7 +2,7 @@
 
 import ./grid { Grid }
 import ./ledger { Ledger, Microliters, max_microliters }
-import ./reach { Fix }
+import ./reach { Fix, Reach }
 import ./settings { Settings }
 import ./sweep
 import ./timeline { Slice }
@@ -46,7 +46,7 @@ pub fn Ground.new(take grid: Grid, settings: Settings) -> Ground {
     is_crossed: List.filled(cell_count, false),
     least: (percent * F64(settings.low_percent)).ceil().to_int_clamped(1),
     most: (percent * F64(settings.high_percent)).floor().to_int_clamped(0),
-    watch: Watch.new(settings.top_speed_m_per_s),
+    watch: Watch.new(settings),
   }
 }
 
@@ -111,12 +111,13 @@ pub fn Ground.apply(edit self, slice: Slice) -> List<Size> {
   cells
 }
 
+// Ends any outage at this fix, or with none, at the end of the flight. Returns what's to be marked.
+pub fn Ground.end_outage(edit self, after: Fix?) -> List<Reach> { @watch.end_outage(after) }
+
 // The cells that a positioning outage has left unverified.
 pub data Doubt { crossed: List<Size>, in_reach: List<Size> }
 
-// Marks the ground of any outage that ends at this fix, or with none, at the end of the flight.
-pub fn Ground.end_outage(edit self, after: Fix?) -> Doubt? {
-  reach = try @watch.end_outage(after)
+pub fn Ground.mark(edit self, reach: Reach) -> Doubt {
   doubt = Doubt { crossed: reach.line(@grid), in_reach: reach.cells(@grid) }
   @mark_crossed(doubt.crossed)
   for cell in doubt.in_reach { @is_unverified[cell] = true }

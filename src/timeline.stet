@@ -16,6 +16,8 @@ pub data Slice {
   is_wet: Bool,
   // Where the drone was at each end. It's none in a positioning outage.
   path: (Point, Point)?,
+  // The fix that was read at each end, if any, whether or not it's on a path.
+  fixes: (Point?, Point?),
   // Where the spray was at each end. It's none if any sensor leaves that in doubt.
   spray: (Pose, Pose)?,
   // The best guess at the spray's width, for when `spray` is none.
@@ -118,8 +120,15 @@ pub fn Timeline.take_slices(edit self, time: Int) -> List<Slice> {
   ready = @doses.partition_point(dose => dose.until <= time)
   var slices = List<Slice>()
   for i in 0..ready {
-    // The flight's first dose has no start, so there's no telling where it fell.
-    if @sliced_until is some(from) { slices.append(@slices_of(@doses[i], from)) }
+    if @sliced_until is some(from) {
+      slices.append(@slices_of(@doses[i], from))
+    } else if @positions.samples.first() is some(first) and first.time < @doses[i].until {
+      // The flight's first dose has no start, so there's no telling where it fell. But an outage
+      // may need the fixes that came before it.
+      dry = Dose { until: @doses[i].until, amount: 0, is_well_timed: false }
+      slices.append(@slices_of(dry, first.time))
+    }
+
     @sliced_until = @doses[i].until
   }
 
@@ -156,6 +165,7 @@ fn Timeline.slices_of(self, dose: Dose, from: Int) -> List<Slice> {
     amount: amounts[i],
     is_wet: dose.amount > 0,
     path: @path(times[i], times[i + 1]),
+    fixes: (@fix_at(times[i]), @fix_at(times[i + 1])),
     spray: if is_steady { @spray(times[i], times[i + 1]) } else { none },
     likely_width: @likely_width(times[i], times[i + 1]),
   })
@@ -168,6 +178,8 @@ fn Timeline.next_reading(self, time: Int, limit: Int) -> Int {
   height = @heights.time_after(time) else limit
   min(min(position, heading), min(height, limit))
 }
+
+fn Timeline.fix_at(self, time: Int) -> Point? { try @positions.value_at(time) }
 
 fn Timeline.path(self, from: Int, to: Int) -> (Point, Point)? {
   claim result is none or had_fix(@positions.samples, from, to, @settings.max_gap_ms)

@@ -23,7 +23,8 @@ test "each sensor is interpolated to the time when the liquid landed" {
   var timeline = one_second(Settings { ..sprayer(), spray_delay_ms: 250 })
   timeline.add_flow(1000, 0)
   timeline.add_flow(1500, 900)
-  expect timeline.take_slices(2000).map(slice => slice.spray else panic("it's placed")) == [
+  wet = timeline.take_slices(2000).filter(slice => slice.is_wet)
+  expect wet.map(slice => slice.spray else panic("it's placed")) == [
     (
       Pose { at: point(0.0, 1.0), heading: 355.0, width: 6.5 },
       Pose { at: point(0.0, 3.0), heading: 365.0, width: 7.5 },

@@ -38,6 +38,11 @@ fn Track.index_after(self, time: Int) -> Size {
   @samples.partition_point(sample => sample.time <= time)
 }
 
+pub fn Track.value_at(self, time: Int) -> T? {
+  sample = try @samples.get(@index_after(time) - 1)
+  if sample.time == time { sample.value } else { none }
+}
+
 pub fn Track.time_after(self, time: Int) -> Int? { @samples.get(@index_after(time))?.time }
 
 // The two readings that a span of time lies between, unless they're more than `max_gap` apart.
