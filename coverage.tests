@@ -12,6 +12,7 @@ type Drone {
   heading: F64 = 0.0,
   height: F64 = 3.0,
   outage: Outage? = none,
+  is_meter_silent: Bool = false,
   time: Millis = 0,
   meter: Microliters = 0,
   reports: List<PassReport> = [],
@@ -34,7 +35,7 @@ fn Drone.tick(edit self, flow: Microliters) {
   if @outage == :no_radio { return }
 
   @push_motion()
-  if @outage != :no_flow { @recorder.push_flow(@time, @meter) }
+  if @outage != :no_flow and not @is_meter_silent { @recorder.push_flow(@time, @meter) }
   @reports.append(@recorder.poll())
 }
 
@@ -743,6 +744,29 @@ test "the straight line runs to a lone fix too, even if it's too far for the top
   drone.tick(0)
   drone.land()
   expect [3.2, 9.2].map(x => drone.spot(x, 30.0).coverage) == [:unverified, :too_little]
+}
+
+test "an outage is marked if the meter is silent from before it until the landing" {
+  var drone = drone_over(rectangle(6.0, 100.0), 3.0, 0.0)
+  drone.fly_to(3.0, 40.0, each(0, full_flow))
+  drone.is_meter_silent = true
+  drone.fly_in(:no_fix, 3.0, 60.0)
+  drone.fly_to(3.0, 100.0)
+  drone.land()
+  expect drone.coverages(3.2, [50.0, 73.0, 75.0]) == [:unverified, :unverified, :too_little]
+}
+
+test "an outage before the meter's first reading is marked, if the meter has gained" {
+  (flow, expected) = each((full_flow, Coverage.unverified), (0, :too_little))
+  var drone = drone_over(rectangle(6.0, 100.0), 3.0, 0.0)
+  drone.land()
+  drone.fly_in(:no_flow, 3.0, 40.0, 0)
+  drone.is_meter_silent = true
+  drone.fly_in(:no_fix, 3.0, 60.0, flow)
+  drone.is_meter_silent = false
+  drone.fly_to(3.0, 100.0, 0)
+  drone.land()
+  expect drone.coverages(3.2, [20.0, 50.0]) == [:too_little, expected]
 }
 
 type LegSpeed = Int where 0 <= it <= 10
