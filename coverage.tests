@@ -794,7 +794,7 @@ fn Drone.fly_leg(edit self, leg: Leg) -> List<Point> {
 
 // Covers a field that's 60 m square, in flights of its own.
 fn Drone.cover_field(edit self) {
-  (@heading, @height, @outage) = (0.0, 3.0, none)
+  (@heading, @height, @outage, @is_meter_silent) = (0.0, 3.0, none, false)
   for lane in 0..10 { @spray_again(3.0 + 6.0 * F64(lane), 0.0, 60.0) }
 }
 
@@ -804,6 +804,20 @@ fn Drone.shows_as_covered(self, at: Point) -> Bool {
 
 type OutageKind = Int where 0 <= it < 4
 type FixCount = Int where 0 <= it <= 2
+
+type LegIndex = Int where 0 <= it < 4
+
+// The meter may be silent from the start of some leg until the landing, or from take-off until
+// then.
+type Meter = works | stops(LegIndex) | starts(LegIndex)
+
+fn Meter.is_silent(self, leg: Int) -> Bool {
+  match self {
+    :works => false
+    :stops(at) => leg >= at
+    :starts(at) => leg < at
+  }
+}
 
 // What a receiver with no fix may give for one reading. A stray fix is far from the drone.
 type Flicker = nothing | true_fix | stray_fix
@@ -821,6 +835,7 @@ test "ground that's sprayed blind is never shown as covered, whatever the path" 
   kind: OutageKind,
   fixes_before: FixCount,
   fixes_after: FixCount,
+  meter: Meter,
   is_looked_at_blind: Bool,
   is_covered_first: Bool,
 ) {
@@ -834,17 +849,23 @@ test "ground that's sprayed blind is never shown as covered, whatever the path" 
   if is_covered_first { drone.cover_field() }
 
   drone.at = point(30.0, 30.0)
+  drone.is_meter_silent = meter.is_silent(-1)
   for _ in 0..fixes_before { drone.tick(0) }
   drone.outage = outage
   if fixes_before == 0 { drone.tick(0) }
 
+  // The meter's silence is only an outage once it has lasted for over a second.
+  for _ in 0..if meter is :starts(_) { 11 } else { 0 } { drone.tick(0) }
+
   var sprayed = List<Point>()
   for i, (leg, flicker) in legs {
     if i > 0 and outage == :no_fix { drone.flicker(flicker) }
+    drone.is_meter_silent = meter.is_silent(i)
     sprayed.append(drone.fly_leg(leg))
   }
 
-  if is_looked_at_blind and fixes_before > 0 and outage != :no_radio {
+  for _ in 0..if meter is :stops(_) { 11 } else { 0 } { drone.tick(0) }
+  if is_looked_at_blind and meter is not :stops(_) and fixes_before > 0 and outage != :no_radio {
     drone.rest()
     expect sprayed.first_where(at => drone.shows_as_covered(at)) is none
   }
