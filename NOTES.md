@@ -38,7 +38,8 @@ The settings and their defaults are in src/settings.stet.
   the drone's path is then `unverified`. With the pump off, an outage marks nothing.
 - Liquid that's still waiting for other readings counts as unknown. So does what the meter gains
   between flights, which belongs to no pass.
-- If the readings stop while the pump is on, the last moment of spraying is unverified.
+- Nothing is known after every reading has stopped for good, so that marks nothing, even with the
+  pump on. If a flow reading has liquid from after the last position, that's a positioning outage.
 
 **Positioning outages**
 - If liquid may have flowed in one, all ground in reach is `unverified`. Take the ground's distance
@@ -48,6 +49,9 @@ The settings and their defaults are in src/settings.stet.
 - If the flight has no fix on one side, the other alone limits the reach. That goes for an outage
   that's still going on too, so its doubt can shrink when the fix comes back.
 - The straight line between the fixes is unverified too, even if it's too long for the top speed.
+- Liquid may have flowed while the meter is silent, unless its next reading in that flight shows no
+  gain. After the flight's last flow reading, that's so if the pump was on, or if the other readings
+  go on for over `max_gap_ms`. One reading alone, far from the rest, is taken to have a wild time.
 - A lone fix, with no path to the next, divides an outage into two. A false one would hide where the
   drone went, so if it couldn't have flown through all an outage's fixes at top speed, the outage
   also counts as a whole. If one of them is a jump, it only counts as a whole.

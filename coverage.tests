@@ -769,6 +769,52 @@ test "an outage before the meter's first reading is marked, if the meter has gai
   expect drone.coverages(3.2, [20.0, 50.0]) == [:too_little, expected]
 }
 
+test "a silent meter casts no doubt while there's a fix, however the flight starts and ends" {
+  var drone = drone_over(rectangle(6.0, 100.0), 3.0, 0.0)
+  drone.land()
+  drone.recorder.push_heading(drone.time + 10, 0.0)
+  drone.recorder.push_height(drone.time + 20, 3.0)
+  drone.fly_in(:no_flow, 3.0, 40.0)
+  drone.fly_to(3.0, 60.0)
+  drone.fly_in(:no_flow, 3.0, 100.0)
+  drone.recorder.push_heading(drone.time + 50, 0.0)
+  drone.recorder.push_height(drone.time + 70, 3.0)
+  drone.land()
+  expect drone.recorder.survey().unverified_m2 == 0.0
+}
+
+test "a position with a wild time isn't taken for a silent meter" {
+  var drone = drone_over(rectangle(6.0, 100.0), 3.0, 0.0)
+  drone.land()
+  (drone.time, drone.meter) = (1_000_000, 500)
+  drone.recorder.push_position(each(5, 9_000_000), place(3.0, 50.0))
+  drone.tick(0)
+  drone.fly_to(3.0, 100.0)
+  drone.recorder.push_position(9_500_000, none)
+  drone.land()
+  expect drone.recorder.survey().covered_m2 == 600.0
+}
+
+test "any one sensor shows that the flight went on, and nothing is known once all have stopped" {
+  sensor = each(0..5)
+  var drone = drone_over(rectangle(6.0, 100.0), 3.0, 0.0)
+  drone.fly_to(3.0, 20.0)
+  for tick in 1..=40 {
+    time = drone.time + 100 * tick
+    match sensor {
+      0 => drone.recorder.push_position(time, none)
+      1 => drone.recorder.push_heading(time, 0.0)
+      2 => drone.recorder.push_height(time, 3.0)
+      3 => drone.recorder.push_flow(time, drone.meter + full_flow * tick)
+      else => {}
+    }
+  }
+
+  drone.land()
+  expect drone.recorder.survey().unverified_m2
+    .is_near(if sensor < 4 { 6.0 * 63.0 } else { 0.0 }, 3.0)
+}
+
 type LegSpeed = Int where 0 <= it <= 10
 type LegTicks = Int where 3 <= it <= 15
 

@@ -14,6 +14,8 @@ pub data Slice {
   amount: Microliters,
   // Whether any liquid may have flowed. It can be true where `amount` was rounded down to nothing.
   is_wet: Bool,
+  // Whether the pump may have been on, though the meter didn't say so.
+  is_unmetered: Bool,
   // Where the drone was at each end. It's none in a positioning outage.
   path: (Point, Point)?,
   // The fix that was read at each end, if any, whether or not it's on a path.
@@ -25,7 +27,7 @@ pub data Slice {
 }
 
 // The liquid that flowed from the previous dose's time until this one's.
-data Dose { until: Int, amount: Microliters, is_well_timed: Bool }
+data Dose { until: Int, amount: Microliters, is_well_timed: Bool, is_unmetered: Bool = false }
 
 pub type Timeline {
   settings: Settings,
@@ -35,6 +37,7 @@ pub type Timeline {
   heights: Track<F64> = Track.new(),
   doses: List<Dose> = [],
   flow_heard_at: Millis = 0,
+  was_pump_on: Bool = false,
   // Liquid from readings whose times were out of order, which joins the next dose.
   mistimed: Microliters = 0,
   // The flight has been cut into slices up to here.
@@ -69,6 +72,7 @@ pub fn Timeline.add_flow(edit self, time: Millis, amount: Microliters) {
     @mistimed += amount
   } else {
     @doses.push(Dose { until, amount: amount + @mistimed, is_well_timed: @mistimed == 0 })
+    @was_pump_on = amount + @mistimed > 0
     @mistimed = 0
   }
 }
@@ -76,12 +80,14 @@ pub fn Timeline.add_flow(edit self, time: Millis, amount: Microliters) {
 // How long a moment waits for the readings on both sides of it.
 fn Timeline.patience(self) -> Int { @settings.max_gap_ms + @settings.max_delay_ms }
 
-// The time up to which no more readings are expected. It goes by the sensor that's second furthest
-// ahead, so one wild time can't hurry it, and two silent sensors can't stall it.
-pub fn Timeline.settled_until(self) -> Int {
-  heard = [@positions.heard_at, @headings.heard_at, @heights.heard_at, @flow_heard_at].sorted()
-  heard[2] - @patience()
+// How far the flight has been heard. It goes by the sensor that's second furthest ahead, so one
+// wild time can't hurry it, and two silent sensors can't stall it.
+fn Timeline.heard_until(self) -> Int {
+  [@positions.heard_at, @headings.heard_at, @heights.heard_at, @flow_heard_at].sorted()[2]
 }
+
+// The time up to which no more readings are expected.
+pub fn Timeline.settled_until(self) -> Int { @heard_until() - @patience() }
 
 // Whether the meter has fallen silent while the other sensors carry on.
 pub fn Timeline.is_meter_silent(self) -> Bool {
@@ -89,13 +95,38 @@ pub fn Timeline.is_meter_silent(self) -> Bool {
   @doses.is_empty() and @settled_until() > until + @settings.max_gap_ms
 }
 
-// Lets the slices run on past the last flow reading to the last position, which may end an outage.
+// Lets the slices run on past the last flow reading to the end of the flight, since an outage may
+// end or begin there. As ever, one reading with a wild time can't move that end.
 pub fn Timeline.end_flight(edit self) {
-  last = @positions.samples.last() else return
-  flow_ended = @doses.last()?.until else @sliced_until else return
-  if last.time > flow_ended {
-    @doses.push(Dose { until: last.time, amount: 0, is_well_timed: false })
+  max_gap = @settings.max_gap_ms
+  heard = max(
+    max(@heard_until(), @positions.steady_until(max_gap)),
+    max(@headings.steady_until(max_gap), @heights.steady_until(max_gap)),
+  )
+
+  // Positions that stop only just before the other readings have had no outage.
+  last = @positions.samples.last_where(sample => sample.time <= heard + @patience()) else return
+  until = if heard - last.time > max_gap { heard } else { last.time }
+  flow_ended = @doses.last()?.until else @sliced_until else 0
+  if until > flow_ended {
+    is_unmetered = @was_pump_on or until - flow_ended > max_gap
+    @doses.push(Dose { until, amount: 0, is_well_timed: false, is_unmetered })
   }
+}
+
+// The flight's first dose has no start, so there's no telling where it fell. This dry one stands in
+// for it, from the start of the flight, since an outage may end or begin there.
+fn Timeline.lead_in(self, first: Dose) -> (Int, Dose)? {
+  max_gap = @settings.max_gap_ms
+  times = @positions.first_times() + @headings.first_times() + @heights.first_times()
+  heard = try times.sorted().get(1)
+  position = (try @positions.samples.first()).time
+  from = if position - heard > max_gap { heard } else { position }
+  if from >= first.until { return none }
+
+  was_silent = first.until - @settings.spray_delay_ms - heard > max_gap
+  is_unmetered = was_silent and (first.amount > 0 or first.is_unmetered)
+  (from, Dose { until: first.until, amount: 0, is_well_timed: false, is_unmetered })
 }
 
 // Whether the span lies between two positions in a row that both have a fix, and are close in time.
@@ -122,11 +153,8 @@ pub fn Timeline.take_slices(edit self, time: Int) -> List<Slice> {
   for i in 0..ready {
     if @sliced_until is some(from) {
       slices.append(@slices_of(@doses[i], from))
-    } else if @positions.samples.first() is some(first) and first.time < @doses[i].until {
-      // The flight's first dose has no start, so there's no telling where it fell. But an outage
-      // may need the fixes that came before it.
-      dry = Dose { until: @doses[i].until, amount: 0, is_well_timed: false }
-      slices.append(@slices_of(dry, first.time))
+    } else if @lead_in(@doses[i]) is some((from, dose)) {
+      slices.append(@slices_of(dose, from))
     }
 
     @sliced_until = @doses[i].until
@@ -164,6 +192,7 @@ fn Timeline.slices_of(self, dose: Dose, from: Int) -> List<Slice> {
     to: times[i + 1],
     amount: amounts[i],
     is_wet: dose.amount > 0,
+    is_unmetered: dose.is_unmetered,
     path: @path(times[i], times[i + 1]),
     fixes: (@fix_at(times[i]), @fix_at(times[i + 1])),
     spray: if is_steady { @spray(times[i], times[i + 1]) } else { none },

@@ -53,6 +53,14 @@ pub fn Track.around(self, from: Int, to: Int, max_gap: Int) -> Interval<T>? {
   Interval { first, second }
 }
 
+// The times of the first two readings.
+pub fn Track.first_times(self) -> List<Int> { @samples.first_items(2).map(sample => sample.time) }
+
+// The time of the reading that arrived last, or 0 unless another came within `max_gap` before it.
+pub fn Track.steady_until(self, max_gap: Int) -> Int {
+  @around(@heard_at - 1, @heard_at, max_gap)?.second.time else 0
+}
+
 // Drops the readings that no span from `time` onward could lie between.
 pub fn Track.forget_before(edit self, time: Int) {
   at = @index_after(time)

@@ -11,14 +11,15 @@ pub type Watch {
   last_seen: Fix? = none,
   // Fixes that no path joins to the next. Any of them may be a jump.
   lone_fixes: List<Fix> = [],
-  // The start and end of each slice in which liquid flowed, and the spray's greatest width.
+  // The start and end of each slice in which liquid may have flowed, and the spray's greatest
+  // width.
   wet_spans: List<(Int, Int)> = [],
   width: F64 = 0.0,
 }
 
 pub fn Watch.new(settings: Settings) -> Watch { Watch { settings } }
 
-// Whether liquid has flowed in a positioning outage that isn't over yet.
+// Whether liquid may have flowed in a positioning outage that isn't over yet.
 pub fn Watch.is_blind(self) -> Bool { not @wet_spans.is_empty() }
 
 pub fn Watch.follow(edit self, slice: Slice) {
@@ -33,7 +34,7 @@ pub fn Watch.follow(edit self, slice: Slice) {
     }
   }
 
-  if slice.is_wet {
+  if slice.is_wet or slice.is_unmetered {
     @wet_spans.push((slice.from, slice.to))
     @width = max(@width, slice.likely_width)
   }
