@@ -815,6 +815,19 @@ test "any one sensor shows that the flight went on, and nothing is known once al
     .is_near(if sensor < 4 { 6.0 * 63.0 } else { 0.0 }, 3.0)
 }
 
+test "the reach allows for a high drone's wide spray when the heights are lost too" {
+  var drone = drone_over(rectangle(30.0, 60.0), 10.0, 0.0, with_top_speed(5.0))
+  drone.height = 9.0
+  drone.fly_to(10.0, 20.0)
+  drone.fly_in(:no_radio, 10.0, 26.0)
+  drone.fly_to(10.0, 60.0, 0)
+  drone.land()
+
+  // The spray is 12 m wide, and the reach is an ellipse that's 17.4 m wide.
+  expect [15.7, 18.2, 19.2].map(x => drone.spot(x, 23.2).coverage)
+    == [:unverified, :unverified, :too_little]
+}
+
 type LegSpeed = Int where 0 <= it <= 10
 type LegTicks = Int where 3 <= it <= 15
 
