@@ -862,6 +862,7 @@ fn Drone.shows_as_covered(self, at: Point) -> Bool {
 }
 
 type OutageKind = Int where 0 <= it < 4
+type FlyingHeight = Int where 0 <= it <= 10
 type FixCount = Int where 0 <= it <= 2
 
 type LegIndex = Int where 0 <= it < 4
@@ -891,6 +892,7 @@ fn Drone.flicker(edit self, flicker: Flicker) {
 
 test "ground that's sprayed blind is never shown as covered, whatever the path" (
   legs: [(Leg, Flicker); 4],
+  height: FlyingHeight,
   kind: OutageKind,
   fixes_before: FixCount,
   fixes_after: FixCount,
@@ -903,11 +905,14 @@ test "ground that's sprayed blind is never shown as covered, whatever the path" 
   if fixes_before + fixes_after == 0 { return }
   if outage == :no_radio and min(fixes_before, fixes_after) == 0 { return }
 
-  var drone = drone_over(rectangle(60.0, 60.0), 0.0, 0.0, Settings { ..sprayer(), cell_m: 1.0 })
+  // The top speed is as close as it can be, so that it leaves no room for other mistakes.
+  fastest = legs.map(((leg, _)) => leg.m_per_s).max() else panic("there are legs")
+  settings = Settings { ..with_top_speed(max(F64(fastest), 0.1)), cell_m: 1.0 }
+  var drone = drone_over(rectangle(60.0, 60.0), 0.0, 0.0, settings)
   drone.land()
   if is_covered_first { drone.cover_field() }
 
-  drone.at = point(30.0, 30.0)
+  (drone.at, drone.height) = (point(30.0, 30.0), F64(height))
   drone.is_meter_silent = meter.is_silent(-1)
   for _ in 0..fixes_before { drone.tick(0) }
   drone.outage = outage
