@@ -49,6 +49,8 @@ The settings and their defaults are in src/settings.stet.
 - If the flight has no fix on one side, the other alone limits the reach. That goes for an outage
   that's still going on too, so its doubt can shrink when the fix comes back.
 - The straight line between the fixes is unverified too, even if it's too long for the top speed.
+- The spray's width is the greatest that it had in the outage, up to that at `max_height_m`. If the
+  heights are lost too, it's the usual width, or that at the height on either side if it's wider.
 - Liquid may have flowed while the meter is silent, unless its next reading in that flight shows no
   gain. After the flight's last flow reading, that's so if the pump was on, or if the other readings
   go on for over `max_gap_ms`. One reading alone, far from the rest, is taken to have a wild time.

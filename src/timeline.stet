@@ -238,6 +238,15 @@ fn Timeline.spray(self, from: Int, to: Int) -> (Pose, Pose)? {
 }
 
 fn Timeline.likely_width(self, from: Int, to: Int) -> F64 {
-  heights = @heights.around(from, to, @settings.max_gap_ms) else return @settings.spray_width_m
-  @settings.width_at(min(max(heights.first.value, heights.second.value), @settings.max_height_m))
+  has_height = @heights.around(from, to, @settings.max_gap_ms) is not none
+  var width = if has_height { 0.0 } else { @settings.spray_width_m }
+
+  // A positioning outage allows for the heights on either side, however long ago they were read.
+  if has_height or @path(from, to) is none {
+    for height in @heights.values_beside(from) {
+      width = max(width, @settings.width_at(min(height, @settings.max_height_m)))
+    }
+  }
+
+  width
 }

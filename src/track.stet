@@ -53,6 +53,12 @@ pub fn Track.around(self, from: Int, to: Int, max_gap: Int) -> Interval<T>? {
   Interval { first, second }
 }
 
+// The values that were read last by this time and first after it, where there are any.
+pub fn Track.values_beside(self, time: Int) -> List<T> {
+  at = @index_after(time)
+  [at - 1, at].filter_map(i => @samples.get(i)?.value)
+}
+
 // The times of the first two readings.
 pub fn Track.first_times(self) -> List<Int> { @samples.first_items(2).map(sample => sample.time) }
 
