@@ -769,6 +769,18 @@ test "an outage before the meter's first reading is marked, if the meter has gai
   expect drone.coverages(3.2, [20.0, 50.0]) == [:too_little, expected]
 }
 
+test "an outage before the meter's first reading is marked, even if no position has come yet" {
+  var drone = drone_over(rectangle(6.0, 100.0), 3.0, 0.0)
+  drone.land()
+  drone.is_meter_silent = true
+  drone.fly_in(:no_positions, 3.0, 20.0)
+  drone.is_meter_silent = false
+  drone.fly_in(:no_positions, 3.0, 50.0, 0)
+  drone.fly_to(3.0, 100.0, 0)
+  drone.land()
+  expect drone.spot(3.2, 10.0).coverage == :unverified
+}
+
 test "a silent meter casts no doubt while there's a fix, however the flight starts and ends" {
   var drone = drone_over(rectangle(6.0, 100.0), 3.0, 0.0)
   drone.land()

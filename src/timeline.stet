@@ -120,8 +120,8 @@ fn Timeline.lead_in(self, first: Dose) -> (Int, Dose)? {
   max_gap = @settings.max_gap_ms
   times = @positions.first_times() + @headings.first_times() + @heights.first_times()
   heard = try times.sorted().get(1)
-  position = (try @positions.samples.first()).time
-  from = if position - heard > max_gap { heard } else { position }
+  position = @positions.samples.first()?.time
+  from = if position is some(time) and time - heard <= max_gap { time } else { heard }
   if from >= first.until { return none }
 
   was_silent = first.until - @settings.spray_delay_ms - heard > max_gap
