@@ -952,3 +952,48 @@ test "ground that's sprayed blind is never shown as covered, whatever the path" 
   if not is_covered_first { drone.cover_field() }
   expect sprayed.first_where(at => drone.shows_as_covered(at)) is none
 }
+
+// The area of gap that each run of the latest pass covers.
+fn Drone.last_gaps(self) -> List<F64> {
+  (@reports.last() else panic("there's a pass")).runs.map(run => run.gap_m2)
+}
+
+// A field of 30 by 100, after a flight that's all one outage. Its line has had no liquid.
+fn drone_after_outage(from: Point, to: Point, settings: Settings = sprayer()) -> Drone {
+  var drone = drone_over(rectangle(30.0, 100.0), from.x, from.y, settings)
+  drone.tick(0)
+  drone.fly_in(:no_fix, to.x, to.y)
+  for _ in 0..2 { drone.tick(0) }
+  drone.land()
+  drone.at = point(0.0, 0.0)
+  drone.tick(0)
+  drone
+}
+
+test "a strip that's missed beside a blind stretch gets a whole run, and the stretch no second one" {
+  (lane, gaps) = each((15.0, List<F64>()), (17.0, [200.0]))
+  var drone = drone_over(rectangle(30.0, 100.0), 3.0, 100.0)
+  drone.spray_lanes([3.0])
+  drone.spray_blind_lane(9.0)
+  drone.spray_lanes([lane])
+  drone.land()
+  expect drone.last_gaps() == gaps
+}
+
+test "a strip that's missed across an outage's line gets a whole run" {
+  var drone = drone_after_outage(point(3.0, 50.0), point(27.0, 50.0))
+  drone.spray_lanes([9.0, 17.0])
+  drone.land()
+  expect drone.last_gaps() == [200.0]
+}
+
+test "a stretch where the pump cuts out gets a run, even on an outage's line" {
+  var drone = drone_after_outage(point(3.0, 50.0), point(27.0, 50.0))
+  drone.fly_to(15.0, 0.0, 0)
+  drone.fly_to(15.0, 48.0)
+  drone.fly_to(15.0, 52.0, 0)
+  drone.fly_to(15.0, 100.0)
+  drone.land()
+  [gap] = drone.last_gaps() else panic("there's one run")
+  expect 20.0 <= gap <= 24.0
+}
