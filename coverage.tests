@@ -1,4 +1,4 @@
-import ./src/plane { direction_of, point }
+import ./src/plane { direction_of, distance_to_segment, point }
 import ./src/samples { horseshoe, place, rectangle, sprayer }
 
 type Outage = no_fix | no_positions | wild_fixes | no_headings | no_heights | no_flow | no_radio
@@ -996,4 +996,32 @@ test "a stretch where the pump cuts out gets a run, even on an outage's line" {
   drone.land()
   [gap] = drone.last_gaps() else panic("there's one run")
   expect 20.0 <= gap <= 24.0
+}
+
+type East = Int where 0 <= it <= 30
+type North = Int where 10 <= it <= 90
+type StripWidth = Int where 1 <= it <= 8
+
+test "a missed strip's runs cover it all, wherever there has been an outage" (
+  ends: [(East, North); 2],
+  top_speed: LegSpeed,
+  width: StripWidth,
+) {
+  [from, to] = ends.map(((x, y)) => point(F64(x), F64(y))) else panic("there are two")
+  settings = Settings { ..with_top_speed(max(F64(top_speed), 0.1)), cell_m: 1.0 }
+  var drone = drone_after_outage(from, to, settings)
+  drone.spray_lanes([9.0, 15.0 + F64(width)])
+  drone.land()
+
+  plane = drone.recorder.ground.grid.plane
+  runs = (drone.reports.last() else panic("there are passes")).runs
+  for x in 12..12 + width {
+    for y in 0..100 {
+      at = point(F64(x) + 0.5, F64(y) + 0.5)
+      expect runs.any(run => {
+        distance_to_segment(at, plane.point_of(run.from), plane.point_of(run.to))
+          <= run.width_m / 2.0
+      })
+    }
+  }
 }
