@@ -19,7 +19,7 @@
 5. **I'm told of a doubled patch, or a strip missed between passes, when the pass that made it
    ends,** and ground that I haven't reached yet isn't called missed.
 6. **A bad reading never costs me the job's record.**
-7. **An outage never hides a doubled patch that's known.** It's shown and reported as too much.
+7. **An outage never hides a doubled patch that's known, or costs a missed strip its run.**
 
 ## Other rules
 The settings and their defaults are in src/settings.stet.
@@ -66,6 +66,10 @@ The settings and their defaults are in src/settings.stet.
   those at the field's edge, are only in the survey.
 - The pass that had an outage reports all that it left unverified, and has runs for the straight
   line. Being in reach doesn't by itself earn ground a run there.
+- A later pass reports the flaws that it makes on that ground. Too much is shown as too much, and a
+  missed strip is `unverified` where it's in doubt. The strip gets its run under the straight line
+  too. But a gap that's all under the line, and over 3/4 of a spray wide, is taken for the lane that
+  was sprayed blind, whose run came with the outage's report.
 
 **Runs**
 - They cover ground that isn't known to have enough, including unverified ground, and say how much

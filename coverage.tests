@@ -987,6 +987,20 @@ test "a strip that's missed across an outage's line gets a whole run" {
   expect drone.last_gaps() == [200.0]
 }
 
+test "a narrow strip gets its run even if it's all under an outage's line" {
+  var drone = drone_after_outage(point(13.0, 0.0), point(13.0, 100.0))
+  drone.spray_lanes([9.0, 17.0])
+  drone.land()
+  expect drone.last_gaps() == [200.0]
+}
+
+test "a whole lane that's sprayed blind gets no second run from the next" {
+  var drone = drone_after_outage(point(9.0, 0.0), point(9.0, 100.0))
+  drone.spray_lanes([3.0, 15.0])
+  drone.land()
+  expect drone.reports.map(report => report.runs.is_empty()) == [false, true, true]
+}
+
 test "a stretch where the pump cuts out gets a run, even on an outage's line" {
   var drone = drone_after_outage(point(3.0, 50.0), point(27.0, 50.0))
   drone.fly_to(15.0, 0.0, 0)

@@ -12,12 +12,16 @@ import ./watch { Watch }
 // unless it's known to have too much.
 pub type Coverage = too_little | covered | too_much | unverified
 
+// Whether a spray that couldn't be placed went over some ground. The drone's path is known if only
+// another sensor was out, and the straight line between two fixes is a guess at it.
+pub type Crossing = not_crossed | on_line | on_path
+
 pub type Ground {
   pub readonly grid: Grid,
   pub readonly ledger: Ledger,
   pub readonly is_unverified: List<Bool>,
-  // The unverified cells that the drone is taken to have flown over. The rest were only in reach.
-  pub readonly is_crossed: List<Bool>,
+  // An unverified cell that's not crossed was only in reach.
+  pub readonly crossings: List<Crossing>,
   // The least and the most microliters that a covered cell has.
   pub readonly least: Int,
   most: Int,
@@ -43,7 +47,7 @@ pub fn Ground.new(take grid: Grid, settings: Settings) -> Ground {
     grid,
     ledger: Ledger.new(cell_count),
     is_unverified: List.filled(cell_count, false),
-    is_crossed: List.filled(cell_count, false),
+    crossings: List.filled(cell_count, Crossing.not_crossed),
     least: (percent * F64(settings.low_percent)).ceil().to_int_clamped(1),
     most: (percent * F64(settings.high_percent)).floor().to_int_clamped(0),
     watch: Watch.new(settings),
@@ -107,7 +111,7 @@ pub fn Ground.apply(edit self, slice: Slice) -> List<Size> {
 
   (from, to) = slice.path else return []
   cells = @grid.field_cells_near(from, to, slice.likely_width / 2.0)
-  @mark_crossed(cells)
+  @mark_crossed(cells, :on_path)
   cells
 }
 
@@ -119,11 +123,14 @@ pub data Doubt { crossed: List<Size>, in_reach: List<Size> }
 
 pub fn Ground.mark(edit self, reach: Reach) -> Doubt {
   doubt = Doubt { crossed: reach.line(@grid), in_reach: reach.cells(@grid) }
-  @mark_crossed(doubt.crossed)
+  @mark_crossed(doubt.crossed, :on_line)
   for cell in doubt.in_reach { @is_unverified[cell] = true }
   doubt
 }
 
-fn Ground.mark_crossed(edit self, cells: [Size]) {
-  for cell in cells { (@is_unverified[cell], @is_crossed[cell]) = (true, true) }
+fn Ground.mark_crossed(edit self, cells: [Size], crossing: Crossing) {
+  for cell in cells {
+    @is_unverified[cell] = true
+    if @crossings[cell] != :on_path { @crossings[cell] = crossing }
+  }
 }

@@ -7,19 +7,30 @@ import ./passes { Pass }
 import ./plane { Point }
 import ./regions
 
-// `along` and `across` are steps of one cell, and `reach` is the widest gap, in such steps.
-type Wake { ground: read Ground, pass: read Pass, along: Point, across: Point, reach: Int }
+// `along` and `across` are steps of one cell, and `reach` and `seam` are widths in such steps.
+type Wake {
+  ground: read Ground,
+  pass: read Pass,
+  along: Point,
+  across: Point,
+  reach: Int,
+  seam: Int,
+}
 
 // A gap of up to this many spray widths is a missed strip, which takes in one skipped lane. A wider
 // one is taken to be a part of the field that's still to come.
 const widest_gap = 1.5
+
+// A gap of up to this many spray widths is too narrow to be a lane that was sprayed blind.
+const widest_seam = 0.75
 
 // The cells that the pass flew over and the gaps that it closed in, in ascending order.
 pub fn cells(ground: Ground, pass: Pass, spray_width: F64) -> List<Size> {
   grid = ground.grid
   along = pass.course.direction().scale(grid.cell_m)
   reach = (widest_gap * spray_width / grid.cell_m).ceil().to_int_clamped(1)
-  wake = Wake { ground, pass, along, across: along.perpendicular(), reach }
+  seam = (widest_seam * spray_width / grid.cell_m).floor().to_int_clamped(1)
+  wake = Wake { ground, pass, along, across: along.perpendicular(), reach, seam }
 
   var found = List<Size>(), seen = copy pass.cells, waiting = pass.cells.keys()
   while waiting.pop() is some(cell) {
@@ -46,11 +57,48 @@ fn Wake.includes(self, cell: Size) -> Bool {
   match @ground.coverage(cell) {
     :too_little => @is_missed(cell)
     :too_much | :covered => @pass.cells.has(cell)
-    // A pass that only brushes an earlier outage doesn't report it again.
-    :unverified if @ground.is_crossed[cell] =>
-      @pass.cells.has(cell) and @pass.volumes.unknown_ul > 0
-    :unverified => @ground.is_short(cell) and @is_missed(cell)
+    :unverified => @has_own_outage(cell) or (@ground.is_short(cell) and @is_missed_in_doubt(cell))
   }
+}
+
+// A pass that only brushes an earlier outage doesn't report it again.
+fn Wake.has_own_outage(self, cell: Size) -> Bool {
+  @ground.crossings[cell] != :not_crossed and @pass.cells.has(cell) and @pass.volumes.unknown_ul > 0
+}
+
+fn Wake.is_missed_in_doubt(self, cell: Size) -> Bool {
+  match @ground.crossings[cell] {
+    :not_crossed => @is_missed(cell)
+    :on_line => (@pass.cells.has(cell) and @is_missed(cell)) or @is_strip_under_line(cell)
+    :on_path => false
+  }
+}
+
+// Whether a cell on an earlier outage's line is in a strip that this pass missed. A gap that's as
+// wide as a lane, and leads to no missed ground, is that outage's own, and was reported with it.
+fn Wake.is_strip_under_line(self, cell: Size) -> Bool {
+  at = @ground.grid.center(cell)
+  if @sides(at, @seam, counts_lines: false) is some(sides) and @has_either(sides) { return true }
+
+  is_beside_pass = [@across, -@across].any(step => {
+    @nearest_worked(at, step, @reach, counts_lines: false) is some((_, side))
+      and @pass.cells.has(side)
+  })
+
+  is_beside_pass and [@along, -@along].any(step => @leads_to_missed(at, step))
+}
+
+fn Wake.leads_to_missed(self, from: Point, step: Point) -> Bool {
+  var at = from + step
+  while @ground.grid.field_cell_at(at) is some(cell) and @ground.is_short(cell) {
+    match @ground.crossings[cell] {
+      :not_crossed => return @is_missed(cell)
+      :on_line => at += step
+      :on_path => break
+    }
+  }
+
+  false
 }
 
 fn Wake.is_missed(self, cell: Size) -> Bool {
@@ -75,24 +123,48 @@ fn Wake.carries_on(self, at: Point) -> Bool {
   @is_worked(cell) or @is_passed_by(@ground.grid.center(cell))
 }
 
-// Whether there's worked ground near enough on both sides, and this pass's on at least one.
+// Whether there's worked ground near enough on both sides, and this pass's on at least one. An
+// earlier outage's line can close a gap in, but doesn't keep it from the pass that's beyond it.
 fn Wake.is_passed_by(self, at: Point) -> Bool {
-  (left_steps, left) = @nearest_worked(at, @across, @reach) else return false
-  (_, right) = @nearest_worked(at, -@across, @reach + 1 - left_steps) else return false
-  @pass.cells.has(left) or @pass.cells.has(right)
+  for counts_lines in [true, false] {
+    sides = @sides(at, @reach, counts_lines) else return false
+    if @has_either(sides) { return true }
+  }
+
+  false
+}
+
+fn Wake.has_either(self, sides: (Size, Size)) -> Bool {
+  @pass.cells.has(sides.0) or @pass.cells.has(sides.1)
+}
+
+// The nearest worked cell on each side, if the gap between them is at most `width` steps.
+fn Wake.sides(self, at: Point, width: Int, counts_lines: Bool) -> (Size, Size)? {
+  (left_steps, left) = try @nearest_worked(at, @across, width, counts_lines)
+  (_, right) = try @nearest_worked(at, -@across, width + 1 - left_steps, counts_lines)
+  (left, right)
 }
 
 // The number of steps to the first worked cell, and that cell. The search stops at the field's
 // edge.
-fn Wake.nearest_worked(self, from: Point, step: Point, max_steps: Int) -> (Int, Size)? {
+fn Wake.nearest_worked(
+  self,
+  from: Point,
+  step: Point,
+  max_steps: Int,
+  counts_lines: Bool,
+) -> (Int, Size)? {
   for steps in 1..=max_steps {
     cell = try @ground.grid.field_cell_at(from + step.scale(F64(steps)))
-    if @is_worked(cell) { return (steps, cell) }
+    if @is_worked(cell, counts_lines) { return (steps, cell) }
   }
 
   none
 }
 
-fn Wake.is_worked(self, cell: Size) -> Bool {
-  @ground.ledger.cells[cell] > 0 or @ground.is_crossed[cell] or @pass.cells.has(cell)
+fn Wake.is_worked(self, cell: Size, counts_lines: Bool = true) -> Bool {
+  @ground.ledger.cells[cell] > 0
+    or @ground.crossings[cell] == :on_path
+    or (counts_lines and @ground.crossings[cell] == :on_line)
+    or @pass.cells.has(cell)
 }
