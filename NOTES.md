@@ -1,13 +1,12 @@
 # Notes
 
 ## Open questions about the spec
-1. **Does flying over an outage again clear it?** The spec says that such ground is *never* shown
-   as covered, so it stays `unverified` for the rest of the job. Liquid that's placed on it later
-   still counts, and runs stop being suggested there once that's enough.
-2. **Is a flow reading a rate or a total?** It's taken to be the meter's running total, so that a
-   lost radio packet loses no liquid. A station that only has a rate has to add it up.
-3. **Does a run's spray have to stay within the field too?** Only its line of flight does. Where a
-   run meets the boundary at a slant, a corner of its spray can fall outside.
+1. **Was the pump on while the meter was silent?** If the meter doesn't report again in that flight,
+   nothing says. It's taken that it may have been, so a positioning outage then leaves its reach
+   unverified, even if the pump was off at the last reading.
+2. **Should a wild time on a flight's first or last flow reading count?** With the pump on, it looks
+   just like a long loss of the radio, so it's treated as one, and can leave the whole field
+   unverified. Volumes and known rates are kept.
 
 ## Rules that must always hold
 1. **No liquid is lost or invented.** Every milliliter that the meter counts is in the field,
@@ -31,11 +30,13 @@ The settings and their defaults are in src/settings.stet.
 **Readings**
 - A position, heading or height replaces one with the same time, and is refused once that time has
   been recorded. A height below zero is refused.
-- The job counts from the first flow reading. A total that goes back, or gains more than
-  `max_meter_step_ul`, is refused.
+- A flow reading is the meter's running total, and the job counts from the first. A total that goes
+  back, or gains more than `max_meter_step_ul`, is refused.
 - Liquid has an unknown location if any sensor is silent for over `max_gap_ms`, the fix is lost or
   jumps, the drone is above `max_height_m`, or a flow reading's time is out of order. The ground along
   the drone's path is then `unverified`. With the pump off, an outage marks nothing.
+- Flying over unverified ground doesn't clear it. Liquid that's placed there still counts, so it can
+  come to have too much, and runs stop being suggested once it has enough.
 - Liquid that's still waiting for other readings counts as unknown. So does what the meter gains
   between flights, which belongs to no pass.
 - Nothing is known after every reading has stopped for good, so that marks nothing, even with the
@@ -53,7 +54,8 @@ The settings and their defaults are in src/settings.stet.
   heights are lost too, it's the usual width, or that at the height on either side if it's wider.
 - Liquid may have flowed while the meter is silent, unless its next reading in that flight shows no
   gain. After the flight's last flow reading, that's so if the pump was on, or if the other readings
-  go on for over `max_gap_ms`. One reading alone, far from the rest, is taken to have a wild time.
+  go on for over `max_gap_ms`. It's only judged when the flight is ended. One position, heading or
+  height that's far in time from all other readings doesn't make the flight any longer.
 - A lone fix, with no path to the next, divides an outage into two. A false one would hide where the
   drone went, so if it couldn't have flown through all an outage's fixes at top speed, the outage
   also counts as a whole. If one of them is a jump, it only counts as a whole.
@@ -74,4 +76,5 @@ The settings and their defaults are in src/settings.stet.
 **Runs**
 - They cover ground that isn't known to have enough, including unverified ground, and say how much
   of that there is.
-- They keep about 2 cm from the boundary. Scraps under `min_patch_m2` get no run.
+- Their line of flight keeps about 2 cm from the boundary, but a corner of the spray may cross it.
+- Scraps under `min_patch_m2` get no run.

@@ -58,6 +58,7 @@ fn main() -> Result<(), Box<dyn std::error::Error>> {
   rates, and may arrive up to `max_delay_ms` out of step.
 - **Keep pushing flow readings while the pump is off.** If the meter is zeroed or swapped, call
   `restart_meter`.
+- **Set `top_speed_m_per_s` to the fastest that the drone flies.** It's 10 by default.
 - **Volumes are whole microliters,** since a cell gets only about a milliliter.
 - **The map is as good as the positions.** Half-meter cells need an RTK fix: fixes that jitter by
   30 cm give thousands of false patches in 100 ha. The spray is taken to be even across its width,
@@ -65,6 +66,23 @@ fn main() -> Result<(), Box<dyn std::error::Error>> {
 
 A 100 ha job, which is nine hours of flight, takes about 5 s to record, and 20 ms at each pass's
 end. The default limit of 500 ha takes 24 s, and surveying it unsprayed takes 5 s and 900 MB.
+
+## When the fix is lost
+
+If liquid may have flowed in a positioning outage, all the ground that the drone could have sprayed
+at its top speed is `unverified` for the rest of the job. It's never shown as covered, though it's
+shown as too much if that's known. NOTES.md has the exact rule, and these are its limits:
+
+- **The promise holds for a drone that keeps to the top speed.** Of a faster one's path, only the
+  straight line between the fixes is sure to be marked.
+- **A close setting keeps the doubt small.** For 20 m that are sprayed blind at 5 m/s, the doubt is
+  about 42 m wide at the default of 10 m/s, and 17 m wide at 5 m/s.
+- **Nothing can be known of a flight with no fix at all, or after every reading has stopped for
+  good.** No ground is marked for either, even if the pump was on.
+- **If the heights are lost too,** the spray is taken to be no wider than usual, or than it was on
+  either side of the gap.
+
+Ten minutes blind over 100 ha take about 2 s to record and survey, and over 500 ha, 8 s.
 
 ## What's proved, and what's tested
 
@@ -76,6 +94,8 @@ end. The default limit of 500 ha takes 24 s, and surveying it unsprayed takes 5 
   most `max_gap_ms` apart. A cell that got none is never covered, and nor is one that's marked
   unverified. Nothing clears that mark. Choosing the cells to mark is only tested, as is the code
   that carries readings to these steps and their answers to the reports.
+- A cell has too much exactly when its known amount is over the job's limit, whatever doubt it's in.
+  Working out that limit, and putting such cells in the reports, is only tested.
 
 **Checked on every call**
 - Each suggested run is tested against the boundary in exact arithmetic, on the coordinates that you
@@ -85,6 +105,9 @@ end. The default limit of 500 ha takes 24 s, and surveying it unsprayed takes 5 
 **Only tested**
 - Which cells the liquid falls on, against a model that follows single drops, and that radio delays
   don't change them.
+- That ground which is sprayed blind is never shown as covered, on generated paths within the top
+  speed, and that the reach is the one in NOTES.md.
+- That a missed strip gets its runs wherever there has been an outage.
 - Where passes end, their own volumes, which patches they report, and that runs cover the gaps.
 - That garbled readings cause no panic. Indexes and sums are checked as the library runs, and a
   failed check would close the recorder.
