@@ -7,15 +7,9 @@ import ./passes { Pass }
 import ./plane { Point }
 import ./regions
 
-// `along` and `across` are steps of one cell, and `reach` and `seam` are widths in such steps.
-type Wake {
-  ground: read Ground,
-  pass: read Pass,
-  along: Point,
-  across: Point,
-  reach: Int,
-  seam: Int,
-}
+// `along` and `across` are steps of one cell, and `gap` and `seam` are the widths below in such
+// steps.
+type Wake { ground: read Ground, pass: read Pass, along: Point, across: Point, gap: Int, seam: Int }
 
 // A gap of up to this many spray widths is a missed strip, which takes in one skipped lane. A wider
 // one is taken to be a part of the field that's still to come.
@@ -28,9 +22,9 @@ const widest_seam = 0.75
 pub fn cells(ground: Ground, pass: Pass, spray_width: F64) -> List<Size> {
   grid = ground.grid
   along = pass.course.direction().scale(grid.cell_m)
-  reach = (widest_gap * spray_width / grid.cell_m).ceil().to_int_clamped(1)
+  gap = (widest_gap * spray_width / grid.cell_m).ceil().to_int_clamped(1)
   seam = (widest_seam * spray_width / grid.cell_m).floor().to_int_clamped(1)
-  wake = Wake { ground, pass, along, across: along.perpendicular(), reach, seam }
+  wake = Wake { ground, pass, along, across: along.perpendicular(), gap, seam }
 
   var found = List<Size>(), seen = copy pass.cells, waiting = pass.cells.keys()
   while waiting.pop() is some(cell) {
@@ -81,7 +75,7 @@ fn Wake.is_strip_under_line(self, cell: Size) -> Bool {
   if @sides(at, @seam, counts_lines: false) is some(sides) and @has_either(sides) { return true }
 
   is_beside_pass = [@across, -@across].any(step => {
-    @nearest_worked(at, step, @reach, counts_lines: false) is some((_, side))
+    @nearest_worked(at, step, @gap, counts_lines: false) is some((_, side))
       and @pass.cells.has(side)
   })
 
@@ -127,7 +121,7 @@ fn Wake.carries_on(self, at: Point) -> Bool {
 // earlier outage's line can close a gap in, but doesn't keep it from the pass that's beyond it.
 fn Wake.is_passed_by(self, at: Point) -> Bool {
   for counts_lines in [true, false] {
-    sides = @sides(at, @reach, counts_lines) else return false
+    sides = @sides(at, @gap, counts_lines) else return false
     if @has_either(sides) { return true }
   }
 
