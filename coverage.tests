@@ -5,6 +5,20 @@ type Outage = no_fix | no_positions | wild_fixes | no_headings | no_heights | no
 
 const positioning_outages = [Outage.no_fix, :no_positions, :wild_fixes, :no_radio]
 
+type Reading = position(Place?) | heading(F64) | height(F64) | total(Microliters)
+
+// A reading that's on its way to the station.
+data Packet { arrives: Int, time: Millis, reading: Reading }
+
+fn Recorder.push(edit self, time: Millis, reading: Reading) {
+  match reading {
+    :position(at) => @push_position(time, at)
+    :heading(degrees) => @push_heading(time, degrees)
+    :height(meters) => @push_height(time, meters)
+    :total(total) => @push_flow(time, total)
+  }
+}
+
 // A drone that flies at 5 m/s, and pushes every sensor's reading and polls ten times a second.
 type Drone {
   recorder: Recorder,
@@ -16,6 +30,12 @@ type Drone {
   time: Millis = 0,
   meter: Microliters = 0,
   reports: List<PassReport> = [],
+  // The radio delays each reading by the next of these, over and over.
+  delays: List<Int> = [0],
+  sent_count: Size = 0,
+  packets: List<Packet> = [],
+  // When the liquid that has passed the meter in this flight lands.
+  landings: Set<Int> = Set(),
 }
 
 // The microliters in a tenth of a second that meet the target of 50 L/ha.
@@ -32,23 +52,46 @@ fn with_top_speed(m_per_s: F64) -> Settings { Settings { ..sprayer(), top_speed_
 fn Drone.tick(edit self, flow: Microliters) {
   @time += 100
   @meter += flow
+  if flow > 0 { @landings.add(@time + @recorder.settings.spray_delay_ms) }
   if @outage == :no_radio { return }
 
   @push_motion()
-  if @outage != :no_flow and not @is_meter_silent { @recorder.push_flow(@time, @meter) }
+  if @outage != :no_flow and not @is_meter_silent { @send(:total(@meter)) }
   @reports.append(@recorder.poll())
 }
 
 fn Drone.push_motion(edit self) {
   match @outage {
-    some(:no_fix) => @recorder.push_position(@time, none)
-    some(:wild_fixes) => @recorder.push_position(@time, place(F64(@time % 300), 500.0))
+    some(:no_fix) => @send(:position(none))
+    some(:wild_fixes) => @send(:position(place(F64(@time % 300), 500.0)))
     some(:no_positions | :no_radio) => {}
-    else => @recorder.push_position(@time, place(@at.x, @at.y))
+    else => @send(:position(place(@at.x, @at.y)))
   }
 
-  if @outage != :no_headings { @recorder.push_heading(@time, @heading) }
-  if @outage != :no_heights { @recorder.push_height(@time, @height) }
+  if @outage != :no_headings { @send(:heading(@heading)) }
+  if @outage != :no_heights { @send(:height(@height)) }
+}
+
+fn Drone.send(edit self, reading: Reading) {
+  var arrives = @time + @delays[@sent_count % @delays.size]
+  @sent_count += 1
+
+  // The meter's totals stay in order, since one that goes back is refused.
+  if reading is :total(_)
+      and @packets.last_where(packet => packet.reading is :total(_)) is some(last) {
+    arrives = max(arrives, last.arrives)
+  }
+
+  at = @packets.partition_point(packet => packet.arrives <= arrives)
+  @packets.insert(at, Packet { arrives, time: @time, reading })
+  @deliver_until(@time)
+}
+
+fn Drone.deliver_until(edit self, time: Int) {
+  while not @packets.is_empty() and @packets[0].arrives <= time {
+    packet = @packets.remove(0)
+    @recorder.push(packet.time, packet.reading)
+  }
 }
 
 fn Drone.fly_to(edit self, x: F64, y: F64, flow: Microliters = full_flow) {
@@ -72,7 +115,11 @@ fn Drone.rest(edit self) {
   for _ in 0..45 { @tick(0) }
 }
 
-fn Drone.land(edit self) { @reports.append(@recorder.end_flight()) }
+fn Drone.land(edit self) {
+  @deliver_until(Int.max_value())
+  @landings = Set()
+  @reports.append(@recorder.end_flight())
+}
 
 fn Drone.spot(self, x: F64, y: F64) -> Spot {
   @recorder.spot(place(x, y)) else panic("the test looks within the field")
@@ -756,6 +803,16 @@ test "an outage is marked if the meter is silent from before it until the landin
   expect drone.coverages(3.2, [50.0, 73.0, 75.0]) == [:unverified, :unverified, :too_little]
 }
 
+test "a spray delay doesn't hide the meter's silence before the landing" {
+  var drone =
+    drone_over(rectangle(6.0, 100.0), 3.0, 0.0, Settings { ..sprayer(), spray_delay_ms: 800 })
+  drone.fly_to(3.0, 40.0, 0)
+  drone.is_meter_silent = true
+  drone.fly_in(:no_fix, 3.0, 48.0)
+  drone.land()
+  expect drone.spot(3.2, 46.0).coverage == :unverified
+}
+
 test "an outage before the meter's first reading is marked, if the meter has gained" {
   (flow, expected) = each((full_flow, Coverage.unverified), (0, :too_little))
   var drone = drone_over(rectangle(6.0, 100.0), 3.0, 0.0)
@@ -846,27 +903,52 @@ type LegTicks = Int where 3 <= it <= 15
 // A straight part of a blind flight. The bearing and the heading are in 256ths of a turn.
 data Leg { bearing: u8, heading: u8, m_per_s: LegSpeed, ticks: LegTicks, is_wet: Bool }
 
-// Flies a leg, and returns points on the ground that it sprayed.
+// Flies a leg, and returns points on the ground where liquid landed meanwhile.
 fn Drone.fly_leg(edit self, leg: Leg) -> List<Point> {
   var sprayed = List<Point>()
   @heading = F64(leg.heading) * 360.0 / 256.0
   for _ in 0..leg.ticks {
     @at += direction_of(F64(leg.bearing) * 360.0 / 256.0).scale(F64(leg.m_per_s) / 10.0)
     @tick(if leg.is_wet { full_flow } else { 0 })
-    if not leg.is_wet { continue }
-
-    // The spray's ends are drawn in by what rounding the coordinates could add.
-    half_spray = direction_of(@heading + 90.0).scale((3.0 + @height) / 2.0 - 0.03)
-    for part in [-1.0, -0.5, 0.0, 0.5, 1.0] { sprayed.push(@at + half_spray.scale(part)) }
+    sprayed.append(@wet_points())
   }
 
   sprayed
 }
 
-// Covers a field that's 60 m square, in flights of its own.
+// Points across the spray, if liquid is landing now.
+fn Drone.wet_points(self) -> List<Point> {
+  if not @landings.has(@time) { return [] }
+
+  // The spray's ends are drawn in by what rounding the coordinates could add.
+  half_spray = direction_of(@heading + 90.0).scale((3.0 + @height) / 2.0 - 0.03)
+  [-1.0, -0.5, 0.0, 0.5, 1.0].map(part => @at + half_spray.scale(part))
+}
+
+// Hovers with the pump off, and returns points on the ground where liquid landed meanwhile.
+fn Drone.hover(edit self, ticks: Int) -> List<Point> {
+  var sprayed = List<Point>()
+  for _ in 0..ticks {
+    @tick(0)
+    sprayed.append(@wet_points())
+  }
+
+  sprayed
+}
+
+// Covers a field that's 60 m square, in flights of its own. Each runs on past the field's edge, for
+// the liquid that's still in the air.
 fn Drone.cover_field(edit self) {
-  (@heading, @height, @outage, @is_meter_silent) = (0.0, 3.0, none, false)
-  for lane in 0..10 { @spray_again(3.0 + 6.0 * F64(lane), 0.0, 60.0) }
+  (@heading, @height, @outage, @is_meter_silent, @delays) = (0.0, 3.0, none, false, [0])
+  lead = F64(@recorder.settings.spray_delay_ms) / 200.0
+  for lane in 0..10 {
+    x = 3.0 + 6.0 * F64(lane)
+    @at = point(x, -lead)
+    @tick(0)
+    @fly_to(x, 60.0 - lead)
+    @fly_to(x, 60.0, 0)
+    @land()
+  }
 }
 
 fn Drone.shows_as_covered(self, at: Point) -> Bool {
@@ -876,6 +958,14 @@ fn Drone.shows_as_covered(self, at: Point) -> Bool {
 type OutageKind = Int where 0 <= it < 4
 type FlyingHeight = Int where 0 <= it <= 10
 type FixCount = Int where 0 <= it <= 2
+type DelayTicks = Int where 0 <= it <= 15
+
+type PromptCount = Int where 1 <= it <= 80
+
+// A radio that delivers some readings at once and then delays a few, so that those are overtaken.
+data Radio { prompt: PromptCount, late: List<RadioDelay> }
+
+fn Radio.delays(self) -> List<Int> { List.filled(@prompt, 0) + @late.map(delay => Int(delay)) }
 
 type LegIndex = Int where 0 <= it < 4
 
@@ -897,8 +987,8 @@ type Flicker = nothing | true_fix | stray_fix
 fn Drone.flicker(edit self, flicker: Flicker) {
   match flicker {
     :nothing => {}
-    :true_fix => @recorder.push_position(@time, place(@at.x, @at.y))
-    :stray_fix => @recorder.push_position(@time, place(@at.x + 200.0, @at.y))
+    :true_fix => @send(:position(place(@at.x, @at.y)))
+    :stray_fix => @send(:position(place(@at.x + 200.0, @at.y)))
   }
 }
 
@@ -911,6 +1001,8 @@ test "ground that's sprayed blind is never shown as covered, whatever the path" 
   meter: Meter,
   is_looked_at_blind: Bool,
   is_covered_first: Bool,
+  spray_delay: DelayTicks,
+  radio: Radio,
 ) {
   // Nothing can be known of a flight with no fix at all, or outside its first and last readings.
   outage = positioning_outages[kind]
@@ -919,12 +1011,18 @@ test "ground that's sprayed blind is never shown as covered, whatever the path" 
 
   // The top speed is as close as it can be, so that it leaves no room for other mistakes.
   fastest = legs.map(((leg, _)) => leg.m_per_s).max() else panic("there are legs")
-  settings = Settings { ..with_top_speed(max(F64(fastest), 0.1)), cell_m: 1.0 }
+  settings = Settings {
+    ..with_top_speed(max(F64(fastest), 0.1)),
+    cell_m: 1.0,
+    spray_delay_ms: 100 * spray_delay,
+  }
+
   var drone = drone_over(rectangle(60.0, 60.0), 0.0, 0.0, settings)
   drone.land()
   if is_covered_first { drone.cover_field() }
 
   (drone.at, drone.height) = (point(30.0, 30.0), F64(height))
+  drone.delays = radio.delays()
   drone.is_meter_silent = meter.is_silent(-1)
   for _ in 0..fixes_before { drone.tick(0) }
   drone.outage = outage
@@ -940,9 +1038,10 @@ test "ground that's sprayed blind is never shown as covered, whatever the path" 
     sprayed.append(drone.fly_leg(leg))
   }
 
-  for _ in 0..if meter is :stops(_) { 11 } else { 0 } { drone.tick(0) }
+  if meter is :stops(_) { sprayed.append(drone.hover(11)) }
   if is_looked_at_blind and meter is not :stops(_) and fixes_before > 0 and outage != :no_radio {
-    drone.rest()
+    // The map trails the drone by 3 s, and the radio and the falling liquid add to that.
+    sprayed.append(drone.hover(45 + spray_delay + (drone.delays.max() else 0) / 100))
     expect sprayed.first_where(at => drone.shows_as_covered(at)) is none
   }
 

@@ -109,7 +109,9 @@ pub fn Timeline.end_flight(edit self) {
   until = if heard - last.time > max_gap { heard } else { last.time }
   flow_ended = @doses.last()?.until else @sliced_until else 0
   if until > flow_ended {
-    is_unmetered = @was_pump_on or until - flow_ended > max_gap
+    // The meter fell silent when it was last read, which is before that liquid landed.
+    silence = until - (flow_ended - @settings.spray_delay_ms)
+    is_unmetered = @was_pump_on or silence > max_gap
     @doses.push(Dose { until, amount: 0, is_well_timed: false, is_unmetered })
   }
 }
