@@ -813,6 +813,19 @@ test "a spray delay doesn't hide the meter's silence before the landing" {
   expect drone.spot(3.2, 46.0).coverage == :unverified
 }
 
+test "late readings that arrive last don't cut a blind flight short" {
+  var drone = drone_over(rectangle(6.0, 100.0), 3.0, 0.0, with_top_speed(5.0))
+  drone.fly_to(3.0, 40.0)
+  drone.is_meter_silent = true
+  drone.fly_in(:no_positions, 3.0, 50.0)
+  drone.delays = [2000]
+  drone.fly_in(:no_positions, 3.0, 50.5)
+  drone.delays = [0]
+  drone.fly_in(:no_positions, 3.0, 60.0)
+  drone.land()
+  expect drone.coverages(3.2, [59.7, 64.2]) == [:unverified, :too_little]
+}
+
 test "an outage before the meter's first reading is marked, if the meter has gained" {
   (flow, expected) = each((full_flow, Coverage.unverified), (0, :too_little))
   var drone = drone_over(rectangle(6.0, 100.0), 3.0, 0.0)

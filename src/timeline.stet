@@ -98,10 +98,10 @@ pub fn Timeline.is_meter_silent(self) -> Bool {
 // Lets the slices run on past the last flow reading to the end of the flight, since an outage may
 // end or begin there. As ever, one reading with a wild time can't move that end.
 pub fn Timeline.end_flight(edit self) {
-  max_gap = @settings.max_gap_ms
+  (max_gap, max_delay) = (@settings.max_gap_ms, @settings.max_delay_ms)
   heard = max(
-    max(@heard_until(), @positions.steady_until(max_gap)),
-    max(@headings.steady_until(max_gap), @heights.steady_until(max_gap)),
+    max(@heard_until(), @positions.steady_until(max_gap, max_delay)),
+    max(@headings.steady_until(max_gap, max_delay), @heights.steady_until(max_gap, max_delay)),
   )
 
   // Positions that stop only just before the other readings have had no outage.

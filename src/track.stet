@@ -62,9 +62,14 @@ pub fn Track.values_beside(self, time: Int) -> List<T> {
 // The times of the first two readings.
 pub fn Track.first_times(self) -> List<Int> { @samples.first_items(2).map(sample => sample.time) }
 
-// The time of the reading that arrived last, or 0 unless another came within `max_gap` before it.
-pub fn Track.steady_until(self, max_gap: Int) -> Int {
-  @around(@heard_at - 1, @heard_at, max_gap)?.second.time else 0
+// The time of the latest reading that has another within `max_gap` before it, or 0 if none has. The
+// one that arrived last may have been overtaken, but only by readings up to `max_delay` after it.
+pub fn Track.steady_until(self, max_gap: Int, max_delay: Int) -> Int {
+  for i in reverse 1..@index_after(@heard_at + max_delay) {
+    if @samples[i].time - @samples[i - 1].time <= max_gap { return @samples[i].time }
+  }
+
+  0
 }
 
 // Drops the readings that no span from `time` onward could lie between.

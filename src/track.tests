@@ -30,3 +30,10 @@ test "forgetting keeps what later spans need" (times: List<u8>, now: u8, later: 
   expect trimmed.times_around(from, from + 1) == whole.times_around(from, from + 1)
   expect trimmed.samples.count(sample => sample.time <= now) <= 1
 }
+
+test "a track is steady until its latest reading that isn't wild, whichever arrived last" {
+  expect track_of([100, 200, 400, 300]).steady_until(100, 200) == 400
+  expect track_of([100, 200, 9000]).steady_until(100, 200) == 200
+  expect track_of([100, 9000, 9100, 200]).steady_until(100, 200) == 200
+  expect track_of([100, 201]).steady_until(100, 200) == 0
+}
