@@ -468,6 +468,18 @@ test "a stretch where the pump cut out is reported with the spraying that follow
   expect patch.coverage == :too_little and 5.0 * length <= patch.area_m2 <= 6.0 * length
 }
 
+test "the ground beyond a skipped stretch isn't called missed" {
+  var drone = drone_over(rectangle(30.0, 60.0), 10.0, 0.0)
+  drone.fly_to(10.0, 20.0, full_flow / 2)
+  drone.fly_to(10.0, 20.5, 0)
+  drone.rest()
+  drone.fly_to(10.0, 0.0, full_flow / 2)
+  drone.land()
+  [_, report] = drone.reports else panic("there are two passes")
+  rows = report.patches.flat_map(patch => patch.rows)
+  expect rows.all(row => row.north_east.latitude_e7 <= place(10.0, 20.5).latitude_e7)
+}
+
 test "a pass reports its outage, even if the pump stopped before the fix came back" {
   var drone = drone_over(rectangle(30.0, 60.0), 10.0, 0.0)
   drone.fly_to(10.0, 20.0)

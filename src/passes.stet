@@ -73,7 +73,7 @@ pub fn Pass.add_outage(edit self, grid: Grid, doubt: Doubt) {
 fn Pass.advance(edit self, grid: Grid, from: Point, to: Point) {
   // If the spray has picked up again further along its lane, the ground in between was skipped.
   if (@ends else @previous_ends) is some((start, end)) and is_further_on(start, end, from, @width) {
-    @cells.extend(grid.field_cells_near(end, from, @width / 2.0 - grid.cell_m / 2.0))
+    @cells.extend(skipped_cells(grid, end, from, (end - start).normalize_or_zero(), @width))
   }
 
   @ends = (@ends?.0 else from, to)
@@ -82,6 +82,15 @@ fn Pass.advance(edit self, grid: Grid, from: Point, to: Point) {
     @course.add(stride.normalize_or_zero())
     @waypoint = from
   }
+}
+
+// A lane's cells from where its spray stopped to where it picked up again. The ends are square,
+// since the ground behind is another pass's, and that ahead hasn't been reached.
+fn skipped_cells(grid: Grid, from: Point, to: Point, ahead: Point, width: F64) -> List<Size> {
+  var cells = grid.field_cells_near(from, to, width / 2.0 - grid.cell_m / 2.0)
+  (first, last) = (from.dot(ahead) - grid.cell_m / 2.0, to.dot(ahead))
+  cells.retain(cell => first <= grid.center(cell).dot(ahead) <= last)
+  cells
 }
 
 // Whether `at` is in line with the lane from `start` to `end`, and beyond it.

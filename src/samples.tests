@@ -2,12 +2,14 @@
 
 import ./boundary { Boundary, Place }
 import ./grid { Grid }
-import ./plane { Plane, point }
+import ./plane { Plane, Point, point }
 import ./settings { Settings }
 
 const corner = Place { latitude_e7: -330_000_000, longitude_e7: -610_000_000 }
 
 pub fn place(x: F64, y: F64) -> Place { Plane.new(corner, corner).place_of(point(x, y)) }
+
+pub fn point_of(at: Place) -> Point { Plane.new(corner, corner).point_of(at) }
 
 pub fn outline(corners: [(F64, F64)]) -> List<Place> { corners.map(((x, y)) => place(x, y)) }
 

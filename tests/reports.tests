@@ -1,0 +1,185 @@
+// **I'm told of a doubled patch, or a missed strip, when the pass that made it ends.** Drawn lanes
+// are flown at any bearing, and each report is compared with what the lanes' places alone imply.
+
+import ../coverage { PassReport, Recorder }
+import ../src/ground { Coverage }
+import ../src/patches { Patch }
+import ../src/plane { Point, direction_of, distance_to_segment, point }
+import ../src/samples { place, point_of, rectangle, sprayer }
+import ../src/settings { Settings }
+
+type Decimeters = Int where -150 <= it <= 150
+
+table Rate | of_target: F64 {
+  full     | 1.0
+  half     | 0.5
+  double   | 2.0
+}
+
+// A lane is 16 m long and 6 m wide, and lies this far to the left of the field's middle.
+data Lane { offset: Decimeters, rate: Rate, is_backward: Bool }
+
+fn Lane.edges(self) -> (F64, F64) { (F64(@offset) / 10.0 - 3.0, F64(@offset) / 10.0 + 3.0) }
+
+type Job { recorder: Recorder, bearing: F64, time: Int = 0, meter: Int = 0 }
+
+fn Job.at(self, across: F64, along: F64) -> Point {
+  ahead = direction_of(@bearing)
+  point(25.0, 25.0) + ahead.perpendicular().scale(across) + ahead.scale(along)
+}
+
+fn Job.tick(edit self, at: Point, flow: Int) -> List<PassReport> {
+  (@time, @meter) = (@time + 400, @meter + flow)
+  @recorder.push_position(@time, place(at.x, at.y))
+  @recorder.push_heading(@time, @bearing)
+  @recorder.push_height(@time, 3.0)
+  @recorder.push_flow(@time, @meter)
+  @recorder.poll()
+}
+
+// Sprays a lane at 5 m/s, and hovers for 4.4 s. Returns what was reported meanwhile.
+fn Job.fly(edit self, lane: Lane) -> List<PassReport> {
+  var reports = List<PassReport>()
+  for step in -1..=19 {
+    along = F64(2 * step.clamp(0, 8) - 8) * if lane.is_backward { -1.0 } else { 1.0 }
+    flow = if 1 <= step <= 8 { (60_000.0 * lane.rate.of_target).to_int_clamped() } else { 0 }
+    reports.append(@tick(@at(F64(lane.offset) / 10.0, along), flow))
+  }
+
+  reports
+}
+
+// No part of a cell is this far from its center, even with the coordinates rounded.
+const blur = 0.37
+
+// The least and the most of the target that a cell can have, if its center is this far across.
+fn rates_at(lanes: [Lane], across: F64) -> (F64, F64) {
+  var least = 0.0, most = 0.0
+  for lane in lanes {
+    (low, high) = lane.edges()
+    if low + blur <= across <= high - blur { least += lane.rate.of_target }
+    if low - blur <= across <= high + blur { most += lane.rate.of_target }
+  }
+
+  (least * 0.98, most * 1.02)
+}
+
+// The edges of each unsprayed strip that has a lane on both sides.
+fn gaps_between(lanes: [Lane]) -> List<(F64, F64)> {
+  edges = lanes.map(lane => lane.edges()).sorted_by(((low, _)) => low)
+  var gaps = List<(F64, F64)>()
+  for i in 1..edges.size {
+    if edges[i - 1].1 < edges[i].0 { gaps.push((edges[i - 1].1, edges[i].0)) }
+  }
+
+  gaps
+}
+
+// What the last of the lanes has to report of a cell.
+fn required(lanes: [Lane], across: F64) -> Coverage? {
+  (low, high) = lanes[lanes.size - 1].edges()
+  (least, most) = rates_at(lanes, across)
+  if low < across < high and least > 1.5 { return :too_much }
+
+  is_thin = low + 3.0 * blur < across < high - 3.0 * blur and most < 0.7
+  is_closed_in = gaps_between(lanes).any(((from, to)) => {
+    from + blur < across < to - blur and to - from <= 9.0 and (from == high or to == low)
+  })
+
+  if is_thin or is_closed_in { :too_little } else { none }
+}
+
+// A gap is measured in whole cells, between the partly sprayed ones at its edges.
+const widest_reported_gap = 9.0 + 0.5 + 4.0 * blur
+
+// Whether the last of the lanes may report this of a cell.
+fn is_allowed(lanes: [Lane], across: F64, coverage: Coverage) -> Bool {
+  (low, high) = lanes[lanes.size - 1].edges()
+  (least, most) = rates_at(lanes, across)
+
+  // An earlier lane's edge that's in the same cell as this one's can't be told from it.
+  closed_in = gaps_between(lanes).filter(((from, to)) => {
+    from - high < 3.0 * blur and low - to < 3.0 * blur and to - from < widest_reported_gap
+  })
+
+  // The thin edge of an earlier lane is reported again if it's only a sliver beside that ground.
+  margin = if most > 0.0 { 5.0 * blur } else { blur }
+  is_passed_by =
+    (closed_in + [(low, high)]).any(((from, to)) => from - margin < across < to + margin)
+
+  match coverage {
+    :too_much => low - blur < across < high + blur and most > 1.5
+    :too_little => is_passed_by and least < 0.7
+    :covered | :unverified => false
+  }
+}
+
+// What some patches say of each of the field's 100 by 100 cells.
+fn drawing(patches: [Patch]) -> List<Coverage?> {
+  var cells = List<Coverage?>.filled(10_000, none)
+  for patch in patches {
+    var area = 0.0
+    for row in patch.rows {
+      for cell in cell_from(point_of(row.south_west))..cell_from(point_of(row.north_east)) - 100 {
+        expect cells[cell] is none
+        cells[cell] = patch.coverage
+        area += 0.25
+      }
+    }
+
+    expect patch.area_m2 == area
+  }
+
+  cells
+}
+
+fn cell_from(corner: Point) -> Int {
+  (corner.y * 2.0).round().to_int_clamped() * 100 + (corner.x * 2.0).round().to_int_clamped()
+}
+
+fn center(cell: Int) -> Point {
+  point(F64(cell % 100) + 0.5, F64(cell / 100) + 0.5).scale(0.5)
+}
+
+fn job_at(bearing: u8) -> Job {
+  settings = Settings { ..sprayer(), min_patch_m2: 0.0, max_speed_m_per_s: 100.0 }
+  Job { recorder: Recorder.new(rectangle(50.0, 50.0), settings), bearing: F64(bearing) }
+}
+
+type Lanes = List<Lane> where it.size <= 5
+
+test "each pass reports the flaws that it made as it ends, and no others" (
+  first: Lane,
+  rest: Lanes,
+  bearing: u8,
+) {
+  var job = job_at(bearing), lanes = List<Lane>()
+  ahead = direction_of(job.bearing)
+  for lane in [first] + rest {
+    lanes.push(lane)
+    [report] = job.fly(lane) else panic("a lane is one pass")
+    expect report.number == lanes.size and report.volumes.metered_ul == report.volumes.field_ul
+
+    for cell, reported in drawing(report.patches) {
+      offset = center(cell) - point(25.0, 25.0)
+      (across, along) = (offset.dot(ahead.perpendicular()), offset.dot(ahead).abs())
+      if reported is some(coverage) {
+        // The cells at a lane's end are only partly sprayed, so they aren't judged. At a slant they
+        // make steps, and a dry cell that's level with one counts as being between them.
+        expect along < 8.0 + 2.0 * blur
+        expect along > 8.0 - blur or is_allowed(lanes, across, coverage)
+      }
+
+      if along < 8.0 - 3.0 * blur and required(lanes, across) is some(coverage) {
+        expect reported == coverage
+        expect coverage == :too_much or has_run_over(report, center(cell))
+      }
+    }
+  }
+}
+
+fn has_run_over(report: PassReport, at: Point) -> Bool {
+  report.runs.any(run => {
+    distance_to_segment(at, point_of(run.from), point_of(run.to)) <= run.width_m / 2.0 + 0.01
+  })
+}
