@@ -21,7 +21,7 @@ data Lane { offset: Decimeters, rate: Rate, is_backward: Bool }
 
 fn Lane.edges(self) -> (F64, F64) { (F64(@offset) / 10.0 - 3.0, F64(@offset) / 10.0 + 3.0) }
 
-type Job { recorder: Recorder, bearing: F64, time: Int = 0, meter: Int = 0 }
+type Job { recorder: Recorder, bearing: F64, time: Int = 0, meter: Int = 0, has_fix: Bool = true }
 
 fn Job.at(self, across: F64, along: F64) -> Point {
   ahead = direction_of(@bearing)
@@ -30,7 +30,7 @@ fn Job.at(self, across: F64, along: F64) -> Point {
 
 fn Job.tick(edit self, at: Point, flow: Int) -> List<PassReport> {
   (@time, @meter) = (@time + 400, @meter + flow)
-  @recorder.push_position(@time, place(at.x, at.y))
+  @recorder.push_position(@time, if @has_fix or flow == 0 { place(at.x, at.y) } else { none })
   @recorder.push_heading(@time, @bearing)
   @recorder.push_height(@time, 3.0)
   @recorder.push_flow(@time, @meter)
@@ -176,6 +176,34 @@ test "each pass reports the flaws that it made as it ends, and no others" (
       }
     }
   }
+}
+
+test "the survey draws just what the map shows, and no outage hides a doubled patch" (
+  blind: Lane,
+  lanes: Lanes,
+  bearing: u8,
+) {
+  var job = job_at(bearing), told = List.filled(10_000, false)
+  for i, lane in [blind] + lanes {
+    job.has_fix = i > 0
+    for report in job.fly(lane) {
+      for cell, reported in drawing(report.patches) {
+        told[cell] = told[cell] or reported == :too_much
+      }
+    }
+  }
+
+  survey = job.recorder.survey()
+  var areas = [0.0; 4]
+  for cell, drawn in drawing(survey.patches) {
+    spot = job.recorder.spot(place(center(cell).x, center(cell).y)) else panic("it's in the field")
+    expect spot.coverage == (drawn else :covered)
+    expect told[cell] == (spot.l_per_ha > 75.0)
+    areas[Int(spot.coverage)] += 0.25
+  }
+
+  expect areas
+    == [survey.too_little_m2, survey.covered_m2, survey.too_much_m2, survey.unverified_m2]
 }
 
 fn has_run_over(report: PassReport, at: Point) -> Bool {
