@@ -7,6 +7,12 @@
 2. **Should a wild time on a flight's first or last flow reading count?** With the pump on, it looks
    just like a long loss of the radio, so it's treated as one, and can leave the whole field
    unverified. Volumes and known rates are kept.
+3. **Should the recorder take back a garbled total?** Rule 6 now needs the station's help. A total
+   that's too high by less than `max_meter_step_ul` is believed, as is the job's first, whatever it
+   is. The true ones are then refused until the meter passes it, which may be never, and the map
+   gets nothing meanwhile. `restart_meter` ends that, but the false gain stays counted. The recorder
+   could drop a total that the next one contradicts, but then one that goes back wouldn't always be
+   refused, and the metered volume could fall.
 
 ## Rules that must always hold
 1. **No liquid is lost or invented.** Every milliliter that the meter counts is in the field,

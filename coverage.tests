@@ -586,6 +586,15 @@ test "no run of bad readings loses the record or any liquid" (mishaps: Mishaps) 
   expect drone.reports.sum(report => report.volumes.field_ul) == volumes.field_ul
   expect drone.reports.sum(report => report.volumes.outside_ul) == volumes.outside_ul
   expect drone.reports.sum(report => report.volumes.unknown_ul) <= volumes.unknown_ul
+
+  // Whatever went before, the next flight is recorded in full.
+  before = drone.rate_from(51.0, 25.0)
+  drone.recorder.restart_meter(0)
+  drone = Drone { recorder: drone.recorder, at: point(51.0, 10.0) }
+  drone.spray_again(51.0, 10.0, 50.0)
+  expect drone.reports.map(report => report.volumes)
+    == [Volumes { metered_ul: 1_200_000, field_ul: 1_200_000 }]
+  expect drone.rate_from(51.0, 25.0).is_near(before + 50.0, 0.5)
 }
 
 test "an outage isn't reported again by the next lane" {

@@ -62,8 +62,10 @@ pub fn Timeline.add_flow(edit self, time: Millis, amount: Microliters) {
     return
   }
 
-  // A dose that's this far ahead had a bad time, and would hold up all that come after it.
-  while @doses.last() is some(last) and last.until > until + @patience() {
+  // A dose that's this far ahead had a bad time, and would hold up all that come after it. The
+  // other sensors have a say, since it may be this reading whose time is bad.
+  latest = max(time, @heard_until()) + @settings.spray_delay_ms + @patience()
+  while @doses.last() is some(last) and last.until > latest {
     @mistimed += last.amount
     _ = @doses.pop()
   }

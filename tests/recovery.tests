@@ -1,0 +1,163 @@
+// **A bad reading never costs me the job's record.** A flight with garbled readings is compared
+// with the same flight without them. It has to come out the same, except near where they were.
+
+import ../coverage { Degrees, Height, Recorder }
+import ../src/boundary { Place }
+import ../src/ledger { Microliters }
+import ../src/samples { place, rectangle, sprayer }
+import ../src/settings { Settings }
+import ../src/track { Millis }
+
+type Sensor = position | heading | height | flow
+type Slip = Int where -5000 <= it <= 5000
+
+type Garble =
+  | wild_time(Sensor, Millis)
+  | wrong_time(Sensor, Slip)
+  | position(Place?)
+  | heading(Degrees)
+  | height(Height)
+  | total(Microliters)
+
+// The drone sprays one lane of 400 m, and moves a meter in each tick.
+const last_tick = 400
+const start_ms = 1_000_000
+
+type Tick = Int where 0 <= it <= 400
+
+data BadReading { tick: Tick, garble: Garble }
+
+// One tick's readings, each with its own time.
+data Readings {
+  times: [Millis; 4],
+  at: Place?,
+  heading: Degrees,
+  height: Height,
+  total: Microliters,
+}
+
+fn true_readings(tick: Int) -> Readings {
+  Readings {
+    times: [start_ms + 200 * tick; 4],
+    at: place(3.0, F64(tick)),
+    heading: 0.0,
+    height: 3.0,
+    total: 7_000_000 + 30_000 * tick,
+  }
+}
+
+fn Readings.garble(edit self, garble: Garble) {
+  match garble {
+    :wild_time(sensor, time) => @times[Int(sensor)] = time
+    :wrong_time(sensor, slip) => @times[Int(sensor)] += slip
+    :position(at) => @at = at
+    :heading(degrees) => @heading = degrees
+    :height(meters) => @height = meters
+    :total(total) => @total = total
+  }
+}
+
+fn Readings.push_to(self, edit recorder: Recorder, sensor: Sensor) {
+  time = @times[Int(sensor)]
+  match sensor {
+    :position => recorder.push_position(time, @at)
+    :heading => recorder.push_heading(time, @heading)
+    :height => recorder.push_height(time, @height)
+    :flow => recorder.push_flow(time, @total)
+  }
+}
+
+fn Garble.sensor(self) -> Sensor {
+  match self {
+    :wild_time(sensor, _) | :wrong_time(sensor, _) => sensor
+    :position(_) => :position
+    :heading(_) => :heading
+    :height(_) => :height
+    :total(_) => :flow
+  }
+}
+
+// `refused` has the tick of each true reading that was refused.
+data Outcome { recorder: Recorder, refused: List<Int> }
+
+// A station that's watchful restarts the meter once it has been refused for a second.
+fn fly(bad: BadReading?, is_watchful: Bool = true) -> Outcome {
+  settings = Settings { ..sprayer(), cell_m: 2.0, top_speed_m_per_s: 5.0 }
+  var recorder = Recorder.new(rectangle(6.0, 400.0), settings), refused = List<Int>()
+  for tick in 0..=last_tick {
+    for sensor in Sensor.all {
+      var readings = true_readings(tick)
+      if bad is some(BadReading { tick: at, garble }) and at == tick and garble.sensor() == sensor {
+        readings.garble(garble)
+        readings.push_to(edit recorder, sensor) catch _ {}
+      } else {
+        readings.push_to(edit recorder, sensor) catch _ {
+          refused.push(tick)
+          if is_watchful and refused.size == 5 { recorder.restart_meter(readings.total) }
+        }
+      }
+
+      _ = recorder.poll()
+    }
+  }
+
+  _ = recorder.end_flight()
+  Outcome { recorder, refused }
+}
+
+// Expects the lane to be covered between these distances north, just as if no reading was bad.
+fn Outcome.expect_unharmed(self, from: Int, to: Int) {
+  clean = fly(none)
+  for y in max(from, 0)..to {
+    for at in [1.0, 3.0, 5.0].map(x => place(x, F64(y) + 0.5)) {
+      expect clean.recorder.spot(at)?.coverage == :covered
+      expect @recorder.spot(at) == clean.recorder.spot(at)
+    }
+  }
+}
+
+fn expect_recovery(bad: BadReading) {
+  found = fly(bad)
+  if bad.garble is :total(total) and (bad.tick == 0 or total > true_readings(bad.tick).total) {
+    expect found.refused.size <= 5
+  } else {
+    expect found.refused.is_empty()
+    expect bad.tick == last_tick or found.recorder.volumes().metered_ul == last_tick * 30_000
+  }
+
+  // This can't be told from a long loss of the radio, and is an open question in NOTES.md.
+  if bad.garble is :wild_time(:flow, _) and bad.tick is 0 | 400 { return }
+
+  // A time that's 5 s out is 25 m out, and an outage that long reaches as far again.
+  found.expect_unharmed(0, bad.tick - 55)
+  found.expect_unharmed(bad.tick + 55, 400)
+}
+
+test "the map recovers from any one bad reading" (bad: BadReading) { expect_recovery(bad) }
+
+test "the map recovers from a bad time, even before anything has been placed" {
+  (tick, sensor) = (each(0, 1, 10, 200, 399, 400), each(Sensor.all))
+  garbles: List<Garble> = [
+    :wild_time(sensor, 0),
+    :wild_time(sensor, 9_000_000),
+    :wrong_time(sensor, -4000),
+    :wrong_time(sensor, 2500),
+  ]
+
+  expect_recovery(BadReading { tick, garble: each(garbles) })
+}
+
+test "the map recovers from a bad total, if the station restarts a meter that stays refused" {
+  total = each(0, 7_000_000 + 30_000 * 203, 400_000_000, 0xffff_ffff)
+  expect_recovery(BadReading { tick: each(0, 1, 200, 400), garble: :total(total) })
+}
+
+// This is an open question in NOTES.md.
+test "without a restart, a believable total that's too high holds up the meter until it's passed" {
+  bad = BadReading { tick: 100, garble: :total(true_readings(200).total) }
+  found = fly(bad, is_watchful: false)
+  expect found.refused == List.filled_by(99, i => 101 + i)
+  expect found.recorder.volumes().metered_ul == last_tick * 30_000
+  found.expect_unharmed(0, 98)
+  found.expect_unharmed(202, 400)
+}
