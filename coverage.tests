@@ -847,6 +847,28 @@ test "late readings that arrive last don't cut a blind flight short" {
   expect drone.coverages(3.2, [59.7, 64.2]) == [:unverified, :too_little]
 }
 
+test "a flow reading that's stamped too late doesn't hide the spraying that follows it" {
+  var drone = drone_over(rectangle(6.0, 100.0), 3.0, 0.0, with_top_speed(5.0))
+  drone.fly_to(3.0, 40.0, 0)
+  drone.recorder.push_flow(drone.time + 2500, drone.meter)
+  drone.outage = each(none, Outage.no_fix)
+  drone.fly_to(3.0, 45.0)
+  drone.outage = none
+  drone.fly_to(3.0, 100.0, 0)
+  drone.land()
+  expect drone.coverages(3.2, [30.0, 42.0, 60.0]) == [:too_little, :unverified, :too_little]
+}
+
+test "an outage is marked if the flight's last liquid came with a bad time" {
+  var drone = drone_over(rectangle(6.0, 100.0), 3.0, 0.0)
+  drone.fly_to(3.0, 40.0, 0)
+  drone.is_meter_silent = true
+  drone.fly_in(:no_fix, 3.0, 44.0)
+  drone.recorder.push_flow(5, drone.meter)
+  drone.land()
+  expect drone.spot(3.2, 42.0).coverage == :unverified
+}
+
 test "an outage before the meter's first reading is marked, if the meter has gained" {
   (flow, expected) = each((full_flow, Coverage.unverified), (0, :too_little))
   var drone = drone_over(rectangle(6.0, 100.0), 3.0, 0.0)

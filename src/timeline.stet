@@ -12,7 +12,7 @@ pub data Slice {
   from: Int,
   to: Int,
   amount: Microliters,
-  // Whether any liquid may have flowed. It can be true where `amount` was rounded down to nothing.
+  // Whether any liquid may have flowed. It can be true where `amount` is nothing.
   is_wet: Bool,
   // Whether the pump may have been on, though the meter didn't say so.
   is_unmetered: Bool,
@@ -27,7 +27,16 @@ pub data Slice {
 }
 
 // The liquid that flowed from the previous dose's time until this one's.
-data Dose { until: Int, amount: Microliters, is_well_timed: Bool, is_unmetered: Bool = false }
+data Dose {
+  until: Int,
+  amount: Microliters,
+  is_well_timed: Bool,
+  is_unmetered: Bool = false,
+  // Whether a later reading put liquid before its end. Either of their times may be the bad one.
+  is_disputed: Bool = false,
+}
+
+fn Dose.is_wet(self) -> Bool { @amount > 0 or @is_disputed }
 
 pub type Timeline {
   settings: Settings,
@@ -70,8 +79,9 @@ pub fn Timeline.add_flow(edit self, time: Millis, amount: Microliters) {
     _ = @doses.pop()
   }
 
-  if @doses.last() is some(last) and last.until >= until {
+  if edit @doses.last() is some(last) and last.until >= until {
     @mistimed += amount
+    if amount > 0 and last.until > until { last.is_disputed = true }
   } else {
     @doses.push(Dose { until, amount: amount + @mistimed, is_well_timed: @mistimed == 0 })
     @was_pump_on = amount + @mistimed > 0
@@ -113,7 +123,7 @@ pub fn Timeline.end_flight(edit self) {
   if until > flow_ended {
     // The meter fell silent when it was last read, which is before that liquid landed.
     silence = until - (flow_ended - @settings.spray_delay_ms)
-    is_unmetered = @was_pump_on or silence > max_gap
+    is_unmetered = @was_pump_on or @mistimed > 0 or silence > max_gap
     @doses.push(Dose { until, amount: 0, is_well_timed: false, is_unmetered })
   }
 }
@@ -129,7 +139,7 @@ fn Timeline.lead_in(self, first: Dose) -> (Int, Dose)? {
   if from >= first.until { return none }
 
   was_silent = first.until - @settings.spray_delay_ms - heard > max_gap
-  is_unmetered = was_silent and (first.amount > 0 or first.is_unmetered)
+  is_unmetered = was_silent and (first.is_wet() or first.is_unmetered)
   (from, Dose { until: first.until, amount: 0, is_well_timed: false, is_unmetered })
 }
 
@@ -189,13 +199,14 @@ fn Timeline.slices_of(self, dose: Dose, from: Int) -> List<Slice> {
   }
 
   // Over a longer time, the pump may have been on for any part of it.
-  is_steady = dose.is_well_timed and dose.until - from <= @settings.max_gap_ms
+  is_steady =
+    dose.is_well_timed and not dose.is_disputed and dose.until - from <= @settings.max_gap_ms
   amounts = split(dose.amount, durations)
   List.filled_by(amounts.size, i => Slice {
     from: times[i],
     to: times[i + 1],
     amount: amounts[i],
-    is_wet: dose.amount > 0,
+    is_wet: dose.is_wet(),
     is_unmetered: dose.is_unmetered,
     path: @path(times[i], times[i + 1]),
     fixes: (@fix_at(times[i]), @fix_at(times[i + 1])),
