@@ -100,7 +100,10 @@ export fn Recorder.push_flow(edit self, time_ms: Millis, total_ul: Microliters) 
 }
 
 // Says that the meter now counts from this total, which is 0 if a change of battery has zeroed it.
-export fn Recorder.restart_meter(edit self, total_ul: Microliters) { @meter = total_ul }
+export fn Recorder.restart_meter(edit self, total_ul: Microliters) {
+  @meter = total_ul
+  @timeline.restart_meter()
+}
 
 // A finished pass. It ends when the pump stops or the drone turns.
 pub data PassReport {

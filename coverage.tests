@@ -908,6 +908,31 @@ test "a silent meter casts no doubt while there's a fix, however the flight star
   expect drone.recorder.survey().unverified_m2 == 0.0
 }
 
+test "an outage is marked if the meter is silent in it, and comes back zeroed" {
+  var drone = drone_over(rectangle(6.0, 100.0), 3.0, 0.0)
+  (flow, outage) = each((full_flow, Outage.no_radio), (full_flow, :no_fix), (0, :no_fix))
+  drone.fly_to(3.0, 40.0, flow)
+  drone.is_meter_silent = true
+  drone.fly_in(outage, 3.0, 60.0)
+  drone.recorder.restart_meter(0)
+  (drone.meter, drone.is_meter_silent) = (0, false)
+  drone.fly_to(3.0, 100.0, 0)
+  drone.land()
+  expect drone.coverages(3.2, [50.0, 90.0]) == [:unverified, :too_little]
+}
+
+test "a change of battery casts no doubt, even if the flight wasn't ended" {
+  var drone = drone_over(rectangle(6.0, 100.0), 3.0, 0.0)
+  drone.fly_to(3.0, 100.0)
+  drone.rest()
+  for _ in 0..600 { drone.fly_in(:no_radio, 3.0, 100.0, 0) }
+  drone.recorder.restart_meter(0)
+  drone.meter = 0
+  drone.rest()
+  drone.land()
+  expect drone.recorder.survey().covered_m2 == 600.0
+}
+
 test "a position with a wild time isn't taken for a silent meter" {
   var drone = drone_over(rectangle(6.0, 100.0), 3.0, 0.0)
   drone.land()

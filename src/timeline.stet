@@ -47,6 +47,8 @@ pub type Timeline {
   doses: List<Dose> = [],
   flow_heard_at: Millis = 0,
   was_pump_on: Bool = false,
+  // Whether the meter has been restarted since the last dose, and so has lost count of the next.
+  is_restarted: Bool = false,
   // Liquid from readings whose times were out of order, which joins the next dose.
   mistimed: Microliters = 0,
   // The flight has been cut into slices up to here.
@@ -83,10 +85,34 @@ pub fn Timeline.add_flow(edit self, time: Millis, amount: Microliters) {
     @mistimed += amount
     if amount > 0 and last.until > until { last.is_disputed = true }
   } else {
-    @doses.push(Dose { until, amount: amount + @mistimed, is_well_timed: @mistimed == 0 })
+    is_unmetered = @is_restarted and (@was_pump_on or @flew_on_unmetered(until))
+    @doses.push(Dose {
+      until,
+      amount: amount + @mistimed,
+      is_well_timed: @mistimed == 0,
+      is_unmetered,
+    })
+
     @was_pump_on = amount + @mistimed > 0
-    @mistimed = 0
+    (@mistimed, @is_restarted) = (0, false)
   }
+}
+
+pub fn Timeline.restart_meter(edit self) { @is_restarted = true }
+
+// The time up to which the meter's readings account for the liquid that landed.
+fn Timeline.metered_until(self) -> Int? { @doses.last()?.until else @sliced_until }
+
+// Whether the meter has been silent for too long by this time, while another sensor carried on. In
+// a change of battery, they all stop together.
+fn Timeline.flew_on_unmetered(self, until: Int) -> Bool {
+  max_gap = @settings.max_gap_ms
+  from = @metered_until() else return false
+  time = from + max(max_gap - @settings.spray_delay_ms, 0)
+  until - from > max_gap
+    and (@positions.around(time, time + 1, max_gap) is not none
+      or @headings.around(time, time + 1, max_gap) is not none
+      or @heights.around(time, time + 1, max_gap) is not none)
 }
 
 // How long a moment waits for the readings on both sides of it.
@@ -119,7 +145,7 @@ pub fn Timeline.end_flight(edit self) {
   // Positions that stop only just before the other readings have had no outage.
   last = @positions.samples.last_where(sample => sample.time <= heard + @patience()) else return
   until = if heard - last.time > max_gap { heard } else { last.time }
-  flow_ended = @doses.last()?.until else @sliced_until else 0
+  flow_ended = @metered_until() else 0
   if until > flow_ended {
     // The meter fell silent when it was last read, which is before that liquid landed.
     silence = until - (flow_ended - @settings.spray_delay_ms)
