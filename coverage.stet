@@ -53,6 +53,10 @@ pub type Recorder {
 // Starts a job on the field that has these corners, listed in order in either direction.
 export fn Recorder.new(corners: [Place], settings: Settings) -> Recorder
     fails BadBoundary | BadGrid {
+  claim if succeeds {
+    boundary.joins(result.ground.grid.boundary.edges, corners, corners.size)
+  }
+
   grid = Grid.new(Boundary.new(corners), settings.cell_m, settings.max_cells)
   Recorder { settings, ground: Ground.new(grid, settings), timeline: Timeline.new(settings) }
 }

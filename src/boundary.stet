@@ -1,6 +1,8 @@
 // The field's outline, and exact tests of what lies within it. They work on the whole-number
 // coordinates that the caller sees, so no rounding comes between a test and what's handed out.
 
+part boundary_proofs
+
 pub type LatitudeE7 = Int where -900_000_000 <= it <= 900_000_000
 pub type LongitudeE7 = Int where -1_800_000_000 <= it <= 1_800_000_000
 
@@ -24,12 +26,32 @@ BadBoundary is Shown {
 }
 
 pub type Boundary { pub readonly edges: List<Edge> } where edges.size >= 3
+  // The edges close up.
+  claim every i in 1..@edges.size { @edges[i - 1].to == @edges[i].from }
+  claim @edges[@edges.size - 1].to == @edges[0].from
+
+// Whether these are the edges that start at the first `count` corners.
+pub spec fn joins(edges: [Edge], corners: [Place], count: Int) -> Bool {
+  edges
+    == range_list(0, min(count, corners.size))
+      .map(i => Edge { from: corners[i], to: corners[(i + 1) % corners.size] })
+      .filter(edge => edge.from != edge.to)
+}
 
 // The corners may go either way around. One that's repeated straight away counts once, as does a
 // last corner that repeats the first.
 pub fn Boundary.new(corners: [Place]) -> Boundary fails BadBoundary {
+  // The edges join each corner to the next, and nothing else.
+  claim if succeeds { joins(result.edges, corners, corners.size) }
+
   var edges = List<Edge>()
   for i, from in corners {
+    invariant every j in 1..edges.size { edges[j - 1].to == edges[j].from }
+    invariant corners.is_empty()
+      or (edges.last()?.to else corners[0]) == corners[if i == corners.size { 0 } else { i }]
+    invariant joins(edges, corners, i)
+    invariant edges.is_empty() or edges[0].from == corners[0]
+
     to = corners[(i + 1) % corners.size]
     if from != to { edges.push(Edge { from, to }) }
   }
@@ -106,47 +128,4 @@ fn compass(edge: Edge) -> (Int, Int) {
   north = edge.to.latitude_e7 - edge.from.latitude_e7
   east = edge.to.longitude_e7 - edge.from.longitude_e7
   (north.sign(), east.sign())
-}
-
-// Whether the point that's i/n of the way along `a` is also j/n of the way along `b`.
-spec fn meet_at(a: Edge, b: Edge, i: Int, j: Int, n: Int) -> Bool {
-  (n - i) * a.from.latitude_e7 + i * a.to.latitude_e7
-      == (n - j) * b.from.latitude_e7 + j * b.to.latitude_e7
-    and (n - i) * a.from.longitude_e7 + i * a.to.longitude_e7
-      == (n - j) * b.from.longitude_e7 + j * b.to.longitude_e7
-}
-
-// **A run never leaves the field.** No point of a line that's held is on any edge of the field.
-pub proof fn held_lines_touch_no_edge(
-  field: Boundary,
-  line: Edge,
-  edge: Edge,
-  i: Int,
-  j: Int,
-  n: Int,
-) {
-  require field.edges.has(edge), n > 0, 0 <= i <= n, 0 <= j <= n
-  claim if field.holds(line) { not meet_at(line, edge, i, j, n) }
-
-  cannot_meet(line, edge, i, j, n)
-  cannot_meet(edge, line, j, i, n)
-}
-
-proof fn cannot_meet(a: Edge, b: Edge, i: Int, j: Int, n: Int) {
-  require n > 0, 0 <= i <= n, 0 <= j <= n
-  claim if is_south_or_west_of(a, b) or is_beside(a, b) { not meet_at(a, b, i, j, n) }
-
-  stays_between(a.from.latitude_e7, a.to.latitude_e7, i, n)
-  stays_between(b.from.latitude_e7, b.to.latitude_e7, j, n)
-  stays_between(a.from.longitude_e7, a.to.longitude_e7, i, n)
-  stays_between(b.from.longitude_e7, b.to.longitude_e7, j, n)
-
-  // A point's side changes steadily along `a`, and is zero on `b`.
-  stays_between(side(b, a.from), side(b, a.to), i, n)
-  prove if meet_at(a, b, i, j, n) { (n - i) * side(b, a.from) + i * side(b, a.to) == 0 }
-}
-
-proof fn stays_between(from: Int, to: Int, i: Int, n: Int) {
-  require 0 <= i <= n
-  claim n * min(from, to) <= (n - i) * from + i * to <= n * max(from, to)
 }
