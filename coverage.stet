@@ -235,6 +235,13 @@ pub data Spot {
 
 // Returns nothing for a place that's outside the field.
 export fn Recorder.spot(self, place: Place) -> Spot? {
+  spec found = @ground.grid.field_cell_at(@ground.grid.plane.point_of(place))
+  claim if found is some(cell) {
+    result?.coverage == @ground.coverage(cell)
+  } else {
+    result is none
+  }
+
   cell = try @ground.grid.field_cell_at(@ground.grid.plane.point_of(place))
   Spot { coverage: @ground.coverage(cell), l_per_ha: @ground.mean_rate([cell]) }
 }

@@ -29,6 +29,9 @@ pub type Ground {
 }
   claim @least >= 1 and @most >= 0
   claim @is_unverified.size == @ledger.cells.size
+  claim every method {
+    identical(@grid, old @grid) and @least == old @least and @most == old @most
+  }
   // **An outage is never shown as covered.** Nothing clears its mark.
   claim every method {
     @is_unverified.size == old @is_unverified.size
@@ -67,10 +70,19 @@ fn Ground.is_in_doubt(self, cell: Size) -> Bool {
   @is_unverified[cell] or (@watch.reach_so_far() is some(reach) and reach.touches(@grid, cell))
 }
 
+pub spec fn Ground.is_in_reach_so_far(self, cell: Size) -> Bool {
+  @watch.reach_so_far() is some(reach) and reach.touches(@grid, cell)
+}
+
 pub fn Ground.coverage(self, cell: Size) -> Coverage {
-  // **An outage is never shown as covered.**
-  claim if @is_unverified[cell] { result is :unverified | :too_much }
-  claim if result == :unverified { @is_unverified[cell] or @watch.is_blind() }
+  // **An outage is never shown as covered,** and no other ground is unverified.
+  spec is_doubtful = @is_unverified[cell] or @is_in_reach_so_far(cell)
+  claim if is_doubtful { result is :unverified | :too_much }
+  claim if result == :unverified { is_doubtful }
+
+  // Covered ground has enough, and ground with too little hasn't.
+  claim (result == :covered) == (not is_doubtful and @least <= @ledger.cells[cell] <= @most)
+  claim if result == :too_little { @ledger.cells[cell] < @least }
   claim if result is :covered | :too_much { @ledger.cells[cell] > 0 }
 
   // **Doubt hides no flaw.**
@@ -101,6 +113,21 @@ pub fn Ground.apply(edit self, slice: Slice) -> List<Size> {
   // **An outage is never shown as covered.** Liquid with no place stays unknown.
   claim if slice.spray is none { @ledger == old @ledger }
 
+  // Liquid with a place is all put there, and the ground under a path with no spray is marked.
+  spec is_placed = slice.is_wet and slice.spray is not none
+  claim @ledger.unknown == old @ledger.unknown - if is_placed { slice.amount } else { 0 }
+  claim every cell, was_unverified in old @is_unverified {
+    @is_unverified[cell] == (was_unverified or (not is_placed and result.has(cell)))
+  }
+
+  claim if slice.is_wet and slice.spray is none and slice.path is some((from, to)) {
+    result == @grid.field_cells_near(from, to, slice.likely_width / 2.0)
+  }
+
+  claim every cell, amount in old @ledger.cells {
+    @ledger.cells[cell] == amount or result.has(cell)
+  }
+
   @watch.follow(slice)
   if not slice.is_wet { return [] }
   if slice.spray is some((from, to)) {
@@ -122,6 +149,13 @@ pub fn Ground.end_outage(edit self, after: Fix?) -> List<Reach> { @watch.end_out
 pub data Doubt { crossed: List<Size>, in_reach: List<Size> }
 
 pub fn Ground.mark(edit self, reach: Reach) -> Doubt {
+  // **An outage is never shown as covered.** Its line and its reach are marked, and nothing else.
+  claim result.crossed == reach.line(@grid) and result.in_reach == reach.cells(@grid)
+  claim every cell, was_unverified in old @is_unverified {
+    @is_unverified[cell]
+      == (was_unverified or result.crossed.has(cell) or result.in_reach.has(cell))
+  }
+
   doubt = Doubt { crossed: reach.line(@grid), in_reach: reach.cells(@grid) }
   @mark_crossed(doubt.crossed, :on_line)
   for cell in doubt.in_reach { @is_unverified[cell] = true }
@@ -129,6 +163,10 @@ pub fn Ground.mark(edit self, reach: Reach) -> Doubt {
 }
 
 fn Ground.mark_crossed(edit self, cells: [Size], crossing: Crossing) {
+  claim every cell, was_unverified in old @is_unverified {
+    @is_unverified[cell] == (was_unverified or cells.has(cell))
+  }
+
   for cell in cells {
     @is_unverified[cell] = true
     if @crossings[cell] != :on_path { @crossings[cell] = crossing }

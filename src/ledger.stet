@@ -49,6 +49,10 @@ pub fn Ledger.receive(edit self, amount: Microliters) {
 pub fn Ledger.place(edit self, amount: Microliters, shares: [Share]) {
   require amount <= @unknown
   claim @metered == old @metered and @unknown == old @unknown - amount
+  claim @cells.size == old @cells.size
+  claim every cell, before in old @cells {
+    @cells[cell] == before or (@cells[cell] > before and any share in shares { share.cell == cell })
+  }
 
   parts = split(amount, shares.map(share => share.weight))
   for i, part in parts { @move(part, shares[i].cell) }

@@ -21,6 +21,8 @@ pub fn Reach.line(self, grid: Grid) -> List<Size> {
 
 // The field's cells that have any part in reach, and a few that nearly do, in ascending order.
 pub fn Reach.cells(self, grid: Grid) -> List<Size> {
+  claim every cell in result { @touches(grid, cell) }
+
   fix = [@before, @after].filter_map(side => side).min_by(side => @radius(side)) else return []
   var cells = grid.field_cells_near(fix.at, fix.at, @radius(fix))
   cells.retain(cell => @touches(grid, cell))

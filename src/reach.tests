@@ -39,6 +39,8 @@ test "a cell is in reach if any part of it is, and not if it's well clear" (
   grid = grid_of(rectangle(30.0, 30.0), 1.0)
   cells = Set.of(reach.cells(grid))
   for cell, is_in in grid.in_field {
+    // The cells that are marked afterward are those that were in doubt at the time.
+    expect cells.has(cell) == (is_in and reach.touches(grid, cell))
     if cells.has(cell) {
       // No part of a cell is over 0.71 m from its center.
       expect is_in and is_in_reach(reach, grid.center(cell), F64(width) + 2.0 * 0.71)
