@@ -49,6 +49,8 @@ pub type Recorder {
   // **No liquid is lost or invented.** Only a flow reading changes the total.
   claim every method except [push_flow] { @ground.ledger.metered == old @ground.ledger.metered }
   claim every method { @ground.grid.boundary == old @ground.grid.boundary }
+  // The liquid that's waiting in the timeline is counted as unknown, so it's there to be placed.
+  claim @timeline.waiting() <= @ground.ledger.unknown
 
 // Starts a job on the field that has these corners, listed in order in either direction.
 export fn Recorder.new(corners: [Place], settings: Settings) -> Recorder
@@ -160,7 +162,10 @@ fn Recorder.record_until(edit self, time: Int) -> List<PassReport> {
   claim runs_stay_within(result, @ground.grid.boundary)
 
   var reports = List<PassReport>()
-  for slice in @timeline.take_slices(time) {
+  slices = @timeline.take_slices(time)
+  for i, slice in slices {
+    invariant @timeline.waiting() + slices[i..].sum(each => each.amount) <= @ground.ledger.unknown
+
     // This comes first, since the pass that had the outage ends here if the drone turned in it.
     if slice.path is some((from, _)) { @end_outage(Fix { time: slice.from, at: from }) }
     if slice.is_wet and @pass is some(pass) and pass.has_turned(slice) { @end_pass(edit reports) }
@@ -175,6 +180,8 @@ fn Recorder.record_until(edit self, time: Int) -> List<PassReport> {
 }
 
 fn Recorder.record(edit self, slice: Slice) {
+  proved require @timeline.waiting() + slice.amount <= @ground.ledger.unknown
+
   field_before = copy @ground.ledger.field
   cells = @ground.apply(slice)
   if slice.is_wet and @pass is none {

@@ -108,6 +108,7 @@ pub fn Ground.receive(edit self, amount: Microliters) {
 // Puts a slice's liquid where it fell. If only the drone's path is known, it marks the ground
 // there. Returns the cells that it affected, some of them more than once.
 pub fn Ground.apply(edit self, slice: Slice) -> List<Size> {
+  proved require slice.amount <= @ledger.unknown
   claim @ledger.metered == old @ledger.metered
 
   // **An outage is never shown as covered.** Liquid with no place stays unknown.

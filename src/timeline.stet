@@ -52,8 +52,17 @@ pub type Timeline {
   // Liquid from readings whose times were out of order, which joins the next dose.
   mistimed: Microliters = 0,
   // The flight has been cut into slices up to here.
-  sliced_until: Int? = none,
+  pub readonly sliced_until: Int? = none,
 }
+  claim every j, later in @doses {
+    every i in 0..j { @doses[i].until < later.until }
+  }
+  claim if @sliced_until is some(time) {
+    every dose in @doses { time < dose.until }
+  }
+
+// The liquid that hasn't been put in a slice yet.
+pub spec fn Timeline.waiting(self) -> Int { @mistimed + @doses.sum(dose => dose.amount) }
 
 pub fn Timeline.new(settings: Settings) -> Timeline { Timeline { settings } }
 
@@ -66,6 +75,8 @@ pub fn Timeline.add_height(edit self, time: Millis, meters: F64) { @heights.add(
 
 // Adds the liquid that has passed the meter since its last reading.
 pub fn Timeline.add_flow(edit self, time: Millis, amount: Microliters) {
+  claim @waiting() == (old self).waiting() + amount
+
   @flow_heard_at = time
   until = time + @settings.spray_delay_ms
   if @is_past(until) {
@@ -180,6 +191,12 @@ spec fn had_fix(positions: [Sample<Point?>], from: Int, to: Int, max_gap: Int) -
   }
 }
 
+pub spec fn are_in_order(slices: [Slice]) -> Bool {
+  every j, later in slices {
+    later.from < later.to and every i in 0..j { slices[i].to <= later.from }
+  }
+}
+
 // Removes the doses that end by `time`, and returns their slices in order.
 pub fn Timeline.take_slices(edit self, time: Int) -> List<Slice> {
   // **An outage is never shown as covered.** No liquid is given a place during one.
@@ -188,19 +205,44 @@ pub fn Timeline.take_slices(edit self, time: Int) -> List<Slice> {
       or had_fix(old @positions.samples, slice.from, slice.to, @settings.max_gap_ms)
   }
 
+  // The slices follow one another, and have no more liquid than was waiting.
+  claim are_in_order(result)
+  claim every slice in result {
+    (old @sliced_until else slice.from) <= slice.from and @is_past(slice.to)
+  }
+
+  claim if old @sliced_until is some(from) { @is_past(from) }
+  claim result.sum(slice => slice.amount) + @waiting() <= (old self).waiting()
+  claim if old @sliced_until is not none {
+    result.sum(slice => slice.amount) + @waiting() == (old self).waiting()
+  }
+
   ready = @doses.partition_point(dose => dose.until <= time)
-  var slices = List<Slice>()
+  var slices = List<Slice>(), sliced_until = @sliced_until
   for i in 0..ready {
-    if @sliced_until is some(from) {
+    invariant sliced_until == if i == 0 { @sliced_until } else { @doses[i - 1].until }
+    invariant are_in_order(slices)
+    invariant every slice in slices {
+      (@sliced_until else slice.from) <= slice.from
+        and sliced_until is some(until)
+        and slice.to <= until
+    }
+
+    invariant slices.sum(slice => slice.amount) <= @doses[..i].sum(dose => dose.amount)
+    invariant @sliced_until is none
+      or slices.sum(slice => slice.amount) == @doses[..i].sum(dose => dose.amount)
+
+    if sliced_until is some(from) {
       slices.append(@slices_of(@doses[i], from))
     } else if @lead_in(@doses[i]) is some((from, dose)) {
       slices.append(@slices_of(dose, from))
     }
 
-    @sliced_until = @doses[i].until
+    sliced_until = @doses[i].until
   }
 
   @doses.remove_range(0, ready)
+  @sliced_until = sliced_until
   if @sliced_until is some(until) {
     @positions.forget_before(until)
     @headings.forget_before(until)
@@ -216,8 +258,17 @@ fn Timeline.slices_of(self, dose: Dose, from: Int) -> List<Slice> {
     slice.spray is none or had_fix(@positions.samples, slice.from, slice.to, @settings.max_gap_ms)
   }
 
+  claim are_in_order(result)
+    and every slice in result { from <= slice.from and slice.to <= dose.until }
+
   var times: List<Int> = [from], durations = List<Size>(), now = from
   while now < dose.until {
+    invariant times.size == durations.size + 1 and times[0] == from and times[durations.size] == now
+    invariant now == from or now <= dose.until
+    invariant every j, later in times {
+      every i in 0..j { times[i] < later }
+    }
+
     next = @next_reading(now, dose.until)
     times.push(next)
     durations.push(next - now)
@@ -243,6 +294,8 @@ fn Timeline.slices_of(self, dose: Dose, from: Int) -> List<Slice> {
 
 // The time of the first position, heading or height after `time`, or `limit` if that's sooner.
 fn Timeline.next_reading(self, time: Int, limit: Int) -> Int {
+  claim result <= limit and (time < result or limit <= time)
+
   position = @positions.time_after(time) else limit
   heading = @headings.time_after(time) else limit
   height = @heights.time_after(time) else limit
