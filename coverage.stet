@@ -51,6 +51,22 @@ pub type Recorder {
   claim every method { @ground.grid.boundary == old @ground.grid.boundary }
   // The liquid that's waiting in the timeline is counted as unknown, so it's there to be placed.
   claim @timeline.waiting() <= @ground.ledger.unknown
+  claim @ground.watch.ends_by(@timeline.sliced_until)
+
+// Whether liquid may have landed with no fix in the millisecond from this time, in an outage that
+// hasn't been marked yet.
+spec fn Recorder.is_blind_at(self, time: Int) -> Bool {
+  @timeline.is_blind_at(time) or @ground.watch.is_blind_at(time)
+}
+
+// **An outage is never shown as covered.** No blind moment is forgotten until it has been marked.
+spec fn Recorder.keeps_outages_of(self, earlier: Recorder) -> Bool {
+  every time: Int {
+    if earlier.is_blind_at(time) {
+      @is_blind_at(time) or @ground.has_marked_for(time, earlier.ground.marked.size)
+    }
+  }
+}
 
 // Starts a job on the field that has these corners, listed in order in either direction.
 export fn Recorder.new(corners: [Place], settings: Settings) -> Recorder
@@ -139,6 +155,7 @@ spec fn runs_stay_within(reports: [PassReport], boundary: Boundary) -> Bool {
 // ended. That trails the drone by `max_gap_ms` and `max_delay_ms` together.
 export fn Recorder.poll(edit self) -> List<PassReport> {
   claim runs_stay_within(result, @ground.grid.boundary)
+  claim @keeps_outages_of(old self)
 
   var reports = @record_until(@timeline.settled_until())
   if @timeline.is_meter_silent() and not @ground.watch.is_blind() { @end_pass(edit reports) }
@@ -150,6 +167,11 @@ export fn Recorder.poll(edit self) -> List<PassReport> {
 export fn Recorder.end_flight(edit self) -> List<PassReport> {
   claim runs_stay_within(result, @ground.grid.boundary)
 
+  // **An outage is never shown as covered.** They're all marked by the end of their flight.
+  claim every time: Int {
+    if (old self).is_blind_at(time) { @ground.has_marked_for(time, old @ground.marked.size) }
+  }
+
   @timeline.end_flight()
   var reports = @record_until(Int.max_value())
   @end_outage(none)
@@ -160,11 +182,26 @@ export fn Recorder.end_flight(edit self) -> List<PassReport> {
 
 fn Recorder.record_until(edit self, time: Int) -> List<PassReport> {
   claim runs_stay_within(result, @ground.grid.boundary)
+  claim @keeps_outages_of(old self)
+  claim if time == Int.max_value() {
+    every moment: Int { not @timeline.is_blind_at(moment) }
+  }
+
+  claim @ground.marked.size >= old @ground.marked.size
 
   var reports = List<PassReport>()
   slices = @timeline.take_slices(time)
   for i, slice in slices {
     invariant @timeline.waiting() + slices[i..].sum(each => each.amount) <= @ground.ledger.unknown
+
+    invariant every slice in slices[i..] { @ground.watch.ends_by(slice.from) }
+    invariant @ground.marked.size >= old @ground.marked.size
+    invariant every moment: Int {
+      if (old self).ground.watch.is_blind_at(moment)
+          or any j in 0..i { slices[j].is_blind_at(moment) } {
+        @ground.watch.is_blind_at(moment) or @ground.has_marked_for(moment, old @ground.marked.size)
+      }
+    }
 
     // This comes first, since the pass that had the outage ends here if the drone turned in it.
     if slice.path is some((from, _)) { @end_outage(Fix { time: slice.from, at: from }) }
@@ -181,6 +218,9 @@ fn Recorder.record_until(edit self, time: Int) -> List<PassReport> {
 
 fn Recorder.record(edit self, slice: Slice) {
   proved require @timeline.waiting() + slice.amount <= @ground.ledger.unknown
+  proved require slice.from < slice.to and @timeline.is_past(slice.to)
+  proved require @ground.watch.ends_by(slice.from)
+  proved require slice.path is none or not @ground.watch.is_blind()
 
   field_before = copy @ground.ledger.field
   cells = @ground.apply(slice)
@@ -194,7 +234,16 @@ fn Recorder.record(edit self, slice: Slice) {
 }
 
 fn Recorder.end_outage(edit self, after: Fix?) {
-  for reach in @ground.end_outage(after) {
+  proved require after is not some(fix) or @ground.watch.ends_by(fix.time)
+  claim @ground.watch.ends_by(none)
+  claim old @ground.marked.size <= @ground.marked.size
+    and identical(@ground.marked[..old @ground.marked.size], old @ground.marked)
+  claim (old @ground.watch).is_answered_by(@ground.marked[old @ground.marked.size..], after)
+
+  reaches = @ground.end_outage(after)
+  for i, reach in reaches {
+    invariant identical(@ground.marked, old @ground.marked + reaches[..i])
+
     doubt = @ground.mark(reach)
     if edit @pass is some(pass) { pass.add_outage(@ground.grid, doubt) }
   }

@@ -26,7 +26,13 @@ pub type Ground {
   pub readonly least: Int,
   most: Int,
   pub readonly watch: Watch,
+  // The reach of each outage that has been marked.
+  pub readonly marked: ProofOnly<List<Reach>> = proof_only([]),
 }
+  claim every reach in @marked { @has_marked(reach) }
+  claim every method {
+    (old @marked).size <= @marked.size and identical(@marked[..old @marked.size], old @marked)
+  }
   claim @least >= 1 and @most >= 0
   claim @is_unverified.size == @ledger.cells.size
   claim every method {
@@ -39,6 +45,17 @@ pub type Ground {
         @is_unverified[cell] or not was_unverified
       }
   }
+
+pub spec fn Ground.has_marked(self, reach: Reach) -> Bool {
+  if reach.cells(@grid) returns cells {
+    every cell in cells { cell < @is_unverified.size and @is_unverified[cell] }
+  }
+}
+
+// Whether one of the reaches that have been marked, after the first `count`, allows for this time.
+pub spec fn Ground.has_marked_for(self, time: Int, count: Int) -> Bool {
+  any i in max(count, 0)..@marked.size { @marked[i].allows_for(time) }
+}
 
 // A liter on each hectare is 100 microliters on each square meter.
 const microliters_per_m2 = 100.0
@@ -109,6 +126,8 @@ pub fn Ground.receive(edit self, amount: Microliters) {
 // there. Returns the cells that it affected, some of them more than once.
 pub fn Ground.apply(edit self, slice: Slice) -> List<Size> {
   proved require slice.amount <= @ledger.unknown
+  proved require slice.from < slice.to and @watch.ends_by(slice.from)
+  proved require slice.path is none or not @watch.is_blind()
   claim @ledger.metered == old @ledger.metered
 
   // **An outage is never shown as covered.** Liquid with no place stays unknown.
@@ -144,7 +163,11 @@ pub fn Ground.apply(edit self, slice: Slice) -> List<Size> {
 }
 
 // Ends any outage at this fix, or with none, at the end of the flight. Returns what's to be marked.
-pub fn Ground.end_outage(edit self, after: Fix?) -> List<Reach> { @watch.end_outage(after) }
+pub fn Ground.end_outage(edit self, after: Fix?) -> List<Reach> {
+  proved require after is not some(fix) or @watch.ends_by(fix.time)
+
+  @watch.end_outage(after)
+}
 
 // The cells that a positioning outage has left unverified.
 pub data Doubt { crossed: List<Size>, in_reach: List<Size> }
@@ -157,9 +180,12 @@ pub fn Ground.mark(edit self, reach: Reach) -> Doubt {
       == (was_unverified or result.crossed.has(cell) or result.in_reach.has(cell))
   }
 
+  claim identical(@marked, old @marked + [reach])
+
   doubt = Doubt { crossed: reach.line(@grid), in_reach: reach.cells(@grid) }
   @mark_crossed(doubt.crossed, :on_line)
   for cell in doubt.in_reach { @is_unverified[cell] = true }
+  @marked = proof_only(@marked + [reach])
   doubt
 }
 

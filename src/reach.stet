@@ -12,6 +12,9 @@ pub data Flow { first: Int, last: Int, width: F64 }
 // An outage in which liquid may have flowed. The flight may have no fix on one side of it.
 pub data Reach { before: Fix?, after: Fix?, flow: Flow, top_speed: F64 }
 
+// Whether it allows for liquid that landed in the millisecond from this time.
+pub spec fn Reach.allows_for(self, time: Int) -> Bool { @flow.first <= time < @flow.last }
+
 // The field's cells under the straight line between the fixes, even if it's too long for the top
 // speed. With only one fix, they're those under the spray there.
 pub fn Reach.line(self, grid: Grid) -> List<Size> {

@@ -26,6 +26,11 @@ pub data Slice {
   likely_width: F64,
 }
 
+// Whether liquid may have landed in the millisecond from this time, with the drone's path unknown.
+pub spec fn Slice.is_blind_at(self, time: Int) -> Bool {
+  @from <= time < @to and @path is none and (@is_wet or @is_unmetered)
+}
+
 // The liquid that flowed from the previous dose's time until this one's.
 data Dose {
   until: Int,
@@ -64,6 +69,24 @@ pub type Timeline {
 // The liquid that hasn't been put in a slice yet.
 pub spec fn Timeline.waiting(self) -> Int { @mistimed + @doses.sum(dose => dose.amount) }
 
+// Whether the flow readings say that liquid may have landed in the millisecond from this time, in
+// the part of the flight that hasn't been sliced yet.
+pub spec fn Timeline.is_wet_at(self, time: Int) -> Bool {
+  any i in 0..@doses.size { @is_wet_in(i, time) }
+}
+
+spec fn Timeline.is_wet_in(self, i: Int, time: Int) -> Bool {
+  if not (0 <= i < @doses.size) { return false }
+  dose = @doses[i]
+  from = (if i == 0 { @sliced_until } else { @doses[i - 1].until }) else return false
+  from <= time < dose.until and (dose.amount > 0 or dose.is_disputed or dose.is_unmetered)
+}
+
+// Whether that's so, and the positions that have come leave that time without a fix.
+pub spec fn Timeline.is_blind_at(self, time: Int) -> Bool {
+  @is_wet_at(time) and not had_fix(@positions.samples, time, time + 1, @settings.max_gap_ms)
+}
+
 pub fn Timeline.new(settings: Settings) -> Timeline { Timeline { settings } }
 
 // Whether a position, a heading or a height would come too late to be used.
@@ -76,6 +99,16 @@ pub fn Timeline.add_height(edit self, time: Millis, meters: F64) { @heights.add(
 // Adds the liquid that has passed the meter since its last reading.
 pub fn Timeline.add_flow(edit self, time: Millis, amount: Microliters) {
   claim @waiting() == (old self).waiting() + amount
+
+  // If the reading is in order, its liquid landed since the last one's, and the rest is kept.
+  spec lands = time + (old @settings).spray_delay_ms
+  claim if (old self).metered_until() is some(from) and from < lands {
+    every moment: Int {
+      if (old self).is_wet_at(moment) or (amount > 0 and from <= moment < lands) {
+        @is_wet_at(moment)
+      }
+    }
+  }
 
   @flow_heard_at = time
   until = time + @settings.spray_delay_ms
@@ -147,6 +180,10 @@ pub fn Timeline.is_meter_silent(self) -> Bool {
 // Lets the slices run on past the last flow reading to the end of the flight, since an outage may
 // end or begin there. As ever, one reading with a wild time can't move that end.
 pub fn Timeline.end_flight(edit self) {
+  claim every time: Int {
+    if (old self).is_blind_at(time) { @is_blind_at(time) }
+  }
+
   (max_gap, max_delay) = (@settings.max_gap_ms, @settings.max_delay_ms)
   heard = max(
     max(@heard_until(), @positions.steady_until(max_gap, max_delay)),
@@ -205,6 +242,17 @@ pub fn Timeline.take_slices(edit self, time: Int) -> List<Slice> {
       or had_fix(old @positions.samples, slice.from, slice.to, @settings.max_gap_ms)
   }
 
+  // Each blind moment is in a slice that says so, or is still to come.
+  claim every moment: Int {
+    if (old self).is_blind_at(moment) {
+      (any slice in result { slice.is_blind_at(moment) }) or @is_blind_at(moment)
+    }
+  }
+
+  claim if time == Int.max_value() {
+    every moment: Int { not @is_wet_at(moment) }
+  }
+
   // The slices follow one another, and have no more liquid than was waiting.
   claim are_in_order(result)
   claim every slice in result {
@@ -222,6 +270,15 @@ pub fn Timeline.take_slices(edit self, time: Int) -> List<Slice> {
   for i in 0..ready {
     invariant sliced_until == if i == 0 { @sliced_until } else { @doses[i - 1].until }
     invariant are_in_order(slices)
+    invariant every moment: Int {
+      every j in 0..i {
+        if @is_wet_in(j, moment)
+            and not had_fix(@positions.samples, moment, moment + 1, @settings.max_gap_ms) {
+          any slice in slices { slice.is_blind_at(moment) }
+        }
+      }
+    }
+
     invariant every slice in slices {
       (@sliced_until else slice.from) <= slice.from
         and sliced_until is some(until)
@@ -261,9 +318,20 @@ fn Timeline.slices_of(self, dose: Dose, from: Int) -> List<Slice> {
   claim are_in_order(result)
     and every slice in result { from <= slice.from and slice.to <= dose.until }
 
+  claim if dose.is_wet() or dose.is_unmetered {
+    every time in from..dose.until {
+      had_fix(@positions.samples, time, time + 1, @settings.max_gap_ms)
+        or any slice in result { slice.is_blind_at(time) }
+    }
+  }
+
   var times: List<Int> = [from], durations = List<Size>(), now = from
   while now < dose.until {
     invariant times.size == durations.size + 1 and times[0] == from and times[durations.size] == now
+    invariant every time in from..now {
+      any i in 0..durations.size { times[i] <= time < times[i + 1] }
+    }
+
     invariant now == from or now <= dose.until
     invariant every j, later in times {
       every i in 0..j { times[i] < later }
