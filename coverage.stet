@@ -52,6 +52,13 @@ pub type Recorder {
   // The liquid that's waiting in the timeline is counted as unknown, so it's there to be placed.
   claim @timeline.waiting() <= @ground.ledger.unknown
   claim @ground.watch.ends_by(@timeline.sliced_until)
+  // **A bad reading never costs me the job's record.** No call takes liquid or a mark off a cell.
+  claim every method { @ground.keeps(old @ground) }
+  // A reading only joins the timeline, and only the meter's can change when the pump was on.
+  claim every pub method except [push_flow, poll, end_flight] {
+    identical(@ground, old @ground)
+      and every time: Int { @timeline.is_wet_at(time) == (old @timeline).is_wet_at(time) }
+  }
 
 // Whether liquid may have landed with no fix in the millisecond from this time, in an outage that
 // hasn't been marked yet.
@@ -81,18 +88,24 @@ export fn Recorder.new(corners: [Place], settings: Settings) -> Recorder
 
 // Records where the drone was. Pass no place if the receiver had no fix, or one that's too poor.
 export fn Recorder.push_position(edit self, time_ms: Millis, place: Place?) fails Refusal {
+  claim fails == (old @timeline).is_past(time_ms) and (succeeds or identical(self, old self))
+
   if @timeline.is_past(time_ms) { fail :too_late }
   @timeline.add_position(time_ms, place.map(known => @ground.grid.plane.point_of(known)))
 }
 
 // Records where the drone's nose pointed, in degrees clockwise from true north.
 export fn Recorder.push_heading(edit self, time_ms: Millis, degrees: Degrees) fails Refusal {
+  claim fails == (old @timeline).is_past(time_ms) and (succeeds or identical(self, old self))
+
   if @timeline.is_past(time_ms) { fail :too_late }
   @timeline.add_heading(time_ms, degrees)
 }
 
 // Records the nozzles' height above the ground.
 export fn Recorder.push_height(edit self, time_ms: Millis, meters: Height) fails Refusal {
+  claim fails == (old @timeline).is_past(time_ms) and (succeeds or identical(self, old self))
+
   if @timeline.is_past(time_ms) { fail :too_late }
   @timeline.add_height(time_ms, meters)
 }
@@ -110,6 +123,8 @@ export fn Recorder.push_flow(edit self, time_ms: Millis, total_ul: Microliters) 
   }
 
   claim if fails { identical(self, old self) }
+  claim identical(@ground.watch, old @ground.watch)
+  claim if succeeds { @timeline.follows_flow(old @timeline, time_ms, gain) }
 
   amount = total_ul - (@meter else total_ul)
   if amount < 0 { fail :meter_went_back }

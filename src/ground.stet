@@ -46,6 +46,13 @@ pub type Ground {
       }
   }
 
+// Whether each cell still has its liquid and its mark.
+pub spec fn Ground.keeps(self, earlier: Ground) -> Bool {
+  @ledger.cells.size == earlier.ledger.cells.size and every cell, amount in earlier.ledger.cells {
+    @ledger.cells[cell] >= amount and (@is_unverified[cell] or not earlier.is_unverified[cell])
+  }
+}
+
 pub spec fn Ground.has_marked(self, reach: Reach) -> Bool {
   if reach.cells(@grid) returns cells {
     every cell in cells { cell < @is_unverified.size and @is_unverified[cell] }

@@ -96,19 +96,20 @@ pub fn Timeline.add_position(edit self, time: Millis, at: Point?) { @positions.a
 pub fn Timeline.add_heading(edit self, time: Millis, degrees: F64) { @headings.add(time, degrees) }
 pub fn Timeline.add_height(edit self, time: Millis, meters: F64) { @heights.add(time, meters) }
 
+// Whether it has taken in a flow reading. If that was in order, its liquid landed since the last
+// one's did, and no wet moment is forgotten.
+pub spec fn Timeline.follows_flow(self, earlier: Timeline, time: Int, amount: Int) -> Bool {
+  until = time + earlier.settings.spray_delay_ms
+  from = earlier.metered_until() else return true
+  until <= from or every moment: Int {
+    if earlier.is_wet_at(moment) or (amount > 0 and from <= moment < until) { @is_wet_at(moment) }
+  }
+}
+
 // Adds the liquid that has passed the meter since its last reading.
 pub fn Timeline.add_flow(edit self, time: Millis, amount: Microliters) {
   claim @waiting() == (old self).waiting() + amount
-
-  // If the reading is in order, its liquid landed since the last one's, and the rest is kept.
-  spec lands = time + (old @settings).spray_delay_ms
-  claim if (old self).metered_until() is some(from) and from < lands {
-    every moment: Int {
-      if (old self).is_wet_at(moment) or (amount > 0 and from <= moment < lands) {
-        @is_wet_at(moment)
-      }
-    }
-  }
+  claim @follows_flow(old self, time, amount)
 
   @flow_heard_at = time
   until = time + @settings.spray_delay_ms
