@@ -337,8 +337,29 @@ export fn Recorder.survey(self) -> Survey {
   claim result.volumes == @volumes()
   claim runs.stay_within(result.runs, @ground.grid.boundary)
 
+  // It agrees with `spot` about every cell.
+  claim identical(result.covered_m2, @ground.grid.area(@ground.count_of(:covered)))
+  claim identical(result.too_little_m2, @ground.grid.area(@ground.count_of(:too_little)))
+  claim identical(result.too_much_m2, @ground.grid.area(@ground.count_of(:too_much)))
+  claim identical(result.unverified_m2, @ground.grid.area(@ground.count_of(:unverified)))
+  claim identical(
+    result.patches,
+    patches.find(@ground, @ground.flawed_cells(), @settings.min_patch_m2),
+  )
+  claim identical(
+    result.runs,
+    runs.plan(@ground, @ground.flawed_cells(), @course.direction(), @settings),
+  )
+
   var counts = [0; 4], flawed = List<Size>()
   for cell, is_in in @ground.grid.in_field {
+    invariant every coverage: Coverage {
+      counts[Int(coverage)]
+        == range_list(0, cell).count(each => @ground.has_cell_with(each, coverage))
+    }
+
+    invariant flawed == range_list(0, cell).filter(each => @ground.is_flawed(each))
+
     if not is_in { continue }
     coverage = @ground.coverage(cell)
     counts[Int(coverage)] += 1

@@ -123,6 +123,27 @@ pub fn Ground.coverage(self, cell: Size) -> Coverage {
   }
 }
 
+pub spec fn Ground.has_cell_with(self, cell: Int, coverage: Coverage) -> Bool {
+  0 <= cell < min(@grid.in_field.size, @ledger.cells.size)
+    and @grid.in_field[cell]
+    and @coverage(cell) == coverage
+}
+
+pub spec fn Ground.is_flawed(self, cell: Int) -> Bool {
+  @has_cell_with(cell, :too_little)
+    or @has_cell_with(cell, :too_much)
+    or @has_cell_with(cell, :unverified)
+}
+
+pub spec fn Ground.flawed_cells(self) -> [Int] {
+  range_list(0, @grid.in_field.size).filter(cell => @is_flawed(cell))
+}
+
+// How many of the field's cells have this coverage.
+pub spec fn Ground.count_of(self, coverage: Coverage) -> Int {
+  range_list(0, @grid.in_field.size).count(cell => @has_cell_with(cell, coverage))
+}
+
 pub fn Ground.receive(edit self, amount: Microliters) {
   require @ledger.metered + amount <= max_microliters
 

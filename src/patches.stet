@@ -24,19 +24,40 @@ pub data Patch {
 
 // The patches among these cells, which are in ascending order. They're listed largest first.
 pub fn find(ground: Ground, cells: [Size], min_area: F64) -> List<Patch> {
-  var found = List<Patch>()
-  for coverage in [Coverage.too_little, :too_much, :unverified] {
-    alike = cells.filter(cell => ground.coverage(cell) == coverage)
-    for region in regions.connected(ground.grid, alike, min_area) {
-      found.push(describe(ground, region, coverage))
-    }
-  }
+  claim every patch in result { patch.coverage != :covered }
+  claim is_permutation(
+    result,
+    find_with(ground, cells, :too_little, min_area)
+      + find_with(ground, cells, :too_much, min_area)
+      + find_with(ground, cells, :unverified, min_area),
+  )
 
+  var found = find_with(ground, cells, :too_little, min_area)
+  found.append(find_with(ground, cells, :too_much, min_area))
+  found.append(find_with(ground, cells, :unverified, min_area))
   found.sort_by(patch => -patch.area_m2)
   found
 }
 
+fn find_with(ground: Ground, cells: [Size], coverage: Coverage, min_area: F64) -> List<Patch> {
+  // Each region that's large enough has a patch, and there are no others.
+  claim every patch in result { patch.coverage == coverage }
+  claim result.size
+    == regions.connected(
+      ground.grid,
+      cells.filter(cell => ground.coverage(cell) == coverage),
+      min_area,
+    ).size
+
+  alike = cells.filter(cell => ground.coverage(cell) == coverage)
+  regions.connected(ground.grid, alike, min_area).map(region => describe(ground, region, coverage))
+}
+
 fn describe(ground: Ground, cells: [Size], coverage: Coverage) -> Patch {
+  // A patch never has ground that the map shows as something else.
+  proved require every cell in cells { ground.coverage(cell) == coverage }
+  claim result.coverage == coverage and identical(result.area_m2, ground.grid.area(cells.size))
+
   grid = ground.grid
   centroid = regions.centroid(grid, cells)
   middle = cells.min_by(cell => (grid.center(cell) - centroid).length_squared())

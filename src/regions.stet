@@ -14,9 +14,23 @@ pub fn put_in_order(edit cells: List<Size>) {
 // Consecutive cells in one row.
 pub data Span { first: Size, last: Size }
 
+// Whether the spans have all of the cells, and no others.
+pub spec fn are_spans_of(found: [Span], cells: [Size]) -> Bool {
+  (every span in found {
+    span.first <= span.last and every cell in span.first..=span.last { cells.has(cell) }
+  })
+    and every cell in cells {
+      any span in found { span.first <= cell <= span.last }
+    }
+}
+
 pub fn spans(grid: Grid, cells: [Size]) -> List<Span> {
+  claim are_spans_of(result, cells)
+
   var found = List<Span>()
-  for cell in cells {
+  for at, cell in cells {
+    invariant are_spans_of(found, cells[..at])
+
     if edit found.last() is some(span) and span.last + 1 == cell and cell % grid.columns != 0 {
       span.last = cell
     } else {
@@ -30,6 +44,10 @@ pub fn spans(grid: Grid, cells: [Size]) -> List<Span> {
 // The connected regions that have at least this area. Cells that only share a corner are connected,
 // or a thin diagonal strip would fall to pieces.
 pub fn connected(grid: Grid, cells: [Size], min_area: F64) -> List<List<Size>> {
+  claim every region in result {
+    every cell in region { cells.has(cell) }
+  }
+
   all = spans(grid, cells)
   var joined = graph.UnionFind.new()
   for i, span in all {
@@ -45,6 +63,10 @@ pub fn connected(grid: Grid, cells: [Size], min_area: F64) -> List<List<Size>> {
 
   var by_root = Map<Size, List<Size>>()
   for i, span in all {
+    invariant every _, region in by_root {
+      every cell in region { cells.has(cell) }
+    }
+
     edit region = by_root.get_or_insert(joined.find(i), [])
     for cell in span.first..=span.last { region.push(cell) }
   }
