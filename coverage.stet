@@ -45,6 +45,8 @@ pub type Recorder {
   last_pass_ends: (Point, Point)? = none,
   // The way that the finished passes mostly lie.
   course: Axis = Axis.new(),
+  // The cells that had too much when a pass's patches were made from them.
+  reported: ProofOnly<List<Size>> = proof_only([]),
 }
   // **No liquid is lost or invented.** Only a flow reading changes the total.
   claim every method except [push_flow] { @ground.ledger.metered == old @ground.ledger.metered }
@@ -54,6 +56,13 @@ pub type Recorder {
   claim @ground.watch.ends_by(@timeline.sliced_until)
   // **A bad reading never costs me the job's record.** No call takes liquid or a mark off a cell.
   claim every method { @ground.keeps(old @ground) }
+  // **I'm told of a doubled patch when the pass that made it ends,** whatever doubt it's in.
+  claim every cell: Size {
+    if @ground.has_too_much(cell) {
+      @reported.has(cell) or (@pass is some(pass) and pass.cells.has(cell))
+    }
+  }
+
   // A reading only joins the timeline, and only the meter's can change when the pump was on.
   claim every pub method except [push_flow, poll, end_flight] {
     identical(@ground, old @ground)
@@ -166,11 +175,27 @@ spec fn runs_stay_within(reports: [PassReport], boundary: Boundary) -> Bool {
   every report in reports { runs.stay_within(report.runs, boundary) }
 }
 
+// What's in the field and outside it, less the parts of these reports and of the current pass.
+spec fn Recorder.unreported(self, reports: [PassReport]) -> (Int, Int) {
+  current = @pass?.volumes else Volumes {}
+  (
+    @ground.ledger.field - current.field_ul - reports.sum(report => report.volumes.field_ul),
+    @ground.ledger.outside - current.outside_ul - reports.sum(report => report.volumes.outside_ul),
+  )
+}
+
+// **No liquid is lost or invented.** The reports have just the liquid that their passes placed.
+spec fn Recorder.has_reported(self, earlier: Recorder, reports: [PassReport]) -> Bool {
+  @unreported(reports) == earlier.unreported([])
+    and every report in reports { report.volumes.add_up() }
+}
+
 // Places the liquid whose readings have all had time to arrive, and returns the passes that have
 // ended. That trails the drone by `max_gap_ms` and `max_delay_ms` together.
 export fn Recorder.poll(edit self) -> List<PassReport> {
   claim runs_stay_within(result, @ground.grid.boundary)
   claim @keeps_outages_of(old self)
+  claim @has_reported(old self, result)
 
   var reports = @record_until(@timeline.settled_until())
   if @timeline.is_meter_silent() and not @ground.watch.is_blind() { @end_pass(edit reports) }
@@ -181,6 +206,7 @@ export fn Recorder.poll(edit self) -> List<PassReport> {
 // flight's clock may start from any time.
 export fn Recorder.end_flight(edit self) -> List<PassReport> {
   claim runs_stay_within(result, @ground.grid.boundary)
+  claim @has_reported(old self, result) and @pass is none
 
   // **An outage is never shown as covered.** They're all marked by the end of their flight.
   claim every time: Int {
@@ -198,6 +224,7 @@ export fn Recorder.end_flight(edit self) -> List<PassReport> {
 fn Recorder.record_until(edit self, time: Int) -> List<PassReport> {
   claim runs_stay_within(result, @ground.grid.boundary)
   claim @keeps_outages_of(old self)
+  claim @has_reported(old self, result)
   claim if time == Int.max_value() {
     every moment: Int { not @timeline.is_blind_at(moment) }
   }
@@ -210,6 +237,7 @@ fn Recorder.record_until(edit self, time: Int) -> List<PassReport> {
     invariant @timeline.waiting() + slices[i..].sum(each => each.amount) <= @ground.ledger.unknown
 
     invariant every slice in slices[i..] { @ground.watch.ends_by(slice.from) }
+    invariant @has_reported(old self, reports)
     invariant @ground.marked.size >= old @ground.marked.size
     invariant every moment: Int {
       if (old self).ground.watch.is_blind_at(moment)
@@ -236,6 +264,7 @@ fn Recorder.record(edit self, slice: Slice) {
   proved require slice.from < slice.to and @timeline.is_past(slice.to)
   proved require @ground.watch.ends_by(slice.from)
   proved require slice.path is none or not @ground.watch.is_blind()
+  claim @unreported([]) == (old self).unreported([])
 
   field_before = copy @ground.ledger.field
   cells = @ground.apply(slice)
@@ -250,6 +279,7 @@ fn Recorder.record(edit self, slice: Slice) {
 
 fn Recorder.end_outage(edit self, after: Fix?) {
   proved require after is not some(fix) or @ground.watch.ends_by(fix.time)
+  claim @unreported([]) == (old self).unreported([])
   claim @ground.watch.ends_by(none)
   claim old @ground.marked.size <= @ground.marked.size
     and identical(@ground.marked[..old @ground.marked.size], old @ground.marked)
@@ -269,11 +299,29 @@ fn Recorder.end_pass(edit self, edit reports: List<PassReport>) {
     runs_stay_within(reports, @ground.grid.boundary)
   }
 
+  claim @unreported(reports) == (old self).unreported(old reports)
+  claim @pass is none and identical(@ground, old @ground)
+  claim if old @pass is some(pass) {
+    cells = wake.with_reach(@ground, pass, wake.cells(@ground, pass, @settings.spray_width_m))
+    reports.size == old reports.size + 1
+      and identical(reports[..old reports.size], old reports)
+      and reports[old reports.size].volumes == pass.volumes
+      and identical(
+        reports[old reports.size].patches,
+        patches.find(@ground, cells, @settings.min_patch_m2),
+      )
+      and @reported == old @reported + cells.filter(cell => @ground.has_too_much(cell))
+  } else {
+    identical(reports, old reports) and @reported == old @reported
+  }
+
   pass = @pass.take() else return
   @pass_count += 1
   @last_pass_ends = pass.ends
   @course.add_all(pass.course)
   cells = wake.cells(@ground, pass, @settings.spray_width_m)
+  with_reach = wake.with_reach(@ground, pass, cells)
+  @reported = proof_only(@reported + with_reach.filter(cell => @ground.has_too_much(cell)))
   reports.push(PassReport {
     number: @pass_count,
     started_ms: pass.started_ms,
@@ -281,7 +329,7 @@ fn Recorder.end_pass(edit self, edit reports: List<PassReport>) {
     from: pass.ends.map(((from, _)) => @ground.grid.plane.place_of(from)),
     to: pass.ends.map(((_, to)) => @ground.grid.plane.place_of(to)),
     volumes: pass.volumes,
-    patches: patches.find(@ground, wake.with_reach(@ground, pass, cells), @settings.min_patch_m2),
+    patches: patches.find(@ground, with_reach, @settings.min_patch_m2),
     runs: runs.plan(@ground, cells, pass.course.direction(), @settings),
   })
 }

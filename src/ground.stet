@@ -129,6 +129,10 @@ pub spec fn Ground.has_cell_with(self, cell: Int, coverage: Coverage) -> Bool {
     and @coverage(cell) == coverage
 }
 
+pub spec fn Ground.has_too_much(self, cell: Int) -> Bool {
+  0 <= cell < @ledger.cells.size and @ledger.cells[cell] > @most
+}
+
 pub spec fn Ground.is_flawed(self, cell: Int) -> Bool {
   @has_cell_with(cell, :too_little)
     or @has_cell_with(cell, :too_much)

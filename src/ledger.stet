@@ -16,6 +16,8 @@ pub data Volumes {
   unknown_ul: Int = 0,
 }
 
+pub spec fn Volumes.add_up(self) -> Bool { @field_ul + @outside_ul + @unknown_ul == @metered_ul }
+
 // A cell's part of a volume, relative to the other shares. `cell` is none outside the field.
 pub data Share { cell: Size?, weight: Size }
 

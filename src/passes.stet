@@ -25,6 +25,11 @@ pub type Pass {
   // The cells that were in reach of its outages, some of them more than once.
   pub readonly in_reach: List<Size> = [],
 }
+  // **No liquid is lost or invented.**
+  claim @volumes.add_up()
+  claim every method {
+    every cell: Size { @cells.has(cell) or not (old @cells).has(cell) }
+  }
 
 pub fn Pass.new(started_ms: Int, width: F64, previous_ends: (Point, Point)?) -> Pass {
   Pass { width, started_ms, ended_ms: started_ms, previous_ends }
@@ -47,6 +52,8 @@ pub fn Pass.has_turned(self, slice: Slice) -> Bool {
 
 // Adds a slice, which put `field_ul` in the field and affected these cells.
 pub fn Pass.add(edit self, grid: Grid, slice: Slice, field_ul: Int, cells: [Size]) {
+  claim every cell in cells { @cells.has(cell) }
+
   @cells.extend(cells)
   if not slice.is_wet { return }
 
@@ -63,6 +70,8 @@ pub fn Pass.add(edit self, grid: Grid, slice: Slice, field_ul: Int, cells: [Size
 }
 
 pub fn Pass.add_outage(edit self, grid: Grid, doubt: Doubt) {
+  claim every cell in old @in_reach + doubt.in_reach { @in_reach.has(cell) }
+
   @cells.extend(doubt.crossed)
   @in_reach.extend(doubt.in_reach)
 

@@ -20,6 +20,11 @@ const widest_seam = 0.75
 
 // The cells that the pass flew over and the gaps that it closed in, in ascending order.
 pub fn cells(ground: Ground, pass: Pass, spray_width: F64) -> List<Size> {
+  // **Doubt hides no flaw.** A doubled cell under the pass is its own, and no other is.
+  claim every cell: Size {
+    if ground.has_too_much(cell) { result.has(cell) == pass.cells.has(cell) }
+  }
+
   grid = ground.grid
   along = pass.course.direction().scale(grid.cell_m)
   gap = (widest_gap * spray_width / grid.cell_m).ceil().to_int_clamped(1)
@@ -28,6 +33,16 @@ pub fn cells(ground: Ground, pass: Pass, spray_width: F64) -> List<Size> {
 
   var found = List<Size>(), seen = copy pass.cells, waiting = pass.cells.keys()
   while waiting.pop() is some(cell) {
+    invariant every each: Size {
+      if ground.has_too_much(each) {
+        if pass.cells.has(each) {
+          found.has(each) or waiting.has(each)
+        } else {
+          not found.has(each)
+        }
+      }
+    }
+
     if wake.includes(cell) { found.push(cell) } else if not pass.cells.has(cell) { continue }
 
     for neighbor in grid.field_neighbors(cell) {
@@ -41,6 +56,10 @@ pub fn cells(ground: Ground, pass: Pass, spray_width: F64) -> List<Size> {
 
 // Adds the ground that the pass's outages left unverified, which it reports but plans no runs for.
 pub fn with_reach(ground: Ground, pass: Pass, cells: [Size]) -> List<Size> {
+  claim every cell in cells { result.has(cell) }
+  claim every cell in pass.in_reach { ground.coverage(cell) != :unverified or result.has(cell) }
+  claim every cell in result { cells.has(cell) or ground.coverage(cell) == :unverified }
+
   var all = pass.in_reach.filter(cell => ground.coverage(cell) == :unverified)
   all.extend(cells)
   regions.put_in_order(edit all)
