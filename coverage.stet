@@ -237,7 +237,6 @@ fn Recorder.record_until(edit self, time: Int) -> List<PassReport> {
     invariant @timeline.waiting() + slices[i..].sum(each => each.amount) <= @ground.ledger.unknown
 
     invariant every slice in slices[i..] { @ground.watch.ends_by(slice.from) }
-    invariant @has_reported(old self, reports)
     invariant @ground.marked.size >= old @ground.marked.size
     invariant every moment: Int {
       if (old self).ground.watch.is_blind_at(moment)

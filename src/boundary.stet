@@ -46,7 +46,6 @@ pub fn Boundary.new(corners: [Place]) -> Boundary fails BadBoundary {
 
   var edges = List<Edge>()
   for i, from in corners {
-    invariant every j in 1..edges.size { edges[j - 1].to == edges[j].from }
     invariant corners.is_empty()
       or (edges.last()?.to else corners[0]) == corners[if i == corners.size { 0 } else { i }]
     invariant joins(edges, corners, i)

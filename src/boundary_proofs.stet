@@ -94,8 +94,6 @@ pub proof fn clear_lines_keep_to_one_side(field: Boundary, line: Edge) {
   clear_is_apart(field, line)
   parity_changes(field, line)
   ends_are_clear(field, line)
-  clear_is_apart(field, Edge { from: line.from, to: line.from })
-  clear_is_apart(field, Edge { from: line.to, to: line.to })
 }
 
 // A step over one edge goes into the field or out of it, so the test doesn't just refuse
@@ -153,6 +151,8 @@ proof fn ends_are_apart(line: Edge, edge: Edge) {
 
   ends_touch_nothing(line, edge)
   must_meet(Edge { from: line.from, to: line.from }, edge)
+
+  // The other end is just the same.
   must_meet(Edge { from: line.to, to: line.to }, edge)
 }
 
@@ -313,6 +313,8 @@ proof fn slanted_lines_meet(a: Edge, b: Edge) {
   prove n == side(a, b.to) - side(a, b.from)
   prove meet_at(a, b, side(b, a.from), -side(a, b.from), n)
   prove meet_at(a, b, -side(b, a.from), side(a, b.from), -n)
+
+  // Each line's ends divide the other in the ratio of their distances from it.
   if n > 0 {
     touch_at(a, b, side(b, a.from), -side(a, b.from), n)
   } else {
@@ -325,6 +327,8 @@ proof fn lines_in_line_meet(a: Edge, b: Edge) {
   claim touch(a, b)
 
   prove side(a, b.to) == side(a, b.from)
+
+  // They're parallel and not beside each other, so they're on one line.
   prove side(a, b.to) == 0 and side(b, a.to) == 0
 
   side_by_longitude(a, b.from)
@@ -332,10 +336,13 @@ proof fn lines_in_line_meet(a: Edge, b: Edge) {
   side_by_longitude(b, a.from)
   side_by_longitude(b, a.to)
   if is_within(a, b.from) {
+    // `b` starts on `a`.
     end_meets(a, b, b.from)
   } else if is_within(a, b.to) {
+    // `b` ends on `a`.
     end_meets(a, b, b.to)
   } else {
+    // `a` is all within `b`.
     end_meets(b, a, a.from)
   }
 }

@@ -270,7 +270,6 @@ pub fn Timeline.take_slices(edit self, time: Int) -> List<Slice> {
   var slices = List<Slice>(), sliced_until = @sliced_until
   for i in 0..ready {
     invariant sliced_until == if i == 0 { @sliced_until } else { @doses[i - 1].until }
-    invariant are_in_order(slices)
     invariant every moment: Int {
       every j in 0..i {
         if @is_wet_in(j, moment)
@@ -331,11 +330,6 @@ fn Timeline.slices_of(self, dose: Dose, from: Int) -> List<Slice> {
     invariant times.size == durations.size + 1 and times[0] == from and times[durations.size] == now
     invariant every time in from..now {
       any i in 0..durations.size { times[i] <= time < times[i + 1] }
-    }
-
-    invariant now == from or now <= dose.until
-    invariant every j, later in times {
-      every i in 0..j { times[i] < later }
     }
 
     next = @next_reading(now, dose.until)

@@ -128,7 +128,6 @@ fn Watch.reaches(self, after: Fix?) -> List<Reach> {
 
   var fixes: List<Fix?> = [@last_seen]
   for at, fix in @lone_fixes {
-    invariant fixes.size >= 1 and identical(fixes[0], @last_seen)
     invariant after is not none or fixes.size == at + 1
     invariant every i in 1..fixes.size { fixes[i] is not none and @is_own(fixes[i], after) }
 
@@ -136,14 +135,12 @@ fn Watch.reaches(self, after: Fix?) -> List<Reach> {
   }
 
   fixes.push(after)
-  prove every side in fixes { @is_own(side, after) }
   speed = speed_through(fixes.filter_map(fix => fix))
   is_flyable = speed <= @settings.top_speed_m_per_s
 
   var found = List<Reach?>()
   if is_flyable or speed <= @settings.max_speed_m_per_s {
     for i in 1..fixes.size {
-      invariant every each in found { each is not some(reach) or @gives(reach, after) }
       invariant i == 1 or every span in @wet_spans {
         (fixes[i - 1] is some(fix) and fix.time <= span.0) or any each in found {
           each is some(reach) and reach.flow.first <= span.0 and span.1 <= reach.flow.last
