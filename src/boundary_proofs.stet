@@ -108,7 +108,6 @@ pub proof fn crossing_an_edge_changes_sides(field: Boundary, step: Edge, crossed
     i == crossed or (are_apart(step, edge) and not cross(step, edge))
   } by {
     must_meet(step, edge)
-    edge_is_not_crossed(step, edge)
   }
 
   prove field.edges.count(edge => cross(step, edge)) == 1 by {
@@ -254,17 +253,10 @@ proof fn beyond_is_even(field: Boundary, place: Place) {
   require is_beyond(field, place)
   claim not is_odd(field, place)
 
-  prove every i, edge in field.edges {
-    edge.to == field.edges[if i + 1 == field.edges.size { 0 } else { i + 1 }].from
-  }
-
   if every edge in field.edges { edge.from.longitude_e7 > place.longitude_e7 } {
-    prove every edge in field.edges { edge.to.longitude_e7 > place.longitude_e7 }
     chain_from_the_west(field, place, field.edges.size)
   } else {
-    prove every edge in field.edges { not passes_east_of(edge, place) } by {
-      side_by_longitude(edge, place)
-    }
+    prove every edge in field.edges { not passes_east_of(edge, place) }
   }
 }
 
@@ -300,9 +292,6 @@ proof fn must_meet(a: Edge, b: Edge) {
 proof fn touch_at(a: Edge, b: Edge, i: Int, j: Int, n: Int) {
   require n > 0, 0 <= i <= n, 0 <= j <= n, meet_at(a, b, i, j, n)
   claim touch(a, b)
-
-  spec at = Fractions { i, j, n }
-  prove meet_at(a, b, at.i, at.j, at.n)
 }
 
 proof fn slanted_lines_meet(a: Edge, b: Edge) {
@@ -310,9 +299,6 @@ proof fn slanted_lines_meet(a: Edge, b: Edge) {
   claim touch(a, b)
 
   spec n = side(b, a.from) - side(b, a.to)
-  prove n == side(a, b.to) - side(a, b.from)
-  prove meet_at(a, b, side(b, a.from), -side(a, b.from), n)
-  prove meet_at(a, b, -side(b, a.from), side(a, b.from), -n)
 
   // Each line's ends divide the other in the ratio of their distances from it.
   if n > 0 {
@@ -326,15 +312,11 @@ proof fn lines_in_line_meet(a: Edge, b: Edge) {
   require not are_apart(a, b), side(b, a.from) == side(b, a.to)
   claim touch(a, b)
 
-  prove side(a, b.to) == side(a, b.from)
-
   // They're parallel and not beside each other, so they're on one line.
   prove side(a, b.to) == 0 and side(b, a.to) == 0
 
   side_by_longitude(a, b.from)
   side_by_longitude(a, b.to)
-  side_by_longitude(b, a.from)
-  side_by_longitude(b, a.to)
   if is_within(a, b.from) {
     // `b` starts on `a`.
     end_meets(a, b, b.from)
@@ -410,8 +392,6 @@ proof fn edge_changes(line: Edge, edge: Edge) {
 
   sides_agree(line, edge, edge.from)
   sides_agree(line, edge, edge.to)
-  sides_agree(edge, line, line.from)
-  sides_agree(edge, line, line.to)
   side_by_longitude(line, edge.from)
   side_by_longitude(line, edge.to)
   side_by_longitude(edge, line.from)
@@ -442,15 +422,6 @@ proof fn sides_agree(a: Edge, b: Edge, end: Place) {
 
 proof fn side_by_longitude(edge: Edge, place: Place) {
   claim signs_allow(
-    edge.to.latitude_e7 - place.latitude_e7,
-    edge.from.longitude_e7 - place.longitude_e7,
-    place.latitude_e7 - edge.from.latitude_e7,
-    edge.to.longitude_e7 - place.longitude_e7,
-    1,
-    side(edge, place),
-  )
-
-  signs_of_sum(
     edge.to.latitude_e7 - place.latitude_e7,
     edge.from.longitude_e7 - place.longitude_e7,
     place.latitude_e7 - edge.from.latitude_e7,
