@@ -4,7 +4,7 @@
 
 import ../coverage { Recorder }
 import ../src/ground { Coverage }
-import ../src/samples { horseshoe, place, sprayer }
+import ../src/samples { horseshoe, place }
 import ../src/settings { Settings }
 
 // The drone and its pump are steady within each leg. Every sensor's period divides this, so the
@@ -33,6 +33,50 @@ data Flight {
   periods: [Period; 4],
   radio_delays: List<RadioDelay>,
   is_clock_from_1970: Bool,
+}
+
+type Target = Int where 10 <= it <= 100
+type Meters = Int where 0 <= it <= 4
+type Percent = Int where 0 <= it <= 99
+
+// The spray widens by `spread` meters in `height` + 2 meters of fall. The limits are `under` and
+// `over` percent from the target.
+data Sprayer {
+  target: Target,
+  boom: Meters,
+  spread: Meters,
+  height: Meters,
+  under: Percent,
+  over: Percent,
+  delay: SprayDelay,
+}
+
+fn Sprayer.settings(self) -> Settings {
+  Settings {
+    target_l_per_ha: F64(@target),
+    spray_width_m: F64(@boom + 1 + @spread),
+    spray_height_m: F64(@height + 2),
+    boom_width_m: F64(@boom + 1),
+    low_percent: 100 - @under,
+    high_percent: 100 + @over,
+    cell_m: 2.0,
+    spray_delay_ms: @delay,
+  }
+}
+
+fn Sprayer.width_at(self, height: F64) -> F64 {
+  F64(@boom + 1) + height * F64(@spread) / F64(@height + 2)
+}
+
+// A cell of 4 square meters gets 4 microliters for each percent of a liter per hectare.
+fn Sprayer.coverage(self, microliters: F64) -> Coverage {
+  if microliters < F64(4 * @target * (100 - @under)) {
+    :too_little
+  } else if microliters > F64(4 * @target * (100 + @over)) {
+    :too_much
+  } else {
+    :covered
+  }
 }
 
 data State { x: F64, y: F64, heading: F64, height: F64 }
@@ -114,16 +158,16 @@ data Model { least: List<F64>, most: List<F64> }
 
 const drops_per_ms = 12
 
-fn Model.add(edit self, flight: Flight, spray_delay: Int) {
+fn Model.add(edit self, flight: Flight, sprayer: Sprayer) {
   for ms in flight.meter_start..flight.meter_start + 5 * leg_ms {
     amount = F64(flight.metered_by(ms + 1) - flight.metered_by(ms))
     if amount == 0.0 { continue }
 
-    state = flight.state_at(F64(ms + spray_delay) + 0.5)
+    state = flight.state_at(F64(ms + sprayer.delay) + 0.5)
     (sin, cos) = (state.heading.to_radians().sin(), state.heading.to_radians().cos())
     for drop in 0..drops_per_ms {
       across = (F64(drop) + (F64(ms) * 0.618_033_988_75).floor_mod(1.0)) / F64(drops_per_ms) - 0.5
-      offset = across * (3.0 + state.height)
+      offset = across * sprayer.width_at(state.height)
       @add_drop(state.x + offset * cos, state.y - offset * sin, amount / F64(drops_per_ms))
     }
   }
@@ -139,27 +183,22 @@ fn Model.add_drop(edit self, x: F64, y: F64, amount: F64) {
   for cell in near { @most[cell] += amount }
 }
 
-// The model's drops are few enough that a cell may be off by a dozen of the largest. The target for
-// a cell is 20,000 microliters.
+// The model's drops are few enough that a cell may be off by a dozen of the largest. At 50 L/ha, a
+// cell gets 20,000 microliters.
 fn Model.allows(self, cell: Int, microliters: F64) -> Bool {
   @least[cell] - 300.0 <= microliters <= @most[cell] + 300.0
 }
 
-fn expected_coverage(l_per_ha: F64) -> Coverage {
-  if l_per_ha < 35.0 { :too_little } else if l_per_ha > 75.0 { :too_much } else { :covered }
-}
-
-test "a job's map agrees with single drops, whatever its flights and delays" (
+test "a job's map agrees with single drops, whatever its sprayer, flights and delays" (
   first: Flight,
   second: Flight?,
-  spray_delay: SprayDelay,
+  sprayer: Sprayer,
 ) {
-  settings = Settings { ..sprayer(), cell_m: 2.0, spray_delay_ms: spray_delay }
-  var recorder = Recorder.new(horseshoe(), settings), metered = 0
+  var recorder = Recorder.new(horseshoe(), sprayer.settings()), metered = 0
   var model = Model { least: List.filled(901, 0.0), most: List.filled(901, 0.0) }
   for flight in [some(first), second].filter_map(flight => flight) {
     record(edit recorder, flight)
-    model.add(flight, spray_delay)
+    model.add(flight, sprayer)
     metered += flight.rates.sum() * leg_ms
   }
 
@@ -172,7 +211,7 @@ test "a job's map agrees with single drops, whatever its flights and delays" (
       expect (found is none) == (cell == outside)
       spot = found else continue
       expect model.allows(cell, spot.l_per_ha * 400.0)
-      expect spot.coverage == expected_coverage(spot.l_per_ha)
+      expect spot.coverage == sprayer.coverage((spot.l_per_ha * 400.0).round())
     }
   }
 }
