@@ -356,6 +356,16 @@ test "a stutter of the pump or an outage doesn't end a pass" {
   expect drone.reports.map(report => report.volumes) == [drone.recorder.volumes()]
 }
 
+test "a pass ends when the pump has been off for the pause that's set" {
+  (pause_ms, passes) = each((2000, 2), (2100, 1))
+  var drone = drone_over(rectangle(30.0, 60.0), 3.0, 0.0, Settings { ..sprayer(), pause_ms })
+  drone.fly_to(3.0, 20.0)
+  drone.fly_to(3.0, 30.0, 0)
+  drone.fly_to(3.0, 60.0)
+  drone.land()
+  expect drone.reports.size == passes
+}
+
 test "lanes are separate passes even if the pump stays on between them" {
   var drone = drone_over(rectangle(30.0, 60.0), 3.0, 0.0)
   for (x, y) in [(3.0, 60.0), (9.0, 60.0), (9.0, 0.0), (15.0, 0.0), (15.0, 60.0)] {
@@ -513,6 +523,14 @@ test "flying the suggested runs finishes the job" {
   drone.land()
   survey = drone.recorder.survey()
   expect survey.covered_m2 == 32.0 * 40.0 and survey.runs.is_empty()
+}
+
+test "a run over a thin pass asks for only the rest of the target" {
+  var drone = drone_over(rectangle(6.0, 40.0), 3.0, 0.0)
+  drone.fly_to(3.0, 40.0, full_flow * 2 / 5)
+  drone.land()
+  [run] = drone.recorder.survey().runs else panic("there's one run")
+  expect run.l_per_ha.is_near(30.0, 0.1)
 }
 
 test "a run over an outage says that it's unverified, and isn't suggested twice" {
@@ -892,6 +910,63 @@ test "an outage before the meter's first reading is marked, even if no position 
   drone.fly_to(3.0, 100.0, 0)
   drone.land()
   expect drone.spot(3.2, 10.0).coverage == :unverified
+}
+
+test "the meter's silence at take-off is measured without the spray delay" {
+  (ticks, expected) = each((10, Coverage.too_little), (11, :unverified))
+  var drone =
+    drone_over(rectangle(6.0, 100.0), 3.0, 0.0, Settings { ..sprayer(), spray_delay_ms: 500 })
+  drone.land()
+  drone.is_meter_silent = true
+  drone.fly_in(:no_fix, 3.0, F64(ticks) / 2.0)
+  drone.is_meter_silent = false
+  drone.fly_to(3.0, 100.0, 0)
+  drone.land()
+  expect drone.spot(3.2, 0.2).coverage == expected
+}
+
+test "a short outage just before the landing is marked only if the pump was on" {
+  (flow, expected) = each((full_flow, Coverage.unverified), (0, :too_little))
+  var drone = drone_over(rectangle(6.0, 100.0), 3.0, 0.0)
+  drone.fly_to(3.0, 40.0, flow)
+  drone.is_meter_silent = true
+  drone.fly_in(:no_fix, 3.0, 44.0, flow)
+  drone.land()
+  expect drone.spot(3.2, 43.2).coverage == expected
+}
+
+test "a restart of the meter casts no doubt on a later outage that it shows was dry" {
+  var drone = drone_over(rectangle(6.0, 100.0), 3.0, 0.0)
+  drone.recorder.restart_meter(0)
+  drone.fly_to(3.0, 100.0)
+  drone.is_meter_silent = true
+  drone.fly_in(:no_fix, 3.0, 80.0, 0)
+  drone.is_meter_silent = false
+  drone.rest()
+  drone.land()
+  expect drone.recorder.survey().covered_m2 == 600.0
+}
+
+test "the reach allows for the widest spray in the outage, and not just the last" {
+  var drone = drone_over(rectangle(30.0, 60.0), 10.0, 20.0, with_top_speed(0.1))
+  drone.tick(0)
+  for height in [3.0, 9.0, 3.0, 3.0] {
+    drone.height = height
+    drone.fly_in(:no_fix, 10.0, 20.0)
+  }
+
+  drone.rest()
+  expect [15.7, 16.7].map(x => drone.spot(x, 20.2).coverage) == [:unverified, :too_little]
+}
+
+test "a lone fix that's a little too far for the top speed doesn't narrow the reach" {
+  var drone = drone_over(rectangle(30.0, 100.0), 3.0, 0.0, with_top_speed(5.0))
+  drone.fly_to(3.0, 40.0, 0)
+  drone.fly_in(:no_fix, 3.0, 50.0)
+  drone.recorder.push_position(drone.time, place(3.0, 29.0))
+  drone.fly_in(:no_fix, 3.0, 40.0)
+  drone.rest()
+  expect drone.spot(3.2, 52.2).coverage == :unverified
 }
 
 test "a silent meter casts no doubt while there's a fix, however the flight starts and ends" {

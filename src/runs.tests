@@ -109,3 +109,18 @@ test "runs stay within any star-shaped field, and cover all its gaps" (
     })
   }
 }
+
+test "a gap is covered even if it bends so that each lane's middle is outside the field" {
+  corners = outline([
+    (0.0, 0.0),
+    (5.0, 0.0),
+    (5.0, 5.0),
+    (0.0, 5.0),
+    (0.0, 4.0),
+    (4.0, 4.0),
+    (4.0, 1.0),
+    (0.0, 1.0),
+  ])
+  cells = runs_over(corners, _ => true).sum(run => (run.gap_m2 * 4.0).to_int_clamped())
+  expect cells == 4 * 13
+}

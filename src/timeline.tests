@@ -74,3 +74,30 @@ test "time moves on only when two sensors say so" {
   timeline.add_flow(8000, 0)
   expect timeline.settled_until() == 8000 - 3000
 }
+
+test "a dose isn't placed if a later reading has liquid from before its end" {
+  var timeline = one_second()
+  expect timeline.outcome([(1000, 0), (1700, 1), (1400, 2), (1800, 3), (2000, 4)])
+    == [(1, false), (5, false), (4, true)]
+}
+
+test "the spray delay doesn't hurry the time" {
+  var timeline = one_second(Settings { ..sprayer(), spray_delay_ms: 5000 })
+  timeline.add_heading(9_000_000, 0.0)
+  timeline.add_flow(2000, 0)
+  expect timeline.settled_until() == 2000 - 3000
+}
+
+test "a restarted meter's silence is measured without the spray delay" {
+  var timeline = one_second(Settings { ..sprayer(), spray_delay_ms: 800 })
+  timeline.add_flow(500, 0)
+  timeline.restart_meter()
+  timeline.add_flow(3000, 0)
+  expect timeline.take_slices(10_000).any(slice => slice.is_unmetered)
+}
+
+test "liquid is unplaced on the way to or from too great a height" {
+  var timeline = one_second()
+  timeline.add_height(each(1000, 2000), 10.5)
+  expect timeline.outcome([(1000, 0), (2000, 10)]) == [(10, false)]
+}
