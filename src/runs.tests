@@ -110,17 +110,17 @@ test "runs stay within any star-shaped field, and cover all its gaps" (
   }
 }
 
-test "a gap is covered even if it bends so that each lane's middle is outside the field" {
-  corners = outline([
+test "a gap is covered even if the middle of its lane is outside the field" {
+  slit = outline([
     (0.0, 0.0),
-    (5.0, 0.0),
-    (5.0, 5.0),
-    (0.0, 5.0),
-    (0.0, 4.0),
-    (4.0, 4.0),
-    (4.0, 1.0),
-    (0.0, 1.0),
+    (10.0, 0.0),
+    (10.0, 20.0),
+    (5.1, 20.0),
+    (5.1, 1.0),
+    (4.9, 1.0),
+    (4.9, 20.0),
+    (0.0, 20.0),
   ])
-  cells = runs_over(corners, _ => true).sum(run => (run.gap_m2 * 4.0).to_int_clamped())
-  expect cells == 4 * 13
+  runs = runs_over(slit, at => 3.0 < at.x < 7.0 and 4.0 < at.y < 16.0)
+  expect runs.sum(run => (run.gap_m2 * 4.0).to_int_clamped()) == 4 * 48
 }
