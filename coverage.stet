@@ -53,6 +53,7 @@ pub type Recorder {
   claim every method { @ground.grid.boundary == old @ground.grid.boundary }
   // The liquid that's waiting in the timeline is counted as unknown, so it's there to be placed.
   claim @timeline.waiting() <= @ground.ledger.unknown
+  // The watch is never ahead of the timeline, so each slice that it gets is later than the last.
   claim @ground.watch.ends_by(@timeline.sliced_until)
   // **A bad reading never costs me the job's record.** No call takes liquid or a mark off a cell.
   claim every method { @ground.keeps(old @ground) }
@@ -63,6 +64,8 @@ pub type Recorder {
     }
   }
 
+  // Only the calls that return reports place liquid or take it from a pass.
+  claim every pub method except [poll, end_flight] { @unreported([]) == (old self).unreported([]) }
   // A reading only joins the timeline, and only the meter's can change when the pump was on.
   claim every pub method except [push_flow, poll, end_flight] {
     identical(@ground, old @ground)
@@ -194,7 +197,8 @@ spec fn Recorder.has_reported(self, earlier: Recorder, reports: [PassReport]) ->
 // ended. That trails the drone by `max_gap_ms` and `max_delay_ms` together.
 export fn Recorder.poll(edit self) -> List<PassReport> {
   claim runs_stay_within(result, @ground.grid.boundary)
-  claim @keeps_outages_of(old self)
+  claim @keeps_outages_of(old self) and @timeline.has_sliced((old @timeline).settled_until())
+  claim before Ground.apply(_, slice) { (old @timeline).may_place(slice) }
   claim @has_reported(old self, result)
 
   var reports = @record_until(@timeline.settled_until())
@@ -207,6 +211,7 @@ export fn Recorder.poll(edit self) -> List<PassReport> {
 export fn Recorder.end_flight(edit self) -> List<PassReport> {
   claim runs_stay_within(result, @ground.grid.boundary)
   claim @has_reported(old self, result) and @pass is none
+  claim before Ground.apply(_, slice) { (old @timeline).may_place(slice) }
 
   // **An outage is never shown as covered.** They're all marked by the end of their flight.
   claim every time: Int {
@@ -225,17 +230,13 @@ fn Recorder.record_until(edit self, time: Int) -> List<PassReport> {
   claim runs_stay_within(result, @ground.grid.boundary)
   claim @keeps_outages_of(old self)
   claim @has_reported(old self, result)
-  claim if time == Int.max_value() {
-    every moment: Int { not @timeline.is_blind_at(moment) }
-  }
-
+  claim @timeline.has_sliced(time)
   claim @ground.marked.size >= old @ground.marked.size
 
   var reports = List<PassReport>()
   slices = @timeline.take_slices(time)
   for i, slice in slices {
     invariant @timeline.waiting() + slices[i..].sum(each => each.amount) <= @ground.ledger.unknown
-
     invariant every slice in slices[i..] { @ground.watch.ends_by(slice.from) }
     invariant @ground.marked.size >= old @ground.marked.size
     invariant every moment: Int {

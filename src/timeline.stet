@@ -229,6 +229,15 @@ spec fn had_fix(positions: [Sample<Point?>], from: Int, to: Int, max_gap: Int) -
   }
 }
 
+pub spec fn Timeline.may_place(self, slice: Slice) -> Bool {
+  slice.spray is none or had_fix(@positions.samples, slice.from, slice.to, @settings.max_gap_ms)
+}
+
+// Whether every dose that ends by this time has been sliced.
+pub spec fn Timeline.has_sliced(self, time: Int) -> Bool {
+  every dose in @doses { dose.until > time }
+}
+
 pub spec fn are_in_order(slices: [Slice]) -> Bool {
   every j, later in slices {
     later.from < later.to and every i in 0..j { slices[i].to <= later.from }
@@ -238,10 +247,7 @@ pub spec fn are_in_order(slices: [Slice]) -> Bool {
 // Removes the doses that end by `time`, and returns their slices in order.
 pub fn Timeline.take_slices(edit self, time: Int) -> List<Slice> {
   // **An outage is never shown as covered.** No liquid is given a place during one.
-  claim every slice in result {
-    slice.spray is none
-      or had_fix(old @positions.samples, slice.from, slice.to, @settings.max_gap_ms)
-  }
+  claim every slice in result { (old self).may_place(slice) }
 
   // Each blind moment is in a slice that says so, or is still to come.
   claim every moment: Int {
@@ -250,9 +256,7 @@ pub fn Timeline.take_slices(edit self, time: Int) -> List<Slice> {
     }
   }
 
-  claim if time == Int.max_value() {
-    every moment: Int { not @is_wet_at(moment) }
-  }
+  claim @has_sliced(time)
 
   // The slices follow one another, and have no more liquid than was waiting.
   claim are_in_order(result)
@@ -311,9 +315,7 @@ pub fn Timeline.take_slices(edit self, time: Int) -> List<Slice> {
 
 fn Timeline.slices_of(self, dose: Dose, from: Int) -> List<Slice> {
   claim result.sum(slice => slice.amount) == dose.amount
-  claim every slice in result {
-    slice.spray is none or had_fix(@positions.samples, slice.from, slice.to, @settings.max_gap_ms)
-  }
+  claim every slice in result { @may_place(slice) }
 
   claim are_in_order(result)
     and every slice in result { from <= slice.from and slice.to <= dose.until }
