@@ -41,6 +41,8 @@ The settings and their defaults are in src/settings.stet.
 - Liquid has an unknown location if any sensor is silent for over `max_gap_ms`, the fix is lost or
   jumps, the drone is above `max_height_m`, or a flow reading's time is out of order. The ground along
   the drone's path is then `unverified`. With the pump off, an outage marks nothing.
+- If a flow reading has a gain and an earlier time than the one before it, either time may be the bad
+  one. So the time up to each is treated as wet, even if the one before had no gain.
 - Flying over unverified ground doesn't clear it. Liquid that's placed there still counts, so it can
   come to have too much, and runs stop being suggested once it has enough.
 - Liquid that's still waiting for other readings counts as unknown. So does what the meter gains
@@ -74,6 +76,8 @@ The settings and their defaults are in src/settings.stet.
 - A pass reports ground with too little if it flew over it, skipped it with the pump off and then
   carried on in the same lane, or closed it in to a gap of at most 1.5 spray widths. Wider gaps, and
   those at the field's edge, are only in the survey.
+- If no more than a cell or two of an earlier pass's thin edge is left beside that ground, it's
+  reported again with it.
 - The pass that had an outage reports all that it left unverified, and has runs for the straight
   line. Being in reach doesn't by itself earn ground a run there.
 - A later pass reports the flaws that it makes on that ground. Too much is shown as too much, and a

@@ -80,6 +80,8 @@ shown as too much if that's known. NOTES.md has the exact rule, and these are it
   about 42 m wide at the default of 10 m/s, and 17 m wide at 5 m/s.
 - **Nothing can be known of a flight with no fix at all, or after every reading has stopped for
   good.** No ground is marked for either, even if the pump was on.
+- **The map trails the drone** by `max_gap_ms` and `max_delay_ms` together, and waits while the
+  meter is silent. Until it catches up or the flight is ended, it shows that ground as it was before.
 - **If the heights are lost too,** the spray is taken to be no wider than usual, or than it was on
   either side of the gap.
 
@@ -87,28 +89,49 @@ Ten minutes blind over 100 ha take about 2 s to record and survey, and over 500 
 
 ## What's proved, and what's tested
 
+The proofs are about calls that return. None is about geometry in floating point.
+
 **Proved**
-- The field, outside and unknown volumes are never negative, and add up exactly to the metered
-  volume. The field's is the sum of its cells. The metered volume grows by just what the meter gains
-  in each accepted reading, and a refused flow reading changes nothing.
-- Liquid is put on the ground only between two positions in a row that both have a fix and are at
-  most `max_gap_ms` apart. A cell that got none is never covered, and nor is one that's marked
-  unverified. Nothing clears that mark. Choosing the cells to mark is only tested, as is the code
-  that carries readings to these steps and their answers to the reports.
-- A cell has too much exactly when its known amount is over the job's limit, whatever doubt it's in.
-  Working out that limit, and putting such cells in the reports, is only tested.
+- **The volumes add up.** The field, outside and unknown volumes are never negative, and add up
+  exactly to the metered volume. The field's is the sum of its cells. The metered volume grows by
+  just what the meter gains in each accepted reading. Each pass's volumes add up too, and its field
+  and outside volumes are what it placed.
+- **The record is kept.** No call takes liquid or an unverified mark off a cell, and a refused
+  reading changes nothing.
+- **Liquid is placed only with a fix,** between two positions in a row that both have one and are at
+  most `max_gap_ms` apart.
+- **An outage is marked by the end of its flight.** If the meter gains between two readings that are
+  in order, each moment at which that liquid landed with no fix gets a reach that allows for it, and
+  all of that reach's cells are marked. Until then, from the `poll` that gets to that moment, no cell
+  in the reach so far is covered. Three jobs are only tested: finding a reach's cells, giving it the
+  right fixes and width, and noticing the outage if a fix jumps, or if the meter is restarted, gives
+  a bad time or is silent at a flight's start or end.
+- **A cell's coverage is exact.** It has too much just when its known amount is over the job's
+  limit, whatever doubt it's in. Otherwise it's unverified just when it's marked or in reach of the
+  current outage, and covered just when it's neither and has enough. Working out the two limits from
+  the settings is only tested.
+- **`spot` and the survey's four areas agree with the cells.** The survey's patches and runs are made
+  from all the cells that aren't covered, and no patch is made from a cell with another coverage
+  than its own. A cell with too much goes into the patches of the pass that gave it that. Grouping
+  the cells into patches, which drops those under `min_patch_m2`, and drawing them are only tested.
 
 **Checked on every call**
 - Each suggested run is tested against the boundary in exact arithmetic, on the coordinates that you
-  receive. It's proved that no run skips that test, and that a line which passes it touches no edge
-  of the field. That the test tells inside from outside is only tested.
+  receive. It's proved that no run skips that test, and that the test is right: a line that passes
+  touches no edge, and no way leads from it to the land beyond the field without touching one. A
+  step over one edge always changes the answer. That an outline which meets itself is refused is
+  only tested.
 
 **Only tested**
-- Which cells the liquid falls on, against a model that follows single drops, and that radio delays
-  don't change them.
-- That ground which is sprayed blind is never shown as covered, on generated paths within the top
-  speed, and that the reach is the one in NOTES.md.
-- That a missed strip gets its runs wherever there has been an outage.
-- Where passes end, their own volumes, which patches they report, and that runs cover the gaps.
+- Where the liquid falls. Whole jobs are compared with a model that follows single drops, with drawn
+  paths, sprayers, sensor rates, radio delays and spray delays.
+- That ground which is sprayed blind is never shown as covered, on drawn paths within the top speed,
+  with radio and spray delays, and that the reach is the one in NOTES.md.
+- That each pass reports the strips that it missed and no ground that's still to come, against a
+  model of drawn lanes at any bearing, and that a missed strip gets its runs after any outage.
+- Where passes end, and that runs cover the gaps.
+- That after one garbled reading, the rest of the flight comes out as it would have without it. A
+  garbled total may need `restart_meter`, and a wild time on a flight's first or last flow reading
+  can leave the field unverified. Both are open questions in NOTES.md.
 - That garbled readings cause no panic. Indexes and sums are checked as the library runs, and a
   failed check would close the recorder.
