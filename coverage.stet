@@ -231,13 +231,14 @@ fn Recorder.record_until(edit self, time: Int) -> List<PassReport> {
   claim @keeps_outages_of(old self)
   claim @has_reported(old self, result)
   claim @timeline.has_sliced(time)
+  claim before Ground.apply(_, slice) { (old @timeline).may_place(slice) }
   claim @ground.marked.size >= old @ground.marked.size
 
   var reports = List<PassReport>()
   slices = @timeline.take_slices(time)
   for i, slice in slices {
     invariant @timeline.waiting() + slices[i..].sum(each => each.amount) <= @ground.ledger.unknown
-    invariant every slice in slices[i..] { @ground.watch.ends_by(slice.from) }
+    invariant i == slices.size or @ground.watch.ends_by(slices[i].from)
     invariant @ground.marked.size >= old @ground.marked.size
     invariant every moment: Int {
       if (old self).ground.watch.is_blind_at(moment)
@@ -265,6 +266,13 @@ fn Recorder.record(edit self, slice: Slice) {
   proved require @ground.watch.ends_by(slice.from)
   proved require slice.path is none or not @ground.watch.is_blind()
   claim @unreported([]) == (old self).unreported([])
+  claim before Ground.apply(_, applied) { identical(applied, slice) }
+  claim identical(@timeline, old @timeline) and identical(@ground.marked, old @ground.marked)
+  claim @ground.watch.ends_by(slice.to)
+  claim every time: Int {
+    @ground.watch.is_blind_at(time)
+      == ((old @ground.watch).is_blind_at(time) or slice.is_blind_at(time))
+  }
 
   field_before = copy @ground.ledger.field
   cells = @ground.apply(slice)
@@ -280,7 +288,7 @@ fn Recorder.record(edit self, slice: Slice) {
 fn Recorder.end_outage(edit self, after: Fix?) {
   proved require after is not some(fix) or @ground.watch.ends_by(fix.time)
   claim @unreported([]) == (old self).unreported([])
-  claim @ground.watch.ends_by(none)
+  claim @ground.watch.ends_by(none) and identical(@timeline, old @timeline)
   claim old @ground.marked.size <= @ground.marked.size
     and identical(@ground.marked[..old @ground.marked.size], old @ground.marked)
   claim (old @ground.watch).is_answered_by(@ground.marked[old @ground.marked.size..], after)
@@ -300,7 +308,7 @@ fn Recorder.end_pass(edit self, edit reports: List<PassReport>) {
   }
 
   claim @unreported(reports) == (old self).unreported(old reports)
-  claim @pass is none and identical(@ground, old @ground)
+  claim @pass is none and identical(@ground, old @ground) and identical(@timeline, old @timeline)
   claim if old @pass is some(pass) {
     cells = wake.with_reach(@ground, pass, wake.cells(@ground, pass, @settings.spray_width_m))
     reports.size == old reports.size + 1
