@@ -1175,7 +1175,10 @@ test "ground that's sprayed blind is never shown as covered, whatever the path" 
 
   var drone = drone_over(rectangle(60.0, 60.0), 0.0, 0.0, settings)
   drone.land()
-  if is_covered_first { drone.cover_field() }
+  if is_covered_first {
+    drone.cover_field()
+    expect drone.recorder.survey().covered_m2 == 3600.0
+  }
 
   (drone.at, drone.height) = (point(30.0, 30.0), F64(height))
   drone.delays = radio.delays()
