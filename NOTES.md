@@ -39,10 +39,10 @@ The settings and their defaults are in src/settings.stet.
 - A flow reading is the meter's running total, and the job counts from the first. A total that goes
   back, or gains more than `max_meter_step_ul`, is refused.
 - Liquid has an unknown location if any sensor is silent for over `max_gap_ms`, the fix is lost or
-  jumps, the drone is above `max_height_m`, or a flow reading's time is out of order. The ground along
-  the drone's path is then `unverified`. With the pump off, an outage marks nothing.
-- If a flow reading has a gain and an earlier time than the one before it, either time may be the bad
-  one. So the time up to each is treated as wet, even if the one before had no gain.
+  jumps, the drone is above `max_height_m`, or a flow reading's time is out of order. The ground
+  along the drone's path is then `unverified`. With the pump off, an outage marks nothing.
+- If a flow reading has a gain and an earlier time than the one before it, either time may be the
+  bad one. So the time up to each is treated as wet, even if the one before had no gain.
 - Flying over unverified ground doesn't clear it. Liquid that's placed there still counts, so it can
   come to have too much, and runs stop being suggested once it has enough.
 - Liquid that's still waiting for other readings counts as unknown. So does what the meter gains

@@ -81,7 +81,8 @@ shown as too much if that's known. NOTES.md has the exact rule, and these are it
 - **Nothing can be known of a flight with no fix at all, or after every reading has stopped for
   good.** No ground is marked for either, even if the pump was on.
 - **The map trails the drone** by `max_gap_ms` and `max_delay_ms` together, and waits while the
-  meter is silent. Until it catches up or the flight is ended, it shows that ground as it was before.
+  meter is silent. Until it catches up or the flight is ended, it shows that ground as it was
+  before.
 - **If the heights are lost too,** the spray is taken to be no wider than usual, or than it was on
   either side of the gap.
 
@@ -102,18 +103,19 @@ The proofs are about calls that return. None is about geometry in floating point
   most `max_gap_ms` apart.
 - **An outage is marked by the end of its flight.** If the meter gains between two readings that are
   in order, each moment at which that liquid landed with no fix gets a reach that allows for it, and
-  all of that reach's cells are marked. Until then, from the `poll` that gets to that moment, no cell
-  in the reach so far is covered. Three jobs are only tested: finding a reach's cells, giving it the
-  right fixes and width, and noticing the outage if a fix jumps, or if the meter is restarted, gives
-  a bad time or is silent at a flight's start or end.
+  all of that reach's cells are marked. Until then, from the `poll` that gets to that moment, no
+  cell in the reach so far is covered. Three jobs are only tested: finding a reach's cells, giving
+  it the right fixes and width, and noticing the outage if a fix jumps, or if the meter is
+  restarted, gives a bad time or is silent at a flight's start or end.
 - **A cell's coverage is exact.** It has too much just when its known amount is over the job's
   limit, whatever doubt it's in. Otherwise it's unverified just when it's marked or in reach of the
   current outage, and covered just when it's neither and has enough. Working out the two limits from
   the settings is only tested.
-- **`spot` and the survey's four areas agree with the cells.** The survey's patches and runs are made
-  from all the cells that aren't covered, and no patch is made from a cell with another coverage
-  than its own. A cell with too much goes into the patches of the pass that gave it that. Grouping
-  the cells into patches, which drops those under `min_patch_m2`, and drawing them are only tested.
+- **`spot` and the survey's four areas agree with the cells.** The survey's patches and runs are
+  made from all the cells that aren't covered, and no patch is made from a cell with another
+  coverage than its own. A cell with too much goes into the patches of the pass that gave it that.
+  Grouping the cells into patches, which drops those under `min_patch_m2`, and drawing them are only
+  tested.
 
 **Checked on every call**
 - Each suggested run is tested against the boundary in exact arithmetic, on the coordinates that you
