@@ -996,6 +996,43 @@ test "an outage is marked if the meter is silent in it, and comes back zeroed" {
   expect drone.coverages(3.2, [50.0, 90.0]) == [:unverified, :too_little]
 }
 
+// Sprays 20 m of a lane blind, and flies on dry. The meter only reports again after the spraying.
+fn Drone.spray_unmetered(edit self, is_zeroed: Bool) {
+  @is_meter_silent = true
+  @fly_to(3.0, 40.0, 0)
+  @fly_in(:no_fix, 3.0, 60.0)
+  if is_zeroed {
+    @recorder.restart_meter(0)
+    @meter = 0
+  }
+
+  @is_meter_silent = false
+  @fly_to(3.0, 100.0, 0)
+  @land()
+}
+
+test "an outage is marked if the meter's first reading in the flight comes after a restart" {
+  var drone = drone_over(rectangle(6.0, 100.0), 3.0, 0.0)
+  drone.land()
+  drone.spray_unmetered(is_zeroed: true)
+  expect drone.coverages(3.2, [20.0, 50.0]) == [:too_little, :unverified]
+}
+
+test "an outage before the job's first total is marked" {
+  recorder = Recorder.new(rectangle(6.0, 100.0), sprayer())
+  var drone = Drone { recorder, at: point(3.0, 0.0) }
+  drone.spray_unmetered(is_zeroed: false)
+  expect drone.coverages(3.2, [20.0, 50.0]) == [:too_little, :unverified]
+}
+
+test "an outage is marked if the meter comes back zeroed, long after the radio did" {
+  var drone = drone_over(rectangle(6.0, 100.0), 3.0, 0.0)
+  drone.fly_to(3.0, 10.0, 0)
+  drone.fly_in(:no_radio, 3.0, 20.0, 0)
+  drone.spray_unmetered(is_zeroed: true)
+  expect drone.coverages(3.2, [20.0, 50.0]) == [:too_little, :unverified]
+}
+
 test "a change of battery casts no doubt, even if the flight wasn't ended" {
   var drone = drone_over(rectangle(6.0, 100.0), 3.0, 0.0)
   drone.fly_to(3.0, 100.0)
