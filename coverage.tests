@@ -1248,6 +1248,50 @@ test "ground that's sprayed blind is never shown as covered, whatever the path" 
   expect sprayed.first_where(at => drone.shows_as_covered(at)) is none
 }
 
+// What came just before the meter fell silent. In all of them, the pump was off.
+type Prelude = new_job | new_flight | flying | no_radio(SilentTicks)
+
+type SilentTicks = Int where 0 <= it <= 40
+
+test "ground that's sprayed blind is never shown as covered, however the meter loses count" (
+  prelude: Prelude,
+  ticks_before: SilentTicks,
+  leg: Leg,
+  ticks_after: SilentTicks,
+  spray_delay: DelayTicks,
+  lag: RadioDelay,
+  is_next_time_wild: Bool,
+) {
+  settings = Settings { ..sprayer(), cell_m: 1.0, spray_delay_ms: 100 * spray_delay }
+  var drone = Drone {
+    recorder: Recorder.new(rectangle(60.0, 60.0), settings),
+    at: point(30.0, 30.0),
+  }
+
+  if prelude != :new_job { _ = drone.hover(20) }
+  if prelude == :new_flight { drone.land() }
+  if prelude is :no_radio(ticks) {
+    drone.outage = :no_radio
+    _ = drone.hover(ticks)
+  }
+
+  // The meter's silence is only an outage once it has lasted for over a second.
+  (drone.outage, drone.is_meter_silent, drone.delays) = (none, true, [lag])
+  _ = drone.hover(2 + ticks_before)
+  drone.outage = :no_fix
+  var sprayed = drone.fly_leg(Leg { ..leg, is_wet: true })
+  sprayed.append(drone.hover(6 + ticks_after))
+
+  // Its next total overtakes the other sensors' readings.
+  if prelude != :new_job { drone.recorder.restart_meter(drone.meter) }
+  drone.recorder.push_flow(if is_next_time_wild { 9_000_000 } else { drone.time + 1 }, drone.meter)
+  (drone.outage, drone.is_meter_silent) = (none, false)
+  _ = drone.hover(20)
+  drone.land()
+  drone.cover_field()
+  expect sprayed.first_where(at => drone.shows_as_covered(at)) is none
+}
+
 // The area of gap that each run of the latest pass covers.
 fn Drone.last_gaps(self) -> List<F64> {
   (@reports.last() else panic("there's a pass")).runs.map(run => run.gap_m2)
