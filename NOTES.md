@@ -64,8 +64,10 @@ The settings and their defaults are in src/settings.stet.
   gain. After the flight's last flow reading, that's so if the pump was on, or if the other readings
   go on for over `max_gap_ms`. It's only judged when the flight is ended. One position, heading or
   height that's far in time from all other readings doesn't make the flight any longer.
-- A meter that's restarted in a flight can't show that there was no gain, so its silence until then
-  is judged like that at the end of a flight.
+- A restarted meter can't show that there was no gain, and nor can the job's first total, unless
+  it's nothing. Its silence until then counts if the pump was on, or if other readings go on for over
+  `max_gap_ms` of it. If they had stopped too, it counts from when they start again, and not at all
+  if the meter was restarted before that, as in a change of battery.
 - A lone fix, with no path to the next, divides an outage into two. A false one would hide where the
   drone went, so if it couldn't have flown through all an outage's fixes at top speed, the outage
   also counts as a whole. If one of them is a jump, it only counts as a whole.

@@ -143,12 +143,15 @@ export fn Recorder.push_flow(edit self, time_ms: Millis, total_ul: Microliters) 
   if amount > @settings.max_meter_step_ul { fail :meter_jumped }
   if amount > max_microliters - @ground.ledger.metered { fail :meter_overflow }
 
+  // The job's first total can't show that no liquid came before it, unless it's nothing.
+  if @meter is none and total_ul > 0 { @timeline.restart_meter() }
   @meter = total_ul
   @ground.receive(amount)
   @timeline.add_flow(time_ms, amount)
 }
 
 // Says that the meter now counts from this total, which is 0 if a change of battery has zeroed it.
+// Call it before the drone is heard again if you can, or a meter that's slow to start is an outage.
 export fn Recorder.restart_meter(edit self, total_ul: Microliters) {
   @meter = total_ul
   @timeline.restart_meter()

@@ -1045,6 +1045,35 @@ test "a change of battery casts no doubt, even if the flight wasn't ended" {
   expect drone.recorder.survey().covered_m2 == 600.0
 }
 
+test "a meter that's slow to start casts no doubt, if it was restarted before the drone was heard" {
+  var drone = drone_over(rectangle(6.0, 100.0), 3.0, 0.0)
+  drone.fly_to(3.0, 100.0)
+  drone.rest()
+  if each(false, true) { drone.land() }
+  for _ in 0..600 { drone.fly_in(:no_radio, 3.0, 100.0, 0) }
+  drone.recorder.restart_meter(0)
+  (drone.meter, drone.is_meter_silent, drone.outage) = (0, true, :no_fix)
+  drone.rest()
+  (drone.is_meter_silent, drone.outage) = (false, none)
+  drone.rest()
+  drone.land()
+  expect drone.recorder.survey().covered_m2 == 600.0
+}
+
+test "a job's first total casts no doubt if it's prompt, or if it's nothing" {
+  (meter, silent_ticks) = each((7_000_000, 10), (0, 45))
+  recorder = Recorder.new(rectangle(6.0, 100.0), sprayer())
+  var drone = Drone { recorder, at: point(3.0, 0.0), meter, outage: :no_fix, is_meter_silent: true }
+  _ = drone.hover(silent_ticks)
+  drone.is_meter_silent = false
+  drone.rest()
+  drone.outage = none
+  drone.tick(0)
+  drone.fly_to(3.0, 100.0)
+  drone.land()
+  expect drone.recorder.survey().covered_m2 == 600.0
+}
+
 test "a position with a wild time isn't taken for a silent meter" {
   var drone = drone_over(rectangle(6.0, 100.0), 3.0, 0.0)
   drone.land()

@@ -39,9 +39,13 @@ data Dose {
   is_unmetered: Bool = false,
   // Whether a later reading put liquid before its end. Either of their times may be the bad one.
   is_disputed: Bool = false,
+  // If the meter was restarted, it may have missed liquid that passed it up to this time.
+  uncounted_until: Int? = none,
 }
 
 fn Dose.is_wet(self) -> Bool { @amount > 0 or @is_disputed }
+
+fn Dose.may_have_missed(self, time: Int) -> Bool { @uncounted_until is some(end) and time <= end }
 
 pub type Timeline {
   settings: Settings,
@@ -52,8 +56,8 @@ pub type Timeline {
   doses: List<Dose> = [],
   flow_heard_at: Millis = 0,
   was_pump_on: Bool = false,
-  // Whether the meter has been restarted since the last dose, and so has lost count of the next.
-  is_restarted: Bool = false,
+  // If the meter has been restarted since the last dose, the other sensors' latest time then.
+  restarted_at: Int? = none,
   // Liquid from readings whose times were out of order, which joins the next dose.
   mistimed: Microliters = 0,
   // The flight has been cut into slices up to here.
@@ -123,6 +127,7 @@ pub fn Timeline.add_flow(edit self, time: Millis, amount: Microliters) {
   latest = max(time, @heard_until()) + @settings.spray_delay_ms + @patience()
   while @doses.last() is some(last) and last.until > latest {
     @mistimed += last.amount
+    @restarted_at = @restarted_at else last.uncounted_until
     _ = @doses.pop()
   }
 
@@ -130,34 +135,51 @@ pub fn Timeline.add_flow(edit self, time: Millis, amount: Microliters) {
     @mistimed += amount
     if amount > 0 and last.until > until { last.is_disputed = true }
   } else {
-    is_unmetered = @is_restarted and (@was_pump_on or @flew_on_unmetered(until))
     @doses.push(Dose {
       until,
       amount: amount + @mistimed,
       is_well_timed: @mistimed == 0,
-      is_unmetered,
+      is_unmetered: @restarted_at is not none and @was_pump_on,
+      // If nothing has come since the restart, it was only just now, however late the others are.
+      uncounted_until: if @restarted_at == @latest_motion() { time } else { @restarted_at },
     })
 
     @was_pump_on = amount + @mistimed > 0
-    (@mistimed, @is_restarted) = (0, false)
+    (@mistimed, @restarted_at) = (0, none)
   }
 }
 
-pub fn Timeline.restart_meter(edit self) { @is_restarted = true }
+pub fn Timeline.restart_meter(edit self) { @restarted_at = @latest_motion() }
+
+// The latest time of a position, a heading or a height. With none, it's before any time.
+fn Timeline.latest_motion(self) -> Int {
+  max(@positions.latest_time(), max(@headings.latest_time(), @heights.latest_time()))
+}
 
 // The time up to which the meter's readings account for the liquid that landed.
 fn Timeline.metered_until(self) -> Int? { @doses.last()?.until else @sliced_until }
 
-// Whether the meter has been silent for too long by this time, while another sensor carried on. In
-// a change of battery, they all stop together.
-fn Timeline.flew_on_unmetered(self, until: Int) -> Bool {
+// The time from which a restarted meter may have missed a dose's liquid, because it was silent
+// while another sensor carried on. In a change of battery, they all stop and start together.
+fn Timeline.uncounted_from(self, dose: Dose, from: Int) -> Int? {
   max_gap = @settings.max_gap_ms
-  from = @metered_until() else return false
-  time = from + max(max_gap - @settings.spray_delay_ms, 0)
-  until - from > max_gap
-    and (@positions.around(time, time + 1, max_gap) is not none
-      or @headings.around(time, time + 1, max_gap) is not none
-      or @heights.around(time, time + 1, max_gap) is not none)
+  if dose.uncounted_until is none or dose.until - from <= max_gap { return none }
+
+  overdue = from + max(max_gap - @settings.spray_delay_ms, 0)
+  starts = [
+    @positions.steady_from(overdue, max_gap),
+    @headings.steady_from(overdue, max_gap),
+    @heights.steady_from(overdue, max_gap),
+  ]
+
+  heard = try starts.filter_map(start => start).min()
+  if heard <= overdue { return from }
+  if @is_overdue(dose, heard) and dose.may_have_missed(heard) { heard } else { none }
+}
+
+// Whether a dose's reading came too long after this time.
+fn Timeline.is_overdue(self, dose: Dose, since: Int) -> Bool {
+  dose.until - @settings.spray_delay_ms - since > @settings.max_gap_ms
 }
 
 // How long a moment waits for the readings on both sides of it.
@@ -213,8 +235,8 @@ fn Timeline.lead_in(self, first: Dose) -> (Int, Dose)? {
   from = if position is some(time) and time - heard <= max_gap { time } else { heard }
   if from >= first.until { return none }
 
-  was_silent = first.until - @settings.spray_delay_ms - heard > max_gap
-  is_unmetered = was_silent and (first.is_wet() or first.is_unmetered)
+  may_be_wet = first.is_wet() or first.is_unmetered or first.may_have_missed(heard)
+  is_unmetered = may_be_wet and @is_overdue(first, heard)
   (from, Dose { until: first.until, amount: 0, is_well_timed: false, is_unmetered })
 }
 
@@ -343,13 +365,14 @@ fn Timeline.slices_of(self, dose: Dose, from: Int) -> List<Slice> {
   // Over a longer time, the pump may have been on for any part of it.
   is_steady =
     dose.is_well_timed and not dose.is_disputed and dose.until - from <= @settings.max_gap_ms
+  uncounted_from = @uncounted_from(dose, from) else dose.until
   amounts = split(dose.amount, durations)
   List.filled_by(amounts.size, i => Slice {
     from: times[i],
     to: times[i + 1],
     amount: amounts[i],
     is_wet: dose.is_wet(),
-    is_unmetered: dose.is_unmetered,
+    is_unmetered: dose.is_unmetered or times[i] >= uncounted_from,
     path: @path(times[i], times[i + 1]),
     fixes: (@fix_at(times[i]), @fix_at(times[i + 1])),
     spray: if is_steady { @spray(times[i], times[i + 1]) } else { none },

@@ -62,6 +62,18 @@ pub fn Track.values_beside(self, time: Int) -> List<T> {
 // The times of the first two readings.
 pub fn Track.first_times(self) -> List<Int> { @samples.first_items(2).map(sample => sample.time) }
 
+// The time of the latest reading, or -1 if there's none.
+pub fn Track.latest_time(self) -> Int { @samples.last()?.time else -1 }
+
+// The time of the first reading whose next is within `max_gap` of it, and is after `time`.
+pub fn Track.steady_from(self, time: Int, max_gap: Int) -> Int? {
+  for i in max(@index_after(time), 1)..@samples.size {
+    if @samples[i].time - @samples[i - 1].time <= max_gap { return @samples[i - 1].time }
+  }
+
+  none
+}
+
 // The time of the latest reading that has another within `max_gap` before it, or 0 if none has. The
 // one that arrived last may have been overtaken, but only by readings up to `max_delay` after it.
 pub fn Track.steady_until(self, max_gap: Int, max_delay: Int) -> Int {
