@@ -969,6 +969,23 @@ test "a lone fix that's a little too far for the top speed doesn't narrow the re
   expect drone.spot(3.2, 52.2).coverage == :unverified
 }
 
+// Hovers with the pump off, while the receiver puts the drone this far from where it is.
+fn Drone.hover_misplaced(edit self, error: Point, ticks: Int) {
+  @at += error
+  _ = @hover(ticks)
+  @at -= error
+}
+
+test "an outage is marked even if its fix comes back in the wrong place, twice" {
+  var drone = drone_over(rectangle(6.0, 100.0), 3.0, 0.0)
+  drone.fly_to(3.0, 40.0, 0)
+  drone.fly_in(:no_fix, 3.0, 60.0)
+  drone.hover_misplaced(point(500.0, 0.0), 2)
+  drone.fly_to(3.0, 100.0, 0)
+  drone.land()
+  expect drone.coverages(3.2, [50.0, 60.0, 85.0]) == [:unverified, :unverified, :too_little]
+}
+
 test "a silent meter casts no doubt while there's a fix, however the flight starts and ends" {
   var drone = drone_over(rectangle(6.0, 100.0), 3.0, 0.0)
   drone.land()
