@@ -1294,6 +1294,35 @@ test "ground that's sprayed blind is never shown as covered, whatever the path" 
   expect sprayed.first_where(at => drone.shows_as_covered(at)) is none
 }
 
+type FalseFixes = Int where 1 <= it <= 20
+
+// No outage of three legs is long enough for this many meters not to be a jump.
+type Jump = Int where 200 <= it <= 5000
+
+test "ground that's sprayed blind is never shown as covered, if the fixes on one side are false" (
+  legs: [Leg; 3],
+  is_false_before: Bool,
+  count: FalseFixes,
+  meters: Jump,
+  bearing: u8,
+) {
+  var drone = drone_over(rectangle(60.0, 60.0), 30.0, 30.0, Settings { ..sprayer(), cell_m: 1.0 })
+  error = direction_of(F64(bearing) * 360.0 / 256.0).scale(F64(meters))
+  drone.tick(0)
+  if is_false_before { drone.hover_misplaced(error, count) }
+
+  drone.outage = :no_fix
+  var sprayed = List<Point>()
+  for leg in legs { sprayed.append(drone.fly_leg(leg)) }
+  drone.outage = none
+
+  if not is_false_before { drone.hover_misplaced(error, count) }
+  _ = drone.hover(2)
+  drone.land()
+  drone.cover_field()
+  expect sprayed.first_where(at => drone.shows_as_covered(at)) is none
+}
+
 // What came just before the meter fell silent. In all of them, the pump was off.
 type Prelude = new_job | new_flight | flying | no_radio(SilentTicks)
 
