@@ -58,6 +58,8 @@ The settings and their defaults are in src/settings.stet.
 - If the flight has no fix on one side, the other alone limits the reach. That goes for an outage
   that's still going on too, so its doubt can shrink when the fix comes back.
 - The straight line between the fixes is unverified too, even if it's too long for the top speed.
+- If it's too long even for `max_speed_m_per_s`, either fix may be false, so all that's in reach of
+  either one alone is unverified.
 - The spray's width is the greatest that it had in the outage, up to that at `max_height_m`. If the
   heights are lost too, it's the usual width, or that at the height on either side if it's wider.
 - Liquid may have flowed while the meter is silent, unless its next reading in that flight shows no

@@ -157,6 +157,12 @@ fn Watch.reaches(self, after: Fix?) -> List<Reach> {
     }
   } else if not is_flyable {
     found.push(@reach(@last_seen, after, @wet_spans))
+
+    // There's no telling which side of a jump is false, so each has a reach of its own.
+    if @last_seen is some(from) and after is some(to) and @is_jump(from, to) {
+      found.push(@reach(from, none, @wet_spans))
+      found.push(@reach(none, to, @wet_spans))
+    }
   }
 
   prove every each in found { each is not some(reach) or @gives(reach, after) }
@@ -167,6 +173,10 @@ fn Watch.reaches(self, after: Fix?) -> List<Reach> {
   }
 
   found.filter_map(reach => reach)
+}
+
+fn Watch.is_jump(self, from: Fix, to: Fix) -> Bool {
+  speed_through([from, to]) > @settings.max_speed_m_per_s
 }
 
 // A fix may be off by this many meters without making the drone seem faster than it is.
