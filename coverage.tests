@@ -27,6 +27,7 @@ type Drone {
   height: F64 = 3.0,
   outage: Outage? = none,
   is_meter_silent: Bool = false,
+  are_headings_and_heights_silent: Bool = false,
   time: Millis = 0,
   meter: Microliters = 0,
   reports: List<PassReport> = [],
@@ -68,6 +69,7 @@ fn Drone.push_motion(edit self) {
     else => @send(:position(place(@at.x, @at.y)))
   }
 
+  if @are_headings_and_heights_silent { return }
   if @outage != :no_headings { @send(:heading(@heading)) }
   if @outage != :no_heights { @send(:height(@height)) }
 }
@@ -790,6 +792,31 @@ test "ground is unverified while its outage is still going on" {
   drone.rest()
   expect drone.coverages(3.2, [85.0, 58.0, 56.0]) == [:unverified, :unverified, :covered]
   expect drone.recorder.survey().unverified_m2.is_near(6.0 * 43.0, 3.0)
+}
+
+test "an outage is shown while the meter is silent, until it shows whether the pump was on" {
+  (flow, expected) = each((full_flow, Coverage.unverified), (0, :covered))
+  var drone = drone_over(rectangle(6.0, 100.0), 3.0, 0.0)
+  drone.fly_to(3.0, 100.0)
+  drone.is_meter_silent = true
+  drone.fly_in(:no_fix, 3.0, 80.0, flow)
+  _ = drone.hover(600)
+  expect drone.coverages(3.2, [85.0, 58.0, 55.0]) == [:unverified, :unverified, :covered]
+  expect drone.recorder.survey().unverified_m2.is_near(6.0 * 44.0, 3.0)
+
+  drone.is_meter_silent = false
+  drone.rest()
+  expect drone.spot(3.2, 85.0).coverage == expected
+}
+
+test "an outage is shown while only the meter is heard, if the pump is on" {
+  (flow, expected) = each((full_flow, Coverage.unverified), (0, :covered))
+  var drone = drone_over(rectangle(6.0, 100.0), 3.0, 0.0)
+  drone.fly_to(3.0, 100.0)
+  (drone.outage, drone.are_headings_and_heights_silent) = (:no_positions, true)
+  drone.fly_to(3.0, 80.0, flow)
+  _ = drone.hover(600)
+  expect drone.coverages(3.2, [85.0, 55.0]) == [expected, :covered]
 }
 
 test "a flight's only fix limits the reach" {
