@@ -1321,6 +1321,39 @@ test "ground that's sprayed blind is never shown as covered, whatever the path" 
   expect sprayed.first_where(at => drone.shows_as_covered(at)) is none
 }
 
+test "blind spraying is on the map within 4 s, as long as any sensor is heard" (
+  legs: [Leg; 3],
+  has_positions: Bool,
+  has_headings_and_heights: Bool,
+  meter: Meter,
+  does_fix_return: Bool,
+  spray_delay: DelayTicks,
+) {
+  if not has_positions and not has_headings_and_heights and meter != :works { return }
+
+  settings = Settings { ..sprayer(), cell_m: 1.0, spray_delay_ms: 100 * spray_delay }
+  var drone = drone_over(rectangle(60.0, 60.0), 0.0, 0.0, settings)
+  drone.cover_field()
+  (drone.at, drone.is_meter_silent) = (point(30.0, 30.0), meter.is_silent(-1))
+  _ = drone.hover(12)
+
+  drone.outage = if has_positions { :no_fix } else { :no_positions }
+  drone.are_headings_and_heights_silent = not has_headings_and_heights
+  var sprayed = List<Point>()
+  for i, leg in legs {
+    drone.is_meter_silent = meter.is_silent(i)
+    sprayed.append(drone.fly_leg(leg))
+  }
+
+  sprayed.append(drone.hover(spray_delay))
+  if does_fix_return { drone.outage = none }
+  _ = drone.hover(41)
+  for _ in 0..40 {
+    expect sprayed.first_where(at => drone.shows_as_covered(at)) is none
+    drone.tick(0)
+  }
+}
+
 type FalseFixes = Int where 1 <= it <= 20
 
 // No outage of three legs is long enough for this many meters not to be a jump.
