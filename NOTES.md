@@ -66,6 +66,8 @@ The settings and their defaults are in src/settings.stet.
   gain. After the flight's last flow reading, that's so if the pump was on, or if the other readings
   go on for over `max_gap_ms`. It's only judged when the flight is ended. One position, heading or
   height that's far in time from all other readings doesn't make the flight any longer.
+- Nothing is recorded while the meter is silent or only one sensor is heard. The outages since then
+  are shown as one, from the fix before the first, until the record catches up and puts that right.
 - A restarted meter can't show that there was no gain, and nor can the job's first total, unless
   it's nothing. Its silence until then counts if the pump was on, or if other readings go on for over
   `max_gap_ms` of it. If they had stopped too, it counts from when they start again, and not at all

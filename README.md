@@ -80,9 +80,9 @@ shown as too much if that's known. NOTES.md has the exact rule, and these are it
   about 42 m wide at the default of 10 m/s, and 17 m wide at 5 m/s.
 - **Nothing can be known of a flight with no fix at all, or after every reading has stopped for
   good.** No ground is marked for either, even if the pump was on.
-- **The map trails the drone** by `max_gap_ms` and `max_delay_ms` together, and waits while the
-  meter is silent. Until it catches up or the flight is ended, it shows that ground as it was
-  before.
+- **The map trails the drone** by `max_delay_ms` and up to twice `max_gap_ms`, which is 3 to 4 s.
+  Until it catches up or the flight is ended, it shows that ground as it was before. It gets no
+  liquid while the meter is silent or only one sensor is heard, but it still shows outages.
 - **If the heights are lost too,** the spray is taken to be no wider than usual, or than it was on
   either side of the gap.
 
@@ -108,8 +108,8 @@ The proofs are about calls that return. None is about geometry in floating point
   it the right fixes and width, and noticing the outage if a fix jumps, or if the meter is
   restarted, gives a bad time or is silent at a flight's start or end.
 - **A cell's coverage is exact.** It has too much just when its known amount is over the job's
-  limit, whatever doubt it's in. Otherwise it's unverified just when it's marked or in reach of the
-  current outage, and covered just when it's neither and has enough. Working out the two limits from
+  limit, whatever doubt it's in. Otherwise it's unverified just when it's marked or in reach of an
+  outage that has been noticed but not yet marked, and covered just when it's neither and has enough. Working out the two limits from
   the settings is only tested.
 - **`spot` and the survey's four areas agree with the cells.** The survey's patches and runs are
   made from all the cells that aren't covered, and no patch is made from a cell with another
@@ -128,7 +128,9 @@ The proofs are about calls that return. None is about geometry in floating point
 - Where the liquid falls. Whole jobs are compared with a model that follows single drops, with drawn
   paths, sprayers, sensor rates, radio delays and spray delays.
 - That ground which is sprayed blind is never shown as covered, on drawn paths within the top speed,
-  with radio and spray delays, and that the reach is the one in NOTES.md.
+  with radio and spray delays, a meter that loses count or false fixes on one side, and that the
+  reach is the one in NOTES.md.
+- That an outage is shown in mid-flight while the meter is silent, or only one sensor is heard.
 - That each pass reports the strips that it missed and no ground that's still to come, against a
   model of drawn lanes at any bearing, and that a missed strip gets its runs after any outage.
 - Where passes end, and that runs cover the gaps.

@@ -4,6 +4,7 @@ import ./src/boundary { BadBoundary, Boundary, Place }
 import ./src/grid { BadGrid, Grid }
 import ./src/ground { Coverage, Ground }
 import ./src/ledger { Microliters, Volumes, max_microliters }
+import ./src/lookout { Lookout }
 import ./src/passes { Pass }
 import ./src/patches { Patch }
 import ./src/plane { Point }
@@ -40,6 +41,7 @@ pub type Recorder {
   timeline: Timeline,
   // The meter's latest total.
   meter: Microliters? = none,
+  lookout: Lookout? = none,
   pass: Pass? = none,
   pass_count: Size = 0,
   last_pass_ends: (Point, Point)? = none,
@@ -204,9 +206,24 @@ export fn Recorder.poll(edit self) -> List<PassReport> {
   claim before Ground.apply(_, slice) { (old @timeline).may_place(slice) }
   claim @has_reported(old self, result)
 
+  // A pass's report goes only by what has been recorded.
+  @ground.suspect(none)
   var reports = @record_until(@timeline.settled_until())
   if @timeline.is_meter_silent() and not @ground.watch.is_blind() { @end_pass(edit reports) }
+  @look_ahead()
   reports
+}
+
+// **An outage is never shown as covered,** even while the record is held up.
+fn Recorder.look_ahead(edit self) {
+  if @lookout is not some(current) or current.held_at != @timeline.sliced_until {
+    @lookout = Lookout.start(@timeline, @ground.watch)
+  }
+
+  if edit @lookout is some(lookout) {
+    lookout.catch_up(@timeline)
+    @ground.suspect(lookout.reach())
+  }
 }
 
 // Places all the liquid that's still waiting, and returns the flight's remaining passes. The next
@@ -221,6 +238,8 @@ export fn Recorder.end_flight(edit self) -> List<PassReport> {
     if (old self).is_blind_at(time) { @ground.has_marked_for(time, old @ground.marked.size) }
   }
 
+  @lookout = none
+  @ground.suspect(none)
   @timeline.end_flight()
   var reports = @record_until(Int.max_value())
   @end_outage(none)

@@ -26,6 +26,8 @@ pub type Ground {
   pub readonly least: Int,
   most: Int,
   pub readonly watch: Watch,
+  // The reach of the outages in a part of the flight that can't be recorded yet.
+  suspected: Reach? = none,
   // The reach of each outage that has been marked.
   pub readonly marked: ProofOnly<List<Reach>> = proof_only([]),
 }
@@ -88,14 +90,20 @@ pub fn Ground.mean_rate(self, cells: [Size]) -> F64 {
 
 pub fn Ground.is_short(self, cell: Size) -> Bool { @ledger.cells[cell] < @least }
 
-// The reach of an outage that isn't over counts too. It isn't marked yet, since the next fix may
-// narrow it.
+pub fn Ground.suspect(edit self, reach: Reach?) { @suspected = reach }
+
+// The reach of an outage that isn't over or recorded counts too. It isn't marked yet, since the
+// next fix or flow reading may narrow it.
 fn Ground.is_in_doubt(self, cell: Size) -> Bool {
-  @is_unverified[cell] or (@watch.reach_so_far() is some(reach) and reach.touches(@grid, cell))
+  @is_unverified[cell]
+    or (@watch.reach_so_far() is some(current) and current.touches(@grid, cell))
+    or (@suspected is some(waiting) and waiting.touches(@grid, cell))
 }
 
 pub spec fn Ground.is_in_reach_so_far(self, cell: Size) -> Bool {
-  @watch.reach_so_far() is some(reach) and reach.touches(@grid, cell)
+  any each in [@watch.reach_so_far(), @suspected] {
+    each is some(reach) and reach.touches(@grid, cell)
+  }
 }
 
 pub fn Ground.coverage(self, cell: Size) -> Coverage {

@@ -191,8 +191,46 @@ fn Timeline.heard_until(self) -> Int {
   [@positions.heard_at, @headings.heard_at, @heights.heard_at, @flow_heard_at].sorted()[2]
 }
 
+// How far the flight is known to have gone on. Two positions, headings or heights are enough.
+fn Timeline.flown_until(self) -> Int {
+  (max_gap, max_delay) = (@settings.max_gap_ms, @settings.max_delay_ms)
+  max(
+    max(@heard_until(), @positions.steady_until(max_gap, max_delay)),
+    max(@headings.steady_until(max_gap, max_delay), @heights.steady_until(max_gap, max_delay)),
+  )
+}
+
 // The time up to which no more readings are expected.
 pub fn Timeline.settled_until(self) -> Int { @heard_until() - @patience() }
+
+// The time up to which the map is due, if any one sensor is right. That's too little to record by,
+// since its clock may be wrong.
+pub fn Timeline.due_until(self) -> Int {
+  is_meter_steady =
+    @doses.last_items(2) is [first, second] and second.until - first.until <= @settings.max_gap_ms
+  max(@flown_until(), if is_meter_steady { @flow_heard_at } else { 0 }) - @patience()
+}
+
+// Where the slices have stopped, if they're further behind than one dose could keep them.
+pub fn Timeline.held_up_from(self) -> Int? {
+  claim result is none or @sliced_until is none or result == @sliced_until
+
+  from = try (@sliced_until else @start()?.from)
+  if @due_until() - from > @settings.max_gap_ms { from } else { none }
+}
+
+// The slices from a time to the end of its dose, or to `limit` if that's sooner, and where they
+// end. They have no liquid. After the last dose, the pump may have been on.
+pub fn Timeline.preview(self, from: Int, limit: Int) -> (List<Slice>, Int) {
+  claim are_in_order(result.0)
+  claim every slice in result.0 { from <= slice.from and slice.to <= result.1 }
+  claim if from < limit { from < result.1 }
+
+  next = @doses.get(@doses.partition_point(dose => dose.until <= from))
+  until = min(next?.until else limit, limit)
+  is_unmetered = next is not some(dose) or dose.is_wet() or dose.is_unmetered
+  (@slices_of(Dose { until, amount: 0, is_well_timed: false, is_unmetered }, from), until)
+}
 
 // Whether the meter has fallen silent while the other sensors carry on.
 pub fn Timeline.is_meter_silent(self) -> Bool {
@@ -207,11 +245,7 @@ pub fn Timeline.end_flight(edit self) {
     if (old self).is_blind_at(time) { @is_blind_at(time) }
   }
 
-  (max_gap, max_delay) = (@settings.max_gap_ms, @settings.max_delay_ms)
-  heard = max(
-    max(@heard_until(), @positions.steady_until(max_gap, max_delay)),
-    max(@headings.steady_until(max_gap, max_delay), @heights.steady_until(max_gap, max_delay)),
-  )
+  (max_gap, heard) = (@settings.max_gap_ms, @flown_until())
 
   // Positions that stop only just before the other readings have had no outage.
   last = @positions.samples.last_where(sample => sample.time <= heard + @patience()) else return
@@ -225,14 +259,23 @@ pub fn Timeline.end_flight(edit self) {
   }
 }
 
-// The flight's first dose has no start, so there's no telling where it fell. This dry one stands in
-// for it, from the start of the flight, since an outage may end or begin there.
-fn Timeline.lead_in(self, first: Dose) -> (Int, Dose)? {
-  max_gap = @settings.max_gap_ms
+// When a flight was first heard, and where its slices begin. Positions that start only just after
+// the other readings have had no outage.
+data Start { heard: Int, from: Int }
+
+// It's only the flight's start until some of the flight has been sliced.
+fn Timeline.start(self) -> Start? {
   times = @positions.first_times() + @headings.first_times() + @heights.first_times()
   heard = try times.sorted().get(1)
   position = @positions.samples.first()?.time
-  from = if position is some(time) and time - heard <= max_gap { time } else { heard }
+  from = if position is some(time) and time - heard <= @settings.max_gap_ms { time } else { heard }
+  Start { heard, from }
+}
+
+// The flight's first dose has no start, so there's no telling where it fell. This dry one stands in
+// for it, from the start of the flight, since an outage may end or begin there.
+fn Timeline.lead_in(self, first: Dose) -> (Int, Dose)? {
+  Start { heard, from } = try @start()
   if from >= first.until { return none }
 
   may_be_wet = first.is_wet() or first.is_unmetered or first.may_have_missed(heard)

@@ -1,6 +1,7 @@
 //! Records a whole job at its real size. Set SIDE_M and JITTER_M to try others.
 
 use station::drone::{place, settings, Drone};
+use station::Reading;
 use std::time::{Duration, Instant};
 use stet_coverage::{Coverage, Recorder};
 
@@ -90,4 +91,32 @@ fn ten_minutes_blind_over_a_hundred_hectares_take_under_ten_seconds() {
     assert_eq!(survey.unverified_m2, side * side);
     let spot = recorder.spot(&place(900.0, 900.0)).unwrap().unwrap();
     assert_eq!(spot.coverage, Coverage::Unverified);
+}
+
+#[test]
+fn an_hour_with_a_silent_meter_and_a_flickering_fix_takes_under_ten_seconds() {
+    let corners = [place(0.0, 0.0), place(1000.0, 0.0), place(1000.0, 1000.0), place(0.0, 1000.0)];
+    let mut drone = Drone::new(0.0);
+    for step in 1..=1800 {
+        drone.has_lost_fix = step % 2 == 0;
+        drone.fly_to(3.0, f64::from(step % 2) * 10.0);
+    }
+
+    let start = Instant::now();
+    let mut recorder = Recorder::new(&corners, &settings()).unwrap();
+    for packet in drone.packets() {
+        if !matches!(packet.reading, Reading::FlowTotal(_)) {
+            station::receive(&mut recorder, &packet).unwrap();
+        }
+    }
+    println!("recording: {:?}", start.elapsed());
+
+    // Until the flight is ended, its outages count as one.
+    assert_eq!(recorder.survey().unwrap().unverified_m2, 1e6);
+    recorder.end_flight().unwrap();
+
+    // It ends with 2 s blind, so the reach is 23 m from the fix that's 10 m north.
+    let found = [32.2, 33.7].map(|north| recorder.spot(&place(3.2, north)).unwrap().unwrap());
+    assert_eq!(found.map(|spot| spot.coverage), [Coverage::Unverified, Coverage::TooLittle]);
+    assert!(start.elapsed() < Duration::from_secs(10));
 }
