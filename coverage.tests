@@ -492,6 +492,30 @@ test "the ground beyond a skipped stretch isn't called missed" {
   expect rows.all(row => row.north_east.latitude_e7 <= place(10.0, 20.5).latitude_e7)
 }
 
+// Sprays clockwise around the middle of a field of 100 by 100, between two bearings from there. The
+// nose points `crab` degrees to the right of the course.
+fn Drone.spray_arc(edit self, radius: F64, from: F64, to: F64, crab: F64 = 0.0) {
+  ticks = (radius * (to - from).to_radians() / 0.5).round().to_int_clamped(1)
+  for tick in 0..=ticks {
+    bearing = from + (to - from) * F64(tick) / F64(ticks)
+    @at = point(50.0, 50.0) + direction_of(bearing).scale(radius)
+    @heading = (bearing + 90.0 + crab).floor_mod(360.0)
+    @tick(if tick == 0 { 0 } else { full_flow })
+  }
+
+  @land()
+}
+
+fn drone_for_arcs() -> Drone {
+  Drone { recorder: Recorder.new(rectangle(100.0, 100.0), sprayer()), at: point(0.0, 0.0) }
+}
+
+test "on curved lanes, the ground that's just ahead isn't called missed" {
+  var drone = drone_for_arcs()
+  for radius in [36.0, 42.0] { drone.spray_arc(radius, 0.0, 360.0) }
+  expect drone.findings() == List.filled(8, [])
+}
+
 test "a pass reports its outage, even if the pump stopped before the fix came back" {
   var drone = drone_over(rectangle(30.0, 60.0), 10.0, 0.0)
   drone.fly_to(10.0, 20.0)
