@@ -82,6 +82,9 @@ The settings and their defaults are in src/settings.stet.
 - A pass reports ground with too little if it flew over it, skipped it with the pump off and then
   carried on in the same lane, or closed it in to a gap of at most 1.5 spray widths. Wider gaps, and
   those at the field's edge, are only in the survey.
+- A gap is measured across the nearest part of the pass, and ground beyond the spray at either end
+  isn't closed in. A pass that has bent by over 10 degrees has its last few meters for its lane, so
+  spray that picks up straight ahead of those has skipped the ground between.
 - If no more than a cell or two of an earlier pass's thin edge is left beside that ground, it's
   reported again with it.
 - The pass that had an outage reports all that it left unverified, and has runs for the straight

@@ -132,7 +132,8 @@ The proofs are about calls that return. None is about geometry in floating point
   reach is the one in NOTES.md.
 - That an outage is shown in mid-flight while the meter is silent, or only one sensor is heard.
 - That each pass reports the strips that it missed and no ground that's still to come, against a
-  model of drawn lanes at any bearing, and that a missed strip gets its runs after any outage.
+  model of drawn lanes at any bearing, on curves and with the nose off course, and that a missed
+  strip gets its runs after any outage.
 - Where passes end, and that runs cover the gaps.
 - That after one garbled reading, the rest of the flight comes out as it would have without it. A
   garbled total may need `restart_meter`, and a wild time on a flight's first or last flow reading

@@ -44,7 +44,7 @@ pub type Recorder {
   lookout: Lookout? = none,
   pass: Pass? = none,
   pass_count: Size = 0,
-  last_pass_ends: (Point, Point)? = none,
+  last_lane: (Point, Point)? = none,
   // The way that the finished passes mostly lie.
   course: Axis = Axis.new(),
   // The cells that had too much when a pass's patches were made from them.
@@ -299,7 +299,7 @@ fn Recorder.record(edit self, slice: Slice) {
   field_before = copy @ground.ledger.field
   cells = @ground.apply(slice)
   if slice.is_wet and @pass is none {
-    @pass = Pass.new(slice.from, @settings.spray_width_m, @last_pass_ends)
+    @pass = Pass.new(slice.from, @settings.spray_width_m, @last_lane)
   }
 
   if edit @pass is some(pass) {
@@ -347,7 +347,7 @@ fn Recorder.end_pass(edit self, edit reports: List<PassReport>) {
 
   pass = @pass.take() else return
   @pass_count += 1
-  @last_pass_ends = pass.ends
+  @last_lane = pass.lane()
   @course.add_all(pass.course)
   cells = wake.cells(@ground, pass, @settings.spray_width_m)
   with_reach = wake.with_reach(@ground, pass, cells)
@@ -360,7 +360,7 @@ fn Recorder.end_pass(edit self, edit reports: List<PassReport>) {
     to: pass.ends.map(((_, to)) => @ground.grid.plane.place_of(to)),
     volumes: pass.volumes,
     patches: patches.find(@ground, with_reach, @settings.min_patch_m2),
-    runs: runs.plan(@ground, cells, pass.course.direction(), @settings),
+    runs: runs.plan(@ground, cells, pass.direction(), @settings),
   })
 }
 

@@ -3,8 +3,9 @@
 import ./grid { Grid }
 import ./ground { Doubt }
 import ./ledger { Volumes }
-import ./plane { Point }
+import ./plane { Point, direction_of, distance_to_segment }
 import ./regions { Axis }
+import ./sweep { Pose }
 import ./timeline { Slice }
 
 pub type Pass {
@@ -13,12 +14,16 @@ pub type Pass {
   pub readonly started_ms: Int,
   pub readonly ended_ms: Int,
   pub readonly volumes: Volumes = Volumes {},
-  // The first and last known positions with the pump on, in this pass and the one before.
+  // The first and last known positions with the pump on.
   pub readonly ends: (Point, Point)? = none,
-  previous_ends: (Point, Point)?,
+  // The line that the pass before ended on.
+  previous_lane: (Point, Point)?,
+  // The spray at each end. It's none if the pass has ground beyond it, skipped or in doubt.
+  first_spray: Pose? = none,
+  last_spray: Pose? = none,
   // The course is measured from one waypoint to the next. The heading won't do, since a multirotor
   // can fly back without turning its nose.
-  waypoint: Point? = none,
+  waypoints: List<Point> = [],
   pub readonly course: Axis = Axis.new(),
   // The field's cells that it has flown over.
   pub readonly cells: Set<Size> = Set(),
@@ -31,8 +36,8 @@ pub type Pass {
     every cell: Size { @cells.has(cell) or not (old @cells).has(cell) }
   }
 
-pub fn Pass.new(started_ms: Int, width: F64, previous_ends: (Point, Point)?) -> Pass {
-  Pass { width, started_ms, ended_ms: started_ms, previous_ends }
+pub fn Pass.new(started_ms: Int, width: F64, previous_lane: (Point, Point)?) -> Pass {
+  Pass { width, started_ms, ended_ms: started_ms, previous_lane }
 }
 
 // Waypoints are this many meters apart, so that a receiver's jitter isn't taken for a turn.
@@ -43,11 +48,51 @@ const stride_m = 3.0
 pub fn Pass.has_turned(self, slice: Slice) -> Bool {
   (at, _) = slice.path else return false
   (start, _) = @ends else return false
-  waypoint = @waypoint else return false
+  waypoint = @waypoints.last() else return false
   (course, stride) = (waypoint - start, at - waypoint)
   course.length() >= 2.0 * @width
     and stride.length() >= stride_m
     and course.cross(stride).abs() > course.dot(stride)
+}
+
+// A unit vector for the way that it mostly lies. With less than a stride, that goes by its ends.
+pub fn Pass.direction(self) -> Point {
+  if @waypoints.size == 1 and @ends is some((start, end)) and start != end {
+    (end - start).normalize_or_zero()
+  } else {
+    @course.direction()
+  }
+}
+
+// Whether two lines are more than about 10 degrees apart, whichever way each of them points.
+fn is_bent(a: Point, b: Point) -> Bool { a.cross(b).abs() > 0.18 * a.dot(b).abs() }
+
+// The line that the pass has ended on so far. That's the whole of it, unless it has bent.
+pub fn Pass.lane(self) -> (Point, Point)? {
+  (start, end) = try @ends
+  recent = @waypoints.get(@waypoints.size - 2) else start
+  (if is_bent(end - start, end - recent) { recent } else { start }, end)
+}
+
+// The line that the pass before ended on, if this one carries straight on from it.
+fn Pass.joined_lane(self) -> (Point, Point)? {
+  if @previous_lane?.1 == @ends?.0 { @previous_lane } else { none }
+}
+
+// A unit vector along the nearest part of the pass, if that's off its course as a whole.
+pub fn Pass.bend_near(self, at: Point) -> Point? {
+  (_, end) = try @ends
+  i = try @waypoints.find_min_by(waypoint => (waypoint - at).length_squared())
+  (from, to) = match @joined_lane() {
+    // The two passes look the same way where they join, so no ground falls between them.
+    some(lane) if i == 0 => lane
+    else => (@waypoints[max(i - 1, 0)], @waypoints.get(i + 1) else end)
+  }
+
+  along = try (to - from).normalize()
+
+  // A part that's over 60 degrees off is a step between lanes.
+  if is_bent(along, @direction()) and along.dot(@direction()).abs() >= 0.5 { along } else { none }
 }
 
 // Adds a slice, which put `field_ul` in the field and affected these cells.
@@ -57,6 +102,8 @@ pub fn Pass.add(edit self, grid: Grid, slice: Slice, field_ul: Int, cells: [Size
   @cells.extend(cells)
   if not slice.is_wet { return }
 
+  if slice.from == @started_ms { @first_spray = slice.spray?.0 }
+  @last_spray = slice.spray?.1
   @ended_ms = slice.to
   @volumes.metered_ul += slice.amount
   if slice.spray is none {
@@ -81,16 +128,41 @@ pub fn Pass.add_outage(edit self, grid: Grid, doubt: Doubt) {
 
 fn Pass.advance(edit self, grid: Grid, from: Point, to: Point) {
   // If the spray has picked up again further along its lane, the ground in between was skipped.
-  if (@ends else @previous_ends) is some((start, end)) and is_further_on(start, end, from, @width) {
+  if (@lane() else @previous_lane) is some((start, end))
+      and is_further_on(start, end, from, @width) {
     @cells.extend(skipped_cells(grid, end, from, (end - start).normalize_or_zero(), @width))
+    if @ends is none { @first_spray = none }
   }
 
   @ends = (@ends?.0 else from, to)
-  stride = from - (@waypoint else from)
-  if @waypoint is none or stride.length() >= stride_m {
+  stride = from - (@waypoints.last() else from)
+  if @waypoints.is_empty() or stride.length() >= stride_m {
     @course.add(stride.normalize_or_zero())
-    @waypoint = from
+    @waypoints.push(from)
   }
+}
+
+// Whether a cell is under the spray at one of the pass's ends, and `at` is beyond that end. In a
+// curve, or with the nose off course, the spray there isn't square to the pass as a whole.
+pub fn Pass.faces_end(self, grid: Grid, at: Point, cell: Size) -> Bool {
+  (start, end) = @ends else return false
+  first_spray = if @joined_lane() is none { @first_spray } else { none }
+  [(first_spray, start - end), (@last_spray, end - start)].any(((spray, outward)) => {
+    pose = spray else return false
+    nose = direction_of(pose.heading)
+    nose.dot(at - pose.at) * nose.dot(outward) > 0.0 and is_under(pose, grid, cell)
+  })
+}
+
+// Whether a cell is the pass's own, or is under the spray where it took over from the one before.
+pub fn Pass.takes_in(self, grid: Grid, cell: Size) -> Bool {
+  @cells.has(cell)
+    or (@joined_lane() is not none and @first_spray is some(pose) and is_under(pose, grid, cell))
+}
+
+fn is_under(spray: Pose, grid: Grid, cell: Size) -> Bool {
+  half = direction_of(spray.heading + 90.0).scale(spray.width / 2.0)
+  distance_to_segment(grid.center(cell), spray.at - half, spray.at + half) <= grid.cell_m
 }
 
 // A lane's cells from where its spray stopped to where it picked up again. The ends are square,

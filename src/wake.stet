@@ -26,7 +26,7 @@ pub fn cells(ground: Ground, pass: Pass, spray_width: F64) -> List<Size> {
   }
 
   grid = ground.grid
-  along = pass.course.direction().scale(grid.cell_m)
+  along = pass.direction().scale(grid.cell_m)
   gap = (widest_gap * spray_width / grid.cell_m).ceil().to_int_clamped(1)
   seam = (widest_seam * spray_width / grid.cell_m).floor().to_int_clamped(1)
   wake = Wake { ground, pass, along, across: along.perpendicular(), gap, seam }
@@ -43,7 +43,11 @@ pub fn cells(ground: Ground, pass: Pass, spray_width: F64) -> List<Size> {
       }
     }
 
-    if wake.includes(cell) { found.push(cell) } else if not pass.cells.has(cell) { continue }
+    if wake.turned_for(cell).includes(cell) {
+      found.push(cell)
+    } else if not pass.cells.has(cell) {
+      continue
+    }
 
     for neighbor in grid.field_neighbors(cell) {
       if seen.add(neighbor) { waiting.push(neighbor) }
@@ -64,6 +68,15 @@ pub fn with_reach(ground: Ground, pass: Pass, cells: [Size]) -> List<Size> {
   all.extend(cells)
   regions.put_in_order(edit all)
   all
+}
+
+// Where the pass bends, the ground beside it isn't straight across its course as a whole. That only
+// matters to a cell that may have been missed.
+fn Wake.turned_for(self, cell: Size) -> Wake {
+  if not @ground.is_short(cell) { return self }
+  direction = @pass.bend_near(@ground.grid.center(cell)) else return self
+  along = direction.scale(@ground.grid.cell_m)
+  Wake { ..self, along, across: along.perpendicular() }
 }
 
 fn Wake.includes(self, cell: Size) -> Bool {
@@ -148,7 +161,7 @@ fn Wake.is_passed_by(self, at: Point) -> Bool {
 }
 
 fn Wake.has_either(self, sides: (Size, Size)) -> Bool {
-  @pass.cells.has(sides.0) or @pass.cells.has(sides.1)
+  @pass.takes_in(@ground.grid, sides.0) or @pass.takes_in(@ground.grid, sides.1)
 }
 
 // The nearest worked cell on each side, if the gap between them is at most `width` steps.
@@ -159,7 +172,7 @@ fn Wake.sides(self, at: Point, width: Int, counts_lines: Bool) -> (Size, Size)? 
 }
 
 // The number of steps to the first worked cell, and that cell. The search stops at the field's
-// edge.
+// edge. It also stops at an end of the pass, since the ground beyond that hasn't been passed by.
 fn Wake.nearest_worked(
   self,
   from: Point,
@@ -169,7 +182,8 @@ fn Wake.nearest_worked(
 ) -> (Int, Size)? {
   for steps in 1..=max_steps {
     cell = try @ground.grid.field_cell_at(from + step.scale(F64(steps)))
-    if @is_worked(cell, counts_lines) { return (steps, cell) }
+    if not @is_worked(cell, counts_lines) { continue }
+    return if @pass.faces_end(@ground.grid, from, cell) { none } else { (steps, cell) }
   }
 
   none
