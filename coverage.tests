@@ -1452,6 +1452,9 @@ test "blind spraying is on the map within 4 s, as long as any sensor is heard" (
 
   drone.outage = if has_positions { :no_fix } else { :no_positions }
   drone.are_headings_and_heights_silent = not has_headings_and_heights
+
+  // Positions that are only a second apart have had no outage, so this makes the shortest longer.
+  drone.tick(0)
   var sprayed = List<Point>()
   for i, leg in legs {
     drone.is_meter_silent = meter.is_silent(i)
