@@ -30,3 +30,26 @@ fn one_total_that_is_too_high_does_not_cost_the_rest_of_the_job() {
         survey_with(|time, total| if time == 10_000 { total + 30_000_000 } else { total });
     assert!(survey.covered_m2 >= 2385.0, "{} m2", survey.covered_m2);
 }
+
+#[test]
+fn any_flipped_bit_spoils_only_the_ground_where_it_came() {
+    for bit in 0..40 {
+        for at in [100, 10_000, 70_000] {
+            let survey =
+                survey_with(|time, total| if time == at { total ^ (1 << bit) } else { total });
+
+            // A total that's a little too high is passed within 3 s, which is 15 m of the lane.
+            assert!(survey.covered_m2 >= 2300.0, "bit {bit} at {at}: {} m2", survey.covered_m2);
+        }
+    }
+}
+
+#[test]
+fn a_meter_that_counts_on_from_another_total_loses_only_one_reading() {
+    // At 10 s, the true total is 41,350,000.
+    for shift in [-41_350_000, -2_000_000, 600_000_000] {
+        let survey = survey_with(|time, total| if time >= 10_000 { total + shift } else { total });
+        assert_eq!(survey.volumes.metered_ul, 12_000_000 - 15_000, "{shift}");
+        assert!(survey.covered_m2 >= 2394.0, "{shift}: {} m2", survey.covered_m2);
+    }
+}
