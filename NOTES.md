@@ -10,7 +10,8 @@
 3. **Should the recorder take back a garbled total?** Rule 6 now needs the station's help. A total
    that's too high by less than `max_meter_step_ul` is believed, as is the job's first, whatever it
    is. The true ones are then refused until the meter passes it, which may be never, and the map
-   gets nothing meanwhile. `restart_meter` ends that, but the false gain stays counted. The recorder
+   gets nothing meanwhile. `restart_meter` ends that, and the sample station calls it after 3 s. But
+   the false gain stays counted, and is shown as a patch with too much. The recorder
    could drop a total that the next one contradicts, but then one that goes back wouldn't always be
    refused, and the metered volume could fall.
 

@@ -57,8 +57,10 @@ fn main() -> Result<(), Box<dyn std::error::Error>> {
 - **Stamp every reading with when it was measured, on one clock.** The sensors may have different
   rates, and may arrive up to `max_delay_ms` out of step.
 - **Keep pushing flow readings while the pump is off.** If the meter is zeroed or swapped, call
-  `restart_meter`. Do that too, with its latest total, if it's still refused after a few seconds.
-  A garbled total may have been believed, and nothing more is recorded until then.
+  `restart_meter`, before the drone is heard again if you can.
+- **Restart a meter that's still refused after a few seconds.** A garbled total may have been
+  believed, and nothing more is recorded until then. Restart from the first total that was refused,
+  and push them all again, as the sample station does.
 - **Set `top_speed_m_per_s` to the fastest that the drone flies.** It's 10 by default.
 - **Volumes are whole microliters,** since a cell gets only about a milliliter.
 - **The map is as good as the positions.** Half-meter cells need an RTK fix: fixes that jitter by

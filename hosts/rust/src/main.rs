@@ -1,19 +1,20 @@
 //! Records a simulated job that has a missed strip, a doubled patch and a positioning outage.
 
 use station::drone::{place, settings, Drone};
+use station::Station;
 use stet_coverage::{stet, Coverage, PassReport, Place, Recorder, Run, Volumes};
 
 fn main() -> Result<(), Box<dyn std::error::Error>> {
     let corners = [place(0.0, 0.0), place(72.0, 0.0), place(64.0, 36.0), place(0.0, 36.0)];
-    let mut recorder = Recorder::new(&corners, &settings())?;
+    let mut station = Station::new(Recorder::new(&corners, &settings())?);
     for packet in flawed_flight().packets() {
-        station::receive(&mut recorder, &packet)?.iter().for_each(print_pass);
+        station.receive(&packet)?.iter().for_each(print_pass);
     }
-    recorder.end_flight()?.iter().for_each(print_pass);
+    station.recorder.end_flight()?.iter().for_each(print_pass);
 
-    let survey = recorder.survey()?;
+    let survey = station.recorder.survey()?;
     println!("\nWhole field: {}", describe(&survey.volumes));
-    print_map(&recorder)?;
+    print_map(&station.recorder)?;
     println!(
         ". covered {:.0} m2   - too little {:.0} m2   # too much {:.0} m2   ? unverified {:.0} m2\n",
         survey.covered_m2, survey.too_little_m2, survey.too_much_m2, survey.unverified_m2

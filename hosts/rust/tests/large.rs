@@ -1,7 +1,7 @@
 //! Records a whole job at its real size. Set SIDE_M and JITTER_M to try others.
 
 use station::drone::{place, settings, Drone};
-use station::Reading;
+use station::{Reading, Station};
 use std::time::{Duration, Instant};
 use stet_coverage::{Coverage, Recorder};
 
@@ -14,10 +14,10 @@ fn one_skipped_lane_is_found_in_a_hundred_hectares() {
     let lanes = (setting("SIDE_M", 1002.0) / 6.0) as i32;
     let side = f64::from(lanes) * 6.0;
     let corners = [place(0.0, 0.0), place(side, 0.0), place(side, side), place(0.0, side)];
-    let mut recorder = Recorder::new(&corners, &settings()).unwrap();
+    let mut station = Station::new(Recorder::new(&corners, &settings()).unwrap());
 
     let start = Instant::now();
-    assert_eq!(recorder.survey().unwrap().runs.len(), lanes as usize);
+    assert_eq!(station.recorder.survey().unwrap().runs.len(), lanes as usize);
     println!("survey of the unsprayed field: {:?}", start.elapsed());
 
     let mut drone = Drone::new(setting("JITTER_M", 0.02));
@@ -32,15 +32,15 @@ fn one_skipped_lane_is_found_in_a_hundred_hectares() {
 
         for packet in drone.packets() {
             let call = Instant::now();
-            passes.extend(station::receive(&mut recorder, &packet).unwrap());
+            passes.extend(station.receive(&packet).unwrap());
             slowest = slowest.max(call.elapsed());
         }
     }
-    passes.extend(recorder.end_flight().unwrap());
+    passes.extend(station.recorder.end_flight().unwrap());
     println!("recording: {:?}, and its slowest packet: {slowest:?}", start.elapsed());
 
     let start = Instant::now();
-    let survey = recorder.survey().unwrap();
+    let survey = station.recorder.survey().unwrap();
     println!(
         "survey: {:?}, with {} patches and {} runs",
         start.elapsed(),
@@ -78,18 +78,18 @@ fn ten_minutes_blind_over_a_hundred_hectares_take_under_ten_seconds() {
     drone.fly_home();
 
     let start = Instant::now();
-    let mut recorder = Recorder::new(&corners, &settings()).unwrap();
+    let mut station = Station::new(Recorder::new(&corners, &settings()).unwrap());
     for packet in drone.packets() {
-        station::receive(&mut recorder, &packet).unwrap();
+        station.receive(&packet).unwrap();
     }
-    recorder.end_flight().unwrap();
+    station.recorder.end_flight().unwrap();
     println!("recording: {:?}", start.elapsed());
 
-    let survey = recorder.survey().unwrap();
+    let survey = station.recorder.survey().unwrap();
     println!("recording and survey: {:?}", start.elapsed());
     assert!(start.elapsed() < Duration::from_secs(10));
     assert_eq!(survey.unverified_m2, side * side);
-    let spot = recorder.spot(&place(900.0, 900.0)).unwrap().unwrap();
+    let spot = station.recorder.spot(&place(900.0, 900.0)).unwrap().unwrap();
     assert_eq!(spot.coverage, Coverage::Unverified);
 }
 
@@ -103,20 +103,21 @@ fn an_hour_with_a_silent_meter_and_a_flickering_fix_takes_under_ten_seconds() {
     }
 
     let start = Instant::now();
-    let mut recorder = Recorder::new(&corners, &settings()).unwrap();
+    let mut station = Station::new(Recorder::new(&corners, &settings()).unwrap());
     for packet in drone.packets() {
         if !matches!(packet.reading, Reading::FlowTotal(_)) {
-            station::receive(&mut recorder, &packet).unwrap();
+            station.receive(&packet).unwrap();
         }
     }
     println!("recording: {:?}", start.elapsed());
 
     // Until the flight is ended, its outages count as one.
-    assert_eq!(recorder.survey().unwrap().unverified_m2, 1e6);
-    recorder.end_flight().unwrap();
+    assert_eq!(station.recorder.survey().unwrap().unverified_m2, 1e6);
+    station.recorder.end_flight().unwrap();
 
     // It ends with 2 s blind, so the reach is 23 m from the fix that's 10 m north.
-    let found = [32.2, 33.7].map(|north| recorder.spot(&place(3.2, north)).unwrap().unwrap());
+    let found =
+        [32.2, 33.7].map(|north| station.recorder.spot(&place(3.2, north)).unwrap().unwrap());
     assert_eq!(found.map(|spot| spot.coverage), [Coverage::Unverified, Coverage::TooLittle]);
     assert!(start.elapsed() < Duration::from_secs(10));
 }
