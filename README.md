@@ -56,6 +56,9 @@ fn main() -> Result<(), Box<dyn std::error::Error>> {
 
 - **Stamp every reading with when it was measured, on one clock.** The sensors may have different
   rates, and may arrive up to `max_delay_ms` out of step.
+- **Call `end_flight` after each landing, and again before the clock restarts,** as one that counts
+  from boot does at a change of battery. Readings from the ground begin the next flight, and
+  everything that's earlier than those is refused.
 - **Keep pushing flow readings while the pump is off.** If the meter is zeroed or swapped, call
   `restart_meter`, before the drone is heard again if you can.
 - **Restart a meter that's still refused after a few seconds.** A garbled total may have been

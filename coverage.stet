@@ -25,7 +25,7 @@ pub type Refusal = too_late | meter_went_back | meter_jumped | meter_overflow
 Refusal is Shown {
   fn text(self) -> Text {
     match self {
-      :too_late => "that part of the flight is already recorded: raise max_delay_ms"
+      :too_late => "that time is already recorded: raise max_delay_ms, or end the flight if the clock restarted"
       :meter_went_back => "the meter's total is less than it was: if it was zeroed, restart it"
       :meter_jumped => "the meter's total has gained more than max_meter_step_ul"
       :meter_overflow => "the job would come to more than a billion liters"
@@ -227,7 +227,8 @@ fn Recorder.look_ahead(edit self) {
 }
 
 // Places all the liquid that's still waiting, and returns the flight's remaining passes. The next
-// flight's clock may start from any time.
+// flight's clock may start from any time. That flight begins with the very next reading, so if the
+// drone is heard after its landing, call this again before its clock restarts.
 export fn Recorder.end_flight(edit self) -> List<PassReport> {
   claim runs_stay_within(result, @ground.grid.boundary)
   claim @has_reported(old self, result) and @pass is none

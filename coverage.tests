@@ -218,6 +218,19 @@ test "a reading is refused once its part of the flight is recorded, until the ne
   expect drone.recorder.push_position(100, none) succeeds
 }
 
+test "if the drone is heard after its landing, the flight is ended again before its clock restarts" {
+  var drone = drone_over(rectangle(6.0, 40.0), 3.0, 0.0)
+  drone.time = 600_000
+  drone.land()
+  drone.rest()
+  expect drone.recorder.push_position(100, none) fails :too_late
+
+  drone.land()
+  drone.time = 0
+  drone.spray_again(3.0, 0.0, 40.0)
+  expect drone.recorder.survey().covered_m2 == 240.0
+}
+
 // Flies a curve on which each sensor has its own period, and delays each reading by one of
 // `delays`.
 fn flight_with_delays(delays: [Int]) -> Recorder {
