@@ -47,6 +47,12 @@ pub type Ground {
         @is_unverified[cell] or not was_unverified
       }
   }
+  // A guess at the drone's path never takes the place of a known one.
+  claim every method {
+    @crossings.size == old @crossings.size and every cell, crossing in old @crossings {
+      crossing != :on_path or @crossings[cell] == :on_path
+    }
+  }
 
 // Whether each cell still has its liquid and its mark.
 pub spec fn Ground.keeps(self, earlier: Ground) -> Bool {
