@@ -2,18 +2,31 @@
 
 ## Open questions about the spec
 1. **Was the pump on while the meter was silent?** If the meter doesn't report again in that flight,
-   nothing says. It's taken that it may have been, so a positioning outage then leaves its reach
-   unverified, even if the pump was off at the last reading.
-2. **Should a wild time on a flight's first or last flow reading count?** With the pump on, it looks
-   just like a long loss of the radio, so it's treated as one, and can leave the whole field
-   unverified. Volumes and known rates are kept.
-3. **Should the recorder take back a garbled total?** Rule 6 now needs the station's help. A total
+   or has lost count, nothing says. It's taken that it may have been, so a positioning outage then
+   leaves its reach unverified, even if the pump was off at the last reading. That includes the wait
+   for a fix after switching on, if the meter starts late and is only then restarted. Two cases go
+   the other way, and could be made unverified too:
+   - With a fix, the path is left with too little, and gets runs that carry no caution.
+   - If all the sensors stop with the pump off, and come back with the meter zeroed, it's taken for
+     a change of battery. Anything that was sprayed meanwhile isn't marked.
+2. **Should a wild time at a flight's start or end count?** On its first or last flow reading, with
+   the pump on, it looks just like a long loss of the radio. So does one on a last packet that has
+   two of a position, a heading and a height, even with the pump off. It's treated as one, and can
+   leave the whole field unverified. Volumes and known rates are kept.
+3. **Should the recorder take back a garbled total?** Rule 6 needs the station's help. A total
    that's too high by less than `max_meter_step_ul` is believed, as is the job's first, whatever it
    is. The true ones are then refused until the meter passes it, which may be never, and the map
    gets nothing meanwhile. `restart_meter` ends that, and the sample station calls it after 3 s. But
-   the false gain stays counted, and is shown as a patch with too much. The recorder
-   could drop a total that the next one contradicts, but then one that goes back wouldn't always be
-   refused, and the metered volume could fall.
+   the false gain stays counted, as a patch with too much. The recorder could drop a total that the
+   next one contradicts, but then one that goes back wouldn't always be refused, and the metered
+   volume could fall. A setting for the pump's greatest flow would refuse most such totals.
+4. **Should fixes be believed after a jump?** Two in a row that agree are, so liquid is placed
+   wherever a receiver keeps saying that it is, and the ground that really got it isn't marked. They
+   could be doubted until they're in reach of the fix before the jump. But then false fixes at the
+   start of a flight would cost all of it.
+5. **Should the recorder notice that the clock has restarted?** The station has to end the flight
+   first. If it doesn't, the positions are refused until the clock passes its old time, and that
+   liquid is unknown, with no ground marked.
 
 ## Rules that must always hold
 1. **No liquid is lost or invented.** Every milliliter that the meter counts is in the field,
@@ -21,7 +34,8 @@
 2. **Ground that's sprayed in a positioning outage is never shown as covered,** whatever path the
    drone takes within the top speed, and whatever is flown before or after.
 3. **A suggested run never leaves the field.**
-4. **The map shows where the liquid fell,** in turns too, and however the radio shuffles the sensors.
+4. **The map shows where the liquid fell,** in turns too, and however the radio shuffles the
+   sensors.
 5. **I'm told of a doubled patch, or a strip missed between passes, when the pass that made it
    ends,** and ground that I haven't reached yet isn't called missed.
 6. **A bad reading never costs me the job's record.**
@@ -65,14 +79,14 @@ The settings and their defaults are in src/settings.stet.
   heights are lost too, it's the usual width, or that at the height on either side if it's wider.
 - Liquid may have flowed while the meter is silent, unless its next reading in that flight shows no
   gain. After the flight's last flow reading, that's so if the pump was on, or if the other readings
-  go on for over `max_gap_ms`. It's only judged when the flight is ended. One position, heading or
+  go on for over `max_gap_ms`. It's only marked when the flight is ended. One position, heading or
   height that's far in time from all other readings doesn't make the flight any longer.
 - Nothing is recorded while the meter is silent or only one sensor is heard. The outages since then
   are shown as one, from the fix before the first, until the record catches up and puts that right.
 - A restarted meter can't show that there was no gain, and nor can the job's first total, unless
-  it's nothing. Its silence until then counts if the pump was on, or if other readings go on for over
-  `max_gap_ms` of it. If they had stopped too, it counts from when they start again, and not at all
-  if the meter was restarted before that, as in a change of battery.
+  it's nothing. Its silence until then counts if the pump was on, or if other readings go on for
+  over `max_gap_ms` of it. If they had stopped too, it counts from when they start again, and not at
+  all if the meter was restarted before that, as in a change of battery.
 - A lone fix, with no path to the next, divides an outage into two. A false one would hide where the
   drone went, so if it couldn't have flown through all an outage's fixes at top speed, the outage
   also counts as a whole. If one of them is a jump, it only counts as a whole.
@@ -90,6 +104,8 @@ The settings and their defaults are in src/settings.stet.
   reported again with it.
 - The pass that had an outage reports all that it left unverified, and has runs for the straight
   line. Being in reach doesn't by itself earn ground a run there.
+- If a silent meter ends a pass before its outage is recorded, that ground is left to the pass in
+  which the meter comes back, or else to the survey.
 - A later pass reports the flaws that it makes on that ground. Too much is shown as too much, and a
   missed strip is `unverified` where it's in doubt. The strip gets its run under the straight line
   too. But a gap that's all under the line, and over 3/4 of a spray wide, is taken for the lane that

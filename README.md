@@ -81,6 +81,8 @@ shown as too much if that's known. NOTES.md has the exact rule, and these are it
 
 - **The promise holds for a drone that keeps to the top speed.** Of a faster one's path, only the
   straight line between the fixes is sure to be marked.
+- **It takes the receiver's word for a run of fixes.** If it may keep giving a false place, such as
+  0, 0, push no place for those readings.
 - **A close setting keeps the doubt small.** For 20 m that are sprayed blind at 5 m/s, the doubt is
   about 42 m wide at the default of 10 m/s, and 17 m wide at 5 m/s.
 - **Nothing can be known of a flight with no fix at all, or after every reading has stopped for
@@ -114,8 +116,8 @@ The proofs are about calls that return. None is about geometry in floating point
   restarted, gives a bad time or is silent at a flight's start or end.
 - **A cell's coverage is exact.** It has too much just when its known amount is over the job's
   limit, whatever doubt it's in. Otherwise it's unverified just when it's marked or in reach of an
-  outage that has been noticed but not yet marked, and covered just when it's neither and has enough. Working out the two limits from
-  the settings is only tested.
+  outage that has been noticed but not yet marked, and covered just when it's neither and has
+  enough. Working out the two limits from the settings is only tested.
 - **`spot` and the survey's four areas agree with the cells.** The survey's patches and runs are
   made from all the cells that aren't covered, and no patch is made from a cell with another
   coverage than its own. A cell with too much goes into the patches of the pass that gave it that.
@@ -141,7 +143,7 @@ The proofs are about calls that return. None is about geometry in floating point
   strip gets its runs after any outage.
 - Where passes end, and that runs cover the gaps.
 - That after one garbled reading, the rest of the flight comes out as it would have without it. A
-  garbled total may need `restart_meter`, and a wild time on a flight's first or last flow reading
-  can leave the field unverified. Both are open questions in NOTES.md.
+  garbled total may need `restart_meter`, and a wild time at a flight's start or end can leave the
+  field unverified. Both are open questions in NOTES.md.
 - That garbled readings cause no panic. Indexes and sums are checked as the library runs, and a
   failed check would close the recorder.
