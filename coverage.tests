@@ -26,6 +26,8 @@ type Drone {
   heading: F64 = 0.0,
   height: F64 = 3.0,
   outage: Outage? = none,
+  // What the receiver gives in place of the drone's true position.
+  false_place: Place? = none,
   is_meter_silent: Bool = false,
   are_headings_and_heights_silent: Bool = false,
   time: Millis = 0,
@@ -66,7 +68,7 @@ fn Drone.push_motion(edit self) {
     some(:no_fix) => @send(:position(none))
     some(:wild_fixes) => @send(:position(place(F64(@time % 300), 500.0)))
     some(:no_positions | :no_radio) => {}
-    else => @send(:position(place(@at.x, @at.y)))
+    else => @send(:position(@false_place else place(@at.x, @at.y)))
   }
 
   if @are_headings_and_heights_silent { return }
@@ -1641,4 +1643,56 @@ test "a missed strip's runs cover it all, wherever there has been an outage" (
       })
     }
   }
+}
+
+const null_island = Place { latitude_e7: 0, longitude_e7: 0 }
+
+// Sprays a lane of 100 m. From 40 to 60, the receiver gives this place, or with none, has no fix.
+fn drone_after_false_place(at: Place?) -> Drone {
+  var drone = drone_over(rectangle(240.0, 100.0), 3.0, 0.0)
+  drone.fly_to(3.0, 40.0)
+  (drone.false_place, drone.outage) = (at, if at is none { :no_fix } else { none })
+  drone.fly_to(3.0, 60.0)
+  (drone.false_place, drone.outage) = (none, none)
+  drone.fly_to(3.0, 100.0)
+  drone.land()
+  drone
+}
+
+// Whether two jobs have the same liquid and marks on every cell, and have made the same reports.
+fn Drone.agrees_with(self, other: Drone) -> Bool {
+  @recorder.ground.ledger == other.recorder.ground.ledger
+    and @recorder.survey() == other.recorder.survey()
+    and @reports == other.reports
+}
+
+test "a false place in mid-lane counts as no fix" {
+  var drone = drone_after_false_place(each(null_island, place(153.0, 50.0)))
+  volumes = drone.recorder.volumes()
+  expect volumes.unknown_ul == 615_000 and volumes.outside_ul < 1000 and drone.reports.size == 1
+  expect drone.agrees_with(drone_after_false_place(none))
+  expect drone.spot(3.2, 50.0).coverage == :unverified and drone.spot(153.2, 50.0).l_per_ha == 0.0
+
+  drone.spray_again(3.0, 40.0, 60.0)
+  expect drone.spot(3.2, 50.0).coverage == :unverified
+}
+
+test "a false place at a flight's start doesn't discredit the true ones" {
+  recorder = Recorder.new(rectangle(240.0, 100.0), sprayer())
+  var drone = Drone { recorder, at: point(3.0, 0.0) }
+
+  // An earlier flight's path in the field counts for nothing.
+  if each(false, true) {
+    drone.rest()
+    drone.land()
+  }
+
+  drone.false_place = null_island
+  _ = drone.hover(20)
+  drone.false_place = none
+  _ = drone.hover(20)
+  drone.fly_to(3.0, 100.0)
+  drone.land()
+  survey = drone.recorder.survey()
+  expect (survey.covered_m2, survey.unverified_m2) == (600.0, 0.0)
 }
