@@ -1696,3 +1696,58 @@ test "a false place at a flight's start doesn't discredit the true ones" {
   survey = drone.recorder.survey()
   expect (survey.covered_m2, survey.unverified_m2) == (600.0, 0.0)
 }
+
+test "a job with false places that are out of reach comes out as if they had been no fix" (
+  legs: [(Leg, Jump, u8); 3],
+  height: FlyingHeight,
+  are_heights_lost: Bool,
+  meter: Meter,
+  does_fix_return: Bool,
+  radio: Radio,
+) {
+  settings = Settings { ..sprayer(), cell_m: 2.0 }
+  var drones = List.filled(2, drone_over(rectangle(300.0, 60.0), 30.0, 30.0, settings))
+  for i, edit drone in drones {
+    (drone.height, drone.delays) = (F64(height), radio.delays())
+    _ = drone.hover(2)
+    drone.outage = if i == 0 { :no_fix } else { none }
+    drone.are_headings_and_heights_silent = are_heights_lost
+    for j, (leg, meters, bearing) in legs {
+      at = point(30.0, 30.0) + direction_of(F64(bearing) * 360.0 / 256.0).scale(F64(meters))
+      (drone.false_place, drone.is_meter_silent) = (place(at.x, at.y), meter.is_silent(j))
+      _ = drone.fly_leg(leg)
+    }
+
+    (drone.false_place, drone.outage) = (none, if does_fix_return { none } else { :no_fix })
+    _ = drone.hover(45)
+  }
+
+  expect drones[0].agrees_with(drones[1])
+  for edit drone in drones { drone.land() }
+  expect drones[0].agrees_with(drones[1])
+}
+
+// Two legs don't take the drone, or give it the time to get, within reach of a place this far off.
+type FarOff = Int where 80 <= it <= 400
+
+test "ground that's sprayed before or after a false place is believed is never shown as covered" (
+  first: Leg,
+  second: Leg,
+  meters: FarOff,
+  bearing: u8,
+  does_land_at_once: Bool,
+) {
+  var drone = drone_over(rectangle(60.0, 60.0), 30.0, 30.0, Settings { ..sprayer(), cell_m: 1.0 })
+  drone.tick(0)
+  at = drone.at + direction_of(F64(bearing) * 360.0 / 256.0).scale(F64(meters))
+  drone.false_place = place(at.x, at.y)
+  var sprayed = drone.fly_leg(first)
+  _ = drone.hover(meters / 3 + 5)
+
+  drone.false_place = none
+  sprayed.append(drone.fly_leg(second))
+  if not does_land_at_once { _ = drone.hover(meters / 3 + 15) }
+  drone.land()
+  drone.cover_field()
+  expect sprayed.first_where(each => drone.shows_as_covered(each)) is none
+}
