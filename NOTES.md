@@ -20,11 +20,7 @@
    the false gain stays counted, as a patch with too much. The recorder could drop a total that the
    next one contradicts, but then one that goes back wouldn't always be refused, and the metered
    volume could fall. A setting for the pump's greatest flow would refuse most such totals.
-4. **Should fixes be believed after a jump?** Two in a row that agree are, so liquid is placed
-   wherever a receiver keeps saying that it is, and the ground that really got it isn't marked. They
-   could be doubted until they're in reach of the fix before the jump. But then false fixes at the
-   start of a flight would cost all of it.
-5. **Should the recorder notice that the clock has restarted?** The station has to end the flight
+4. **Should the recorder notice that the clock has restarted?** The station has to end the flight
    first. If it doesn't, the positions are refused until the clock passes its old time, and that
    liquid is unknown, with no ground marked.
 
@@ -51,6 +47,9 @@ The settings and their defaults are in src/settings.stet.
 **Readings**
 - A position, heading or height replaces one with the same time, and is refused once that time has
   been recorded. A height below zero is refused.
+- Once a flight has had a known path in the field, a fix counts as no fix if it's too far from the
+  end of the last known path for `max_speed_m_per_s`. A false place that lasts until the drone could
+  have got there is believed.
 - A flow reading is the meter's running total, and the job counts from the first. A total that goes
   back, or gains more than `max_meter_step_ul`, is refused.
 - Liquid has an unknown location if any sensor is silent for over `max_gap_ms`, the fix is lost or
@@ -74,7 +73,11 @@ The settings and their defaults are in src/settings.stet.
   that's still going on too, so its doubt can shrink when the fix comes back.
 - The straight line between the fixes is unverified too, even if it's too long for the top speed.
 - If it's too long even for `max_speed_m_per_s`, either fix may be false, so all that's in reach of
-  either one alone is unverified.
+  either one alone is unverified. If a fix in the outage was too far to count, that's so as soon as
+  the line is too long for the top speed.
+- Once a flight has had an outage whose line was too long for the top speed, its known path may be
+  the false one. So fixes that are too far from that path are taken as lone fixes that jump, and if
+  the flight ends with such fixes, the last of them has a reach of its own.
 - The spray's width is the greatest that it had in the outage, up to that at `max_height_m`. If the
   heights are lost too, it's the usual width, or that at the height on either side if it's wider.
 - Liquid may have flowed while the meter is silent, unless its next reading in that flight shows no

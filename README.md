@@ -81,8 +81,11 @@ shown as too much if that's known. NOTES.md has the exact rule, and these are it
 
 - **The promise holds for a drone that keeps to the top speed.** Of a faster one's path, only the
   straight line between the fixes is sure to be marked.
-- **It takes the receiver's word for a run of fixes.** If it may keep giving a false place, such as
-  0, 0, push no place for those readings.
+- **A false place is believed if the drone could have got there** at `max_speed_m_per_s`, which for
+  one that's 150 m off is after 5 s. So is any before the flight's first path in the field. The
+  liquid is then placed there, and the ground that really got it may not be marked. The true fixes
+  count as no fix until they're in reach again, and their ground may only be marked then, or when
+  the flight is ended. If you know that a fix is false, push no place.
 - **A close setting keeps the doubt small.** For 20 m that are sprayed blind at 5 m/s, the doubt is
   about 42 m wide at the default of 10 m/s, and 17 m wide at 5 m/s.
 - **Nothing can be known of a flight with no fix at all, or after every reading has stopped for
@@ -137,6 +140,8 @@ The proofs are about calls that return. None is about geometry in floating point
 - That ground which is sprayed blind is never shown as covered, on drawn paths within the top speed,
   with radio and spray delays, a meter that loses count or false fixes on one side, and that the
   reach is the one in NOTES.md.
+- That a job with false places that are out of reach comes out as if they had been no fix, and that
+  the ground which is sprayed before and after one is believed is never shown as covered.
 - That an outage is shown in mid-flight while the meter is silent, or only one sensor is heard.
 - That each pass reports the strips that it missed and no ground that's still to come, against a
   model of drawn lanes at any bearing, on curves and with the nose off course, and that a missed

@@ -14,6 +14,7 @@ import ./src/runs { Run }
 import ./src/settings { Settings }
 import ./src/timeline { Slice, Timeline }
 import ./src/track { Millis }
+import ./src/trail { Trail }
 import ./src/wake
 
 pub type Degrees = F64 where -360.0 <= it <= 360.0
@@ -39,6 +40,7 @@ pub type Recorder {
   settings: Settings,
   ground: Ground,
   timeline: Timeline,
+  trail: Trail,
   // The meter's latest total.
   meter: Microliters? = none,
   lookout: Lookout? = none,
@@ -97,7 +99,12 @@ export fn Recorder.new(corners: [Place], settings: Settings) -> Recorder
   }
 
   grid = Grid.new(Boundary.new(corners), settings.cell_m, settings.max_cells)
-  Recorder { settings, ground: Ground.new(grid, settings), timeline: Timeline.new(settings) }
+  Recorder {
+    settings,
+    ground: Ground.new(grid, settings),
+    timeline: Timeline.new(settings),
+    trail: Trail.new(settings),
+  }
 }
 
 // Records where the drone was. Pass no place if the receiver had no fix, or one that's too poor.
@@ -217,11 +224,11 @@ export fn Recorder.poll(edit self) -> List<PassReport> {
 // **An outage is never shown as covered,** even while the record is held up.
 fn Recorder.look_ahead(edit self) {
   if @lookout is not some(current) or current.held_at != @timeline.sliced_until {
-    @lookout = Lookout.start(@timeline, @ground.watch)
+    @lookout = Lookout.start(@timeline, @trail, @ground.watch)
   }
 
   if edit @lookout is some(lookout) {
-    lookout.catch_up(@timeline)
+    lookout.catch_up(@ground.grid, @timeline)
     @ground.suspect(lookout.reach())
   }
 }
@@ -246,6 +253,7 @@ export fn Recorder.end_flight(edit self) -> List<PassReport> {
   @end_outage(none)
   @end_pass(edit reports)
   @timeline = Timeline.new(@settings)
+  @trail = Trail.new(@settings)
   reports
 }
 
@@ -259,7 +267,7 @@ fn Recorder.record_until(edit self, time: Int) -> List<PassReport> {
 
   var reports = List<PassReport>()
   slices = @timeline.take_slices(time)
-  for i, slice in slices {
+  for i, unvetted in slices {
     invariant @timeline.waiting() + slices[i..].sum(each => each.amount) <= @ground.ledger.unknown
     invariant i == slices.size or @ground.watch.ends_by(slices[i].from)
     invariant @ground.marked.size >= old @ground.marked.size
@@ -269,6 +277,8 @@ fn Recorder.record_until(edit self, time: Int) -> List<PassReport> {
         @ground.watch.is_blind_at(moment) or @ground.has_marked_for(moment, old @ground.marked.size)
       }
     }
+
+    slice = @trail.vet(@ground.grid, unvetted)
 
     // This comes first, since the pass that had the outage ends here if the drone turned in it.
     if slice.path is some((from, _)) { @end_outage(Fix { time: slice.from, at: from }) }

@@ -6,6 +6,20 @@ import ./plane { Point, point }
 // Where the drone was at some time.
 pub data Fix { time: Int, at: Point }
 
+// A fix may be off by this many meters without making the drone seem faster than it is.
+const jitter_m = 0.1
+
+// The least speed that would take the drone through all these fixes on time.
+pub fn speed_through(fixes: [Fix]) -> F64 {
+  var speed = 0.0
+  for i in 1..fixes.size {
+    meters = (fixes[i].at - fixes[i - 1].at).length() - jitter_m
+    speed = max(speed, meters * 1000.0 / F64(fixes[i].time - fixes[i - 1].time))
+  }
+
+  speed
+}
+
 // The first and last moments at which liquid may have flowed, and the spray's greatest width.
 pub data Flow { first: Int, last: Int, width: F64 }
 

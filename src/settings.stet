@@ -42,7 +42,8 @@ pub data Settings {
   max_gap_ms: Gap = 1000,
   // How far the radio may let one sensor's readings fall behind the others'.
   max_delay_ms: Delay = 2000,
-  // Two positions that are farther apart than this speed allows count as an outage.
+  // Two positions that are farther apart than this speed allows count as an outage. Once the flight
+  // has had a path in the field, so does a fix that's too far from the last known path's end.
   max_speed_m_per_s: Speed = 30.0,
   // The fastest that the drone flies. All the ground that it could have sprayed at this speed in a
   // positioning outage is unverified, so a close setting keeps the doubt small.

@@ -24,6 +24,11 @@ pub data Slice {
   spray: (Pose, Pose)?,
   // The best guess at the spray's width, for when `spray` is none.
   likely_width: F64,
+  // Its width at the heights on either side, however long ago they were read. A positioning outage
+  // allows for that too.
+  width_beside: F64 = 0.0,
+  // Whether a fix at either end was out of the drone's reach.
+  has_false_fix: Bool = false,
 }
 
 // Whether liquid may have landed in the millisecond from this time, with the drone's path unknown.
@@ -410,16 +415,21 @@ fn Timeline.slices_of(self, dose: Dose, from: Int) -> List<Slice> {
     dose.is_well_timed and not dose.is_disputed and dose.until - from <= @settings.max_gap_ms
   uncounted_from = @uncounted_from(dose, from) else dose.until
   amounts = split(dose.amount, durations)
-  List.filled_by(amounts.size, i => Slice {
-    from: times[i],
-    to: times[i + 1],
-    amount: amounts[i],
-    is_wet: dose.is_wet(),
-    is_unmetered: dose.is_unmetered or times[i] >= uncounted_from,
-    path: @path(times[i], times[i + 1]),
-    fixes: (@fix_at(times[i]), @fix_at(times[i + 1])),
-    spray: if is_steady { @spray(times[i], times[i + 1]) } else { none },
-    likely_width: @likely_width(times[i], times[i + 1]),
+  List.filled_by(amounts.size, i => {
+    has_height = @heights.around(times[i], times[i + 1], @settings.max_gap_ms) is not none
+    width_beside = @width_beside(times[i])
+    Slice {
+      from: times[i],
+      to: times[i + 1],
+      amount: amounts[i],
+      is_wet: dose.is_wet(),
+      is_unmetered: dose.is_unmetered or times[i] >= uncounted_from,
+      path: @path(times[i], times[i + 1]),
+      fixes: (@fix_at(times[i]), @fix_at(times[i + 1])),
+      spray: if is_steady { @spray(times[i], times[i + 1]) } else { none },
+      likely_width: if has_height { width_beside } else { @settings.spray_width_m },
+      width_beside,
+    }
   })
 }
 
@@ -462,15 +472,10 @@ fn Timeline.spray(self, from: Int, to: Int) -> (Pose, Pose)? {
   (poses[0], poses[1])
 }
 
-fn Timeline.likely_width(self, from: Int, to: Int) -> F64 {
-  has_height = @heights.around(from, to, @settings.max_gap_ms) is not none
-  var width = if has_height { 0.0 } else { @settings.spray_width_m }
-
-  // A positioning outage allows for the heights on either side, however long ago they were read.
-  if has_height or @path(from, to) is none {
-    for height in @heights.values_beside(from) {
-      width = max(width, @settings.width_at(min(height, @settings.max_height_m)))
-    }
+fn Timeline.width_beside(self, time: Int) -> F64 {
+  var width = 0.0
+  for height in @heights.values_beside(time) {
+    width = max(width, @settings.width_at(min(height, @settings.max_height_m)))
   }
 
   width

@@ -1,6 +1,6 @@
 // Watches for positioning outages, and keeps what limits the ground in reach of the current one.
 
-import ./reach { Fix, Flow, Reach }
+import ./reach { Fix, Flow, Reach, speed_through }
 import ./settings { Settings }
 import ./timeline { Slice }
 
@@ -11,6 +11,8 @@ pub type Watch {
   last_seen: Fix? = none,
   // Fixes that no path joins to the next. Any of them may be a jump.
   lone_fixes: List<Fix> = [],
+  // Whether the receiver has given a place that was out of the drone's reach.
+  has_false_fix: Bool = false,
   // The start and end of each slice in which liquid may have flowed, and the spray's greatest
   // width.
   wet_spans: List<(Int, Int)> = [],
@@ -56,6 +58,7 @@ pub fn Watch.follow(edit self, slice: Slice) {
     return
   }
 
+  if slice.has_false_fix { @has_false_fix = true }
   for (time, fix) in [(slice.from, slice.fixes.0), (slice.to, slice.fixes.1)] {
     if fix is some(at) and (@lone_fixes.last() else @last_seen)?.time != time {
       @lone_fixes.push(Fix { time, at })
@@ -64,7 +67,7 @@ pub fn Watch.follow(edit self, slice: Slice) {
 
   if slice.is_wet or slice.is_unmetered {
     @wet_spans.push((slice.from, slice.to))
-    @width = max(@width, slice.likely_width)
+    @width = max(@width, max(slice.likely_width, slice.width_beside))
   }
 }
 
@@ -163,6 +166,13 @@ fn Watch.reaches(self, after: Fix?) -> List<Reach> {
       found.push(@reach(from, none, @wet_spans))
       found.push(@reach(none, to, @wet_spans))
     }
+
+    // The flight may have ended before its true fixes could be believed again.
+    if after is none and @has_false_fix and @lone_fixes.last() is some(last) {
+      if @last_seen is some(from) and speed_through([from, last]) > @settings.max_speed_m_per_s {
+        found.push(@reach(last, none, @wet_spans))
+      }
+    }
   }
 
   prove every each in found { each is not some(reach) or @gives(reach, after) }
@@ -175,22 +185,10 @@ fn Watch.reaches(self, after: Fix?) -> List<Reach> {
   found.filter_map(reach => reach)
 }
 
+// A false place is believed as soon as `max_speed_m_per_s` allows, so after one, that's no test.
 fn Watch.is_jump(self, from: Fix, to: Fix) -> Bool {
-  speed_through([from, to]) > @settings.max_speed_m_per_s
-}
-
-// A fix may be off by this many meters without making the drone seem faster than it is.
-const jitter_m = 0.1
-
-// The least speed that would take the drone through all these fixes on time.
-fn speed_through(fixes: [Fix]) -> F64 {
-  var speed = 0.0
-  for i in 1..fixes.size {
-    meters = (fixes[i].at - fixes[i - 1].at).length() - jitter_m
-    speed = max(speed, meters * 1000.0 / F64(fixes[i].time - fixes[i - 1].time))
-  }
-
-  speed
+  speed = speed_through([from, to])
+  speed > @settings.max_speed_m_per_s or (@has_false_fix and speed > @settings.top_speed_m_per_s)
 }
 
 fn Watch.reach_between(self, before: Fix?, after: Fix?) -> Reach? {
