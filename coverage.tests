@@ -1751,3 +1751,17 @@ test "ground that's sprayed before or after a false place is believed is never s
   drone.cover_field()
   expect sprayed.first_where(each => drone.shows_as_covered(each)) is none
 }
+
+test "the ground after a meter dies is unverified, if the pump was on" {
+  (was_pump_on, expected) = each((true, Coverage.unverified), (false, Coverage.too_little))
+  var drone = drone_over(rectangle(6.0, 100.0), 3.0, 0.0)
+  drone.fly_to(3.0, 50.0)
+  if not was_pump_on { drone.rest() }
+  drone.fly_in(:no_flow, 3.0, 100.0)
+  drone.land()
+  expect drone.coverages(3.2, [25.0, 75.0]) == [:covered, expected]
+  expect drone.recorder.volumes().metered_ul == 1_500_000 and drone.reports.size == 1
+
+  [run] = drone.recorder.survey().runs else panic("there's one run")
+  expect run.unverified_m2 == if was_pump_on { run.gap_m2 } else { 0.0 }
+}

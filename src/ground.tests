@@ -1,4 +1,3 @@
-import ./plane { point }
 import ./samples { grid_of, rectangle, sprayer }
 import ./sweep { Pose }
 
