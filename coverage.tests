@@ -1765,3 +1765,57 @@ test "the ground after a meter dies is unverified, if the pump was on" {
   [run] = drone.recorder.survey().runs else panic("there's one run")
   expect run.unverified_m2 == if was_pump_on { run.gap_m2 } else { 0.0 }
 }
+
+// How a meter's silence ends. One that's restarted gains nothing, and is next heard this much
+// later.
+type Ending = landing | restart_and_landing | restart(SilentTicks)
+
+test "the path of a meter's last silence is unverified just if it's long and the pump was on" (
+  legs: [Leg; 3],
+  was_pump_on: Bool,
+  ending: Ending,
+  spray_delay: DelayTicks,
+  lag: RadioDelay,
+) {
+  settings = Settings { ..sprayer(), cell_m: 1.0, spray_delay_ms: 100 * spray_delay }
+  var drone = drone_over(rectangle(60.0, 60.0), 30.0, 30.0, settings)
+  drone.tick(if was_pump_on { full_flow } else { 0 })
+  (drone.is_meter_silent, drone.delays) = (true, [lag])
+  var sprayed = List<Point>(), silent_ticks = 0
+  for leg in legs {
+    sprayed.append(drone.fly_leg(Leg { ..leg, is_wet: true }))
+    silent_ticks += leg.ticks
+  }
+
+  if ending != :landing { drone.recorder.restart_meter(drone.meter) }
+  if ending is :restart(ticks) {
+    // The meter's totals overtake the other sensors' readings.
+    for tick in 0..=ticks + 40 {
+      sprayed.append(drone.hover(1))
+      if tick >= ticks { drone.recorder.push_flow(drone.time, drone.meter) }
+    }
+  }
+
+  drone.land()
+
+  // The radio's lag can make a restart seem a little later than it was.
+  if not was_pump_on or silent_ticks < 10 or (silent_ticks == 10 and ending is not :restart(_)) {
+    expect drone.recorder.survey().unverified_m2 == 0.0
+  } else if silent_ticks > 10 {
+    for at in sprayed.filter(each => drone.recorder.spot(place(each.x, each.y)) is not none) {
+      expect drone.spot(at.x, at.y).coverage == :unverified
+    }
+  }
+}
+
+test "a restarted meter vouches for the path from its restart on" {
+  var drone = drone_over(rectangle(6.0, 100.0), 3.0, 0.0)
+  drone.fly_to(3.0, 30.0)
+  drone.fly_in(:no_flow, 3.0, 50.0)
+  drone.recorder.restart_meter(drone.meter)
+  drone.fly_in(:no_flow, 3.0, 70.0, 0)
+  drone.fly_to(3.0, 100.0, 0)
+  drone.land()
+  expect drone.coverages(3.2, [20.0, 40.0, 52.7, 54.2])
+    == [:covered, :unverified, :unverified, :too_little]
+}
