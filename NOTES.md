@@ -1,26 +1,18 @@
 # Notes
 
 ## Open questions about the spec
-1. **Was the pump on while the meter was silent?** If the meter doesn't report again in that flight,
-   or has lost count, nothing says. It's taken that it may have been, so a positioning outage then
-   leaves its reach unverified, even if the pump was off at the last reading. That includes the wait
-   for a fix after switching on, if the meter starts late and is only then restarted. Two cases go
-   the other way, and could be made unverified too:
-   - With a fix, the path is left with too little, and gets runs that carry no caution.
-   - If all the sensors stop with the pump off, and come back with the meter zeroed, it's taken for
-     a change of battery. Anything that was sprayed meanwhile isn't marked.
-2. **Should a wild time at a flight's start or end count?** On its first or last flow reading, with
+1. **Should a wild time at a flight's start or end count?** On its first or last flow reading, with
    the pump on, it looks just like a long loss of the radio. So does one on a last packet that has
    two of a position, a heading and a height, even with the pump off. It's treated as one, and can
    leave the whole field unverified. Volumes and known rates are kept.
-3. **Should the recorder take back a garbled total?** Rule 6 needs the station's help. A total
+2. **Should the recorder take back a garbled total?** Rule 6 needs the station's help. A total
    that's too high by less than `max_meter_step_ul` is believed, as is the job's first, whatever it
    is. The true ones are then refused until the meter passes it, which may be never, and the map
    gets nothing meanwhile. `restart_meter` ends that, and the sample station calls it after 3 s. But
    the false gain stays counted, as a patch with too much. The recorder could drop a total that the
    next one contradicts, but then one that goes back wouldn't always be refused, and the metered
    volume could fall. A setting for the pump's greatest flow would refuse most such totals.
-4. **Should the recorder notice that the clock has restarted?** The station has to end the flight
+3. **Should the recorder notice that the clock has restarted?** The station has to end the flight
    first. If it doesn't, the positions are refused until the clock passes its old time, and that
    liquid is unknown, with no ground marked.
 
@@ -55,6 +47,10 @@ The settings and their defaults are in src/settings.stet.
 - Liquid has an unknown location if any sensor is silent for over `max_gap_ms`, the fix is lost or
   jumps, the drone is above `max_height_m`, or a flow reading's time is out of order. The ground
   along the drone's path is then `unverified`. With the pump off, an outage marks nothing.
+- If the pump was on at the meter's last reading, and it's then silent for over `max_gap_ms` until
+  the flight ends or it's restarted, the ground along the known path in that silence is
+  `unverified`. That's in the survey, and makes no pass. If the pump was off, a known path marks
+  nothing.
 - If a flow reading has a gain and an earlier time than the one before it, either time may be the
   bad one. So the time up to each is treated as wet, even if the one before had no gain.
 - Flying over unverified ground doesn't clear it. Liquid that's placed there still counts, so it can

@@ -98,6 +98,18 @@ shown as too much if that's known. NOTES.md has the exact rule, and these are it
 
 Ten minutes blind over 100 ha take about 2 s to record and survey, and over 500 ha, 8 s.
 
+## When the meter is lost
+
+If the meter dies with the pump on, the drone's path from there is `unverified`. It's marked when
+the flight is ended, or when the record gets to a restarted meter's next reading. The limits are:
+
+- **A meter that's silent with the pump off, or from take-off, marks no known path** unless it comes
+  back in mid-flight with a gain. Ground that was sprayed meanwhile shows too little.
+- **A positioning outage counts as wet if the meter can't show that it was dry.** That includes the
+  wait for a fix after switching on, if the meter starts late and is only then restarted.
+- **If all the sensors stop with the pump off, and come back with the meter zeroed,** it's taken for
+  a change of battery. Anything that was sprayed meanwhile isn't marked.
+
 ## What's proved, and what's tested
 
 The proofs are about calls that return. None is about geometry in floating point.
@@ -142,6 +154,7 @@ The proofs are about calls that return. None is about geometry in floating point
   reach is the one in NOTES.md.
 - That a job with false places that are out of reach comes out as if they had been no fix, and that
   the ground which is sprayed before and after one is believed is never shown as covered.
+- That a dead meter's path is unverified just if the pump was on and the silence is long enough.
 - That an outage is shown in mid-flight while the meter is silent, or only one sensor is heard.
 - That each pass reports the strips that it missed and no ground that's still to come, against a
   model of drawn lanes at any bearing, on curves and with the nose off course, and that a missed

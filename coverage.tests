@@ -988,13 +988,14 @@ test "the straight line runs to a lone fix too, even if it's too far for the top
 }
 
 test "an outage is marked if the meter is silent from before it until the landing" {
+  (flow, beyond_reach) = each((0, Coverage.too_little), (full_flow, :unverified))
   var drone = drone_over(rectangle(6.0, 100.0), 3.0, 0.0)
-  drone.fly_to(3.0, 40.0, each(0, full_flow))
+  drone.fly_to(3.0, 40.0, flow)
   drone.is_meter_silent = true
   drone.fly_in(:no_fix, 3.0, 60.0)
   drone.fly_to(3.0, 100.0)
   drone.land()
-  expect drone.coverages(3.2, [50.0, 73.0, 75.0]) == [:unverified, :unverified, :too_little]
+  expect drone.coverages(3.2, [50.0, 73.0, 75.0]) == [:unverified, :unverified, beyond_reach]
 }
 
 test "a spray delay doesn't hide the meter's silence before the landing" {
@@ -1141,13 +1142,14 @@ test "an outage is marked even if its fix comes back in the wrong place, twice" 
   expect drone.coverages(3.2, [50.0, 60.0, 85.0]) == [:unverified, :unverified, :too_little]
 }
 
-test "a silent meter casts no doubt while there's a fix, however the flight starts and ends" {
+test "a meter that's silent at take-off, or with the pump off, casts no doubt while there's a fix" {
   var drone = drone_over(rectangle(6.0, 100.0), 3.0, 0.0)
   drone.land()
   drone.recorder.push_heading(drone.time + 10, 0.0)
   drone.recorder.push_height(drone.time + 20, 3.0)
   drone.fly_in(:no_flow, 3.0, 40.0)
   drone.fly_to(3.0, 60.0)
+  drone.tick(0)
   drone.fly_in(:no_flow, 3.0, 100.0)
   drone.recorder.push_heading(drone.time + 50, 0.0)
   drone.recorder.push_height(drone.time + 70, 3.0)
@@ -1798,10 +1800,11 @@ test "the path of a meter's last silence is unverified just if it's long and the
 
   drone.land()
 
-  // The radio's lag can make a restart seem a little later than it was.
-  if not was_pump_on or silent_ticks < 10 or (silent_ticks == 10 and ending is not :restart(_)) {
-    expect drone.recorder.survey().unverified_m2 == 0.0
-  } else if silent_ticks > 10 {
+  if not was_pump_on or silent_ticks <= 10 {
+    // Liquid that lands after the last position is in a positioning outage.
+    is_in_the_air = was_pump_on and spray_delay > silent_ticks and ending is not :restart(_)
+    expect (drone.recorder.survey().unverified_m2 > 0.0) == is_in_the_air
+  } else {
     for at in sprayed.filter(each => drone.recorder.spot(place(each.x, each.y)) is not none) {
       expect drone.spot(at.x, at.y).coverage == :unverified
     }

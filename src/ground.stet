@@ -186,7 +186,9 @@ pub fn Ground.apply(edit self, slice: Slice) -> List<Size> {
     @is_unverified[cell] == (was_unverified or (not is_placed and result.has(cell)))
   }
 
-  claim if slice.is_wet and slice.spray is none and slice.path is some((from, to)) {
+  claim if (slice.is_wet or slice.is_meter_dead)
+      and not is_placed
+      and slice.path is some((from, to)) {
     result == @grid.field_cells_near(from, to, slice.likely_width / 2.0)
   }
 
@@ -195,8 +197,8 @@ pub fn Ground.apply(edit self, slice: Slice) -> List<Size> {
   }
 
   @watch.follow(slice)
-  if not slice.is_wet { return [] }
-  if slice.spray is some((from, to)) {
+  if not slice.is_wet and not slice.is_meter_dead { return [] }
+  if slice.is_wet and slice.spray is some((from, to)) {
     shares = sweep.shares(@grid, from, to)
     @ledger.place(slice.amount, shares)
     return shares.filter_map(share => share.cell)

@@ -16,6 +16,8 @@ pub data Slice {
   is_wet: Bool,
   // Whether the pump may have been on, though the meter didn't say so.
   is_unmetered: Bool,
+  // Whether the meter had died with the pump on, which casts doubt even on a known path.
+  is_meter_dead: Bool = false,
   // Where the drone was at each end. It's none in a positioning outage.
   path: (Point, Point)?,
   // The fix that was read at each end, if any, whether or not it's on a path.
@@ -46,6 +48,8 @@ data Dose {
   is_disputed: Bool = false,
   // If the meter was restarted, it may have missed liquid that passed it up to this time.
   uncounted_until: Int? = none,
+  // If the pump was on at the reading before, when the meter was restarted or the flight ended.
+  left_on_until: Int? = none,
 }
 
 fn Dose.is_wet(self) -> Bool { @amount > 0 or @is_disputed }
@@ -147,6 +151,7 @@ pub fn Timeline.add_flow(edit self, time: Millis, amount: Microliters) {
       is_unmetered: @restarted_at is not none and @was_pump_on,
       // If nothing has come since the restart, it was only just now, however late the others are.
       uncounted_until: if @restarted_at == @latest_motion() { time } else { @restarted_at },
+      left_on_until: if @was_pump_on { @restart_time(time) } else { none },
     })
 
     @was_pump_on = amount + @mistimed > 0
@@ -155,6 +160,12 @@ pub fn Timeline.add_flow(edit self, time: Millis, amount: Microliters) {
 }
 
 pub fn Timeline.restart_meter(edit self) { @restarted_at = @latest_motion() }
+
+// When the meter was restarted, if this is its first reading since. That allows for the other
+// sensors being as late then as they are now.
+fn Timeline.restart_time(self, time: Millis) -> Int? {
+  min(time, (try @restarted_at) + max(time - @latest_motion(), 0))
+}
 
 // The latest time of a position, a heading or a height. With none, it's before any time.
 fn Timeline.latest_motion(self) -> Int {
@@ -180,6 +191,12 @@ fn Timeline.uncounted_from(self, dose: Dose, from: Int) -> Int? {
   heard = try starts.filter_map(start => start).min()
   if heard <= overdue { return from }
   if @is_overdue(dose, heard) and dose.may_have_missed(heard) { heard } else { none }
+}
+
+// The time until which a dose's liquid may have landed with its meter dead, or `from` if it wasn't.
+fn Timeline.dead_until(self, dose: Dose, from: Int) -> Int {
+  until = (dose.left_on_until else return from) + @settings.spray_delay_ms
+  if until - from > @settings.max_gap_ms { until } else { from }
 }
 
 // Whether a dose's reading came too long after this time.
@@ -259,8 +276,14 @@ pub fn Timeline.end_flight(edit self) {
   if until > flow_ended {
     // The meter fell silent when it was last read, which is before that liquid landed.
     silence = until - (flow_ended - @settings.spray_delay_ms)
-    is_unmetered = @was_pump_on or @mistimed > 0 or silence > max_gap
-    @doses.push(Dose { until, amount: 0, is_well_timed: false, is_unmetered })
+    was_pump_on = @was_pump_on or @mistimed > 0
+    @doses.push(Dose {
+      until,
+      amount: 0,
+      is_well_timed: false,
+      is_unmetered: was_pump_on or silence > max_gap,
+      left_on_until: if was_pump_on { max(until, heard) } else { none },
+    })
   }
 }
 
@@ -414,6 +437,7 @@ fn Timeline.slices_of(self, dose: Dose, from: Int) -> List<Slice> {
   is_steady =
     dose.is_well_timed and not dose.is_disputed and dose.until - from <= @settings.max_gap_ms
   uncounted_from = @uncounted_from(dose, from) else dose.until
+  dead_until = @dead_until(dose, from)
   amounts = split(dose.amount, durations)
   List.filled_by(amounts.size, i => {
     has_height = @heights.around(times[i], times[i + 1], @settings.max_gap_ms) is not none
@@ -424,6 +448,7 @@ fn Timeline.slices_of(self, dose: Dose, from: Int) -> List<Slice> {
       amount: amounts[i],
       is_wet: dose.is_wet(),
       is_unmetered: dose.is_unmetered or times[i] >= uncounted_from,
+      is_meter_dead: times[i] < dead_until,
       path: @path(times[i], times[i + 1]),
       fixes: (@fix_at(times[i]), @fix_at(times[i + 1])),
       spray: if is_steady { @spray(times[i], times[i + 1]) } else { none },

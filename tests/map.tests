@@ -29,6 +29,8 @@ data Flight {
   // The microliters in each millisecond, for each leg's time from `meter_start` on.
   rates: [FlowRate; 5],
   meter_start: MeterStart,
+  // Whether the meter stops with the last of those, or gives one more reading with no gain.
+  does_meter_die: Bool,
   // Those of the positions, headings, heights and flow readings.
   periods: [Period; 4],
   radio_delays: List<RadioDelay>,
@@ -109,8 +111,9 @@ fn Flight.arrivals(self) -> List<(Int, Int)> {
   var readings = List<(Int, Int, Int)>()
   for sensor, period in @periods {
     (first, legs) = if sensor == 3 { (Int(@meter_start), 5) } else { (0, 8) }
+    extra = if sensor == 3 and not @does_meter_die { periods[period] } else { 0 }
     var previous = 0
-    for ms in first..=first + legs * leg_ms by periods[period] {
+    for ms in first..=first + legs * leg_ms + extra by periods[period] {
       delay = @radio_delays.get(readings.size % (@radio_delays.size + 1)) else 0
 
       // The meter's totals stay in order, since one that goes back is refused.
@@ -154,7 +157,13 @@ fn cell_at(x: F64, y: F64) -> Int {
 
 // The microliters that fell well within each cell, and those that fell within 2 cm of it. That
 // allows for the centimeter steps of the coordinates.
-data Model { least: List<F64>, most: List<F64> }
+data Model {
+  least: List<F64>,
+  most: List<F64>,
+  // The cells whose centers were under the spray with the meter dead, and those that were near it.
+  in_doubt: Set<Int> = Set(),
+  near_doubt: Set<Int> = Set(),
+}
 
 const drops_per_ms = 12
 
@@ -169,6 +178,25 @@ fn Model.add(edit self, flight: Flight, sprayer: Sprayer) {
       across = (F64(drop) + (F64(ms) * 0.618_033_988_75).floor_mod(1.0)) / F64(drops_per_ms) - 0.5
       offset = across * sprayer.width_at(state.height)
       @add_drop(state.x + offset * cos, state.y - offset * sin, amount / F64(drops_per_ms))
+    }
+  }
+}
+
+// Every flight goes on for over a second after its meter's last reading.
+fn Model.add_doubt(edit self, flight: Flight, sprayer: Sprayer) {
+  if not flight.does_meter_die or flight.rates[4] == 0 { return }
+  for ms in flight.meter_start + 5 * leg_ms + sprayer.delay..8 * leg_ms by 20 {
+    state = flight.state_at(F64(ms))
+    heights = [0, 1].map(end => flight.state_at(F64((ms / leg_ms + end) * leg_ms)).height)
+    widest = sprayer.width_at(max(heights[0], heights[1]))
+    for x in 1..60 by 2 {
+      for y in 1..60 by 2 {
+        (cell, distance) = (cell_at(F64(x), F64(y)), (F64(x) - state.x).hypot(F64(y) - state.y))
+        if distance <= sprayer.width_at(state.height) / 2.0 { _ = @in_doubt.add(cell) }
+
+        // A cell's corner is 1.42 m from its center, and the drone flies under 0.15 m in a step.
+        if distance <= widest / 2.0 + 1.6 { _ = @near_doubt.add(cell) }
+      }
     }
   }
 }
@@ -199,6 +227,7 @@ test "a job's map agrees with single drops, whatever its sprayer, flights and de
   for flight in [some(first), second].filter_map(flight => flight) {
     record(edit recorder, flight)
     model.add(flight, sprayer)
+    model.add_doubt(flight, sprayer)
     metered += flight.rates.sum() * leg_ms
   }
 
@@ -211,7 +240,12 @@ test "a job's map agrees with single drops, whatever its sprayer, flights and de
       expect (found is none) == (cell == outside)
       spot = found else continue
       expect model.allows(cell, spot.l_per_ha * 400.0)
-      expect spot.coverage == sprayer.coverage((spot.l_per_ha * 400.0).round())
+      known = sprayer.coverage((spot.l_per_ha * 400.0).round())
+      if spot.coverage == :unverified {
+        expect known != :too_much and model.near_doubt.has(cell)
+      } else {
+        expect spot.coverage == known and (known == :too_much or not model.in_doubt.has(cell))
+      }
     }
   }
 }
