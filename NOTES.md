@@ -12,9 +12,6 @@
    the false gain stays counted, as a patch with too much. The recorder could drop a total that the
    next one contradicts, but then one that goes back wouldn't always be refused, and the metered
    volume could fall. A setting for the pump's greatest flow would refuse most such totals.
-3. **Should the recorder notice that the clock has restarted?** The station has to end the flight
-   first. If it doesn't, the positions are refused until the clock passes its old time, and that
-   liquid is unknown, with no ground marked.
 
 ## Rules that must always hold
 1. **No liquid is lost or invented.** Every milliliter that the meter counts is in the field,
@@ -115,3 +112,10 @@ The settings and their defaults are in src/settings.stet.
   of that there is.
 - Their line of flight keeps about 2 cm from the boundary, but a corner of the spray may cross it.
 - Scraps under `min_patch_m2` get no run.
+
+**The sample station**
+- When positions that are over a minute behind the last accepted one have been refused for 3 s of
+  their own clock, it ends the flight, returns its passes and pushes the refused readings again.
+  Each of those positions has to be within 3 s of the one before, so garbled times end no flight.
+- Totals that were accepted in those 3 s aren't counted again. Their gain is unknown, and if there
+  was any, a positioning outage in that time is marked.

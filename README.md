@@ -58,7 +58,9 @@ fn main() -> Result<(), Box<dyn std::error::Error>> {
   rates, and may arrive up to `max_delay_ms` out of step.
 - **Call `end_flight` after each landing, and again before the clock restarts,** as one that counts
   from boot does at a change of battery. Readings from the ground begin the next flight, and
-  everything that's earlier than those is refused.
+  everything that's earlier than those is refused. The sample station notices that after 3 s, if the
+  clock has gone back by over a minute, and pushes them again. Liquid that's sprayed in those 3 s
+  stays unknown, and if there was a fix, its ground shows too little.
 - **Keep pushing flow readings while the pump is off.** If the meter is zeroed or swapped, call
   `restart_meter`, before the drone is heard again if you can.
 - **Restart a meter that's still refused after a few seconds.** A garbled total may have been
@@ -159,6 +161,7 @@ The proofs are about calls that return. None is about geometry in floating point
 - That each pass reports the strips that it missed and no ground that's still to come, against a
   model of drawn lanes at any bearing, on curves and with the nose off course, and that a missed
   strip gets its runs after any outage.
+- That the sample station follows a restarted clock, with no pass lost and no liquid counted twice.
 - Where passes end, and that runs cover the gaps.
 - That after one garbled reading, the rest of the flight comes out as it would have without it. A
   garbled total may need `restart_meter`, and a wild time at a flight's start or end can leave the

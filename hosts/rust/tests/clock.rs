@@ -162,3 +162,15 @@ fn a_flight_is_ended_only_for_three_seconds_of_positions_that_are_over_a_minute_
         assert_eq!(job.passes.len(), usize::from(is_ended), "{times:?}");
     }
 }
+
+#[test]
+fn a_total_with_a_garbled_time_just_before_the_restart_is_noticed_is_counted_once() {
+    let mut job = Job::after_first_lane(600_000);
+    job.time_ms = 0;
+    job.fly_to(3.0, 85.0, FULL_FLOW);
+    job.meter_ul += FULL_FLOW;
+    let garbled = Packet { time_ms: 610_000, reading: Reading::FlowTotal(job.meter_ul) };
+    job.station.receive(&garbled).unwrap();
+    job.rest(45);
+    assert_eq!(job.end_flight().volumes.metered_ul, job.meter_ul);
+}
