@@ -1822,3 +1822,23 @@ test "a restarted meter vouches for the path from its restart on" {
   expect drone.coverages(3.2, [20.0, 40.0, 52.7, 54.2])
     == [:covered, :unverified, :unverified, :too_little]
 }
+
+test "one total that's too high is dropped when the next true one comes" {
+  excess = each(16_777_216, 1_048_576, 268_435_456)
+  var drone = drone_over(rectangle(6.0, 400.0), 3.0, 0.0)
+  drone.fly_to(3.0, 50.0)
+  drone.recorder.push_flow(drone.time + 50, drone.meter + excess)
+  drone.reports.append(drone.recorder.poll())
+  expect drone.fly_to(3.0, 400.0) succeeds
+  drone.land()
+  survey = drone.recorder.survey()
+  expect (drone.reports.size, survey.volumes.metered_ul, survey.covered_m2)
+    == (1, 12_000_000, 2400.0)
+}
+
+test "a meter that's zeroed and not restarted is refused" {
+  var drone = drone_over(rectangle(6.0, 100.0), 3.0, 0.0)
+  drone.fly_to(3.0, 50.0)
+  expect drone.recorder.push_flow(drone.time + 100, 15_000) fails :meter_went_back
+  expect drone.recorder.volumes().metered_ul == 1_500_000
+}
