@@ -5,13 +5,6 @@
    the pump on, it looks just like a long loss of the radio. So does one on a last packet that has
    two of a position, a heading and a height, even with the pump off. It's treated as one, and can
    leave the whole field unverified. Volumes and known rates are kept.
-2. **Should the recorder take back a garbled total?** Rule 6 needs the station's help. A total
-   that's too high by less than `max_meter_step_ul` is believed, as is the job's first, whatever it
-   is. The true ones are then refused until the meter passes it, which may be never, and the map
-   gets nothing meanwhile. `restart_meter` ends that, and the sample station calls it after 3 s. But
-   the false gain stays counted, as a patch with too much. The recorder could drop a total that the
-   next one contradicts, but then one that goes back wouldn't always be refused, and the metered
-   volume could fall. A setting for the pump's greatest flow would refuse most such totals.
 
 ## Rules that must always hold
 1. **No liquid is lost or invented.** Every milliliter that the meter counts is in the field,
@@ -39,8 +32,12 @@ The settings and their defaults are in src/settings.stet.
 - Once a flight has had a known path in the field, a fix counts as no fix if it's too far from the
   end of the last known path for `max_speed_m_per_s`. A false place that lasts until the drone could
   have got there is believed.
-- A flow reading is the meter's running total, and the job counts from the first. A total that goes
-  back, or gains more than `max_meter_step_ul`, is refused.
+- A flow reading is the meter's running total, and the job counts from the first. A total that gains
+  more than `max_meter_step_ul` is refused.
+- A total that's below the last one, but has a later time and is no lower than the one before that,
+  is accepted if the last one's liquid is still waiting to be placed. The last one is dropped with
+  its gain, as if it had never come. A restart's total can be the one before, but is never dropped.
+  Any other total that goes back is refused.
 - Liquid has an unknown location if any sensor is silent for over `max_gap_ms`, the fix is lost or
   jumps, the drone is above `max_height_m`, or a flow reading's time is out of order. The ground
   along the drone's path is then `unverified`. With the pump off, an outage marks nothing.

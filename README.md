@@ -63,9 +63,11 @@ fn main() -> Result<(), Box<dyn std::error::Error>> {
   stays unknown, and if there was a fix, its ground shows too little.
 - **Keep pushing flow readings while the pump is off.** If the meter is zeroed or swapped, call
   `restart_meter`, before the drone is heard again if you can.
-- **Restart a meter that's still refused after a few seconds.** A garbled total may have been
-  believed, and nothing more is recorded until then. Restart from the first total that was refused,
-  and push them all again, as the sample station does.
+- **Restart a meter that's still refused after a few seconds.** One total that's too high is dropped
+  when the next true one comes, so the metered volume can fall. But a garbled first total, several
+  in a row, or one that's placed before the next comes is believed, and nothing more is recorded
+  until a restart. Restart from the first total that was refused, and push them all again, as the
+  sample station does. The false gain stays counted.
 - **Set `top_speed_m_per_s` to the fastest that the drone flies.** It's 10 by default.
 - **Volumes are whole microliters,** since a cell gets only about a milliliter.
 - **The map is as good as the positions.** Half-meter cells need an RTK fix: fixes that jitter by
@@ -111,6 +113,7 @@ the flight is ended, or when the record gets to a restarted meter's next reading
   wait for a fix after switching on, if the meter starts late and is only then restarted.
 - **If all the sensors stop with the pump off, and come back with the meter zeroed,** it's taken for
   a change of battery. Anything that was sprayed meanwhile isn't marked.
+- **A garbled total that's just the same as the one before the last** makes that time seem dry.
 
 ## What's proved, and what's tested
 
@@ -118,9 +121,10 @@ The proofs are about calls that return. None is about geometry in floating point
 
 **Proved**
 - **The volumes add up.** The field, outside and unknown volumes are never negative, and add up
-  exactly to the metered volume. The field's is the sum of its cells. The metered volume grows by
-  just what the meter gains in each accepted reading. Each pass's volumes add up too, and its field
-  and outside volumes are what it placed.
+  exactly to the metered volume. The field's is the sum of its cells. The metered volume changes by
+  just what the meter's total does in each accepted reading. It falls only when a later total drops
+  the last one, and by no more than that gained. Each pass's volumes add up too, and its field and
+  outside volumes are what it placed.
 - **The record is kept.** No call takes liquid or an unverified mark off a cell, and a refused
   reading changes nothing.
 - **Liquid is placed only with a fix,** between two positions in a row that both have one and are at
@@ -163,8 +167,8 @@ The proofs are about calls that return. None is about geometry in floating point
   strip gets its runs after any outage.
 - That the sample station follows a restarted clock, with no pass lost and no liquid counted twice.
 - Where passes end, and that runs cover the gaps.
-- That after one garbled reading, the rest of the flight comes out as it would have without it. A
-  garbled total may need `restart_meter`, and a wild time at a flight's start or end can leave the
-  field unverified. Both are open questions in NOTES.md.
+- That after one garbled reading, the rest of the flight comes out as it would have without it, and
+  that a dropped total leaves no trace. A garbled first total may need `restart_meter`, and a wild
+  time at a flight's start or end can leave the field unverified.
 - That garbled readings cause no panic. Indexes and sums are checked as the library runs, and a
   failed check would close the recorder.

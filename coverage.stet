@@ -34,6 +34,9 @@ Refusal is Shown {
   }
 }
 
+// An accepted flow reading's time, and what the meter had gained by then.
+data Gain { time: Millis, amount: Microliters }
+
 // The record of one job on one field, which may take many flights. Push each reading as it arrives,
 // call `poll` often, and call `end_flight` after each landing.
 pub type Recorder {
@@ -43,6 +46,8 @@ pub type Recorder {
   trail: Trail,
   // The meter's latest total.
   meter: Microliters? = none,
+  // What that total gained. It's none if the meter has been restarted or the flight ended since.
+  last_gain: Gain? = none,
   lookout: Lookout? = none,
   pass: Pass? = none,
   pass_count: Size = 0,
@@ -133,36 +138,64 @@ export fn Recorder.push_height(edit self, time_ms: Millis, meters: Height) fails
 
 // Records the flow meter's running total, in microliters. The job counts from the first one. Keep
 // pushing these while the pump is off, since a silent meter counts as an outage.
+//
+// A total that's below the last one takes its place, if it has a later time and is no lower than
+// the one before that, and the last one's liquid is still waiting to be placed.
 export fn Recorder.push_flow(edit self, time_ms: Millis, total_ul: Microliters) fails Refusal {
   // **No liquid is lost or invented.** Whatever its time, all that the meter gained is counted.
-  spec gain = total_ul - (old @meter else total_ul)
+  spec change = total_ul - (old @meter else total_ul)
+  spec is_correction = old @last_gain is some(last)
+    and -last.amount <= change < 0
+    and last.time < time_ms
+    and (old @timeline).is_last_flow_waiting()
+  spec gain = change + if is_correction { old @last_gain?.amount else 0 } else { 0 }
   claim succeeds
     == (0 <= gain <= @settings.max_meter_step_ul
-      and old @ground.ledger.metered + gain <= max_microliters)
+      and old @ground.ledger.metered + change <= max_microliters)
   claim if succeeds {
-    @meter == total_ul and @ground.ledger.metered == old @ground.ledger.metered + gain
+    @meter == total_ul and @ground.ledger.metered == old @ground.ledger.metered + change
+  }
+
+  claim if succeeds {
+    @last_gain is some(last) and last.time == time_ms and last.amount == gain
   }
 
   claim if fails { identical(self, old self) }
   claim identical(@ground.watch, old @ground.watch)
-  claim if succeeds { @timeline.follows_flow(old @timeline, time_ms, gain) }
+  claim if succeeds and not is_correction { @timeline.follows_flow(old @timeline, time_ms, gain) }
 
-  amount = total_ul - (@meter else total_ul)
+  step = total_ul - (@meter else total_ul)
+  dropped = if step < 0 { @droppable_gain(time_ms) } else { 0 }
+  amount = step + dropped
   if amount < 0 { fail :meter_went_back }
   if amount > @settings.max_meter_step_ul { fail :meter_jumped }
-  if amount > max_microliters - @ground.ledger.metered { fail :meter_overflow }
+  if step > max_microliters - @ground.ledger.metered { fail :meter_overflow }
+
+  if dropped > 0 {
+    @timeline.drop_last_flow(dropped)
+    @ground.retract(dropped)
+  }
 
   // The job's first total can't show that no liquid came before it, unless it's nothing.
   if @meter is none and total_ul > 0 { @timeline.restart_meter() }
   @meter = total_ul
+  @last_gain = Gain { time: time_ms, amount }
   @ground.receive(amount)
   @timeline.add_flow(time_ms, amount)
+}
+
+// The last total's gain, if a reading at this time may still show it to be garbled, or else
+// nothing.
+fn Recorder.droppable_gain(self, time: Millis) -> Microliters {
+  last = @last_gain else return 0
+  if last.time < time and @timeline.is_last_flow_waiting() { last.amount } else { 0 }
 }
 
 // Says that the meter now counts from this total, which is 0 if a change of battery has zeroed it.
 // Call it before the drone is heard again if you can, or a meter that's slow to start is an outage.
 export fn Recorder.restart_meter(edit self, total_ul: Microliters) {
   @meter = total_ul
+  @last_gain = none
   @timeline.restart_meter()
 }
 
@@ -254,6 +287,7 @@ export fn Recorder.end_flight(edit self) -> List<PassReport> {
   @end_pass(edit reports)
   @timeline = Timeline.new(@settings)
   @trail = Trail.new(@settings)
+  @last_gain = none
   reports
 }
 

@@ -181,7 +181,7 @@ test "the meter is followed across restarts and flights" {
   var recorder = Recorder.new(rectangle(10.0, 10.0), sprayer())
   recorder.push_flow(1000, 500)
   recorder.push_flow(1100, 600)
-  expect recorder.push_flow(1200, 599) fails :meter_went_back
+  expect recorder.push_flow(1200, 499) fails :meter_went_back
   _ = recorder.end_flight()
   recorder.push_flow(0, 620)
   recorder.restart_meter(0)
@@ -694,6 +694,9 @@ type Mishaps = List<Mishap> where it.size <= 12
 test "no run of bad readings loses the record or any liquid" (mishaps: Mishaps) {
   var drone = drone_over(horseshoe(), 10.0, 0.0, Settings { ..sprayer(), cell_m: 2.0 })
   var meter = 0, metered = 0
+
+  // The last total's time and gain, and whether its time was the flight's latest.
+  var last: (Int, Int, Bool)? = none, latest = copy drone.time
   for mishap in mishaps {
     match mishap {
       :time(time) => drone.time = min(time, 999_999_999_000_000)
@@ -705,9 +708,12 @@ test "no run of bad readings loses the record or any liquid" (mishaps: Mishaps) 
       :swerve(east, north) => drone.at += point(F64(east), F64(north)).scale(0.1)
       :restart => {
         drone.recorder.restart_meter(0)
-        (drone.meter, meter) = (0, 0)
+        (drone.meter, meter, last) = (0, 0, none)
       }
-      :land => drone.land()
+      :land => {
+        drone.land()
+        (last, latest) = (none, -1)
+      }
     }
 
     for _ in 0..5 {
@@ -715,12 +721,23 @@ test "no run of bad readings loses the record or any liquid" (mishaps: Mishaps) 
       drone.time += 400
       drone.meter += full_flow
       drone.push_motion() catch :too_late {}
-      is_refused = drone.meter < meter or drone.meter - meter > 500_000_000
+      var gain = drone.meter - meter
+      if gain < 0 and last is some((time, dropped, was_in_order)) and time < drone.time {
+        // It takes the last total's place, unless that one's time has been recorded. One that was
+        // out of order may be waiting even so.
+        timeline = drone.recorder.timeline
+        is_waiting =
+          not timeline.is_past(time) or (not was_in_order and timeline.is_last_flow_waiting())
+        if is_waiting { gain += dropped }
+      }
+
+      is_refused = gain < 0 or gain > 500_000_000
       if drone.outage != :no_flow and is_refused {
         expect drone.recorder.push_flow(drone.time, drone.meter) fails _
       } else if drone.outage != :no_flow {
         drone.recorder.push_flow(drone.time, drone.meter)
         (meter, metered) = (drone.meter, metered + drone.meter - meter)
+        (last, latest) = ((drone.time, gain, drone.time > latest), max(latest, drone.time))
       }
 
       drone.reports.append(drone.recorder.poll())
@@ -1865,7 +1882,9 @@ test "a job with totals that are too high comes out as if they had never come" (
       drone.suffer(upset)
       if i == 1 {
         drone.recorder.push_flow(drone.time + 100 - lead, drone.meter + excess)
-        drone.reports.append(drone.recorder.poll())
+
+        // A poll may place one that's stamped 3 s ago, and then it stands.
+        if lead < 3100 { drone.reports.append(drone.recorder.poll()) }
       }
 
       _ = drone.fly_leg(leg)

@@ -168,6 +168,12 @@ pub fn Ground.receive(edit self, amount: Microliters) {
   @ledger.receive(amount)
 }
 
+pub fn Ground.retract(edit self, amount: Microliters) {
+  require amount <= @ledger.unknown
+
+  @ledger.retract(amount)
+}
+
 // Puts a slice's liquid where it fell. If only the drone's path is known, it marks the ground
 // there. Returns the cells that it affected, some of them more than once.
 pub fn Ground.apply(edit self, slice: Slice) -> List<Size> {

@@ -47,6 +47,16 @@ pub fn Ledger.receive(edit self, amount: Microliters) {
   @unknown += amount
 }
 
+// Takes back an amount that was received by mistake, and hasn't been placed.
+pub fn Ledger.retract(edit self, amount: Microliters) {
+  require amount <= @unknown
+  claim @metered == old @metered - amount and @unknown == old @unknown - amount
+  claim @cells == old @cells
+
+  @metered -= amount
+  @unknown -= amount
+}
+
 // Moves an amount from the unknown location to the shares' cells.
 pub fn Ledger.place(edit self, amount: Microliters, shares: [Share]) {
   require amount <= @unknown

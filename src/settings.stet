@@ -49,8 +49,8 @@ pub data Settings {
   // positioning outage is unverified, so a close setting keeps the doubt small.
   top_speed_m_per_s: Speed = 10.0,
   // The most that the meter's total may gain in one reading. The default is 500 L, which is more
-  // than a tank. If a garbled total were accepted, the true ones after it would all seem to go
-  // back.
+  // than a tank. If a garbled total were accepted and placed, the true ones after it would all seem
+  // to go back.
   max_meter_step_ul: Microliters = 500_000_000,
 }
   where boom_width_m <= spray_width_m, "boom_width_m can't be more than spray_width_m",

@@ -56,6 +56,12 @@ fn Dose.is_wet(self) -> Bool { @amount > 0 or @is_disputed }
 
 fn Dose.may_have_missed(self, time: Int) -> Bool { @uncounted_until is some(end) and time <= end }
 
+// What a flow reading changed, apart from bringing its liquid.
+type Change = joined_mistimed | disputed_dose | made_dose(PumpState)
+
+// `was_pump_on` and `restarted_at`, as they were before a reading.
+data PumpState { was_pump_on: Bool, restarted_at: Int? }
+
 pub type Timeline {
   settings: Settings,
   // A position is none when the receiver says that it has no fix.
@@ -69,6 +75,8 @@ pub type Timeline {
   restarted_at: Int? = none,
   // Liquid from readings whose times were out of order, which joins the next dose.
   mistimed: Microliters = 0,
+  // What it would take to drop the last flow reading.
+  last_change: Change = :joined_mistimed,
   // The flight has been cut into slices up to here.
   pub readonly sliced_until: Int? = none,
 }
@@ -125,6 +133,7 @@ pub fn Timeline.add_flow(edit self, time: Millis, amount: Microliters) {
   claim @follows_flow(old self, time, amount)
 
   @flow_heard_at = time
+  @last_change = :joined_mistimed
   until = time + @settings.spray_delay_ms
   if @is_past(until) {
     @mistimed += amount
@@ -142,8 +151,12 @@ pub fn Timeline.add_flow(edit self, time: Millis, amount: Microliters) {
 
   if edit @doses.last() is some(last) and last.until >= until {
     @mistimed += amount
-    if amount > 0 and last.until > until { last.is_disputed = true }
+    if amount > 0 and last.until > until and not last.is_disputed {
+      last.is_disputed = true
+      @last_change = :disputed_dose
+    }
   } else {
+    @last_change = :made_dose(PumpState { was_pump_on: @was_pump_on, restarted_at: @restarted_at })
     @doses.push(Dose {
       until,
       amount: amount + @mistimed,
@@ -157,6 +170,28 @@ pub fn Timeline.add_flow(edit self, time: Millis, amount: Microliters) {
     @was_pump_on = amount + @mistimed > 0
     (@mistimed, @restarted_at) = (0, none)
   }
+}
+
+// Whether the last flow reading's liquid hasn't been put in a slice yet.
+pub fn Timeline.is_last_flow_waiting(self) -> Bool {
+  @last_change is not :made_dose(_) or not @doses.is_empty()
+}
+
+// Takes back the last flow reading, which brought this much liquid.
+pub fn Timeline.drop_last_flow(edit self, amount: Microliters) {
+  require @is_last_flow_waiting()
+  claim @waiting() == (old self).waiting() - amount
+
+  match replace(edit @last_change, :joined_mistimed) {
+    :joined_mistimed => {}
+    :disputed_dose => if edit @doses.last() is some(last) { last.is_disputed = false }
+    :made_dose(before) => {
+      @mistimed += (@doses.pop() else panic("it's waiting")).amount
+      (@was_pump_on, @restarted_at) = (before.was_pump_on, before.restarted_at)
+    }
+  }
+
+  @mistimed -= amount
 }
 
 pub fn Timeline.restart_meter(edit self) { @restarted_at = @latest_motion() }

@@ -118,7 +118,7 @@ fn Outcome.expect_unharmed(self, from: Int, to: Int) {
 
 fn expect_recovery(bad: BadReading) {
   found = fly(bad)
-  if bad.garble is :total(total) and (bad.tick == 0 or total > true_readings(bad.tick).total) {
+  if bad.garble is :total(_) and bad.tick == 0 {
     expect found.refused.size <= 5
   } else {
     expect found.refused.is_empty()
@@ -147,17 +147,15 @@ test "the map recovers from a bad time, even before anything has been placed" {
   expect_recovery(BadReading { tick, garble: each(garbles) })
 }
 
-test "the map recovers from a bad total, if the station restarts a meter that stays refused" {
+test "the map recovers from a bad total, and from a bad first one if the meter is restarted" {
   total = each(0, 7_000_000 + 30_000 * 203, 400_000_000, 0xffff_ffff)
   expect_recovery(BadReading { tick: each(0, 1, 200, 400), garble: :total(total) })
 }
 
-// This is an open question in NOTES.md.
-test "without a restart, a believable total that's too high holds up the meter until it's passed" {
+test "a believable total that's too high needs no restart" {
   bad = BadReading { tick: 100, garble: :total(true_readings(200).total) }
   found = fly(bad, is_watchful: false)
-  expect found.refused == List.filled_by(99, i => 101 + i)
-  expect found.recorder.volumes().metered_ul == last_tick * 30_000
+  expect found.refused.is_empty() and found.recorder.volumes() == fly(none).recorder.volumes()
   found.expect_unharmed(0, 98)
-  found.expect_unharmed(202, 400)
+  found.expect_unharmed(102, 400)
 }

@@ -150,7 +150,7 @@ impl Station {
         Ok(passes)
     }
 
-    /// A meter stays refused if it was zeroed, or if a garbled total was believed. It's restarted
+    /// A meter stays refused if it was zeroed, or if garbled totals were believed. It's restarted
     /// from the first total that was refused, so that the liquid since then isn't lost.
     fn restart_stuck_meter(&mut self) -> Result<(), stet::CallError> {
         let [(first_ms, first_ul), .., (last_ms, _)] = self.refused[..] else { return Ok(()) };

@@ -27,6 +27,14 @@ fn survey_with(change: impl Fn(i64, i64) -> i64) -> Survey {
 #[test]
 fn one_total_that_is_too_high_does_not_cost_the_rest_of_the_job() {
     let survey = survey_with(|time, total| if time == 10_000 { total + 30_000_000 } else { total });
+    assert_eq!((survey.volumes.metered_ul, survey.covered_m2), (12_000_000, 2400.0));
+}
+
+#[test]
+fn two_in_a_row_that_are_too_high_do_not_cost_the_rest_of_the_job() {
+    let is_garbled = |time| time == 10_000 || time == 10_100;
+    let survey =
+        survey_with(|time, total| if is_garbled(time) { total + 30_000_000 } else { total });
     assert!(survey.covered_m2 >= 2385.0, "{} m2", survey.covered_m2);
 }
 
