@@ -1942,3 +1942,44 @@ test "a total stands once it's placed, its flight is ended or the meter is resta
   expect drone.recorder.push_flow(drone.time + 100, 1_499_999) fails :meter_went_back
   expect drone.recorder.volumes().metered_ul == 1_500_000
 }
+
+// Pushes those of the drone's position, heading, height and total that are chosen, with this time.
+fn Drone.push_stamped(edit self, time: Millis, sensors: [Bool; 4]) {
+  readings: List<Reading> = [
+    :position(place(@at.x, @at.y)),
+    :heading(@heading),
+    :height(@height),
+    :total(@meter),
+  ]
+  for i, reading in readings {
+    if sensors[i] {
+      @recorder.push(time, reading) catch :too_late {}
+    }
+
+    @reports.append(@recorder.poll())
+  }
+}
+
+const flow_alone = [false, false, false, true]
+const all_four = [true; 4]
+const hour_ms = 3_600_000
+
+test "a last packet that's stamped an hour late marks nothing" {
+  var drone = drone_over(rectangle(240.0, 100.0), 3.0, 0.0)
+  drone.fly_to(3.0, 100.0)
+  drone.meter += full_flow
+  drone.push_stamped(drone.time + hour_ms, each(flow_alone, all_four))
+  drone.land()
+  survey = drone.recorder.survey()
+  expect (survey.covered_m2, survey.unverified_m2) == (600.0, 0.0)
+  expect (survey.volumes.metered_ul, survey.volumes.unknown_ul) == (3_015_000, 15_000)
+}
+
+test "a last total that comes 10 s late is a loss of the radio" {
+  var drone = drone_over(rectangle(240.0, 100.0), 3.0, 0.0)
+  drone.fly_to(3.0, 50.0)
+  drone.fly_in(:no_radio, 3.0, 100.0)
+  drone.push_stamped(drone.time, flow_alone)
+  drone.land()
+  expect drone.spot(3.2, 75.0).coverage == :unverified
+}
