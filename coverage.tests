@@ -1983,3 +1983,109 @@ test "a last total that comes 10 s late is a loss of the radio" {
   drone.land()
   expect drone.spot(3.2, 75.0).coverage == :unverified
 }
+
+// No flight of three legs lasts a minute, so this is over 30 minutes from all of its readings.
+type WildShift = Int where 1_860_000 <= it <= 1_000_000_000
+
+// A wild packet comes before the first or second reading, before one of three legs, or last of all.
+type Slot = Int where 0 <= it <= 5
+
+test "a flight with a packet whose time is wild comes out as if that had never come" (
+  legs: [(Leg, Outage?); 3],
+  meter: Meter,
+  slot: Slot,
+  sensors: [Bool; 4],
+  shift: WildShift,
+  is_early: Bool,
+  has_gain: Bool,
+) {
+  // In mid-flight, or with the meter silent, a gain rightly casts doubt on the path.
+  gain = if has_gain and sensors[3] and slot is 0 | 5 and meter == :works { full_flow } else { 0 }
+  start = 2_000_000_000
+  wild = if is_early { start - shift } else { start + shift }
+  settings = Settings { ..sprayer(), cell_m: 2.0 }
+  var drones = List.filled(2, drone_over(rectangle(60.0, 60.0), 30.0, 30.0, settings))
+  for i, edit drone in drones {
+    drone.land()
+    drone.time = start
+    for part in 0..=5 {
+      if i == 1 and part == slot {
+        drone.meter += gain
+        drone.push_stamped(
+          wild,
+          if drone.recorder.meter == drone.meter - gain { sensors } else { no_flow(sensors) },
+        )
+      }
+
+      drone.is_meter_silent = meter.is_silent(part - 2)
+      if part == 0 {
+        drone.tick(0)
+      } else if part == 1 {
+        _ = drone.hover(35)
+      } else if legs.get(part - 2) is some((leg, outage)) {
+        drone.outage = outage
+        _ = drone.fly_leg(leg)
+        drone.outage = none
+        if part == 4 { drone.tick(0) }
+      }
+    }
+  }
+
+  if gain == 0 { expect drones[0].agrees_with(drones[1]) }
+  for edit drone in drones { drone.land() }
+  (plain, garbled) = (drones[0].recorder.survey(), drones[1].recorder.survey())
+  expect Survey { ..garbled, volumes: plain.volumes } == plain
+  expect garbled.volumes.unknown_ul == plain.volumes.unknown_ul + gain
+  expect drones[0].reports == drones[1].reports
+}
+
+// A total isn't sent with a wild time if it would bring the gain of a silence with it.
+fn no_flow(sensors: [Bool; 4]) -> [Bool; 4] { [sensors[0], sensors[1], sensors[2], false] }
+
+test "a silence is a loss of the radio if it's up to 30 minutes, or has two times on either side" {
+  (silence, count, expected) = each(
+    (1_800_000, 1, Coverage.unverified),
+    (1_800_001, 1, :too_little),
+    (hour_ms, 2, :unverified),
+  )
+
+  // The lone packets are the flight's first or its last.
+  var drone = drone_over(rectangle(240.0, 100.0), 3.0, 0.0)
+  drone.land()
+  for ticks in each([count, 50], [50, count]) {
+    drone.meter += full_flow
+    drone.time += silence - 100
+    _ = drone.hover(ticks)
+  }
+
+  drone.land()
+  expect drone.spot(200.0, 50.0).coverage == expected
+}
+
+test "a flight that carries on after an hour's rest loses none of its readings" {
+  var drone = drone_over(rectangle(12.0, 100.0), 3.0, 0.0)
+  drone.fly_to(3.0, 100.0)
+  drone.time += hour_ms
+  if each(false, true) {
+    drone.tick(0)
+    drone.recorder.restart_meter(0)
+    drone.meter = 0
+  }
+
+  drone.spray_again(9.0, 100.0, 0.0)
+  survey = drone.recorder.survey()
+  expect (survey.covered_m2, survey.volumes.unknown_ul) == (1200.0, 0)
+}
+
+test "a gain with a wild time still counts for the outage that it came in" {
+  var drone = drone_over(rectangle(6.0, 100.0), 3.0, 0.0)
+  drone.time = 2 * hour_ms
+  drone.fly_to(3.0, 40.0, 0)
+  drone.is_meter_silent = true
+  drone.fly_in(:no_fix, 3.0, 44.0)
+  drone.push_stamped(drone.time + each(-hour_ms, hour_ms), flow_alone)
+  drone.is_meter_silent = false
+  _ = drone.hover(each(0, 10))
+  drone.land()
+  expect drone.coverages(3.2, [42.0, 60.0]) == [:unverified, :too_little]
+}

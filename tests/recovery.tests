@@ -21,7 +21,7 @@ type Garble =
 
 // The drone sprays one lane of 400 m, and moves a meter in each tick.
 const last_tick = 400
-const start_ms = 1_000_000
+const start_ms = 3_000_000
 
 type Tick = Int where 0 <= it <= 400
 
@@ -125,8 +125,10 @@ fn expect_recovery(bad: BadReading) {
     expect bad.tick == last_tick or found.recorder.volumes().metered_ul == last_tick * 30_000
   }
 
-  // This can't be told from a long loss of the radio, and is an open question in NOTES.md.
-  if bad.garble is :wild_time(:flow, _) and bad.tick is 0 | 400 { return }
+  // Within 30 minutes of the flight, this can't be told from a loss of the radio.
+  if bad.garble is :wild_time(:flow, time) and bad.tick is 0 | 400 {
+    if start_ms - 1_800_000 <= time <= start_ms + 200 * last_tick + 1_800_000 { return }
+  }
 
   // A time that's 5 s out is 25 m out, and an outage that long reaches as far again.
   found.expect_unharmed(0, bad.tick - 55)
@@ -139,6 +141,8 @@ test "the map recovers from a bad time, even before anything has been placed" {
   (tick, sensor) = (each(0, 1, 10, 200, 399, 400), each(Sensor.all))
   garbles: List<Garble> = [
     :wild_time(sensor, 0),
+    :wild_time(sensor, 2_000_000),
+    :wild_time(sensor, 4_000_000),
     :wild_time(sensor, 9_000_000),
     :wrong_time(sensor, -4000),
     :wrong_time(sensor, 2500),
