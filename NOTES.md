@@ -1,14 +1,12 @@
 # Notes
 
 ## Open questions about the spec
-1. **Should a wild time at a flight's start or end count?** On its first or last flow reading, with
-   the pump on, it looks just like a long loss of the radio. So does one on a last packet that has
-   two of a position, a heading and a height, even with the pump off. It's treated as one, and can
-   leave the whole field unverified. Volumes and known rates are kept.
+None.
 
 ## Rules that must always hold
 1. **No liquid is lost or invented.** Every milliliter that the meter counts is in the field,
-   outside it or at an unknown location, and the three add up exactly.
+   outside it or at an unknown location, and the three add up exactly. No liquid or mark is ever
+   taken off a cell.
 2. **Ground that's sprayed in a positioning outage is never shown as covered,** whatever path the
    drone takes within the top speed, and whatever is flown before or after.
 3. **A suggested run never leaves the field.**
@@ -47,6 +45,10 @@ The settings and their defaults are in src/settings.stet.
   nothing.
 - If a flow reading has a gain and an earlier time than the one before it, either time may be the
   bad one. So the time up to each is treated as wet, even if the one before had no gain.
+- Readings that share one time, over 30 minutes from all the others of their flight, don't make it
+  longer and begin no outage, whichever sensors they're from. That goes for each such time, if there
+  are several. Their gain is unknown, and is otherwise treated as one whose time is out of order. A
+  shorter silence is a loss of the radio, and so is one with two times on either side.
 - Flying over unverified ground doesn't clear it. Liquid that's placed there still counts, so it can
   come to have too much, and runs stop being suggested once it has enough.
 - Liquid that's still waiting for other readings counts as unknown. So does what the meter gains

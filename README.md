@@ -94,6 +94,9 @@ shown as too much if that's known. NOTES.md has the exact rule, and these are it
   about 42 m wide at the default of 10 m/s, and 17 m wide at 5 m/s.
 - **Nothing can be known of a flight with no fix at all, or after every reading has stopped for
   good.** No ground is marked for either, even if the pump was on.
+- **A wrong time at a flight's start or end can look like a loss of the radio,** and leave the whole
+  field unverified. That's so if it's within 30 minutes of another reading, even another wrong one.
+  Readings that share one time further off than that mark nothing, even if their time was right.
 - **The map trails the drone** by `max_delay_ms` and up to twice `max_gap_ms`, which is 3 to 4 s.
   Until it catches up or the flight is ended, it shows that ground as it was before. It gets no
   liquid while the meter is silent or only one sensor is heard, but it still shows outages.
@@ -168,7 +171,7 @@ The proofs are about calls that return. None is about geometry in floating point
 - That the sample station follows a restarted clock, with no pass lost and no liquid counted twice.
 - Where passes end, and that runs cover the gaps.
 - That after one garbled reading, the rest of the flight comes out as it would have without it, and
-  that a dropped total leaves no trace. A garbled first total may need `restart_meter`, and a wild
-  time at a flight's start or end can leave the field unverified.
+  that a dropped total or a packet with a wild time leaves no trace but the latter's gain. A garbled
+  first total, and a wrong time at a flight's start or end, have the limits that are given above.
 - That garbled readings cause no panic. Indexes and sums are checked as the library runs, and a
   failed check would close the recorder.

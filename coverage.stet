@@ -11,6 +11,7 @@ import ./src/plane { Point }
 import ./src/reach { Fix }
 import ./src/regions { Axis }
 import ./src/runs { Run }
+import ./src/screen { Screen }
 import ./src/settings { Settings }
 import ./src/timeline { Slice, Timeline }
 import ./src/track { Millis }
@@ -42,6 +43,7 @@ data Gain { time: Millis, amount: Microliters }
 pub type Recorder {
   settings: Settings,
   ground: Ground,
+  screen: Screen = Screen.new(),
   timeline: Timeline,
   trail: Trail,
   // The meter's latest total.
@@ -117,7 +119,8 @@ export fn Recorder.push_position(edit self, time_ms: Millis, place: Place?) fail
   claim fails == (old @timeline).is_past(time_ms) and (succeeds or identical(self, old self))
 
   if @timeline.is_past(time_ms) { fail :too_late }
-  @timeline.add_position(time_ms, place.map(known => @ground.grid.plane.point_of(known)))
+  at = place.map(known => @ground.grid.plane.point_of(known))
+  @screen.push(edit @timeline, time_ms, :position(at))
 }
 
 // Records where the drone's nose pointed, in degrees clockwise from true north.
@@ -125,7 +128,7 @@ export fn Recorder.push_heading(edit self, time_ms: Millis, degrees: Degrees) fa
   claim fails == (old @timeline).is_past(time_ms) and (succeeds or identical(self, old self))
 
   if @timeline.is_past(time_ms) { fail :too_late }
-  @timeline.add_heading(time_ms, degrees)
+  @screen.push(edit @timeline, time_ms, :heading(degrees))
 }
 
 // Records the nozzles' height above the ground.
@@ -133,7 +136,7 @@ export fn Recorder.push_height(edit self, time_ms: Millis, meters: Height) fails
   claim fails == (old @timeline).is_past(time_ms) and (succeeds or identical(self, old self))
 
   if @timeline.is_past(time_ms) { fail :too_late }
-  @timeline.add_height(time_ms, meters)
+  @screen.push(edit @timeline, time_ms, :height(meters))
 }
 
 // Records the flow meter's running total, in microliters. The job counts from the first one. Keep
@@ -147,7 +150,7 @@ export fn Recorder.push_flow(edit self, time_ms: Millis, total_ul: Microliters) 
   spec is_correction = old @last_gain is some(last)
     and -last.amount <= change < 0
     and last.time < time_ms
-    and (old @timeline).is_last_flow_waiting()
+    and ((old @screen).holds_flow() or (old @timeline).is_last_flow_waiting())
   spec gain = change + if is_correction { old @last_gain?.amount else 0 } else { 0 }
   claim succeeds
     == (0 <= gain <= @settings.max_meter_step_ul
@@ -162,7 +165,9 @@ export fn Recorder.push_flow(edit self, time_ms: Millis, total_ul: Microliters) 
 
   claim if fails { identical(self, old self) }
   claim identical(@ground.watch, old @ground.watch)
-  claim if succeeds and not is_correction { @timeline.follows_flow(old @timeline, time_ms, gain) }
+  claim if succeeds and not is_correction and (old @screen).lets_through(time_ms) {
+    @timeline.follows_flow(old @timeline, time_ms, gain)
+  }
 
   step = total_ul - (@meter else total_ul)
   dropped = if step < 0 { @droppable_gain(time_ms) } else { 0 }
@@ -172,23 +177,24 @@ export fn Recorder.push_flow(edit self, time_ms: Millis, total_ul: Microliters) 
   if step > max_microliters - @ground.ledger.metered { fail :meter_overflow }
 
   if dropped > 0 {
-    @timeline.drop_last_flow(dropped)
+    @screen.drop_last_flow(edit @timeline, dropped)
     @ground.retract(dropped)
   }
 
   // The job's first total can't show that no liquid came before it, unless it's nothing.
-  if @meter is none and total_ul > 0 { @timeline.restart_meter() }
+  if @meter is none and total_ul > 0 { @screen.restart_meter(edit @timeline) }
   @meter = total_ul
   @last_gain = Gain { time: time_ms, amount }
   @ground.receive(amount)
-  @timeline.add_flow(time_ms, amount)
+  @screen.push(edit @timeline, time_ms, :flow(amount))
 }
 
 // The last total's gain, if a reading at this time may still show it to be garbled, or else
 // nothing.
 fn Recorder.droppable_gain(self, time: Millis) -> Microliters {
   last = @last_gain else return 0
-  if last.time < time and @timeline.is_last_flow_waiting() { last.amount } else { 0 }
+  is_waiting = @screen.holds_flow() or @timeline.is_last_flow_waiting()
+  if last.time < time and is_waiting { last.amount } else { 0 }
 }
 
 // Says that the meter now counts from this total, which is 0 if a change of battery has zeroed it.
@@ -196,7 +202,7 @@ fn Recorder.droppable_gain(self, time: Millis) -> Microliters {
 export fn Recorder.restart_meter(edit self, total_ul: Microliters) {
   @meter = total_ul
   @last_gain = none
-  @timeline.restart_meter()
+  @screen.restart_meter(edit @timeline)
 }
 
 // A finished pass. It ends when the pump stops or the drone turns.
@@ -281,10 +287,12 @@ export fn Recorder.end_flight(edit self) -> List<PassReport> {
 
   @lookout = none
   @ground.suspect(none)
+  @screen.release(edit @timeline)
   @timeline.end_flight()
   var reports = @record_until(Int.max_value())
   @end_outage(none)
   @end_pass(edit reports)
+  @screen = Screen.new()
   @timeline = Timeline.new(@settings)
   @trail = Trail.new(@settings)
   @last_gain = none

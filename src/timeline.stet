@@ -5,7 +5,10 @@ import ./ledger { Microliters, split }
 import ./plane { Point }
 import ./settings { Settings }
 import ./sweep { Pose, turn_between }
-import ./track { Millis, Sample, Track }
+import ./track { Millis, Sample, Track, max_millis }
+
+// A position is none when the receiver has no fix, and a flow is what the meter has gained.
+pub type Reading = position(Point?) | heading(F64) | height(F64) | flow(Microliters)
 
 // A short stretch of the flight, in which no sensor gave a reading.
 pub data Slice {
@@ -113,6 +116,15 @@ pub fn Timeline.new(settings: Settings) -> Timeline { Timeline { settings } }
 // Whether a position, a heading or a height would come too late to be used.
 pub fn Timeline.is_past(self, time: Int) -> Bool { @sliced_until is some(until) and time <= until }
 
+pub fn Timeline.add(edit self, time: Millis, reading: Reading) {
+  match reading {
+    :position(at) => @add_position(time, at)
+    :heading(degrees) => @add_heading(time, degrees)
+    :height(meters) => @add_height(time, meters)
+    :flow(amount) => @add_flow(time, amount)
+  }
+}
+
 pub fn Timeline.add_position(edit self, time: Millis, at: Point?) { @positions.add(time, at) }
 pub fn Timeline.add_heading(edit self, time: Millis, degrees: F64) { @headings.add(time, degrees) }
 pub fn Timeline.add_height(edit self, time: Millis, meters: F64) { @heights.add(time, meters) }
@@ -170,6 +182,15 @@ pub fn Timeline.add_flow(edit self, time: Millis, amount: Microliters) {
     @was_pump_on = amount + @mistimed > 0
     (@mistimed, @restarted_at) = (0, none)
   }
+}
+
+// Adds the liquid of a reading whose time is wild.
+pub fn Timeline.add_untimed_flow(edit self, amount: Microliters) {
+  @mistimed += amount
+  @last_change = :joined_mistimed
+
+  // If nothing has come since a restart, it was only just now, and there's no telling when that is.
+  if @restarted_at == @latest_motion() { @restarted_at = max_millis }
 }
 
 // Whether the last flow reading's liquid hasn't been put in a slice yet.

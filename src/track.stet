@@ -1,7 +1,9 @@
 // One sensor's recent readings, in order of time however they arrived.
 
+pub const max_millis = 1_000_000_000_000_000
+
 // Milliseconds on the clock that all the sensors share. It may count from boot or from 1970.
-pub type Millis = Int where 0 <= it <= 1_000_000_000_000_000
+pub type Millis = Int where 0 <= it <= max_millis
 
 pub data Sample<T: Plain> { time: Int, value: T }
 
