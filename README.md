@@ -126,7 +126,8 @@ The proofs are about calls that return. None is about geometry in floating point
 - **The volumes add up.** The field, outside and unknown volumes are never negative, and add up
   exactly to the metered volume. The field's is the sum of its cells. The metered volume changes by
   just what the meter's total does in each accepted reading. It falls only when a later total drops
-  the last one, and by no more than that gained. Each pass's volumes add up too, and its field and
+  the last one, and by no more than that gained. That this happens just while the dropped liquid is
+  waiting is only tested. Each pass's volumes add up too, and its field and
   outside volumes are what it placed.
 - **The record is kept.** No call takes liquid or an unverified mark off a cell, and a refused
   reading changes nothing.
@@ -136,8 +137,10 @@ The proofs are about calls that return. None is about geometry in floating point
   in order, each moment at which that liquid landed with no fix gets a reach that allows for it, and
   all of that reach's cells are marked. Until then, from the `poll` that gets to that moment, no
   cell in the reach so far is covered. Three jobs are only tested: finding a reach's cells, giving
-  it the right fixes and width, and noticing the outage if a fix jumps, or if the meter is
-  restarted, gives a bad time or is silent at a flight's start or end.
+  it the right fixes and width, and noticing the outage if a fix jumps or is out of reach, or if the
+  meter is restarted, gives a bad time or total, or is silent at a flight's start or end. That last
+  job includes a total that comes while a reading is held back in case its time is wild, as a
+  flight's first readings are, and the first after a silence of over 30 minutes.
 - **A cell's coverage is exact.** It has too much just when its known amount is over the job's
   limit, whatever doubt it's in. Otherwise it's unverified just when it's marked or in reach of an
   outage that has been noticed but not yet marked, and covered just when it's neither and has

@@ -62,8 +62,8 @@ pub type Recorder {
   // **No liquid is lost or invented.** Only a flow reading changes the total.
   claim every method except [push_flow] { @ground.ledger.metered == old @ground.ledger.metered }
   claim every method { @ground.grid.boundary == old @ground.grid.boundary }
-  // The liquid that's waiting in the timeline is counted as unknown, so it's there to be placed.
-  claim @timeline.waiting() <= @ground.ledger.unknown
+  // The liquid that's waiting is counted as unknown, so it's there to be placed.
+  claim @screen.waiting() + @timeline.waiting() <= @ground.ledger.unknown
   // The watch is never ahead of the timeline, so each slice that it gets is later than the last.
   claim @ground.watch.ends_by(@timeline.sliced_until)
   // **A bad reading never costs me the job's record.** No call takes liquid or a mark off a cell.
@@ -77,10 +77,12 @@ pub type Recorder {
 
   // Only the calls that return reports place liquid or take it from a pass.
   claim every pub method except [poll, end_flight] { @unreported([]) == (old self).unreported([]) }
-  // A reading only joins the timeline, and only the meter's can change when the pump was on.
+  // A reading only joins the timeline, and only the meter's can change when the pump was on. One of
+  // those that was held back joins it with the next reading.
   claim every pub method except [push_flow, poll, end_flight] {
     identical(@ground, old @ground)
-      and every time: Int { @timeline.is_wet_at(time) == (old @timeline).is_wet_at(time) }
+      and ((old @screen).holds_flow()
+        or every time: Int { @timeline.is_wet_at(time) == (old @timeline).is_wet_at(time) })
   }
 
 // Whether liquid may have landed with no fix in the millisecond from this time, in an outage that
@@ -287,12 +289,11 @@ export fn Recorder.end_flight(edit self) -> List<PassReport> {
 
   @lookout = none
   @ground.suspect(none)
-  @screen.release(edit @timeline)
+  @screen.end_flight(edit @timeline)
   @timeline.end_flight()
   var reports = @record_until(Int.max_value())
   @end_outage(none)
   @end_pass(edit reports)
-  @screen = Screen.new()
   @timeline = Timeline.new(@settings)
   @trail = Trail.new(@settings)
   @last_gain = none
@@ -310,7 +311,8 @@ fn Recorder.record_until(edit self, time: Int) -> List<PassReport> {
   var reports = List<PassReport>()
   slices = @timeline.take_slices(time)
   for i, unvetted in slices {
-    invariant @timeline.waiting() + slices[i..].sum(each => each.amount) <= @ground.ledger.unknown
+    invariant @screen.waiting() + @timeline.waiting() + slices[i..].sum(each => each.amount)
+      <= @ground.ledger.unknown
     invariant i == slices.size or @ground.watch.ends_by(slices[i].from)
     invariant @ground.marked.size >= old @ground.marked.size
     invariant every moment: Int {
@@ -336,7 +338,7 @@ fn Recorder.record_until(edit self, time: Int) -> List<PassReport> {
 }
 
 fn Recorder.record(edit self, slice: Slice) {
-  proved require @timeline.waiting() + slice.amount <= @ground.ledger.unknown
+  proved require @screen.waiting() + @timeline.waiting() + slice.amount <= @ground.ledger.unknown
   proved require slice.from < slice.to and @timeline.is_past(slice.to)
   proved require @ground.watch.ends_by(slice.from)
   proved require slice.path is none or not @ground.watch.is_blind()

@@ -11,13 +11,15 @@ const wild_ms = 30 * 60 * 1000
 // A restart of the meter keeps its place among the readings, so it's held with them.
 pub type Event = reading(Millis, Reading) | restart
 
-fn Event.gain(self) -> Microliters? {
-  if self is :reading(_, :flow(amount)) { amount } else { none }
+fn Event.is_flow(self) -> Bool { self is :reading(_, :flow(_)) }
+
+fn Event.amount(self) -> Microliters {
+  if self is :reading(_, :flow(amount)) { amount } else { 0 }
 }
 
 pub type Screen {
   // The flight's first and last times, not counting any that has no other near it.
-  span: (Int, Int)? = none,
+  span: (Millis, Millis)? = none,
   lone_times: List<Millis> = [],
   held: List<Event> = [],
 }
@@ -25,9 +27,9 @@ pub type Screen {
 pub fn Screen.new() -> Screen { Screen {} }
 
 // The liquid in the readings that are held.
-pub spec fn Screen.waiting(self) -> Int { @held.sum(event => event.gain() else 0) }
+pub spec fn Screen.waiting(self) -> Int { @held.sum(event => event.amount()) }
 
-pub fn Screen.holds_flow(self) -> Bool { @held.any(event => event.gain() is not none) }
+pub fn Screen.holds_flow(self) -> Bool { @held.any(event => event.is_flow()) }
 
 fn Screen.is_near_span(self, time: Millis) -> Bool {
   @span is some((first, last)) and first - wild_ms <= time <= last + wild_ms
@@ -37,6 +39,18 @@ fn Screen.is_near_span(self, time: Millis) -> Bool {
 pub fn Screen.lets_through(self, time: Millis) -> Bool { @held.is_empty() and @is_near_span(time) }
 
 pub fn Screen.push(edit self, edit timeline: Timeline, time: Millis, reading: Reading) {
+  // **No liquid is lost or invented.**
+  spec amount = if reading is :flow(gain) { gain } else { 0 }
+  claim @waiting() + timeline.waiting() == (old self).waiting() + (old timeline).waiting() + amount
+  claim timeline.sliced_until == (old timeline).sliced_until
+  claim if reading is not :flow(_) and not (old self).holds_flow() {
+    timeline.has_doses_of(old timeline)
+  }
+
+  claim if reading is :flow(_) and (old self).lets_through(time) {
+    timeline.follows_flow(old timeline, time, amount)
+  }
+
   if @lets_through(time) {
     @admit(edit timeline, time, reading)
     return
@@ -57,17 +71,34 @@ pub fn Screen.restart_meter(edit self, edit timeline: Timeline) {
 
 // Takes back the last flow reading, which brought this much liquid.
 pub fn Screen.drop_last_flow(edit self, edit timeline: Timeline, amount: Microliters) {
-  if @held.find_last_where(event => event.gain() is not none) is some(at) {
-    if @held[at].gain() != amount { panic("it's the reading that came last") }
+  claim @waiting() + timeline.waiting() == (old self).waiting() + (old timeline).waiting() - amount
+
+  if @held.find_last_where(event => event.is_flow()) is some(at) {
+    if @held[at].amount() != amount { panic("it's the reading that came last") }
     _ = @held.remove(at)
   } else {
     timeline.drop_last_flow(amount)
   }
 }
 
+// Starts afresh. What's still held has a wild time, so the timeline only gets its liquid.
+pub fn Screen.end_flight(edit self, edit timeline: Timeline) {
+  timeline.add_untimed_flow(@held.sum(event => event.amount()))
+  self = Screen.new()
+}
+
 // Gives the timeline what's held. Of a reading whose time is still wild, it only gets the liquid.
-pub fn Screen.release(edit self, edit timeline: Timeline) {
-  for event in replace(edit @held, []) {
+fn Screen.release(edit self, edit timeline: Timeline) {
+  claim @held.is_empty() and timeline.waiting() == (old self).waiting() + (old timeline).waiting()
+  claim timeline.sliced_until == (old timeline).sliced_until
+  claim if not (old self).holds_flow() { timeline.has_doses_of(old timeline) }
+
+  events = replace(edit @held, [])
+  for i, event in events {
+    invariant timeline.waiting()
+      == (old timeline).waiting() + events[..i].sum(each => each.amount())
+    invariant (old self).holds_flow() or timeline.has_doses_of(old timeline)
+
     match event {
       :restart => timeline.restart_meter()
       :reading(time, reading) if @is_near_span(time) => @admit(edit timeline, time, reading)

@@ -8,7 +8,7 @@ fn sliced(minutes: [Int]) -> List<Int> {
     screen.push(edit timeline, minute * 60_000, :flow(10.pow(i)))
   }
 
-  screen.release(edit timeline)
+  screen.end_flight(edit timeline)
   timeline.take_slices(Int.max_value()).map(slice => slice.amount)
 }
 

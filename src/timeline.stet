@@ -111,6 +111,8 @@ pub spec fn Timeline.is_blind_at(self, time: Int) -> Bool {
   @is_wet_at(time) and not had_fix(@positions.samples, time, time + 1, @settings.max_gap_ms)
 }
 
+pub spec fn Timeline.has_doses_of(self, other: Timeline) -> Bool { identical(@doses, other.doses) }
+
 pub fn Timeline.new(settings: Settings) -> Timeline { Timeline { settings } }
 
 // Whether a position, a heading or a height would come too late to be used.
@@ -202,6 +204,13 @@ pub fn Timeline.is_last_flow_waiting(self) -> Bool {
 pub fn Timeline.drop_last_flow(edit self, amount: Microliters) {
   require @is_last_flow_waiting()
   claim @waiting() == (old self).waiting() - amount
+
+  // Only the last dose can turn out to have been dry.
+  claim every time: Int {
+    if (old self).is_wet_at(time) {
+      @is_wet_at(time) or (old self).is_wet_in(old @doses.size - 1, time)
+    }
+  }
 
   match replace(edit @last_change, :joined_mistimed) {
     :joined_mistimed => {}

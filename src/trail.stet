@@ -24,6 +24,7 @@ pub fn Trail.vet(edit self, grid: Grid, slice: Slice) -> Slice {
   // It can only take a path away, and the spray with it.
   claim result.from == slice.from and result.to == slice.to and result.amount == slice.amount
   claim result.is_wet == slice.is_wet and result.is_unmetered == slice.is_unmetered
+  claim result.is_meter_dead == slice.is_meter_dead
   claim (result.path is none and result.spray is none) or identical(result, slice)
 
   (first, last) = slice.fixes
