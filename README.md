@@ -141,6 +141,8 @@ The proofs are about calls that return. None is about geometry in floating point
   meter is restarted, gives a bad time or total, or is silent at a flight's start or end. That last
   job includes a total that comes while a reading is held back in case its time is wild, as a
   flight's first readings are, and the first after a silence of over 30 minutes.
+- **Each flight starts afresh.** `end_flight` leaves no reading, fix or search for outages behind to
+  hide an outage in the next.
 - **A cell's coverage is exact.** It has too much just when its known amount is over the job's
   limit, whatever doubt it's in. Otherwise it's unverified just when it's marked or in reach of an
   outage that has been noticed but not yet marked, and covered just when it's neither and has

@@ -287,6 +287,19 @@ export fn Recorder.end_flight(edit self) -> List<PassReport> {
     if (old self).is_blind_at(time) { @ground.has_marked_for(time, old @ground.marked.size) }
   }
 
+  // Nothing of one flight can hide an outage in the next. All but the job's record starts afresh.
+  claim @ground.watch.ends_by(none) and identical(self, Recorder {
+    settings: old @settings,
+    ground: @ground,
+    timeline: Timeline.new(@settings),
+    trail: Trail.new(@settings),
+    meter: old @meter,
+    pass_count: @pass_count,
+    last_lane: @last_lane,
+    course: @course,
+    reported: @reported,
+  })
+
   @lookout = none
   @ground.suspect(none)
   @screen.end_flight(edit @timeline)

@@ -2089,3 +2089,17 @@ test "a gain with a wild time still counts for the outage that it came in" {
   drone.land()
   expect drone.coverages(3.2, [42.0, 60.0]) == [:unverified, :too_little]
 }
+
+test "an earlier flight with a silent meter doesn't hide an outage in the next" {
+  var drone = drone_over(rectangle(6.0, 400.0), 3.0, 0.0)
+  drone.fly_to(3.0, 400.0)
+  drone.land()
+  drone.is_meter_silent = true
+  drone.fly_to(3.0, 0.0, 0)
+  drone.land()
+  expect drone.spot(3.2, 50.0).coverage == :covered
+
+  drone.time = 0
+  drone.spray_blind_lane(3.0)
+  expect drone.spot(3.2, 50.0).coverage == :unverified
+}
