@@ -2103,3 +2103,14 @@ test "an earlier flight with a silent meter doesn't hide an outage in the next" 
   drone.spray_blind_lane(3.0)
   expect drone.spot(3.2, 50.0).coverage == :unverified
 }
+
+test "a dead meter's path is marked even if its first reading after a restart has a bad time" {
+  var drone = drone_over(rectangle(6.0, 100.0), 3.0, 0.0)
+  drone.fly_to(3.0, 30.0)
+  drone.fly_in(:no_flow, 3.0, 50.0)
+  drone.recorder.restart_meter(drone.meter)
+  drone.push_stamped(drone.time + each(-5000, 60_000, hour_ms), flow_alone)
+  drone.fly_to(3.0, 100.0, 0)
+  drone.land()
+  expect drone.coverages(3.2, [20.0, 40.0, 60.0]) == [:covered, :unverified, :too_little]
+}
