@@ -160,6 +160,7 @@ pub fn Timeline.add_flow(edit self, time: Millis, amount: Microliters) {
   while @doses.last() is some(last) and last.until > latest {
     @mistimed += last.amount
     @restarted_at = @restarted_at else last.uncounted_until
+    if last.left_on_until is not none { @was_pump_on = true }
     _ = @doses.pop()
   }
 
