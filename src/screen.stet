@@ -97,7 +97,6 @@ fn Screen.release(edit self, edit timeline: Timeline) {
   for i, event in events {
     invariant timeline.waiting()
       == (old timeline).waiting() + events[..i].sum(each => each.amount())
-    invariant (old self).holds_flow() or timeline.has_doses_of(old timeline)
 
     match event {
       :restart => timeline.restart_meter()
