@@ -288,7 +288,7 @@ export fn Recorder.end_flight(edit self) -> List<PassReport> {
   }
 
   // Nothing of one flight can hide an outage in the next. All but the job's record starts afresh.
-  claim @ground.watch.ends_by(none) and identical(self, Recorder {
+  claim @ground.watch.is_new() and identical(self, Recorder {
     settings: old @settings,
     ground: @ground,
     timeline: Timeline.new(@settings),
@@ -379,6 +379,7 @@ fn Recorder.end_outage(edit self, after: Fix?) {
   proved require after is not some(fix) or @ground.watch.ends_by(fix.time)
   claim @unreported([]) == (old self).unreported([])
   claim @ground.watch.ends_by(none) and identical(@timeline, old @timeline)
+  claim @ground.watch.is_new()
   claim old @ground.marked.size <= @ground.marked.size
     and identical(@ground.marked[..old @ground.marked.size], old @ground.marked)
   claim (old @ground.watch).is_answered_by(@ground.marked[old @ground.marked.size..], after)

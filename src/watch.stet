@@ -40,6 +40,8 @@ pub spec fn Watch.ends_by(self, time: Int?) -> Bool {
   }
 }
 
+pub spec fn Watch.is_new(self) -> Bool { identical(self, Watch.new(@settings)) }
+
 pub fn Watch.new(settings: Settings) -> Watch { Watch { settings } }
 
 // Whether liquid may have flowed in a positioning outage that isn't over yet.
@@ -114,7 +116,7 @@ pub fn Watch.reach_so_far(self) -> Reach? {
 // Ends the outage at the start of a known path, or with none, at the end of the flight.
 pub fn Watch.end_outage(edit self, after: Fix?) -> List<Reach> {
   proved require after is not some(fix) or @ends_by(fix.time)
-  claim (old self).is_answered_by(result, after) and @ends_by(none)
+  claim (old self).is_answered_by(result, after) and @ends_by(none) and @is_new()
   claim (old self).is_blind() or result.is_empty()
 
   reaches = if @is_blind() { @reaches(after) } else { [] }
