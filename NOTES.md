@@ -1,7 +1,9 @@
 # Notes
 
 ## Open questions about the spec
-None.
+1. **Should the station hold back totals while it suspects that the clock has restarted?** It gives
+   them to the recorder at once, so that none is left uncounted if the job ends there. But then what
+   was sprayed in those 3 s is unknown, and with a fix its ground shows too little, with no caution.
 
 ## Rules that must always hold
 1. **No liquid is lost or invented.** Every milliliter that the meter counts is in the field,

@@ -110,13 +110,14 @@ Ten minutes blind over 100 ha take about 2 s to record and survey, and over 500 
 If the meter dies with the pump on, the drone's path from there is `unverified`. It's marked when
 the flight is ended, or when the record gets to a restarted meter's next reading. The limits are:
 
-- **A meter that's silent with the pump off, or from take-off, marks no known path** unless it comes
-  back in mid-flight with a gain. Ground that was sprayed meanwhile shows too little.
+- **A known path isn't marked before a flight's first total,** or if the meter falls silent with the
+  pump off and shows no gain afterward. Ground that was sprayed meanwhile shows too little.
 - **A positioning outage counts as wet if the meter can't show that it was dry.** That includes the
   wait for a fix after switching on, if the meter starts late and is only then restarted.
 - **If all the sensors stop with the pump off, and come back with the meter zeroed,** it's taken for
   a change of battery. Anything that was sprayed meanwhile isn't marked.
-- **A garbled total that's just the same as the one before the last** makes that time seem dry.
+- **A garbled total that's just the same as the one before the last** drops the last, and makes
+  its time seem dry. An outage in just that time isn't marked.
 
 ## What's proved, and what's tested
 
@@ -127,8 +128,8 @@ The proofs are about calls that return. None is about geometry in floating point
   exactly to the metered volume. The field's is the sum of its cells. The metered volume changes by
   just what the meter's total does in each accepted reading. It falls only when a later total drops
   the last one, and by no more than that gained. That this happens just while the dropped liquid is
-  waiting is only tested. Each pass's volumes add up too, and its field and
-  outside volumes are what it placed.
+  waiting is only tested. Each pass's volumes add up too, and its field and outside volumes are what
+  it placed.
 - **The record is kept.** No call takes liquid or an unverified mark off a cell, and a refused
   reading changes nothing.
 - **Liquid is placed only with a fix,** between two positions in a row that both have one and are at
