@@ -44,7 +44,8 @@ The settings and their defaults are in src/settings.stet.
 - If the pump was on at the meter's last reading, and it's then silent for over `max_gap_ms` until
   the flight ends or it's restarted, the ground along the known path in that silence is
   `unverified`. That's in the survey, and makes no pass. If the pump was off, a known path marks
-  nothing.
+  nothing. A restart has no time of its own, so it goes by the other sensors', and if they're held
+  up just then, it may be taken for as late as the meter's next reading.
 - If a flow reading has a gain and an earlier time than the one before it, either time may be the
   bad one. So the time up to each is treated as wet, even if the one before had no gain.
 - Readings that share one time, over 30 minutes from all the others of their flight, don't make it

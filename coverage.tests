@@ -1799,6 +1799,9 @@ test "the path of a meter's last silence is unverified just if it's long and the
   settings = Settings { ..sprayer(), cell_m: 1.0, spray_delay_ms: 100 * spray_delay }
   var drone = drone_over(rectangle(60.0, 60.0), 30.0, 30.0, settings)
   drone.tick(if was_pump_on { full_flow } else { 0 })
+
+  // That liquid was metered, so where it lands is known.
+  drone.landings = Set()
   (drone.is_meter_silent, drone.delays) = (true, [lag])
   var sprayed = List<Point>(), silent_ticks = 0
   for leg in legs {
@@ -1820,7 +1823,12 @@ test "the path of a meter's last silence is unverified just if it's long and the
   if not was_pump_on or silent_ticks <= 10 {
     // Liquid that lands after the last position is in a positioning outage.
     is_in_the_air = was_pump_on and spray_delay > silent_ticks and ending is not :restart(_)
-    expect (drone.recorder.survey().unverified_m2 > 0.0) == is_in_the_air
+
+    // If the radio has been quiet since before a restart, that may have been at any time until the
+    // next reading.
+    seems_long =
+      was_pump_on and ending is :restart(ticks) and lag > 1000 and silent_ticks + ticks >= 10
+    expect (drone.recorder.survey().unverified_m2 > 0.0) == (is_in_the_air or seems_long)
   } else {
     for at in sprayed.filter(each => drone.recorder.spot(place(each.x, each.y)) is not none) {
       expect drone.spot(at.x, at.y).coverage == :unverified

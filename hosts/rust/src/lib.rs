@@ -19,8 +19,8 @@ pub struct Packet {
     pub reading: Reading,
 }
 
-/// A sensor that has been refused for this long isn't just overtaken by its own readings, since it's
-/// more than `max_delay_ms`.
+/// A sensor that has been refused for this long isn't just overtaken by its own readings, since
+/// it's more than `max_delay_ms`.
 const PATIENCE_MS: i64 = 3000;
 
 /// A reading that's over this far behind the last accepted position may be from a restarted clock.
