@@ -1,9 +1,12 @@
 # Notes
 
 ## Open questions about the spec
-1. **Should the station hold back totals while it suspects that the clock has restarted?** It gives
-   them to the recorder at once, so that none is left uncounted if the job ends there. But then what
-   was sprayed in those 3 s is unknown, and with a fix its ground shows too little, with no caution.
+1. **Does each piece of a run that's cut to fit the tank have to be worth flying by itself?** The
+   run is judged whole, and "then" cut. Its pieces keep its height, width and rate, and all are
+   flown, so the tank's size never changes what's sprayed.
+2. **Should a gap that's only a little wider than the spray get two runs?** It does, if both are
+   worth flying. But where the drone can't fly low, one run would mend nearly as much and harm far
+   less.
 
 ## Rules that must always hold
 1. **No liquid is lost or invented.** Every milliliter that the meter counts is in the field,
@@ -11,13 +14,17 @@
    taken off a cell.
 2. **Ground that's sprayed in a positioning outage is never shown as covered,** whatever path the
    drone takes within the top speed, and whatever is flown before or after.
-3. **A suggested run never leaves the field.**
+3. **A suggested or planned run never leaves the field.**
 4. **The map shows where the liquid fell,** in turns too, and however the radio shuffles the
    sensors.
 5. **I'm told of a doubled patch, or a strip missed between passes, when the pass that made it
    ends,** and ground that I haven't reached yet isn't called missed.
 6. **A bad reading never costs me the job's record.**
-7. **An outage never hides a doubled patch that's known, or costs a missed strip its run.**
+7. **An outage never hides a doubled patch that's known, or costs a missed strip its run.** That's in
+   reports and surveys. A touch-up keeps off unverified ground unless I say otherwise.
+8. **Flown as given, a touch-up with any runs mends more ground than it harms.**
+9. **No load needs more than the tank holds.**
+10. **A forecast never counts unverified ground as covered.**
 
 ## Other rules
 The settings and their defaults are in src/settings.stet.
@@ -109,15 +116,36 @@ The settings and their defaults are in src/settings.stet.
   too. But a gap that's all under the line, and over 3/4 of a spray wide, is taken for the lane that
   was sprayed blind, whose run came with the outage's report.
 
-**Runs**
+**Runs in reports and surveys**
 - They cover ground that isn't known to have enough, including unverified ground, and say how much
   of that there is.
 - Their line of flight keeps about 2 cm from the boundary, but a corner of the spray may cross it.
 - Scraps under `min_patch_m2` get no run.
+
+**Touch-ups**
+- Planning changes nothing. It's refused for a lowest height that isn't from 0 to the job's, for a
+  tank too small for a run two spray widths long at full width and the target rate, and while any
+  liquid that the meter has counted is waiting to be placed.
+- Wanted ground isn't known to have enough, and includes unverified ground only if I say so.
+  Otherwise no run's line crosses ground that's shown as unverified.
+- A run is at least a full spray width long. Its height is from the lowest safe one to the job's,
+  and makes the spray as near its gap's width as it can be. Its rate brings the wanted ground under
+  it to the target on average, and its volume is length times width times rate, rounded up.
+- A run mends the wanted ground that it brings to enough, but not too much. It harms the ground under
+  its spray that ends with too much, is outside the field, or is unverified and was to be left. On
+  today's map it has to mend more than it harms, and at least `min_patch_m2`.
+- A straight strip up to a spray wide gets one run down its middle, and a wider gap gets runs side by
+  side, if they're worth flying.
+- A run that needs more than a tank is cut into the fewest equal pieces that fit.
+- Each load starts full at the refill place, and takes the run with the nearest end of those that
+  still fit, until none does. Ties go to the end farther south, then west. Its distance includes the
+  straight hops, and the way out and back.
+- The forecast has the survey's four areas after the plan is flown, each to within 2% of the area
+  that's sprayed.
 
 **The sample station**
 - When positions that are over a minute behind the last accepted one have been refused for 3 s of
   their own clock, it ends the flight, returns its passes and pushes the refused readings again.
   Each of those positions has to be within 3 s of the one before, so garbled times end no flight.
 - Totals that were accepted in those 3 s aren't counted again. Their gain is unknown, and if there
-  was any, a positioning outage in that time is marked.
+  was any, a positioning outage in that time is marked. With a fix, their ground shows too little.
