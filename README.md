@@ -137,11 +137,13 @@ The proofs are about calls that return. None is about geometry in floating point
 - **An outage is marked by the end of its flight.** If the meter gains between two readings that are
   in order, each moment at which that liquid landed with no fix gets a reach that allows for it, and
   all of that reach's cells are marked. Until then, from the `poll` that gets to that moment, no
-  cell in the reach so far is covered. Three jobs are only tested: finding a reach's cells, giving
-  it the right fixes and width, and noticing the outage if a fix jumps or is out of reach, or if the
-  meter is restarted, gives a bad time or total, or is silent at a flight's start or end. That last
-  job includes a total that comes while a reading is held back in case its time is wild, as a
-  flight's first readings are, and the first after a silence of over 30 minutes.
+  cell in the reach so far is covered. That includes a flight's first totals, and the first after a
+  long silence. One of those is held back only while no other time in its flight is within 30
+  minutes of it, and is taken at its own time if the reading that ends the wait shows that it isn't
+  wild. Three jobs are only tested: finding a reach's cells, giving it the right fixes and width,
+  and noticing the outage if a fix jumps or is out of reach, or if the meter is restarted, gives a
+  bad time or total, or is silent at a flight's start or end. A total's time counts as bad if it
+  still seems wild when a reading comes whose time doesn't.
 - **Each flight starts afresh.** `end_flight` leaves no reading, fix or search for outages behind to
   hide an outage in the next.
 - **A cell's coverage is exact.** It has too much just when its known amount is over the job's

@@ -13,7 +13,7 @@ import ./src/regions { Axis }
 import ./src/runs { Run }
 import ./src/screen { Screen }
 import ./src/settings { Settings }
-import ./src/timeline { Slice, Timeline }
+import ./src/timeline { Gain, Slice, Timeline }
 import ./src/track { Millis }
 import ./src/trail { Trail }
 import ./src/wake
@@ -34,9 +34,6 @@ Refusal is Shown {
     }
   }
 }
-
-// An accepted flow reading's time, and what the meter had gained by then.
-data Gain { time: Millis, amount: Microliters }
 
 // The record of one job on one field, which may take many flights. Push each reading as it arrives,
 // call `poll` often, and call `end_flight` after each landing.
@@ -100,6 +97,13 @@ spec fn Recorder.keeps_outages_of(self, earlier: Recorder) -> Bool {
   }
 }
 
+// **An outage is never shown as covered.** The timeline gets each total as soon as a reading shows
+// that its time isn't wild, even if it was held back until then.
+spec fn Recorder.has_heard(self, earlier: Recorder, time: Millis, gain: Gain?) -> Bool {
+  @screen.has_heard(earlier.screen, time, gain)
+    and @timeline.follows_flows(earlier.timeline, earlier.screen.gains_due(time, gain))
+}
+
 // Starts a job on the field that has these corners, listed in order in either direction.
 export fn Recorder.new(corners: [Place], settings: Settings) -> Recorder
     fails BadBoundary | BadGrid {
@@ -119,6 +123,7 @@ export fn Recorder.new(corners: [Place], settings: Settings) -> Recorder
 // Records where the drone was. Pass no place if the receiver had no fix, or one that's too poor.
 export fn Recorder.push_position(edit self, time_ms: Millis, place: Place?) fails Refusal {
   claim fails == (old @timeline).is_past(time_ms) and (succeeds or identical(self, old self))
+  claim if succeeds { @has_heard(old self, time_ms, none) }
 
   if @timeline.is_past(time_ms) { fail :too_late }
   at = place.map(known => @ground.grid.plane.point_of(known))
@@ -128,6 +133,7 @@ export fn Recorder.push_position(edit self, time_ms: Millis, place: Place?) fail
 // Records where the drone's nose pointed, in degrees clockwise from true north.
 export fn Recorder.push_heading(edit self, time_ms: Millis, degrees: Degrees) fails Refusal {
   claim fails == (old @timeline).is_past(time_ms) and (succeeds or identical(self, old self))
+  claim if succeeds { @has_heard(old self, time_ms, none) }
 
   if @timeline.is_past(time_ms) { fail :too_late }
   @screen.push(edit @timeline, time_ms, :heading(degrees))
@@ -136,6 +142,7 @@ export fn Recorder.push_heading(edit self, time_ms: Millis, degrees: Degrees) fa
 // Records the nozzles' height above the ground.
 export fn Recorder.push_height(edit self, time_ms: Millis, meters: Height) fails Refusal {
   claim fails == (old @timeline).is_past(time_ms) and (succeeds or identical(self, old self))
+  claim if succeeds { @has_heard(old self, time_ms, none) }
 
   if @timeline.is_past(time_ms) { fail :too_late }
   @screen.push(edit @timeline, time_ms, :height(meters))
@@ -167,8 +174,8 @@ export fn Recorder.push_flow(edit self, time_ms: Millis, total_ul: Microliters) 
 
   claim if fails { identical(self, old self) }
   claim identical(@ground.watch, old @ground.watch)
-  claim if succeeds and not is_correction and (old @screen).lets_through(time_ms) {
-    @timeline.follows_flow(old @timeline, time_ms, gain)
+  claim if succeeds and not is_correction {
+    @has_heard(old self, time_ms, Gain { time: time_ms, amount: gain })
   }
 
   step = total_ul - (@meter else total_ul)
@@ -202,6 +209,8 @@ fn Recorder.droppable_gain(self, time: Millis) -> Microliters {
 // Says that the meter now counts from this total, which is 0 if a change of battery has zeroed it.
 // Call it before the drone is heard again if you can, or a meter that's slow to start is an outage.
 export fn Recorder.restart_meter(edit self, total_ul: Microliters) {
+  claim @screen.held_gains() == (old @screen).held_gains()
+
   @meter = total_ul
   @last_gain = none
   @screen.restart_meter(edit @timeline)
@@ -253,6 +262,7 @@ export fn Recorder.poll(edit self) -> List<PassReport> {
   claim @keeps_outages_of(old self) and @timeline.has_sliced((old @timeline).settled_until())
   claim before Ground.apply(_, slice) { (old @timeline).may_place(slice) }
   claim @has_reported(old self, result)
+  claim identical(@screen, old @screen)
 
   // A pass's report goes only by what has been recorded.
   @ground.suspect(none)

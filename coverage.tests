@@ -2122,3 +2122,18 @@ test "a dead meter's path is marked even if its first reading after a restart ha
   drone.land()
   expect drone.coverages(3.2, [20.0, 40.0, 60.0]) == [:covered, :unverified, :too_little]
 }
+
+test "a total that was held back marks its outage, whichever sensor's reading ends the wait" {
+  var recorder = Recorder.new(rectangle(30.0, 40.0), sprayer())
+  start = each(100, 31 * 60_000)
+  if start > 100 {
+    for time in [0, 100] { recorder.push_flow(time, 0) }
+  }
+
+  recorder.push_flow(start, 0)
+  recorder.push(start + 100, each(Reading.position(none), :heading(0.0), :height(3.0), :total(0)))
+  recorder.push_flow(start + 200, full_flow)
+  for time in [start + 200, start + 300] { recorder.push_position(time, place(10.0, 20.0)) }
+  _ = recorder.end_flight()
+  expect recorder.spot(place(10.2, 20.2))?.coverage == :unverified
+}

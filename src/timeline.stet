@@ -10,6 +10,9 @@ import ./track { Millis, Sample, Track, max_millis }
 // A position is none when the receiver has no fix, and a flow is what the meter has gained.
 pub type Reading = position(Point?) | heading(F64) | height(F64) | flow(Microliters)
 
+// An accepted flow reading's time, and what the meter had gained by then.
+pub data Gain { time: Millis, amount: Microliters }
+
 // A short stretch of the flight, in which no sensor gave a reading.
 pub data Slice {
   from: Int,
@@ -131,20 +134,36 @@ pub fn Timeline.add_position(edit self, time: Millis, at: Point?) { @positions.a
 pub fn Timeline.add_heading(edit self, time: Millis, degrees: F64) { @headings.add(time, degrees) }
 pub fn Timeline.add_height(edit self, time: Millis, meters: F64) { @heights.add(time, meters) }
 
-// Whether it has taken in a flow reading. If that was in order, its liquid landed since the last
-// one's did, and no wet moment is forgotten.
-pub spec fn Timeline.follows_flow(self, earlier: Timeline, time: Int, amount: Int) -> Bool {
-  until = time + earlier.settings.spray_delay_ms
-  from = earlier.metered_until() else return true
-  until <= from or every moment: Int {
-    if earlier.is_wet_at(moment) or (amount > 0 and from <= moment < until) { @is_wet_at(moment) }
+// The time up to which the meter accounts for the liquid, after the first `count` of these.
+spec fn Timeline.metered_after(self, gains: [Gain], count: Int) -> Int? {
+  last = gains.get(count - 1) else return @metered_until()
+  last.time + @settings.spray_delay_ms
+}
+
+// Whether it has taken in these flow readings. If they were in order, the liquid of each landed
+// since the last one's did, and no wet moment is forgotten.
+pub spec fn Timeline.follows_flows(self, earlier: Timeline, gains: [Gain]) -> Bool {
+  delay = earlier.settings.spray_delay_ms
+  are_in_order = every i, gain in gains {
+    earlier.metered_after(gains, i) is not some(from) or from < gain.time + delay
   }
+
+  not are_in_order
+    or (@metered_until() == earlier.metered_after(gains, gains.size)
+      and (every moment: Int {
+        if earlier.is_wet_at(moment) { @is_wet_at(moment) }
+      })
+      and every i, gain in gains {
+        if gain.amount > 0 and earlier.metered_after(gains, i) is some(from) {
+          every moment in from..gain.time + delay { @is_wet_at(moment) }
+        }
+      })
 }
 
 // Adds the liquid that has passed the meter since its last reading.
 pub fn Timeline.add_flow(edit self, time: Millis, amount: Microliters) {
   claim @waiting() == (old self).waiting() + amount
-  claim @follows_flow(old self, time, amount)
+  claim @follows_flows(old self, [Gain { time, amount }])
 
   @flow_heard_at = time
   @last_change = :joined_mistimed
