@@ -73,7 +73,7 @@ pub spec fn Ground.has_marked_for(self, time: Int, count: Int) -> Bool {
 }
 
 // A liter on each hectare is 100 microliters on each square meter.
-const microliters_per_m2 = 100.0
+pub const microliters_per_m2 = 100.0
 
 pub fn Ground.new(take grid: Grid, settings: Settings) -> Ground {
   cell_count = grid.in_field.size
