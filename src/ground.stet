@@ -24,7 +24,7 @@ pub type Ground {
   pub readonly crossings: List<Crossing>,
   // The least and the most microliters that a covered cell has.
   pub readonly least: Int,
-  most: Int,
+  pub readonly most: Int,
   pub readonly watch: Watch,
   // The reach of the outages in a part of the flight that can't be recorded yet.
   suspected: Reach? = none,
@@ -126,11 +126,25 @@ pub fn Ground.coverage(self, cell: Size) -> Coverage {
   // **Doubt hides no flaw.**
   claim (result == :too_much) == (@ledger.cells[cell] > @most)
 
-  if @ledger.cells[cell] > @most {
+  @coverage_with(cell, @ledger.cells[cell])
+}
+
+// A cell's coverage, once it's known to have had this much more.
+pub fn Ground.coverage_after(self, cell: Size, added: Size) -> Coverage {
+  // **A forecast never counts unverified ground as covered.**
+  claim if @coverage(cell) == :unverified { result is :unverified | :too_much }
+  claim if result == :covered { not @is_unverified[cell] and not @is_in_reach_so_far(cell) }
+  claim if added == 0 { result == @coverage(cell) }
+
+  @coverage_with(cell, @ledger.cells[cell] + added)
+}
+
+fn Ground.coverage_with(self, cell: Size, amount: Int) -> Coverage {
+  if amount > @most {
     :too_much
   } else if @is_in_doubt(cell) {
     :unverified
-  } else if @is_short(cell) {
+  } else if amount < @least {
     :too_little
   } else {
     :covered

@@ -59,3 +59,10 @@ pub data Settings {
 pub fn Settings.width_at(self, height_m: F64) -> F64 {
   @boom_width_m + (@spray_width_m - @boom_width_m) * height_m / @spray_height_m
 }
+
+// The height from `lowest_m` to the job's at which the spray is nearest to this width.
+pub fn Settings.height_for(self, width_m: F64, lowest_m: F64) -> F64 {
+  spread = @spray_width_m - @boom_width_m
+  if spread == 0.0 { return @spray_height_m }
+  ((width_m - @boom_width_m) / spread * @spray_height_m).clamp(lowest_m, @spray_height_m)
+}
