@@ -95,6 +95,10 @@ pub fn Grid.field_cell(self, column: Int, row: Int) -> Size? {
   if @in_field[cell] { cell } else { none }
 }
 
+pub fn Grid.field_cell_beside(self, cell: Size, east: Int, north: Int) -> Size? {
+  @field_cell(cell % @columns + east, cell / @columns + north)
+}
+
 pub fn Grid.field_cell_at(self, at: Point) -> Size? {
   @field_cell(try (at.x / @cell_m).floor().to_int(), try (at.y / @cell_m).floor().to_int())
 }
