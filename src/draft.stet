@@ -44,7 +44,9 @@ pub fn Draft.amount_at(self, l_per_ha: F64) -> F64 {
 }
 
 // The microliters that a cell would be short of the target.
-pub fn Draft.lack(self, cell: Size) -> F64 { @amount_at(@settings.target_l_per_ha) - F64(@amount(cell)) }
+pub fn Draft.lack(self, cell: Size) -> F64 {
+  @amount_at(@settings.target_l_per_ha) - F64(@amount(cell))
+}
 
 pub fn Draft.is_still_wanted(self, cell: Size) -> Bool {
   @needs[cell] == :wanted and @amount(cell) < @ground.least

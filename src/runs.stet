@@ -2,6 +2,7 @@
 // the best set is kept. What that leaves is planned again, so a bent gap gets a run for each leg.
 
 import ./boundary { Boundary, Edge, Place }
+import ./clearance
 import ./ground { Ground }
 import ./plane { Point, distance_to_segment }
 import ./regions
@@ -37,10 +38,7 @@ pub fn plan(ground: Ground, cells: [Size], course: Point, settings: Settings) ->
   // **A run never leaves the field.**
   claim stay_within(result, ground.grid.boundary)
 
-  grid = ground.grid
-  edges =
-    grid.boundary.edges.map(edge => (grid.plane.point_of(edge.from), grid.plane.point_of(edge.to)))
-  planner = Planner { ground, settings, edges }
+  planner = Planner { ground, settings, edges: clearance.edges_of(ground.grid) }
 
   var runs = List<Run>()
   var gaps = planner.gaps_in(cells.filter(cell => ground.is_short(cell)))
@@ -202,12 +200,9 @@ fn Planner.within_field(self, stretch: [Size], along: Point) -> List<Proposal> {
   origin = across.scale((low + high) / 2.0)
 
   var found = List<Proposal>()
-  for (start, end) in @clear_parts(
-    origin,
-    along,
-    first - grid.cell_m / 2.0,
-    last + grid.cell_m / 2.0,
-  ) {
+  blocked = clearance.blocked_parts(@edges, origin, along)
+  half_cell = grid.cell_m / 2.0
+  for (start, end) in clearance.clear_parts(blocked, first - half_cell, last + half_cell) {
     cells = stretch.filter(cell => start <= grid.center(cell).dot(along) <= end)
     from = grid.plane.place_of(origin + along.scale(start))
     to = grid.plane.place_of(origin + along.scale(end))
@@ -227,43 +222,4 @@ fn Planner.within_field(self, stretch: [Size], along: Point) -> List<Proposal> {
   }
 
   found
-}
-
-// Runs keep this far from the boundary, which is more than rounding their ends can move them.
-const clearance_m = 0.02
-
-// The parts of a line, between two distances along it, that are clear of the boundary. Each is all
-// inside the field or all outside.
-fn Planner.clear_parts(
-  self,
-  origin: Point,
-  along: Point,
-  start: F64,
-  end: F64,
-) -> List<(F64, F64)> {
-  var blocked = @edges.filter_map(((from, to)) => blocked_part(from - origin, to - origin, along))
-  blocked.sort_by(((low, _)) => low)
-
-  var parts = List<(F64, F64)>(), from = start
-  for (low, high) in blocked {
-    if from < min(low, end) { parts.push((from, min(low, end))) }
-    from = max(from, high)
-  }
-
-  if from < end { parts.push((from, end)) }
-  parts
-}
-
-// The distances along a line from the origin between which an edge comes too near it.
-fn blocked_part(from: Point, to: Point, along: Point) -> (F64, F64)? {
-  (a, b) = (along.cross(from), along.cross(to))
-  if min(a, b) > clearance_m or max(a, b) < -clearance_m { return none }
-
-  // Each end that's too far to the side is drawn in along the edge.
-  ends = [(from, a), (to, b)].map(((at, side)) => {
-    near = side.clamp(-clearance_m, clearance_m)
-    along.dot(if near == side { at } else { from.mix(to, (near - a) / (b - a)) })
-  })
-
-  (min(ends[0], ends[1]) - clearance_m, max(ends[0], ends[1]) + clearance_m)
 }
