@@ -14,7 +14,7 @@ pub data Forecast { covered_m2: F64, too_little_m2: F64, too_much_m2: F64, unver
 
 pub type Draft {
   pub readonly ground: read Ground,
-  settings: Settings,
+  pub readonly settings: Settings,
   // These go by today's map.
   pub readonly needs: List<Need>,
   // The microliters that the runs would add to each cell.
