@@ -14,6 +14,7 @@ import ./src/runs { Run }
 import ./src/screen { Screen }
 import ./src/settings { Settings }
 import ./src/timeline { Gain, Slice, Timeline }
+import ./src/touch_up { TouchUp, TouchUpRefusal, TouchUpRequest }
 import ./src/track { Millis }
 import ./src/trail { Trail }
 import ./src/wake
@@ -532,4 +533,20 @@ export fn Recorder.survey(self) -> Survey {
     patches: patches.find(@ground, flawed, @settings.min_patch_m2),
     runs: runs.plan(@ground, flawed, @course.direction(), @settings),
   }
+}
+
+// Plans runs that would mend the field's gaps, in tank loads, and forecasts the survey after
+// they're flown. It changes nothing. Call `end_flight` first. Its time grows with the field.
+export fn Recorder.plan_touch_up(self, request: TouchUpRequest) -> TouchUp fails TouchUpRefusal {
+  claim if @screen.waiting() + @timeline.waiting() > 0 { fails }
+
+  // **No load needs more than the tank holds, and no run leaves the field.**
+  claim if succeeds {
+    every load in result.loads {
+      load.fits_in(request.tank_ul) and load.stays_within(@ground.grid.boundary)
+    }
+  }
+
+  if @screen.holds_liquid() or @timeline.holds_liquid() { fail :liquid_waiting }
+  touch_up.plan(@ground, @settings, request)
 }

@@ -55,6 +55,8 @@ pub fn Screen.new() -> Screen { Screen {} }
 // The liquid in the readings that are held.
 pub spec fn Screen.waiting(self) -> Int { @held.sum(event => event.amount()) }
 
+pub fn Screen.holds_liquid(self) -> Bool { @held.any(event => event.amount() > 0) }
+
 pub fn Screen.holds_flow(self) -> Bool { @held.any(event => event.is_flow()) }
 
 pub spec fn Screen.held_gains(self) -> [Gain] { gains_in(@held) }

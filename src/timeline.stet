@@ -96,6 +96,8 @@ pub type Timeline {
 // The liquid that hasn't been put in a slice yet.
 pub spec fn Timeline.waiting(self) -> Int { @mistimed + @doses.sum(dose => dose.amount) }
 
+pub fn Timeline.holds_liquid(self) -> Bool { @mistimed > 0 or @doses.any(dose => dose.amount > 0) }
+
 // Whether the flow readings say that liquid may have landed in the millisecond from this time, in
 // the part of the flight that hasn't been sliced yet.
 pub spec fn Timeline.is_wet_at(self, time: Int) -> Bool {
