@@ -89,6 +89,11 @@ pub fn Draft.trial(self, from: Place, to: Place, height_m: F64) -> Trial? {
   Trial { run, parts, outside_m2 }
 }
 
+pub fn Trial.at_rate(self, l_per_ha: F64) -> Trial {
+  volume_ul = volume_of(@run.length_m, @run.width_m, l_per_ha)
+  Trial { ..self, run: PlannedRun { ..@run, l_per_ha, volume_ul } }
+}
+
 fn Draft.rate_over(self, parts: [Part]) -> F64? {
   var wanted = 0.0, known = 0.0
   for part in parts {
@@ -127,14 +132,39 @@ fn Draft.is_mended(self, cell: Size, added: Int) -> Bool {
     and not @may_have_too_much(cell, added)
 }
 
+// The share of a run's ground that it brings so near a limit that the forecast of it is a toss-up.
+// A cell counts in full if it's just at the limit.
+pub fn Draft.unsure_share(self, trial: Trial) -> F64 {
+  var cells = 0.0
+  for part in trial.parts {
+    (low, high) = @range_after(part.cell, @added[part.cell] + @dose(trial, part))
+    for limit in [F64(@ground.least), F64(@ground.most)] {
+      if low < limit < high { cells += 2.0 * min(limit - low, high - limit) / (high - low) }
+    }
+  }
+
+  cells * @ground.grid.area(1) / (trial.run.length_m * trial.run.width_m)
+}
+
+// The square meters that a run is sure to mend, and those that it may harm.
+data Effect { mended_m2: F64, harmed_m2: F64 }
+
 // **A touch-up mends more than it harms.** Runs that are each worth flying could spoil one another
 // where they meet, so a run has to pay after the others too.
 pub fn Draft.is_worth_flying(self, trial: Trial) -> Bool {
-  @pays(trial, _ => 0) and @pays(trial, cell => @added[cell])
+  [@effect(trial, _ => 0), @effect(trial, cell => @added[cell])].all(
+    effect => effect.mended_m2 > effect.harmed_m2 and effect.mended_m2 >= @settings.min_patch_m2
+  )
 }
 
-// Whether a run is sure to mend more than it harms, when the cells have had `earlier` added.
-fn Draft.pays(self, trial: Trial, earlier: fn(Size) -> Size) -> Bool {
+// How much more a run would mend than harm, after the others.
+pub fn Draft.gain_m2(self, trial: Trial) -> F64 {
+  effect = @effect(trial, cell => @added[cell])
+  effect.mended_m2 - effect.harmed_m2
+}
+
+// `earlier` says what a cell is to have had from other runs.
+fn Draft.effect(self, trial: Trial, earlier: fn(Size) -> Size) -> Effect {
   var mended = 0, harmed = 0.0
   for part in trial.parts {
     (cell, before) = (part.cell, earlier(part.cell))
@@ -150,10 +180,11 @@ fn Draft.pays(self, trial: Trial, earlier: fn(Size) -> Size) -> Bool {
     }
   }
 
-  grid = @ground.grid
-  stray_m2 = trial.outside_m2 + drift_m * trial.run.length_m
-  grid.area(mended) > harmed * grid.area(1) + stray_m2
-    and grid.area(mended) >= @settings.min_patch_m2
+  // Counted in whole cells as the rest is, the ground outside may be up to half a cell wider.
+  (grid, length) = (@ground.grid, trial.run.length_m)
+  rounding_m2 = min(trial.outside_m2, length * grid.cell_m / 2.0)
+  stray_m2 = trial.outside_m2 + rounding_m2 + drift_m * length
+  Effect { mended_m2: grid.area(mended), harmed_m2: harmed * grid.area(1) + stray_m2 }
 }
 
 pub fn Draft.add(edit self, trial: Trial) {

@@ -33,6 +33,12 @@ test "a run has to mend more than it doubles or sprays outside, and a tie isn't 
   expect draft.is_worth_flying(draft.north_along(west + gap / 2.0, 3.0)) == is_worth
 }
 
+test "a run at the field's edge that would only just pay by area, and not by cells, isn't flown" {
+  ground = ground_with([(2.9, 30.0, 50.0)])
+  draft = Draft.new(ground, sprayer(), false)
+  expect not draft.is_worth_flying(draft.north_along(1.45, 2.7))
+}
+
 test "ground that had too much already is harmed too" {
   (beside, is_worth) = each((50.0, true), (80.0, false))
   ground = ground_with([(0.0, 10.0, beside), (10.0, 12.0, 30.0), (12.0, 30.0, beside)])

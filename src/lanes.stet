@@ -11,6 +11,16 @@ pub data Lane { origin: Point, along: Point, height_m: F64, cells: List<Size> }
 
 pub fn Lane.at(self, distance: F64) -> Point { @origin + @along.scale(distance) }
 
+// Just the line, this many meters to the left.
+pub fn Lane.moved_aside(self, meters: F64) -> Lane {
+  Lane {
+    origin: @origin + @along.perpendicular().scale(meters),
+    along: @along,
+    height_m: @height_m,
+    cells: [],
+  }
+}
+
 // The fewest lanes that cover a strip, each as near to an equal share of it as the heights allow.
 pub fn over(draft: Draft, strip: Strip, lowest_m: F64) -> List<Lane> {
   (grid, settings) = (draft.ground.grid, draft.settings)
@@ -48,10 +58,8 @@ pub fn over(draft: Draft, strip: Strip, lowest_m: F64) -> List<Lane> {
 // spray width long at least, and keeps clear of the boundary and of ground that's to be left.
 pub fn Lane.stretches(self, draft: Draft, edges: [(Point, Point)]) -> List<(F64, F64)> {
   grid = draft.ground.grid
-  shortest = draft.settings.spray_width_m + clearance_m
+  shortest = shortest_run(draft)
   (first, last) = regions.extent(grid, @cells, @along)
-  (from, to) = (first - shortest, last + shortest)
-  blocked = clearance.blocked_parts(edges, @origin, @along) + @parts_to_leave(draft, from, to)
   dose = draft.amount_at(draft.settings.target_l_per_ha - draft.ground.mean_rate(@cells))
 
   // The lane is tried at each cell's length.
@@ -59,8 +67,7 @@ pub fn Lane.stretches(self, draft: Draft, edges: [(Point, Point)]) -> List<(F64,
   steps = List.filled_by(count, i => first + F64(i) * grid.cell_m)
 
   var found = List<(F64, F64)>()
-  for (low, high) in clearance.clear_parts(blocked, from, to) {
-    if high - low < shortest { continue }
+  for (low, high) in @clear_parts(draft, edges, first - shortest, last + shortest) {
     clear = steps[steps.partition_point(at => at < low)..steps.partition_point(at => at <= high)]
     gains = clear.map(distance => @gain_at(draft, distance, dose))
     for (i, j) in paying_parts(gains, shortest * shortest / 2.0) {
@@ -74,6 +81,22 @@ pub fn Lane.stretches(self, draft: Draft, edges: [(Point, Point)]) -> List<(F64,
   }
 
   found
+}
+
+// Rounding its ends can't take this below a spray width.
+fn shortest_run(draft: Draft) -> F64 { draft.settings.spray_width_m + clearance_m }
+
+// The parts of the line, between two distances, that are clear for long enough to hold a run.
+pub fn Lane.clear_parts(
+  self,
+  draft: Draft,
+  edges: [(Point, Point)],
+  from: F64,
+  to: F64,
+) -> List<(F64, F64)> {
+  blocked = clearance.blocked_parts(edges, @origin, @along) + @parts_to_leave(draft, from, to)
+  clearance.clear_parts(blocked, from, to)
+    .filter(((low, high)) => low + shortest_run(draft) <= high)
 }
 
 // The parts of the line, between two distances, that are too near to ground that's to be left.
@@ -114,8 +137,9 @@ fn Lane.gain_at(self, draft: Draft, distance: F64, dose: F64) -> F64 {
     }
   }
 
-  // Where nothing is wanted, even a harmless spray is a waste.
-  width * grid.cell_m * if wanted == 0 { -1.0 } else { F64(wanted - harmed) / F64(count) }
+  // Where nothing is wanted, even a harmless spray is a waste. Elsewhere the count can be out by
+  // one, and a strip that only just pays shouldn't be broken up for that.
+  width * grid.cell_m * if wanted == 0 { -1.0 } else { F64(wanted - harmed + 1) / F64(count) }
 }
 
 // The first and last positions of each series of gains that adds up to something. One carries on

@@ -16,7 +16,7 @@ pub data PlannedRun {
   // The rate to spray at. It brings the wanted ground under the spray to the target, on average.
   l_per_ha: F64,
   // Its length times its width times its rate, rounded up.
-  volume_ul: Size,
+  volume_ul: Int,
 }
 
 // One trip from the refill place and back. The hops between its runs are straight, with the pump
@@ -24,7 +24,7 @@ pub data PlannedRun {
 pub data Load {
   // In the order that they're flown.
   runs: List<PlannedRun>,
-  volume_ul: Size,
+  volume_ul: Int,
   // The runs and the hops, with the way out and the way back.
   distance_m: F64,
 }
@@ -42,8 +42,8 @@ fn PlannedRun.stays_within(self, boundary: Boundary) -> Bool {
   boundary.holds(Edge { from: @from, to: @to }) and boundary.holds(Edge { from: @to, to: @from })
 }
 
-pub fn volume_of(length_m: F64, width_m: F64, l_per_ha: F64) -> Size {
-  (length_m * width_m * l_per_ha * microliters_per_m2).ceil().to_int(0, 1 << 56)
+pub fn volume_of(length_m: F64, width_m: F64, l_per_ha: F64) -> Int {
+  (length_m * width_m * l_per_ha * microliters_per_m2).ceil().to_int()
     else panic("the settings' ranges bound it")
 }
 

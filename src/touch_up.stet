@@ -127,7 +127,7 @@ fn Planner.plan_lane(edit self, lane: Lane, is_alone: Bool) {
   }
 
   for (start, end) in stretches {
-    trial = @trial(lane, start, end) else continue
+    trial = @steady_trial(lane, start, end) else continue
     if @draft.is_worth_flying(trial) { @draft.add(trial) }
   }
 }
@@ -137,6 +137,38 @@ fn Planner.is_in(self, cell: Size, lane: Lane, stretches: [(F64, F64)]) -> Bool 
   distance = @draft.ground.grid.center(cell).dot(lane.along)
   next = stretches.get(stretches.partition_point(((_, end)) => end < distance))
   next is some((start, _)) and start <= distance
+}
+
+// The forecast is to be good to 2% of the area that's sprayed, so half of that may be a toss-up.
+const most_unsure = 0.01
+
+// A run that's in line with the cells can bring a whole row of them just to a limit. If so, it's
+// moved aside by up to a fifth of a cell, and if that isn't enough, its rate is changed a little.
+fn Planner.steady_trial(self, lane: Lane, start: F64, end: F64) -> Trial? {
+  centered = try @trial(lane, start, end)
+  if @draft.unsure_share(centered) <= most_unsure { return centered }
+
+  moved = @steadiest(centered, [0.1, -0.1, 0.2, -0.2].filter_map(cells => {
+    aside = lane.moved_aside(cells * @draft.ground.grid.cell_m)
+    [(from, to)] = aside.clear_parts(@draft, @edges, start, end) else return none
+    @trial(aside, from, to)
+  }))
+
+  if @draft.unsure_share(moved) <= most_unsure { return moved }
+
+  // That leaves the wanted ground within 0.8% of the target. The least tank is sized for the target
+  // rate, so no run goes over that.
+  (rate, target) = (moved.run.l_per_ha, @draft.settings.target_l_per_ha)
+  change = min(0.008 * target, 0.016 * rate)
+  rates = [rate - change, rate + change].filter(other => other <= target)
+  @steadiest(moved, rates.map(other => moved.at_rate(other)))
+}
+
+// Of those that are steady enough, it's the one that does the most good.
+fn Planner.steadiest(self, first: Trial, others: [Trial]) -> Trial {
+  ([first] + others).min_by(
+    trial => (max(@draft.unsure_share(trial), most_unsure), -@draft.gain_m2(trial))
+  ) else panic("there's the first")
 }
 
 fn Planner.trial(self, lane: Lane, start: F64, end: F64) -> Trial? {

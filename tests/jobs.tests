@@ -55,8 +55,8 @@ pub fn Job.spray(
   _ = @recorder.end_flight()
 }
 
-pub fn Job.fly(edit self, plan: TouchUp) {
-  for run in runs_of(plan) {
+pub fn Job.fly(edit self, runs: [PlannedRun]) {
+  for run in runs {
     @start_line(point_of(run.from), point_of(run.to), run.height_m, run.volume_ul)
     _ = @recorder.end_flight()
   }
@@ -84,7 +84,7 @@ pub fn areas_of(forecast: Forecast) -> [F64; 4] {
 
 // Flies a plan, and holds the survey to its forecast.
 pub fn Job.expect_forecast(edit self, plan: TouchUp) {
-  @fly(plan)
+  @fly(runs_of(plan))
   sprayed = runs_of(plan).sum(run => run.length_m * run.width_m)
   for i, area in @areas() {
     expect area.is_near(areas_of(plan.forecast)[i], 0.02 * sprayed)

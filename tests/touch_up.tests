@@ -42,7 +42,7 @@ test "a skipped lane gets one run, and then needs no more" {
   expect areas_of(plan.forecast) == [1800.0, 0.0, 0.0, 0.0]
   expect job.areas() == [1200.0, 600.0, 0.0, 0.0]
 
-  job.fly(plan)
+  job.fly(runs_of(plan))
   expect job.areas() == areas_of(plan.forecast)
   expect job.recorder.plan_touch_up(request()).loads.is_empty()
 }
