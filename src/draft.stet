@@ -112,13 +112,16 @@ fn Draft.dose(self, trial: Trial, part: Part) -> Size {
 }
 
 // Places are rounded, both in a run and in the fixes that record it. So even a run that's flown as
-// given may seem this far off, and a cell may get that much of its side's worth more or less.
+// given may seem this far off, and between fixes half a meter apart, its rate may seem 3% off.
 const drift_m = 0.015
+const rate_error = 0.03
 
-// The least and the most that a cell may turn out to have, after this much is added to it.
+// The least and the most that a cell may turn out to have, after this much is added to it. At the
+// spray's edge, the error doesn't shrink with the amount.
 fn Draft.range_after(self, cell: Size, added: Int) -> (F64, F64) {
   amount = F64(@ground.ledger.cells[cell] + added)
-  error = F64(added) * drift_m / @ground.grid.cell_m
+  if added == 0 { return (amount, amount) }
+  error = rate_error * max(F64(added), @amount_at(@settings.target_l_per_ha) / 2.0)
   (amount - error, amount + error)
 }
 
@@ -126,10 +129,12 @@ fn Draft.may_have_too_much(self, cell: Size, added: Int) -> Bool {
   @range_after(cell, added).1 > F64(@ground.most)
 }
 
-fn Draft.is_mended(self, cell: Size, added: Int) -> Bool {
-  @needs[cell] == :wanted
-    and @range_after(cell, added).0 >= F64(@ground.least)
-    and not @may_have_too_much(cell, added)
+// How much a cell counts as mended. If it may or may not have enough, that's only a little. But
+// it's something, or a job whose lower limit is the target itself would never get a run.
+fn Draft.mending(self, cell: Size, added: Int) -> F64 {
+  (low, high) = @range_after(cell, added)
+  if @needs[cell] != :wanted or high < F64(@ground.least) or high > F64(@ground.most) { return 0.0 }
+  if low >= F64(@ground.least) { 1.0 } else { 0.1 }
 }
 
 // The share of a run's ground that it brings so near a limit that the forecast of it is a toss-up.
@@ -165,12 +170,11 @@ pub fn Draft.gain_m2(self, trial: Trial) -> F64 {
 
 // `earlier` says what a cell is to have had from other runs.
 fn Draft.effect(self, trial: Trial, earlier: fn(Size) -> Size) -> Effect {
-  var mended = 0, harmed = 0.0
+  var mended = 0.0, harmed = 0.0
   for part in trial.parts {
     (cell, before) = (part.cell, earlier(part.cell))
     after = before + @dose(trial, part)
-    if @is_mended(cell, before) { mended -= 1 }
-    if @is_mended(cell, after) { mended += 1 }
+    mended += @mending(cell, after) - @mending(cell, before)
 
     if @may_have_too_much(cell, after) and not @may_have_too_much(cell, before) {
       harmed += 1.0
@@ -184,7 +188,7 @@ fn Draft.effect(self, trial: Trial, earlier: fn(Size) -> Size) -> Effect {
   (grid, length) = (@ground.grid, trial.run.length_m)
   rounding_m2 = min(trial.outside_m2, length * grid.cell_m / 2.0)
   stray_m2 = trial.outside_m2 + rounding_m2 + drift_m * length
-  Effect { mended_m2: grid.area(mended), harmed_m2: harmed * grid.area(1) + stray_m2 }
+  Effect { mended_m2: mended * grid.area(1), harmed_m2: harmed * grid.area(1) + stray_m2 }
 }
 
 pub fn Draft.add(edit self, trial: Trial) {

@@ -53,6 +53,13 @@ test "a run has to mend the area of the smallest patch that's listed" {
   expect draft.is_worth_flying(draft.north_along(9.0, 3.0)) == is_worth
 }
 
+test "a job whose lower limit is the target itself still gets a run" {
+  settings = Settings { ..sprayer(), low_percent: 100 }
+  ground = Ground.new(grid_of(rectangle(30.0, 40.0), 0.5), settings)
+  draft = Draft.new(ground, settings, false)
+  expect draft.is_worth_flying(draft.north_along(9.0, 3.0))
+}
+
 test "unverified ground is harmed unless it's to be sprayed, and is never forecast as covered" {
   var ground = ground_with([])
   spray(edit ground, point(5.0, 0.0), point(5.0, 40.0), 9.4, 50.0, is_placed: false)

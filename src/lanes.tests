@@ -6,7 +6,11 @@ import ./samples { grid_of, horseshoe, spray, sprayer }
 fn lanes_between(draft: Draft, west: F64, east: F64, lowest_m: F64) -> List<Lane> {
   around =
     List.filled_by(draft.needs.size, cell => Size(cell)).filter(cell => draft.is_still_wanted(cell))
-  over(draft, Strip { along: point(0.0, 1.0), low: -east, high: -west, around }, lowest_m)
+  over(
+    draft,
+    Strip { along: point(0.0, 1.0), low: -east, high: -west, length: 60.0, around },
+    lowest_m,
+  )
 }
 
 fn empty_field() -> Ground { Ground.new(grid_of(horseshoe(), 0.5), sprayer()) }

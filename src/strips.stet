@@ -11,6 +11,8 @@ pub data Strip {
   along: Point,
   low: F64,
   high: F64,
+  // The most gap that's on any one line along it.
+  length: F64,
   // The gap's cells in it, and those up to half a spray to the side.
   around: List<Size>,
 }
@@ -94,7 +96,11 @@ fn follow(edge: [Point], seed: Point, cell_m: F64) -> Fit {
 
     has_grown = near.size > fit.count
     fit = fit_to(near)
-    if not has_grown { return fit }
+    if has_grown { continue }
+
+    // The points that are just around a corner would skew a short edge.
+    close = near.filter(at => fit.along.cross(at - fit.middle).abs() <= cell_m / 3.0)
+    return if close.size < 2 { fit } else { Fit { ..fit_to(close), count: fit.count } }
   }
 }
 
@@ -112,6 +118,14 @@ const border = 2
 // The strips that lie along a gap's longest edge, longest first.
 fn strips_in(draft: Draft, gap: [Size], spray_width: F64) -> List<Strip> {
   along = direction(draft, gap)
+  strips = strips_along(draft, gap, along, spray_width)
+
+  // A small or ragged gap's straightest edge may be at its end.
+  is_sideways = strips[0].high - strips[0].low > strips[0].length
+  if is_sideways { strips_along(draft, gap, along.perpendicular(), spray_width) } else { strips }
+}
+
+fn strips_along(draft: Draft, gap: [Size], along: Point, spray_width: F64) -> List<Strip> {
   grid = draft.ground.grid
   across = along.perpendicular()
 
@@ -143,6 +157,7 @@ fn strips_in(draft: Draft, gap: [Size], spray_width: F64) -> List<Strip> {
       along,
       low: origin + side_at(profile, peak, first, -1) * spacing,
       high: origin + side_at(profile, peak, last, 1) * spacing,
+      length: profile[peak] * grid.area(1) / spacing,
       around: lines[
         max(first - spray_lines / 2, 0)..min(last + 1 + spray_lines / 2, lines.size)
       ].flatten(),

@@ -63,6 +63,26 @@ test "the forecast holds where a centered run would bring a row of cells just to
   job.expect_forecast(plan)
 }
 
+type LengthDecimeters = Int where 65 <= it <= 120
+type WidthDecimeters = Int where 40 <= it <= 60
+
+test "a short hole in a lane gets one run along it, and not two across" (
+  bearing: Bearing,
+  shift_cm: Shift,
+  width_dm: WidthDecimeters,
+  length_dm: LengthDecimeters,
+) {
+  (width, length) = (F64(width_dm) / 10.0, F64(length_dm) / 10.0)
+  var (job, from, to) = job_with_gap(F64(bearing), F64(shift_cm) / 100.0, width)
+  job.spray(from, from.mix(to, 0.4), height_m: width - 3.0)
+  job.spray(from.mix(to, 0.4 + length / 40.0), to, height_m: width - 3.0)
+  plan = job.recorder.plan_touch_up(request())
+  [run] = runs_of(plan) else panic("there's one run")
+  expect run.length_m.is_near(length, 0.8)
+  expect [run.from, run.to].all(end => distance_to_segment(point_of(end), from, to) < 0.3)
+  job.expect_forecast(plan)
+}
+
 type Meters = Int where -5 <= it <= 65
 type Rate = Int where 10 <= it <= 60
 type Tank = Int where 360_000 <= it <= 4_000_000
@@ -119,14 +139,25 @@ fn is_wanted(spot: Spot, sprays_unverified: Bool) -> Bool {
   spot.l_per_ha < 35.0 and (sprays_unverified or spot.coverage != :unverified)
 }
 
-// The middle of each cell in the field and around it.
-const centers =
-  List.filled_by(136 * 136, i => point(F64(i % 136 - 8) + 0.5, F64(i / 136 - 8) + 0.5).scale(0.5))
+// The middle of each cell in the rectangle around some runs' spray, in the field or not.
+fn centers_around(runs: [PlannedRun]) -> List<Point> {
+  ends = runs.flat_map(run => [point_of(run.from), point_of(run.to)])
+  columns = ends.map(end => (end.x * 2.0).to_int_clamped())
+  rows = ends.map(end => (end.y * 2.0).to_int_clamped())
+  var centers = List<Point>()
+  for column in (columns.min() else return []) - 8..(columns.max() else return []) + 8 {
+    for row in (rows.min() else return []) - 8..(rows.max() else return []) + 8 {
+      centers.push(point(F64(column) + 0.5, F64(row) + 0.5).scale(0.5))
+    }
+  }
+
+  centers
+}
 
 // The square meters that some runs have mended and harmed, between two maps.
 fn outcome(before: Job, after: Job, runs: [PlannedRun], sprays_unverified: Bool) -> (F64, F64) {
   var mended = 0.0, harmed = 0.0
-  for at in centers {
+  for at in centers_around(runs) {
     is_sprayed = runs.any(run => is_under(run, at))
     was = before.spot_at(at) else {
       if is_sprayed { harmed += 0.25 }
@@ -165,7 +196,7 @@ test "each run in a messy job keeps the rules, and is worth flying alone" (
     }
 
     var wanted = 0.0, known = 0.0
-    for at in centers {
+    for at in centers_around([run]) {
       if distance_to_segment(at, from, to) > run.width_m / 2.0 + 0.5 { continue }
       if job.spot_at(at) is some(spot) and is_wanted(spot, sprays_unverified) {
         share = share_under(run, at)
