@@ -538,7 +538,8 @@ export fn Recorder.survey(self) -> Survey {
 // Plans runs that would mend the field's gaps, in tank loads, and forecasts the survey after
 // they're flown. It changes nothing. Call `end_flight` first. Its time grows with the field.
 export fn Recorder.plan_touch_up(self, request: TouchUpRequest) -> TouchUp fails TouchUpRefusal {
-  claim if @screen.waiting() + @timeline.waiting() > 0 { fails }
+  claim succeeds == (@screen.waiting() + @timeline.waiting() == 0 and request.suits(@settings))
+  claim if succeeds { touch_up.plan returned result }
 
   // **No load needs more than the tank holds, and no run leaves the field.**
   claim if succeeds {

@@ -43,9 +43,10 @@ pub fn over(draft: Draft, strip: Strip, lowest_m: F64) -> List<Lane> {
     cells: [],
   })
 
+  // A cell that's only partly in the strip may have its center a little outside.
   for cell in strip.around {
     offset = grid.center(cell).dot(across)
-    if strip.low - grid.cell_m / 2.0 < offset < strip.high + grid.cell_m / 2.0 {
+    if strip.low - grid.cell_m / 4.0 < offset < strip.high + grid.cell_m / 4.0 {
       lanes[((offset - low) / width).floor().to_int_clamped(0, count - 1)].cells.push(cell)
     }
   }

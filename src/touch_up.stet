@@ -45,6 +45,12 @@ TouchUpRefusal is Shown {
   }
 }
 
+pub spec fn TouchUpRequest.suits(self, settings: Settings) -> Bool {
+  width = settings.spray_width_m
+  0.0 <= @lowest_height_m <= settings.spray_height_m
+    and @tank_ul >= volume_of(2.0 * width, width, settings.target_l_per_ha)
+}
+
 pub fn plan(ground: Ground, settings: Settings, request: TouchUpRequest) -> TouchUp
     fails TouchUpRefusal {
   claim if succeeds {
@@ -52,6 +58,9 @@ pub fn plan(ground: Ground, settings: Settings, request: TouchUpRequest) -> Touc
       load.fits_in(request.tank_ul) and load.stays_within(ground.grid.boundary)
     }
   }
+
+  claim if succeeds { Draft.forecast returned result.forecast }
+  claim fails == not request.suits(settings)
 
   if not (0.0 <= request.lowest_height_m <= settings.spray_height_m) { fail :height_out_of_range }
 
