@@ -152,12 +152,17 @@ fn Planner.is_in(self, cell: Size, lane: Lane, stretches: [(F64, F64)]) -> Bool 
 const most_unsure = 0.01
 
 // A run that's in line with the cells can bring a whole row of them just to a limit. If so, it's
-// moved aside by up to a fifth of a cell, and if that isn't enough, its rate is changed a little.
+// moved aside by a tenth of a cell, and if that isn't enough, its rate is changed a little.
 fn Planner.steady_trial(self, lane: Lane, start: F64, end: F64) -> Trial? {
   centered = try @trial(lane, start, end)
-  if @draft.unsure_share(centered) <= most_unsure { return centered }
+  unsure = @draft.unsure_share(centered)
+  if unsure <= most_unsure { return centered }
 
-  moved = @steadiest(centered, [0.1, -0.1, 0.2, -0.2].filter_map(cells => {
+  // A run that's far from paying isn't worth the trouble.
+  sprayed_m2 = centered.run.length_m * centered.run.width_m
+  if @draft.gain_m2(centered) < -2.0 * unsure * sprayed_m2 { return centered }
+
+  moved = @steadiest(centered, [0.1, -0.1].filter_map(cells => {
     aside = lane.moved_aside(cells * @draft.ground.grid.cell_m)
     [(from, to)] = aside.clear_parts(@draft, @edges, start, end) else return none
     @trial(aside, from, to)
