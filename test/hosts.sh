@@ -13,3 +13,8 @@ grep -q '^  TooMuch: 136 m2' dist/demo.txt
 # The doubled patch runs through the outage's reach, and cuts it in two.
 grep -q '^  Unverified: 760 m2' dist/demo.txt
 grep -q '^  Unverified: 414 m2' dist/demo.txt
+
+# Its touch-up mends the missed strip on both sides of the doubt, or else all of it and the outage.
+grep -q '^Load 1: 0.52 L, 165 m' dist/demo.txt
+grep -q '^Load 1: 1.83 L, 185 m' dist/demo.txt
+test "$(grep -c '^Forecast: ' dist/demo.txt)" = 2

@@ -1,8 +1,11 @@
-//! Records a simulated job that has a missed strip, a doubled patch and a positioning outage.
+//! Records a simulated job that has a missed strip, a doubled patch and a positioning outage, and
+//! plans its touch-up.
 
 use station::drone::{place, settings, Drone};
 use station::Station;
-use stet_coverage::{stet, Coverage, PassReport, Place, Recorder, Run, Volumes};
+use stet_coverage::{
+    stet, Coverage, PassReport, Place, Recorder, Run, TouchUp, TouchUpRequest, Volumes,
+};
 
 fn main() -> Result<(), Box<dyn std::error::Error>> {
     let corners = [place(0.0, 0.0), place(72.0, 0.0), place(64.0, 36.0), place(0.0, 36.0)];
@@ -20,6 +23,18 @@ fn main() -> Result<(), Box<dyn std::error::Error>> {
         survey.covered_m2, survey.too_little_m2, survey.too_much_m2, survey.unverified_m2
     );
     survey.runs.iter().for_each(print_run);
+
+    for sprays_unverified in [false, true] {
+        let request = TouchUpRequest {
+            refill: place(0.0, -10.0),
+            tank_ul: 2_000_000,
+            lowest_height_m: 0.5,
+            sprays_unverified,
+        };
+        let choice = if sprays_unverified { "spraying" } else { "leaving" };
+        println!("\nTouch-up, {choice} unverified ground:");
+        print_touch_up(&station.recorder.plan_touch_up(&request)?);
+    }
     Ok(())
 }
 
@@ -62,6 +77,30 @@ fn print_run(run: &Run) {
         run.length_m,
         run.width_m,
         run.l_per_ha
+    );
+}
+
+fn print_touch_up(plan: &TouchUp) {
+    for (number, load) in (1..).zip(&plan.loads) {
+        println!("Load {number}: {:.2} L, {:.0} m", load.volume_ul as f64 / 1e6, load.distance_m);
+        for run in &load.runs {
+            println!(
+                "  {} to {}: {:.0} m at a height of {:.1} m, {:.1} m wide, {:.0} L/ha, {:.2} L",
+                degrees(&run.from),
+                degrees(&run.to),
+                run.length_m,
+                run.height_m,
+                run.width_m,
+                run.l_per_ha,
+                run.volume_ul as f64 / 1e6
+            );
+        }
+    }
+
+    let after = &plan.forecast;
+    println!(
+        "Forecast: covered {:.0} m2, too little {:.0} m2, too much {:.0} m2, unverified {:.0} m2",
+        after.covered_m2, after.too_little_m2, after.too_much_m2, after.unverified_m2
     );
 }
 
