@@ -7,6 +7,9 @@
 2. **Should a gap that's only a little wider than the spray get two runs?** It does, if both are
    worth flying. But where the drone can't fly low, one run would mend nearly as much and harm far
    less.
+3. **May a run give a little to keep the forecast true?** If it would bring a row of cells just to a
+   limit, the rounding of the fixes decides how they're shown. So it's moved aside by a tenth of a
+   cell, and if need be, brings the wanted ground to within 0.8% of the target and not just to it.
 
 ## Rules that must always hold
 1. **No liquid is lost or invented.** Every milliliter that the meter counts is in the field,
@@ -20,8 +23,8 @@
 5. **I'm told of a doubled patch, or a strip missed between passes, when the pass that made it
    ends,** and ground that I haven't reached yet isn't called missed.
 6. **A bad reading never costs me the job's record.**
-7. **An outage never hides a doubled patch that's known, or costs a missed strip its run.** That's in
-   reports and surveys. A touch-up keeps off unverified ground unless I say otherwise.
+7. **An outage never hides a doubled patch that's known, or costs a missed strip its run.** That's
+   in reports and surveys. A touch-up keeps off unverified ground unless I say otherwise.
 8. **Flown as given, a touch-up with any runs mends more ground than it harms.**
 9. **No load needs more than the tank holds.**
 10. **A forecast never counts unverified ground as covered.**
@@ -131,15 +134,21 @@ The settings and their defaults are in src/settings.stet.
 - A run is at least a full spray width long. Its height is from the lowest safe one to the job's,
   and makes the spray as near its gap's width as it can be. Its rate brings the wanted ground under
   it to the target on average, and its volume is length times width times rate, rounded up.
-- A run mends the wanted ground that it brings to enough, but not too much. It harms the ground under
-  its spray that ends with too much, is outside the field, or is unverified and was to be left. On
-  today's map it has to mend more than it harms, and at least `min_patch_m2`.
-- A straight strip up to a spray wide gets one run down its middle, and a wider gap gets runs side by
-  side, if they're worth flying.
+- A run mends the wanted ground that it brings to enough, but not too much. It harms the ground
+  under its spray that ends with too much, is outside the field, or is unverified and was to be
+  left. On today's map it has to mend more than it harms, and at least `min_patch_m2`.
+- A run has to pay in the same way after the runs that were planned before it, so strips that cross
+  aren't sprayed twice. Ground that would end within 3% of the run's dose from a limit counts
+  against it, so a run that would only just pay may not be flown.
+- A straight strip up to a spray wide gets one run down its middle, and a wider gap gets the fewest
+  equal runs side by side, if they're worth flying. Half a cell of extra width earns no extra run,
+  and nor does a cell and a half if the spray can't be narrowed.
+- A run stops short of ground where it wouldn't pay, unless that's only a few meters and there's
+  more to mend beyond. One for a shorter gap is lengthened to a spray width.
 - A run that needs more than a tank is cut into the fewest equal pieces that fit.
 - Each load starts full at the refill place, and takes the run with the nearest end of those that
-  still fit, until none does. Ties go to the end farther south, then west. Its distance includes the
-  straight hops, and the way out and back.
+  still fit, until none does. Ties, to within 2 cm, go to the end farther south, then west. Its
+  distance includes the straight hops, and the way out and back.
 - The forecast has the survey's four areas after the plan is flown, each to within 2% of the area
   that's sprayed.
 

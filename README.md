@@ -2,7 +2,8 @@
 
 A library for a Rust ground station. Push it a spraying drone's positions, headings, heights and
 flow readings, and it works out how much liquid fell on each cell of the field. As each pass ends it
-reports the missed strips and doubled patches, with straight runs that would cover the gaps.
+reports the missed strips and doubled patches, with straight runs that would cover the gaps. After
+the job it plans a touch-up that a pilot can fly, in tank loads.
 
 ## Try it
 
@@ -10,8 +11,8 @@ reports the missed strips and doubled patches, with straight runs that would cov
     cargo run --manifest-path hosts/rust/Cargo.toml
 
 The demo records a simulated flight with a lane out of place and a positioning outage, and prints
-each pass, a map and the runs to fly. To ship the crate, build it with `stet release` in place of
-`stet build`.
+each pass, a map, the survey's runs and a touch-up. To ship the crate, build it with `stet release`
+in place of `stet build`.
 
 ## Use it
 
@@ -76,6 +77,47 @@ fn main() -> Result<(), Box<dyn std::error::Error>> {
 
 A 100 ha job, which is nine hours of flight, takes about 5 s to record, and 20 ms at each pass's
 end. The default limit of 500 ha takes 24 s, and surveying it unsprayed takes 5 s and 900 MB.
+
+## Plan a touch-up
+
+The survey's runs only show where the gaps are. For runs to fly, end the flight and ask for a plan.
+This carries on from the example above:
+
+```rust
+let plan = recorder.plan_touch_up(&stet_coverage::TouchUpRequest {
+    refill: at(-900, 0), // It may be outside the field.
+    tank_ul: 40_000_000,
+    lowest_height_m: 1.5,
+    sprays_unverified: false,
+})?;
+
+for load in &plan.loads {
+    println!("{:.1} L, {:.0} m", load.volume_ul as f64 / 1e6, load.distance_m); // 1.5 L, 124 m
+    for run in &load.runs {
+        println!("{:?} to {:?}", run.from, run.to);
+        println!("{:.1} m up, {:.1} m wide, {:.0} L/ha", run.height_m, run.width_m, run.l_per_ha);
+    }
+}
+println!("{:.0} m2 will be covered", plan.forecast.covered_m2); // 600
+```
+
+Planning changes nothing. It's refused, with the reason, for a lowest height that's negative or
+above the job's, for a tank too small for a run two spray widths long, and while liquid is waiting
+to be placed. NOTES.md has the rules, and these are the limits:
+
+- **A gap gets no run if that would harm as much as it mends,** so seams that are under half as wide
+  as the lowest spray usually stay. A lower safe height mends more of them.
+- **Gaps that curve or taper get straight runs that fit them only roughly.** The plan is a good one,
+  and not the best there is.
+- **The forecast is for a flight that's just as given.** It can still be over 2% out if much of the
+  sprayed ground ends just at a limit, as it all does when `low_percent` is 100, or if the whole
+  plan is so small that 2% is a cell or two.
+- **End the flight first.** A plan goes by the map, which doesn't show what a silent meter has
+  missed until then.
+
+Planning 100 ha takes about 2 s, whether it's unsprayed or has thousands of patches, and 6 s if the
+fixes jitter by a meter. An unsprayed 500 ha takes 10 s and 700 MB. Ordering the runs takes time by
+the square of their number, so the smallest tank, with 69,000 loads, makes that 28 s.
 
 ## When the fix is lost
 
@@ -155,13 +197,21 @@ The proofs are about calls that return. None is about geometry in floating point
   coverage than its own. A cell with too much goes into the patches of the pass that gave it that.
   Grouping the cells into patches, which drops those under `min_patch_m2`, and drawing them are only
   tested.
+- **No load needs more than the tank holds.** A load's volume is the sum of its runs', and is no
+  more than the tank's. Working out a run's volume, and that every run gets into a load, are only
+  tested.
+- **A forecast never counts unverified ground as covered.** Its four areas count the field's cells
+  by the survey's own rule, with the plan's liquid added, and a cell that's in doubt can only stay
+  unverified or come to have too much. How much each cell gets is only tested.
+- **A plan is refused just when** liquid is waiting, the lowest height is out of range or the tank
+  is under the least. Working out that least is only tested.
 
 **Checked on every call**
-- Each suggested run is tested against the boundary in exact arithmetic, on the coordinates that you
-  receive. It's proved that no run skips that test, and that the test is right: a line that passes
-  touches no edge, and no way leads from it to the land beyond the field without touching one. A
-  step over one edge always changes the answer. That an outline which meets itself is refused is
-  only tested.
+- Each suggested or planned run is tested against the boundary in exact arithmetic, on the
+  coordinates that you receive. It's proved that no run skips that test, and that the test is right:
+  a line that passes touches no edge, and no way leads from it to the land beyond the field without
+  touching one. A step over one edge always changes the answer. That an outline which meets itself
+  is refused is only tested.
 
 **Only tested**
 - Where the liquid falls. Whole jobs are compared with a model that follows single drops, with drawn
@@ -178,6 +228,10 @@ The proofs are about calls that return. None is about geometry in floating point
   strip gets its runs after any outage.
 - That the sample station follows a restarted clock, with no pass lost and no liquid counted twice.
 - Where passes end, and that runs cover the gaps.
+- That a touch-up mends more than it harms, that each of its runs does so alone, and that the survey
+  comes out as forecast. Plans for drawn jobs are flown, and the maps before and after are compared.
+- A planned run's length, height, width and rate, that its line keeps off unverified ground, that a
+  straight gap at any bearing gets the fewest runs, and how runs are cut and ordered.
 - That after one garbled reading, the rest of the flight comes out as it would have without it, and
   that a dropped total or a packet with a wild time leaves no trace but the latter's gain. A garbled
   first total, and a wrong time at a flight's start or end, have the limits that are given above.
