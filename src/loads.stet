@@ -61,24 +61,30 @@ pub fn fill(grid: Grid, runs: [PlannedRun], refill: Place, tank_ul: Size) -> Lis
     })
   }
 
-  home = grid.plane.point_of(refill)
   var loads = List<Load>()
-  while not waiting.is_empty() {
-    var load = Load { runs: [], volume_ul: 0, distance_m: 0.0 }, at = home
-    while nearest_end(waiting, at, tank_ul - load.volume_ul) is some((i, side)) {
-      Waiting { run, ends } = waiting.swap_remove(i)
-      load.runs.push(if side == 0 { run } else { PlannedRun { ..run, from: run.to, to: run.from } })
-      load.volume_ul += run.volume_ul
-      load.distance_m += (ends[side] - at).length() + run.length_m
-      at = ends[1 - side]
-    }
+  while not waiting.is_empty() { loads.push(next_load(grid, edit waiting, refill, tank_ul)) }
+  loads
+}
 
-    if load.runs.is_empty() { panic("each piece fits in a full tank") }
-    load.distance_m += (home - at).length()
-    loads.push(load)
+fn next_load(grid: Grid, edit waiting: List<Waiting>, refill: Place, tank_ul: Size) -> Load {
+  proved require every each in waiting { each.run.stays_within(grid.boundary) }
+  claim every each in waiting { each.run.stays_within(grid.boundary) }
+  claim result.fits_in(tank_ul) and result.stays_within(grid.boundary)
+
+  home = grid.plane.point_of(refill)
+  var runs = List<PlannedRun>(), volume_ul = 0, distance_m = 0.0, at = home
+  while nearest_end(waiting, at, tank_ul - volume_ul) is some((i, side)) {
+    invariant volume_ul == runs.sum(run => run.volume_ul) and volume_ul <= tank_ul
+
+    Waiting { run, ends } = waiting.swap_remove(i)
+    runs.push(if side == 0 { run } else { PlannedRun { ..run, from: run.to, to: run.from } })
+    volume_ul += run.volume_ul
+    distance_m += (ends[side] - at).length() + run.length_m
+    at = ends[1 - side]
   }
 
-  loads
+  if runs.is_empty() { panic("each piece fits in a full tank") }
+  Load { runs, volume_ul, distance_m: distance_m + (home - at).length() }
 }
 
 // The fewest equal pieces of a run that each fit in the tank.
