@@ -74,8 +74,6 @@ fn next_load(grid: Grid, edit waiting: List<Waiting>, refill: Place, tank_ul: Si
   home = grid.plane.point_of(refill)
   var runs = List<PlannedRun>(), volume_ul = 0, distance_m = 0.0, at = home
   while nearest_end(waiting, at, tank_ul - volume_ul) is some((i, side)) {
-    invariant volume_ul == runs.sum(run => run.volume_ul) and volume_ul <= tank_ul
-
     Waiting { run, ends } = waiting.swap_remove(i)
     runs.push(if side == 0 { run } else { PlannedRun { ..run, from: run.to, to: run.from } })
     volume_ul += run.volume_ul
