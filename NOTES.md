@@ -1,15 +1,14 @@
 # Notes
 
 ## Open questions about the spec
-1. **Does each piece of a run that's cut to fit the tank have to be worth flying by itself?** The
-   run is judged whole, and "then" cut. Its pieces keep its height, width and rate, and all are
-   flown, so the tank's size never changes what's sprayed.
-2. **Should a gap that's only a little wider than the spray get two runs?** It does, if both are
-   worth flying. But where the drone can't fly low, one run would mend nearly as much and harm far
-   less.
-3. **May a run give a little to keep the forecast true?** If it would bring a row of cells just to a
-   limit, the rounding of the fixes decides how they're shown. So it's moved aside by a tenth of a
-   cell, and if need be, brings the wanted ground to within 0.8% of the target and not just to it.
+1. **Is the drone parked between two low heights that are over `max_gap_ms` apart?** The ticket sets
+   no limit, but it's taken to be flying, as it is with no parked height. A radio that's lost from
+   take-off to landing gives just such a pair, and rule 2 needs that flight's ground marked. With a
+   fix, rules 4 and 5 need it recorded, and the record can't wait for the next height. The cost is
+   that priming while the heights are silent still leaves doubt.
+2. **Does priming count as the pump being on, if the meter dies in it and the drone then flies?**
+   Not on a known path, by rule 11: that ground is shown as it would be with no priming. With no fix
+   it does count, by rule 2.
 
 ## Rules that must always hold
 1. **No liquid is lost or invented.** Every milliliter that the meter counts is in the field,
@@ -28,6 +27,8 @@
 8. **Flown as given, a touch-up with any runs mends more ground than it harms.**
 9. **No load needs more than the tank holds.**
 10. **A forecast never counts unverified ground as covered.**
+11. **Liquid that's pumped into the bucket never changes the map,** if the readings show that it
+    landed while the drone was parked.
 
 ## Other rules
 The settings and their defaults are in src/settings.stet.
@@ -68,6 +69,21 @@ The settings and their defaults are in src/settings.stet.
   between flights, which belongs to no pass.
 - Nothing is known after every reading has stopped for good, so that marks nothing, even with the
   pump on. If a flow reading has liquid from after the last position, that's a positioning outage.
+
+**Parking**
+- The parked height is unset by default, and then the drone is never parked. One that's negative, or
+  isn't below the job's spray height, is refused.
+- The drone is parked between two heights in a row that are both at or below it, and are at most
+  `max_gap_ms` apart. At any other time it's flying, even before a flight's first height or after
+  its last. What the other sections say of liquid and doubt is about flying time.
+- Liquid that lands while it's parked is metered and unknown, with or without a fix. It goes on no
+  cell and belongs to no pass. For passes, it's as if the pump were off.
+- Parked time leaves no ground unverified, whatever the fix and the meter do, even in mid-flight. It
+  clears no doubt. The drone may still be moved in it, so it counts toward the reach of liquid
+  that's sprayed blind before or after, like any time with the pump off.
+- A gain whose time is partly parked is shared out by time, and the flying part is wet as usual.
+- If the last of a meter's liquid landed while parked, its silence from then marks no known path,
+  unless its next reading shows a gain.
 
 **Positioning outages**
 - If liquid may have flowed in one, all ground in reach is `unverified`. Take the ground's distance
@@ -126,9 +142,9 @@ The settings and their defaults are in src/settings.stet.
 - Scraps under `min_patch_m2` get no run.
 
 **Touch-ups**
-- Planning changes nothing. It's refused for a lowest height that isn't from 0 to the job's, for a
-  tank too small for a run two spray widths long at full width and the target rate, and while any
-  liquid that the meter has counted is waiting to be placed.
+- Planning changes nothing. It's refused for a lowest height that isn't from 0 to the job's or isn't
+  above the parked height, for a tank too small for a run two spray widths long at full width and
+  the target rate, and while any liquid that the meter has counted is waiting to be placed.
 - Wanted ground isn't known to have enough, and includes unverified ground only if I say so.
   Otherwise no run's line crosses ground that's shown as unverified.
 - A run is at least a full spray width long. Its height is from the lowest safe one to the job's,
@@ -142,10 +158,14 @@ The settings and their defaults are in src/settings.stet.
   against it, so a run that would only just pay may not be flown.
 - A straight strip up to a spray wide gets one run down its middle, and a wider gap gets the fewest
   equal runs side by side, if they're worth flying. Half a cell of extra width earns no extra run,
-  and nor does a cell and a half if the spray can't be narrowed.
+  and nor does a cell and a half if the spray can't be narrowed. A gap that's only a little wider
+  gets two if both are worth flying, even where one would harm far less.
+- A run that would bring a row of cells just to a limit is moved aside by a tenth of a cell, and if
+  need be, brings the wanted ground to within 0.8% of the target and not just to it.
 - A run stops short of ground where it wouldn't pay, unless that's only a few meters and there's
   more to mend beyond. One for a shorter gap is lengthened to a spray width.
-- A run that needs more than a tank is cut into the fewest equal pieces that fit.
+- A run that needs more than a tank is cut into the fewest equal pieces that fit. It's judged
+  whole, and its pieces keep its height, width and rate, so the tank never changes what's sprayed.
 - Each load starts full at the refill place, and takes the run with the nearest end of those that
   still fit, until none does. Ties, to within 2 cm, go to the end farther south, then west. Its
   distance includes the straight hops, and the way out and back.
