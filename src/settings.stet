@@ -52,9 +52,15 @@ pub data Settings {
   // than a tank. If a garbled total were accepted and placed, the true ones after it would all seem
   // to go back.
   max_meter_step_ul: Microliters = 500_000_000,
+  // The drone is parked between two heights in a row that are both at or below this, and no more
+  // than `max_gap_ms` apart. What it pumps then is unknown, and leaves the map and the passes
+  // alone. With none, it's never parked.
+  parked_height_m: F64? = none,
 }
   where boom_width_m <= spray_width_m, "boom_width_m can't be more than spray_width_m",
-    spray_height_m <= max_height_m, "spray_height_m can't be more than max_height_m"
+    spray_height_m <= max_height_m, "spray_height_m can't be more than max_height_m",
+    parked_height_m is not some(parked) or 0.0 <= parked < spray_height_m,
+    "parked_height_m can't be negative, and has to be below spray_height_m"
 
 pub fn Settings.width_at(self, height_m: F64) -> F64 {
   @boom_width_m + (@spray_width_m - @boom_width_m) * height_m / @spray_height_m

@@ -18,7 +18,8 @@ pub data Slice {
   from: Int,
   to: Int,
   amount: Microliters,
-  // Whether any liquid may have flowed. It can be true where `amount` is nothing.
+  // Whether any liquid may have been sprayed. It can be true where `amount` is nothing. While the
+  // drone is parked, this and the next two are false, whatever it pumps.
   is_wet: Bool,
   // Whether the pump may have been on, though the meter didn't say so.
   is_unmetered: Bool,
@@ -529,13 +530,14 @@ fn Timeline.slices_of(self, dose: Dose, from: Int) -> List<Slice> {
   List.filled_by(amounts.size, i => {
     has_height = @heights.around(times[i], times[i + 1], @settings.max_gap_ms) is not none
     width_beside = @width_beside(times[i])
+    is_flying = not @is_parked(times[i], times[i + 1])
     Slice {
       from: times[i],
       to: times[i + 1],
       amount: amounts[i],
-      is_wet: dose.is_wet(),
-      is_unmetered: dose.is_unmetered or times[i] >= uncounted_from,
-      is_meter_dead: times[i] < dead_until,
+      is_wet: is_flying and dose.is_wet(),
+      is_unmetered: is_flying and (dose.is_unmetered or times[i] >= uncounted_from),
+      is_meter_dead: is_flying and times[i] < dead_until,
       path: @path(times[i], times[i + 1]),
       fixes: (@fix_at(times[i]), @fix_at(times[i + 1])),
       spray: if is_steady { @spray(times[i], times[i + 1]) } else { none },
@@ -553,6 +555,13 @@ fn Timeline.next_reading(self, time: Int, limit: Int) -> Int {
   heading = @headings.time_after(time) else limit
   height = @heights.time_after(time) else limit
   min(min(position, heading), min(height, limit))
+}
+
+// Two low heights with an outage between them don't count, since it could hide a whole flight.
+fn Timeline.is_parked(self, from: Int, to: Int) -> Bool {
+  limit = @settings.parked_height_m else return false
+  heights = @heights.around(from, to, @settings.max_gap_ms) else return false
+  heights.first.value <= limit and heights.second.value <= limit
 }
 
 fn Timeline.fix_at(self, time: Int) -> Point? { try @positions.value_at(time) }

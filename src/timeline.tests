@@ -101,3 +101,21 @@ test "liquid is unplaced on the way to or from too great a height" {
   timeline.add_height(each(1000, 2000), 10.5)
   expect timeline.outcome([(1000, 0), (2000, 10)]) == [(10, false)]
 }
+
+test "the drone is parked only between two low heights in a row, with no outage between them" {
+  var timeline = Timeline.new(Settings { ..sprayer(), parked_height_m: 0.3 })
+  heights = [(100, 0.0), (200, 0.3), (300, 0.31), (400, 0.0), (1400, 0.0), (2401, 0.0), (2500, 0.0)]
+  for (time, meters) in heights { timeline.add_height(time, meters) }
+  timeline.add_flow(0, 0)
+  timeline.add_flow(2600, 2600)
+  expect timeline.take_slices(10_000).map(slice => (slice.amount, slice.is_wet)) == [
+    (100, true),
+    (100, false),
+    (100, true),
+    (100, true),
+    (1000, false),
+    (1001, true),
+    (99, false),
+    (100, true),
+  ]
+}

@@ -71,6 +71,19 @@ fn a_bad_job_is_refused_with_a_reason() {
 }
 
 #[test]
+fn the_parked_height_is_from_zero_to_below_the_spray_height() {
+    assert_eq!(settings().parked_height_m, None);
+    let job = |m| Recorder::new(&field(), &Settings { parked_height_m: Some(m), ..settings() });
+    for meters in [0.0, 0.3, 2.99] {
+        assert!(job(meters).is_ok(), "{meters} m");
+    }
+    for meters in [-0.1, 3.0, 3.1, f64::NAN] {
+        let error = job(meters).unwrap_err();
+        assert!(error.to_string().contains("parked_height_m"), "{error}");
+    }
+}
+
+#[test]
 fn the_top_speed_is_from_a_tenth_to_a_hundred() {
     assert_eq!(settings().top_speed_m_per_s, 10.0);
     for (speed, is_allowed) in [(0.0, false), (0.1, true), (100.0, true), (101.0, false)] {

@@ -1,0 +1,225 @@
+// Priming and rinsing on the ground. Each job is one flight over a field of three lanes.
+
+import ../coverage { PassReport, Recorder, Spot }
+import ../src/ledger { Volumes }
+import ../src/plane { Point, point }
+import ../src/samples { place, rectangle, sprayer }
+import ../src/settings { Settings }
+
+const pad = point(9.0, -10.0)
+
+// It flies at 5 m/s, and reads every sensor and polls ten times a second.
+type Drone {
+  recorder: Recorder,
+  at: Point = pad,
+  height: F64 = 0.0,
+  has_fix: Bool = true,
+  is_meter_heard: Bool = true,
+  is_height_heard: Bool = true,
+  is_heard: Bool = true,
+  time: Int = 0,
+  meter: Int = 0,
+  passes: List<PassReport> = [],
+}
+
+fn parked_at(height: F64?) -> Settings { Settings { ..sprayer(), parked_height_m: height } }
+
+fn drone_on_pad(has_fix: Bool, settings: Settings = parked_at(0.3), height: F64 = 0.0) -> Drone {
+  var drone = Drone { recorder: Recorder.new(rectangle(18.0, 100.0), settings), has_fix, height }
+  drone.tick(0)
+  drone
+}
+
+fn Drone.tick(edit self, flow_ul: Int) {
+  (@time, @meter) = (@time + 100, @meter + flow_ul)
+  if not @is_heard { return }
+
+  @recorder.push_position(@time, if @has_fix { place(@at.x, @at.y) } else { none })
+  @recorder.push_heading(@time, 0.0)
+  if @is_height_heard { @recorder.push_height(@time, @height) }
+  if @is_meter_heard { @recorder.push_flow(@time, @meter) }
+  @passes.append(@recorder.poll())
+}
+
+fn Drone.pump(edit self, volume_ul: Int, seconds: Int) {
+  for _ in 0..10 * seconds { @tick(volume_ul / (10 * seconds)) }
+}
+
+fn Drone.wait(edit self, seconds: Int) { @pump(0, seconds) }
+
+fn Drone.change_height(edit self, height: F64) {
+  @wait(2)
+  @height = height
+  @wait(2)
+}
+
+fn Drone.fly_to(edit self, to: Point, flow_ul: Int = 0) {
+  start = copy @at
+  ticks = ((to - start).length() / 0.5).round().to_int_clamped(1)
+  for i in 1..=ticks {
+    @at = start.mix(to, F64(i) / F64(ticks))
+    @tick(flow_ul)
+  }
+}
+
+fn Drone.spray_to(edit self, x: F64, y: F64) { @fly_to(point(x, y), 15_000) }
+
+fn Drone.take_off(edit self) {
+  @has_fix = true
+  @change_height(3.0)
+}
+
+fn Drone.spray_lanes(edit self, lanes: [F64] = [3.0, 9.0, 15.0]) {
+  for x in lanes {
+    @fly_to(point(x, 0.0))
+    @spray_to(x, 100.0)
+  }
+}
+
+fn Drone.land_at(edit self, at: Point, height: F64 = 0.0) {
+  @fly_to(at)
+  @change_height(height)
+}
+
+fn Drone.end_flight(edit self) { @passes.append(@recorder.end_flight()) }
+
+fn Drone.unverified_m2(self) -> F64 { @recorder.survey().unverified_m2 }
+
+// What's known of each cell, row by row.
+fn Drone.map(self, cell_m: F64 = 0.5) -> List<Spot?> {
+  var spots = List<Spot?>()
+  for row in 0..(100.0 / cell_m).to_int_clamped(0) {
+    for column in 0..(18.0 / cell_m).to_int_clamped(0) {
+      spots.push(@recorder.spot(place((F64(column) + 0.5) * cell_m, (F64(row) + 0.5) * cell_m)))
+    }
+  }
+
+  spots
+}
+
+fn Drone.expect_perfect_job(self, unknown_ul: Int) {
+  survey = @recorder.survey()
+  expect @passes.map(pass => (pass.volumes.metered_ul, pass.volumes.unknown_ul))
+    == List.filled(3, (3_000_000, 0))
+  expect @passes.all(pass => pass.patches.is_empty()) and survey.covered_m2 == 1800.0
+
+  Volumes { metered_ul, field_ul, outside_ul, .. } = survey.volumes
+  expect metered_ul == 9_000_000 + unknown_ul and survey.volumes.unknown_ul == unknown_ul
+  expect field_ul + outside_ul == 9_000_000 and outside_ul < 20_000
+}
+
+// Pumps for 5 s, and then waits 40 s for its first fix.
+fn Drone.prime(edit self, volume_ul: Int = 200_000) {
+  @pump(volume_ul, 5)
+  @is_meter_heard = true
+  @wait(40)
+}
+
+fn Drone.do_job(edit self) {
+  @take_off()
+  @spray_lanes()
+  @end_flight()
+}
+
+test "priming before the first fix casts no doubt, even if the meter is silent for it" {
+  var drone = drone_on_pad(has_fix: false)
+  drone.is_meter_heard = each(true, false)
+  drone.prime()
+  expect drone.unverified_m2() == 0.0
+  drone.do_job()
+  drone.expect_perfect_job(200_000)
+}
+
+test "priming is blind spraying with no parked height, or in a hover" {
+  (parked, height): (F64?, F64) = each((none, 0.0), (0.3, 3.0))
+  var drone = drone_on_pad(false, parked_at(parked), height)
+  drone.prime()
+  drone.do_job()
+  expect drone.unverified_m2() == 1800.0
+}
+
+fn drone_after_stop_in_field(height: F64) -> Drone {
+  var drone = drone_on_pad(has_fix: true)
+  drone.take_off()
+  drone.spray_lanes([3.0])
+  drone.land_at(point(9.0, 50.0), height)
+  drone.pump(200_000, 5)
+  drone.take_off()
+  drone.spray_lanes([9.0, 15.0])
+  drone.end_flight()
+  drone
+}
+
+test "priming in the field, at or below the parked height, makes no pass and no patch" {
+  drone_after_stop_in_field(each(0.0, 0.3)).expect_perfect_job(200_000)
+}
+
+test "pumping from just above the parked height is spraying" {
+  drone = drone_after_stop_in_field(0.31)
+  expect drone.passes.size == 4 and drone.recorder.volumes().unknown_ul == 0
+  expect drone.recorder.spot(place(9.0, 50.0))?.coverage == :too_much
+}
+
+// The first lane has no fix from y = 40 to 60.
+fn drone_after_outage(primed_ul: Int) -> Drone {
+  var drone = drone_on_pad(has_fix: false)
+  drone.prime(primed_ul)
+  drone.take_off()
+  drone.fly_to(point(3.0, 0.0))
+  for (y, has_fix) in [(40.0, true), (60.0, false), (100.0, true)] {
+    drone.has_fix = has_fix
+    drone.spray_to(3.0, y)
+  }
+
+  drone.spray_lanes([9.0, 15.0])
+  drone.end_flight()
+  drone
+}
+
+test "priming leaves the doubt from an outage in flight just as it was" {
+  (primed, unprimed) = (drone_after_outage(200_000), drone_after_outage(0))
+  expect primed.map() == unprimed.map() and primed.passes == unprimed.passes
+  expect primed.unverified_m2().is_near(790.0, 7.9)
+  expect primed.recorder.volumes().unknown_ul == 200_000 + 41 * 15_000
+}
+
+test "rinsing with no fix casts no doubt" {
+  var drone = drone_on_pad(has_fix: true)
+  drone.take_off()
+  drone.spray_lanes()
+  drone.land_at(pad)
+  drone.has_fix = false
+  drone.pump(500_000, 10)
+  drone.wait(2)
+  drone.end_flight()
+  drone.expect_perfect_job(500_000)
+}
+
+test "a flight that's never heard between two low heights isn't taken for parking" {
+  var drone = drone_on_pad(has_fix: true)
+  drone.wait(2)
+  drone.is_heard = false
+  drone.take_off()
+  drone.spray_lanes([9.0])
+  drone.land_at(pad)
+  drone.is_heard = true
+  drone.do_job()
+  expect drone.unverified_m2() == 1800.0
+}
+
+test "a flight whose heights are silent from take-off to landing is recorded as ever" {
+  [with_setting, without] = [parked_at(0.3), parked_at(none)].map(settings => {
+    var drone = drone_on_pad(true, settings)
+    drone.is_height_heard = false
+    drone.take_off()
+    drone.spray_lanes()
+    drone.land_at(pad)
+    drone.is_height_heard = true
+    drone.wait(2)
+    drone.end_flight()
+    drone
+  }) else panic("there are two")
+
+  expect with_setting.passes == without.passes and with_setting.passes.size == 3
+  expect with_setting.unverified_m2() == 1800.0
+}
