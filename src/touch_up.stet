@@ -18,7 +18,7 @@ pub data TouchUpRequest {
   refill: Place,
   // What the tank holds, in microliters.
   tank_ul: Microliters,
-  // The lowest that it's safe to fly, from 0 to `spray_height_m`.
+  // The lowest that it's safe to fly, from 0 to `spray_height_m`, and above any `parked_height_m`.
   lowest_height_m: F64,
   // Whether to spray unverified ground that isn't known to have enough. If not, no run's line
   // crosses unverified ground.
@@ -32,7 +32,11 @@ pub data TouchUp {
 }
 
 // Why a touch-up can't be planned. `tank_too_small` has the fewest microliters that would do.
-pub type TouchUpRefusal = height_out_of_range | tank_too_small(Int) | liquid_waiting
+pub type TouchUpRefusal =
+  | height_out_of_range
+  | tank_too_small(Int)
+  | liquid_waiting
+  | height_is_parked
 
 TouchUpRefusal is Shown {
   fn text(self) -> Text {
@@ -41,6 +45,8 @@ TouchUpRefusal is Shown {
       :tank_too_small(needed) =>
         "the tank has to hold {needed} microliters, for a run that's two spray widths long"
       :liquid_waiting => "some liquid is still waiting to be placed: end the flight first"
+      :height_is_parked =>
+        "the lowest height has to be above parked_height_m, or a run might not be recorded"
     }
   }
 }
@@ -48,6 +54,7 @@ TouchUpRefusal is Shown {
 pub spec fn TouchUpRequest.suits(self, settings: Settings) -> Bool {
   width = settings.spray_width_m
   0.0 <= @lowest_height_m <= settings.spray_height_m
+    and (settings.parked_height_m is not some(parked) or parked < @lowest_height_m)
     and @tank_ul >= volume_of(2.0 * width, width, settings.target_l_per_ha)
 }
 
@@ -63,6 +70,9 @@ pub fn plan(ground: Ground, settings: Settings, request: TouchUpRequest) -> Touc
   claim fails == not request.suits(settings)
 
   if not (0.0 <= request.lowest_height_m <= settings.spray_height_m) { fail :height_out_of_range }
+  if settings.parked_height_m is some(parked) and request.lowest_height_m <= parked {
+    fail :height_is_parked
+  }
 
   // With this much, no piece of a run that's cut is shorter than a spray width.
   width = settings.spray_width_m

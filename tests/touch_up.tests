@@ -2,13 +2,14 @@
 
 import ../src/loads { PlannedRun }
 import ../src/plane { direction_of, point }
-import ../src/samples { outline, place, point_of, rectangle }
+import ../src/samples { outline, place, point_of, rectangle, sprayer }
+import ../src/settings { Settings }
 import ../src/touch_up { TouchUp }
 import ./jobs { Job, areas_of, request, runs_of }
 
 // A field that's 100 m long, with these lanes sprayed.
-fn job_with(width: F64, lanes: [F64]) -> Job {
-  var job = Job.new(rectangle(width, 100.0))
+fn job_with(width: F64, lanes: [F64], settings: Settings = sprayer()) -> Job {
+  var job = Job.new(rectangle(width, 100.0), settings)
   for x in lanes { job.spray(point(x, 0.0), point(x, 100.0)) }
   job
 }
@@ -155,6 +156,17 @@ test "a height that can't be flown is refused, and so is a tank that's too small
 
   expect recorder.plan_touch_up(request(360_000)).loads.size == 9
   expect are_close(liters(recorder.plan_touch_up(request(400_000))), [0.375; 8])
+}
+
+test "the lowest height has to be above the parked height" {
+  recorder = job_with(18.0, [3.0, 15.0], Settings { ..sprayer(), parked_height_m: 0.3 }).recorder
+  for height in [0.0, 0.3] {
+    expect recorder.plan_touch_up(request(lowest_height_m: height)) fails :height_is_parked
+  }
+
+  plan = recorder.plan_touch_up(request(lowest_height_m: 0.5))
+  expect_lines(runs_of(plan), [(9.0, 0.0, 100.0)])
+  expect plan == job_with(18.0, [3.0, 15.0]).recorder.plan_touch_up(request(lowest_height_m: 0.5))
 }
 
 test "a plan is refused in the middle of a lane, and the job carries on" {

@@ -3,7 +3,7 @@
 use station::drone::{place, settings, Drone};
 use station::Station;
 use std::time::{Duration, Instant};
-use stet_coverage::{stet, Place, Recorder, TouchUp, TouchUpRefusal, TouchUpRequest};
+use stet_coverage::{stet, Place, Recorder, Settings, TouchUp, TouchUpRefusal, TouchUpRequest};
 
 /// The least that's allowed, which makes the most loads.
 const SMALLEST_TANK_UL: i64 = 360_000;
@@ -54,6 +54,11 @@ fn a_refusal_says_why() {
 
     let error = recorder.plan_touch_up(&request(350_000, 1.5)).unwrap_err();
     assert!(error.to_string().contains("360000 microliters"), "{error}");
+
+    let parked = Settings { parked_height_m: Some(0.3), ..settings() };
+    let recorder = Recorder::new(&square(30.0), &parked).unwrap();
+    let error = recorder.plan_touch_up(&request(40_000_000, 0.3)).unwrap_err();
+    assert!(error.to_string().contains("above parked_height_m"), "{error}");
 }
 
 #[test]
