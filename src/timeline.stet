@@ -284,6 +284,9 @@ fn Timeline.uncounted_from(self, dose: Dose, from: Int) -> Int? {
 // The time until which a dose's liquid may have landed with its meter dead, or `from` if it wasn't.
 fn Timeline.dead_until(self, dose: Dose, from: Int) -> Int {
   until = (dose.left_on_until else return from) + @settings.spray_delay_ms
+
+  // The pump only ran into the bucket, unless there's also liquid whose time isn't known.
+  if dose.is_well_timed and @is_parked(from - 1, from) { return from }
   if until - from > @settings.max_gap_ms { until } else { from }
 }
 
@@ -368,7 +371,7 @@ pub fn Timeline.end_flight(edit self) {
     @doses.push(Dose {
       until,
       amount: 0,
-      is_well_timed: false,
+      is_well_timed: @mistimed == 0,
       is_unmetered: was_pump_on or silence > max_gap,
       left_on_until: if was_pump_on { max(until, heard) } else { none },
     })
@@ -488,7 +491,9 @@ pub fn Timeline.take_slices(edit self, time: Int) -> List<Slice> {
   if @sliced_until is some(until) {
     @positions.forget_before(until)
     @headings.forget_before(until)
-    @heights.forget_before(until)
+
+    // `dead_until` looks back at the last moment that was sliced.
+    @heights.forget_before(until - 1)
   }
 
   slices

@@ -1,6 +1,7 @@
 // Priming and rinsing on the ground. Each job is one flight over a field of three lanes.
 
 import ../coverage { PassReport, Recorder, Spot }
+import ../src/ground { Coverage }
 import ../src/ledger { Volumes }
 import ../src/plane { Point, point }
 import ../src/samples { place, rectangle, sprayer }
@@ -222,4 +223,139 @@ test "a flight whose heights are silent from take-off to landing is recorded as 
 
   expect with_setting.passes == without.passes and with_setting.passes.size == 3
   expect with_setting.unverified_m2() == 1800.0
+}
+
+// How the meter fares once the pump has run for a second on the ground. One that's dead stays
+// silent in the lane that follows.
+type Meter = works | pauses | is_zeroed | is_mistimed | dies
+
+type Receiver = has_fix | no_fix | false_fix
+type Centimeters = Int where 0 <= it <= 30
+type Seconds = Int where 1 <= it <= 4
+type DelayTicks = Int where 0 <= it <= 15
+type BucketFlow = Int where 1 <= it <= 50_000
+
+// A landing, and the short lane that follows it.
+data Stop {
+  height: Centimeters,
+  receiver: Receiver,
+  meter: Meter,
+  flow_ul: BucketFlow,
+  seconds: Seconds,
+  is_lane_blind: Bool,
+}
+
+fn Drone.pump_at_stop(edit self, stop: Stop, flow_ul: Int) {
+  spot = copy @at
+  @has_fix = stop.receiver != :no_fix
+  if stop.receiver == :false_fix { @at += point(500.0, 0.0) }
+  @pump(10 * flow_ul, 1)
+  @is_meter_heard = stop.meter == :works
+  @pump(10 * flow_ul * stop.seconds, stop.seconds)
+  if stop.meter == :is_mistimed { @recorder.push_flow(9_000_000, @meter) }
+  if stop.meter == :is_zeroed { @zero_meter() }
+  (@at, @is_meter_heard) = (spot, stop.meter != :dies)
+}
+
+fn Drone.zero_meter(edit self) {
+  @meter = 0
+  @recorder.restart_meter(0)
+}
+
+// Returns the drone, and the map before each take-off and at the end.
+fn job_with_stops(stops: [Stop], delay: Int, uses_bucket: Bool) -> (Drone, List<List<Spot?>>) {
+  settings = Settings { ..parked_at(0.3), cell_m: 2.0, spray_delay_ms: 100 * delay }
+  var drone = drone_on_pad(true, settings, 3.0), maps = List<List<Spot?>>()
+  drone.at = point(9.0, 0.0)
+  for stop in stops {
+    drone.change_height(F64(stop.height) / 100.0)
+    if not drone.is_meter_heard { drone.zero_meter() }
+    drone.is_meter_heard = true
+
+    // Until the record gets to a restart, the doubt from the flying before it is only a guess.
+    drone.wait(3)
+    drone.pump_at_stop(stop, if uses_bucket { stop.flow_ul } else { 0 })
+    maps.push(drone.map(2.0))
+    drone.take_off()
+    drone.has_fix = not stop.is_lane_blind
+    drone.spray_to(9.0, drone.at.y + 10.0)
+  }
+
+  drone.end_flight()
+  maps.push(drone.map(2.0))
+  (drone, maps)
+}
+
+test "what's pumped into the bucket changes no cell and no pass, whatever the fix and meter do" (
+  stops: [Stop; 3],
+  spray_delay: DelayTicks,
+) {
+  (primed, maps) = job_with_stops(stops, spray_delay, uses_bucket: true)
+  (unprimed, dry_maps) = job_with_stops(stops, spray_delay, uses_bucket: false)
+  expect maps == dry_maps and primed.passes == unprimed.passes
+
+  counted_ul = stops.sum(stop => {
+    10 * stop.flow_ul * (if stop.meter is :is_zeroed | :dies { 1 } else { 1 + stop.seconds })
+  })
+
+  dry = unprimed.recorder.volumes()
+  expect primed.recorder.volumes() == Volumes {
+    ..dry,
+    metered_ul: dry.metered_ul + counted_ul,
+    unknown_ul: dry.unknown_ul + counted_ul,
+  }
+}
+
+test "a meter that dies in priming leaves a known path alone, unlike one that dies in spraying" {
+  (height, expected) = each((0.0, Coverage.too_little), (3.0, Coverage.unverified))
+  var drone = drone_on_pad(true, height: height)
+  drone.pump(200_000, 5)
+  drone.is_meter_heard = false
+
+  // The pump may have run right up to the take-off.
+  drone.wait(each(0, 2))
+  drone.height = 3.0
+  drone.fly_to(point(9.0, 100.0))
+  drone.end_flight()
+  expect drone.recorder.spot(place(9.0, 50.0))?.coverage == expected
+}
+
+test "a flight that's never heard is in doubt if the pump was left on, even from priming" {
+  var drone = drone_on_pad(has_fix: true)
+  drone.pump(200_000, 5)
+  drone.is_heard = false
+  drone.take_off()
+  drone.spray_lanes([9.0])
+  drone.land_at(pad)
+  drone.zero_meter()
+  drone.is_heard = true
+  drone.do_job()
+  expect drone.unverified_m2() == 1800.0
+}
+
+test "a meter whose clock fails on the pad leaves doubt on the lane that it then counts" {
+  var drone = drone_on_pad(has_fix: true)
+  drone.pump(each(0, 200_000), 5)
+  drone.is_meter_heard = false
+  drone.take_off()
+  drone.spray_lanes([9.0])
+  drone.recorder.push_flow(0, drone.meter)
+  drone.end_flight()
+  expect drone.recorder.spot(place(9.0, 50.0))?.coverage == :unverified
+}
+
+test "a meter that dies in spraying leaves doubt on each side of a stop, and none from it" {
+  var drone = drone_on_pad(has_fix: true)
+  drone.take_off()
+  drone.fly_to(point(9.0, 0.0))
+  drone.spray_to(9.0, 20.0)
+  drone.is_meter_heard = false
+  for (height, y) in [(3.0, 40.0), (0.0, 70.0), (3.0, 100.0)] {
+    drone.height = height
+    drone.fly_to(point(9.0, y))
+  }
+
+  drone.end_flight()
+  expect [10.0, 30.0, 55.0, 85.0].map(y => drone.recorder.spot(place(9.0, y))?.coverage)
+    == [:covered, :unverified, :too_little, :unverified]
 }
