@@ -1504,6 +1504,40 @@ test "blind spraying is on the map within 4 s, as long as any sensor is heard" (
   }
 }
 
+test "ground that's sprayed blind is never shown as covered, if the drone also skims the ground" (
+  legs: [(Leg, Bool); 4],
+  kind: OutageKind,
+  is_meter_silent: Bool,
+  spray_delay: DelayTicks,
+  radio: Radio,
+) {
+  settings = Settings {
+    ..sprayer(),
+    cell_m: 1.0,
+    spray_delay_ms: 100 * spray_delay,
+    parked_height_m: 0.3,
+  }
+
+  var drone = drone_over(rectangle(60.0, 60.0), 0.0, 0.0, settings)
+  drone.cover_field()
+  (drone.at, drone.height, drone.delays) = (point(30.0, 30.0), 0.0, radio.delays())
+  _ = drone.hover(2)
+
+  // With no radio, nothing shows that the drone was low, so its lowest spray counts too.
+  (drone.outage, drone.is_meter_silent) = (positioning_outages[kind], is_meter_silent)
+  var sprayed = List<Point>()
+  for (leg, is_low) in legs {
+    drone.height = if is_low { 0.3 } else { 3.0 }
+    points = drone.fly_leg(leg)
+    if not is_low or drone.outage == :no_radio { sprayed.append(points) }
+  }
+
+  (drone.outage, drone.is_meter_silent, drone.height) = (none, false, 0.0)
+  _ = drone.hover(20)
+  drone.land()
+  expect sprayed.first_where(at => drone.shows_as_covered(at)) is none
+}
+
 type FalseFixes = Int where 1 <= it <= 20
 
 // No outage of three legs is long enough for this many meters not to be a jump.

@@ -18,6 +18,9 @@ type Drone {
   is_meter_heard: Bool = true,
   is_height_heard: Bool = true,
   is_heard: Bool = true,
+  // The radio holds each height back until this many more have been read.
+  height_lag: Size = 0,
+  late_heights: List<(Int, F64)> = [],
   time: Int = 0,
   meter: Int = 0,
   passes: List<PassReport> = [],
@@ -37,9 +40,17 @@ fn Drone.tick(edit self, flow_ul: Int) {
 
   @recorder.push_position(@time, if @has_fix { place(@at.x, @at.y) } else { none })
   @recorder.push_heading(@time, 0.0)
-  if @is_height_heard { @recorder.push_height(@time, @height) }
+  if @is_height_heard { @late_heights.push((@time, @height)) }
+  @deliver_heights(@height_lag)
   if @is_meter_heard { @recorder.push_flow(@time, @meter) }
   @passes.append(@recorder.poll())
+}
+
+fn Drone.deliver_heights(edit self, left: Size) {
+  while @late_heights.size > left {
+    (time, meters) = @late_heights.remove(0)
+    @recorder.push_height(time, meters)
+  }
 }
 
 fn Drone.pump(edit self, volume_ul: Int, seconds: Int) {
@@ -82,7 +93,10 @@ fn Drone.land_at(edit self, at: Point, height: F64 = 0.0) {
   @change_height(height)
 }
 
-fn Drone.end_flight(edit self) { @passes.append(@recorder.end_flight()) }
+fn Drone.end_flight(edit self) {
+  @deliver_heights(0)
+  @passes.append(@recorder.end_flight())
+}
 
 fn Drone.unverified_m2(self) -> F64 { @recorder.survey().unverified_m2 }
 
@@ -194,6 +208,50 @@ test "rinsing with no fix casts no doubt" {
   drone.wait(2)
   drone.end_flight()
   drone.expect_perfect_job(500_000)
+}
+
+test "no survey shows doubt while the drone is parked, even if its heights come late" {
+  var drone = drone_on_pad(true, Settings { ..parked_at(0.3), cell_m: 2.0 })
+  drone.at = point(9.0, 0.0)
+  drone.pump(40_000, 1)
+  (drone.has_fix, drone.is_meter_heard, drone.height_lag) = (false, each(true, false), each(0, 20))
+  for _ in 0..100 {
+    drone.tick(4000)
+    expect drone.unverified_m2() == 0.0
+  }
+
+  drone.end_flight()
+  expect drone.unverified_m2() == 0.0 and drone.passes.is_empty()
+}
+
+test "parking with no fix neither clears nor widens the doubt that's there" {
+  var drone = drone_on_pad(has_fix: true)
+  drone.take_off()
+  drone.fly_to(point(9.0, 0.0))
+  drone.has_fix = false
+  drone.spray_to(9.0, 10.0)
+  drone.change_height(0.0)
+  before = drone.map()
+  drone.is_meter_heard = each(true, false)
+  drone.pump(500_000, 10)
+  expect drone.map() == before and 0.0 < drone.unverified_m2() < 1800.0
+  drone.end_flight()
+  expect drone.map() == before
+}
+
+test "a landing ends a pass after the pause, even if the pump stays on" {
+  (ticks, pass_count) = each((5, 1), (20, 2))
+  var drone = drone_on_pad(has_fix: true)
+  drone.take_off()
+  drone.fly_to(point(9.0, 0.0))
+  drone.spray_to(9.0, 50.0)
+  drone.height = 0.0
+  for _ in 0..=ticks { drone.tick(15_000) }
+  drone.height = 3.0
+  drone.spray_to(9.0, 100.0)
+  drone.end_flight()
+  expect drone.passes.size == pass_count and drone.recorder.volumes().unknown_ul == ticks * 15_000
+  expect drone.passes.sum(pass => pass.volumes.metered_ul) == 201 * 15_000
 }
 
 test "a flight that's never heard between two low heights isn't taken for parking" {
