@@ -262,6 +262,7 @@ export fn Recorder.poll(edit self) -> List<PassReport> {
   claim runs_stay_within(result, @ground.grid.boundary)
   claim @keeps_outages_of(old self) and @timeline.has_sliced((old @timeline).settled_until())
   claim before Ground.apply(_, slice) { (old @timeline).may_place(slice) }
+  claim before Ground.apply(_, slice) { (old @timeline).is_dry_if_parked(slice) }
   claim @has_reported(old self, result)
   claim identical(@screen, old @screen)
 
@@ -292,6 +293,7 @@ export fn Recorder.end_flight(edit self) -> List<PassReport> {
   claim runs_stay_within(result, @ground.grid.boundary)
   claim @has_reported(old self, result) and @pass is none
   claim before Ground.apply(_, slice) { (old @timeline).may_place(slice) }
+  claim before Ground.apply(_, slice) { (old @timeline).is_dry_if_parked(slice) }
 
   // **An outage is never shown as covered.** They're all marked by the end of their flight.
   claim every time: Int {
@@ -330,6 +332,7 @@ fn Recorder.record_until(edit self, time: Int) -> List<PassReport> {
   claim @has_reported(old self, result)
   claim @timeline.has_sliced(time)
   claim before Ground.apply(_, slice) { (old @timeline).may_place(slice) }
+  claim before Ground.apply(_, slice) { (old @timeline).is_dry_if_parked(slice) }
   claim @ground.marked.size >= old @ground.marked.size
 
   var reports = List<PassReport>()
@@ -368,6 +371,7 @@ fn Recorder.record(edit self, slice: Slice) {
   proved require slice.path is none or not @ground.watch.is_blind()
   claim @unreported([]) == (old self).unreported([])
   claim before Ground.apply(_, applied) { identical(applied, slice) }
+  claim if slice.is_dry() { @pass?.volumes == old @pass?.volumes }
   claim identical(@timeline, old @timeline) and identical(@ground.marked, old @ground.marked)
   claim @ground.watch.ends_by(slice.to)
   claim every time: Int {

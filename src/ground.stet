@@ -199,6 +199,11 @@ pub fn Ground.apply(edit self, slice: Slice) -> List<Size> {
   // **An outage is never shown as covered.** Liquid with no place stays unknown.
   claim if slice.spray is none { @ledger == old @ledger }
 
+  // **Liquid that's pumped into the bucket never changes the map.**
+  claim if slice.is_dry() {
+    @ledger == old @ledger and @is_unverified == old @is_unverified and result.is_empty()
+  }
+
   // Liquid with a place is all put there, and the ground under a path with no spray is marked.
   spec is_placed = slice.is_wet and slice.spray is not none
   claim @ledger.unknown == old @ledger.unknown - if is_placed { slice.amount } else { 0 }

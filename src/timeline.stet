@@ -45,6 +45,9 @@ pub spec fn Slice.is_blind_at(self, time: Int) -> Bool {
   @from <= time < @to and @path is none and (@is_wet or @is_unmetered)
 }
 
+// Whether there's neither liquid to place nor any doubt about it, as when the pump is off.
+pub spec fn Slice.is_dry(self) -> Bool { not (@is_wet or @is_unmetered or @is_meter_dead) }
+
 // The liquid that flowed from the previous dose's time until this one's.
 data Dose {
   until: Int,
@@ -112,9 +115,11 @@ spec fn Timeline.is_wet_in(self, i: Int, time: Int) -> Bool {
   from <= time < dose.until and (dose.amount > 0 or dose.is_disputed or dose.is_unmetered)
 }
 
-// Whether that's so, and the positions that have come leave that time without a fix.
+// Whether that's so, and the readings that have come leave the drone flying without a fix then.
 pub spec fn Timeline.is_blind_at(self, time: Int) -> Bool {
-  @is_wet_at(time) and not had_fix(@positions.samples, time, time + 1, @settings.max_gap_ms)
+  @is_wet_at(time)
+    and not had_fix(@positions.samples, time, time + 1, @settings.max_gap_ms)
+    and not was_parked(@heights.samples, time, @settings)
 }
 
 pub spec fn Timeline.has_doses_of(self, other: Timeline) -> Bool { identical(@doses, other.doses) }
@@ -338,6 +343,7 @@ pub fn Timeline.preview(self, from: Int, limit: Int) -> (List<Slice>, Int) {
   claim are_in_order(result.0)
   claim every slice in result.0 { from <= slice.from and slice.to <= result.1 }
   claim if from < limit { from < result.1 }
+  claim every slice in result.0 { @is_dry_if_parked(slice) }
 
   next = @doses.get(@doses.partition_point(dose => dose.until <= from))
   until = min(next?.until else limit, limit)
@@ -417,6 +423,23 @@ pub spec fn Timeline.may_place(self, slice: Slice) -> Bool {
   slice.spray is none or had_fix(@positions.samples, slice.from, slice.to, @settings.max_gap_ms)
 }
 
+// Whether the millisecond from this time lies between two heights in a row that are both at or
+// below the parked height, and are close in time.
+spec fn was_parked(heights: [Sample<F64>], time: Int, settings: Settings) -> Bool {
+  settings.parked_height_m is some(limit) and any i in 1..heights.size {
+    heights[i - 1].value <= limit
+      and heights[i].value <= limit
+      and heights[i - 1].time <= time < heights[i].time
+      and heights[i].time - heights[i - 1].time <= settings.max_gap_ms
+  }
+}
+
+// **Liquid that's pumped into the bucket never changes the map.**
+pub spec fn Timeline.is_dry_if_parked(self, slice: Slice) -> Bool {
+  slice.is_dry()
+    or every time in slice.from..slice.to { not was_parked(@heights.samples, time, @settings) }
+}
+
 // Whether every dose that ends by this time has been sliced.
 pub spec fn Timeline.has_sliced(self, time: Int) -> Bool {
   every dose in @doses { dose.until > time }
@@ -432,6 +455,7 @@ pub spec fn are_in_order(slices: [Slice]) -> Bool {
 pub fn Timeline.take_slices(edit self, time: Int) -> List<Slice> {
   // **An outage is never shown as covered.** No liquid is given a place during one.
   claim every slice in result { (old self).may_place(slice) }
+  claim every slice in result { (old self).is_dry_if_parked(slice) }
 
   // Each blind moment is in a slice that says so, or is still to come.
   claim every moment: Int {
@@ -461,7 +485,8 @@ pub fn Timeline.take_slices(edit self, time: Int) -> List<Slice> {
     invariant every moment: Int {
       every j in 0..i {
         if @is_wet_in(j, moment)
-            and not had_fix(@positions.samples, moment, moment + 1, @settings.max_gap_ms) {
+            and not had_fix(@positions.samples, moment, moment + 1, @settings.max_gap_ms)
+            and not was_parked(@heights.samples, moment, @settings) {
           any slice in slices { slice.is_blind_at(moment) }
         }
       }
@@ -502,6 +527,7 @@ pub fn Timeline.take_slices(edit self, time: Int) -> List<Slice> {
 fn Timeline.slices_of(self, dose: Dose, from: Int) -> List<Slice> {
   claim result.sum(slice => slice.amount) == dose.amount
   claim every slice in result { @may_place(slice) }
+  claim every slice in result { @is_dry_if_parked(slice) }
 
   claim are_in_order(result)
     and every slice in result { from <= slice.from and slice.to <= dose.until }
@@ -509,6 +535,7 @@ fn Timeline.slices_of(self, dose: Dose, from: Int) -> List<Slice> {
   claim if dose.is_wet() or dose.is_unmetered {
     every time in from..dose.until {
       had_fix(@positions.samples, time, time + 1, @settings.max_gap_ms)
+        or was_parked(@heights.samples, time, @settings)
         or any slice in result { slice.is_blind_at(time) }
     }
   }
@@ -519,6 +546,12 @@ fn Timeline.slices_of(self, dose: Dose, from: Int) -> List<Slice> {
     invariant every time in from..now {
       any i in 0..durations.size { times[i] <= time < times[i + 1] }
     }
+
+    invariant every j, later in times {
+      later <= max(from, dose.until) and every i in 0..j { times[i] < later }
+    }
+
+    invariant every i in 0..durations.size { @has_no_height_between(times[i], times[i + 1]) }
 
     next = @next_reading(now, dose.until)
     times.push(next)
@@ -552,9 +585,14 @@ fn Timeline.slices_of(self, dose: Dose, from: Int) -> List<Slice> {
   })
 }
 
+spec fn Timeline.has_no_height_between(self, from: Int, to: Int) -> Bool {
+  every sample in @heights.samples { sample.time <= from or to <= sample.time }
+}
+
 // The time of the first position, heading or height after `time`, or `limit` if that's sooner.
 fn Timeline.next_reading(self, time: Int, limit: Int) -> Int {
   claim result <= limit and (time < result or limit <= time)
+  claim @has_no_height_between(time, result)
 
   position = @positions.time_after(time) else limit
   heading = @headings.time_after(time) else limit
@@ -564,6 +602,10 @@ fn Timeline.next_reading(self, time: Int, limit: Int) -> Int {
 
 // Two low heights with an outage between them don't count, since it could hide a whole flight.
 fn Timeline.is_parked(self, from: Int, to: Int) -> Bool {
+  claim if @has_no_height_between(from, to) {
+    every time in from..to { result == was_parked(@heights.samples, time, @settings) }
+  }
+
   limit = @settings.parked_height_m else return false
   heights = @heights.around(from, to, @settings.max_gap_ms) else return false
   heights.first.value <= limit and heights.second.value <= limit
