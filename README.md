@@ -78,6 +78,34 @@ fn main() -> Result<(), Box<dyn std::error::Error>> {
 A 100 ha job, which is nine hours of flight, takes about 5 s to record, and 20 ms at each pass's
 end. The default limit of 500 ha takes 24 s, and surveying it unsprayed takes 5 s and 900 MB.
 
+## Prime and rinse on the ground
+
+Set a parked height, and what's pumped into a bucket stays off the map, with or without a fix:
+
+```rust
+let settings = Settings {
+    parked_height_m: Some(0.3),
+    ..Settings::with_defaults(50.0, 6.0, 3.0, 3.0)
+};
+```
+
+The drone is parked between two height readings in a row that are both at or below it. Liquid that
+lands then is metered and counts as unknown. It goes on no cell and belongs to no pass. Parked time
+leaves no ground unverified, and clears no doubt. It's unset by default, so all pumping is spraying.
+
+- **Choose a height just above the most that the sensor reads on the ground,** allowing for noise
+  and uneven pads, and well below the least that it reads while spraying, over a tall crop too. One
+  that's negative, or isn't below `spray_height_m`, is refused.
+- **Spraying from that low isn't recorded.** Its liquid is unknown, and its ground is shown as if it
+  had had none. The same goes for a flight whose height sensor is stuck that low.
+- **Keep the heights coming while you pump.** If they're silent for over `max_gap_ms`, the drone may
+  have flown, so it isn't taken to be parked. Nor is it before a flight's first height or after its
+  last.
+- **Let the station hear 2 s with the pump off, before and after,** or longer if the meter is slow
+  or there's a long spray delay. Do that before you take off, switch off or end the flight. If one
+  gain spans both parked and flying time, there's no telling when it flowed, so the flying part
+  counts as sprayed.
+
 ## Plan a touch-up
 
 The survey's runs only show where the gaps are. For runs to fly, end the flight and ask for a plan.
@@ -101,9 +129,9 @@ for load in &plan.loads {
 println!("{:.0} m2 will be covered", plan.forecast.covered_m2); // 600
 ```
 
-Planning changes nothing. It's refused, with the reason, for a lowest height that's negative or
-above the job's, for a tank too small for a run two spray widths long, and while liquid is waiting
-to be placed. NOTES.md has the rules, and these are the limits:
+Planning changes nothing. It's refused, with the reason, for a lowest height that's negative, above
+the job's or not above the parked height, for a tank too small for a run two spray widths long, and
+while liquid is waiting to be placed. NOTES.md has the rules, and these are the limits:
 
 - **A gap gets no run if that would harm as much as it mends,** so seams that are under half as wide
   as the lowest spray usually stay. A lower safe height mends more of them.
@@ -121,9 +149,10 @@ the square of their number, so the smallest tank, with 69,000 loads, makes that 
 
 ## When the fix is lost
 
-If liquid may have flowed in a positioning outage, all the ground that the drone could have sprayed
-at its top speed is `unverified` for the rest of the job. It's never shown as covered, though it's
-shown as too much if that's known. NOTES.md has the exact rule, and these are its limits:
+If liquid may have flowed in a positioning outage, with the drone not parked, all the ground that it
+could have sprayed at its top speed is `unverified` for the rest of the job. It's never shown as
+covered, though it's shown as too much if that's known. NOTES.md has the exact rule, and these are
+its limits:
 
 - **The promise holds for a drone that keeps to the top speed.** Of a faster one's path, only the
   straight line between the fixes is sure to be marked.
@@ -153,7 +182,8 @@ If the meter dies with the pump on, the drone's path from there is `unverified`.
 the flight is ended, or when the record gets to a restarted meter's next reading. The limits are:
 
 - **A known path isn't marked before a flight's first total,** or if the meter falls silent with the
-  pump off and shows no gain afterward. Ground that was sprayed meanwhile shows too little.
+  pump off and shows no gain afterward. A pump that was running while parked counts as off. Ground
+  that was sprayed meanwhile shows too little.
 - **A positioning outage counts as wet if the meter can't show that it was dry.** That includes the
   wait for a fix after switching on, if the meter starts late and is only then restarted.
 - **If all the sensors stop with the pump off, and come back with the meter zeroed,** it's taken for
@@ -177,15 +207,19 @@ The proofs are about calls that return. None is about geometry in floating point
 - **Liquid is placed only with a fix,** between two positions in a row that both have one and are at
   most `max_gap_ms` apart.
 - **An outage is marked by the end of its flight.** If the meter gains between two readings that are
-  in order, each moment at which that liquid landed with no fix gets a reach that allows for it, and
-  all of that reach's cells are marked. Until then, from the `poll` that gets to that moment, no
-  cell in the reach so far is covered. That includes a flight's first totals, and the first after a
-  long silence. One of those is held back only while no other time in its flight is within 30
-  minutes of it, and is taken at its own time if the reading that ends the wait shows that it isn't
-  wild. Three jobs are only tested: finding a reach's cells, giving it the right fixes and width,
-  and noticing the outage if a fix jumps or is out of reach, or if the meter is restarted, gives a
-  bad time or total, or is silent at a flight's start or end. A total's time counts as bad if it
-  still seems wild when a reading comes whose time doesn't.
+  in order, each moment at which that liquid landed with no fix, and the drone not parked, gets a
+  reach that allows for it, and all of that reach's cells are marked. Until then, from the `poll`
+  that gets to that moment, no cell in the reach so far is covered. That includes a flight's first
+  totals, and the first after a long silence. One of those is held back only while no other time in
+  its flight is within 30 minutes of it, and is taken at its own time if the reading that ends the
+  wait shows that it isn't wild. Three jobs are only tested: finding a reach's cells, giving it the
+  right fixes and width, and noticing the outage if a fix jumps or is out of reach, or if the meter
+  is restarted, gives a bad time or total, or is silent at a flight's start or end. A total's time
+  counts as bad if it still seems wild when a reading comes whose time doesn't.
+- **Parked time is recorded as dry.** If the heights that have come show that the drone was parked
+  at some moment, recording that moment puts no liquid on a cell or in a pass, marks no path, and
+  adds no wet time to an outage. That the whole map then comes out as it would with no priming, in
+  mid-flight too, is only tested.
 - **Each flight starts afresh.** `end_flight` leaves no reading, fix or search for outages behind to
   hide an outage in the next.
 - **A cell's coverage is exact.** It has too much just when its known amount is over the job's
@@ -203,8 +237,8 @@ The proofs are about calls that return. None is about geometry in floating point
 - **A forecast never counts unverified ground as covered.** Its four areas count the field's cells
   by the survey's own rule, with the plan's liquid added, and a cell that's in doubt can only stay
   unverified or come to have too much. How much each cell gets is only tested.
-- **A plan is refused just when** liquid is waiting, the lowest height is out of range or the tank
-  is under the least. Working out that least is only tested.
+- **A plan is refused just when** liquid is waiting, the lowest height is out of range or isn't
+  above the parked height, or the tank is under the least. Working out that least is only tested.
 
 **Checked on every call**
 - Each suggested or planned run is tested against the boundary in exact arithmetic, on the
@@ -221,6 +255,8 @@ The proofs are about calls that return. None is about geometry in floating point
   reach is the one in NOTES.md.
 - That a job with false places that are out of reach comes out as if they had been no fix, and that
   the ground which is sprayed before and after one is believed is never shown as covered.
+- That drawn jobs have the same maps and passes with and without priming, whatever the fix and the
+  meter do on the ground, and that skimming the ground hides no blind spraying from higher up.
 - That a dead meter's path is unverified just if the pump was on and the silence is long enough.
 - That an outage is shown in mid-flight while the meter is silent, or only one sensor is heard.
 - That each pass reports the strips that it missed and no ground that's still to come, against a
