@@ -170,7 +170,9 @@ its limits:
   Readings that share one time further off than that mark nothing, even if their time was right.
 - **The map trails the drone** by `max_delay_ms` and up to twice `max_gap_ms`, which is 3 to 4 s.
   Until it catches up or the flight is ended, it shows that ground as it was before. It gets no
-  liquid while the meter is silent or only one sensor is heard, but it still shows outages.
+  liquid while the meter is silent or only one sensor is heard, but it still shows outages. If a
+  meter that fell silent with the pump off is restarted, an outage in the last 3 s before that isn't
+  shown until 3 s after it.
 - **If the heights are lost too,** the spray is taken to be no wider than usual, or than it was on
   either side of the gap.
 
