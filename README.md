@@ -195,44 +195,47 @@ the flight is ended, or when the record gets to a restarted meter's next reading
 
 ## What's proved, and what's tested
 
-The proofs are about calls that return. None is about geometry in floating point.
+The proofs are about calls that return. None is about geometry in floating point, such as which cell
+a place is in. And the rules about fixes and parking go by the positions and heights that the
+recorder holds. That those are just the ones that you pushed is only tested.
 
 **Proved**
 - **The volumes add up.** The field, outside and unknown volumes are never negative, and add up
-  exactly to the metered volume. The field's is the sum of its cells. The metered volume changes by
-  just what the meter's total does in each accepted reading. It falls only when a later total drops
-  the last one, and by no more than that gained. That this happens just while the dropped liquid is
-  waiting is only tested. Each pass's volumes add up too, and its field and outside volumes are what
-  it placed.
+  exactly to the metered volume. The field's is the sum of its cells. Each pass's volumes add up
+  too, and its field and outside volumes are what it placed.
+- **The metered volume follows the meter.** Each accepted reading changes it by just as much as the
+  meter's total changed. It falls only when a later total drops the last one, and by no more than
+  that one gained. Two things are only tested: that a total is dropped only while its liquid is
+  waiting, and that a restarted meter counts from the total that you gave.
 - **The record is kept.** No call takes liquid or an unverified mark off a cell, and a refused
-  reading changes nothing.
+  reading changes nothing. An outage is only marked when it's over, so until then its doubt can
+  shrink.
 - **Liquid is placed only with a fix,** between two positions in a row that both have one and are at
   most `max_gap_ms` apart.
-- **An outage is marked by the end of its flight.** If the meter gains between two readings that are
-  in order, each moment at which that liquid landed with no fix, and the drone not parked, gets a
-  reach that allows for it, and all of that reach's cells are marked. Until then, from the `poll`
-  that gets to that moment, no cell in the reach so far is covered. That includes a flight's first
-  totals, and the first after a long silence. One of those is held back only while no other time in
-  its flight is within 30 minutes of it, and is taken at its own time if the reading that ends the
-  wait shows that it isn't wild. Three jobs are only tested: finding a reach's cells, giving it the
-  right fixes and width, and noticing the outage if a fix jumps or is out of reach, or if the meter
-  is restarted, gives a bad time or total, or is silent at a flight's start or end. A total's time
-  counts as bad if it still seems wild when a reading comes whose time doesn't.
-- **Parked time is recorded as dry.** If the heights that have come show that the drone was parked
-  at some moment, recording that moment puts no liquid on a cell or in a pass, marks no path, and
-  adds no wet time to an outage. That the whole map then comes out as it would with no priming, in
-  mid-flight too, is only tested.
+- **Blind spraying that the meter shows is marked by the end of its flight.** That's liquid that
+  lands with no fix and the drone not parked, between two of that flight's totals that came in
+  order. Its outage gets a reach, which is the ground that the drone could have sprayed, and every
+  cell in the reach is marked. Once `poll` has got to that liquid, no cell in the reach so far is
+  shown as covered. This holds for a flight's first totals too, and after a long silence, unless the
+  flight carries on while a total's time is still over 30 minutes from all the others.
+  - It isn't proved that the reach has the right ground. Its fixes, width and cells are only tested,
+    and in a flight with no fix at all, it has none.
+  - Noticing any other outage is only tested: when a fix jumps or is out of reach, or when the meter
+    is restarted, gives a bad time or total, or is silent at a flight's start or end.
+- **A parked moment is recorded as if the pump were off.** It puts no liquid on a cell or in a pass,
+  marks no path, and doesn't count as spraying in an outage. That the whole map then comes out as it
+  would with no priming is only tested, and REVIEWS.md has a case in which it doesn't.
 - **Each flight starts afresh.** `end_flight` leaves no reading, fix or search for outages behind to
   hide an outage in the next.
 - **A cell's coverage is exact.** It has too much just when its known amount is over the job's
   limit, whatever doubt it's in. Otherwise it's unverified just when it's marked or in reach of an
   outage that has been noticed but not yet marked, and covered just when it's neither and has
   enough. Working out the two limits from the settings is only tested.
-- **`spot` and the survey's four areas agree with the cells.** The survey's patches and runs are
-  made from all the cells that aren't covered, and no patch is made from a cell with another
-  coverage than its own. A cell with too much goes into the patches of the pass that gave it that.
-  Grouping the cells into patches, which drops those under `min_patch_m2`, and drawing them are only
-  tested.
+- **`spot`'s coverage and the survey's four areas agree with the cells.** The survey's patches and
+  runs are made from all the cells that aren't covered, and a patch's cells all have its coverage.
+  A cell with too much goes into the patches of the pass that gave it that. Grouping the cells into
+  patches, which drops those under `min_patch_m2`, is only tested. So are the patches' shapes, and
+  the liters per hectare in a spot or a patch.
 - **No load needs more than the tank holds.** A load's volume is the sum of its runs', and is no
   more than the tank's. Working out a run's volume, and that every run gets into a load, are only
   tested.
@@ -240,14 +243,14 @@ The proofs are about calls that return. None is about geometry in floating point
   by the survey's own rule, with the plan's liquid added, and a cell that's in doubt can only stay
   unverified or come to have too much. How much each cell gets is only tested.
 - **A plan is refused just when** liquid is waiting, the lowest height is out of range or isn't
-  above the parked height, or the tank is under the least. Working out that least is only tested.
+  above the parked height, or the tank is too small. Working out the smallest tank is only tested.
 
 **Checked on every call**
-- Each suggested or planned run is tested against the boundary in exact arithmetic, on the
-  coordinates that you receive. It's proved that no run skips that test, and that the test is right:
-  a line that passes touches no edge, and no way leads from it to the land beyond the field without
-  touching one. A step over one edge always changes the answer. That an outline which meets itself
-  is refused is only tested.
+- **A suggested or planned run's line of flight stays in the field.** Its spray may cross the edge,
+  and the hops between runs may leave the field. Each line is tested against the boundary in exact
+  arithmetic, on the coordinates that you receive. It's proved that no run skips that test, and that
+  a line which passes touches no edge and is inside. That an outline which meets itself is refused
+  is only tested.
 
 **Only tested**
 - Where the liquid falls. Whole jobs are compared with a model that follows single drops, with drawn
