@@ -1,0 +1,161 @@
+//! A job of three lanes on a field of 18 m by 100 m, as the packets that its drone sends.
+
+// Each test file uses a part of this.
+#![allow(dead_code)]
+
+use station::drone::{place, settings};
+use station::{Packet, Reading, Station};
+use stet_coverage::{PassReport, Recorder, Settings, Survey};
+
+const PAD: (f64, f64) = (9.0, -10.0);
+
+/// It flies at 5 m/s, and reads every sensor ten times a second.
+pub struct Drone {
+    pub time_ms: i64,
+    pub meter_ul: i64,
+    pub has_fix: bool,
+    pub height: f64,
+    /// How long after each tick its position, heading, height and total are stamped.
+    pub lags_ms: [i64; 4],
+    pub packets: Vec<Packet>,
+    at: (f64, f64),
+}
+
+impl Drone {
+    pub fn on_pad() -> Drone {
+        Drone {
+            time_ms: 0,
+            meter_ul: 0,
+            has_fix: true,
+            height: 0.0,
+            lags_ms: [0; 4],
+            packets: Vec::new(),
+            at: PAD,
+        }
+    }
+
+    fn tick(&mut self, flow_ul: i64) {
+        self.meter_ul += flow_ul;
+        let readings = [
+            Reading::Position(self.has_fix.then_some(place(self.at.0, self.at.1))),
+            Reading::Heading(0.0),
+            Reading::Height(self.height),
+            Reading::FlowTotal(self.meter_ul),
+        ];
+        let mut packets = [0, 1, 2, 3]
+            .map(|i| Packet { time_ms: self.time_ms + self.lags_ms[i], reading: readings[i] });
+        packets.sort_by_key(|packet| packet.time_ms);
+        self.packets.extend(packets);
+        self.time_ms += 100;
+    }
+
+    pub fn pump(&mut self, volume_ul: i64, for_ms: i64) {
+        (0..for_ms / 100).for_each(|_| self.tick(volume_ul * 100 / for_ms));
+    }
+
+    pub fn wait(&mut self, for_ms: i64) {
+        self.pump(0, for_ms);
+    }
+
+    fn fly_to(&mut self, to: (f64, f64), flow_ul: i64) {
+        let (start, way) = (self.at, (to.0 - self.at.0, to.1 - self.at.1));
+        let ticks = (way.0.hypot(way.1) * 2.0).round() as i64;
+        for tick in 1..=ticks {
+            let part = tick as f64 / ticks as f64;
+            self.at = (start.0 + way.0 * part, start.1 + way.1 * part);
+            self.tick(flow_ul);
+        }
+    }
+
+    /// Flies to the south end of a lane, and hovers there for a second.
+    pub fn line_up(&mut self, east: f64) {
+        (self.has_fix, self.height) = (true, 3.0);
+        self.fly_to((east, 0.0), 0);
+        self.wait(1000);
+    }
+
+    /// Sprays a lane with 3 L, and returns the time of the first total that has some of that.
+    pub fn spray_lane(&mut self, east: f64) -> i64 {
+        self.line_up(east);
+        let start_ms = self.time_ms;
+        self.fly_to((east, 100.0), 15_000);
+        self.wait(200);
+        start_ms
+    }
+
+    /// Sprays all three lanes and lands. Returns when each began.
+    pub fn spray_field(&mut self) -> [i64; 3] {
+        let starts_ms = [3.0, 9.0, 15.0].map(|east| self.spray_lane(east));
+        self.land();
+        starts_ms
+    }
+
+    pub fn land(&mut self) {
+        self.fly_to(PAD, 0);
+        self.height = 0.0;
+        self.wait(2000);
+    }
+
+    /// Removes the packets that have been sent.
+    pub fn sent(&mut self) -> Vec<Packet> {
+        std::mem::take(&mut self.packets)
+    }
+}
+
+pub struct Job {
+    pub station: Station,
+    passes: Vec<PassReport>,
+}
+
+#[derive(Debug, PartialEq)]
+pub struct Outcome {
+    pub passes: Vec<PassReport>,
+    pub survey: Survey,
+}
+
+impl Job {
+    pub fn new() -> Job {
+        let corners = [place(0.0, 0.0), place(18.0, 0.0), place(18.0, 100.0), place(0.0, 100.0)];
+        let settings = Settings { parked_height_m: Some(0.3), ..settings() };
+        let station = Station::new(Recorder::new(&corners, &settings).unwrap());
+        Job { station, passes: Vec::new() }
+    }
+
+    pub fn receive(&mut self, packets: &[Packet]) {
+        for packet in packets {
+            self.passes.extend(self.station.receive(packet).unwrap());
+        }
+    }
+
+    pub fn end_flight(&mut self) {
+        self.passes.extend(self.station.recorder.end_flight().unwrap());
+    }
+
+    pub fn finish(mut self) -> Outcome {
+        self.end_flight();
+        Outcome { survey: self.station.recorder.survey().unwrap(), passes: self.passes }
+    }
+}
+
+pub fn record(packets: &[Packet]) -> Outcome {
+    let mut job = Job::new();
+    job.receive(packets);
+    job.finish()
+}
+
+impl Outcome {
+    pub fn pass_volumes(&self) -> Vec<i64> {
+        self.passes.iter().map(|pass| pass.volumes.metered_ul).collect()
+    }
+
+    /// It has three passes of 3 L that cover the field, and this much liquid besides.
+    #[track_caller]
+    pub fn assert_perfect(&self, unknown_ul: i64) {
+        let Survey { volumes, covered_m2, .. } = self.survey;
+        assert_eq!(
+            (volumes.metered_ul, volumes.unknown_ul, covered_m2),
+            (9_000_000 + unknown_ul, unknown_ul, 1800.0)
+        );
+        assert_eq!(self.pass_volumes(), [3_000_000; 3]);
+    }
+}
