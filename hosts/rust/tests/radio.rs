@@ -3,7 +3,7 @@
 mod three_lanes;
 
 use station::{Packet, Reading};
-use three_lanes::{record, Drone};
+use three_lanes::{record, Dice, Drone, Job};
 
 /// The packets of a perfect job, and when its second lane begins.
 fn perfect_job() -> (Vec<Packet>, i64) {
@@ -65,4 +65,127 @@ fn a_meter_that_is_zeroed_between_lanes_is_followed() {
     let mut drone = Drone::on_pad();
     let [first_ms, ..] = drone.spray_field();
     record(&with_zeroing(&drone.sent(), 0, first_ms + 25_000)).assert_perfect(0);
+}
+
+/// The packets of a job whose meter may be zeroed at any time, and whose fix is lost at the end.
+fn drawn_job(dice: &mut Dice, start_ul: i64) -> Vec<Packet> {
+    let mut drone = Drone::on_pad();
+    drone.lags_ms = [dice.below(100), dice.below(100), dice.below(100), 0];
+    drone.spray_field();
+    (drone.has_fix, drone.height) = (false, 3.0);
+    drone.wait(4000);
+    with_zeroing(&drone.sent(), start_ul, 100 * dice.below(2000))
+}
+
+#[test]
+fn a_repeat_of_any_packets_from_the_last_minute_changes_nothing() {
+    for seed in 0..100 {
+        let mut dice = Dice(seed);
+        let start_ul = dice.one_of(&[0, 40_000_000]);
+        let packets = drawn_job(&mut dice, start_ul);
+        let mut job = Job::new();
+        for (i, packet) in packets.iter().enumerate() {
+            job.receive(&[*packet]);
+            let is_last = i + 1 == packets.len();
+            if is_last && dice.below(2) == 0 {
+                job.end_flight();
+            }
+
+            if is_last || dice.below(1000) == 0 {
+                let age_ms = dice.below(60_001);
+                let from = count_by(&packets, packet.time_ms - dice.one_of(&[age_ms, 60_000]) - 1);
+                let to = from + dice.below((i + 2 - from) as i64) as usize;
+                job.receive(&packets[from..dice.one_of(&[to, i + 1])]);
+            }
+        }
+        assert!(job.finish() == record(&packets), "seed {seed}");
+    }
+}
+
+#[test]
+fn a_repeat_from_before_a_change_of_battery_changes_nothing() {
+    for seed in 0..30 {
+        let mut dice = Dice(seed);
+        let mut drone = Drone::on_pad();
+        drone.time_ms = dice.one_of(&[30_000, 600_000]);
+        drone.spray_lane(3.0);
+        drone.land();
+        let first = drone.sent();
+        (drone.time_ms, drone.meter_ul) = (0, dice.one_of(&[0, drone.meter_ul]));
+        drone.wait(4000);
+        drone.spray_lane(9.0);
+        drone.spray_lane(15.0);
+        let second = drone.sent();
+
+        // The last lane ended 25 s before the battery was changed.
+        let (early, rest) = second.split_at(count_by(&second, dice.below(15_000)));
+        let repeated = &first[first.len() - 4 * 400..];
+        record(&[&first, early, repeated, early, rest].concat()).assert_perfect(0);
+    }
+}
+
+#[test]
+fn whatever_is_delayed_by_up_to_a_minute_the_same_volume_is_metered() {
+    for seed in 0..200 {
+        let mut dice = Dice(seed);
+        let packets = drawn_job(&mut dice, 40_000_000);
+        let (from_ms, for_ms) = (dice.below(150_000) - 10_000, dice.below(60_000));
+        let (one_in, delay_ms) = (dice.one_of(&[1, 1, 2, 20]), dice.below(60_000));
+        let live_ms = dice.one_of(&[100, 2000, 5000, 30_000]).min(60_000 - for_ms);
+
+        // They come all at once, each as late as the others, or each at its own time.
+        let kind = dice.below(3);
+        let mut delayed = packets.clone();
+        delayed.sort_by_cached_key(|packet| {
+            if !(from_ms..from_ms + for_ms).contains(&packet.time_ms) || dice.below(one_in) > 0 {
+                return packet.time_ms;
+            }
+            match kind {
+                0 => from_ms + for_ms + live_ms,
+                1 => packet.time_ms + delay_ms,
+                _ => packet.time_ms + dice.below(delay_ms + 1),
+            }
+        });
+
+        let [prompt, late] = [packets, delayed].map(|all| record(&all).survey.volumes.metered_ul);
+        assert_eq!(late, prompt, "seed {seed}");
+    }
+}
+
+#[test]
+fn a_total_whose_time_is_garbled_does_not_make_the_true_ones_seem_late() {
+    let (packets, second_ms) = perfect_job();
+    for at_ms in [0, second_ms - 5000, second_ms + 5000] {
+        for shift_ms in [5000, 32_768, 65_536] {
+            let mut garbled = packets.clone();
+            garbled[count_by(&packets, at_ms) - 1].time_ms += shift_ms;
+            let survey = record(&garbled).survey;
+            assert_eq!(survey.volumes.metered_ul, 9_000_000);
+            assert!(survey.covered_m2 >= 1750.0, "{at_ms} {shift_ms}: {}", survey.covered_m2);
+        }
+    }
+}
+
+#[test]
+fn flights_of_under_a_minute_are_not_taken_for_repeats_of_one_another() {
+    for is_zeroed in [false, true] {
+        for is_ended in [false, true] {
+            let (mut job, mut meter_ul) = (Job::new(), 0);
+            for east in [3.0, 15.0] {
+                let mut drone = Drone::on_pad();
+                drone.meter_ul = if is_zeroed { 0 } else { meter_ul };
+                drone.wait(5000);
+                drone.spray_lane(east);
+                job.receive(&drone.sent());
+                meter_ul = drone.meter_ul;
+                if is_ended {
+                    job.end_flight();
+                }
+            }
+
+            let survey = job.finish().survey;
+            assert_eq!(survey.volumes.metered_ul, 6_000_000, "{is_zeroed} {is_ended}");
+            assert!(!is_ended || survey.covered_m2 == 1200.0, "{is_zeroed}: {}", survey.covered_m2);
+        }
+    }
 }
