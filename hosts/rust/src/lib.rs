@@ -1,11 +1,13 @@
 //! A small ground station. `Station` is a start for a real one, and `drone` stands in for its radio.
 
 pub mod drone;
+mod recent;
 
+use recent::Recent;
 use stet_coverage::{stet, PassReport, Place, Recorder, Refusal};
 
 /// What a radio packet says.
-#[derive(Clone, Copy)]
+#[derive(Clone, Copy, PartialEq)]
 pub enum Reading {
     Position(Option<Place>),
     Heading(f64),
@@ -23,16 +25,40 @@ pub struct Packet {
 /// it's more than `max_delay_ms`.
 const PATIENCE_MS: i64 = 3000;
 
-/// A reading that's over this far behind the last accepted position may be from a restarted clock.
+/// A packet may be repeated or delayed by this long. An older one may be from a restarted clock.
 const FAR_BEHIND_MS: i64 = 60_000;
+
+/// The first and last of some times in a row that agree with one another, as garbled ones don't.
+#[derive(Clone, Copy)]
+struct Run {
+    first_ms: i64,
+    last_ms: i64,
+}
+
+impl Run {
+    /// Carries a run on to this time, or begins another if it's too far off.
+    fn extend(run: Option<Run>, time_ms: i64) -> Run {
+        let run = run.filter(|run| (time_ms - run.last_ms).abs() <= PATIENCE_MS);
+        Run { first_ms: run.map_or(time_ms, |run| run.first_ms.min(time_ms)), last_ms: time_ms }
+    }
+
+    fn is_steady(&self) -> bool {
+        self.last_ms - self.first_ms >= PATIENCE_MS
+    }
+}
 
 pub struct Station {
     pub recorder: Recorder,
     /// The times and totals that have been refused in a row, and agree with one another.
     refused: Vec<(i64, i64)>,
-    /// The time of the last position that was accepted.
-    position_ms: i64,
+    /// The latest positions that were accepted.
+    positions: Option<Run>,
+    /// Where the last steady run of those got to.
+    clock_ms: Option<i64>,
     behind: Behind,
+    recent: Recent,
+    /// What was recent when the clock restarted, and the new clock's time then.
+    before_restart: Option<(Recent, i64)>,
 }
 
 /// The readings since the last accepted position that are far behind it.
@@ -40,8 +66,8 @@ pub struct Station {
 struct Behind {
     /// The positions, headings and heights that were refused.
     packets: Vec<Packet>,
-    /// The first and last times of the latest positions among those that agree with one another.
-    run_ms: Option<(i64, i64)>,
+    /// The latest positions among those.
+    run: Option<Run>,
     /// The times and totals that were accepted, and all since. One is counted whatever its time.
     totals: Vec<(i64, i64)>,
 }
@@ -50,23 +76,40 @@ impl Behind {
     fn add_refused(&mut self, packet: &Packet) {
         self.packets.push(*packet);
         if let Reading::Position(_) = packet.reading {
-            let time_ms = packet.time_ms;
-            let run = self.run_ms.filter(|(_, last_ms)| (time_ms - last_ms).abs() <= PATIENCE_MS);
-            self.run_ms =
-                Some((run.map_or(time_ms, |(first_ms, _)| first_ms.min(time_ms)), time_ms));
+            self.run = Some(Run::extend(self.run, packet.time_ms));
         }
     }
 }
 
 impl Station {
     pub fn new(recorder: Recorder) -> Station {
-        Station { recorder, refused: Vec::new(), position_ms: 0, behind: Behind::default() }
+        Station {
+            recorder,
+            refused: Vec::new(),
+            positions: None,
+            clock_ms: None,
+            behind: Behind::default(),
+            recent: Recent::default(),
+            before_restart: None,
+        }
     }
 
     /// Gives the recorder a packet, and returns the passes that have ended.
     pub fn receive(&mut self, packet: &Packet) -> Result<Vec<PassReport>, stet::CallError> {
+        if self.is_repeat(packet) {
+            // While the last position is still being sent, its clock isn't taken to have restarted.
+            if matches!(packet.reading, Reading::Position(_))
+                && self.positions.is_some_and(|run| run.last_ms == packet.time_ms)
+            {
+                self.behind.run = None;
+            }
+            return Ok(Vec::new());
+        }
+
         // One bad reading is no reason to stop recording the job.
-        if let Err(error) = self.push(packet) {
+        let result = self.push(packet);
+        self.recent.add(packet, result.is_ok());
+        if let Err(error) = result {
             eprintln!("skipped the reading at {} ms: {error}", packet.time_ms);
         }
 
@@ -74,6 +117,12 @@ impl Station {
         self.restart_stuck_meter()?;
         passes.extend(self.recorder.poll()?);
         Ok(passes)
+    }
+
+    fn is_repeat(&self, packet: &Packet) -> bool {
+        let is_ahead = self.clock_ms.is_none_or(|now_ms| packet.time_ms > now_ms + PATIENCE_MS);
+        self.recent.has(packet)
+            || (is_ahead && self.before_restart.as_ref().is_some_and(|(old, _)| old.has(packet)))
     }
 
     fn push(&mut self, packet: &Packet) -> Result<(), stet::Error<Refusal>> {
@@ -85,11 +134,9 @@ impl Station {
             Reading::FlowTotal(total_ul) => self.push_flow(time_ms, *total_ul),
         };
 
-        let is_far_behind = time_ms < self.position_ms - FAR_BEHIND_MS;
+        let is_far_behind = self.positions.is_some_and(|run| time_ms < run.last_ms - FAR_BEHIND_MS);
         match (&result, packet.reading) {
-            (Ok(()), Reading::Position(_)) => {
-                (self.position_ms, self.behind) = (time_ms, Behind::default());
-            }
+            (Ok(()), Reading::Position(_)) => self.follow_position(time_ms),
             (Ok(()), Reading::FlowTotal(total_ul))
                 if is_far_behind || !self.behind.totals.is_empty() =>
             {
@@ -101,6 +148,16 @@ impl Station {
             _ => {}
         }
         result
+    }
+
+    fn follow_position(&mut self, time_ms: i64) {
+        let run = Run::extend(self.positions, time_ms);
+        (self.positions, self.behind) = (Some(run), Behind::default());
+        if run.is_steady() {
+            self.clock_ms = Some(time_ms);
+            self.recent.forget_before(time_ms - FAR_BEHIND_MS);
+            self.before_restart.take_if(|(_, since_ms)| time_ms - *since_ms > FAR_BEHIND_MS);
+        }
     }
 
     fn push_again(&mut self, packet: &Packet) {
@@ -130,12 +187,9 @@ impl Station {
     /// Positions stay refused if the clock has restarted, as at a change of battery. That ends the
     /// flight, whose remaining passes are returned, and the next one begins with what was refused.
     fn follow_restarted_clock(&mut self) -> Result<Vec<PassReport>, stet::CallError> {
-        if !self.behind.run_ms.is_some_and(|(first_ms, last_ms)| last_ms - first_ms >= PATIENCE_MS)
-        {
-            return Ok(Vec::new());
-        }
-
+        let Some(run) = self.behind.run.filter(Run::is_steady) else { return Ok(Vec::new()) };
         let passes = self.recorder.end_flight()?;
+        self.before_restart = Some((self.recent.split_off(run.last_ms + PATIENCE_MS), run.last_ms));
         let Behind { packets, totals, .. } = std::mem::take(&mut self.behind);
         packets.iter().for_each(|packet| self.push_again(packet));
 
