@@ -29,6 +29,8 @@
 10. **A forecast never counts unverified ground as covered.**
 11. **Liquid that's pumped into the bucket never changes the map,** if the readings show that it
     landed while the drone was parked.
+12. **No liquid is lost or invented when the radio repeats or delays packets by up to a minute.**
+    That's the sample station's job.
 
 ## Other rules
 The settings and their defaults are in src/settings.stet.
@@ -173,6 +175,15 @@ The settings and their defaults are in src/settings.stet.
   that's sprayed.
 
 **The sample station**
+- A packet with the same time, sensor and reading as one in the last minute is dropped, even after
+  the flight is ended or the clock restarts.
+- A total that a later one has overtaken isn't pushed. If it shows liquid that the others missed,
+  since the meter was zeroed or first heard then, just that is counted, as out of order.
+- A meter that's refused for 3 s is restarted from the first total that was refused, even if the
+  radio is lost for up to a minute among them.
+- If a zeroed meter passes its old total while packets are held up, too little may be metered.
+- If the clock goes back by under a minute and the meter is zeroed, its totals are taken for late
+  ones while they fit those that were heard, until a reading differs from one with the same time.
 - When positions that are over a minute behind the last accepted one have been refused for 3 s of
   their own clock, it ends the flight, returns its passes and pushes the refused readings again.
   Each of those positions has to be within 3 s of the one before, so garbled times end no flight.

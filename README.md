@@ -69,6 +69,11 @@ fn main() -> Result<(), Box<dyn std::error::Error>> {
   in a row, or one that's placed before the next comes is believed, and nothing more is recorded
   until a restart. Restart from the first total that was refused, and push them all again, as the
   sample station does. The false gain stays counted.
+- **Push no total that's repeated or overtaken,** since it would look like a meter that has gone
+  back. The sample station sees to that for packets that are up to a minute old. A repeat changes
+  nothing, and a late packet's liquid is counted once, though its ground may be unverified. An older
+  packet may be taken for a restarted clock, and be counted again. So may a late one from before the
+  clock restarted. NOTES.md has the limits for a meter that's zeroed among late packets.
 - **Set `top_speed_m_per_s` to the fastest that the drone flies.** It's 10 by default.
 - **Volumes are whole microliters,** since a cell gets only about a milliliter.
 - **The map is as good as the positions.** Half-meter cells need an RTK fix: fixes that jitter by
@@ -268,6 +273,8 @@ recorder holds. That those are just the ones that you pushed is only tested.
   model of drawn lanes at any bearing, on curves and with the nose off course, and that a missed
   strip gets its runs after any outage.
 - That the sample station follows a restarted clock, with no pass lost and no liquid counted twice.
+- That through the sample station, drawn repeats from the last minute change no pass and no survey,
+  and drawn delays of up to a minute don't change the metered volume, even if the meter is zeroed.
 - Where passes end, and that runs cover the gaps.
 - That a touch-up mends more than it harms, that each of its runs does so alone, and that the survey
   comes out as forecast. Plans for drawn jobs are flown, and the maps before and after are compared.

@@ -2,6 +2,7 @@
 
 pub mod drone;
 mod recent;
+mod totals;
 
 use recent::Recent;
 use stet_coverage::{stet, PassReport, Place, Recorder, Refusal};
@@ -49,7 +50,8 @@ impl Run {
 
 pub struct Station {
     pub recorder: Recorder,
-    /// The times and totals that have been refused in a row, and agree with one another.
+    /// The times and totals that have been refused since the last that was counted, and agree with
+    /// one another. They're in order of time.
     refused: Vec<(i64, i64)>,
     /// The latest positions that were accepted.
     positions: Option<Run>,
@@ -106,12 +108,8 @@ impl Station {
             return Ok(Vec::new());
         }
 
-        // One bad reading is no reason to stop recording the job.
-        let result = self.push(packet);
-        self.recent.add(packet, result.is_ok());
-        if let Err(error) = result {
-            eprintln!("skipped the reading at {} ms: {error}", packet.time_ms);
-        }
+        let is_accepted = !self.count_if_late(packet)? && succeeded(self.push(packet), packet);
+        self.recent.add(packet, is_accepted);
 
         let mut passes = self.follow_restarted_clock()?;
         self.restart_stuck_meter()?;
@@ -125,6 +123,29 @@ impl Station {
             || (is_ahead && self.before_restart.as_ref().is_some_and(|(old, _)| old.has(packet)))
     }
 
+    fn is_far_behind(&self, time_ms: i64) -> bool {
+        self.positions.is_some_and(|run| time_ms < run.last_ms - FAR_BEHIND_MS)
+    }
+
+    /// The recorder would take a late total for the meter's latest, so it only gets any liquid that
+    /// the later ones missed. Returns whether the packet is such a total.
+    fn count_if_late(&mut self, packet: &Packet) -> Result<bool, stet::CallError> {
+        let Packet { time_ms, reading: Reading::FlowTotal(total_ul) } = *packet else {
+            return Ok(false);
+        };
+        if self.is_far_behind(time_ms) {
+            return Ok(false);
+        }
+
+        let Some(missed_ul) = self.recent.add_if_late(time_ms, total_ul) else { return Ok(false) };
+        if let Some(meter_ul) = self.recent.totals.last_ul().filter(|_| missed_ul > 0) {
+            self.recorder.restart_meter(0)?;
+            succeeded(self.recorder.push_flow(time_ms, missed_ul), packet);
+            self.recorder.restart_meter(meter_ul)?;
+        }
+        Ok(true)
+    }
+
     fn push(&mut self, packet: &Packet) -> Result<(), stet::Error<Refusal>> {
         let time_ms = packet.time_ms;
         let result = match &packet.reading {
@@ -134,7 +155,7 @@ impl Station {
             Reading::FlowTotal(total_ul) => self.push_flow(time_ms, *total_ul),
         };
 
-        let is_far_behind = self.positions.is_some_and(|run| time_ms < run.last_ms - FAR_BEHIND_MS);
+        let is_far_behind = self.is_far_behind(time_ms);
         match (&result, packet.reading) {
             (Ok(()), Reading::Position(_)) => self.follow_position(time_ms),
             (Ok(()), Reading::FlowTotal(total_ul))
@@ -161,27 +182,39 @@ impl Station {
     }
 
     fn push_again(&mut self, packet: &Packet) {
-        if let Err(error) = self.push(packet) {
-            eprintln!("skipped the reading at {} ms again: {error}", packet.time_ms);
-        }
+        succeeded(self.push(packet), packet);
     }
 
     fn push_flow(&mut self, time_ms: i64, total_ul: i64) -> Result<(), stet::Error<Refusal>> {
+        let metered_ul = self.recorder.volumes()?.metered_ul;
         let result = self.recorder.push_flow(time_ms, total_ul);
         match result {
-            Ok(()) => self.refused.clear(),
-            Err(stet::Error::Failed(Refusal::MeterWentBack | Refusal::MeterJumped)) => {
-                let follows = |&(time, total): &(i64, i64)| {
-                    (0..PATIENCE_MS).contains(&(time_ms - time)) && total <= total_ul
-                };
-                if !self.refused.last().is_some_and(follows) {
-                    self.refused.clear();
+            Ok(()) => {
+                let gain_ul = self.recorder.volumes()?.metered_ul - metered_ul;
+                if !self.is_far_behind(time_ms) {
+                    self.recent.totals.add(time_ms, total_ul, gain_ul);
                 }
-                self.refused.push((time_ms, total_ul));
+
+                // It may be from just before the meter was zeroed, and have come after later ones.
+                self.refused.retain(|&(time, _)| (1..=FAR_BEHIND_MS).contains(&(time - time_ms)));
+            }
+            Err(stet::Error::Failed(Refusal::MeterWentBack | Refusal::MeterJumped)) => {
+                self.add_refused(time_ms, total_ul);
             }
             Err(_) => {}
         }
         result
+    }
+
+    fn add_refused(&mut self, time_ms: i64, total_ul: i64) {
+        let at = self.refused.partition_point(|&(time, _)| time <= time_ms);
+        self.refused.insert(at, (time_ms, total_ul));
+        let follows = |&(time, total): &(i64, i64), &(next_time, next_total): &(i64, i64)| {
+            next_time - time <= FAR_BEHIND_MS && total <= next_total
+        };
+        if !self.refused.is_sorted_by(follows) {
+            self.refused = vec![(time_ms, total_ul)];
+        }
     }
 
     /// Positions stay refused if the clock has restarted, as at a change of battery. That ends the
@@ -216,4 +249,11 @@ impl Station {
         }
         Ok(())
     }
+}
+
+/// One bad reading is no reason to stop recording the job, so it's only logged.
+fn succeeded(result: Result<(), stet::Error<Refusal>>, packet: &Packet) -> bool {
+    result
+        .inspect_err(|error| eprintln!("skipped the reading at {} ms: {error}", packet.time_ms))
+        .is_ok()
 }

@@ -1,23 +1,28 @@
-//! Remembers the last minute's packets, so that none is counted twice if the radio repeats it.
+//! Remembers the last minute's packets, so that none is counted twice if the radio repeats or
+//! delays it.
 
+use crate::totals::Totals;
 use crate::{Packet, Reading, PATIENCE_MS};
 use std::collections::BTreeMap;
 
 #[derive(Default)]
 pub struct Recent {
     readings: BTreeMap<(i64, Sensor), Reading>,
+    pub totals: Totals,
     /// The time of the last packet that differed from an earlier one with its time and sensor.
     differed_ms: Option<i64>,
 }
 
 type Sensor = u8;
 
+const METER: Sensor = 3;
+
 fn key(packet: &Packet) -> (i64, Sensor) {
     let sensor = match packet.reading {
         Reading::Position(_) => 0,
         Reading::Heading(_) => 1,
         Reading::Height(_) => 2,
-        Reading::FlowTotal(_) => 3,
+        Reading::FlowTotal(_) => METER,
     };
     (packet.time_ms, sensor)
 }
@@ -42,12 +47,22 @@ impl Recent {
         self.readings.insert(key(packet), packet.reading);
     }
 
-    /// Removes and returns what's from this time or later.
+    /// If a total is late, returns the liquid that only it shows.
+    pub fn add_if_late(&mut self, time_ms: i64, total_ul: i64) -> Option<i64> {
+        self.totals.add_if_late(time_ms, total_ul, |ms| {
+            let near = (ms - PATIENCE_MS, 0)..(ms + PATIENCE_MS, 0);
+            self.readings.range(near).any(|(&(_, sensor), _)| sensor != METER)
+        })
+    }
+
+    /// Forgets all from this time on, and returns the packets.
     pub fn split_off(&mut self, time_ms: i64) -> Recent {
-        Recent { readings: self.readings.split_off(&(time_ms, 0)), differed_ms: None }
+        self.totals.forget_after(time_ms);
+        Recent { readings: self.readings.split_off(&(time_ms, 0)), ..Recent::default() }
     }
 
     pub fn forget_before(&mut self, time_ms: i64) {
+        self.totals.forget_before(time_ms);
         while self.readings.first_key_value().is_some_and(|(key, _)| key.0 < time_ms) {
             self.readings.pop_first();
         }

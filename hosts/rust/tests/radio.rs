@@ -189,3 +189,23 @@ fn flights_of_under_a_minute_are_not_taken_for_repeats_of_one_another() {
         }
     }
 }
+
+#[test]
+fn a_backlog_shows_that_the_meter_was_zeroed_even_if_it_has_passed_its_old_total_since() {
+    let mut drone = Drone::on_pad();
+    let [first_ms, second_ms, _] = drone.spray_field();
+    let packets = with_zeroing(&drone.sent(), 0, first_ms + 25_000);
+    for live_ms in [100, 2000, 6000] {
+        let late = with_backlog(&packets, first_ms + 5000, second_ms + 10_000, live_ms);
+        assert_eq!(record(&late).survey.volumes.metered_ul, 9_000_000, "{live_ms}");
+    }
+}
+
+#[test]
+fn one_total_in_a_backlog_that_is_too_low_is_not_taken_for_a_zeroed_meter() {
+    let (mut packets, second_ms) = perfect_job();
+    let at = count_by(&packets, second_ms + 10_000) - 1;
+    packets[at].reading = Reading::FlowTotal(0);
+    let late = with_backlog(&packets, second_ms + 5000, second_ms + 15_000, 100);
+    assert_eq!(record(&late).survey.volumes.metered_ul, 9_000_000);
+}
