@@ -417,3 +417,23 @@ test "a meter that dies in spraying leaves doubt on each side of a stop, and non
   expect [10.0, 30.0, 55.0, 85.0].map(y => drone.recorder.spot(place(9.0, y))?.coverage)
     == [:covered, :unverified, :too_little, :unverified]
 }
+
+type BelowZero = Int where 1 <= it <= 500
+
+test "a height from -0.5 m up to 0 counts as 0, with or without a parked height" (
+  millimeters: BelowZero,
+  has_parked_height: Bool,
+  has_fix: Bool,
+) {
+  settings = Settings { ..parked_at(if has_parked_height { 0.0 } else { none }), cell_m: 2.0 }
+  [below, level] = [-F64(millimeters) / 1000.0, 0.0].map(height => {
+    var drone = drone_on_pad(has_fix, settings, height)
+    drone.fly_to(point(9.0, 10.0), 15_000)
+    drone.take_off()
+    drone.spray_to(9.0, 20.0)
+    drone.end_flight()
+    drone
+  }) else panic("there are two")
+
+  expect below.map(2.0) == level.map(2.0) and below.passes == level.passes
+}
