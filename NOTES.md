@@ -41,7 +41,7 @@ The settings and their defaults are in src/settings.stet.
 
 **Readings**
 - A position, heading or height replaces one with the same time, and is refused once that time has
-  been recorded. A height below zero is refused.
+  been recorded. A height from -0.5 m up to 0 counts as 0, and a lower one is refused.
 - Once a flight has had a known path in the field, a fix counts as no fix if it's too far from the
   end of the last known path for `max_speed_m_per_s`. A false place that lasts until the drone could
   have got there is believed.

@@ -101,6 +101,8 @@ leaves no ground unverified, and clears no doubt. It's unset by default, so all 
 - **Choose a height just above the most that the sensor reads on the ground,** allowing for noise
   and uneven pads, and well below the least that it reads while spraying, over a tall crop too. One
   that's negative, or isn't below `spray_height_m`, is refused.
+- **A reading from -0.5 m up to 0 counts as 0,** with or without a parked height. A lower one is
+  refused, since some sensors send -1 for no reading.
 - **Spraying from that low isn't recorded.** Its liquid is unknown, and its ground is shown as if it
   had had none. The same goes for a flight whose height sensor is stuck that low.
 - **Keep the heights coming while you pump.** If they're silent for over `max_gap_ms`, the drone may

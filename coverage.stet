@@ -20,7 +20,9 @@ import ./src/trail { Trail }
 import ./src/wake
 
 pub type Degrees = F64 where -360.0 <= it <= 360.0
-pub type Height = F64 where 0.0 <= it <= 100_000.0
+
+// A sensor may read a little below zero on the ground. Some send -1 when they have no reading.
+pub type Height = F64 where -0.5 <= it <= 100_000.0
 
 // Why a reading was refused. The recorder is left as it was.
 pub type Refusal = too_late | meter_went_back | meter_jumped | meter_overflow
@@ -140,13 +142,13 @@ export fn Recorder.push_heading(edit self, time_ms: Millis, degrees: Degrees) fa
   @screen.push(edit @timeline, time_ms, :heading(degrees))
 }
 
-// Records the nozzles' height above the ground.
+// Records the nozzles' height above the ground. One that's below zero counts as zero.
 export fn Recorder.push_height(edit self, time_ms: Millis, meters: Height) fails Refusal {
   claim fails == (old @timeline).is_past(time_ms) and (succeeds or identical(self, old self))
   claim if succeeds { @has_heard(old self, time_ms, none) }
 
   if @timeline.is_past(time_ms) { fail :too_late }
-  @screen.push(edit @timeline, time_ms, :height(meters))
+  @screen.push(edit @timeline, time_ms, :height(max(meters, 0.0)))
 }
 
 // Records the flow meter's running total, in microliters. The job counts from the first one. Keep

@@ -47,6 +47,7 @@ fn bad_readings_leave_the_record_as_it_was() {
     assert!(recorder.push_heading(3100, f64::NAN).is_err());
     assert!(recorder.push_heading(3100, 655.35).is_err());
     assert!(recorder.push_height(3100, f64::INFINITY).is_err());
+    assert!(recorder.push_height(3100, -0.51).is_err());
     assert!(recorder.push_flow(-1, 950_000).is_err());
     assert!(matches!(
         recorder.push_flow(6200, 5),
