@@ -1,14 +1,7 @@
 # Notes
 
 ## Open questions about the spec
-1. **Is the drone parked between two low heights that are over `max_gap_ms` apart?** The ticket sets
-   no limit, but it's taken to be flying, as it is with no parked height. A radio that's lost from
-   take-off to landing gives just such a pair, and rule 2 needs that flight's ground marked. With a
-   fix, rules 4 and 5 need it recorded, and the record can't wait for the next height. The cost is
-   that priming while the heights are silent still leaves doubt.
-2. **Does priming count as the pump being on, if the meter dies in it and the drone then flies?**
-   Not on a known path, by rule 11: that ground is shown as it would be with no priming. With no fix
-   it does count, by rule 2.
+None.
 
 ## Rules that must always hold
 1. **No liquid is lost or invented.** Every milliliter that the meter counts is in the field,
@@ -76,8 +69,10 @@ The settings and their defaults are in src/settings.stet.
 - The parked height is unset by default, and then the drone is never parked. One that's negative, or
   isn't below the job's spray height, is refused.
 - The drone is parked between two heights in a row that are both at or below it, and are at most
-  `max_gap_ms` apart. At any other time it's flying, even before a flight's first height or after
-  its last. What the other sections say of liquid and doubt is about flying time.
+  `max_gap_ms` apart. It's parked until a flight's first height, if that's so low and is within
+  `max_gap_ms` of the flight's first reading. So it is from the last height, if the flight ends
+  within `max_gap_ms` of it, and that includes liquid that the spray delay lands after the end. At
+  any other time it's flying. What the other sections say of liquid and doubt is about flying time.
 - Liquid that lands while it's parked is metered and unknown, with or without a fix. It goes on no
   cell and belongs to no pass. For passes, it's as if the pump were off.
 - Parked time leaves no ground unverified, whatever the fix and the meter do, even in mid-flight. It
@@ -85,7 +80,7 @@ The settings and their defaults are in src/settings.stet.
   that's sprayed blind before or after, like any time with the pump off.
 - A gain whose time is partly parked is shared out by time, and the flying part is wet as usual.
 - If the last of a meter's liquid landed while parked, its silence from then marks no known path,
-  unless its next reading shows a gain.
+  unless its next reading shows a gain. With no fix, the pump still counts as having been on.
 
 **Positioning outages**
 - If liquid may have flowed in one, all ground in reach is `unverified`. Take the ground's distance

@@ -106,12 +106,14 @@ leaves no ground unverified, and clears no doubt. It's unset by default, so all 
 - **Spraying from that low isn't recorded.** Its liquid is unknown, and its ground is shown as if it
   had had none. The same goes for a flight whose height sensor is stuck that low.
 - **Keep the heights coming while you pump.** If they're silent for over `max_gap_ms`, the drone may
-  have flown, so it isn't taken to be parked. Nor is it before a flight's first height or after its
-  last.
-- **Let the station hear 2 s with the pump off, before and after,** or longer if the meter is slow
-  or there's a long spray delay. Do that before you take off, switch off or end the flight. If one
-  gain spans both parked and flying time, there's no telling when it flowed, so the flying part
-  counts as sprayed.
+  have flown, so it isn't taken to be parked.
+- **The sensors needn't start or stop together.** If a flight's first height is at or below the
+  parked height, and comes no more than `max_gap_ms` after its first reading, the drone is parked
+  until then. The same goes from its last height to the flight's end. If the heights are missing for
+  longer, it's flying for all of that time.
+- **Let the station hear 2 s with the pump off after you land and before you take off,** or longer
+  if the meter is slow or there's a long spray delay. If one gain spans both parked and flying time,
+  there's no telling when it flowed, so the flying part counts as sprayed.
 
 ## Plan a touch-up
 
@@ -231,7 +233,8 @@ recorder holds. That those are just the ones that you pushed is only tested.
     is restarted, gives a bad time or total, or is silent at a flight's start or end.
 - **A parked moment is recorded as if the pump were off.** It puts no liquid on a cell or in a pass,
   marks no path, and doesn't count as spraying in an outage. That the whole map then comes out as it
-  would with no priming is only tested, and REVIEWS.md has a case in which it doesn't.
+  would with no priming is only tested. So are the times that are taken for a flight's start and
+  end, except that it never ends before a total that's waiting to be placed.
 - **Each flight starts afresh.** `end_flight` leaves no reading, fix or search for outages behind to
   hide an outage in the next.
 - **A cell's coverage is exact.** It has too much just when its known amount is over the job's
@@ -269,6 +272,8 @@ recorder holds. That those are just the ones that you pushed is only tested.
   the ground which is sprayed before and after one is believed is never shown as covered.
 - That drawn jobs have the same maps and passes with and without priming, whatever the fix and the
   meter do on the ground, and that skimming the ground hides no blind spraying from higher up.
+- That pumping on the pad casts no doubt when drawn sensors start and stop apart, and that it does
+  if the heights are missing for over `max_gap_ms` of that.
 - That a dead meter's path is unverified just if the pump was on and the silence is long enough.
 - That an outage is shown in mid-flight while the meter is silent, or only one sensor is heard.
 - That each pass reports the strips that it missed and no ground that's still to come, against a

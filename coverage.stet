@@ -296,10 +296,16 @@ export fn Recorder.end_flight(edit self) -> List<PassReport> {
   claim @has_reported(old self, result) and @pass is none
   claim before Ground.apply(_, slice) { (old @timeline).may_place(slice) }
   claim before Ground.apply(_, slice) { (old @timeline).is_dry_if_parked(slice) }
+  claim before Ground.apply(_, slice) {
+    slice.is_dry()
+      or every time in slice.from..slice.to { not (old @timeline).would_end_parked(time) }
+  }
 
   // **An outage is never shown as covered.** They're all marked by the end of their flight.
   claim every time: Int {
-    if (old self).is_blind_at(time) { @ground.has_marked_for(time, old @ground.marked.size) }
+    if (old self).is_blind_at(time) and not (old @timeline).would_end_parked(time) {
+      @ground.has_marked_for(time, old @ground.marked.size)
+    }
   }
 
   // Nothing of one flight can hide an outage in the next. All but the job's record starts afresh.

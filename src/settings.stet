@@ -53,8 +53,9 @@ pub data Settings {
   // to go back.
   max_meter_step_ul: Microliters = 500_000_000,
   // The drone is parked between two heights in a row that are both at or below this, and no more
-  // than `max_gap_ms` apart. What it pumps then is unknown, and leaves the map and the passes
-  // alone. With none, it's never parked.
+  // than `max_gap_ms` apart. So it is between such a height and the flight's start or end, if it's
+  // the first or the last and is that close. What it pumps then is unknown, and leaves the map and
+  // the passes alone. With none, it's never parked.
   parked_height_m: F64? = none,
 }
   where boom_width_m <= spray_width_m, "boom_width_m can't be more than spray_width_m",

@@ -87,6 +87,9 @@ pub type Timeline {
   mistimed: Microliters = 0,
   // What it would take to drop the last flow reading.
   last_change: Change = :joined_mistimed,
+  // The time of the flight's first reading, and once it has been ended, of its last.
+  began_at: Int = max_millis,
+  ended_at: Int? = none,
   // The flight has been cut into slices up to here.
   pub readonly sliced_until: Int? = none,
 }
@@ -119,7 +122,7 @@ spec fn Timeline.is_wet_in(self, i: Int, time: Int) -> Bool {
 pub spec fn Timeline.is_blind_at(self, time: Int) -> Bool {
   @is_wet_at(time)
     and not had_fix(@positions.samples, time, time + 1, @settings.max_gap_ms)
-    and not was_parked(@heights.samples, time, @settings)
+    and not @was_parked(time)
 }
 
 pub spec fn Timeline.has_doses_of(self, other: Timeline) -> Bool { identical(@doses, other.doses) }
@@ -138,9 +141,20 @@ pub fn Timeline.add(edit self, time: Millis, reading: Reading) {
   }
 }
 
-pub fn Timeline.add_position(edit self, time: Millis, at: Point?) { @positions.add(time, at) }
-pub fn Timeline.add_heading(edit self, time: Millis, degrees: F64) { @headings.add(time, degrees) }
-pub fn Timeline.add_height(edit self, time: Millis, meters: F64) { @heights.add(time, meters) }
+pub fn Timeline.add_position(edit self, time: Millis, at: Point?) {
+  @began_at = min(@began_at, time)
+  @positions.add(time, at)
+}
+
+pub fn Timeline.add_heading(edit self, time: Millis, degrees: F64) {
+  @began_at = min(@began_at, time)
+  @headings.add(time, degrees)
+}
+
+pub fn Timeline.add_height(edit self, time: Millis, meters: F64) {
+  @began_at = min(@began_at, time)
+  @heights.add(time, meters)
+}
 
 // The time up to which the meter accounts for the liquid, after the first `count` of these.
 spec fn Timeline.metered_after(self, gains: [Gain], count: Int) -> Int? {
@@ -180,6 +194,8 @@ pub fn Timeline.add_flow(edit self, time: Millis, amount: Microliters) {
     @mistimed += amount
     return
   }
+
+  @began_at = min(@began_at, time)
 
   // A dose that's this far ahead had a bad time, and would hold up all that come after it. The
   // other sensors have a say, since it may be this reading whose time is bad.
@@ -357,17 +373,32 @@ pub fn Timeline.is_meter_silent(self) -> Bool {
   @doses.is_empty() and @settled_until() > until + @settings.max_gap_ms
 }
 
+// The last position, unless its time is too far beyond all the other readings.
+fn Timeline.last_position(self) -> Sample<Point?>? {
+  latest = @flown_until() + @patience()
+  @positions.samples.last_where(sample => sample.time <= latest)
+}
+
+// Where the flight would end if it were ended now.
+fn Timeline.flight_end(self) -> Int {
+  claim every dose in @doses { dose.until - @settings.spray_delay_ms <= result }
+
+  last_flow = (@metered_until() else 0) - @settings.spray_delay_ms
+  max(@flown_until(), max(@last_position()?.time else 0, last_flow))
+}
+
 // Lets the slices run on past the last flow reading to the end of the flight, since an outage may
 // end or begin there. As ever, one reading with a wild time can't move that end.
 pub fn Timeline.end_flight(edit self) {
   claim every time: Int {
-    if (old self).is_blind_at(time) { @is_blind_at(time) }
+    if (old self).is_blind_at(time) { @is_blind_at(time) or (old self).would_end_parked(time) }
   }
 
   (max_gap, heard) = (@settings.max_gap_ms, @flown_until())
+  @ended_at = @ended_at else @flight_end()
 
   // Positions that stop only just before the other readings have had no outage.
-  last = @positions.samples.last_where(sample => sample.time <= heard + @patience()) else return
+  last = @last_position() else return
   until = if heard - last.time > max_gap { heard } else { last.time }
   flow_ended = @metered_until() else 0
   if until > flow_ended {
@@ -423,9 +454,46 @@ pub spec fn Timeline.may_place(self, slice: Slice) -> Bool {
   slice.spray is none or had_fix(@positions.samples, slice.from, slice.to, @settings.max_gap_ms)
 }
 
+// Whether the drone was parked in the millisecond from this time.
+spec fn Timeline.was_parked(self, time: Int) -> Bool {
+  is_between_low_heights(@heights.samples, time, @settings)
+    or is_before_low_start(@heights.samples, time, @began_at, @settings)
+    or (@ended_at is some(end) and is_after_low_end(@heights.samples, time, end, @settings))
+}
+
+pub spec fn Timeline.would_end_parked(self, time: Int) -> Bool {
+  is_after_low_end(@heights.samples, time, @ended_at else @flight_end(), @settings)
+}
+
+// Whether a time is before the first height, which is low and close to the flight's start.
+spec fn is_before_low_start(
+  heights: [Sample<F64>],
+  time: Int,
+  start: Int,
+  settings: Settings,
+) -> Bool {
+  settings.parked_height_m is some(limit)
+    and heights.size > 0
+    and heights[0].value <= limit
+    and time < heights[0].time
+    and heights[0].time - start <= settings.max_gap_ms
+}
+
+// Whether a time is from the last height on, which is low and close to the flight's end. One that's
+// far beyond the end had a bad time, and doesn't count.
+spec fn is_after_low_end(heights: [Sample<F64>], time: Int, end: Int, settings: Settings) -> Bool {
+  latest = end + settings.max_gap_ms + settings.max_delay_ms
+  settings.parked_height_m is some(limit) and any i, height in heights {
+    height.value <= limit
+      and height.time <= time
+      and end - settings.max_gap_ms <= height.time <= latest
+      and (i + 1 == heights.size or heights[i + 1].time > latest)
+  }
+}
+
 // Whether the millisecond from this time lies between two heights in a row that are both at or
 // below the parked height, and are close in time.
-spec fn was_parked(heights: [Sample<F64>], time: Int, settings: Settings) -> Bool {
+spec fn is_between_low_heights(heights: [Sample<F64>], time: Int, settings: Settings) -> Bool {
   settings.parked_height_m is some(limit) and any i in 1..heights.size {
     heights[i - 1].value <= limit
       and heights[i].value <= limit
@@ -436,8 +504,7 @@ spec fn was_parked(heights: [Sample<F64>], time: Int, settings: Settings) -> Boo
 
 // **Liquid that's pumped into the bucket never changes the map.**
 pub spec fn Timeline.is_dry_if_parked(self, slice: Slice) -> Bool {
-  slice.is_dry()
-    or every time in slice.from..slice.to { not was_parked(@heights.samples, time, @settings) }
+  slice.is_dry() or every time in slice.from..slice.to { not @was_parked(time) }
 }
 
 // Whether every dose that ends by this time has been sliced.
@@ -486,7 +553,7 @@ pub fn Timeline.take_slices(edit self, time: Int) -> List<Slice> {
       every j in 0..i {
         if @is_wet_in(j, moment)
             and not had_fix(@positions.samples, moment, moment + 1, @settings.max_gap_ms)
-            and not was_parked(@heights.samples, moment, @settings) {
+            and not @was_parked(moment) {
           any slice in slices { slice.is_blind_at(moment) }
         }
       }
@@ -535,7 +602,7 @@ fn Timeline.slices_of(self, dose: Dose, from: Int) -> List<Slice> {
   claim if dose.is_wet() or dose.is_unmetered {
     every time in from..dose.until {
       had_fix(@positions.samples, time, time + 1, @settings.max_gap_ms)
-        or was_parked(@heights.samples, time, @settings)
+        or @was_parked(time)
         or any slice in result { slice.is_blind_at(time) }
     }
   }
@@ -603,12 +670,27 @@ fn Timeline.next_reading(self, time: Int, limit: Int) -> Int {
 // Two low heights with an outage between them don't count, since it could hide a whole flight.
 fn Timeline.is_parked(self, from: Int, to: Int) -> Bool {
   claim if @has_no_height_between(from, to) {
-    every time in from..to { result == was_parked(@heights.samples, time, @settings) }
+    every time in from..to { result == @was_parked(time) }
   }
 
   limit = @settings.parked_height_m else return false
-  heights = @heights.around(from, to, @settings.max_gap_ms) else return false
-  heights.first.value <= limit and heights.second.value <= limit
+  max_gap = @settings.max_gap_ms
+  is_between = @heights.around(from, to, max_gap) is some(heights)
+    and heights.first.value <= limit
+    and heights.second.value <= limit
+
+  // The sensors never start or stop together, so the first and last heights stand for a little
+  // more.
+  is_at_start = @heights.samples.first() is some(first)
+    and first.value <= limit
+    and to <= first.time
+    and first.time - @began_at <= max_gap
+  is_at_end = @ended_at is some(end)
+    and @heights.samples.last_where(sample => sample.time <= end + @patience()) is some(last)
+    and last.value <= limit
+    and last.time <= from
+    and end - last.time <= max_gap
+  is_between or is_at_start or is_at_end
 }
 
 fn Timeline.fix_at(self, time: Int) -> Point? { try @positions.value_at(time) }

@@ -94,7 +94,8 @@ fn job_with_rinse(
 
 #[test]
 fn rinsing_until_the_flight_ends_casts_no_doubt_unless_the_heights_stop_early() {
-    job_with_rinse([0, 0, 0, 50], 500_000, is_height, 0).assert_perfect(500_000);
+    // The last total is read 50 ms before the pump stops.
+    job_with_rinse([0, 0, 0, 50], 500_000, is_height, 0).assert_perfect(497_500);
     let unverified = job_with_rinse([0, 0, 0, 50], 500_000, is_height, 1500).survey.unverified_m2;
     assert!((1650.0..1700.0).contains(&unverified), "{unverified} m2");
 }

@@ -34,23 +34,24 @@ impl Drone {
         }
     }
 
-    fn tick(&mut self, flow_ul: i64) {
-        self.meter_ul += flow_ul;
+    /// Flies for a tenth of a second. Each sensor is read as far into that as its lag.
+    fn tick(&mut self, to: (f64, f64), flow_ul: i64) {
+        let at = between(self.at, to, self.lags_ms[0] as f64 / 100.0);
         let readings = [
-            Reading::Position(self.has_fix.then_some(place(self.at.0, self.at.1))),
+            Reading::Position(self.has_fix.then_some(place(at.0, at.1))),
             Reading::Heading(0.0),
             Reading::Height(self.height),
-            Reading::FlowTotal(self.meter_ul),
+            Reading::FlowTotal(self.meter_ul + flow_ul * self.lags_ms[3] / 100),
         ];
         let mut packets = [0, 1, 2, 3]
             .map(|i| Packet { time_ms: self.time_ms + self.lags_ms[i], reading: readings[i] });
         packets.sort_by_key(|packet| packet.time_ms);
         self.packets.extend(packets);
-        self.time_ms += 100;
+        (self.time_ms, self.at, self.meter_ul) = (self.time_ms + 100, to, self.meter_ul + flow_ul);
     }
 
     pub fn pump(&mut self, volume_ul: i64, for_ms: i64) {
-        (0..for_ms / 100).for_each(|_| self.tick(volume_ul * 100 / for_ms));
+        (0..for_ms / 100).for_each(|_| self.tick(self.at, volume_ul * 100 / for_ms));
     }
 
     pub fn wait(&mut self, for_ms: i64) {
@@ -58,12 +59,10 @@ impl Drone {
     }
 
     fn fly_to(&mut self, to: (f64, f64), flow_ul: i64) {
-        let (start, way) = (self.at, (to.0 - self.at.0, to.1 - self.at.1));
-        let ticks = (way.0.hypot(way.1) * 2.0).round() as i64;
+        let start = self.at;
+        let ticks = ((to.0 - start.0).hypot(to.1 - start.1) * 2.0).round() as i64;
         for tick in 1..=ticks {
-            let part = tick as f64 / ticks as f64;
-            self.at = (start.0 + way.0 * part, start.1 + way.1 * part);
-            self.tick(flow_ul);
+            self.tick(between(start, to, tick as f64 / ticks as f64), flow_ul);
         }
     }
 
@@ -74,7 +73,7 @@ impl Drone {
         self.wait(1000);
     }
 
-    /// Sprays a lane with 3 L, and returns the time of the first total that has some of that.
+    /// Sprays a lane with 3 L, and returns when it began.
     pub fn spray_lane(&mut self, east: f64) -> i64 {
         self.line_up(east);
         let start_ms = self.time_ms;
@@ -100,6 +99,10 @@ impl Drone {
     pub fn sent(&mut self) -> Vec<Packet> {
         std::mem::take(&mut self.packets)
     }
+}
+
+fn between(from: (f64, f64), to: (f64, f64), part: f64) -> (f64, f64) {
+    (from.0 + (to.0 - from.0) * part, from.1 + (to.1 - from.1) * part)
 }
 
 pub struct Job {
