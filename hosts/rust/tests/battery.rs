@@ -2,7 +2,8 @@
 
 mod three_lanes;
 
-use three_lanes::{Drone, Job};
+use station::{Packet, Reading};
+use three_lanes::{record, Dice, Drone, Job};
 
 #[test]
 fn a_change_of_battery_just_after_the_flight_is_ended_is_followed() {
@@ -25,4 +26,78 @@ fn a_change_of_battery_just_after_the_flight_is_ended_is_followed() {
         job.receive(&drone.sent());
         job.finish().assert_perfect(0);
     }
+}
+
+#[test]
+fn a_clock_that_goes_back_by_over_a_minute_is_followed_as_if_the_flight_was_ended_just_then() {
+    for seed in 0..60 {
+        let mut dice = Dice(seed);
+        let mut drone = Drone::on_pad();
+        drone.time_ms = 100_000;
+        drone.lags_ms = [dice.below(100), dice.below(100), dice.below(100), 0];
+        drone.spray_lane(3.0);
+        drone.land();
+        let first = drone.sent();
+
+        // After the flight's end, the radio may be lost for a while, and the meter may be silent.
+        drone.time_ms += dice.one_of(&[0, 0, 20_000]);
+        drone.wait(100 * dice.one_of(&[0, 1, 10, 30, 31, 100]));
+        let has_meter = dice.below(4) > 0;
+        drone
+            .packets
+            .retain(|packet| has_meter || !matches!(packet.reading, Reading::FlowTotal(_)));
+        let pad = drone.sent();
+
+        // The last lane is sprayed as the new clock gets to where the old one stopped.
+        let old_ms = pad.last().or(first.last()).unwrap().time_ms;
+        drone.time_ms = old_ms - dice.one_of(&[60_200, 62_000, 90_000]) - dice.below(100);
+        drone.meter_ul = dice.one_of(&[0, drone.meter_ul]);
+        drone.wait(100 * ((old_ms - 55_000 - drone.time_ms) / 100));
+        drone.spray_lane(9.0);
+        drone.spray_lane(15.0);
+        let second = drone.sent();
+
+        let [noticed, told] = [false, true].map(|is_told| {
+            let mut job = Job::new();
+            job.receive(&first);
+            job.end_flight();
+            job.receive(&pad);
+            if is_told {
+                job.end_flight();
+            }
+            job.receive(&second);
+            job.finish()
+        });
+        assert!(noticed == told, "seed {seed}");
+        told.assert_perfect(0);
+    }
+}
+
+#[test]
+fn a_flight_that_the_caller_began_is_recorded_from_its_first_reading() {
+    let (mut job, mut drone) = (Job::new(), Drone::on_pad());
+    for east in [3.0, 9.0, 15.0] {
+        drone.time_ms = 600_000;
+        drone.line_up(east);
+        job.receive(&drone.sent());
+        job.end_flight();
+        drone.time_ms = 0;
+        drone.spray_lane(east);
+        job.receive(&drone.sent());
+        job.end_flight();
+    }
+    job.finish().assert_perfect(0);
+}
+
+#[test]
+fn positions_whose_times_are_garbled_forward_do_not_make_the_clock_seem_to_go_back() {
+    let mut drone = Drone::on_pad();
+    let [_, second_ms, _] = drone.spray_field();
+    let mut packets = drone.sent();
+    let is_garbled = |packet: &Packet| {
+        matches!(packet.reading, Reading::Position(_))
+            && (5000..5300).contains(&(packet.time_ms - second_ms))
+    };
+    packets.iter_mut().filter(|packet| is_garbled(packet)).for_each(|p| p.time_ms += 1 << 20);
+    record(&packets).assert_perfect(0);
 }
