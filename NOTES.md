@@ -182,5 +182,10 @@ The settings and their defaults are in src/settings.stet.
 - When positions that are over a minute behind the last accepted one have been refused for 3 s of
   their own clock, it ends the flight, returns its passes and pushes the refused readings again.
   Each of those positions has to be within 3 s of the one before, so garbled times end no flight.
+  If a heading or a height has gone back too, only the first have to be over a minute behind. A
+  repeat of the last accepted position begins the 3 s again.
+- Readings that are so far behind, but that the recorder wouldn't refuse, are held back for those
+  3 s, and then any sensor's count toward them. If the old clock's positions carry on, the totals
+  are pushed and the rest are dropped.
 - Totals that were accepted in those 3 s aren't counted again. Their gain is unknown, and if there
   was any, a positioning outage in that time is marked. With a fix, their ground shows too little.

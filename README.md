@@ -59,9 +59,11 @@ fn main() -> Result<(), Box<dyn std::error::Error>> {
   rates, and may arrive up to `max_delay_ms` out of step.
 - **Call `end_flight` after each landing, and again before the clock restarts,** as one that counts
   from boot does at a change of battery. Readings from the ground begin the next flight, and
-  everything that's earlier than those is refused. The sample station notices that after 3 s, if the
-  clock has gone back by over a minute, and pushes them again. Liquid that's sprayed in those 3 s
-  stays unknown, and if there was a fix, its ground shows too little.
+  everything that's earlier than those is refused, or mixed with them if they're only a few seconds'
+  worth. The sample station notices after 3 s if the clock has gone back by over a minute, however
+  soon after the flight's end that comes, and begins a new flight with those readings. If they were
+  refused, liquid that's sprayed in those 3 s stays unknown, and with a fix, its ground shows too
+  little.
 - **Keep pushing flow readings while the pump is off.** If the meter is zeroed or swapped, call
   `restart_meter`, before the drone is heard again if you can.
 - **Restart a meter that's still refused after a few seconds.** One total that's too high is dropped
@@ -279,7 +281,8 @@ recorder holds. That those are just the ones that you pushed is only tested.
 - That each pass reports the strips that it missed and no ground that's still to come, against a
   model of drawn lanes at any bearing, on curves and with the nose off course, and that a missed
   strip gets its runs after any outage.
-- That the sample station follows a restarted clock, with no pass lost and no liquid counted twice.
+- That the sample station follows a restarted clock, with no pass lost and no liquid counted twice,
+  however long the drone was heard after its flight was ended.
 - That through the sample station, drawn repeats from the last minute change no pass and no survey,
   and drawn delays of up to a minute don't change the metered volume, even if the meter is zeroed.
 - Where passes end, and that runs cover the gaps.

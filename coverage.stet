@@ -123,6 +123,10 @@ export fn Recorder.new(corners: [Place], settings: Settings) -> Recorder
   }
 }
 
+// Whether this part of the flight has been recorded, so that a position, a heading or a height with
+// this time would be refused.
+export fn Recorder.is_too_late(self, time_ms: Millis) -> Bool { @timeline.is_past(time_ms) }
+
 // Records where the drone was. Pass no place if the receiver had no fix, or one that's too poor.
 export fn Recorder.push_position(edit self, time_ms: Millis, place: Place?) fails Refusal {
   claim fails == (old @timeline).is_past(time_ms) and (succeeds or identical(self, old self))

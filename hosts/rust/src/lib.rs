@@ -39,8 +39,12 @@ struct Run {
 impl Run {
     /// Carries a run on to this time, or begins another if it's too far off.
     fn extend(run: Option<Run>, time_ms: i64) -> Run {
-        let run = run.filter(|run| (time_ms - run.last_ms).abs() <= PATIENCE_MS);
+        let run = run.filter(|run| run.leads_to(time_ms));
         Run { first_ms: run.map_or(time_ms, |run| run.first_ms.min(time_ms)), last_ms: time_ms }
+    }
+
+    fn leads_to(&self, time_ms: i64) -> bool {
+        (time_ms - self.last_ms).abs() <= PATIENCE_MS
     }
 
     fn is_steady(&self) -> bool {
@@ -55,7 +59,7 @@ pub struct Station {
     refused: Vec<(i64, i64)>,
     /// The latest positions that were accepted.
     positions: Option<Run>,
-    /// Where the last steady run of those got to.
+    /// The last of their times that's believed. After a jump, that takes a steady run.
     clock_ms: Option<i64>,
     behind: Behind,
     recent: Recent,
@@ -66,9 +70,11 @@ pub struct Station {
 /// The readings since the last accepted position that are far behind it.
 #[derive(Default)]
 struct Behind {
-    /// The positions, headings and heights that were refused.
+    /// The positions, headings and heights that were refused or held back.
     packets: Vec<Packet>,
-    /// The latest positions among those.
+    /// The totals that were held back.
+    held_totals: Vec<Packet>,
+    /// The latest of the positions that were refused, and of all that was held back.
     run: Option<Run>,
     /// The times and totals that were accepted, and all since. One is counted whatever its time.
     totals: Vec<(i64, i64)>,
@@ -80,6 +86,20 @@ impl Behind {
         if let Reading::Position(_) = packet.reading {
             self.run = Some(Run::extend(self.run, packet.time_ms));
         }
+    }
+
+    fn hold(&mut self, packet: &Packet) {
+        match packet.reading {
+            Reading::FlowTotal(_) => self.held_totals.push(*packet),
+            _ => self.packets.push(*packet),
+        }
+        self.run = Some(Run::extend(self.run, packet.time_ms));
+    }
+
+    /// Whether a time carries on from these, and it's not just the positions that have gone back.
+    fn leads_to(&self, time_ms: i64) -> bool {
+        self.run.is_some_and(|run| run.leads_to(time_ms))
+            && self.packets.iter().any(|packet| !matches!(packet.reading, Reading::Position(_)))
     }
 }
 
@@ -108,7 +128,15 @@ impl Station {
             return Ok(Vec::new());
         }
 
-        let is_accepted = !self.count_if_late(packet)? && succeeded(self.push(packet), packet);
+        let is_accepted = if !self.is_far_behind(packet.time_ms) {
+            !self.count_if_late(packet)? && succeeded(self.push(packet), packet)
+        } else if matches!(self.recorder.is_too_late(packet.time_ms), Ok(false)) {
+            // A flight that has only just begun would take it, and mix two clocks' readings.
+            self.behind.hold(packet);
+            false
+        } else {
+            succeeded(self.push(packet), packet)
+        };
         self.recent.add(packet, is_accepted);
 
         let mut passes = self.follow_restarted_clock()?;
@@ -123,8 +151,11 @@ impl Station {
             || (is_ahead && self.before_restart.as_ref().is_some_and(|(old, _)| old.has(packet)))
     }
 
+    /// The last positions may be the ones with wrong times, so it has to be behind the clock too.
     fn is_far_behind(&self, time_ms: i64) -> bool {
-        self.positions.is_some_and(|run| time_ms < run.last_ms - FAR_BEHIND_MS)
+        self.behind.leads_to(time_ms)
+            || (self.positions.is_some_and(|run| time_ms < run.last_ms - FAR_BEHIND_MS)
+                && self.clock_ms.is_none_or(|now_ms| time_ms < now_ms - PATIENCE_MS))
     }
 
     /// The recorder would take a late total for the meter's latest, so it only gets any liquid that
@@ -133,10 +164,6 @@ impl Station {
         let Packet { time_ms, reading: Reading::FlowTotal(total_ul) } = *packet else {
             return Ok(false);
         };
-        if self.is_far_behind(time_ms) {
-            return Ok(false);
-        }
-
         let Some(missed_ul) = self.recent.add_if_late(time_ms, total_ul) else { return Ok(false) };
         if let Some(meter_ul) = self.recent.totals.last_ul().filter(|_| missed_ul > 0) {
             self.recorder.restart_meter(0)?;
@@ -173,8 +200,13 @@ impl Station {
 
     fn follow_position(&mut self, time_ms: i64) {
         let run = Run::extend(self.positions, time_ms);
-        (self.positions, self.behind) = (Some(run), Behind::default());
-        if run.is_steady() {
+        self.positions = Some(run);
+
+        // The clock hasn't restarted, but a total counts whatever its time.
+        let Behind { held_totals, .. } = std::mem::take(&mut self.behind);
+        held_totals.iter().for_each(|packet| self.push_again(packet));
+        self.behind = Behind::default();
+        if run.is_steady() || self.clock_ms.is_none_or(|ms| (time_ms - ms).abs() <= PATIENCE_MS) {
             self.clock_ms = Some(time_ms);
             self.recent.forget_before(time_ms - FAR_BEHIND_MS);
             self.before_restart.take_if(|(_, since_ms)| time_ms - *since_ms > FAR_BEHIND_MS);
@@ -193,6 +225,7 @@ impl Station {
                 let gain_ul = self.recorder.volumes()?.metered_ul - metered_ul;
                 if !self.is_far_behind(time_ms) {
                     self.recent.totals.add(time_ms, total_ul, gain_ul);
+                    self.behind.held_totals.clear();
                 }
 
                 // It may be from just before the meter was zeroed, and have come after later ones.
@@ -217,13 +250,14 @@ impl Station {
         }
     }
 
-    /// Positions stay refused if the clock has restarted, as at a change of battery. That ends the
-    /// flight, whose remaining passes are returned, and the next one begins with what was refused.
+    /// Readings stay far behind if the clock has restarted, as at a change of battery. That ends the
+    /// flight, whose remaining passes are returned, and the next one begins with those readings.
     fn follow_restarted_clock(&mut self) -> Result<Vec<PassReport>, stet::CallError> {
         let Some(run) = self.behind.run.filter(Run::is_steady) else { return Ok(Vec::new()) };
         let passes = self.recorder.end_flight()?;
         self.before_restart = Some((self.recent.split_off(run.last_ms + PATIENCE_MS), run.last_ms));
-        let Behind { packets, totals, .. } = std::mem::take(&mut self.behind);
+        (self.positions, self.clock_ms) = (None, None);
+        let Behind { packets, held_totals, totals, .. } = std::mem::take(&mut self.behind);
         packets.iter().for_each(|packet| self.push_again(packet));
 
         // The totals are counted already, so only the last is repeated, for the flight to count
@@ -234,6 +268,7 @@ impl Station {
             }
             self.push_again(&Packet { time_ms, reading: Reading::FlowTotal(total_ul) });
         }
+        held_totals.iter().for_each(|packet| self.push_again(packet));
         Ok(passes)
     }
 

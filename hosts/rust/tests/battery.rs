@@ -92,12 +92,28 @@ fn a_flight_that_the_caller_began_is_recorded_from_its_first_reading() {
 #[test]
 fn positions_whose_times_are_garbled_forward_do_not_make_the_clock_seem_to_go_back() {
     let mut drone = Drone::on_pad();
-    let [_, second_ms, _] = drone.spray_field();
+    drone.line_up(3.0);
+    drone.sent();
+    let [first_ms, second_ms, _] = drone.spray_field();
+    for from_ms in [first_ms + 500, second_ms + 5000] {
+        let mut packets = drone.packets.clone();
+        for packet in &mut packets {
+            let is_position = matches!(packet.reading, Reading::Position(_));
+            if is_position && (from_ms..from_ms + 300).contains(&packet.time_ms) {
+                packet.time_ms += 1 << 20;
+            }
+        }
+        record(&packets).assert_perfect(0);
+    }
+}
+
+#[test]
+fn a_meter_whose_own_clock_is_far_behind_is_still_counted() {
+    let mut drone = Drone::on_pad();
+    drone.time_ms = 600_000;
+    drone.spray_field();
     let mut packets = drone.sent();
-    let is_garbled = |packet: &Packet| {
-        matches!(packet.reading, Reading::Position(_))
-            && (5000..5300).contains(&(packet.time_ms - second_ms))
-    };
-    packets.iter_mut().filter(|packet| is_garbled(packet)).for_each(|p| p.time_ms += 1 << 20);
-    record(&packets).assert_perfect(0);
+    let is_total = |packet: &Packet| matches!(packet.reading, Reading::FlowTotal(_));
+    packets.iter_mut().filter(|packet| is_total(packet)).for_each(|p| p.time_ms -= 600_000);
+    assert_eq!(record(&packets).survey.volumes.metered_ul, 9_000_000);
 }
