@@ -12,8 +12,8 @@ None.
 3. **A suggested or planned run never leaves the field.**
 4. **The map shows where the liquid fell,** in turns too, and however the radio shuffles the
    sensors.
-5. **I'm told of a doubled patch, or a strip missed between passes, when the pass that made it
-   ends,** and ground that I haven't reached yet isn't called missed.
+5. **I'm told of a doubled patch, or the whole of a strip missed between passes, by the time the
+   pass that made it ends,** and ground that I haven't reached yet isn't called missed.
 6. **A bad reading never costs me the job's record.**
 7. **An outage never hides a doubled patch that's known, or costs a missed strip its run.** That's
    in reports and surveys. A touch-up keeps off unverified ground unless I say otherwise.
@@ -118,9 +118,12 @@ The settings and their defaults are in src/settings.stet.
 - A pass reports ground with too little if it flew over it, skipped it with the pump off and then
   carried on in the same lane, or closed it in to a gap of at most 1.5 spray widths. Wider gaps, and
   those at the field's edge, are only in the survey.
-- A gap is measured across the nearest part of the pass, and ground beyond the spray at either end
-  isn't closed in. A pass that has bent by over 10 degrees has its last few meters for its lane, so
-  spray that picks up straight ahead of those has skipped the ground between.
+- A gap is measured across the nearest part of the pass, and across any straight part that it's
+  beside. Where a pass turns back from the one before, it's also measured across that one's lane. So
+  a strip is reported to its end even if the pump stays on in the turn, though two passes may each
+  have a part of it, and share a row of cells. Ground beyond the spray at either end isn't closed in.
+- A pass that has bent by over 10 degrees has its last few meters for its lane, so spray that picks
+  up straight ahead of those has skipped the ground between.
 - If no more than a cell or two of an earlier pass's thin edge is left beside that ground, it's
   reported again with it.
 - The pass that had an outage reports all that it left unverified, and has runs for the straight

@@ -280,7 +280,8 @@ recorder holds. That those are just the ones that you pushed is only tested.
 - That an outage is shown in mid-flight while the meter is silent, or only one sensor is heard.
 - That each pass reports the strips that it missed and no ground that's still to come, against a
   model of drawn lanes at any bearing, on curves and with the nose off course, and that a missed
-  strip gets its runs after any outage.
+  strip gets its runs after any outage. With the pump on in drawn turns, the whole strip is reported
+  but for stray cells where two passes join, and all of it has runs.
 - That the sample station follows a restarted clock, with no pass lost and no liquid counted twice,
   however long the drone was heard after its flight was ended.
 - That through the sample station, drawn repeats from the last minute change no pass and no survey,

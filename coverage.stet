@@ -54,6 +54,7 @@ pub type Recorder {
   pass: Pass? = none,
   pass_count: Size = 0,
   last_lane: (Point, Point)? = none,
+  last_way: Point? = none,
   // The way that the finished passes mostly lie.
   course: Axis = Axis.new(),
   // The cells that had too much when a pass's patches were made from them.
@@ -321,6 +322,7 @@ export fn Recorder.end_flight(edit self) -> List<PassReport> {
     meter: old @meter,
     pass_count: @pass_count,
     last_lane: @last_lane,
+    last_way: @last_way,
     course: @course,
     reported: @reported,
   })
@@ -394,7 +396,7 @@ fn Recorder.record(edit self, slice: Slice) {
   field_before = copy @ground.ledger.field
   cells = @ground.apply(slice)
   if slice.is_wet and @pass is none {
-    @pass = Pass.new(slice.from, @settings.spray_width_m, @last_lane)
+    @pass = Pass.new(slice.from, @settings.spray_width_m, @last_lane, @last_way)
   }
 
   if edit @pass is some(pass) {
@@ -443,7 +445,7 @@ fn Recorder.end_pass(edit self, edit reports: List<PassReport>) {
 
   pass = @pass.take() else return
   @pass_count += 1
-  @last_lane = pass.lane()
+  (@last_lane, @last_way) = (pass.lane(), pass.way())
   @course.add_all(pass.course)
   cells = wake.cells(@ground, pass, @settings.spray_width_m)
   with_reach = wake.with_reach(@ground, pass, cells)

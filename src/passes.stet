@@ -18,6 +18,8 @@ pub type Pass {
   pub readonly ends: (Point, Point)? = none,
   // The line that the pass before ended on.
   previous_lane: (Point, Point)?,
+  // The way that its last lane went.
+  previous_way: Point?,
   // The spray at each end. It's none if the pass has ground beyond it, skipped or in doubt.
   first_spray: Pose? = none,
   last_spray: Pose? = none,
@@ -36,8 +38,13 @@ pub type Pass {
     every cell: Size { @cells.has(cell) or not (old @cells).has(cell) }
   }
 
-pub fn Pass.new(started_ms: Int, width: F64, previous_lane: (Point, Point)?) -> Pass {
-  Pass { width, started_ms, ended_ms: started_ms, previous_lane }
+pub fn Pass.new(
+  started_ms: Int,
+  width: F64,
+  previous_lane: (Point, Point)?,
+  previous_way: Point?,
+) -> Pass {
+  Pass { width, started_ms, ended_ms: started_ms, previous_lane, previous_way }
 }
 
 // Waypoints are this many meters apart, so that a receiver's jitter isn't taken for a turn.
@@ -93,6 +100,74 @@ pub fn Pass.bend_near(self, at: Point) -> Point? {
 
   // A part that's over 60 degrees off is a step between lanes.
   if is_bent(along, @direction()) and along.dot(@direction()).abs() >= 0.5 { along } else { none }
+}
+
+// A unit vector from a waypoint to the next, or to the pass's end.
+fn Pass.stride(self, i: Size) -> Point {
+  to = @waypoints.get(i + 1) else @ends?.1 else panic("a pass with a waypoint has ends")
+  (to - @waypoints[i]).normalize_or_zero()
+}
+
+pub fn Pass.is_straight(self) -> Bool {
+  along = @direction()
+  for i in 0..@waypoints.size {
+    if is_bent(@stride(i), along) { return false }
+  }
+
+  true
+}
+
+// A straight part of a pass, from one waypoint to a later one.
+pub type Leg { from: Point, to: Point }
+
+fn Leg.length(self) -> F64 { (@to - @from).length() }
+
+pub fn Leg.direction(self) -> Point { (@to - @from).normalize_or_zero() }
+
+// Whether a place is level with it, and at most this far to one side. Waypoints cut corners, so it
+// may really go on for a stride at each end.
+pub fn Leg.is_beside(self, at: Point, distance: F64) -> Bool {
+  (along, offset) = (@direction(), at - @from)
+  -stride_m <= along.dot(offset) <= @length() + stride_m and along.cross(offset).abs() <= distance
+}
+
+// Its parts that keep their direction, to within about 5 degrees, for two strides or more.
+pub fn Pass.legs(self) -> List<Leg> {
+  var legs = List<Leg>(), first = 0
+  for i in 1..@waypoints.size {
+    leg = Leg { from: @waypoints[first], to: @waypoints[i] }
+    if i + 1 < @waypoints.size and leg.direction().dot(@stride(i)) > 0.996 { continue }
+    if i - first >= 2 { legs.push(leg) }
+    first = i
+  }
+
+  legs
+}
+
+// The direction of its last leg that's long enough to be a lane.
+pub fn Pass.way(self) -> Point? {
+  (try @legs().last_where(leg => leg.length() >= 2.0 * @width)).direction()
+}
+
+// A turn to the next lane, even around one that's skipped, is within this many spray widths.
+const longest_turn = 4.0
+
+// The way that the pass before went, if a place is near its end, and this one turns back there.
+pub fn Pass.way_before_turn(self, at: Point) -> Point? {
+  (way, (_, corner), (start, _)) = (try @previous_way, try @previous_lane, try @ends)
+  reach = longest_turn * @width
+  if (at - corner).length() > reach { return none }
+
+  for i, waypoint in @waypoints {
+    if (waypoint - corner).length() > reach { break }
+
+    // It has no part in the turn if that was over before the pump came on again.
+    if @stride(i).dot(way) < -0.5 {
+      return if i > 0 or start == corner { way } else { none }
+    }
+  }
+
+  none
 }
 
 // Adds a slice, which put `field_ul` in the field and affected these cells.

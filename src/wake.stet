@@ -3,7 +3,7 @@
 // which is when it has worked ground on both sides.
 
 import ./ground { Ground }
-import ./passes { Pass }
+import ./passes { Leg, Pass }
 import ./plane { Point }
 import ./regions
 
@@ -30,6 +30,8 @@ pub fn cells(ground: Ground, pass: Pass, spray_width: F64) -> List<Size> {
   gap = (widest_gap * spray_width / grid.cell_m).ceil().to_int_clamped(1)
   seam = (widest_seam * spray_width / grid.cell_m).floor().to_int_clamped(1)
   wake = Wake { ground, pass, along, across: along.perpendicular(), gap, seam }
+  legs = if pass.is_straight() { List<Leg>() } else { pass.legs() }
+  reach = (widest_gap + 1.0) * spray_width
 
   var found = List<Size>(), seen = copy pass.cells, waiting = pass.cells.keys()
   while waiting.pop() is some(cell) {
@@ -43,7 +45,7 @@ pub fn cells(ground: Ground, pass: Pass, spray_width: F64) -> List<Size> {
       }
     }
 
-    if wake.turned_for(cell).includes(cell) {
+    if wake.answers_for(cell, legs, reach) {
       found.push(cell)
     } else if not pass.cells.has(cell) {
       continue
@@ -70,11 +72,21 @@ pub fn with_reach(ground: Ground, pass: Pass, cells: [Size]) -> List<Size> {
   all
 }
 
-// Where the pass bends, the ground beside it isn't straight across its course as a whole. That only
-// matters to a cell that may have been missed.
-fn Wake.turned_for(self, cell: Size) -> Wake {
-  if not @ground.is_short(cell) { return self }
-  direction = @pass.bend_near(@ground.grid.center(cell)) else return self
+// Where the pass bends, the ground beside it isn't straight across its course as a whole. And in a
+// turn from one lane to the next, the strip between them isn't straight across the nearest part.
+// That only matters to a cell that may have been missed.
+fn Wake.answers_for(self, cell: Size, legs: [Leg], reach: F64) -> Bool {
+  if not @ground.is_short(cell) { return @includes(cell) }
+
+  at = @ground.grid.center(cell)
+  var ways = legs.filter(leg => leg.is_beside(at, reach)).map(leg => leg.direction())
+  if @pass.bend_near(at) is some(bend) { ways.push(bend) }
+  if ways.is_empty() { ways.push(@pass.direction()) }
+  if @pass.way_before_turn(at) is some(way) { ways.push(way) }
+  ways.any(way => @turned(way).includes(cell))
+}
+
+fn Wake.turned(self, direction: Point) -> Wake {
   along = direction.scale(@ground.grid.cell_m)
   Wake { ..self, along, across: along.perpendicular() }
 }
