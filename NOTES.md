@@ -1,7 +1,10 @@
 # Notes
 
 ## Open questions about the spec
-None.
+1. **Can the radio deliver a late packet from before a change of battery, after the new clock's
+   first?** It's taken not to, since the drone's radio is switched off too. The sample station drops
+   repeats from the old clock, but a packet that it hasn't heard before looks like a clock that has
+   jumped ahead, and its liquid may be counted twice. That's a gap in rule 12.
 
 ## Rules that must always hold
 1. **No liquid is lost or invented.** Every milliliter that the meter counts is in the field,

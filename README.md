@@ -236,7 +236,7 @@ recorder holds. That those are just the ones that you pushed is only tested.
 - **A parked moment is recorded as if the pump were off.** It puts no liquid on a cell or in a pass,
   marks no path, and doesn't count as spraying in an outage. That the whole map then comes out as it
   would with no priming is only tested. So are the times that are taken for a flight's start and
-  end, except that it never ends before a total that's waiting to be placed.
+  end.
 - **Each flight starts afresh.** `end_flight` leaves no reading, fix or search for outages behind to
   hide an outage in the next.
 - **A cell's coverage is exact.** It has too much just when its known amount is over the job's
