@@ -124,7 +124,8 @@ The settings and their defaults are in src/settings.stet.
 - A gap is measured across the nearest part of the pass, and across any straight part that it's
   beside. Where a pass turns back from the one before, it's also measured across that one's lane. So
   a strip is reported to its end even if the pump stays on in the turn, though two passes may each
-  have a part of it, and share a row of cells. Ground beyond the spray at either end isn't closed in.
+  have a part of it, and share a row of cells. Ground beyond the spray at either end isn't closed
+  in.
 - A pass that has bent by over 10 degrees has its last few meters for its lane, so spray that picks
   up straight ahead of those has skipped the ground between.
 - If no more than a cell or two of an earlier pass's thin edge is left beside that ground, it's

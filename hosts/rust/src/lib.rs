@@ -250,8 +250,8 @@ impl Station {
         }
     }
 
-    /// Readings stay far behind if the clock has restarted, as at a change of battery. That ends the
-    /// flight, whose remaining passes are returned, and the next one begins with those readings.
+    /// Readings stay far behind if the clock has restarted, as at a change of battery. That ends
+    /// the flight, whose remaining passes are returned, and the next begins with those readings.
     fn follow_restarted_clock(&mut self) -> Result<Vec<PassReport>, stet::CallError> {
         let Some(run) = self.behind.run.filter(Run::is_steady) else { return Ok(Vec::new()) };
         let passes = self.recorder.end_flight()?;
