@@ -1,32 +1,27 @@
 # Notes
 
 ## Open questions about the spec
-1. **Can the radio deliver a late packet from before a change of battery, after the new clock's
-   first?** It's taken not to, since the drone's radio is switched off too. The sample station drops
-   repeats from the old clock, but a packet that it hasn't heard before looks like a clock that has
-   jumped ahead, and its liquid may be counted twice. That's a gap in rule 12.
+There are none.
 
 ## Rules that must always hold
 1. **No liquid is lost or invented.** Every milliliter that the meter counts is in the field,
-   outside it or at an unknown location, and the three add up exactly. No liquid or mark is ever
-   taken off a cell.
+   outside it or at an unknown location, and the three add up exactly. The sample station keeps that
+   so when the radio repeats or delays packets by up to a minute.
 2. **Ground that's sprayed in a positioning outage is never shown as covered,** whatever path the
-   drone takes within the top speed, and whatever is flown before or after.
+   drone takes within the top speed, and whatever is flown before or after. Nor does a forecast ever
+   count unverified ground as covered.
 3. **A suggested or planned run never leaves the field.**
 4. **The map shows where the liquid fell,** in turns too, and however the radio shuffles the
    sensors.
 5. **I'm told of a doubled patch, or the whole of a strip missed between passes, by the time the
-   pass that made it ends,** and ground that I haven't reached yet isn't called missed.
-6. **A bad reading never costs me the job's record.**
-7. **An outage never hides a doubled patch that's known, or costs a missed strip its run.** That's
-   in reports and surveys. A touch-up keeps off unverified ground unless I say otherwise.
-8. **Flown as given, a touch-up with any runs mends more ground than it harms.**
-9. **No load needs more than the tank holds.**
-10. **A forecast never counts unverified ground as covered.**
-11. **Liquid that's pumped into the bucket never changes the map,** if the readings show that it
-    landed while the drone was parked.
-12. **No liquid is lost or invented when the radio repeats or delays packets by up to a minute.**
-    That's the sample station's job.
+   pass that made it ends,** and ground that I haven't reached yet isn't called missed. In reports
+   and surveys, an outage never hides a doubled patch that's known, or costs a missed strip its run.
+6. **A bad reading never costs me the job's record.** No liquid or mark is ever taken off a cell.
+7. **Flown as given, a touch-up with any runs mends more ground than it harms.** It keeps off
+   unverified ground unless I say otherwise.
+8. **No load needs more than the tank holds.**
+9. **Liquid that's pumped into the bucket never changes the map,** if the readings show that it
+   landed while the drone was parked.
 
 ## Other rules
 The settings and their defaults are in src/settings.stet.

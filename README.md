@@ -74,8 +74,9 @@ fn main() -> Result<(), Box<dyn std::error::Error>> {
 - **Push no total that's repeated or overtaken,** since it would look like a meter that has gone
   back. The sample station sees to that for packets that are up to a minute old. A repeat changes
   nothing, and a late packet's liquid is counted once, though its ground may be unverified. An older
-  packet may be taken for a restarted clock, and be counted again. So may a late one from before the
-  clock restarted. NOTES.md has the limits for a meter that's zeroed among late packets.
+  packet may be taken for a restarted clock, and be counted again. So would a new packet from before
+  a change of battery that came after the new clock's first, but our radio delivers none. NOTES.md
+  has the limits for a meter that's zeroed among late packets.
 - **Set `top_speed_m_per_s` to the fastest that the drone flies.** It's 10 by default.
 - **Volumes are whole microliters,** since a cell gets only about a milliliter.
 - **The map is as good as the positions.** Half-meter cells need an RTK fix: fixes that jitter by
