@@ -52,6 +52,16 @@ fn packets_that_are_sent_again_are_not_counted_again() {
 }
 
 #[test]
+fn a_repeat_of_over_a_minute_is_taken_for_a_restarted_clock() {
+    let mut drone = Drone::on_pad();
+    drone.spray_field_on_schedule();
+    let packets = drone.sent();
+    let survey = record(&[&packets[..count_by(&packets, 70_000)], &packets].concat()).survey;
+    assert_eq!(survey.volumes.metered_ul, 14_250_000);
+    assert_eq!((survey.too_much_m2, survey.covered_m2), (1050.0, 750.0));
+}
+
+#[test]
 fn a_backlog_that_comes_after_the_first_live_packets_is_not_counted_again() {
     let (packets, second_ms) = perfect_job();
     let outcome = record(&with_backlog(&packets, second_ms + 5000, second_ms + 15_000, 100));

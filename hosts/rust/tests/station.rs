@@ -1,5 +1,7 @@
 //! Checks that the sample station keeps recording when the meter's totals go wrong.
 
+mod three_lanes;
+
 use station::drone::{place, settings, Drone};
 use station::{Packet, Reading, Station};
 use stet_coverage::{Recorder, Survey};
@@ -59,4 +61,16 @@ fn a_meter_that_counts_on_from_another_total_loses_only_one_reading() {
         assert_eq!(survey.volumes.metered_ul, 12_000_000 - 15_000, "{shift}");
         assert!(survey.covered_m2 >= 2394.0, "{shift}: {} m2", survey.covered_m2);
     }
+}
+
+#[test]
+fn a_meter_that_reads_zero_for_four_seconds_is_taken_to_be_zeroed_and_counted_twice() {
+    let mut drone = three_lanes::Drone::on_pad();
+    drone.spray_field_on_schedule();
+    for Packet { time_ms, reading } in &mut drone.packets {
+        if matches!(reading, Reading::FlowTotal(_)) && (35_000..39_000).contains(time_ms) {
+            *reading = Reading::FlowTotal(0);
+        }
+    }
+    assert_eq!(three_lanes::record(&drone.packets).survey.volumes.metered_ul, 12_000_000);
 }

@@ -89,6 +89,16 @@ impl Drone {
         starts_ms
     }
 
+    /// Sprays the three lanes from 10 s, 55 s and 100 s, and lands.
+    pub fn spray_field_on_schedule(&mut self) {
+        for (east, start_ms) in [(3.0, 10_000), (9.0, 55_000), (15.0, 100_000)] {
+            self.line_up(east);
+            self.wait(start_ms - 1000 - self.time_ms);
+            assert_eq!(self.spray_lane(east), start_ms);
+        }
+        self.land();
+    }
+
     pub fn land(&mut self) {
         self.fly_to(PAD, 0);
         self.height = 0.0;
