@@ -1,8 +1,8 @@
 //! Remembers the last minute's packets, so that none is counted twice if the radio repeats or
 //! delays it.
 
+use crate::packet::{Packet, Reading, Total, MAX_SKEW_MS, MAX_STEP_MS};
 use crate::totals::Totals;
-use crate::{Packet, Reading, PATIENCE_MS};
 use std::collections::BTreeMap;
 
 #[derive(Default)]
@@ -40,7 +40,7 @@ impl Recent {
     pub fn add(&mut self, packet: &Packet, was_accepted: bool) {
         if self.readings.contains_key(&key(packet)) {
             let since_ms = self.differed_ms.replace(packet.time_ms).map(|ms| packet.time_ms - ms);
-            if was_accepted || since_ms.is_some_and(|ms| (1..=PATIENCE_MS).contains(&ms)) {
+            if was_accepted || since_ms.is_some_and(|ms| (1..=MAX_STEP_MS).contains(&ms)) {
                 self.split_off(packet.time_ms);
             }
         }
@@ -48,9 +48,9 @@ impl Recent {
     }
 
     /// If a total is late, returns the liquid that only it shows.
-    pub fn add_if_late(&mut self, time_ms: i64, total_ul: i64) -> Option<i64> {
-        self.totals.add_if_late(time_ms, total_ul, |ms| {
-            let near = (ms - PATIENCE_MS, 0)..(ms + PATIENCE_MS, 0);
+    pub fn add_if_late(&mut self, total: Total) -> Option<i64> {
+        self.totals.add_if_late(total, |ms| {
+            let near = (ms - MAX_SKEW_MS, 0)..(ms + MAX_SKEW_MS, 0);
             self.readings.range(near).any(|(&(_, sensor), _)| sensor != METER)
         })
     }

@@ -1,11 +1,10 @@
 //! Keeps the last minute's counted totals, to tell a late total from a meter that has gone back.
 
-use crate::{FAR_BEHIND_MS, PATIENCE_MS};
+use crate::packet::{Total, MAX_AGE_MS, MAX_STEP_MS};
 
 #[derive(Clone, Copy)]
-struct Total {
-    time_ms: i64,
-    ul: i64,
+struct Counted {
+    total: Total,
     /// What has been counted for the time since the total before it.
     gain_ul: i64,
 }
@@ -13,89 +12,86 @@ struct Total {
 #[derive(Default)]
 pub struct Totals {
     /// They're in order of time.
-    counted: Vec<Total>,
-    /// The time and value of a late total that says the meter was zeroed, if no other has.
-    stray: Option<(i64, i64)>,
+    counted: Vec<Counted>,
+    /// A late total that says the meter was zeroed, if no other has.
+    stray: Option<Total>,
 }
 
 impl Totals {
     pub fn last_ul(&self) -> Option<i64> {
-        self.counted.last().map(|total| total.ul)
+        self.counted.last().map(|last| last.total.ul)
     }
 
     /// Adds a total that the recorder has accepted, in place of any with later times. If it has
     /// gained on those, either its time or theirs are wrong, so it isn't kept either.
-    pub fn add(&mut self, time_ms: i64, ul: i64, gain_ul: i64) {
-        let is_in_order = self.count_by(time_ms) == self.counted.len();
-        self.forget_after(time_ms);
+    pub fn add(&mut self, total: Total, gain_ul: i64) {
+        let is_in_order = self.count_by(total.time_ms) == self.counted.len();
+        self.forget_after(total.time_ms);
         if is_in_order || gain_ul == 0 {
-            self.counted.push(Total { time_ms, ul, gain_ul });
+            self.counted.push(Counted { total, gain_ul });
         }
     }
 
     /// If a later total has overtaken this one, returns the liquid that only this one shows. That's
     /// nothing, unless the meter was zeroed or first heard between the totals on either side.
     /// `has_reached` says whether the other sensors have got to a time.
-    pub fn add_if_late(
-        &mut self,
-        time_ms: i64,
-        ul: i64,
-        has_reached: impl Fn(i64) -> bool,
-    ) -> Option<i64> {
-        let at = self.count_by(time_ms);
-        let next = *self.counted.get(at).filter(|next| next.time_ms - time_ms <= FAR_BEHIND_MS)?;
-        let previous = self.counted[..at].last().copied();
+    pub fn add_if_late(&mut self, total: Total, has_reached: impl Fn(i64) -> bool) -> Option<i64> {
+        let at = self.count_by(total.time_ms);
+        let next = self.counted.get(at)?.total;
+        let previous = self.counted[..at].last().map(|previous| previous.total);
+        if next.time_ms - total.time_ms > MAX_AGE_MS {
+            return None;
+        }
 
         // If it carries on from them all, it may be their times that are wrong. But one from before
         // the job's first is only higher because the meter was zeroed since.
-        let gain_ul = ul - self.last_ul()?;
+        let gain_ul = total.ul - self.last_ul()?;
         if gain_ul >= 0
-            && self.counted[at.saturating_sub(1)..].is_sorted_by_key(|total| total.ul)
+            && self.counted[at.saturating_sub(1)..].is_sorted_by_key(|each| each.total.ul)
             && (gain_ul == 0 || previous.is_some() || !has_reached(next.time_ms))
         {
             return None;
         }
 
         let rise = previous.filter(|previous| previous.ul <= next.ul);
-        let Some(previous) = rise.filter(|previous| !(previous.ul..=next.ul).contains(&ul)) else {
-            return Some(self.insert(time_ms, ul));
+        let Some(previous) = rise.filter(|from| !(from.ul..=next.ul).contains(&total.ul)) else {
+            return Some(self.insert(total));
         };
 
         // The meter was heard then, and said otherwise, so this one is from another clock.
-        if next.time_ms - previous.time_ms <= PATIENCE_MS {
+        if next.time_ms - previous.time_ms <= MAX_STEP_MS {
             return None;
         }
 
         // It was zeroed while it wasn't heard, or else this one is garbled. Two have to say so.
-        match self.stray.take().filter(|&(stray_ms, _)| self.count_by(stray_ms) == at) {
-            Some((stray_ms, stray_ul)) => {
-                Some(self.insert(stray_ms, stray_ul) + self.insert(time_ms, ul))
-            }
+        match self.stray.take().filter(|stray| self.count_by(stray.time_ms) == at) {
+            Some(stray) => Some(self.insert(stray) + self.insert(total)),
             None => {
-                self.stray = Some((time_ms, ul));
+                self.stray = Some(total);
                 Some(0)
             }
         }
     }
 
     /// Divides the time before a later total in two, and returns what that adds to its liquid.
-    fn insert(&mut self, time_ms: i64, ul: i64) -> i64 {
-        let at = self.count_by(time_ms);
-        let next = self.counted[at];
-        let rise_to = |ul: i64| self.counted[..at].last().map_or(0, |from| (ul - from.ul).max(0));
-        let (before_ul, after_ul) = (rise_to(ul), (next.ul - ul).max(0));
-        let counted_ul = next.gain_ul.max(rise_to(next.ul));
+    fn insert(&mut self, total: Total) -> i64 {
+        let at = self.count_by(total.time_ms);
+        let Counted { total: next, gain_ul: next_gain_ul } = self.counted[at];
+        let previous = self.counted[..at].last().map(|previous| previous.total);
+        let rise_to = |to: Total| previous.map_or(0, |from| (to.ul - from.ul).max(0));
+        let (before_ul, after_ul) = (rise_to(total), (next.ul - total.ul).max(0));
+        let counted_ul = next_gain_ul.max(rise_to(next));
         let all_ul = counted_ul.max(before_ul + after_ul);
 
         // Anything more that was counted is from the part in which the meter was zeroed.
-        let gain_ul = if ul <= next.ul { all_ul - after_ul } else { before_ul };
+        let gain_ul = if total.ul <= next.ul { all_ul - after_ul } else { before_ul };
         self.counted[at].gain_ul = all_ul - gain_ul;
-        self.counted.insert(at, Total { time_ms, ul, gain_ul });
+        self.counted.insert(at, Counted { total, gain_ul });
         all_ul - counted_ul
     }
 
     fn count_by(&self, time_ms: i64) -> usize {
-        self.counted.partition_point(|total| total.time_ms <= time_ms)
+        self.counted.partition_point(|each| each.total.time_ms <= time_ms)
     }
 
     pub fn forget_after(&mut self, time_ms: i64) {
