@@ -2,8 +2,8 @@
 
 mod three_lanes;
 
-use station::{Packet, Reading};
-use three_lanes::{record, Dice, Drone, Job};
+use station::Reading;
+use three_lanes::{is_total, record, Dice, Drone, Job};
 
 #[test]
 fn a_change_of_battery_just_after_the_flight_is_ended_is_followed() {
@@ -43,9 +43,7 @@ fn a_clock_that_goes_back_by_over_a_minute_is_followed_as_if_the_flight_was_ende
         drone.time_ms += dice.one_of(&[0, 0, 20_000]);
         drone.wait(100 * dice.one_of(&[0, 1, 10, 30, 31, 100]));
         let has_meter = dice.below(4) > 0;
-        drone
-            .packets
-            .retain(|packet| has_meter || !matches!(packet.reading, Reading::FlowTotal(_)));
+        drone.packets.retain(|packet| has_meter || !is_total(packet));
         let pad = drone.sent();
 
         // The last lane is sprayed as the new clock gets to where the old one stopped.
@@ -113,7 +111,6 @@ fn a_meter_whose_own_clock_is_far_behind_is_still_counted() {
     drone.time_ms = 600_000;
     drone.spray_field();
     let mut packets = drone.sent();
-    let is_total = |packet: &Packet| matches!(packet.reading, Reading::FlowTotal(_));
     packets.iter_mut().filter(|packet| is_total(packet)).for_each(|p| p.time_ms -= 600_000);
     assert_eq!(record(&packets).survey.volumes.metered_ul, 9_000_000);
 }

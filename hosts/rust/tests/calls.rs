@@ -1,25 +1,17 @@
 //! Checks what crosses between Rust and the library.
 
+use station::drone::{place, settings};
 use stet_coverage::{stet, Place, Recorder, RecorderNewFailure, Refusal, Settings};
 
-/// A place near Rosario. A unit is about a meter.
-fn place(east: i64, north: i64) -> Place {
-    Place { latitude_e7: -330_000_000 + north * 90, longitude_e7: -610_000_000 + east * 107 }
-}
-
 fn field() -> [Place; 4] {
-    [place(0, 0), place(30, 0), place(30, 40), place(0, 40)]
-}
-
-fn settings() -> Settings {
-    Settings::with_defaults(50.0, 6.0, 3.0, 3.0)
+    [place(0.0, 0.0), place(30.0, 0.0), place(30.0, 40.0), place(0.0, 40.0)]
 }
 
 /// Flies 30 m north at 5 m/s and 50 L/ha, pushing the readings without polling.
 fn fly(recorder: &mut Recorder) {
     for tick in 0..=30 {
         let time = tick * 200;
-        recorder.push_position(time, Some(&place(10, 5 + tick))).unwrap();
+        recorder.push_position(time, Some(&place(10.0, 5.0 + tick as f64))).unwrap();
         recorder.push_heading(time, 0.0).unwrap();
         recorder.push_height(time, 3.0).unwrap();
         recorder.push_flow(time, tick * 30_000).unwrap();
@@ -34,7 +26,7 @@ fn a_pass_lands_on_the_field() {
 
     recorder.end_flight().unwrap();
     assert_eq!(recorder.volumes().unwrap().field_ul, 900_000);
-    let spot = recorder.spot(&place(10, 20)).unwrap().unwrap();
+    let spot = recorder.spot(&place(10.0, 20.0)).unwrap().unwrap();
     assert!((spot.l_per_ha - 50.0).abs() < 0.5);
 }
 

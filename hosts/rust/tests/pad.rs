@@ -3,7 +3,7 @@
 mod three_lanes;
 
 use station::{Packet, Reading};
-use three_lanes::{record, Drone, Outcome};
+use three_lanes::{is_total, record, Drone, Outcome};
 
 /// Primes with no fix, and then sprays the field.
 fn job_with_pad_at(height: f64) -> Outcome {
@@ -35,10 +35,6 @@ const LATE_POSITIONS: [i64; 4] = [50, 0, 0, 0];
 
 fn is_height(packet: &Packet) -> bool {
     matches!(packet.reading, Reading::Height(_))
-}
-
-fn is_total(packet: &Packet) -> bool {
-    matches!(packet.reading, Reading::FlowTotal(_))
 }
 
 #[test]

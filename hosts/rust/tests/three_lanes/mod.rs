@@ -9,6 +9,9 @@ use stet_coverage::{PassReport, Recorder, Settings, Survey};
 
 const PAD: (f64, f64) = (9.0, -10.0);
 
+/// The microliters in a tenth of a second that meet the target of 50 L/ha.
+pub const FULL_FLOW: i64 = 15_000;
+
 /// It flies at 5 m/s, and reads every sensor ten times a second.
 pub struct Drone {
     pub time_ms: i64,
@@ -18,7 +21,7 @@ pub struct Drone {
     /// How long after each tick its position, heading, height and total are stamped.
     pub lags_ms: [i64; 4],
     pub packets: Vec<Packet>,
-    at: (f64, f64),
+    pub at: (f64, f64),
 }
 
 impl Drone {
@@ -58,7 +61,8 @@ impl Drone {
         self.pump(0, for_ms);
     }
 
-    fn fly_to(&mut self, to: (f64, f64), flow_ul: i64) {
+    /// The readings that show it there only come with the next tick.
+    pub fn fly_to(&mut self, to: (f64, f64), flow_ul: i64) {
         let start = self.at;
         let ticks = ((to.0 - start.0).hypot(to.1 - start.1) * 2.0).round() as i64;
         for tick in 1..=ticks {
@@ -77,7 +81,7 @@ impl Drone {
     pub fn spray_lane(&mut self, east: f64) -> i64 {
         self.line_up(east);
         let start_ms = self.time_ms;
-        self.fly_to((east, 100.0), 15_000);
+        self.fly_to((east, 100.0), FULL_FLOW);
         self.wait(200);
         start_ms
     }
@@ -117,7 +121,7 @@ fn between(from: (f64, f64), to: (f64, f64), part: f64) -> (f64, f64) {
 
 pub struct Job {
     pub station: Station,
-    passes: Vec<PassReport>,
+    pub passes: Vec<PassReport>,
 }
 
 #[derive(Debug, PartialEq)]
@@ -128,9 +132,12 @@ pub struct Outcome {
 
 impl Job {
     pub fn new() -> Job {
-        let corners = [place(0.0, 0.0), place(18.0, 0.0), place(18.0, 100.0), place(0.0, 100.0)];
-        let settings = Settings { parked_height_m: Some(0.3), ..settings() };
-        let station = Station::new(Recorder::new(&corners, &settings).unwrap());
+        Job::with_width(18.0, &Settings { parked_height_m: Some(0.3), ..settings() })
+    }
+
+    pub fn with_width(width: f64, settings: &Settings) -> Job {
+        let corners = [place(0.0, 0.0), place(width, 0.0), place(width, 100.0), place(0.0, 100.0)];
+        let station = Station::new(Recorder::new(&corners, settings).unwrap());
         Job { station, passes: Vec::new() }
     }
 
@@ -171,6 +178,10 @@ impl Outcome {
         );
         assert_eq!(self.pass_volumes(), [3_000_000; 3]);
     }
+}
+
+pub fn is_total(packet: &Packet) -> bool {
+    matches!(packet.reading, Reading::FlowTotal(_))
 }
 
 /// Draws numbers that are the same in every run.

@@ -67,9 +67,9 @@ fn a_meter_that_counts_on_from_another_total_loses_only_one_reading() {
 fn a_meter_that_reads_zero_for_four_seconds_is_taken_to_be_zeroed_and_counted_twice() {
     let mut drone = three_lanes::Drone::on_pad();
     drone.spray_field_on_schedule();
-    for Packet { time_ms, reading } in &mut drone.packets {
-        if matches!(reading, Reading::FlowTotal(_)) && (35_000..39_000).contains(time_ms) {
-            *reading = Reading::FlowTotal(0);
+    for packet in &mut drone.packets {
+        if three_lanes::is_total(packet) && (35_000..39_000).contains(&packet.time_ms) {
+            packet.reading = Reading::FlowTotal(0);
         }
     }
     assert_eq!(three_lanes::record(&drone.packets).survey.volumes.metered_ul, 12_000_000);
