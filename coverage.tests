@@ -1,145 +1,25 @@
 import ./src/plane { direction_of, distance_to_segment, point }
 import ./src/samples { horseshoe, place, point_of, rectangle, sprayer }
-
-type Outage = no_fix | no_positions | wild_fixes | no_headings | no_heights | no_flow | no_radio
-
-const positioning_outages = [Outage.no_fix, :no_positions, :wild_fixes, :no_radio]
-
-type Reading = position(Place?) | heading(F64) | height(F64) | total(Microliters)
-
-// A reading that's on its way to the station.
-data Packet { arrives: Int, time: Millis, reading: Reading }
-
-fn Recorder.push(edit self, time: Millis, reading: Reading) {
-  match reading {
-    :position(at) => @push_position(time, at)
-    :heading(degrees) => @push_heading(time, degrees)
-    :height(meters) => @push_height(time, meters)
-    :total(total) => @push_flow(time, total)
-  }
+import ./tests/draws {
+  DelayTicks, FlyingHeight, Leg, LegSpeed, Meter, Radio, RadioDelay, SilentTicks,
+}
+import ./tests/drone {
+  Drone, Flicker, Outage, Reading, drone_after_blind_turn, drone_after_lanes, drone_over, full_flow,
+  outlines, positioning_outages, push, with_top_speed,
 }
 
-// A drone that flies at 5 m/s, and pushes every sensor's reading and polls ten times a second.
-type Drone {
-  recorder: Recorder,
-  at: Point,
-  heading: F64 = 0.0,
-  height: F64 = 3.0,
-  outage: Outage? = none,
-  // What the receiver gives in place of the drone's true position.
-  false_place: Place? = none,
-  is_meter_silent: Bool = false,
-  are_headings_and_heights_silent: Bool = false,
-  time: Millis = 0,
-  meter: Microliters = 0,
-  reports: List<PassReport> = [],
-  // The radio delays each reading by the next of these, over and over.
-  delays: List<Int> = [0],
-  sent_count: Size = 0,
-  packets: List<Packet> = [],
-  // When the liquid that has passed the meter in this flight lands.
-  landings: Set<Int> = Set(),
-}
+// These let the tests in tests/ see what the library's calls don't show.
 
-// The microliters in a tenth of a second that meet the target of 50 L/ha.
-const full_flow = 15_000
+pub fn ground_of(recorder: Recorder) -> read Ground { recorder.ground }
 
-fn drone_over(corners: [Place], x: F64, y: F64, settings: Settings = sprayer()) -> Drone {
-  var drone = Drone { recorder: Recorder.new(corners, settings), at: point(x, y) }
-  drone.tick(0)
-  drone
-}
+pub fn timeline_of(recorder: Recorder) -> read Timeline { recorder.timeline }
 
-fn with_top_speed(m_per_s: F64) -> Settings { Settings { ..sprayer(), top_speed_m_per_s: m_per_s } }
-
-fn Drone.tick(edit self, flow: Microliters) {
-  @time += 100
-  @meter += flow
-  if flow > 0 { @landings.add(@time + @recorder.settings.spray_delay_ms) }
-  if @outage == :no_radio { return }
-
-  @push_motion()
-  if @outage != :no_flow and not @is_meter_silent { @send(:total(@meter)) }
-  @reports.append(@recorder.poll())
-}
-
-fn Drone.push_motion(edit self) {
-  match @outage {
-    some(:no_fix) => @send(:position(none))
-    some(:wild_fixes) => @send(:position(place(F64(@time % 300), 500.0)))
-    some(:no_positions | :no_radio) => {}
-    else => @send(:position(@false_place else place(@at.x, @at.y)))
-  }
-
-  if @are_headings_and_heights_silent { return }
-  if @outage != :no_headings { @send(:heading(@heading)) }
-  if @outage != :no_heights { @send(:height(@height)) }
-}
-
-fn Drone.send(edit self, reading: Reading) {
-  var arrives = @time + @delays[@sent_count % @delays.size]
-  @sent_count += 1
-
-  // The meter's totals stay in order, since one that goes back is refused.
-  if reading is :total(_)
-      and @packets.last_where(packet => packet.reading is :total(_)) is some(last) {
-    arrives = max(arrives, last.arrives)
-  }
-
-  at = @packets.partition_point(packet => packet.arrives <= arrives)
-  @packets.insert(at, Packet { arrives, time: @time, reading })
-  @deliver_until(@time)
-}
-
-fn Drone.deliver_until(edit self, time: Int) {
-  while not @packets.is_empty() and @packets[0].arrives <= time {
-    packet = @packets.remove(0)
-    @recorder.push(packet.time, packet.reading)
-  }
-}
-
-fn Drone.fly_to(edit self, x: F64, y: F64, flow: Microliters = full_flow) {
-  start = copy @at
-  ticks = ((point(x, y) - start).length() / 0.5).round().to_int_clamped(1)
-  for i in 1..=ticks {
-    @at = start.mix(point(x, y), F64(i) / F64(ticks))
-    @tick(flow)
-  }
-}
-
-// Flies straight on during an outage, which ends on arrival.
-fn Drone.fly_in(edit self, outage: Outage, x: F64, y: F64, flow: Microliters = full_flow) {
-  @outage = outage
-  @fly_to(x, y, flow)
-  @outage = none
-}
-
-// Hovers with the pump off, for long enough that the pass is reported.
-fn Drone.rest(edit self) {
-  for _ in 0..45 { @tick(0) }
-}
-
-fn Drone.land(edit self) {
-  @deliver_until(Int.max_value())
-  @landings = Set()
-  @reports.append(@recorder.end_flight())
-}
-
-fn Drone.spot(self, x: F64, y: F64) -> Spot {
-  @recorder.spot(place(x, y)) else panic("the test looks within the field")
-}
-
-// The mean rate over 10 m northward, which evens out the centimeter steps of the coordinates.
-fn Drone.rate_from(self, x: F64, y: F64) -> F64 {
-  var total = 0.0
-  for i in 0..20 { total += @spot(x, y + F64(i) / 2.0).l_per_ha }
-  total / 20.0
-}
+pub fn meter_of(recorder: Recorder) -> Microliters? { recorder.meter }
 
 test "a straight pass puts the target rate under the spray, and nothing beside it" {
   var drone = drone_over(rectangle(30.0, 40.0), 10.0, 0.0)
   drone.fly_to(10.0, 40.0)
-  drone.land()
+  drone.end_flight()
   expect drone.rate_from(each(7.7, 10.2, 12.2), 10.2).is_near(50.0, 0.1)
   expect drone.rate_from(each(6.2, 13.7), 10.2) == 0.0
   expect drone.recorder.spot(place(31.0, 10.0)) is none
@@ -149,14 +29,14 @@ test "flying higher spreads the same liquid wider" {
   var drone = drone_over(rectangle(30.0, 40.0), 10.0, 0.0)
   drone.height = 7.0
   drone.fly_to(10.0, 40.0)
-  drone.land()
+  drone.end_flight()
   expect drone.rate_from(each(5.7, 14.2), 10.2).is_near(30.0, 0.1)
 }
 
 test "a pass along the boundary puts half its liquid outside" {
   var drone = drone_over(rectangle(30.0, 40.0), 0.0, 5.0)
   drone.fly_to(0.0, 35.0)
-  drone.land()
+  drone.end_flight()
   volumes = drone.recorder.volumes()
   expect volumes.metered_ul == 900_000 and volumes.unknown_ul == 0
   expect (volumes.outside_ul - 450_000).abs() <= 60
@@ -171,7 +51,7 @@ test "the inside of a turn gets more than the outside, in proportion to its radi
     drone.tick(full_flow)
   }
 
-  drone.land()
+  drone.end_flight()
   radius = each(2.75, 4.75, 7.25)
   expected = 450_000.0 / 100.0 / (6.0 * 3.1416 * radius)
   expect drone.spot(15.2, 15.0 + radius).l_per_ha.is_near(expected, expected * 0.03)
@@ -197,7 +77,7 @@ test "a garbled total is refused, and the true ones carry on" {
   drone.fly_to(10.0, 20.0)
   expect drone.recorder.push_flow(drone.time + 50, 0xffff_ffff) fails :meter_jumped
   drone.fly_to(10.0, 40.0)
-  drone.land()
+  drone.end_flight()
   expect drone.recorder.volumes().metered_ul == 80 * full_flow
 }
 
@@ -216,18 +96,18 @@ test "a reading is refused once its part of the flight is recorded, until the ne
   expect drone.recorder.push_position(100, none) fails :too_late
   expect drone.recorder.push_heading(100, 0.0) fails :too_late
   expect drone.recorder.push_height(100, 3.0) fails :too_late
-  drone.land()
+  drone.end_flight()
   expect drone.recorder.push_position(100, none) succeeds
 }
 
 test "if the drone is heard after its landing, the flight is ended again before its clock restarts" {
   var drone = drone_over(rectangle(6.0, 40.0), 3.0, 0.0)
   drone.time = 600_000
-  drone.land()
+  drone.end_flight()
   drone.rest()
   expect drone.recorder.push_position(100, none) fails :too_late
 
-  drone.land()
+  drone.end_flight()
   drone.time = 0
   drone.spray_again(3.0, 0.0, 40.0)
   expect drone.recorder.survey().covered_m2 == 240.0
@@ -262,12 +142,10 @@ fn flight_with_delays(delays: [Int]) -> Recorder {
   recorder
 }
 
-type RadioDelay = Int where 0 <= it <= 2000
-
 test "delays within the limit don't change any cell" (first: RadioDelay, rest: List<RadioDelay>) {
   prompt = flight_with_delays([0])
   expect prompt.volumes().field_ul > 500_000
-  expect flight_with_delays([first] + rest).ground.ledger == prompt.ground.ledger
+  expect ground_of(flight_with_delays([first] + rest)).ledger == ground_of(prompt).ledger
 }
 
 test "coverage goes by the percentages of the target" {
@@ -275,7 +153,7 @@ test "coverage goes by the percentages of the target" {
     each((68, Coverage.too_little), (72, :covered), (147, :covered), (153, :too_much))
   var drone = drone_over(rectangle(30.0, 40.0), 10.0, 0.0)
   drone.fly_to(10.0, 40.0, full_flow * percent / 100)
-  drone.land()
+  drone.end_flight()
   expect drone.spot(10.2, 20.2).coverage == expected
 }
 
@@ -286,7 +164,7 @@ test "ground crossed in an outage is unverified, even if other passes cover it" 
   drone.fly_to(10.0, 20.0)
   drone.fly_in(outage, 10.0, 40.0)
   drone.fly_to(10.0, 60.0)
-  drone.land()
+  drone.end_flight()
   expect drone.recorder.volumes().unknown_ul == 41 * full_flow
   expect drone.spot(10.2, 30.2).l_per_ha == 0.0
   expect drone.spot(10.2, each(15.2, 45.2)).coverage
@@ -295,7 +173,7 @@ test "ground crossed in an outage is unverified, even if other passes cover it" 
 
   drone.tick(0)
   drone.fly_to(10.0, 0.0)
-  drone.land()
+  drone.end_flight()
   for x in 0..=12 {
     for y in 0..=40 {
       // The first row is on the edge of the ground that both flights sprayed with a fix.
@@ -313,7 +191,7 @@ test "a curve that's flown blind is never shown as covered" {
   drone.fly_in(:no_fix, 25.0, 30.0)
   drone.fly_in(:no_fix, 5.0, 40.0)
   drone.fly_to(5.0, 60.0)
-  drone.land()
+  drone.end_flight()
   for x in 0..30 {
     for y in 20..40 {
       spot = drone.spot(F64(x) + 0.2, F64(y) + 0.2)
@@ -327,8 +205,8 @@ test "an outage with the pump off casts no doubt" {
   drone.fly_to(10.0, 60.0)
   drone.fly_in(each(Outage.all), 10.0, 10.0, 0)
   drone.fly_to(10.0, 0.0, 0)
-  drone.land()
-  expect not drone.recorder.ground.is_unverified.has(true)
+  drone.end_flight()
+  expect not ground_of(drone.recorder).is_unverified.has(true)
 }
 
 test "an outage is marked even if the meter never reports again" {
@@ -336,7 +214,7 @@ test "an outage is marked even if the meter never reports again" {
   drone.fly_to(10.0, 20.0)
   drone.fly_in(:no_fix, 10.0, 40.0)
   drone.fly_in(:no_flow, 10.0, 45.0)
-  drone.land()
+  drone.end_flight()
   expect drone.spot(10.2, 30.2).coverage == :unverified
 }
 
@@ -344,9 +222,9 @@ test "an outage that lasts until landing isn't joined to the next flight" {
   var drone = drone_over(rectangle(30.0, 60.0), 10.0, 0.0, with_top_speed(1.0))
   drone.fly_to(10.0, 20.0)
   drone.fly_in(:no_fix, 10.0, 55.0)
-  drone.land()
+  drone.end_flight()
   drone.fly_to(10.0, 60.0, 0)
-  drone.land()
+  drone.end_flight()
   expect drone.spot(10.2, 19.7).coverage == :unverified
   expect drone.spot(10.2, 40.2).coverage == :too_little
 }
@@ -369,7 +247,7 @@ test "a stutter of the pump or an outage doesn't end a pass" {
   drone.fly_to(2.0, 14.0, 0)
   drone.fly_in(each(Outage.no_fix, :no_radio), 2.0, 50.0)
   drone.fly_to(2.0, 60.0)
-  drone.land()
+  drone.end_flight()
   expect drone.reports.map(report => report.volumes) == [drone.recorder.volumes()]
 }
 
@@ -379,7 +257,7 @@ test "a pass ends when the pump has been off for the pause that's set" {
   drone.fly_to(3.0, 20.0)
   drone.fly_to(3.0, 30.0, 0)
   drone.fly_to(3.0, 60.0)
-  drone.land()
+  drone.end_flight()
   expect drone.reports.size == passes
 }
 
@@ -389,27 +267,9 @@ test "lanes are separate passes even if the pump stays on between them" {
     drone.fly_to(x, y)
   }
 
-  drone.land()
+  drone.end_flight()
   expect drone.reports.map(report => report.number) == [1, 2, 3]
   expect drone.reports.sum(report => report.volumes.metered_ul) == 384 * full_flow
-}
-
-// Flies a field 40 m long, up and down these lanes, with the pump off between them.
-fn drone_after_lanes(field_width: F64, lanes: [F64]) -> Drone {
-  var drone = drone_over(rectangle(field_width, 40.0), lanes[0], 0.0)
-  for i, x in lanes {
-    drone.fly_to(x, drone.at.y, 0)
-    drone.fly_to(x, if i % 2 == 0 { 40.0 } else { 0.0 })
-    drone.rest()
-  }
-
-  drone
-}
-
-fn outlines(found: [Patch]) -> List<(Coverage, F64, F64, F64)> {
-  found.map(
-    patch => (patch.coverage, patch.area_m2, patch.length_m.round(), patch.l_per_ha.round())
-  )
 }
 
 test "a well flown field is all covered" {
@@ -437,10 +297,6 @@ test "a patch's middle is in the patch, whatever its shape" {
   expect patch.area_m2 == 2800.0 and recorder.spot(patch.middle) is not none
 }
 
-fn Drone.findings(self) -> List<List<(Coverage, F64, F64, F64)>> {
-  @reports.map(report => outlines(report.patches))
-}
-
 test "each pass reports the patches that it made, and not the ground that's still to come" {
   expect drone_after_lanes(60.0, [3.0, 11.0, 16.0, 22.0, 34.0, 56.0]).findings() == [
     [],
@@ -464,7 +320,7 @@ test "lanes that meet exactly report nothing, and a gap between them is found, a
     drone.fly_to((middle + half).x, (middle + half).y)
   }
 
-  drone.land()
+  drone.end_flight()
   expect drone.reports.map(report => report.patches.size) == [0, 0, if gap > 0.0 { 1 } else { 0 }]
   for patch in drone.reports[2].patches {
     // The gap is 2 m by 40 m, and the partly sprayed cells around it can add one cell each way.
@@ -490,7 +346,7 @@ test "a stretch where the pump cut out is reported with the spraying that follow
   drone.fly_to(10.0, 20.0)
   drone.fly_to(10.0, 20.0 + length, 0)
   drone.fly_to(10.0, 60.0)
-  drone.land()
+  drone.end_flight()
   [patch] = drone.reports.flat_map(report => report.patches) else panic("there's one patch")
   expect patch.coverage == :too_little and 5.0 * length <= patch.area_m2 <= 6.0 * length
 }
@@ -501,7 +357,7 @@ test "the ground beyond a skipped stretch isn't called missed" {
   drone.fly_to(10.0, 20.5, 0)
   drone.rest()
   drone.fly_to(10.0, 0.0, full_flow / 2)
-  drone.land()
+  drone.end_flight()
   [_, report] = drone.reports else panic("there are two passes")
   rows = report.patches.flat_map(patch => patch.rows)
   expect rows.all(row => row.north_east.latitude_e7 <= place(10.0, 20.5).latitude_e7)
@@ -518,16 +374,14 @@ fn Drone.spray_arc(edit self, radius: F64, from: F64, to: F64, crab: F64 = 0.0) 
     @tick(if tick == 0 { 0 } else { full_flow })
   }
 
-  @land()
+  @end_flight()
 }
 
 fn on_circle(radius: F64, bearing: F64) -> Point {
   point(50.0, 50.0) + direction_of(bearing).scale(radius)
 }
 
-fn drone_for_arcs() -> Drone {
-  Drone { recorder: Recorder.new(rectangle(100.0, 100.0), sprayer()), at: point(0.0, 0.0) }
-}
+fn drone_for_arcs() -> Drone { Drone.new(rectangle(100.0, 100.0), 0.0, 0.0) }
 
 test "on curved lanes, the ground that's just ahead isn't called missed" {
   var drone = drone_for_arcs()
@@ -560,7 +414,7 @@ fn is_among(found: [Patch], at: Point) -> Bool {
 test "a pass that's only a few meters long reports the strip beside it" {
   var drone = drone_over(rectangle(30.0, 60.0), 3.0, 0.0)
   drone.fly_to(3.0, 60.0)
-  drone.land()
+  drone.end_flight()
   drone.spray_again(11.0, 30.0, 32.5)
 
   // It's 2 m by 2.5 m, less any partly sprayed cell at either end.
@@ -632,7 +486,7 @@ test "a pass reports its outage, even if the pump stopped before the fix came ba
 
 // Flies a run as it's described, at the height that gives its width.
 fn Drone.fly_run(edit self, run: Run) {
-  plane = copy @recorder.ground.grid.plane
+  plane = copy ground_of(@recorder).grid.plane
   (from, to) = (plane.point_of(run.from), plane.point_of(run.to))
   @heading = (to - from).x.atan2((to - from).y).to_degrees()
   @height = run.width_m - 3.0
@@ -646,11 +500,11 @@ test "flying the suggested runs finishes the job" {
   drone.fly_to(19.0, 40.0, full_flow / 3)
   drone.fly_to(25.0, 40.0, 0)
   drone.fly_to(25.0, 0.0)
-  drone.land()
+  drone.end_flight()
   expect drone.reports.map(report => report.runs.size) == [0, 1, 1, 0]
 
   for run in drone.recorder.survey().runs { drone.fly_run(run) }
-  drone.land()
+  drone.end_flight()
   survey = drone.recorder.survey()
   expect survey.covered_m2 == 32.0 * 40.0 and survey.runs.is_empty()
 }
@@ -658,7 +512,7 @@ test "flying the suggested runs finishes the job" {
 test "a run over a thin pass asks for only the rest of the target" {
   var drone = drone_over(rectangle(6.0, 40.0), 3.0, 0.0)
   drone.fly_to(3.0, 40.0, full_flow * 2 / 5)
-  drone.land()
+  drone.end_flight()
   [run] = drone.recorder.survey().runs else panic("there's one run")
   expect run.l_per_ha.is_near(30.0, 0.1)
 }
@@ -668,12 +522,12 @@ test "a run over an outage says that it's unverified, and isn't suggested twice"
   drone.fly_to(3.0, 20.0)
   drone.fly_in(:no_fix, 3.0, 40.0)
   drone.fly_to(3.0, 60.0)
-  drone.land()
+  drone.end_flight()
   [run] = copy drone.reports[0].runs else panic("there's one run")
   expect run.gap_m2 == 123.0 and run.unverified_m2 == 123.0
 
   drone.fly_run(run)
-  drone.land()
+  drone.end_flight()
   expect drone.recorder.survey().runs.is_empty() and drone.spot(3.2, 30.2).coverage == :unverified
 }
 
@@ -711,7 +565,7 @@ test "no run of bad readings loses the record or any liquid" (mishaps: Mishaps) 
         (drone.meter, meter, last) = (0, 0, none)
       }
       :land => {
-        drone.land()
+        drone.end_flight()
         (last, latest) = (none, -1)
       }
     }
@@ -725,7 +579,7 @@ test "no run of bad readings loses the record or any liquid" (mishaps: Mishaps) 
       if gain < 0 and last is some((time, dropped, was_in_order)) and time < drone.time {
         // It takes the last total's place, unless that one's time has been recorded. One that was
         // out of order may be waiting even so.
-        timeline = drone.recorder.timeline
+        timeline = timeline_of(drone.recorder)
         is_waiting =
           not timeline.is_past(time) or (not was_in_order and timeline.is_last_flow_waiting())
         if is_waiting { gain += dropped }
@@ -744,7 +598,7 @@ test "no run of bad readings loses the record or any liquid" (mishaps: Mishaps) 
     }
   }
 
-  drone.land()
+  drone.end_flight()
   volumes = drone.recorder.survey().volumes
   expect volumes.metered_ul == metered
   expect volumes.field_ul + volumes.outside_ul + volumes.unknown_ul == metered
@@ -755,7 +609,7 @@ test "no run of bad readings loses the record or any liquid" (mishaps: Mishaps) 
   // Whatever went before, the next flight is recorded in full.
   before = drone.rate_from(51.0, 25.0)
   drone.recorder.restart_meter(0)
-  drone = Drone { recorder: drone.recorder, at: point(51.0, 10.0) }
+  drone = Drone { recorder: drone.recorder, settings: drone.settings, at: point(51.0, 10.0) }
   drone.spray_again(51.0, 10.0, 50.0)
   expect drone.reports.map(report => report.volumes)
     == [Volumes { metered_ul: 1_200_000, field_ul: 1_200_000 }]
@@ -769,7 +623,7 @@ test "an outage isn't reported again by the next lane" {
   drone.fly_to(3.0, 60.0)
   drone.fly_to(9.0, 60.0, 0)
   drone.fly_to(9.0, 0.0)
-  drone.land()
+  drone.end_flight()
   expect drone.reports.map(report => report.patches.size) == [1, 0]
 }
 
@@ -778,36 +632,13 @@ test "a doubled patch is shown and reported, even on ground that's in doubt" {
   drone.fly_to(3.0, 20.0, 0)
   drone.fly_in(each(Outage.all), 3.0, 40.0)
   drone.fly_to(3.0, 60.0, 0)
-  drone.land()
+  drone.end_flight()
   drone.tick(0)
   drone.fly_to(3.0, 0.0, 2 * full_flow)
-  drone.land()
+  drone.end_flight()
   expect drone.spot(3.2, 30.2).coverage == :too_much
   expect drone.findings().last() == [(:too_much, 360.0, 60.0, 100.0)]
   expect drone.recorder.survey().too_much_m2 == 360.0
-}
-
-// The coverage at each of these distances north, on the line that's `x` east.
-fn Drone.coverages(self, x: F64, ys: [F64]) -> List<Coverage> { ys.map(y => @spot(x, y).coverage) }
-
-// Begins another flight, and sprays one line.
-fn Drone.spray_again(edit self, x: F64, from_y: F64, to_y: F64) {
-  @at = point(x, from_y)
-  @tick(0)
-  @fly_to(x, to_y)
-  @land()
-}
-
-// Two lanes, with no fix for the last 20 m of the first and the first 20 m of the second.
-fn drone_after_blind_turn(settings: Settings = sprayer()) -> Drone {
-  var drone = drone_over(rectangle(12.0, 100.0), 3.0, 0.0, settings)
-  drone.fly_to(3.0, 80.0)
-  drone.fly_in(:no_fix, 3.0, 100.0)
-  drone.fly_in(:no_fix, 9.0, 100.0, 0)
-  drone.fly_in(:no_fix, 9.0, 80.0)
-  drone.fly_to(9.0, 0.0)
-  drone.land()
-  drone
 }
 
 test "the ends of two lanes are unverified if the fix is lost over the turn" {
@@ -831,7 +662,7 @@ test "ground that's sprayed blind is unverified, whether or not the fix comes ba
   drone.fly_in(:no_fix, 3.0, 120.0)
   for _ in 0..600 { drone.fly_in(:no_fix, 3.0, 120.0, 0) }
   for _ in 0..each(0, 1, 10) { drone.tick(0) }
-  drone.land()
+  drone.end_flight()
   expect drone.coverages(3.2, [50.0, 60.0, 115.0, 140.0, 150.0])
     == [:covered, :unverified, :unverified, :unverified, :too_little]
 
@@ -847,7 +678,7 @@ test "a lane is unverified if the drone drifts over it blind" {
   drone.fly_in(:no_fix, 3.0, 50.0)
   drone.fly_in(:no_fix, 9.0, 30.0)
   drone.fly_to(9.0, 0.0)
-  drone.land()
+  drone.end_flight()
   expect drone.coverages(3.2, [50.0, 2.0]) == [:unverified, :covered]
 }
 
@@ -864,14 +695,6 @@ test "an outage over a turn is reported by the pass that had it" {
   expect drone.reports[0].patches[0].area_m2 == drone.recorder.survey().unverified_m2
 }
 
-// Sprays north along a lane of 100 m, with no fix from 40 to 60.
-fn Drone.spray_blind_lane(edit self, x: F64) {
-  @fly_to(x, 0.0, 0)
-  @fly_to(x, 40.0)
-  @fly_in(:no_fix, x, 60.0)
-  @fly_to(x, 100.0)
-}
-
 // Sprays whole lanes of 100 m, each from the end that the drone is at.
 fn Drone.spray_lanes(edit self, lanes: [F64]) {
   for x in lanes {
@@ -880,13 +703,13 @@ fn Drone.spray_lanes(edit self, lanes: [F64]) {
   }
 }
 
-fn Drone.east_of(self, at: Place) -> F64 { @recorder.ground.grid.plane.point_of(at).x }
+fn Drone.east_of(self, at: Place) -> F64 { ground_of(@recorder).grid.plane.point_of(at).x }
 
 test "later passes report their own flaws in an outage's reach, and nothing else" {
   var drone = drone_over(rectangle(30.0, 100.0), 3.0, 0.0)
   drone.spray_blind_lane(3.0)
   drone.spray_lanes([9.0, 17.0, 21.0])
-  drone.land()
+  drone.end_flight()
   [first, second, third, fourth] = drone.reports else panic("there are four passes")
   expect first.patches.map(patch => patch.coverage) == [:unverified]
   expect first.runs.all(run => max(drone.east_of(run.from), drone.east_of(run.to)) < 6.0)
@@ -904,7 +727,7 @@ test "later passes report their own flaws in an outage's reach, and nothing else
 test "the straight line is unverified even if it's too long for the top speed" {
   var drone = drone_over(rectangle(30.0, 100.0), 3.0, 0.0, with_top_speed(1.0))
   drone.spray_blind_lane(3.0)
-  drone.land()
+  drone.end_flight()
   expect [3.2, 9.2].map(x => drone.spot(x, 50.0).coverage) == [:unverified, :too_little]
 }
 
@@ -912,7 +735,7 @@ test "flying home blind with the pump off leaves the field covered" {
   var drone = drone_over(rectangle(6.0, 100.0), 3.0, 0.0)
   drone.fly_to(3.0, 100.0)
   drone.fly_in(:no_fix, 3.0, 0.0, 0)
-  drone.land()
+  drone.end_flight()
   expect drone.recorder.survey().covered_m2 == 600.0
 }
 
@@ -922,7 +745,7 @@ test "the reach goes by when the pump ran, and not by the whole outage" {
   for _ in 0..600 { drone.fly_in(:no_fix, 3.0, 100.0, 0) }
   drone.fly_in(:no_fix, 3.0, 120.0)
   for _ in 0..2 { drone.tick(0) }
-  drone.land()
+  drone.end_flight()
 
   // The pump started 4.1 s before the fix came back, so the reach is 44 m from there.
   expect drone.coverages(3.2, [75.2, 76.2, 163.7, 164.7])
@@ -967,17 +790,17 @@ test "an outage is shown while only the meter is heard, if the pump is on" {
 test "a flight's only fix limits the reach" {
   var drone = drone_over(rectangle(6.0, 100.0), 3.0, 0.0)
   drone.fly_in(:no_fix, 3.0, 20.0)
-  drone.land()
+  drone.end_flight()
   expect drone.coverages(3.2, [15.0, 42.0, 44.0]) == [:unverified, :unverified, :too_little]
 }
 
 test "a fix from before the meter's first reading limits the reach" {
   var drone = drone_over(rectangle(6.0, 100.0), 3.0, 0.0)
-  drone.land()
+  drone.end_flight()
   for _ in 0..5 { drone.fly_in(:no_flow, 3.0, 0.0, 0) }
   drone.fly_in(:no_fix, 3.0, 0.0, 0)
   drone.fly_in(:no_fix, 3.0, 20.0)
-  drone.land()
+  drone.end_flight()
   expect drone.coverages(3.2, [15.0, 43.0, 45.0]) == [:unverified, :unverified, :too_little]
 }
 
@@ -991,7 +814,7 @@ test "lone fixes keep the doubt near the lane, unless one of them strays" {
   }
 
   drone.fly_to(3.0, 100.0)
-  drone.land()
+  drone.end_flight()
   expect [3.2, 12.2].map(x => drone.spot(x, 50.0).coverage) == [:unverified, expected]
   expect drone.reports.size == 1
 }
@@ -1000,7 +823,7 @@ test "the straight line runs to a lone fix too, even if it's too far for the top
   var drone = drone_over(rectangle(30.0, 100.0), 3.0, 0.0, with_top_speed(1.0))
   drone.fly_in(:no_fix, 3.0, 60.0)
   drone.tick(0)
-  drone.land()
+  drone.end_flight()
   expect [3.2, 9.2].map(x => drone.spot(x, 30.0).coverage) == [:unverified, :too_little]
 }
 
@@ -1011,7 +834,7 @@ test "an outage is marked if the meter is silent from before it until the landin
   drone.is_meter_silent = true
   drone.fly_in(:no_fix, 3.0, 60.0)
   drone.fly_to(3.0, 100.0)
-  drone.land()
+  drone.end_flight()
   expect drone.coverages(3.2, [50.0, 73.0, 75.0]) == [:unverified, :unverified, beyond_reach]
 }
 
@@ -1021,7 +844,7 @@ test "a spray delay doesn't hide the meter's silence before the landing" {
   drone.fly_to(3.0, 40.0, 0)
   drone.is_meter_silent = true
   drone.fly_in(:no_fix, 3.0, 48.0)
-  drone.land()
+  drone.end_flight()
   expect drone.spot(3.2, 46.0).coverage == :unverified
 }
 
@@ -1034,7 +857,7 @@ test "late readings that arrive last don't cut a blind flight short" {
   drone.fly_in(:no_positions, 3.0, 50.5)
   drone.delays = [0]
   drone.fly_in(:no_positions, 3.0, 60.0)
-  drone.land()
+  drone.end_flight()
   expect drone.coverages(3.2, [59.7, 64.2]) == [:unverified, :too_little]
 }
 
@@ -1046,7 +869,7 @@ test "a flow reading that's stamped too late doesn't hide the spraying that foll
   drone.fly_to(3.0, 45.0)
   drone.outage = none
   drone.fly_to(3.0, 100.0, 0)
-  drone.land()
+  drone.end_flight()
   expect drone.coverages(3.2, [30.0, 42.0, 60.0]) == [:too_little, :unverified, :too_little]
 }
 
@@ -1056,32 +879,32 @@ test "an outage is marked if the flight's last liquid came with a bad time" {
   drone.is_meter_silent = true
   drone.fly_in(:no_fix, 3.0, 44.0)
   drone.recorder.push_flow(5, drone.meter)
-  drone.land()
+  drone.end_flight()
   expect drone.spot(3.2, 42.0).coverage == :unverified
 }
 
 test "an outage before the meter's first reading is marked, if the meter has gained" {
   (flow, expected) = each((full_flow, Coverage.unverified), (0, :too_little))
   var drone = drone_over(rectangle(6.0, 100.0), 3.0, 0.0)
-  drone.land()
+  drone.end_flight()
   drone.fly_in(:no_flow, 3.0, 40.0, 0)
   drone.is_meter_silent = true
   drone.fly_in(:no_fix, 3.0, 60.0, flow)
   drone.is_meter_silent = false
   drone.fly_to(3.0, 100.0, 0)
-  drone.land()
+  drone.end_flight()
   expect drone.coverages(3.2, [20.0, 50.0]) == [:too_little, expected]
 }
 
 test "an outage before the meter's first reading is marked, even if no position has come yet" {
   var drone = drone_over(rectangle(6.0, 100.0), 3.0, 0.0)
-  drone.land()
+  drone.end_flight()
   drone.is_meter_silent = true
   drone.fly_in(:no_positions, 3.0, 20.0)
   drone.is_meter_silent = false
   drone.fly_in(:no_positions, 3.0, 50.0, 0)
   drone.fly_to(3.0, 100.0, 0)
-  drone.land()
+  drone.end_flight()
   expect drone.spot(3.2, 10.0).coverage == :unverified
 }
 
@@ -1089,12 +912,12 @@ test "the meter's silence at take-off is measured without the spray delay" {
   (ticks, expected) = each((10, Coverage.too_little), (11, :unverified))
   var drone =
     drone_over(rectangle(6.0, 100.0), 3.0, 0.0, Settings { ..sprayer(), spray_delay_ms: 500 })
-  drone.land()
+  drone.end_flight()
   drone.is_meter_silent = true
   drone.fly_in(:no_fix, 3.0, F64(ticks) / 2.0)
   drone.is_meter_silent = false
   drone.fly_to(3.0, 100.0, 0)
-  drone.land()
+  drone.end_flight()
   expect drone.spot(3.2, 0.2).coverage == expected
 }
 
@@ -1104,7 +927,7 @@ test "a short outage just before the landing is marked only if the pump was on" 
   drone.fly_to(3.0, 40.0, flow)
   drone.is_meter_silent = true
   drone.fly_in(:no_fix, 3.0, 44.0, flow)
-  drone.land()
+  drone.end_flight()
   expect drone.spot(3.2, 43.2).coverage == expected
 }
 
@@ -1116,7 +939,7 @@ test "a restart of the meter casts no doubt on a later outage that it shows was 
   drone.fly_in(:no_fix, 3.0, 80.0, 0)
   drone.is_meter_silent = false
   drone.rest()
-  drone.land()
+  drone.end_flight()
   expect drone.recorder.survey().covered_m2 == 600.0
 }
 
@@ -1155,13 +978,13 @@ test "an outage is marked even if its fix comes back in the wrong place, twice" 
   drone.fly_in(:no_fix, 3.0, 60.0)
   drone.hover_misplaced(point(500.0, 0.0), 2)
   drone.fly_to(3.0, 100.0, 0)
-  drone.land()
+  drone.end_flight()
   expect drone.coverages(3.2, [50.0, 60.0, 85.0]) == [:unverified, :unverified, :too_little]
 }
 
 test "a meter that's silent at take-off, or with the pump off, casts no doubt while there's a fix" {
   var drone = drone_over(rectangle(6.0, 100.0), 3.0, 0.0)
-  drone.land()
+  drone.end_flight()
   drone.recorder.push_heading(drone.time + 10, 0.0)
   drone.recorder.push_height(drone.time + 20, 3.0)
   drone.fly_in(:no_flow, 3.0, 40.0)
@@ -1170,7 +993,7 @@ test "a meter that's silent at take-off, or with the pump off, casts no doubt wh
   drone.fly_in(:no_flow, 3.0, 100.0)
   drone.recorder.push_heading(drone.time + 50, 0.0)
   drone.recorder.push_height(drone.time + 70, 3.0)
-  drone.land()
+  drone.end_flight()
   expect drone.recorder.survey().unverified_m2 == 0.0
 }
 
@@ -1183,7 +1006,7 @@ test "an outage is marked if the meter is silent in it, and comes back zeroed" {
   drone.recorder.restart_meter(0)
   (drone.meter, drone.is_meter_silent) = (0, false)
   drone.fly_to(3.0, 100.0, 0)
-  drone.land()
+  drone.end_flight()
   expect drone.coverages(3.2, [50.0, 90.0]) == [:unverified, :too_little]
 }
 
@@ -1199,19 +1022,18 @@ fn Drone.spray_unmetered(edit self, is_zeroed: Bool) {
 
   @is_meter_silent = false
   @fly_to(3.0, 100.0, 0)
-  @land()
+  @end_flight()
 }
 
 test "an outage is marked if the meter's first reading in the flight comes after a restart" {
   var drone = drone_over(rectangle(6.0, 100.0), 3.0, 0.0)
-  drone.land()
+  drone.end_flight()
   drone.spray_unmetered(is_zeroed: true)
   expect drone.coverages(3.2, [20.0, 50.0]) == [:too_little, :unverified]
 }
 
 test "an outage before the job's first total is marked" {
-  recorder = Recorder.new(rectangle(6.0, 100.0), sprayer())
-  var drone = Drone { recorder, at: point(3.0, 0.0) }
+  var drone = Drone.new(rectangle(6.0, 100.0), 3.0, 0.0)
   drone.spray_unmetered(is_zeroed: false)
   expect drone.coverages(3.2, [20.0, 50.0]) == [:too_little, :unverified]
 }
@@ -1232,7 +1054,7 @@ test "a change of battery casts no doubt, even if the flight wasn't ended" {
   drone.recorder.restart_meter(0)
   drone.meter = 0
   drone.rest()
-  drone.land()
+  drone.end_flight()
   expect drone.recorder.survey().covered_m2 == 600.0
 }
 
@@ -1240,40 +1062,40 @@ test "a meter that's slow to start casts no doubt, if it was restarted before th
   var drone = drone_over(rectangle(6.0, 100.0), 3.0, 0.0)
   drone.fly_to(3.0, 100.0)
   drone.rest()
-  if each(false, true) { drone.land() }
+  if each(false, true) { drone.end_flight() }
   for _ in 0..600 { drone.fly_in(:no_radio, 3.0, 100.0, 0) }
   drone.recorder.restart_meter(0)
   (drone.meter, drone.is_meter_silent, drone.outage) = (0, true, :no_fix)
   drone.rest()
   (drone.is_meter_silent, drone.outage) = (false, none)
   drone.rest()
-  drone.land()
+  drone.end_flight()
   expect drone.recorder.survey().covered_m2 == 600.0
 }
 
 test "a job's first total casts no doubt if it's prompt, or if it's nothing" {
   (meter, silent_ticks) = each((7_000_000, 10), (0, 45))
-  recorder = Recorder.new(rectangle(6.0, 100.0), sprayer())
-  var drone = Drone { recorder, at: point(3.0, 0.0), meter, outage: :no_fix, is_meter_silent: true }
+  var drone = Drone.new(rectangle(6.0, 100.0), 3.0, 0.0)
+  (drone.meter, drone.outage, drone.is_meter_silent) = (meter, :no_fix, true)
   _ = drone.hover(silent_ticks)
   drone.is_meter_silent = false
   drone.rest()
   drone.outage = none
   drone.tick(0)
   drone.fly_to(3.0, 100.0)
-  drone.land()
+  drone.end_flight()
   expect drone.recorder.survey().covered_m2 == 600.0
 }
 
 test "a position with a wild time isn't taken for a silent meter" {
   var drone = drone_over(rectangle(6.0, 100.0), 3.0, 0.0)
-  drone.land()
+  drone.end_flight()
   (drone.time, drone.meter) = (1_000_000, 500)
   drone.recorder.push_position(each(5, 9_000_000), place(3.0, 50.0))
   drone.tick(0)
   drone.fly_to(3.0, 100.0)
   drone.recorder.push_position(9_500_000, none)
-  drone.land()
+  drone.end_flight()
   expect drone.recorder.survey().covered_m2 == 600.0
 }
 
@@ -1292,7 +1114,7 @@ test "any one sensor shows that the flight went on, and nothing is known once al
     }
   }
 
-  drone.land()
+  drone.end_flight()
   expect drone.recorder.survey().unverified_m2
     .is_near(if sensor < 4 { 6.0 * 63.0 } else { 0.0 }, 3.0)
 }
@@ -1303,107 +1125,15 @@ test "the reach allows for a high drone's wide spray when the heights are lost t
   drone.fly_to(10.0, 20.0)
   drone.fly_in(:no_radio, 10.0, 26.0)
   drone.fly_to(10.0, 60.0, 0)
-  drone.land()
+  drone.end_flight()
 
   // The spray is 12 m wide, and the reach is an ellipse that's 17.4 m wide.
   expect [15.7, 18.2, 19.2].map(x => drone.spot(x, 23.2).coverage)
     == [:unverified, :unverified, :too_little]
 }
 
-type LegSpeed = Int where 0 <= it <= 10
-type LegTicks = Int where 3 <= it <= 15
-
-// A straight part of a blind flight. The bearing and the heading are in 256ths of a turn.
-data Leg { bearing: u8, heading: u8, m_per_s: LegSpeed, ticks: LegTicks, is_wet: Bool }
-
-// Flies a leg, and returns points on the ground where liquid landed meanwhile.
-fn Drone.fly_leg(edit self, leg: Leg) -> List<Point> {
-  var sprayed = List<Point>()
-  @heading = F64(leg.heading) * 360.0 / 256.0
-  for _ in 0..leg.ticks {
-    @at += direction_of(F64(leg.bearing) * 360.0 / 256.0).scale(F64(leg.m_per_s) / 10.0)
-    @tick(if leg.is_wet { full_flow } else { 0 })
-    sprayed.append(@wet_points())
-  }
-
-  sprayed
-}
-
-// Points across the spray, if liquid is landing now.
-fn Drone.wet_points(self) -> List<Point> {
-  if not @landings.has(@time) { return [] }
-
-  // The spray's ends are drawn in by what rounding the coordinates could add.
-  half_spray = direction_of(@heading + 90.0).scale((3.0 + @height) / 2.0 - 0.03)
-  [-1.0, -0.5, 0.0, 0.5, 1.0].map(part => @at + half_spray.scale(part))
-}
-
-// Hovers with the pump off, and returns points on the ground where liquid landed meanwhile.
-fn Drone.hover(edit self, ticks: Int) -> List<Point> {
-  var sprayed = List<Point>()
-  for _ in 0..ticks {
-    @tick(0)
-    sprayed.append(@wet_points())
-  }
-
-  sprayed
-}
-
-// Covers a field that's 60 m square, in flights of its own. Each runs on past the field's edge, for
-// the liquid that's still in the air.
-fn Drone.cover_field(edit self) {
-  (@heading, @height, @outage, @is_meter_silent, @delays) = (0.0, 3.0, none, false, [0])
-  lead = F64(@recorder.settings.spray_delay_ms) / 200.0
-  for lane in 0..10 {
-    x = 3.0 + 6.0 * F64(lane)
-    @at = point(x, -lead)
-    @tick(0)
-    @fly_to(x, 60.0 - lead)
-    @fly_to(x, 60.0, 0)
-    @land()
-  }
-}
-
-fn Drone.shows_as_covered(self, at: Point) -> Bool {
-  @recorder.spot(place(at.x, at.y))?.coverage == :covered
-}
-
 type OutageKind = Int where 0 <= it < 4
-type FlyingHeight = Int where 0 <= it <= 10
 type FixCount = Int where 0 <= it <= 2
-type DelayTicks = Int where 0 <= it <= 15
-
-type PromptCount = Int where 1 <= it <= 80
-
-// A radio that delivers some readings at once and then delays a few, so that those are overtaken.
-data Radio { prompt: PromptCount, late: List<RadioDelay> }
-
-fn Radio.delays(self) -> List<Int> { List.filled(@prompt, 0) + @late.map(delay => Int(delay)) }
-
-type LegIndex = Int where 0 <= it < 4
-
-// The meter may be silent from the start of some leg until the landing, or from take-off until
-// then.
-type Meter = works | stops(LegIndex) | starts(LegIndex)
-
-fn Meter.is_silent(self, leg: Int) -> Bool {
-  match self {
-    :works => false
-    :stops(at) => leg >= at
-    :starts(at) => leg < at
-  }
-}
-
-// What a receiver with no fix may give for one reading. A stray fix is far from the drone.
-type Flicker = nothing | true_fix | stray_fix
-
-fn Drone.flicker(edit self, flicker: Flicker) {
-  match flicker {
-    :nothing => {}
-    :true_fix => @send(:position(place(@at.x, @at.y)))
-    :stray_fix => @send(:position(place(@at.x + 200.0, @at.y)))
-  }
-}
 
 test "ground that's sprayed blind is never shown as covered, whatever the path" (
   legs: [(Leg, Flicker); 4],
@@ -1431,7 +1161,7 @@ test "ground that's sprayed blind is never shown as covered, whatever the path" 
   }
 
   var drone = drone_over(rectangle(60.0, 60.0), 0.0, 0.0, settings)
-  drone.land()
+  drone.end_flight()
   if is_covered_first {
     drone.cover_field()
     expect drone.recorder.survey().covered_m2 == 3600.0
@@ -1463,7 +1193,7 @@ test "ground that's sprayed blind is never shown as covered, whatever the path" 
 
   drone.outage = none
   for _ in 0..fixes_after { drone.tick(0) }
-  drone.land()
+  drone.end_flight()
   if not is_covered_first { drone.cover_field() }
   expect sprayed.first_where(at => drone.shows_as_covered(at)) is none
 }
@@ -1534,7 +1264,7 @@ test "ground that's sprayed blind is never shown as covered, if the drone also s
 
   (drone.outage, drone.is_meter_silent, drone.height) = (none, false, 0.0)
   _ = drone.hover(20)
-  drone.land()
+  drone.end_flight()
   expect sprayed.first_where(at => drone.shows_as_covered(at)) is none
 }
 
@@ -1562,15 +1292,13 @@ test "ground that's sprayed blind is never shown as covered, if the fixes on one
 
   if not is_false_before { drone.hover_misplaced(error, count) }
   _ = drone.hover(2)
-  drone.land()
+  drone.end_flight()
   drone.cover_field()
   expect sprayed.first_where(at => drone.shows_as_covered(at)) is none
 }
 
 // What came just before the meter fell silent. In all of them, the pump was off.
 type Prelude = new_job | new_flight | flying | no_radio(SilentTicks)
-
-type SilentTicks = Int where 0 <= it <= 40
 
 test "ground that's sprayed blind is never shown as covered, however the meter loses count" (
   prelude: Prelude,
@@ -1582,13 +1310,9 @@ test "ground that's sprayed blind is never shown as covered, however the meter l
   is_next_time_wild: Bool,
 ) {
   settings = Settings { ..sprayer(), cell_m: 1.0, spray_delay_ms: 100 * spray_delay }
-  var drone = Drone {
-    recorder: Recorder.new(rectangle(60.0, 60.0), settings),
-    at: point(30.0, 30.0),
-  }
-
+  var drone = Drone.new(rectangle(60.0, 60.0), 30.0, 30.0, settings)
   if prelude != :new_job { _ = drone.hover(20) }
-  if prelude == :new_flight { drone.land() }
+  if prelude == :new_flight { drone.end_flight() }
   if prelude is :no_radio(ticks) {
     drone.outage = :no_radio
     _ = drone.hover(ticks)
@@ -1606,14 +1330,9 @@ test "ground that's sprayed blind is never shown as covered, however the meter l
   drone.recorder.push_flow(if is_next_time_wild { 9_000_000 } else { drone.time + 1 }, drone.meter)
   (drone.outage, drone.is_meter_silent) = (none, false)
   _ = drone.hover(20)
-  drone.land()
+  drone.end_flight()
   drone.cover_field()
   expect sprayed.first_where(at => drone.shows_as_covered(at)) is none
-}
-
-// The area of gap that each run of the latest pass covers.
-fn Drone.last_gaps(self) -> List<F64> {
-  (@reports.last() else panic("there's a pass")).runs.map(run => run.gap_m2)
 }
 
 // A field of 30 by 100, after a flight that's all one outage. Its line has had no liquid.
@@ -1622,7 +1341,7 @@ fn drone_after_outage(from: Point, to: Point, settings: Settings = sprayer()) ->
   drone.tick(0)
   drone.fly_in(:no_fix, to.x, to.y)
   for _ in 0..2 { drone.tick(0) }
-  drone.land()
+  drone.end_flight()
   drone.at = point(0.0, 0.0)
   drone.tick(0)
   drone
@@ -1634,28 +1353,28 @@ test "a strip that's missed beside a blind stretch gets a whole run, and the str
   drone.spray_lanes([3.0])
   drone.spray_blind_lane(9.0)
   drone.spray_lanes([lane])
-  drone.land()
+  drone.end_flight()
   expect drone.last_gaps() == gaps
 }
 
 test "a strip that's missed across an outage's line gets a whole run" {
   var drone = drone_after_outage(point(3.0, 50.0), point(27.0, 50.0))
   drone.spray_lanes([9.0, 17.0])
-  drone.land()
+  drone.end_flight()
   expect drone.last_gaps() == [200.0]
 }
 
 test "a narrow strip gets its run even if it's all under an outage's line" {
   var drone = drone_after_outage(point(13.0, 0.0), point(13.0, 100.0))
   drone.spray_lanes([9.0, 17.0])
-  drone.land()
+  drone.end_flight()
   expect drone.last_gaps() == [200.0]
 }
 
 test "a whole lane that's sprayed blind gets no second run from the next" {
   var drone = drone_after_outage(point(9.0, 0.0), point(9.0, 100.0))
   drone.spray_lanes([3.0, 15.0])
-  drone.land()
+  drone.end_flight()
   expect drone.reports.map(report => report.runs.is_empty()) == [false, true, true]
 }
 
@@ -1665,7 +1384,7 @@ test "a stretch where the pump cuts out gets a run, even on an outage's line" {
   drone.fly_to(15.0, 48.0)
   drone.fly_to(15.0, 52.0, 0)
   drone.fly_to(15.0, 100.0)
-  drone.land()
+  drone.end_flight()
   [gap] = drone.last_gaps() else panic("there's one run")
   expect 20.0 <= gap <= 24.0
 }
@@ -1683,9 +1402,9 @@ test "a missed strip's runs cover it all, wherever there has been an outage" (
   settings = Settings { ..with_top_speed(max(F64(top_speed), 0.1)), cell_m: 1.0 }
   var drone = drone_after_outage(from, to, settings)
   drone.spray_lanes([9.0, 15.0 + F64(width)])
-  drone.land()
+  drone.end_flight()
 
-  plane = drone.recorder.ground.grid.plane
+  plane = ground_of(drone.recorder).grid.plane
   runs = (drone.reports.last() else panic("there are passes")).runs
   for x in 12..12 + width {
     for y in 0..100 {
@@ -1708,15 +1427,8 @@ fn drone_after_false_place(at: Place?) -> Drone {
   drone.fly_to(3.0, 60.0)
   (drone.false_place, drone.outage) = (none, none)
   drone.fly_to(3.0, 100.0)
-  drone.land()
+  drone.end_flight()
   drone
-}
-
-// Whether two jobs have the same liquid and marks on every cell, and have made the same reports.
-fn Drone.agrees_with(self, other: Drone) -> Bool {
-  @recorder.ground.ledger == other.recorder.ground.ledger
-    and @recorder.survey() == other.recorder.survey()
-    and @reports == other.reports
 }
 
 test "a false place in mid-lane counts as no fix" {
@@ -1731,13 +1443,12 @@ test "a false place in mid-lane counts as no fix" {
 }
 
 test "a false place at a flight's start doesn't discredit the true ones" {
-  recorder = Recorder.new(rectangle(240.0, 100.0), sprayer())
-  var drone = Drone { recorder, at: point(3.0, 0.0) }
+  var drone = Drone.new(rectangle(240.0, 100.0), 3.0, 0.0)
 
   // An earlier flight's path in the field counts for nothing.
   if each(false, true) {
     drone.rest()
-    drone.land()
+    drone.end_flight()
   }
 
   drone.false_place = null_island
@@ -1745,7 +1456,7 @@ test "a false place at a flight's start doesn't discredit the true ones" {
   drone.false_place = none
   _ = drone.hover(20)
   drone.fly_to(3.0, 100.0)
-  drone.land()
+  drone.end_flight()
   survey = drone.recorder.survey()
   expect (survey.covered_m2, survey.unverified_m2) == (600.0, 0.0)
 }
@@ -1776,7 +1487,7 @@ test "a job with false places that are out of reach comes out as if they had bee
   }
 
   expect drones[0].agrees_with(drones[1])
-  for edit drone in drones { drone.land() }
+  for edit drone in drones { drone.end_flight() }
   expect drones[0].agrees_with(drones[1])
 }
 
@@ -1800,7 +1511,7 @@ test "ground that's sprayed before or after a false place is believed is never s
   drone.false_place = none
   sprayed.append(drone.fly_leg(second))
   if not does_land_at_once { _ = drone.hover(meters / 3 + 15) }
-  drone.land()
+  drone.end_flight()
   drone.cover_field()
   expect sprayed.first_where(each => drone.shows_as_covered(each)) is none
 }
@@ -1811,7 +1522,7 @@ test "the ground after a meter dies is unverified, if the pump was on" {
   drone.fly_to(3.0, 50.0)
   if not was_pump_on { drone.rest() }
   drone.fly_in(:no_flow, 3.0, 100.0)
-  drone.land()
+  drone.end_flight()
   expect drone.coverages(3.2, [25.0, 75.0]) == [:covered, expected]
   expect drone.recorder.volumes().metered_ul == 1_500_000 and drone.reports.size == 1
 
@@ -1852,7 +1563,7 @@ test "the path of a meter's last silence is unverified just if it's long and the
     }
   }
 
-  drone.land()
+  drone.end_flight()
 
   if not was_pump_on or silent_ticks <= 10 {
     // Liquid that lands after the last position is in a positioning outage.
@@ -1877,7 +1588,7 @@ test "a restarted meter vouches for the path from its restart on" {
   drone.recorder.restart_meter(drone.meter)
   drone.fly_in(:no_flow, 3.0, 70.0, 0)
   drone.fly_to(3.0, 100.0, 0)
-  drone.land()
+  drone.end_flight()
   expect drone.coverages(3.2, [20.0, 40.0, 52.7, 54.2])
     == [:covered, :unverified, :unverified, :too_little]
 }
@@ -1889,7 +1600,7 @@ test "one total that's too high is dropped when the next true one comes" {
   drone.recorder.push_flow(drone.time + 50, drone.meter + excess)
   drone.reports.append(drone.recorder.poll())
   expect drone.fly_to(3.0, 400.0) succeeds
-  drone.land()
+  drone.end_flight()
   survey = drone.recorder.survey()
   expect (drone.reports.size, survey.volumes.metered_ul, survey.covered_m2)
     == (1, 12_000_000, 2400.0)
@@ -1932,7 +1643,7 @@ test "a job with totals that are too high comes out as if they had never come" (
       _ = drone.fly_leg(leg)
     }
 
-    drone.land()
+    drone.end_flight()
   }
 
   expect drones[0].agrees_with(drones[1])
@@ -1945,7 +1656,7 @@ fn Drone.suffer(edit self, upset: Upset) {
       @recorder.restart_meter(0)
       @meter = 0
     }
-    :new_flight => @land()
+    :new_flight => @end_flight()
     :late_total | :early_total => {
       @meter += full_flow
       @recorder.push_flow(@time + if upset == :late_total { 2000 } else { -2000 }, @meter)
@@ -1977,7 +1688,7 @@ test "a total stands once it's placed, its flight is ended or the meter is resta
   drone.fly_to(3.0, 50.0)
   match each(0..3) {
     0 => drone.fly_in(:no_flow, 3.0, 65.0)
-    1 => drone.land()
+    1 => drone.end_flight()
     else => drone.recorder.restart_meter(drone.meter)
   }
 
@@ -1995,7 +1706,7 @@ fn Drone.push_stamped(edit self, time: Millis, sensors: [Bool; 4]) {
   ]
   for i, reading in readings {
     if sensors[i] {
-      @recorder.push(time, reading) catch :too_late {}
+      push(edit @recorder, time, reading) catch :too_late {}
     }
 
     @reports.append(@recorder.poll())
@@ -2011,7 +1722,7 @@ test "a last packet that's stamped an hour late marks nothing" {
   drone.fly_to(3.0, 100.0)
   drone.meter += full_flow
   drone.push_stamped(drone.time + hour_ms, each(flow_alone, all_four))
-  drone.land()
+  drone.end_flight()
   survey = drone.recorder.survey()
   expect (survey.covered_m2, survey.unverified_m2) == (600.0, 0.0)
   expect (survey.volumes.metered_ul, survey.volumes.unknown_ul) == (3_015_000, 15_000)
@@ -2022,7 +1733,7 @@ test "a last total that comes 10 s late is a loss of the radio" {
   drone.fly_to(3.0, 50.0)
   drone.fly_in(:no_radio, 3.0, 100.0)
   drone.push_stamped(drone.time, flow_alone)
-  drone.land()
+  drone.end_flight()
   expect drone.spot(3.2, 75.0).coverage == :unverified
 }
 
@@ -2048,14 +1759,14 @@ test "a flight with a packet whose time is wild comes out as if that had never c
   settings = Settings { ..sprayer(), cell_m: 2.0 }
   var drones = List.filled(2, drone_over(rectangle(60.0, 60.0), 30.0, 30.0, settings))
   for i, edit drone in drones {
-    drone.land()
+    drone.end_flight()
     drone.time = start
     for part in 0..=5 {
       if i == 1 and part == slot {
         drone.meter += gain
         drone.push_stamped(
           wild,
-          if drone.recorder.meter == drone.meter - gain { sensors } else { no_flow(sensors) },
+          if meter_of(drone.recorder) == drone.meter - gain { sensors } else { no_flow(sensors) },
         )
       }
 
@@ -2074,7 +1785,7 @@ test "a flight with a packet whose time is wild comes out as if that had never c
   }
 
   if gain == 0 { expect drones[0].agrees_with(drones[1]) }
-  for edit drone in drones { drone.land() }
+  for edit drone in drones { drone.end_flight() }
   (plain, garbled) = (drones[0].recorder.survey(), drones[1].recorder.survey())
   expect Survey { ..garbled, volumes: plain.volumes } == plain
   expect garbled.volumes.unknown_ul == plain.volumes.unknown_ul + gain
@@ -2093,14 +1804,14 @@ test "a silence is a loss of the radio if it's up to 30 minutes, or has two time
 
   // The lone packets are the flight's first or its last.
   var drone = drone_over(rectangle(240.0, 100.0), 3.0, 0.0)
-  drone.land()
+  drone.end_flight()
   for ticks in each([count, 50], [50, count]) {
     drone.meter += full_flow
     drone.time += silence - 100
     _ = drone.hover(ticks)
   }
 
-  drone.land()
+  drone.end_flight()
   expect drone.spot(200.0, 50.0).coverage == expected
 }
 
@@ -2128,17 +1839,17 @@ test "a gain with a wild time still counts for the outage that it came in" {
   drone.push_stamped(drone.time + each(-hour_ms, hour_ms), flow_alone)
   drone.is_meter_silent = false
   _ = drone.hover(each(0, 10))
-  drone.land()
+  drone.end_flight()
   expect drone.coverages(3.2, [42.0, 60.0]) == [:unverified, :too_little]
 }
 
 test "an earlier flight with a silent meter doesn't hide an outage in the next" {
   var drone = drone_over(rectangle(6.0, 400.0), 3.0, 0.0)
   drone.fly_to(3.0, 400.0)
-  drone.land()
+  drone.end_flight()
   drone.is_meter_silent = true
   drone.fly_to(3.0, 0.0, 0)
-  drone.land()
+  drone.end_flight()
   expect drone.spot(3.2, 50.0).coverage == :covered
 
   drone.time = 0
@@ -2153,7 +1864,7 @@ test "a dead meter's path is marked even if its first reading after a restart ha
   drone.recorder.restart_meter(drone.meter)
   drone.push_stamped(drone.time + each(-5000, 60_000, hour_ms), flow_alone)
   drone.fly_to(3.0, 100.0, 0)
-  drone.land()
+  drone.end_flight()
   expect drone.coverages(3.2, [20.0, 40.0, 60.0]) == [:covered, :unverified, :too_little]
 }
 
@@ -2165,7 +1876,11 @@ test "a total that was held back marks its outage, whichever sensor's reading en
   }
 
   recorder.push_flow(start, 0)
-  recorder.push(start + 100, each(Reading.position(none), :heading(0.0), :height(3.0), :total(0)))
+  push(
+    edit recorder,
+    start + 100,
+    each(Reading.position(none), :heading(0.0), :height(3.0), :total(0)),
+  )
   recorder.push_flow(start + 200, full_flow)
   for time in [start + 200, start + 300] { recorder.push_position(time, place(10.0, 20.0)) }
   _ = recorder.end_flight()
@@ -2178,7 +1893,7 @@ test "a skipped lane is reported to its end, even if the pump stays on in the st
   flow = (2500.0 * width).to_int_clamped(0, 99_999)
   var drone = drone_over(rectangle(3.0 * width, 100.0), 0.5 * width, 0.0, settings)
   for (x, y) in [(0.5, 100.0), (2.5, 100.0), (2.5, 0.0)] { drone.fly_to(x * width, y, flow) }
-  drone.land()
+  drone.end_flight()
 
   missed =
     drone.reports.flat_map(report => report.patches).filter(patch => patch.coverage == :too_little)

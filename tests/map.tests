@@ -6,6 +6,7 @@ import ../coverage { Recorder }
 import ../src/ground { Coverage }
 import ../src/samples { horseshoe, place }
 import ../src/settings { Settings }
+import ./draws { RadioDelay }
 
 // The drone and its pump are steady within each leg. Every sensor's period divides this, so the
 // readings leave no doubt about the path.
@@ -19,7 +20,6 @@ type FlowRate = Int where 0 <= it <= 300
 type Period = Int where 0 <= it < 5
 type MeterStart = Int where 0 <= it <= 1200
 type SprayDelay = Int where 0 <= it <= 2400
-type RadioDelay = Int where 0 <= it <= 2000
 
 // How far the drone moves in decimeters and turns in degrees, and the height that it ends at.
 data Leg { east: Stride, north: Stride, turn: Turn, height: Decimeters }

@@ -3,10 +3,10 @@
 import ../coverage { Recorder }
 import ../src/samples { place, rectangle, sprayer }
 import ../src/settings { Settings }
+import ./draws { RadioDelay }
 
 type Offset = Int where 0 <= it <= 1500
 type Period = Int where 50 <= it <= 400
-type RadioDelay = Int where 0 <= it <= 2000
 type SprayDelay = Int where 0 <= it <= 1500
 
 // When a sensor is first and last read, from the ends of 10 s, and how late the radio brings it.
