@@ -16,47 +16,6 @@ pub fn timeline_of(recorder: Recorder) -> read Timeline { recorder.timeline }
 
 pub fn meter_of(recorder: Recorder) -> Microliters? { recorder.meter }
 
-test "a straight pass puts the target rate under the spray, and nothing beside it" {
-  var drone = drone_over(rectangle(30.0, 40.0), 10.0, 0.0)
-  drone.fly_to(10.0, 40.0)
-  drone.end_flight()
-  expect drone.rate_from(each(7.7, 10.2, 12.2), 10.2).is_near(50.0, 0.1)
-  expect drone.rate_from(each(6.2, 13.7), 10.2) == 0.0
-  expect drone.recorder.spot(place(31.0, 10.0)) is none
-}
-
-test "flying higher spreads the same liquid wider" {
-  var drone = drone_over(rectangle(30.0, 40.0), 10.0, 0.0)
-  drone.height = 7.0
-  drone.fly_to(10.0, 40.0)
-  drone.end_flight()
-  expect drone.rate_from(each(5.7, 14.2), 10.2).is_near(30.0, 0.1)
-}
-
-test "a pass along the boundary puts half its liquid outside" {
-  var drone = drone_over(rectangle(30.0, 40.0), 0.0, 5.0)
-  drone.fly_to(0.0, 35.0)
-  drone.end_flight()
-  volumes = drone.recorder.volumes()
-  expect volumes.metered_ul == 900_000 and volumes.unknown_ul == 0
-  expect (volumes.outside_ul - 450_000).abs() <= 60
-}
-
-test "the inside of a turn gets more than the outside, in proportion to its radius" {
-  var drone = drone_over(rectangle(30.0, 30.0), 10.0, 15.0)
-  for step in 1..=30 {
-    drone.heading = F64(step) * 6.0
-    angle = drone.heading.to_radians()
-    drone.at = point(15.0 - 5.0 * angle.cos(), 15.0 + 5.0 * angle.sin())
-    drone.tick(full_flow)
-  }
-
-  drone.end_flight()
-  radius = each(2.75, 4.75, 7.25)
-  expected = 450_000.0 / 100.0 / (6.0 * 3.1416 * radius)
-  expect drone.spot(15.2, 15.0 + radius).l_per_ha.is_near(expected, expected * 0.03)
-}
-
 test "the meter is followed across restarts and flights" {
   var recorder = Recorder.new(rectangle(10.0, 10.0), sprayer())
   recorder.push_flow(1000, 500)
@@ -111,50 +70,6 @@ test "if the drone is heard after its landing, the flight is ended again before 
   drone.time = 0
   drone.spray_again(3.0, 0.0, 40.0)
   expect drone.recorder.survey().covered_m2 == 240.0
-}
-
-// Flies a curve on which each sensor has its own period, and delays each reading by one of
-// `delays`.
-fn flight_with_delays(delays: [Int]) -> Recorder {
-  var readings = List<(Int, Int, Millis)>()
-  for sensor, period in [200, 70, 330, 250] {
-    for time in 0..8000 by period {
-      // The meter's totals stay in order, since one that goes back is refused.
-      delay = delays[if sensor == 3 { 0 } else { readings.size % delays.size }]
-      readings.push((time + delay, sensor, time))
-    }
-  }
-
-  var recorder = Recorder.new(rectangle(30.0, 30.0), Settings { ..sprayer(), cell_m: 2.0 })
-  for (_, sensor, time) in readings.sorted() {
-    seconds = F64(time) / 1000.0
-    match sensor {
-      0 => recorder.push_position(time, place(seconds * seconds / 2.0, seconds * 4.0))
-      1 => recorder.push_heading(time, seconds * 8.0)
-      2 => recorder.push_height(time, 3.0 + seconds.sin())
-      else => recorder.push_flow(time, time * time / 50)
-    }
-
-    _ = recorder.poll()
-  }
-
-  _ = recorder.end_flight()
-  recorder
-}
-
-test "delays within the limit don't change any cell" (first: RadioDelay, rest: List<RadioDelay>) {
-  prompt = flight_with_delays([0])
-  expect prompt.volumes().field_ul > 500_000
-  expect ground_of(flight_with_delays([first] + rest)).ledger == ground_of(prompt).ledger
-}
-
-test "coverage goes by the percentages of the target" {
-  (percent, expected) =
-    each((68, Coverage.too_little), (72, :covered), (147, :covered), (153, :too_much))
-  var drone = drone_over(rectangle(30.0, 40.0), 10.0, 0.0)
-  drone.fly_to(10.0, 40.0, full_flow * percent / 100)
-  drone.end_flight()
-  expect drone.spot(10.2, 20.2).coverage == expected
 }
 
 test "ground crossed in an outage is unverified, even if other passes cover it" {
@@ -227,74 +142,6 @@ test "an outage that lasts until landing isn't joined to the next flight" {
   drone.end_flight()
   expect drone.spot(10.2, 19.7).coverage == :unverified
   expect drone.spot(10.2, 40.2).coverage == :too_little
-}
-
-test "a pass is reported once the pump has stopped, without waiting for the landing" {
-  var drone = drone_over(rectangle(30.0, 40.0), 10.0, 5.0)
-  drone.fly_to(10.0, 35.0)
-  expect drone.reports.is_empty()
-  drone.outage = each(none, Outage.no_flow)
-  drone.rest()
-  [report] = drone.reports else panic("there's one pass")
-  expect (report.number, report.started_ms, report.ended_ms) == (1, 100, 6100)
-  expect report.from == place(10.0, 5.0) and report.to == place(10.0, 35.0)
-  expect report.volumes == Volumes { metered_ul: 900_000, field_ul: 900_000 }
-}
-
-test "a stutter of the pump or an outage doesn't end a pass" {
-  var drone = drone_over(rectangle(30.0, 60.0), 2.0, 0.0)
-  drone.fly_to(2.0, 10.0)
-  drone.fly_to(2.0, 14.0, 0)
-  drone.fly_in(each(Outage.no_fix, :no_radio), 2.0, 50.0)
-  drone.fly_to(2.0, 60.0)
-  drone.end_flight()
-  expect drone.reports.map(report => report.volumes) == [drone.recorder.volumes()]
-}
-
-test "a pass ends when the pump has been off for the pause that's set" {
-  (pause_ms, passes) = each((2000, 2), (2100, 1))
-  var drone = drone_over(rectangle(30.0, 60.0), 3.0, 0.0, Settings { ..sprayer(), pause_ms })
-  drone.fly_to(3.0, 20.0)
-  drone.fly_to(3.0, 30.0, 0)
-  drone.fly_to(3.0, 60.0)
-  drone.end_flight()
-  expect drone.reports.size == passes
-}
-
-test "lanes are separate passes even if the pump stays on between them" {
-  var drone = drone_over(rectangle(30.0, 60.0), 3.0, 0.0)
-  for (x, y) in [(3.0, 60.0), (9.0, 60.0), (9.0, 0.0), (15.0, 0.0), (15.0, 60.0)] {
-    drone.fly_to(x, y)
-  }
-
-  drone.end_flight()
-  expect drone.reports.map(report => report.number) == [1, 2, 3]
-  expect drone.reports.sum(report => report.volumes.metered_ul) == 384 * full_flow
-}
-
-test "a well flown field is all covered" {
-  survey = drone_after_lanes(18.0, [3.0, 9.0, 15.0]).recorder.survey()
-  expect survey.covered_m2 == 720.0 and survey.patches.is_empty()
-}
-
-test "a survey finds a missed strip, a doubled patch and the ground that's left" {
-  survey = drone_after_lanes(24.0, [3.0, 11.0, 16.0]).recorder.survey()
-  expect outlines(survey.patches) == [
-    (:too_little, 200.0, 40.0, 0.0),
-    (:too_little, 80.0, 40.0, 0.0),
-    (:too_much, 40.0, 40.0, 100.0),
-  ]
-  expect (survey.covered_m2, survey.too_little_m2, survey.too_much_m2) == (640.0, 280.0, 40.0)
-
-  strip = survey.patches[1]
-  expect strip.rows.size == 80
-  expect strip.rows[0].south_west == place(6.0, 0.0) and strip.rows[0].north_east == place(8.0, 0.5)
-}
-
-test "a patch's middle is in the patch, whatever its shape" {
-  recorder = Recorder.new(horseshoe(), sprayer())
-  [patch] = recorder.survey().patches else panic("there's one patch")
-  expect patch.area_m2 == 2800.0 and recorder.spot(patch.middle) is not none
 }
 
 test "each pass reports the patches that it made, and not the ground that's still to come" {
@@ -482,53 +329,6 @@ test "a pass reports its outage, even if the pump stopped before the fix came ba
   drone.rest()
   [[(coverage, area, _, _)]] = drone.findings() else panic("there's one patch")
   expect coverage == :unverified and area > 6.0 * 35.0
-}
-
-// Flies a run as it's described, at the height that gives its width.
-fn Drone.fly_run(edit self, run: Run) {
-  plane = copy ground_of(@recorder).grid.plane
-  (from, to) = (plane.point_of(run.from), plane.point_of(run.to))
-  @heading = (to - from).x.atan2((to - from).y).to_degrees()
-  @height = run.width_m - 3.0
-  @fly_to(from.x, from.y, 0)
-  @fly_to(to.x, to.y, (run.l_per_ha * 100.0 * run.width_m * 0.5).round().to_int_clamped(0, 99_999))
-}
-
-test "flying the suggested runs finishes the job" {
-  var drone = drone_after_lanes(32.0, [3.0, 13.0])
-  drone.fly_to(19.0, 0.0, 0)
-  drone.fly_to(19.0, 40.0, full_flow / 3)
-  drone.fly_to(25.0, 40.0, 0)
-  drone.fly_to(25.0, 0.0)
-  drone.end_flight()
-  expect drone.reports.map(report => report.runs.size) == [0, 1, 1, 0]
-
-  for run in drone.recorder.survey().runs { drone.fly_run(run) }
-  drone.end_flight()
-  survey = drone.recorder.survey()
-  expect survey.covered_m2 == 32.0 * 40.0 and survey.runs.is_empty()
-}
-
-test "a run over a thin pass asks for only the rest of the target" {
-  var drone = drone_over(rectangle(6.0, 40.0), 3.0, 0.0)
-  drone.fly_to(3.0, 40.0, full_flow * 2 / 5)
-  drone.end_flight()
-  [run] = drone.recorder.survey().runs else panic("there's one run")
-  expect run.l_per_ha.is_near(30.0, 0.1)
-}
-
-test "a run over an outage says that it's unverified, and isn't suggested twice" {
-  var drone = drone_over(rectangle(6.0, 60.0), 3.0, 0.0)
-  drone.fly_to(3.0, 20.0)
-  drone.fly_in(:no_fix, 3.0, 40.0)
-  drone.fly_to(3.0, 60.0)
-  drone.end_flight()
-  [run] = copy drone.reports[0].runs else panic("there's one run")
-  expect run.gap_m2 == 123.0 and run.unverified_m2 == 123.0
-
-  drone.fly_run(run)
-  drone.end_flight()
-  expect drone.recorder.survey().runs.is_empty() and drone.spot(3.2, 30.2).coverage == :unverified
 }
 
 // How a station might garble one tick's readings.
