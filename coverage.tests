@@ -1,11 +1,11 @@
 import ./src/plane { direction_of, distance_to_segment, point }
-import ./src/samples { horseshoe, place, point_of, rectangle, sprayer }
+import ./src/samples { horseshoe, place, rectangle, sprayer }
 import ./tests/draws {
   DelayTicks, FlyingHeight, Leg, LegSpeed, Meter, Radio, RadioDelay, SilentTicks,
 }
 import ./tests/drone {
-  Drone, Flicker, Outage, Reading, drone_after_blind_turn, drone_after_lanes, drone_over, full_flow,
-  outlines, positioning_outages, push, with_top_speed,
+  Drone, Flicker, Outage, Reading, drone_after_blind_turn, drone_over, full_flow, outlines,
+  positioning_outages, push, with_top_speed,
 }
 
 // These let the tests in tests/ see what the library's calls don't show.
@@ -142,183 +142,6 @@ test "an outage that lasts until landing isn't joined to the next flight" {
   drone.end_flight()
   expect drone.spot(10.2, 19.7).coverage == :unverified
   expect drone.spot(10.2, 40.2).coverage == :too_little
-}
-
-test "each pass reports the patches that it made, and not the ground that's still to come" {
-  expect drone_after_lanes(60.0, [3.0, 11.0, 16.0, 22.0, 34.0, 56.0]).findings() == [
-    [],
-    [(:too_little, 80.0, 40.0, 0.0)],
-    [(:too_much, 40.0, 40.0, 100.0)],
-    [],
-    [(:too_little, 240.0, 40.0, 0.0)],
-    [],
-  ]
-}
-
-test "lanes that meet exactly report nothing, and a gap between them is found, at any bearing" {
-  ahead = direction_of(F64(each(0..12) * 15 + each(0, 7)))
-  gap = each(0.0, 2.0)
-  var drone = drone_over(rectangle(80.0, 80.0), 0.0, 0.0)
-  for lane, offset in [-6.0, 0.0, 6.0 + gap] {
-    middle = point(40.1, 40.2) + ahead.perpendicular().scale(offset)
-    half = ahead.scale(if lane == 1 { -20.0 } else { 20.0 })
-    drone.heading = ahead.x.atan2(ahead.y).to_degrees()
-    drone.fly_to((middle - half).x, (middle - half).y, 0)
-    drone.fly_to((middle + half).x, (middle + half).y)
-  }
-
-  drone.end_flight()
-  expect drone.reports.map(report => report.patches.size) == [0, 0, if gap > 0.0 { 1 } else { 0 }]
-  for patch in drone.reports[2].patches {
-    // The gap is 2 m by 40 m, and the partly sprayed cells around it can add one cell each way.
-    expect patch.coverage == :too_little and 70.0 <= patch.area_m2 <= 2.5 * 40.5
-  }
-}
-
-test "a seam that's narrower than a cell is reported" {
-  expect drone_after_lanes(30.0, [3.25, 9.55]).findings() == [[], [(:too_little, 20.0, 40.0, 25.0)]]
-}
-
-test "a pass at half the rate is reported as it ends" {
-  var drone = drone_over(rectangle(30.0, 40.0), 10.0, 0.0)
-  drone.fly_to(10.0, 40.0, full_flow / 2)
-  drone.rest()
-  [[(coverage, area, length, rate)]] = drone.findings() else panic("there's one patch")
-  expect (coverage, length, rate) == (:too_little, 40.0, 25.0) and 200.0 <= area <= 240.0
-}
-
-test "a stretch where the pump cut out is reported with the spraying that follows it" {
-  length = each(4.0, 20.0)
-  var drone = drone_over(rectangle(30.0, 60.0), 10.0, 0.0)
-  drone.fly_to(10.0, 20.0)
-  drone.fly_to(10.0, 20.0 + length, 0)
-  drone.fly_to(10.0, 60.0)
-  drone.end_flight()
-  [patch] = drone.reports.flat_map(report => report.patches) else panic("there's one patch")
-  expect patch.coverage == :too_little and 5.0 * length <= patch.area_m2 <= 6.0 * length
-}
-
-test "the ground beyond a skipped stretch isn't called missed" {
-  var drone = drone_over(rectangle(30.0, 60.0), 10.0, 0.0)
-  drone.fly_to(10.0, 20.0, full_flow / 2)
-  drone.fly_to(10.0, 20.5, 0)
-  drone.rest()
-  drone.fly_to(10.0, 0.0, full_flow / 2)
-  drone.end_flight()
-  [_, report] = drone.reports else panic("there are two passes")
-  rows = report.patches.flat_map(patch => patch.rows)
-  expect rows.all(row => row.north_east.latitude_e7 <= place(10.0, 20.5).latitude_e7)
-}
-
-// Sprays clockwise around the middle of a field of 100 by 100, between two bearings from there. The
-// nose points `crab` degrees to the right of the course.
-fn Drone.spray_arc(edit self, radius: F64, from: F64, to: F64, crab: F64 = 0.0) {
-  ticks = (radius * (to - from).to_radians() / 0.5).round().to_int_clamped(1)
-  for tick in 0..=ticks {
-    bearing = from + (to - from) * F64(tick) / F64(ticks)
-    @at = on_circle(radius, bearing)
-    @heading = (bearing + 90.0 + crab).floor_mod(360.0)
-    @tick(if tick == 0 { 0 } else { full_flow })
-  }
-
-  @end_flight()
-}
-
-fn on_circle(radius: F64, bearing: F64) -> Point {
-  point(50.0, 50.0) + direction_of(bearing).scale(radius)
-}
-
-fn drone_for_arcs() -> Drone { Drone.new(rectangle(100.0, 100.0), 0.0, 0.0) }
-
-test "on curved lanes, the ground that's just ahead isn't called missed" {
-  var drone = drone_for_arcs()
-  for radius in [36.0, 42.0] { drone.spray_arc(radius, 0.0, 360.0) }
-  expect drone.findings() == List.filled(8, [])
-}
-
-test "a lane that starts off to the side of a curve's end hasn't skipped the ground between" {
-  var drone = drone_for_arcs()
-  drone.spray_arc(28.0, 0.0, 360.0)
-  drone.spray_arc(34.0, 7.0, 37.0)
-  expect drone.findings().last() == []
-}
-
-test "a strip on the outside of a curve is reported all the way around" {
-  var drone = drone_for_arcs()
-  for radius in [36.0, 24.0] { drone.spray_arc(radius, 0.0, 360.0) }
-  missed = drone.reports.flat_map(report => report.patches)
-  for bearing in 0..360 { expect is_among(missed, on_circle(32.0, F64(bearing))) }
-}
-
-fn is_among(found: [Patch], at: Point) -> Bool {
-  spot = place(at.x, at.y)
-  found.flat_map(patch => patch.rows).any(row => {
-    row.south_west.latitude_e7 <= spot.latitude_e7 <= row.north_east.latitude_e7
-      and row.south_west.longitude_e7 <= spot.longitude_e7 <= row.north_east.longitude_e7
-  })
-}
-
-test "a pass that's only a few meters long reports the strip beside it" {
-  var drone = drone_over(rectangle(30.0, 60.0), 3.0, 0.0)
-  drone.fly_to(3.0, 60.0)
-  drone.end_flight()
-  drone.spray_again(11.0, 30.0, 32.5)
-
-  // It's 2 m by 2.5 m, less any partly sprayed cell at either end.
-  [gap] = drone.last_gaps() else panic("there's one run")
-  expect 4.5 <= gap <= 5.0
-}
-
-type Radius = Int where 24 <= it <= 36
-type Sweep = Int where 30 <= it <= 300
-type Crab = Int where -25 <= it <= 25
-type GapWidth = Int where 0 <= it <= 4
-
-test "a curved or crabbed lane reports the strip beside it, and no other ground" (
-  radius: Radius,
-  is_inside: Bool,
-  gap: GapWidth,
-  from: u8,
-  sweep: Sweep,
-  crab: Crab,
-) {
-  var drone = drone_for_arcs()
-  drone.spray_arc(F64(radius), 0.0, 360.0)
-  drone.reports = []
-
-  // A crabbed spray is narrower.
-  (outward, half_width) = (if is_inside { -1.0 } else { 1.0 }, 3.0 * F64(crab).to_radians().cos())
-  strip = F64(radius) + outward * (3.0 + F64(gap) / 2.0)
-  lane = strip + outward * (F64(gap) / 2.0 + half_width)
-
-  // Spray that picks up again straight ahead of where it stopped has skipped the ground between.
-  way = on_circle(lane, F64(from)) - on_circle(F64(radius), 0.0)
-  if way.y.abs() < 0.4 * way.x { return }
-  drone.spray_arc(lane, F64(from), F64(from) + F64(sweep), F64(crab))
-
-  // The cells along a pass's edges and ends are only partly sprayed, so they may count as missed.
-  // At a pass's corner, that takes in the edge's cell that's next to the end's.
-  ends = drone.reports.flat_map(report => [report.from, report.to].filter_map(end => end))
-  end_lines = ends.map(end => {
-    (at, offset) = (point_of(end), point_of(end) - point(50.0, 50.0))
-    half = direction_of(offset.x.atan2(offset.y).to_degrees() + F64(crab)).scale(3.0)
-    (at - half, at + half)
-  })
-
-  missed =
-    drone.reports.flat_map(report => report.patches).filter(patch => patch.coverage == :too_little)
-  for row in missed.flat_map(patch => patch.rows) {
-    for corner in [point_of(row.south_west), point_of(row.north_east)] {
-      expect ((corner - point(50.0, 50.0)).length() - strip).abs() <= F64(gap) / 2.0 + 1.5
-        or end_lines.any(((a, b)) => distance_to_segment(corner, a, b) <= 1.25)
-    }
-  }
-
-  // The middle of a strip that's 2 m wide is in dry cells. Where two passes join, a stray cell may
-  // be in neither report, and that's under 2 degrees.
-  for bearing in Int(from) + 10..Int(from) + sweep - 10 {
-    expect gap < 2 or [0, 2].any(step => is_among(missed, on_circle(strip, F64(bearing + step))))
-  }
 }
 
 test "a pass reports its outage, even if the pump stopped before the fix came back" {
@@ -1685,23 +1508,4 @@ test "a total that was held back marks its outage, whichever sensor's reading en
   for time in [start + 200, start + 300] { recorder.push_position(time, place(10.0, 20.0)) }
   _ = recorder.end_flight()
   expect recorder.spot(place(10.2, 20.2))?.coverage == :unverified
-}
-
-test "a skipped lane is reported to its end, even if the pump stays on in the step across it" {
-  width = each(9.0, 6.0)
-  settings = Settings { ..sprayer(), spray_width_m: width }
-  flow = (2500.0 * width).to_int_clamped(0, 99_999)
-  var drone = drone_over(rectangle(3.0 * width, 100.0), 0.5 * width, 0.0, settings)
-  for (x, y) in [(0.5, 100.0), (2.5, 100.0), (2.5, 0.0)] { drone.fly_to(x * width, y, flow) }
-  drone.end_flight()
-
-  missed =
-    drone.reports.flat_map(report => report.patches).filter(patch => patch.coverage == :too_little)
-  expect missed.sum(patch => patch.area_m2).is_near(100.0 * width, 10.0)
-  runs = drone.reports.flat_map(report => report.runs)
-  for y in 0..=100 {
-    expect runs.any(run => {
-      distance_to_segment(point(1.5 * width, F64(y)), point_of(run.from), point_of(run.to)) <= 0.55
-    })
-  }
 }

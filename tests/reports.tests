@@ -7,6 +7,7 @@ import ../src/patches { Patch }
 import ../src/plane { Point, direction_of, distance_to_segment, point }
 import ../src/samples { place, point_of, rectangle, sprayer }
 import ../src/settings { Settings }
+import ./drone { drone_after_lanes, drone_over, full_flow }
 
 type Decimeters = Int where -150 <= it <= 150
 
@@ -148,6 +149,89 @@ fn job_at(bearing: u8) -> Job {
 
 type Lanes = List<Lane> where it.size <= 5
 
+fn has_run_over(report: PassReport, at: Point) -> Bool {
+  report.runs.any(run => {
+    distance_to_segment(at, point_of(run.from), point_of(run.to)) <= run.width_m / 2.0 + 0.01
+  })
+}
+
+test "each pass reports the patches that it made, and not the ground that's still to come" {
+  expect drone_after_lanes(60.0, [3.0, 11.0, 16.0, 22.0, 34.0, 56.0]).findings() == [
+    [],
+    [(:too_little, 80.0, 40.0, 0.0)],
+    [(:too_much, 40.0, 40.0, 100.0)],
+    [],
+    [(:too_little, 240.0, 40.0, 0.0)],
+    [],
+  ]
+}
+
+test "lanes that meet exactly report nothing, and a gap between them is found, at any bearing" {
+  ahead = direction_of(F64(each(0..12) * 15 + each(0, 7)))
+  gap = each(0.0, 2.0)
+  var drone = drone_over(rectangle(80.0, 80.0), 0.0, 0.0)
+  for lane, offset in [-6.0, 0.0, 6.0 + gap] {
+    middle = point(40.1, 40.2) + ahead.perpendicular().scale(offset)
+    half = ahead.scale(if lane == 1 { -20.0 } else { 20.0 })
+    drone.heading = ahead.x.atan2(ahead.y).to_degrees()
+    drone.fly_to((middle - half).x, (middle - half).y, 0)
+    drone.fly_to((middle + half).x, (middle + half).y)
+  }
+
+  drone.end_flight()
+  expect drone.reports.map(report => report.patches.size) == [0, 0, if gap > 0.0 { 1 } else { 0 }]
+  for patch in drone.reports[2].patches {
+    // The gap is 2 m by 40 m, and the partly sprayed cells around it can add one cell each way.
+    expect patch.coverage == :too_little and 70.0 <= patch.area_m2 <= 2.5 * 40.5
+  }
+}
+
+test "a seam that's narrower than a cell is reported" {
+  expect drone_after_lanes(30.0, [3.25, 9.55]).findings() == [[], [(:too_little, 20.0, 40.0, 25.0)]]
+}
+
+test "a pass at half the rate is reported as it ends" {
+  var drone = drone_over(rectangle(30.0, 40.0), 10.0, 0.0)
+  drone.fly_to(10.0, 40.0, full_flow / 2)
+  drone.rest()
+  [[(coverage, area, length, rate)]] = drone.findings() else panic("there's one patch")
+  expect (coverage, length, rate) == (:too_little, 40.0, 25.0) and 200.0 <= area <= 240.0
+}
+
+test "a stretch where the pump cut out is reported with the spraying that follows it" {
+  length = each(4.0, 20.0)
+  var drone = drone_over(rectangle(30.0, 60.0), 10.0, 0.0)
+  drone.fly_to(10.0, 20.0)
+  drone.fly_to(10.0, 20.0 + length, 0)
+  drone.fly_to(10.0, 60.0)
+  drone.end_flight()
+  [patch] = drone.reports.flat_map(report => report.patches) else panic("there's one patch")
+  expect patch.coverage == :too_little and 5.0 * length <= patch.area_m2 <= 6.0 * length
+}
+
+test "the ground beyond a skipped stretch isn't called missed" {
+  var drone = drone_over(rectangle(30.0, 60.0), 10.0, 0.0)
+  drone.fly_to(10.0, 20.0, full_flow / 2)
+  drone.fly_to(10.0, 20.5, 0)
+  drone.rest()
+  drone.fly_to(10.0, 0.0, full_flow / 2)
+  drone.end_flight()
+  [_, report] = drone.reports else panic("there are two passes")
+  rows = report.patches.flat_map(patch => patch.rows)
+  expect rows.all(row => row.north_east.latitude_e7 <= place(10.0, 20.5).latitude_e7)
+}
+
+test "a pass that's only a few meters long reports the strip beside it" {
+  var drone = drone_over(rectangle(30.0, 60.0), 3.0, 0.0)
+  drone.fly_to(3.0, 60.0)
+  drone.end_flight()
+  drone.spray_again(11.0, 30.0, 32.5)
+
+  // It's 2 m by 2.5 m, less any partly sprayed cell at either end.
+  [gap] = drone.last_gaps() else panic("there's one run")
+  expect 4.5 <= gap <= 5.0
+}
+
 test "each pass reports the flaws that it made as it ends, and no others" (
   first: Lane,
   rest: Lanes,
@@ -204,10 +288,4 @@ test "the survey draws just what the map shows, and no outage hides a doubled pa
 
   expect areas
     == [survey.too_little_m2, survey.covered_m2, survey.too_much_m2, survey.unverified_m2]
-}
-
-fn has_run_over(report: PassReport, at: Point) -> Bool {
-  report.runs.any(run => {
-    distance_to_segment(at, point_of(run.from), point_of(run.to)) <= run.width_m / 2.0 + 0.01
-  })
 }

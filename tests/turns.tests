@@ -5,6 +5,7 @@ import ../coverage { PassReport, Recorder }
 import ../src/plane { Point, direction_of, distance_to_segment, point }
 import ../src/samples { place, point_of, rectangle, sprayer }
 import ../src/settings { Settings }
+import ./drone { drone_over }
 
 type Width = Int where 4 <= it <= 11
 type GapPercent = Int where 40 <= it <= 140
@@ -137,6 +138,25 @@ fn Lanes.expect_nothing_else(self, reports: [PassReport]) {
     }
 
     expect is_by_path or (0.0 <= at.x <= @spacing() and -2.0 <= at.y <= far_end)
+  }
+}
+
+test "a skipped lane is reported to its end, even if the pump stays on in the step across it" {
+  width = each(9.0, 6.0)
+  settings = Settings { ..sprayer(), spray_width_m: width }
+  flow = (2500.0 * width).to_int_clamped(0, 99_999)
+  var drone = drone_over(rectangle(3.0 * width, 100.0), 0.5 * width, 0.0, settings)
+  for (x, y) in [(0.5, 100.0), (2.5, 100.0), (2.5, 0.0)] { drone.fly_to(x * width, y, flow) }
+  drone.end_flight()
+
+  missed =
+    drone.reports.flat_map(report => report.patches).filter(patch => patch.coverage == :too_little)
+  expect missed.sum(patch => patch.area_m2).is_near(100.0 * width, 10.0)
+  runs = drone.reports.flat_map(report => report.runs)
+  for y in 0..=100 {
+    expect runs.any(run => {
+      distance_to_segment(point(1.5 * width, F64(y)), point_of(run.from), point_of(run.to)) <= 0.55
+    })
   }
 }
 
