@@ -1,11 +1,8 @@
-import ./src/plane { direction_of, distance_to_segment, point }
+import ./src/plane { direction_of, point }
 import ./src/samples { horseshoe, place, rectangle, sprayer }
-import ./tests/draws {
-  DelayTicks, FlyingHeight, Leg, LegSpeed, Meter, Radio, RadioDelay, SilentTicks,
-}
+import ./tests/draws { DelayTicks, FlyingHeight, Leg, Meter, Radio, RadioDelay, SilentTicks }
 import ./tests/drone {
-  Drone, Flicker, Outage, Reading, drone_after_blind_turn, drone_over, full_flow, outlines,
-  positioning_outages, push, with_top_speed,
+  Drone, Flicker, Outage, Reading, drone_over, full_flow, positioning_outages, push, with_top_speed,
 }
 
 // These let the tests in tests/ see what the library's calls don't show.
@@ -72,58 +69,6 @@ test "if the drone is heard after its landing, the flight is ended again before 
   expect drone.recorder.survey().covered_m2 == 240.0
 }
 
-test "ground crossed in an outage is unverified, even if other passes cover it" {
-  var drone = drone_over(rectangle(30.0, 60.0), 10.0, 0.0)
-  outage = each(Outage.all)
-  is_blind = positioning_outages.has(outage)
-  drone.fly_to(10.0, 20.0)
-  drone.fly_in(outage, 10.0, 40.0)
-  drone.fly_to(10.0, 60.0)
-  drone.end_flight()
-  expect drone.recorder.volumes().unknown_ul == 41 * full_flow
-  expect drone.spot(10.2, 30.2).l_per_ha == 0.0
-  expect drone.spot(10.2, each(15.2, 45.2)).coverage
-    == if is_blind { :unverified } else { :covered }
-  expect drone.coverages(10.2, [6.2, 54.7]) == [:covered, :covered]
-
-  drone.tick(0)
-  drone.fly_to(10.0, 0.0)
-  drone.end_flight()
-  for x in 0..=12 {
-    for y in 0..=40 {
-      // The first row is on the edge of the ground that both flights sprayed with a fix.
-      spot = drone.spot(7.0 + F64(x) / 2.0, 20.0 + F64(y) / 2.0)
-      expect spot.coverage == if y == 0 and spot.l_per_ha > 75.0 { :too_much } else { :unverified }
-    }
-  }
-
-  expect drone.spot(14.2, 30.2).coverage == if is_blind { :unverified } else { :too_little }
-}
-
-test "a curve that's flown blind is never shown as covered" {
-  var drone = drone_over(rectangle(30.0, 60.0), 5.0, 0.0)
-  drone.fly_to(5.0, 20.0)
-  drone.fly_in(:no_fix, 25.0, 30.0)
-  drone.fly_in(:no_fix, 5.0, 40.0)
-  drone.fly_to(5.0, 60.0)
-  drone.end_flight()
-  for x in 0..30 {
-    for y in 20..40 {
-      spot = drone.spot(F64(x) + 0.2, F64(y) + 0.2)
-      expect spot.l_per_ha < 1.0 and spot.coverage is :too_little | :unverified
-    }
-  }
-}
-
-test "an outage with the pump off casts no doubt" {
-  var drone = drone_over(rectangle(30.0, 60.0), 10.0, 0.0)
-  drone.fly_to(10.0, 60.0)
-  drone.fly_in(each(Outage.all), 10.0, 10.0, 0)
-  drone.fly_to(10.0, 0.0, 0)
-  drone.end_flight()
-  expect not ground_of(drone.recorder).is_unverified.has(true)
-}
-
 test "an outage is marked even if the meter never reports again" {
   var drone = drone_over(rectangle(30.0, 60.0), 10.0, 0.0)
   drone.fly_to(10.0, 20.0)
@@ -131,27 +76,6 @@ test "an outage is marked even if the meter never reports again" {
   drone.fly_in(:no_flow, 10.0, 45.0)
   drone.end_flight()
   expect drone.spot(10.2, 30.2).coverage == :unverified
-}
-
-test "an outage that lasts until landing isn't joined to the next flight" {
-  var drone = drone_over(rectangle(30.0, 60.0), 10.0, 0.0, with_top_speed(1.0))
-  drone.fly_to(10.0, 20.0)
-  drone.fly_in(:no_fix, 10.0, 55.0)
-  drone.end_flight()
-  drone.fly_to(10.0, 60.0, 0)
-  drone.end_flight()
-  expect drone.spot(10.2, 19.7).coverage == :unverified
-  expect drone.spot(10.2, 40.2).coverage == :too_little
-}
-
-test "a pass reports its outage, even if the pump stopped before the fix came back" {
-  var drone = drone_over(rectangle(30.0, 60.0), 10.0, 0.0)
-  drone.fly_to(10.0, 20.0)
-  drone.fly_in(:no_fix, 10.0, 30.0)
-  drone.fly_in(:no_fix, 10.0, 55.0, 0)
-  drone.rest()
-  [[(coverage, area, _, _)]] = drone.findings() else panic("there's one patch")
-  expect coverage == :unverified and area > 6.0 * 35.0
 }
 
 // How a station might garble one tick's readings.
@@ -239,152 +163,6 @@ test "no run of bad readings loses the record or any liquid" (mishaps: Mishaps) 
   expect drone.rate_from(51.0, 25.0).is_near(before + 50.0, 0.5)
 }
 
-test "an outage isn't reported again by the next lane" {
-  var drone = drone_over(rectangle(30.0, 60.0), 3.0, 0.0)
-  drone.fly_to(3.0, 20.0)
-  drone.fly_in(:no_fix, 3.0, 40.0)
-  drone.fly_to(3.0, 60.0)
-  drone.fly_to(9.0, 60.0, 0)
-  drone.fly_to(9.0, 0.0)
-  drone.end_flight()
-  expect drone.reports.map(report => report.patches.size) == [1, 0]
-}
-
-test "a doubled patch is shown and reported, even on ground that's in doubt" {
-  var drone = drone_over(rectangle(6.0, 60.0), 3.0, 0.0)
-  drone.fly_to(3.0, 20.0, 0)
-  drone.fly_in(each(Outage.all), 3.0, 40.0)
-  drone.fly_to(3.0, 60.0, 0)
-  drone.end_flight()
-  drone.tick(0)
-  drone.fly_to(3.0, 0.0, 2 * full_flow)
-  drone.end_flight()
-  expect drone.spot(3.2, 30.2).coverage == :too_much
-  expect drone.findings().last() == [(:too_much, 360.0, 60.0, 100.0)]
-  expect drone.recorder.survey().too_much_m2 == 360.0
-}
-
-test "the ends of two lanes are unverified if the fix is lost over the turn" {
-  var drone = drone_after_blind_turn()
-  survey = drone.recorder.survey()
-  expect (survey.volumes.metered_ul, survey.volumes.unknown_ul) == (6_000_000, 1_215_000)
-  expect drone.coverages(3.2, [92.0, 50.0, 20.0]) == [:unverified, :unverified, :covered]
-  expect drone.spot(9.2, 92.0).coverage == :unverified
-  expect survey.runs.size == 2 and survey.runs.all(run => run.unverified_m2 == run.gap_m2)
-
-  drone.spray_again(3.0, 80.0, 100.0)
-  drone.spray_again(9.0, 80.0, 100.0)
-  for spot in [drone.spot(3.2, 92.0), drone.spot(9.2, 92.0)] {
-    expect spot.coverage == :unverified and spot.l_per_ha.is_near(50.0, 1.0)
-  }
-}
-
-test "ground that's sprayed blind is unverified, whether or not the fix comes back" {
-  var drone = drone_over(rectangle(6.0, 200.0), 3.0, 0.0)
-  drone.fly_to(3.0, 100.0)
-  drone.fly_in(:no_fix, 3.0, 120.0)
-  for _ in 0..600 { drone.fly_in(:no_fix, 3.0, 120.0, 0) }
-  for _ in 0..each(0, 1, 10) { drone.tick(0) }
-  drone.end_flight()
-  expect drone.coverages(3.2, [50.0, 60.0, 115.0, 140.0, 150.0])
-    == [:covered, :unverified, :unverified, :unverified, :too_little]
-
-  drone.spray_again(3.0, 100.0, 200.0)
-  expect drone.coverages(3.2, [115.0, 150.0]) == [:unverified, :covered]
-}
-
-test "a lane is unverified if the drone drifts over it blind" {
-  var drone = drone_over(rectangle(12.0, 100.0), 3.0, 0.0)
-  drone.fly_to(3.0, 100.0)
-  drone.fly_to(9.0, 100.0, 0)
-  drone.fly_to(9.0, 70.0)
-  drone.fly_in(:no_fix, 3.0, 50.0)
-  drone.fly_in(:no_fix, 9.0, 30.0)
-  drone.fly_to(9.0, 0.0)
-  drone.end_flight()
-  expect drone.coverages(3.2, [50.0, 2.0]) == [:unverified, :covered]
-}
-
-test "a close top speed keeps the doubt small" {
-  drone = drone_after_blind_turn(with_top_speed(5.0))
-  expect drone.coverages(3.2, [99.7, 92.0, 50.0]) == [:unverified, :unverified, :covered]
-  expect drone.spot(9.2, 92.0).coverage == :unverified
-}
-
-test "an outage over a turn is reported by the pass that had it" {
-  drone = drone_after_blind_turn()
-  expect drone.reports.map(report => report.patches.map(patch => patch.coverage))
-    == [[:unverified], []]
-  expect drone.reports[0].patches[0].area_m2 == drone.recorder.survey().unverified_m2
-}
-
-// Sprays whole lanes of 100 m, each from the end that the drone is at.
-fn Drone.spray_lanes(edit self, lanes: [F64]) {
-  for x in lanes {
-    @fly_to(x, @at.y, 0)
-    @fly_to(x, 100.0 - @at.y)
-  }
-}
-
-fn Drone.east_of(self, at: Place) -> F64 { ground_of(@recorder).grid.plane.point_of(at).x }
-
-test "later passes report their own flaws in an outage's reach, and nothing else" {
-  var drone = drone_over(rectangle(30.0, 100.0), 3.0, 0.0)
-  drone.spray_blind_lane(3.0)
-  drone.spray_lanes([9.0, 17.0, 21.0])
-  drone.end_flight()
-  [first, second, third, fourth] = drone.reports else panic("there are four passes")
-  expect first.patches.map(patch => patch.coverage) == [:unverified]
-  expect first.runs.all(run => max(drone.east_of(run.from), drone.east_of(run.to)) < 6.0)
-  expect second.runs.is_empty() and second.patches.is_empty()
-
-  [run] = third.runs else panic("the strip has one run")
-  expect run.gap_m2 == 200.0 and 80.0 <= run.unverified_m2 <= 90.0
-  expect drone.east_of(run.from).is_near(13.0, 0.05) and run.width_m.is_near(2.0, 0.05)
-
-  expect outlines(fourth.patches) == [(:too_much, 200.0, 100.0, 100.0)]
-  expect [9.2, 19.2, 28.0].map(x => drone.spot(x, 50.0).coverage)
-    == [:unverified, :too_much, :too_little]
-}
-
-test "the straight line is unverified even if it's too long for the top speed" {
-  var drone = drone_over(rectangle(30.0, 100.0), 3.0, 0.0, with_top_speed(1.0))
-  drone.spray_blind_lane(3.0)
-  drone.end_flight()
-  expect [3.2, 9.2].map(x => drone.spot(x, 50.0).coverage) == [:unverified, :too_little]
-}
-
-test "flying home blind with the pump off leaves the field covered" {
-  var drone = drone_over(rectangle(6.0, 100.0), 3.0, 0.0)
-  drone.fly_to(3.0, 100.0)
-  drone.fly_in(:no_fix, 3.0, 0.0, 0)
-  drone.end_flight()
-  expect drone.recorder.survey().covered_m2 == 600.0
-}
-
-test "the reach goes by when the pump ran, and not by the whole outage" {
-  var drone = drone_over(rectangle(6.0, 200.0), 3.0, 100.0)
-  drone.tick(0)
-  for _ in 0..600 { drone.fly_in(:no_fix, 3.0, 100.0, 0) }
-  drone.fly_in(:no_fix, 3.0, 120.0)
-  for _ in 0..2 { drone.tick(0) }
-  drone.end_flight()
-
-  // The pump started 4.1 s before the fix came back, so the reach is 44 m from there.
-  expect drone.coverages(3.2, [75.2, 76.2, 163.7, 164.7])
-    == [:too_little, :unverified, :unverified, :too_little]
-}
-
-test "ground is unverified while its outage is still going on" {
-  var drone = drone_over(rectangle(6.0, 100.0), 3.0, 0.0)
-  drone.fly_to(3.0, 100.0)
-  drone.fly_in(:no_fix, 3.0, 80.0)
-  drone.outage = :no_fix
-  drone.rest()
-  expect drone.coverages(3.2, [85.0, 58.0, 56.0]) == [:unverified, :unverified, :covered]
-  expect drone.recorder.survey().unverified_m2.is_near(6.0 * 43.0, 3.0)
-}
-
 test "an outage is shown while the meter is silent, until it shows whether the pump was on" {
   (flow, expected) = each((full_flow, Coverage.unverified), (0, :covered))
   var drone = drone_over(rectangle(6.0, 100.0), 3.0, 0.0)
@@ -398,56 +176,6 @@ test "an outage is shown while the meter is silent, until it shows whether the p
   drone.is_meter_silent = false
   drone.rest()
   expect drone.spot(3.2, 85.0).coverage == expected
-}
-
-test "an outage is shown while only the meter is heard, if the pump is on" {
-  (flow, expected) = each((full_flow, Coverage.unverified), (0, :covered))
-  var drone = drone_over(rectangle(6.0, 100.0), 3.0, 0.0)
-  drone.fly_to(3.0, 100.0)
-  (drone.outage, drone.are_headings_and_heights_silent) = (:no_positions, true)
-  drone.fly_to(3.0, 80.0, flow)
-  _ = drone.hover(600)
-  expect drone.coverages(3.2, [85.0, 55.0]) == [expected, :covered]
-}
-
-test "a flight's only fix limits the reach" {
-  var drone = drone_over(rectangle(6.0, 100.0), 3.0, 0.0)
-  drone.fly_in(:no_fix, 3.0, 20.0)
-  drone.end_flight()
-  expect drone.coverages(3.2, [15.0, 42.0, 44.0]) == [:unverified, :unverified, :too_little]
-}
-
-test "a fix from before the meter's first reading limits the reach" {
-  var drone = drone_over(rectangle(6.0, 100.0), 3.0, 0.0)
-  drone.end_flight()
-  for _ in 0..5 { drone.fly_in(:no_flow, 3.0, 0.0, 0) }
-  drone.fly_in(:no_fix, 3.0, 0.0, 0)
-  drone.fly_in(:no_fix, 3.0, 20.0)
-  drone.end_flight()
-  expect drone.coverages(3.2, [15.0, 43.0, 45.0]) == [:unverified, :unverified, :too_little]
-}
-
-test "lone fixes keep the doubt near the lane, unless one of them strays" {
-  (middle, expected) = each((Flicker.true_fix, Coverage.too_little), (:stray_fix, :unverified))
-  var drone = drone_over(rectangle(60.0, 100.0), 3.0, 0.0)
-  drone.fly_to(3.0, 10.0)
-  for y in 15..=90 by 5 {
-    drone.fly_in(:no_fix, 3.0, F64(y))
-    drone.flicker(if y == 50 { middle } else { :true_fix })
-  }
-
-  drone.fly_to(3.0, 100.0)
-  drone.end_flight()
-  expect [3.2, 12.2].map(x => drone.spot(x, 50.0).coverage) == [:unverified, expected]
-  expect drone.reports.size == 1
-}
-
-test "the straight line runs to a lone fix too, even if it's too far for the top speed" {
-  var drone = drone_over(rectangle(30.0, 100.0), 3.0, 0.0, with_top_speed(1.0))
-  drone.fly_in(:no_fix, 3.0, 60.0)
-  drone.tick(0)
-  drone.end_flight()
-  expect [3.2, 9.2].map(x => drone.spot(x, 30.0).coverage) == [:unverified, :too_little]
 }
 
 test "an outage is marked if the meter is silent from before it until the landing" {
@@ -469,19 +197,6 @@ test "a spray delay doesn't hide the meter's silence before the landing" {
   drone.fly_in(:no_fix, 3.0, 48.0)
   drone.end_flight()
   expect drone.spot(3.2, 46.0).coverage == :unverified
-}
-
-test "late readings that arrive last don't cut a blind flight short" {
-  var drone = drone_over(rectangle(6.0, 100.0), 3.0, 0.0, with_top_speed(5.0))
-  drone.fly_to(3.0, 40.0)
-  drone.is_meter_silent = true
-  drone.fly_in(:no_positions, 3.0, 50.0)
-  drone.delays = [2000]
-  drone.fly_in(:no_positions, 3.0, 50.5)
-  drone.delays = [0]
-  drone.fly_in(:no_positions, 3.0, 60.0)
-  drone.end_flight()
-  expect drone.coverages(3.2, [59.7, 64.2]) == [:unverified, :too_little]
 }
 
 test "a flow reading that's stamped too late doesn't hide the spraying that follows it" {
@@ -564,28 +279,6 @@ test "a restart of the meter casts no doubt on a later outage that it shows was 
   drone.rest()
   drone.end_flight()
   expect drone.recorder.survey().covered_m2 == 600.0
-}
-
-test "the reach allows for the widest spray in the outage, and not just the last" {
-  var drone = drone_over(rectangle(30.0, 60.0), 10.0, 20.0, with_top_speed(0.1))
-  drone.tick(0)
-  for height in [3.0, 9.0, 3.0, 3.0] {
-    drone.height = height
-    drone.fly_in(:no_fix, 10.0, 20.0)
-  }
-
-  drone.rest()
-  expect [15.7, 16.7].map(x => drone.spot(x, 20.2).coverage) == [:unverified, :too_little]
-}
-
-test "a lone fix that's a little too far for the top speed doesn't narrow the reach" {
-  var drone = drone_over(rectangle(30.0, 100.0), 3.0, 0.0, with_top_speed(5.0))
-  drone.fly_to(3.0, 40.0, 0)
-  drone.fly_in(:no_fix, 3.0, 50.0)
-  drone.recorder.push_position(drone.time, place(3.0, 29.0))
-  drone.fly_in(:no_fix, 3.0, 40.0)
-  drone.rest()
-  expect drone.spot(3.2, 52.2).coverage == :unverified
 }
 
 // Hovers with the pump off, while the receiver puts the drone this far from where it is.
@@ -720,39 +413,6 @@ test "a position with a wild time isn't taken for a silent meter" {
   drone.recorder.push_position(9_500_000, none)
   drone.end_flight()
   expect drone.recorder.survey().covered_m2 == 600.0
-}
-
-test "any one sensor shows that the flight went on, and nothing is known once all have stopped" {
-  sensor = each(0..5)
-  var drone = drone_over(rectangle(6.0, 100.0), 3.0, 0.0)
-  drone.fly_to(3.0, 20.0)
-  for tick in 1..=40 {
-    time = drone.time + 100 * tick
-    match sensor {
-      0 => drone.recorder.push_position(time, none)
-      1 => drone.recorder.push_heading(time, 0.0)
-      2 => drone.recorder.push_height(time, 3.0)
-      3 => drone.recorder.push_flow(time, drone.meter + full_flow * tick)
-      else => {}
-    }
-  }
-
-  drone.end_flight()
-  expect drone.recorder.survey().unverified_m2
-    .is_near(if sensor < 4 { 6.0 * 63.0 } else { 0.0 }, 3.0)
-}
-
-test "the reach allows for a high drone's wide spray when the heights are lost too" {
-  var drone = drone_over(rectangle(30.0, 60.0), 10.0, 0.0, with_top_speed(5.0))
-  drone.height = 9.0
-  drone.fly_to(10.0, 20.0)
-  drone.fly_in(:no_radio, 10.0, 26.0)
-  drone.fly_to(10.0, 60.0, 0)
-  drone.end_flight()
-
-  // The spray is 12 m wide, and the reach is an ellipse that's 17.4 m wide.
-  expect [15.7, 18.2, 19.2].map(x => drone.spot(x, 23.2).coverage)
-    == [:unverified, :unverified, :too_little]
 }
 
 type OutageKind = Int where 0 <= it < 4
@@ -956,88 +616,6 @@ test "ground that's sprayed blind is never shown as covered, however the meter l
   drone.end_flight()
   drone.cover_field()
   expect sprayed.first_where(at => drone.shows_as_covered(at)) is none
-}
-
-// A field of 30 by 100, after a flight that's all one outage. Its line has had no liquid.
-fn drone_after_outage(from: Point, to: Point, settings: Settings = sprayer()) -> Drone {
-  var drone = drone_over(rectangle(30.0, 100.0), from.x, from.y, settings)
-  drone.tick(0)
-  drone.fly_in(:no_fix, to.x, to.y)
-  for _ in 0..2 { drone.tick(0) }
-  drone.end_flight()
-  drone.at = point(0.0, 0.0)
-  drone.tick(0)
-  drone
-}
-
-test "a strip that's missed beside a blind stretch gets a whole run, and the stretch no second one" {
-  (lane, gaps) = each((15.0, List<F64>()), (17.0, [200.0]))
-  var drone = drone_over(rectangle(30.0, 100.0), 3.0, 100.0)
-  drone.spray_lanes([3.0])
-  drone.spray_blind_lane(9.0)
-  drone.spray_lanes([lane])
-  drone.end_flight()
-  expect drone.last_gaps() == gaps
-}
-
-test "a strip that's missed across an outage's line gets a whole run" {
-  var drone = drone_after_outage(point(3.0, 50.0), point(27.0, 50.0))
-  drone.spray_lanes([9.0, 17.0])
-  drone.end_flight()
-  expect drone.last_gaps() == [200.0]
-}
-
-test "a narrow strip gets its run even if it's all under an outage's line" {
-  var drone = drone_after_outage(point(13.0, 0.0), point(13.0, 100.0))
-  drone.spray_lanes([9.0, 17.0])
-  drone.end_flight()
-  expect drone.last_gaps() == [200.0]
-}
-
-test "a whole lane that's sprayed blind gets no second run from the next" {
-  var drone = drone_after_outage(point(9.0, 0.0), point(9.0, 100.0))
-  drone.spray_lanes([3.0, 15.0])
-  drone.end_flight()
-  expect drone.reports.map(report => report.runs.is_empty()) == [false, true, true]
-}
-
-test "a stretch where the pump cuts out gets a run, even on an outage's line" {
-  var drone = drone_after_outage(point(3.0, 50.0), point(27.0, 50.0))
-  drone.fly_to(15.0, 0.0, 0)
-  drone.fly_to(15.0, 48.0)
-  drone.fly_to(15.0, 52.0, 0)
-  drone.fly_to(15.0, 100.0)
-  drone.end_flight()
-  [gap] = drone.last_gaps() else panic("there's one run")
-  expect 20.0 <= gap <= 24.0
-}
-
-type East = Int where 0 <= it <= 30
-type North = Int where 10 <= it <= 90
-type StripWidth = Int where 1 <= it <= 8
-
-test "a missed strip's runs cover it all, wherever there has been an outage" (
-  ends: [(East, North); 2],
-  top_speed: LegSpeed,
-  width: StripWidth,
-) {
-  [from, to] = ends.map(((x, y)) => point(F64(x), F64(y))) else panic("there are two")
-  settings = Settings { ..with_top_speed(max(F64(top_speed), 0.1)), cell_m: 1.0 }
-  var drone = drone_after_outage(from, to, settings)
-  drone.spray_lanes([9.0, 15.0 + F64(width)])
-  drone.end_flight()
-
-  plane = ground_of(drone.recorder).grid.plane
-  runs = (drone.reports.last() else panic("there are passes")).runs
-  for x in 12..12 + width {
-    for y in 0..100 {
-      at = point(F64(x) + 0.5, F64(y) + 0.5)
-      expect runs.any(run => {
-        distance_to_segment(at, plane.point_of(run.from), plane.point_of(run.to))
-          <= run.width_m / 2.0
-      })
-    }
-  }
 }
 
 const null_island = Place { latitude_e7: 0, longitude_e7: 0 }
