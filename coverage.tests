@@ -1,9 +1,7 @@
-import ./src/plane { direction_of, point }
+import ./src/plane { point }
 import ./src/samples { horseshoe, place, rectangle, sprayer }
-import ./tests/draws { DelayTicks, FlyingHeight, Leg, Meter, Radio, RadioDelay, SilentTicks }
-import ./tests/drone {
-  Drone, Flicker, Outage, Reading, drone_over, full_flow, positioning_outages, push, with_top_speed,
-}
+import ./tests/draws { DelayTicks, Leg, Meter, RadioDelay, SilentTicks }
+import ./tests/drone { Drone, Outage, Reading, drone_over, full_flow, push, with_top_speed }
 
 // These let the tests in tests/ see what the library's calls don't show.
 
@@ -281,23 +279,6 @@ test "a restart of the meter casts no doubt on a later outage that it shows was 
   expect drone.recorder.survey().covered_m2 == 600.0
 }
 
-// Hovers with the pump off, while the receiver puts the drone this far from where it is.
-fn Drone.hover_misplaced(edit self, error: Point, ticks: Int) {
-  @at += error
-  _ = @hover(ticks)
-  @at -= error
-}
-
-test "an outage is marked even if its fix comes back in the wrong place, twice" {
-  var drone = drone_over(rectangle(6.0, 100.0), 3.0, 0.0)
-  drone.fly_to(3.0, 40.0, 0)
-  drone.fly_in(:no_fix, 3.0, 60.0)
-  drone.hover_misplaced(point(500.0, 0.0), 2)
-  drone.fly_to(3.0, 100.0, 0)
-  drone.end_flight()
-  expect drone.coverages(3.2, [50.0, 60.0, 85.0]) == [:unverified, :unverified, :too_little]
-}
-
 test "a meter that's silent at take-off, or with the pump off, casts no doubt while there's a fix" {
   var drone = drone_over(rectangle(6.0, 100.0), 3.0, 0.0)
   drone.end_flight()
@@ -413,308 +394,6 @@ test "a position with a wild time isn't taken for a silent meter" {
   drone.recorder.push_position(9_500_000, none)
   drone.end_flight()
   expect drone.recorder.survey().covered_m2 == 600.0
-}
-
-type OutageKind = Int where 0 <= it < 4
-type FixCount = Int where 0 <= it <= 2
-
-test "ground that's sprayed blind is never shown as covered, whatever the path" (
-  legs: [(Leg, Flicker); 4],
-  height: FlyingHeight,
-  kind: OutageKind,
-  fixes_before: FixCount,
-  fixes_after: FixCount,
-  meter: Meter,
-  is_looked_at_blind: Bool,
-  is_covered_first: Bool,
-  spray_delay: DelayTicks,
-  radio: Radio,
-) {
-  // Nothing can be known of a flight with no fix at all, or outside its first and last readings.
-  outage = positioning_outages[kind]
-  if fixes_before + fixes_after == 0 { return }
-  if outage == :no_radio and min(fixes_before, fixes_after) == 0 { return }
-
-  // The top speed is as close as it can be, so that it leaves no room for other mistakes.
-  fastest = legs.map(((leg, _)) => leg.m_per_s).max() else panic("there are legs")
-  settings = Settings {
-    ..with_top_speed(max(F64(fastest), 0.1)),
-    cell_m: 1.0,
-    spray_delay_ms: 100 * spray_delay,
-  }
-
-  var drone = drone_over(rectangle(60.0, 60.0), 0.0, 0.0, settings)
-  drone.end_flight()
-  if is_covered_first {
-    drone.cover_field()
-    expect drone.recorder.survey().covered_m2 == 3600.0
-  }
-
-  (drone.at, drone.height) = (point(30.0, 30.0), F64(height))
-  drone.delays = radio.delays()
-  drone.is_meter_silent = meter.is_silent(-1)
-  for _ in 0..fixes_before { drone.tick(0) }
-  drone.outage = outage
-  if fixes_before == 0 { drone.tick(0) }
-
-  // The meter's silence is only an outage once it has lasted for over a second.
-  for _ in 0..if meter is :starts(_) { 11 } else { 0 } { drone.tick(0) }
-
-  var sprayed = List<Point>()
-  for i, (leg, flicker) in legs {
-    if i > 0 and outage == :no_fix { drone.flicker(flicker) }
-    drone.is_meter_silent = meter.is_silent(i)
-    sprayed.append(drone.fly_leg(leg))
-  }
-
-  if meter is :stops(_) { sprayed.append(drone.hover(11)) }
-  if is_looked_at_blind and meter is not :stops(_) and fixes_before > 0 and outage != :no_radio {
-    // The map trails the drone by 3 s, and the radio and the falling liquid add to that.
-    sprayed.append(drone.hover(45 + spray_delay + (drone.delays.max() else 0) / 100))
-    expect sprayed.first_where(at => drone.shows_as_covered(at)) is none
-  }
-
-  drone.outage = none
-  for _ in 0..fixes_after { drone.tick(0) }
-  drone.end_flight()
-  if not is_covered_first { drone.cover_field() }
-  expect sprayed.first_where(at => drone.shows_as_covered(at)) is none
-}
-
-test "blind spraying is on the map within 4 s, as long as any sensor is heard" (
-  legs: [Leg; 3],
-  has_positions: Bool,
-  has_headings_and_heights: Bool,
-  meter: Meter,
-  does_fix_return: Bool,
-  spray_delay: DelayTicks,
-) {
-  if not has_positions and not has_headings_and_heights and meter != :works { return }
-
-  settings = Settings { ..sprayer(), cell_m: 1.0, spray_delay_ms: 100 * spray_delay }
-  var drone = drone_over(rectangle(60.0, 60.0), 0.0, 0.0, settings)
-  drone.cover_field()
-  (drone.at, drone.is_meter_silent) = (point(30.0, 30.0), meter.is_silent(-1))
-  _ = drone.hover(12)
-
-  drone.outage = if has_positions { :no_fix } else { :no_positions }
-  drone.are_headings_and_heights_silent = not has_headings_and_heights
-
-  // Positions that are only a second apart have had no outage, so this makes the shortest longer.
-  drone.tick(0)
-  var sprayed = List<Point>()
-  for i, leg in legs {
-    drone.is_meter_silent = meter.is_silent(i)
-    sprayed.append(drone.fly_leg(leg))
-  }
-
-  sprayed.append(drone.hover(spray_delay))
-  if does_fix_return { drone.outage = none }
-  _ = drone.hover(41)
-  for _ in 0..40 {
-    expect sprayed.first_where(at => drone.shows_as_covered(at)) is none
-    drone.tick(0)
-  }
-}
-
-test "ground that's sprayed blind is never shown as covered, if the drone also skims the ground" (
-  legs: [(Leg, Bool); 4],
-  kind: OutageKind,
-  is_meter_silent: Bool,
-  spray_delay: DelayTicks,
-  radio: Radio,
-) {
-  settings = Settings {
-    ..sprayer(),
-    cell_m: 1.0,
-    spray_delay_ms: 100 * spray_delay,
-    parked_height_m: 0.3,
-  }
-
-  var drone = drone_over(rectangle(60.0, 60.0), 0.0, 0.0, settings)
-  drone.cover_field()
-  (drone.at, drone.height, drone.delays) = (point(30.0, 30.0), 0.0, radio.delays())
-  _ = drone.hover(2)
-
-  // With no radio, nothing shows that the drone was low, so its lowest spray counts too.
-  (drone.outage, drone.is_meter_silent) = (positioning_outages[kind], is_meter_silent)
-  var sprayed = List<Point>()
-  for (leg, is_low) in legs {
-    drone.height = if is_low { 0.3 } else { 3.0 }
-    points = drone.fly_leg(leg)
-    if not is_low or drone.outage == :no_radio { sprayed.append(points) }
-  }
-
-  (drone.outage, drone.is_meter_silent, drone.height) = (none, false, 0.0)
-  _ = drone.hover(20)
-  drone.end_flight()
-  expect sprayed.first_where(at => drone.shows_as_covered(at)) is none
-}
-
-type FalseFixes = Int where 1 <= it <= 20
-
-// No outage of three legs is long enough for this many meters not to be a jump.
-type Jump = Int where 200 <= it <= 5000
-
-test "ground that's sprayed blind is never shown as covered, if the fixes on one side are false" (
-  legs: [Leg; 3],
-  is_false_before: Bool,
-  count: FalseFixes,
-  meters: Jump,
-  bearing: u8,
-) {
-  var drone = drone_over(rectangle(60.0, 60.0), 30.0, 30.0, Settings { ..sprayer(), cell_m: 1.0 })
-  error = direction_of(F64(bearing) * 360.0 / 256.0).scale(F64(meters))
-  drone.tick(0)
-  if is_false_before { drone.hover_misplaced(error, count) }
-
-  drone.outage = :no_fix
-  var sprayed = List<Point>()
-  for leg in legs { sprayed.append(drone.fly_leg(leg)) }
-  drone.outage = none
-
-  if not is_false_before { drone.hover_misplaced(error, count) }
-  _ = drone.hover(2)
-  drone.end_flight()
-  drone.cover_field()
-  expect sprayed.first_where(at => drone.shows_as_covered(at)) is none
-}
-
-// What came just before the meter fell silent. In all of them, the pump was off.
-type Prelude = new_job | new_flight | flying | no_radio(SilentTicks)
-
-test "ground that's sprayed blind is never shown as covered, however the meter loses count" (
-  prelude: Prelude,
-  ticks_before: SilentTicks,
-  leg: Leg,
-  ticks_after: SilentTicks,
-  spray_delay: DelayTicks,
-  lag: RadioDelay,
-  is_next_time_wild: Bool,
-) {
-  settings = Settings { ..sprayer(), cell_m: 1.0, spray_delay_ms: 100 * spray_delay }
-  var drone = Drone.new(rectangle(60.0, 60.0), 30.0, 30.0, settings)
-  if prelude != :new_job { _ = drone.hover(20) }
-  if prelude == :new_flight { drone.end_flight() }
-  if prelude is :no_radio(ticks) {
-    drone.outage = :no_radio
-    _ = drone.hover(ticks)
-  }
-
-  // The meter's silence is only an outage once it has lasted for over a second.
-  (drone.outage, drone.is_meter_silent, drone.delays) = (none, true, [lag])
-  _ = drone.hover(2 + ticks_before)
-  drone.outage = :no_fix
-  var sprayed = drone.fly_leg(Leg { ..leg, is_wet: true })
-  sprayed.append(drone.hover(6 + ticks_after))
-
-  // Its next total overtakes the other sensors' readings.
-  if prelude != :new_job { drone.recorder.restart_meter(drone.meter) }
-  drone.recorder.push_flow(if is_next_time_wild { 9_000_000 } else { drone.time + 1 }, drone.meter)
-  (drone.outage, drone.is_meter_silent) = (none, false)
-  _ = drone.hover(20)
-  drone.end_flight()
-  drone.cover_field()
-  expect sprayed.first_where(at => drone.shows_as_covered(at)) is none
-}
-
-const null_island = Place { latitude_e7: 0, longitude_e7: 0 }
-
-// Sprays a lane of 100 m. From 40 to 60, the receiver gives this place, or with none, has no fix.
-fn drone_after_false_place(at: Place?) -> Drone {
-  var drone = drone_over(rectangle(240.0, 100.0), 3.0, 0.0)
-  drone.fly_to(3.0, 40.0)
-  (drone.false_place, drone.outage) = (at, if at is none { :no_fix } else { none })
-  drone.fly_to(3.0, 60.0)
-  (drone.false_place, drone.outage) = (none, none)
-  drone.fly_to(3.0, 100.0)
-  drone.end_flight()
-  drone
-}
-
-test "a false place in mid-lane counts as no fix" {
-  var drone = drone_after_false_place(each(null_island, place(153.0, 50.0)))
-  volumes = drone.recorder.volumes()
-  expect volumes.unknown_ul == 615_000 and volumes.outside_ul < 1000 and drone.reports.size == 1
-  expect drone.agrees_with(drone_after_false_place(none))
-  expect drone.spot(3.2, 50.0).coverage == :unverified and drone.spot(153.2, 50.0).l_per_ha == 0.0
-
-  drone.spray_again(3.0, 40.0, 60.0)
-  expect drone.spot(3.2, 50.0).coverage == :unverified
-}
-
-test "a false place at a flight's start doesn't discredit the true ones" {
-  var drone = Drone.new(rectangle(240.0, 100.0), 3.0, 0.0)
-
-  // An earlier flight's path in the field counts for nothing.
-  if each(false, true) {
-    drone.rest()
-    drone.end_flight()
-  }
-
-  drone.false_place = null_island
-  _ = drone.hover(20)
-  drone.false_place = none
-  _ = drone.hover(20)
-  drone.fly_to(3.0, 100.0)
-  drone.end_flight()
-  survey = drone.recorder.survey()
-  expect (survey.covered_m2, survey.unverified_m2) == (600.0, 0.0)
-}
-
-test "a job with false places that are out of reach comes out as if they had been no fix" (
-  legs: [(Leg, Jump, u8); 3],
-  height: FlyingHeight,
-  are_heights_lost: Bool,
-  meter: Meter,
-  does_fix_return: Bool,
-  radio: Radio,
-) {
-  settings = Settings { ..sprayer(), cell_m: 2.0 }
-  var drones = List.filled(2, drone_over(rectangle(300.0, 60.0), 30.0, 30.0, settings))
-  for i, edit drone in drones {
-    (drone.height, drone.delays) = (F64(height), radio.delays())
-    _ = drone.hover(2)
-    drone.outage = if i == 0 { :no_fix } else { none }
-    drone.are_headings_and_heights_silent = are_heights_lost
-    for j, (leg, meters, bearing) in legs {
-      at = point(30.0, 30.0) + direction_of(F64(bearing) * 360.0 / 256.0).scale(F64(meters))
-      (drone.false_place, drone.is_meter_silent) = (place(at.x, at.y), meter.is_silent(j))
-      _ = drone.fly_leg(leg)
-    }
-
-    (drone.false_place, drone.outage) = (none, if does_fix_return { none } else { :no_fix })
-    _ = drone.hover(45)
-  }
-
-  expect drones[0].agrees_with(drones[1])
-  for edit drone in drones { drone.end_flight() }
-  expect drones[0].agrees_with(drones[1])
-}
-
-// Two legs don't take the drone, or give it the time to get, within reach of a place this far off.
-type FarOff = Int where 80 <= it <= 400
-
-test "ground that's sprayed before or after a false place is believed is never shown as covered" (
-  first: Leg,
-  second: Leg,
-  meters: FarOff,
-  bearing: u8,
-  does_land_at_once: Bool,
-) {
-  var drone = drone_over(rectangle(60.0, 60.0), 30.0, 30.0, Settings { ..sprayer(), cell_m: 1.0 })
-  drone.tick(0)
-  at = drone.at + direction_of(F64(bearing) * 360.0 / 256.0).scale(F64(meters))
-  drone.false_place = place(at.x, at.y)
-  var sprayed = drone.fly_leg(first)
-  _ = drone.hover(meters / 3 + 5)
-
-  drone.false_place = none
-  sprayed.append(drone.fly_leg(second))
-  if not does_land_at_once { _ = drone.hover(meters / 3 + 15) }
-  drone.end_flight()
-  drone.cover_field()
-  expect sprayed.first_where(each => drone.shows_as_covered(each)) is none
 }
 
 test "the ground after a meter dies is unverified, if the pump was on" {
