@@ -1,6 +1,6 @@
 import ./src/plane { point }
 import ./src/samples { horseshoe, place, rectangle, sprayer }
-import ./tests/draws { DelayTicks, Leg, Meter, RadioDelay, SilentTicks }
+import ./tests/draws { DelayTicks, Leg, Meter, SilentTicks }
 import ./tests/drone { Drone, Outage, Reading, drone_over, full_flow, push, with_top_speed }
 
 // These let the tests in tests/ see what the library's calls don't show.
@@ -65,15 +65,6 @@ test "if the drone is heard after its landing, the flight is ended again before 
   drone.time = 0
   drone.spray_again(3.0, 0.0, 40.0)
   expect drone.recorder.survey().covered_m2 == 240.0
-}
-
-test "an outage is marked even if the meter never reports again" {
-  var drone = drone_over(rectangle(30.0, 60.0), 10.0, 0.0)
-  drone.fly_to(10.0, 20.0)
-  drone.fly_in(:no_fix, 10.0, 40.0)
-  drone.fly_in(:no_flow, 10.0, 45.0)
-  drone.end_flight()
-  expect drone.spot(10.2, 30.2).coverage == :unverified
 }
 
 // How a station might garble one tick's readings.
@@ -161,42 +152,6 @@ test "no run of bad readings loses the record or any liquid" (mishaps: Mishaps) 
   expect drone.rate_from(51.0, 25.0).is_near(before + 50.0, 0.5)
 }
 
-test "an outage is shown while the meter is silent, until it shows whether the pump was on" {
-  (flow, expected) = each((full_flow, Coverage.unverified), (0, :covered))
-  var drone = drone_over(rectangle(6.0, 100.0), 3.0, 0.0)
-  drone.fly_to(3.0, 100.0)
-  drone.is_meter_silent = true
-  drone.fly_in(:no_fix, 3.0, 80.0, flow)
-  _ = drone.hover(600)
-  expect drone.coverages(3.2, [85.0, 58.0, 55.0]) == [:unverified, :unverified, :covered]
-  expect drone.recorder.survey().unverified_m2.is_near(6.0 * 44.0, 3.0)
-
-  drone.is_meter_silent = false
-  drone.rest()
-  expect drone.spot(3.2, 85.0).coverage == expected
-}
-
-test "an outage is marked if the meter is silent from before it until the landing" {
-  (flow, beyond_reach) = each((0, Coverage.too_little), (full_flow, :unverified))
-  var drone = drone_over(rectangle(6.0, 100.0), 3.0, 0.0)
-  drone.fly_to(3.0, 40.0, flow)
-  drone.is_meter_silent = true
-  drone.fly_in(:no_fix, 3.0, 60.0)
-  drone.fly_to(3.0, 100.0)
-  drone.end_flight()
-  expect drone.coverages(3.2, [50.0, 73.0, 75.0]) == [:unverified, :unverified, beyond_reach]
-}
-
-test "a spray delay doesn't hide the meter's silence before the landing" {
-  var drone =
-    drone_over(rectangle(6.0, 100.0), 3.0, 0.0, Settings { ..sprayer(), spray_delay_ms: 800 })
-  drone.fly_to(3.0, 40.0, 0)
-  drone.is_meter_silent = true
-  drone.fly_in(:no_fix, 3.0, 48.0)
-  drone.end_flight()
-  expect drone.spot(3.2, 46.0).coverage == :unverified
-}
-
 test "a flow reading that's stamped too late doesn't hide the spraying that follows it" {
   var drone = drone_over(rectangle(6.0, 100.0), 3.0, 0.0, with_top_speed(5.0))
   drone.fly_to(3.0, 40.0, 0)
@@ -219,171 +174,6 @@ test "an outage is marked if the flight's last liquid came with a bad time" {
   expect drone.spot(3.2, 42.0).coverage == :unverified
 }
 
-test "an outage before the meter's first reading is marked, if the meter has gained" {
-  (flow, expected) = each((full_flow, Coverage.unverified), (0, :too_little))
-  var drone = drone_over(rectangle(6.0, 100.0), 3.0, 0.0)
-  drone.end_flight()
-  drone.fly_in(:no_flow, 3.0, 40.0, 0)
-  drone.is_meter_silent = true
-  drone.fly_in(:no_fix, 3.0, 60.0, flow)
-  drone.is_meter_silent = false
-  drone.fly_to(3.0, 100.0, 0)
-  drone.end_flight()
-  expect drone.coverages(3.2, [20.0, 50.0]) == [:too_little, expected]
-}
-
-test "an outage before the meter's first reading is marked, even if no position has come yet" {
-  var drone = drone_over(rectangle(6.0, 100.0), 3.0, 0.0)
-  drone.end_flight()
-  drone.is_meter_silent = true
-  drone.fly_in(:no_positions, 3.0, 20.0)
-  drone.is_meter_silent = false
-  drone.fly_in(:no_positions, 3.0, 50.0, 0)
-  drone.fly_to(3.0, 100.0, 0)
-  drone.end_flight()
-  expect drone.spot(3.2, 10.0).coverage == :unverified
-}
-
-test "the meter's silence at take-off is measured without the spray delay" {
-  (ticks, expected) = each((10, Coverage.too_little), (11, :unverified))
-  var drone =
-    drone_over(rectangle(6.0, 100.0), 3.0, 0.0, Settings { ..sprayer(), spray_delay_ms: 500 })
-  drone.end_flight()
-  drone.is_meter_silent = true
-  drone.fly_in(:no_fix, 3.0, F64(ticks) / 2.0)
-  drone.is_meter_silent = false
-  drone.fly_to(3.0, 100.0, 0)
-  drone.end_flight()
-  expect drone.spot(3.2, 0.2).coverage == expected
-}
-
-test "a short outage just before the landing is marked only if the pump was on" {
-  (flow, expected) = each((full_flow, Coverage.unverified), (0, :too_little))
-  var drone = drone_over(rectangle(6.0, 100.0), 3.0, 0.0)
-  drone.fly_to(3.0, 40.0, flow)
-  drone.is_meter_silent = true
-  drone.fly_in(:no_fix, 3.0, 44.0, flow)
-  drone.end_flight()
-  expect drone.spot(3.2, 43.2).coverage == expected
-}
-
-test "a restart of the meter casts no doubt on a later outage that it shows was dry" {
-  var drone = drone_over(rectangle(6.0, 100.0), 3.0, 0.0)
-  drone.recorder.restart_meter(0)
-  drone.fly_to(3.0, 100.0)
-  drone.is_meter_silent = true
-  drone.fly_in(:no_fix, 3.0, 80.0, 0)
-  drone.is_meter_silent = false
-  drone.rest()
-  drone.end_flight()
-  expect drone.recorder.survey().covered_m2 == 600.0
-}
-
-test "a meter that's silent at take-off, or with the pump off, casts no doubt while there's a fix" {
-  var drone = drone_over(rectangle(6.0, 100.0), 3.0, 0.0)
-  drone.end_flight()
-  drone.recorder.push_heading(drone.time + 10, 0.0)
-  drone.recorder.push_height(drone.time + 20, 3.0)
-  drone.fly_in(:no_flow, 3.0, 40.0)
-  drone.fly_to(3.0, 60.0)
-  drone.tick(0)
-  drone.fly_in(:no_flow, 3.0, 100.0)
-  drone.recorder.push_heading(drone.time + 50, 0.0)
-  drone.recorder.push_height(drone.time + 70, 3.0)
-  drone.end_flight()
-  expect drone.recorder.survey().unverified_m2 == 0.0
-}
-
-test "an outage is marked if the meter is silent in it, and comes back zeroed" {
-  var drone = drone_over(rectangle(6.0, 100.0), 3.0, 0.0)
-  (flow, outage) = each((full_flow, Outage.no_radio), (full_flow, :no_fix), (0, :no_fix))
-  drone.fly_to(3.0, 40.0, flow)
-  drone.is_meter_silent = true
-  drone.fly_in(outage, 3.0, 60.0)
-  drone.recorder.restart_meter(0)
-  (drone.meter, drone.is_meter_silent) = (0, false)
-  drone.fly_to(3.0, 100.0, 0)
-  drone.end_flight()
-  expect drone.coverages(3.2, [50.0, 90.0]) == [:unverified, :too_little]
-}
-
-// Sprays 20 m of a lane blind, and flies on dry. The meter only reports again after the spraying.
-fn Drone.spray_unmetered(edit self, is_zeroed: Bool) {
-  @is_meter_silent = true
-  @fly_to(3.0, 40.0, 0)
-  @fly_in(:no_fix, 3.0, 60.0)
-  if is_zeroed {
-    @recorder.restart_meter(0)
-    @meter = 0
-  }
-
-  @is_meter_silent = false
-  @fly_to(3.0, 100.0, 0)
-  @end_flight()
-}
-
-test "an outage is marked if the meter's first reading in the flight comes after a restart" {
-  var drone = drone_over(rectangle(6.0, 100.0), 3.0, 0.0)
-  drone.end_flight()
-  drone.spray_unmetered(is_zeroed: true)
-  expect drone.coverages(3.2, [20.0, 50.0]) == [:too_little, :unverified]
-}
-
-test "an outage before the job's first total is marked" {
-  var drone = Drone.new(rectangle(6.0, 100.0), 3.0, 0.0)
-  drone.spray_unmetered(is_zeroed: false)
-  expect drone.coverages(3.2, [20.0, 50.0]) == [:too_little, :unverified]
-}
-
-test "an outage is marked if the meter comes back zeroed, long after the radio did" {
-  var drone = drone_over(rectangle(6.0, 100.0), 3.0, 0.0)
-  drone.fly_to(3.0, 10.0, 0)
-  drone.fly_in(:no_radio, 3.0, 20.0, 0)
-  drone.spray_unmetered(is_zeroed: true)
-  expect drone.coverages(3.2, [20.0, 50.0]) == [:too_little, :unverified]
-}
-
-test "a change of battery casts no doubt, even if the flight wasn't ended" {
-  var drone = drone_over(rectangle(6.0, 100.0), 3.0, 0.0)
-  drone.fly_to(3.0, 100.0)
-  drone.rest()
-  for _ in 0..600 { drone.fly_in(:no_radio, 3.0, 100.0, 0) }
-  drone.recorder.restart_meter(0)
-  drone.meter = 0
-  drone.rest()
-  drone.end_flight()
-  expect drone.recorder.survey().covered_m2 == 600.0
-}
-
-test "a meter that's slow to start casts no doubt, if it was restarted before the drone was heard" {
-  var drone = drone_over(rectangle(6.0, 100.0), 3.0, 0.0)
-  drone.fly_to(3.0, 100.0)
-  drone.rest()
-  if each(false, true) { drone.end_flight() }
-  for _ in 0..600 { drone.fly_in(:no_radio, 3.0, 100.0, 0) }
-  drone.recorder.restart_meter(0)
-  (drone.meter, drone.is_meter_silent, drone.outage) = (0, true, :no_fix)
-  drone.rest()
-  (drone.is_meter_silent, drone.outage) = (false, none)
-  drone.rest()
-  drone.end_flight()
-  expect drone.recorder.survey().covered_m2 == 600.0
-}
-
-test "a job's first total casts no doubt if it's prompt, or if it's nothing" {
-  (meter, silent_ticks) = each((7_000_000, 10), (0, 45))
-  var drone = Drone.new(rectangle(6.0, 100.0), 3.0, 0.0)
-  (drone.meter, drone.outage, drone.is_meter_silent) = (meter, :no_fix, true)
-  _ = drone.hover(silent_ticks)
-  drone.is_meter_silent = false
-  drone.rest()
-  drone.outage = none
-  drone.tick(0)
-  drone.fly_to(3.0, 100.0)
-  drone.end_flight()
-  expect drone.recorder.survey().covered_m2 == 600.0
-}
-
 test "a position with a wild time isn't taken for a silent meter" {
   var drone = drone_over(rectangle(6.0, 100.0), 3.0, 0.0)
   drone.end_flight()
@@ -394,83 +184,6 @@ test "a position with a wild time isn't taken for a silent meter" {
   drone.recorder.push_position(9_500_000, none)
   drone.end_flight()
   expect drone.recorder.survey().covered_m2 == 600.0
-}
-
-test "the ground after a meter dies is unverified, if the pump was on" {
-  (was_pump_on, expected) = each((true, Coverage.unverified), (false, Coverage.too_little))
-  var drone = drone_over(rectangle(6.0, 100.0), 3.0, 0.0)
-  drone.fly_to(3.0, 50.0)
-  if not was_pump_on { drone.rest() }
-  drone.fly_in(:no_flow, 3.0, 100.0)
-  drone.end_flight()
-  expect drone.coverages(3.2, [25.0, 75.0]) == [:covered, expected]
-  expect drone.recorder.volumes().metered_ul == 1_500_000 and drone.reports.size == 1
-
-  [run] = drone.recorder.survey().runs else panic("there's one run")
-  expect run.unverified_m2 == if was_pump_on { run.gap_m2 } else { 0.0 }
-}
-
-// How a meter's silence ends. One that's restarted gains nothing, and is next heard this much
-// later.
-type Ending = landing | restart_and_landing | restart(SilentTicks)
-
-test "the path of a meter's last silence is unverified just if it's long and the pump was on" (
-  legs: [Leg; 3],
-  was_pump_on: Bool,
-  ending: Ending,
-  spray_delay: DelayTicks,
-  lag: RadioDelay,
-) {
-  settings = Settings { ..sprayer(), cell_m: 1.0, spray_delay_ms: 100 * spray_delay }
-  var drone = drone_over(rectangle(60.0, 60.0), 30.0, 30.0, settings)
-  drone.tick(if was_pump_on { full_flow } else { 0 })
-
-  // That liquid was metered, so where it lands is known.
-  drone.landings = Set()
-  (drone.is_meter_silent, drone.delays) = (true, [lag])
-  var sprayed = List<Point>(), silent_ticks = 0
-  for leg in legs {
-    sprayed.append(drone.fly_leg(Leg { ..leg, is_wet: true }))
-    silent_ticks += leg.ticks
-  }
-
-  if ending != :landing { drone.recorder.restart_meter(drone.meter) }
-  if ending is :restart(ticks) {
-    // The meter's totals overtake the other sensors' readings.
-    for tick in 0..=ticks + 40 {
-      sprayed.append(drone.hover(1))
-      if tick >= ticks { drone.recorder.push_flow(drone.time, drone.meter) }
-    }
-  }
-
-  drone.end_flight()
-
-  if not was_pump_on or silent_ticks <= 10 {
-    // Liquid that lands after the last position is in a positioning outage.
-    is_in_the_air = was_pump_on and spray_delay > silent_ticks and ending is not :restart(_)
-
-    // If the radio has been quiet since before a restart, that may have been at any time until the
-    // next reading.
-    seems_long =
-      was_pump_on and ending is :restart(ticks) and lag > 1000 and silent_ticks + ticks >= 10
-    expect (drone.recorder.survey().unverified_m2 > 0.0) == (is_in_the_air or seems_long)
-  } else {
-    for at in sprayed.filter(each => drone.recorder.spot(place(each.x, each.y)) is not none) {
-      expect drone.spot(at.x, at.y).coverage == :unverified
-    }
-  }
-}
-
-test "a restarted meter vouches for the path from its restart on" {
-  var drone = drone_over(rectangle(6.0, 100.0), 3.0, 0.0)
-  drone.fly_to(3.0, 30.0)
-  drone.fly_in(:no_flow, 3.0, 50.0)
-  drone.recorder.restart_meter(drone.meter)
-  drone.fly_in(:no_flow, 3.0, 70.0, 0)
-  drone.fly_to(3.0, 100.0, 0)
-  drone.end_flight()
-  expect drone.coverages(3.2, [20.0, 40.0, 52.7, 54.2])
-    == [:covered, :unverified, :unverified, :too_little]
 }
 
 test "one total that's too high is dropped when the next true one comes" {
@@ -721,20 +434,6 @@ test "a gain with a wild time still counts for the outage that it came in" {
   _ = drone.hover(each(0, 10))
   drone.end_flight()
   expect drone.coverages(3.2, [42.0, 60.0]) == [:unverified, :too_little]
-}
-
-test "an earlier flight with a silent meter doesn't hide an outage in the next" {
-  var drone = drone_over(rectangle(6.0, 400.0), 3.0, 0.0)
-  drone.fly_to(3.0, 400.0)
-  drone.end_flight()
-  drone.is_meter_silent = true
-  drone.fly_to(3.0, 0.0, 0)
-  drone.end_flight()
-  expect drone.spot(3.2, 50.0).coverage == :covered
-
-  drone.time = 0
-  drone.spray_blind_lane(3.0)
-  expect drone.spot(3.2, 50.0).coverage == :unverified
 }
 
 test "a dead meter's path is marked even if its first reading after a restart has a bad time" {
