@@ -1,12 +1,14 @@
 // **A bad reading never costs me the job's record.** A flight with garbled readings is compared
 // with the same flight without them. It has to come out the same, except near where they were.
 
-import ../coverage { Degrees, Height, Recorder }
+import ../coverage { Degrees, Height, Recorder, timeline_of }
 import ../src/boundary { Place }
-import ../src/ledger { Microliters }
-import ../src/samples { place, rectangle, sprayer }
+import ../src/ledger { Microliters, Volumes, max_microliters }
+import ../src/plane { point }
+import ../src/samples { horseshoe, place, rectangle, sprayer }
 import ../src/settings { Settings }
 import ../src/track { Millis }
+import ./drone { Drone, Outage, drone_over, full_flow }
 
 type Sensor = position | heading | height | flow
 type Slip = Int where -5000 <= it <= 5000
@@ -21,8 +23,8 @@ type Garble =
 
 // The drone sprays one lane of 400 m, and moves a meter in each tick.
 const last_tick = 400
-const start_ms = 3_000_000
 
+const start_ms = 3_000_000
 type Tick = Int where 0 <= it <= 400
 
 data BadReading { tick: Tick, garble: Garble }
@@ -135,6 +137,20 @@ fn expect_recovery(bad: BadReading) {
   found.expect_unharmed(bad.tick + 55, 400)
 }
 
+// How a station might garble one tick's readings.
+type Mishap =
+  | time(Millis)
+  | position(Place?)
+  | heading(Degrees)
+  | height(Height)
+  | total(Microliters)
+  | outage(Outage?)
+  | swerve(i8, i8)
+  | restart
+  | land
+
+type Mishaps = List<Mishap> where it.size <= 12
+
 test "the map recovers from any one bad reading" (bad: BadReading) { expect_recovery(bad) }
 
 test "the map recovers from a bad time, even before anything has been placed" {
@@ -162,4 +178,75 @@ test "a believable total that's too high needs no restart" {
   expect found.refused.is_empty() and found.recorder.volumes() == fly(none).recorder.volumes()
   found.expect_unharmed(0, 98)
   found.expect_unharmed(102, 400)
+}
+
+test "no run of bad readings loses the record or any liquid" (mishaps: Mishaps) {
+  var drone = drone_over(horseshoe(), 10.0, 0.0, Settings { ..sprayer(), cell_m: 2.0 })
+  var meter = 0, metered = 0
+
+  // The last total's time and gain, and whether its time was the flight's latest.
+  var last: (Int, Int, Bool)? = none, latest = copy drone.time
+  for mishap in mishaps {
+    match mishap {
+      :time(time) => drone.time = min(time, 999_999_999_000_000)
+      :position(at) => drone.recorder.push_position(drone.time, at) catch :too_late {}
+      :heading(degrees) => drone.heading = degrees
+      :height(meters) => drone.height = meters
+      :total(total) => drone.meter = min(total, max_microliters - 1_000_000)
+      :outage(outage) => drone.outage = outage
+      :swerve(east, north) => drone.at += point(F64(east), F64(north)).scale(0.1)
+      :restart => {
+        drone.recorder.restart_meter(0)
+        (drone.meter, meter, last) = (0, 0, none)
+      }
+      :land => {
+        drone.end_flight()
+        (last, latest) = (none, -1)
+      }
+    }
+
+    for _ in 0..5 {
+      drone.at.y += 0.5
+      drone.time += 400
+      drone.meter += full_flow
+      drone.push_motion() catch :too_late {}
+      var gain = drone.meter - meter
+      if gain < 0 and last is some((time, dropped, was_in_order)) and time < drone.time {
+        // It takes the last total's place, unless that one's time has been recorded. One that was
+        // out of order may be waiting even so.
+        timeline = timeline_of(drone.recorder)
+        is_waiting =
+          not timeline.is_past(time) or (not was_in_order and timeline.is_last_flow_waiting())
+        if is_waiting { gain += dropped }
+      }
+
+      is_refused = gain < 0 or gain > 500_000_000
+      if drone.outage != :no_flow and is_refused {
+        expect drone.recorder.push_flow(drone.time, drone.meter) fails _
+      } else if drone.outage != :no_flow {
+        drone.recorder.push_flow(drone.time, drone.meter)
+        (meter, metered) = (drone.meter, metered + drone.meter - meter)
+        (last, latest) = ((drone.time, gain, drone.time > latest), max(latest, drone.time))
+      }
+
+      drone.reports.append(drone.recorder.poll())
+    }
+  }
+
+  drone.end_flight()
+  volumes = drone.recorder.survey().volumes
+  expect volumes.metered_ul == metered
+  expect volumes.field_ul + volumes.outside_ul + volumes.unknown_ul == metered
+  expect drone.reports.sum(report => report.volumes.field_ul) == volumes.field_ul
+  expect drone.reports.sum(report => report.volumes.outside_ul) == volumes.outside_ul
+  expect drone.reports.sum(report => report.volumes.unknown_ul) <= volumes.unknown_ul
+
+  // Whatever went before, the next flight is recorded in full.
+  before = drone.rate_from(51.0, 25.0)
+  drone.recorder.restart_meter(0)
+  drone = Drone { recorder: drone.recorder, settings: drone.settings, at: point(51.0, 10.0) }
+  drone.spray_again(51.0, 10.0, 50.0)
+  expect drone.reports.map(report => report.volumes)
+    == [Volumes { metered_ul: 1_200_000, field_ul: 1_200_000 }]
+  expect drone.rate_from(51.0, 25.0).is_near(before + 50.0, 0.5)
 }
