@@ -46,6 +46,8 @@ pub data Drone {
   reports: List<PassReport> = [],
   // The radio delays each reading by the next of these, over and over.
   delays: List<Int> = [0],
+  // It delays each height by this much more.
+  height_delay: Int = 0,
   sent_count: Size = 0,
   packets: List<Packet> = [],
   // When the liquid that has passed the meter in this flight lands.
@@ -99,6 +101,7 @@ pub fn Drone.push_motion(edit self) {
 
 fn Drone.send(edit self, reading: Reading) {
   var arrives = @time + @delays[@sent_count % @delays.size]
+  if reading is :height(_) { arrives += @height_delay }
   @sent_count += 1
 
   // The meter's totals stay in order, since one that goes back is refused.
