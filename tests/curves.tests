@@ -28,8 +28,6 @@ fn on_circle(radius: F64, bearing: F64) -> Point {
   point(50.0, 50.0) + direction_of(bearing).scale(radius)
 }
 
-fn drone_for_arcs() -> Drone { Drone.new(rectangle(100.0, 100.0), 0.0, 0.0) }
-
 fn is_among(found: [Patch], at: Point) -> Bool {
   spot = place(at.x, at.y)
   found.flat_map(patch => patch.rows).any(row => {
@@ -39,20 +37,20 @@ fn is_among(found: [Patch], at: Point) -> Bool {
 }
 
 test "on curved lanes, the ground that's just ahead isn't called missed" {
-  var drone = drone_for_arcs()
+  var drone = Drone.new(rectangle(100.0, 100.0))
   for radius in [36.0, 42.0] { drone.spray_arc(radius, 0.0, 360.0) }
   expect drone.findings() == List.filled(8, [])
 }
 
 test "a lane that starts off to the side of a curve's end hasn't skipped the ground between" {
-  var drone = drone_for_arcs()
+  var drone = Drone.new(rectangle(100.0, 100.0))
   drone.spray_arc(28.0, 0.0, 360.0)
   drone.spray_arc(34.0, 7.0, 37.0)
   expect drone.findings().last() == []
 }
 
 test "a strip on the outside of a curve is reported all the way around" {
-  var drone = drone_for_arcs()
+  var drone = Drone.new(rectangle(100.0, 100.0))
   for radius in [36.0, 24.0] { drone.spray_arc(radius, 0.0, 360.0) }
   missed = drone.reports.flat_map(report => report.patches)
   for bearing in 0..360 { expect is_among(missed, on_circle(32.0, F64(bearing))) }
@@ -66,7 +64,7 @@ test "a curved or crabbed lane reports the strip beside it, and no other ground"
   sweep: Sweep,
   crab: Crab,
 ) {
-  var drone = drone_for_arcs()
+  var drone = Drone.new(rectangle(100.0, 100.0))
   drone.spray_arc(F64(radius), 0.0, 360.0)
   drone.reports = []
 

@@ -29,7 +29,7 @@ pub fn push(edit recorder: Recorder, time: Millis, reading: Reading) {
   }
 }
 
-// A drone that flies at 5 m/s, and pushes every sensor's reading and polls ten times a second.
+// A drone that flies at 5 m/s, and in each tick pushes every sensor's reading and polls.
 pub data Drone {
   recorder: Recorder,
   settings: Settings,
@@ -41,6 +41,7 @@ pub data Drone {
   false_place: Place? = none,
   is_meter_silent: Bool = false,
   are_headings_and_heights_silent: Bool = false,
+  tick_ms: Int = 100,
   time: Millis = 0,
   meter: Microliters = 0,
   reports: List<PassReport> = [],
@@ -58,7 +59,12 @@ pub data Drone {
 pub const full_flow = 15_000
 
 // A drone at this place, which hasn't been heard yet.
-pub fn Drone.new(corners: [Place], x: F64, y: F64, settings: Settings = sprayer()) -> Drone {
+pub fn Drone.new(
+  corners: [Place],
+  x: F64 = 0.0,
+  y: F64 = 0.0,
+  settings: Settings = sprayer(),
+) -> Drone {
   Drone { recorder: Recorder.new(corners, settings), settings, at: point(x, y) }
 }
 
@@ -76,7 +82,7 @@ pub fn with_top_speed(m_per_s: F64) -> Settings {
 // ---- Sending readings
 
 pub fn Drone.tick(edit self, flow: Microliters) {
-  @time += 100
+  @time += @tick_ms
   @meter += flow
   if flow > 0 { @landings.add(@time + @settings.spray_delay_ms) }
   if @outage == :no_radio { return }
@@ -203,6 +209,42 @@ pub fn Drone.spray_again(edit self, x: F64, from_y: F64, to_y: F64) {
   @end_flight()
 }
 
+// Starts from rest at one end of a line, and sprays along it with the nose ahead. There's no fix
+// after the first distance in `blind`, up to and including the second.
+pub fn Drone.start_line(
+  edit self,
+  from: Point,
+  to: Point,
+  height_m: F64,
+  volume_ul: Int,
+  blind: (F64, F64) = (0.0, 0.0),
+) {
+  length = (to - from).length()
+  ticks = (length / 0.5).round().to_int_clamped(1)
+  start = copy @meter
+  (@heading, @height) = ((to.x - from.x).atan2(to.y - from.y).to_degrees(), height_m)
+  for tick in 0..=ticks {
+    part = F64(tick) / F64(ticks)
+    @at = from.mix(to, part)
+    @outage = if blind.0 < length * part <= blind.1 { :no_fix } else { none }
+    @tick(start + volume_ul * tick / ticks - @meter)
+  }
+}
+
+// Sprays a line at a rate, as a flight of its own.
+pub fn Drone.spray_line(
+  edit self,
+  from: Point,
+  to: Point,
+  l_per_ha: F64 = 50.0,
+  height_m: F64 = 3.0,
+  blind: (F64, F64) = (0.0, 0.0),
+) {
+  volume = (to - from).length() * @settings.width_at(height_m) * l_per_ha * 100.0
+  @start_line(from, to, height_m, volume.round().to_int_clamped(0), blind)
+  @end_flight()
+}
+
 // Sprays north along a lane of 100 m, with no fix from 40 to 60.
 pub fn Drone.spray_blind_lane(edit self, x: F64) {
   @fly_to(x, 0.0, 0)
@@ -270,6 +312,12 @@ pub fn Drone.rate_from(self, x: F64, y: F64) -> F64 {
   var total = 0.0
   for i in 0..20 { total += @spot(x, y + F64(i) / 2.0).l_per_ha }
   total / 20.0
+}
+
+// The areas that are covered, have too little, have too much and are unverified.
+pub fn Drone.areas(self) -> [F64; 4] {
+  survey = @recorder.survey()
+  [survey.covered_m2, survey.too_little_m2, survey.too_much_m2, survey.unverified_m2]
 }
 
 pub fn outlines(found: [Patch]) -> List<(Coverage, F64, F64, F64)> {

@@ -1,13 +1,14 @@
-// **I'm told of a doubled patch, or a missed strip, when the pass that made it ends.** Drawn lanes
-// are flown at any bearing, and each report is compared with what the lanes' places alone imply.
+// **I'm told of a doubled patch, or a missed strip, when the pass that made it ends.** After some
+// plain cases, drawn lanes are flown at any bearing, and each report is compared with what the
+// lanes' places alone imply.
 
-import ../coverage { PassReport, Recorder }
+import ../coverage { PassReport }
 import ../src/ground { Coverage }
 import ../src/patches { Patch }
 import ../src/plane { Point, direction_of, distance_to_segment, point }
 import ../src/samples { place, point_of, rectangle, sprayer }
 import ../src/settings { Settings }
-import ./drone { drone_after_lanes, drone_over, full_flow }
+import ./drone { Drone, drone_after_lanes, drone_over, full_flow }
 
 type Decimeters = Int where -150 <= it <= 150
 
@@ -20,34 +21,23 @@ table Rate | of_target: F64 {
 // A lane is 16 m long and 6 m wide, and lies this far to the left of the field's middle.
 data Lane { offset: Decimeters, rate: Rate, is_backward: Bool }
 
+type Lanes = List<Lane> where it.size <= 5
+
 fn Lane.edges(self) -> (F64, F64) { (F64(@offset) / 10.0 - 3.0, F64(@offset) / 10.0 + 3.0) }
 
-type Job { recorder: Recorder, bearing: F64, time: Int = 0, meter: Int = 0, has_fix: Bool = true }
-
-fn Job.at(self, across: F64, along: F64) -> Point {
-  ahead = direction_of(@bearing)
-  point(25.0, 25.0) + ahead.perpendicular().scale(across) + ahead.scale(along)
-}
-
-fn Job.tick(edit self, at: Point, flow: Int) -> List<PassReport> {
-  (@time, @meter) = (@time + 400, @meter + flow)
-  @recorder.push_position(@time, if @has_fix or flow == 0 { place(at.x, at.y) } else { none })
-  @recorder.push_heading(@time, @bearing)
-  @recorder.push_height(@time, 3.0)
-  @recorder.push_flow(@time, @meter)
-  @recorder.poll()
-}
-
 // Sprays a lane at 5 m/s, and hovers for 4.4 s. Returns what was reported meanwhile.
-fn Job.fly(edit self, lane: Lane) -> List<PassReport> {
-  var reports = List<PassReport>()
+fn Drone.fly_lane(edit self, lane: Lane, has_fix: Bool = true) -> List<PassReport> {
+  ahead = direction_of(@heading)
+  middle = point(25.0, 25.0) + ahead.perpendicular().scale(F64(lane.offset) / 10.0)
   for step in -1..=19 {
     along = F64(2 * step.clamp(0, 8) - 8) * if lane.is_backward { -1.0 } else { 1.0 }
     flow = if 1 <= step <= 8 { (60_000.0 * lane.rate.of_target).to_int_clamped() } else { 0 }
-    reports.append(@tick(@at(F64(lane.offset) / 10.0, along), flow))
+    @at = middle + ahead.scale(along)
+    @outage = if has_fix or flow == 0 { none } else { :no_fix }
+    @tick(flow)
   }
 
-  reports
+  replace(edit @reports, [])
 }
 
 // No part of a cell is this far from its center, even with the coordinates rounded.
@@ -142,12 +132,14 @@ fn center(cell: Int) -> Point {
   point(F64(cell % 100) + 0.5, F64(cell / 100) + 0.5).scale(0.5)
 }
 
-fn job_at(bearing: u8) -> Job {
+fn drone_facing(bearing: u8) -> Drone {
   settings = Settings { ..sprayer(), min_patch_m2: 0.0, max_speed_m_per_s: 100.0 }
-  Job { recorder: Recorder.new(rectangle(50.0, 50.0), settings), bearing: F64(bearing) }
+  Drone {
+    ..Drone.new(rectangle(50.0, 50.0), settings: settings),
+    heading: F64(bearing),
+    tick_ms: 400,
+  }
 }
-
-type Lanes = List<Lane> where it.size <= 5
 
 fn has_run_over(report: PassReport, at: Point) -> Bool {
   report.runs.any(run => {
@@ -237,11 +229,11 @@ test "each pass reports the flaws that it made as it ends, and no others" (
   rest: Lanes,
   bearing: u8,
 ) {
-  var job = job_at(bearing), lanes = List<Lane>()
-  ahead = direction_of(job.bearing)
+  var drone = drone_facing(bearing), lanes = List<Lane>()
+  ahead = direction_of(drone.heading)
   for lane in [first] + rest {
     lanes.push(lane)
-    [report] = job.fly(lane) else panic("a lane is one pass")
+    [report] = drone.fly_lane(lane) else panic("a lane is one pass")
     expect report.number == lanes.size and report.volumes.metered_ul == report.volumes.field_ul
 
     for cell, reported in drawing(report.patches) {
@@ -267,20 +259,20 @@ test "the survey draws just what the map shows, and no outage hides a doubled pa
   lanes: Lanes,
   bearing: u8,
 ) {
-  var job = job_at(bearing), told = List.filled(10_000, false)
+  var drone = drone_facing(bearing), told = List.filled(10_000, false)
   for i, lane in [blind] + lanes {
-    job.has_fix = i > 0
-    for report in job.fly(lane) {
+    for report in drone.fly_lane(lane, has_fix: i > 0) {
       for cell, reported in drawing(report.patches) {
         told[cell] = told[cell] or reported == :too_much
       }
     }
   }
 
-  survey = job.recorder.survey()
+  survey = drone.recorder.survey()
   var areas = [0.0; 4]
   for cell, drawn in drawing(survey.patches) {
-    spot = job.recorder.spot(place(center(cell).x, center(cell).y)) else panic("it's in the field")
+    spot =
+      drone.recorder.spot(place(center(cell).x, center(cell).y)) else panic("it's in the field")
     expect spot.coverage == (drawn else :covered)
     expect told[cell] == (spot.l_per_ha > 75.0)
     areas[Int(spot.coverage)] += 0.25

@@ -5,13 +5,14 @@ import ../src/plane { direction_of, point }
 import ../src/samples { outline, place, point_of, rectangle, sprayer }
 import ../src/settings { Settings }
 import ../src/touch_up { TouchUp }
-import ./jobs { Job, areas_of, request, runs_of }
+import ./drone { Drone }
+import ./plans { areas_of, expect_forecast, fly_runs, request, runs_of }
 
 // A field that's 100 m long, with these lanes sprayed.
-fn job_with(width: F64, lanes: [F64], settings: Settings = sprayer()) -> Job {
-  var job = Job.new(rectangle(width, 100.0), settings)
-  for x in lanes { job.spray(point(x, 0.0), point(x, 100.0)) }
-  job
+fn drone_with(width: F64, lanes: [F64], settings: Settings = sprayer()) -> Drone {
+  var drone = Drone.new(rectangle(width, 100.0), settings: settings)
+  for x in lanes { drone.spray_line(point(x, 0.0), point(x, 100.0)) }
+  drone
 }
 
 fn are_close(found: [F64], expected: [F64], share: F64 = 0.01) -> Bool {
@@ -35,68 +36,68 @@ fn liters(plan: TouchUp) -> List<F64> { plan.loads.map(load => F64(load.volume_u
 fn spray_of(run: PlannedRun) -> [F64; 3] { [run.height_m, run.width_m, run.l_per_ha] }
 
 test "a skipped lane gets one run, and then needs no more" {
-  var job = job_with(18.0, [3.0, 15.0])
-  plan = job.recorder.plan_touch_up(request())
+  var drone = drone_with(18.0, [3.0, 15.0])
+  plan = drone.recorder.plan_touch_up(request())
   expect_lines(runs_of(plan), [(9.0, 0.0, 100.0)])
   expect are_close(liters(plan), [3.0]) and are_close([plan.loads[0].distance_m], [223.8])
   expect are_close(spray_of(runs_of(plan)[0]), [3.0, 6.0, 50.0])
   expect areas_of(plan.forecast) == [1800.0, 0.0, 0.0, 0.0]
-  expect job.areas() == [1200.0, 600.0, 0.0, 0.0]
+  expect drone.areas() == [1200.0, 600.0, 0.0, 0.0]
 
-  job.fly(runs_of(plan))
-  expect job.areas() == areas_of(plan.forecast)
-  expect job.recorder.plan_touch_up(request()).loads.is_empty()
+  fly_runs(edit drone, runs_of(plan))
+  expect drone.areas() == areas_of(plan.forecast)
+  expect drone.recorder.plan_touch_up(request()).loads.is_empty()
 }
 
 test "a slanted skipped lane gets one run too" {
   bearing = each(8.0, 30.0, 45.0) * each(1.0, -1.0)
   (across, along) = (direction_of(bearing + 90.0), direction_of(bearing).scale(100.0))
   corners = [point(0.0, 0.0), across.scale(18.0), across.scale(18.0) + along, along]
-  var job = Job.new(corners.map(at => place(at.x, at.y)))
-  for x in [3.0, 15.0] { job.spray(across.scale(x), across.scale(x) + along) }
-  plan = job.recorder.plan_touch_up(request())
+  var drone = Drone.new(corners.map(at => place(at.x, at.y)))
+  for x in [3.0, 15.0] { drone.spray_line(across.scale(x), across.scale(x) + along) }
+  plan = drone.recorder.plan_touch_up(request())
   expect runs_of(plan).size == 1
-  job.expect_forecast(plan)
-  expect job.areas()[1] < 40.0 and job.areas()[2] < 15.0
+  expect_forecast(edit drone, plan)
+  expect drone.areas()[1] < 40.0 and drone.areas()[2] < 15.0
 }
 
 test "a seam that a run would harm more than mend gets none" {
-  job = job_with(13.5, [3.0, 10.5])
-  plan = job.recorder.plan_touch_up(request())
+  drone = drone_with(13.5, [3.0, 10.5])
+  plan = drone.recorder.plan_touch_up(request())
   expect plan.loads.is_empty()
   expect areas_of(plan.forecast) == [1200.0, 150.0, 0.0, 0.0]
-    and job.areas() == [1200.0, 150.0, 0.0, 0.0]
+    and drone.areas() == [1200.0, 150.0, 0.0, 0.0]
 }
 
 test "a narrow strip is flown as low as it needs, or as is safe" {
   (height, width, volume, too_much) = each((1.5, 4.5, 2.25, 100.0), (0.5, 3.5, 1.75, 0.0))
-  var job = job_with(15.5, [3.0, 12.5])
-  plan = job.recorder.plan_touch_up(request(lowest_height_m: height))
+  var drone = drone_with(15.5, [3.0, 12.5])
+  plan = drone.recorder.plan_touch_up(request(lowest_height_m: height))
   expect_lines(runs_of(plan), [(7.75, 0.0, 100.0)])
   expect are_close(spray_of(runs_of(plan)[0]), [height, width, 50.0])
   expect are_close(liters(plan), [volume])
   expect areas_of(plan.forecast) == [1550.0 - too_much, 0.0, too_much, 0.0]
-  job.expect_forecast(plan)
+  expect_forecast(edit drone, plan)
 }
 
 test "a strip that has had some gets only the rest, which harms nothing beside it" {
-  var job = job_with(15.0, [3.0, 12.0])
-  job.spray(point(7.5, 0.0), point(7.5, 100.0), 30.0, 0.0)
-  plan = job.recorder.plan_touch_up(request(lowest_height_m: 3.0))
+  var drone = drone_with(15.0, [3.0, 12.0])
+  drone.spray_line(point(7.5, 0.0), point(7.5, 100.0), 30.0, 0.0)
+  plan = drone.recorder.plan_touch_up(request(lowest_height_m: 3.0))
   expect_lines(runs_of(plan), [(7.5, 0.0, 100.0)])
   expect are_close(spray_of(runs_of(plan)[0]), [3.0, 6.0, 20.0]) and are_close(liters(plan), [1.2])
   expect areas_of(plan.forecast) == [1500.0, 0.0, 0.0, 0.0]
-  job.expect_forecast(plan)
+  expect_forecast(edit drone, plan)
 }
 
 test "runs share a load if they fit, and are cut if they don't" {
-  job = job_with(42.0, [3.0, 15.0, 27.0, 39.0])
-  large = job.recorder.plan_touch_up(request(7_000_000))
+  drone = drone_with(42.0, [3.0, 15.0, 27.0, 39.0])
+  large = drone.recorder.plan_touch_up(request(7_000_000))
   expect are_close(liters(large), [6.0, 3.0])
   expect_lines(large.loads[0].runs, [(9.0, 0.0, 100.0), (21.0, 100.0, 0.0)])
   expect_lines(large.loads[1].runs, [(33.0, 0.0, 100.0)])
 
-  small = job.recorder.plan_touch_up(request(2_000_000))
+  small = drone.recorder.plan_touch_up(request(2_000_000))
   expect are_close(liters(small), [1.5; 6])
   expect_lines(
     runs_of(small),
@@ -106,10 +107,10 @@ test "runs share a load if they fit, and are cut if they don't" {
 }
 
 test "unverified ground is sprayed only if that's asked for, and stays unverified" {
-  var job = job_with(18.0, [15.0])
-  job.spray(point(3.0, 0.0), point(3.0, 100.0), blind: (40.0, 60.0))
+  var drone = drone_with(18.0, [15.0])
+  drone.spray_line(point(3.0, 0.0), point(3.0, 100.0), blind: (40.0, 60.0))
   sprays_unverified = each(false, true)
-  plan = job.recorder.plan_touch_up(request(sprays_unverified: sprays_unverified))
+  plan = drone.recorder.plan_touch_up(request(sprays_unverified: sprays_unverified))
   if sprays_unverified {
     expect_lines(runs_of(plan), [(9.0, 0.0, 100.0), (3.0, 60.0, 40.0)], 1.5)
   } else {
@@ -118,12 +119,12 @@ test "unverified ground is sprayed only if that's asked for, and stays unverifie
 
   expect are_close(liters(plan), [if sprays_unverified { 3.6 } else { 1.6 }], 0.05)
   expect plan.forecast.unverified_m2.is_near(790.0, 7.9)
-  job.expect_forecast(plan)
-  expect job.recorder.spot(place(3.2, 50.0))?.coverage == :unverified
+  expect_forecast(edit drone, plan)
+  expect drone.recorder.spot(place(3.2, 50.0))?.coverage == :unverified
 }
 
 test "a run stops at a notch in the field, and the drone hops over it" {
-  var job = Job.new(outline([
+  var drone = Drone.new(outline([
     (0.0, 0.0),
     (18.0, 0.0),
     (18.0, 40.0),
@@ -134,10 +135,10 @@ test "a run stops at a notch in the field, and the drone hops over it" {
     (0.0, 100.0),
   ]))
   for (x, start, end) in [(3.0, 0.0, 100.0), (15.0, 0.0, 40.0), (15.0, 60.0, 100.0)] {
-    job.spray(point(x, start), point(x, end))
+    drone.spray_line(point(x, start), point(x, end))
   }
 
-  plan = job.recorder.plan_touch_up(request())
+  plan = drone.recorder.plan_touch_up(request())
   expect plan.loads.size == 1
   expect_lines(runs_of(plan), [(9.0, 0.0, 40.0), (9.0, 60.0, 100.0)])
   expect are_close(runs_of(plan).map(run => F64(run.volume_ul)), [1.2e6, 1.2e6])
@@ -145,7 +146,7 @@ test "a run stops at a notch in the field, and the drone hops over it" {
 }
 
 test "a height that can't be flown is refused, and so is a tank that's too small" {
-  recorder = job_with(18.0, [3.0, 15.0]).recorder
+  recorder = drone_with(18.0, [3.0, 15.0]).recorder
   for height in [3.5, -1.0, F64.nan()] {
     expect recorder.plan_touch_up(request(lowest_height_m: height)) fails :height_out_of_range
   }
@@ -159,34 +160,34 @@ test "a height that can't be flown is refused, and so is a tank that's too small
 }
 
 test "the lowest height has to be above the parked height" {
-  recorder = job_with(18.0, [3.0, 15.0], Settings { ..sprayer(), parked_height_m: 0.3 }).recorder
+  recorder = drone_with(18.0, [3.0, 15.0], Settings { ..sprayer(), parked_height_m: 0.3 }).recorder
   for height in [0.0, 0.3] {
     expect recorder.plan_touch_up(request(lowest_height_m: height)) fails :height_is_parked
   }
 
   plan = recorder.plan_touch_up(request(lowest_height_m: 0.5))
   expect_lines(runs_of(plan), [(9.0, 0.0, 100.0)])
-  expect plan == job_with(18.0, [3.0, 15.0]).recorder.plan_touch_up(request(lowest_height_m: 0.5))
+  expect plan == drone_with(18.0, [3.0, 15.0]).recorder.plan_touch_up(request(lowest_height_m: 0.5))
 }
 
 test "a plan is refused in the middle of a lane, and the job carries on" {
-  var job = job_with(18.0, [3.0])
-  job.start_line(point(15.0, 0.0), point(15.0, 50.0), 3.0, 1_500_000)
-  var unasked = copy job
-  expect job.recorder.plan_touch_up(request()) fails :liquid_waiting
+  var drone = drone_with(18.0, [3.0])
+  drone.start_line(point(15.0, 0.0), point(15.0, 50.0), 3.0, 1_500_000)
+  var unasked = copy drone
+  expect drone.recorder.plan_touch_up(request()) fails :liquid_waiting
 
-  job.spray(point(15.0, 50.0), point(15.0, 100.0))
-  unasked.spray(point(15.0, 50.0), point(15.0, 100.0))
-  expect job.recorder.survey() == unasked.recorder.survey()
-  expect_lines(runs_of(job.recorder.plan_touch_up(request())), [(9.0, 0.0, 100.0)])
+  drone.spray_line(point(15.0, 50.0), point(15.0, 100.0))
+  unasked.spray_line(point(15.0, 50.0), point(15.0, 100.0))
+  expect drone.recorder.survey() == unasked.recorder.survey()
+  expect_lines(runs_of(drone.recorder.plan_touch_up(request())), [(9.0, 0.0, 100.0)])
 }
 
 test "a total that's held back is waiting too, but liquid that will never be placed isn't" {
-  var job = job_with(18.0, [3.0, 15.0])
-  job.recorder.push_flow(0, job.meter)
-  expect job.recorder.plan_touch_up(request()) succeeds
-  job.recorder.push_flow(0, job.meter + 1)
-  expect job.recorder.plan_touch_up(request()) fails :liquid_waiting
-  _ = job.recorder.end_flight()
-  expect job.recorder.plan_touch_up(request()) succeeds
+  var drone = drone_with(18.0, [3.0, 15.0])
+  drone.recorder.push_flow(0, drone.meter)
+  expect drone.recorder.plan_touch_up(request()) succeeds
+  drone.recorder.push_flow(0, drone.meter + 1)
+  expect drone.recorder.plan_touch_up(request()) fails :liquid_waiting
+  _ = drone.recorder.end_flight()
+  expect drone.recorder.plan_touch_up(request()) succeeds
 }
