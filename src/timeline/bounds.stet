@@ -1,0 +1,106 @@
+// Where a flight starts, how far it has got, and where it ends.
+
+part of timeline
+
+// When a flight was first heard, and where its slices begin. Positions that start only just after
+// the other readings have had no outage.
+data Start { heard: Int, from: Int }
+
+// It's only the flight's start until some of the flight has been sliced.
+fn Timeline.start(self) -> Start? {
+  times = @positions.first_times() + @headings.first_times() + @heights.first_times()
+  heard = try times.sorted().get(1)
+  position = @positions.samples.first()?.time
+  from = if position is some(time) and time - heard <= @settings.max_gap_ms { time } else { heard }
+  Start { heard, from }
+}
+
+// The flight's first dose has no start, so there's no telling where it fell. This dry one stands in
+// for it, from the start of the flight, since an outage may end or begin there.
+fn Timeline.lead_in(self, first: Dose) -> (Int, Dose)? {
+  Start { heard, from } = try @start()
+  if from >= first.until { return none }
+
+  may_be_wet = first.is_wet() or first.is_unmetered or first.may_have_missed(heard)
+  is_unmetered = may_be_wet and @is_overdue(first, heard)
+  (from, Dose { until: first.until, amount: 0, is_well_timed: false, is_unmetered })
+}
+
+// How long a moment waits for the readings on both sides of it.
+fn Timeline.patience(self) -> Int { @settings.max_gap_ms + @settings.max_delay_ms }
+
+// How far the flight has been heard. It goes by the sensor that's second furthest ahead, so one
+// wild time can't hurry it, and two silent sensors can't stall it.
+fn Timeline.heard_until(self) -> Int {
+  [@positions.heard_at, @headings.heard_at, @heights.heard_at, @flow_heard_at].sorted()[2]
+}
+
+// How far the flight is known to have gone on. Two positions, headings or heights are enough.
+fn Timeline.flown_until(self) -> Int {
+  (max_gap, max_delay) = (@settings.max_gap_ms, @settings.max_delay_ms)
+  max(
+    max(@heard_until(), @positions.steady_until(max_gap, max_delay)),
+    max(@headings.steady_until(max_gap, max_delay), @heights.steady_until(max_gap, max_delay)),
+  )
+}
+
+// The time up to which no more readings are expected.
+pub fn Timeline.settled_until(self) -> Int { @heard_until() - @patience() }
+
+// The time up to which the map is due, if any one sensor is right. That's too little to record by,
+// since its clock may be wrong.
+pub fn Timeline.due_until(self) -> Int {
+  is_meter_steady =
+    @doses.last_items(2) is [first, second] and second.until - first.until <= @settings.max_gap_ms
+  max(@flown_until(), if is_meter_steady { @flow_heard_at } else { 0 }) - @patience()
+}
+
+// Where the slices have stopped, if they're further behind than one dose could keep them.
+pub fn Timeline.held_up_from(self) -> Int? {
+  claim result is none or @sliced_until is none or result == @sliced_until
+
+  from = try (@sliced_until else @start()?.from)
+  if @due_until() - from > @settings.max_gap_ms { from } else { none }
+}
+
+// The last position, unless its time is too far beyond all the other readings.
+fn Timeline.last_position(self) -> Sample<Point?>? {
+  latest = @flown_until() + @patience()
+  @positions.samples.last_where(sample => sample.time <= latest)
+}
+
+// Where the flight would end if it were ended now.
+fn Timeline.flight_end(self) -> Int {
+  claim every dose in @doses { dose.until - @settings.spray_delay_ms <= result }
+
+  last_flow = (@metered_until() else 0) - @settings.spray_delay_ms
+  max(@flown_until(), max(@last_position()?.time else 0, last_flow))
+}
+
+// Lets the slices run on past the last flow reading to the end of the flight, since an outage may
+// end or begin there. As ever, one reading with a wild time can't move that end.
+pub fn Timeline.end_flight(edit self) {
+  claim every time: Int {
+    if (old self).is_blind_at(time) { @is_blind_at(time) or (old self).would_end_parked(time) }
+  }
+
+  (max_gap, heard) = (@settings.max_gap_ms, @flown_until())
+  @ended_at = @ended_at else @flight_end()
+
+  // Positions that stop only just before the other readings have had no outage.
+  last = @last_position() else return
+  until = if heard - last.time > max_gap { heard } else { last.time }
+  flow_ended = @metered_until() else 0
+  if until > flow_ended {
+    // The meter fell silent when it was last read, which is before that liquid landed.
+    silence = until - (flow_ended - @settings.spray_delay_ms)
+    was_pump_on = @was_pump_on or @mistimed > 0
+    @doses.push(Dose {
+      until,
+      amount: 0,
+      is_well_timed: @mistimed == 0,
+      is_unmetered: was_pump_on or silence > max_gap,
+      left_on_until: if was_pump_on { max(until, heard) } else { none },
+    })
+  }
+}
