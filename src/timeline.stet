@@ -63,7 +63,7 @@ pub type Timeline {
   // What it would take to drop the last flow reading.
   last_change: Change = :joined_mistimed,
   // The time of the flight's first reading, and once it has been ended, of its last.
-  began_at: Int = max_millis,
+  first_reading_at: Int? = none,
   ended_at: Int? = none,
   // The flight has been cut into slices up to here.
   pub readonly sliced_until: Int? = none,
@@ -88,27 +88,16 @@ pub fn Timeline.new(settings: Settings) -> Timeline { Timeline { settings } }
 pub fn Timeline.is_past(self, time: Int) -> Bool { @sliced_until is some(until) and time <= until }
 
 pub fn Timeline.add(edit self, time: Millis, reading: Reading) {
+  // A total whose liquid would land in what's already sliced has a bad time.
+  is_mistimed = reading is :flow(_) and @is_past(time + @settings.spray_delay_ms)
+  if not is_mistimed { @first_reading_at = min(@first_reading_at else time, time) }
+
   match reading {
-    :position(at) => @add_position(time, at)
-    :heading(degrees) => @add_heading(time, degrees)
-    :height(meters) => @add_height(time, meters)
+    :position(at) => @positions.add(time, at)
+    :heading(degrees) => @headings.add(time, degrees)
+    :height(meters) => @heights.add(time, meters)
     :flow(amount) => @add_flow(time, amount)
   }
-}
-
-pub fn Timeline.add_position(edit self, time: Millis, at: Point?) {
-  @began_at = min(@began_at, time)
-  @positions.add(time, at)
-}
-
-pub fn Timeline.add_heading(edit self, time: Millis, degrees: F64) {
-  @began_at = min(@began_at, time)
-  @headings.add(time, degrees)
-}
-
-pub fn Timeline.add_height(edit self, time: Millis, meters: F64) {
-  @began_at = min(@began_at, time)
-  @heights.add(time, meters)
 }
 
 // The slices from a time to the end of its dose, or to `limit` if that's sooner, and where they

@@ -1,24 +1,41 @@
-// Where a flight starts, how far it has got, and where it ends.
+// Where a flight starts, how far it has got, and where it ends. The sensors never start or stop
+// together, and any one reading's time may be wrong, so each question has several answers.
+//
+// Where it starts:
+//   first_reading_at  Its earliest reading of any kind. A low first height stands back to here.
+//   heard_from        Its second earliest position, heading or height, so a wrong time can't move
+//                     it. A meter that starts late has been silent since then.
+//   slices_from       The same, or its first position if that's close. The slices begin here.
+//
+// How far it has got:
+//   heard_until       The time that two sensors have reached.
+//   flown_until       The same, or that of any one sensor but the meter, if it's read steadily.
+//   settled_until     `heard_until`, less the wait for late readings. The record goes up to here.
+//   due_until         `flown_until` or a steady meter's time, less that wait. If the record is held
+//                     up, outages are looked for up to here.
+//
+// Where it ends:
+//   flight_end        The latest of `flown_until`, its last position and its last total. Ending it
+//                     keeps that as `ended_at`, and a low last height stands on to there.
 
 part of timeline
 
-// When a flight was first heard, and where its slices begin. Positions that start only just after
-// the other readings have had no outage.
-data Start { heard: Int, from: Int }
-
 // It's only the flight's start until some of the flight has been sliced.
-fn Timeline.start(self) -> Start? {
-  times = @positions.first_times() + @headings.first_times() + @heights.first_times()
-  heard = try times.sorted().get(1)
+fn Timeline.heard_from(self) -> Int? {
+  (@positions.first_times() + @headings.first_times() + @heights.first_times()).sorted().get(1)
+}
+
+// Positions that start only just after the other readings have had no outage.
+fn Timeline.slices_from(self) -> Int? {
+  heard = try @heard_from()
   position = @positions.samples.first()?.time
-  from = if position is some(time) and time - heard <= @settings.max_gap_ms { time } else { heard }
-  Start { heard, from }
+  if position is some(time) and time - heard <= @settings.max_gap_ms { time } else { heard }
 }
 
 // The flight's first dose has no start, so there's no telling where it fell. This dry one stands in
 // for it, from the start of the flight, since an outage may end or begin there.
 fn Timeline.lead_in(self, first: Dose) -> (Int, Dose)? {
-  Start { heard, from } = try @start()
+  (heard, from) = (try @heard_from(), try @slices_from())
   if from >= first.until { return none }
 
   may_be_wet = first.is_wet() or first.is_unmetered or first.may_have_missed(heard)
@@ -59,7 +76,7 @@ pub fn Timeline.due_until(self) -> Int {
 pub fn Timeline.held_up_from(self) -> Int? {
   claim result is none or @sliced_until is none or result == @sliced_until
 
-  from = try (@sliced_until else @start()?.from)
+  from = try (@sliced_until else @slices_from())
   if @due_until() - from > @settings.max_gap_ms { from } else { none }
 }
 

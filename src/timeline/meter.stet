@@ -77,7 +77,7 @@ pub spec fn Timeline.follows_flows(self, earlier: Timeline, gains: [Gain]) -> Bo
 }
 
 // Adds the liquid that has passed the meter since its last reading.
-pub fn Timeline.add_flow(edit self, time: Millis, amount: Microliters) {
+fn Timeline.add_flow(edit self, time: Millis, amount: Microliters) {
   claim @waiting() == (old self).waiting() + amount
   claim @follows_flows(old self, [Gain { time, amount }])
 
@@ -88,8 +88,6 @@ pub fn Timeline.add_flow(edit self, time: Millis, amount: Microliters) {
     @mistimed += amount
     return
   }
-
-  @began_at = min(@began_at, time)
 
   // A dose that's this far ahead had a bad time, and would hold up all that come after it. The
   // other sensors have a say, since it may be this reading whose time is bad.

@@ -20,8 +20,8 @@ test "a dose isn't placed if a later reading has liquid from before its end" {
 
 test "a restarted meter's silence is measured without the spray delay" {
   var timeline = one_second(Settings { ..sprayer(), spray_delay_ms: 800 })
-  timeline.add_flow(500, 0)
+  timeline.add(500, :flow(0))
   timeline.restart_meter()
-  timeline.add_flow(3000, 0)
+  timeline.add(3000, :flow(0))
   expect timeline.take_slices(10_000).any(slice => slice.is_unmetered)
 }

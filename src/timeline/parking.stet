@@ -17,10 +17,11 @@ fn Timeline.is_parked(self, from: Int, to: Int) -> Bool {
 
   // The sensors never start or stop together, so the first and last heights stand for a little
   // more.
-  is_at_start = @heights.samples.first() is some(first)
+  is_at_start = @first_reading_at is some(start)
+    and @heights.samples.first() is some(first)
     and first.value <= limit
     and to <= first.time
-    and first.time - @began_at <= max_gap
+    and first.time - start <= max_gap
   is_at_end = @ended_at is some(end)
     and @heights.samples.last_where(sample => sample.time <= end + @patience()) is some(last)
     and last.value <= limit
@@ -32,7 +33,8 @@ fn Timeline.is_parked(self, from: Int, to: Int) -> Bool {
 // Whether the drone was parked in the millisecond from this time.
 spec fn Timeline.was_parked(self, time: Int) -> Bool {
   is_between_low_heights(@heights.samples, time, @settings)
-    or is_before_low_start(@heights.samples, time, @began_at, @settings)
+    or (@first_reading_at is some(start)
+      and is_before_low_start(@heights.samples, time, start, @settings))
     or (@ended_at is some(end) and is_after_low_end(@heights.samples, time, end, @settings))
 }
 
