@@ -1,11 +1,12 @@
 // Lines up the four sensors. The liquid between two flow readings is held until the other sensors
 // have had time to arrive, and is then cut into slices at each of their readings.
 
+import arrays
 import ./ledger { Microliters, split }
 import ./plane { Point }
 import ./settings { Settings }
 import ./sweep { Pose, turn_between }
-import ./track { Millis, Sample, Track, max_millis }
+import ./track { Millis, Sample, Track }
 
 part timeline/bounds, timeline/meter, timeline/parking
 
@@ -54,10 +55,8 @@ pub type Timeline {
   headings: Track<F64> = Track.new(),
   heights: Track<F64> = Track.new(),
   doses: List<Dose> = [],
-  flow_heard_at: Millis = 0,
-  was_pump_on: Bool = false,
-  // If the meter has been restarted since the last dose, the other sensors' latest time then.
-  restarted_at: Int? = none,
+  flow_heard_at: Millis? = none,
+  meter: MeterState = MeterState {},
   // Liquid from readings whose times were out of order, which joins the next dose.
   mistimed: Microliters = 0,
   // What it would take to drop the last flow reading.

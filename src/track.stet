@@ -1,6 +1,6 @@
 // One sensor's recent readings, in order of time however they arrived.
 
-pub const max_millis = 1_000_000_000_000_000
+const max_millis = 1_000_000_000_000_000
 
 // Milliseconds on the clock that all the sensors share. It may count from boot or from 1970.
 pub type Millis = Int where 0 <= it <= max_millis
@@ -18,7 +18,7 @@ pub type Track<T: Plain> {
   pub readonly samples: List<Sample<T>> = [],
   // The time of the reading that arrived last. Unlike the greatest time, it recovers from a bad
   // one.
-  pub readonly heard_at: Millis = 0,
+  pub readonly heard_at: Millis? = none,
 }
   claim every i in 1..@samples.size { @samples[i - 1].time < @samples[i].time }
 
@@ -64,8 +64,7 @@ pub fn Track.values_beside(self, time: Int) -> List<T> {
 // The times of the first two readings.
 pub fn Track.first_times(self) -> List<Int> { @samples.first_items(2).map(sample => sample.time) }
 
-// The time of the latest reading, or -1 if there's none.
-pub fn Track.latest_time(self) -> Int { @samples.last()?.time else -1 }
+pub fn Track.latest_time(self) -> Int? { @samples.last()?.time }
 
 // The time of the first reading whose next is within `max_gap` of it, and is after `time`.
 pub fn Track.steady_from(self, time: Int, max_gap: Int) -> Int? {
@@ -76,14 +75,14 @@ pub fn Track.steady_from(self, time: Int, max_gap: Int) -> Int? {
   none
 }
 
-// The time of the latest reading that has another within `max_gap` before it, or 0 if none has. The
-// one that arrived last may have been overtaken, but only by readings up to `max_delay` after it.
-pub fn Track.steady_until(self, max_gap: Int, max_delay: Int) -> Int {
-  for i in reverse 1..@index_after(@heard_at + max_delay) {
+// The time of the latest reading that has another within `max_gap` before it. The one that arrived
+// last may have been overtaken, but only by readings up to `max_delay` after it.
+pub fn Track.steady_until(self, max_gap: Int, max_delay: Int) -> Int? {
+  for i in reverse 1..@index_after((try @heard_at) + max_delay) {
     if @samples[i].time - @samples[i - 1].time <= max_gap { return @samples[i].time }
   }
 
-  0
+  none
 }
 
 // Drops the readings that no span from `time` onward could lie between.

@@ -35,5 +35,5 @@ test "a track is steady until its latest reading that isn't wild, whichever arri
   expect track_of([100, 200, 400, 300]).steady_until(100, 200) == 400
   expect track_of([100, 200, 9000]).steady_until(100, 200) == 200
   expect track_of([100, 9000, 9100, 200]).steady_until(100, 200) == 200
-  expect track_of([100, 201]).steady_until(100, 200) == 0
+  expect track_of([100, 201]).steady_until(100, 200) is none
 }

@@ -20,6 +20,14 @@
 
 part of timeline
 
+const clock_start = 0
+
+fn later(a: Int?, b: Int?) -> Int? { max(a else return b, b else return a) }
+
+// A time that isn't known is none. Until a reading says more, a flight has only got as far as the
+// start of its clock.
+fn reached(time: Int?) -> Int { time else clock_start }
+
 // It's only the flight's start until some of the flight has been sliced.
 fn Timeline.heard_from(self) -> Int? {
   (@positions.first_times() + @headings.first_times() + @heights.first_times()).sorted().get(1)
@@ -49,16 +57,19 @@ fn Timeline.patience(self) -> Int { @settings.max_gap_ms + @settings.max_delay_m
 // How far the flight has been heard. It goes by the sensor that's second furthest ahead, so one
 // wild time can't hurry it, and two silent sensors can't stall it.
 fn Timeline.heard_until(self) -> Int {
-  [@positions.heard_at, @headings.heard_at, @heights.heard_at, @flow_heard_at].sorted()[2]
+  times = [@positions.heard_at, @headings.heard_at, @heights.heard_at, @flow_heard_at]
+  arrays.map(times, time => reached(time)).sorted()[2]
 }
 
 // How far the flight is known to have gone on. Two positions, headings or heights are enough.
 fn Timeline.flown_until(self) -> Int {
   (max_gap, max_delay) = (@settings.max_gap_ms, @settings.max_delay_ms)
-  max(
-    max(@heard_until(), @positions.steady_until(max_gap, max_delay)),
-    max(@headings.steady_until(max_gap, max_delay), @heights.steady_until(max_gap, max_delay)),
+  steady = later(
+    @positions.steady_until(max_gap, max_delay),
+    later(@headings.steady_until(max_gap, max_delay), @heights.steady_until(max_gap, max_delay)),
   )
+
+  max(@heard_until(), reached(steady))
 }
 
 // The time up to which no more readings are expected.
@@ -69,7 +80,8 @@ pub fn Timeline.settled_until(self) -> Int { @heard_until() - @patience() }
 pub fn Timeline.due_until(self) -> Int {
   is_meter_steady =
     @doses.last_items(2) is [first, second] and second.until - first.until <= @settings.max_gap_ms
-  max(@flown_until(), if is_meter_steady { @flow_heard_at } else { 0 }) - @patience()
+  metered = if is_meter_steady { @flow_heard_at } else { none }
+  max(@flown_until(), reached(metered)) - @patience()
 }
 
 // Where the slices have stopped, if they're further behind than one dose could keep them.
@@ -90,8 +102,8 @@ fn Timeline.last_position(self) -> Sample<Point?>? {
 fn Timeline.flight_end(self) -> Int {
   claim every dose in @doses { dose.until - @settings.spray_delay_ms <= result }
 
-  last_flow = (@metered_until() else 0) - @settings.spray_delay_ms
-  max(@flown_until(), max(@last_position()?.time else 0, last_flow))
+  last_flow = reached(@metered_until()) - @settings.spray_delay_ms
+  max(@flown_until(), max(reached(@last_position()?.time), last_flow))
 }
 
 // Lets the slices run on past the last flow reading to the end of the flight, since an outage may
@@ -107,11 +119,11 @@ pub fn Timeline.end_flight(edit self) {
   // Positions that stop only just before the other readings have had no outage.
   last = @last_position() else return
   until = if heard - last.time > max_gap { heard } else { last.time }
-  flow_ended = @metered_until() else 0
+  flow_ended = reached(@metered_until())
   if until > flow_ended {
     // The meter fell silent when it was last read, which is before that liquid landed.
     silence = until - (flow_ended - @settings.spray_delay_ms)
-    was_pump_on = @was_pump_on or @mistimed > 0
+    was_pump_on = @meter.was_pump_on or @mistimed > 0
     @doses.push(Dose {
       until,
       amount: 0,

@@ -14,21 +14,31 @@ data Dose {
   is_unmetered: Bool = false,
   // Whether a later reading put liquid before its end. Either of their times may be the bad one.
   is_disputed: Bool = false,
-  // If the meter was restarted, it may have missed liquid that passed it up to this time.
-  uncounted_until: Int? = none,
+  // If the meter was restarted, it may have missed liquid that passed it until then.
+  restart: Restart? = none,
   // If the pump was on at the reading before, when the meter was restarted or the flight ended.
   left_on_until: Int? = none,
 }
 
 fn Dose.is_wet(self) -> Bool { @amount > 0 or @is_disputed }
 
-fn Dose.may_have_missed(self, time: Int) -> Bool { @uncounted_until is some(end) and time <= end }
+fn Dose.may_have_missed(self, time: Int) -> Bool {
+  match @restart {
+    none | some(:before_motion) => false
+    some(:at(restarted)) => time <= restarted
+    some(:untimed) => true
+  }
+}
 
-// What a flow reading changed, apart from bringing its liquid.
-type Change = joined_mistimed | disputed_dose | made_dose(PumpState)
+// When the meter was restarted. A restart has no time of its own, so it goes by the latest
+// position, heading or height. It's untimed if it came just before a total whose time is wild.
+type Restart = before_motion | at(Int) | untimed
 
-// `was_pump_on` and `restarted_at`, as they were before a reading.
-data PumpState { was_pump_on: Bool, restarted_at: Int? }
+// What a flow reading changed, apart from bringing its liquid. `made_dose` has the state before it.
+type Change = joined_mistimed | disputed_dose | made_dose(MeterState)
+
+// Whether the last dose had liquid, and any restart since then.
+data MeterState { was_pump_on: Bool = false, restart: Restart? = none }
 
 // The liquid that hasn't been put in a slice yet.
 pub spec fn Timeline.waiting(self) -> Int { @mistimed + @doses.sum(dose => dose.amount) }
@@ -94,8 +104,8 @@ fn Timeline.add_flow(edit self, time: Millis, amount: Microliters) {
   latest = max(time, @heard_until()) + @settings.spray_delay_ms + @patience()
   while @doses.last() is some(last) and last.until > latest {
     @mistimed += last.amount
-    @restarted_at = @restarted_at else last.uncounted_until
-    if last.left_on_until is not none { @was_pump_on = true }
+    @meter.restart = @meter.restart else last.restart
+    if last.left_on_until is not none { @meter.was_pump_on = true }
     _ = @doses.pop()
   }
 
@@ -106,19 +116,18 @@ fn Timeline.add_flow(edit self, time: Millis, amount: Microliters) {
       @last_change = :disputed_dose
     }
   } else {
-    @last_change = :made_dose(PumpState { was_pump_on: @was_pump_on, restarted_at: @restarted_at })
+    @last_change = :made_dose(@meter)
     @doses.push(Dose {
       until,
       amount: amount + @mistimed,
       is_well_timed: @mistimed == 0,
-      is_unmetered: @restarted_at is not none and @was_pump_on,
-      // If nothing has come since the restart, it was only just now, however late the others are.
-      uncounted_until: if @restarted_at == @latest_motion() { time } else { @restarted_at },
-      left_on_until: if @was_pump_on { @restart_time(time) } else { none },
+      is_unmetered: @meter.restart is not none and @meter.was_pump_on,
+      restart: if @is_just_restarted() { :at(time) } else { @meter.restart },
+      left_on_until: if @meter.was_pump_on { @restart_time(time) } else { none },
     })
 
-    @was_pump_on = amount + @mistimed > 0
-    (@mistimed, @restarted_at) = (0, none)
+    @meter = MeterState { was_pump_on: amount + @mistimed > 0 }
+    @mistimed = 0
   }
 }
 
@@ -126,9 +135,7 @@ fn Timeline.add_flow(edit self, time: Millis, amount: Microliters) {
 pub fn Timeline.add_untimed_flow(edit self, amount: Microliters) {
   @mistimed += amount
   @last_change = :joined_mistimed
-
-  // If nothing has come since a restart, it was only just now, and there's no telling when that is.
-  if @restarted_at == @latest_motion() { @restarted_at = max_millis }
+  if @is_just_restarted() { @meter.restart = :untimed }
 }
 
 // Whether the last flow reading's liquid hasn't been put in a slice yet.
@@ -153,24 +160,41 @@ pub fn Timeline.drop_last_flow(edit self, amount: Microliters) {
     :disputed_dose => if edit @doses.last() is some(last) { last.is_disputed = false }
     :made_dose(before) => {
       @mistimed += (@doses.pop() else panic("it's waiting")).amount
-      (@was_pump_on, @restarted_at) = (before.was_pump_on, before.restarted_at)
+      @meter = before
     }
   }
 
   @mistimed -= amount
 }
 
-pub fn Timeline.restart_meter(edit self) { @restarted_at = @latest_motion() }
+pub fn Timeline.restart_meter(edit self) { @meter.restart = @restart_now() }
+
+fn Timeline.restart_now(self) -> Restart {
+  if @latest_motion() is some(time) { :at(time) } else { :before_motion }
+}
+
+// If nothing has come since a restart, it was only just now, however late the other sensors are.
+fn Timeline.is_just_restarted(self) -> Bool {
+  @meter.restart is some(restart) and restart == @restart_now()
+}
 
 // When the meter was restarted, if this is its first reading since. That allows for the other
 // sensors being as late then as they are now.
 fn Timeline.restart_time(self, time: Millis) -> Int? {
-  min(time, (try @restarted_at) + max(time - @latest_motion(), 0))
+  restarted = match try @meter.restart {
+    // That's before any time that a reading can have.
+    :before_motion => clock_start - 1
+    :at(restarted) => restarted
+    :untimed => return time
+  }
+
+  lag = max(time - (@latest_motion() else return time), 0)
+  min(time, restarted + lag)
 }
 
-// The latest time of a position, a heading or a height. With none, it's before any time.
-fn Timeline.latest_motion(self) -> Int {
-  max(@positions.latest_time(), max(@headings.latest_time(), @heights.latest_time()))
+// The latest time of a position, a heading or a height.
+fn Timeline.latest_motion(self) -> Int? {
+  later(@positions.latest_time(), later(@headings.latest_time(), @heights.latest_time()))
 }
 
 // The time up to which the meter's readings account for the liquid that landed.
@@ -186,7 +210,7 @@ pub fn Timeline.is_meter_silent(self) -> Bool {
 // while another sensor carried on. In a change of battery, they all stop and start together.
 fn Timeline.uncounted_from(self, dose: Dose, from: Int) -> Int? {
   max_gap = @settings.max_gap_ms
-  if dose.uncounted_until is none or dose.until - from <= max_gap { return none }
+  if dose.restart is none or dose.until - from <= max_gap { return none }
 
   overdue = from + max(max_gap - @settings.spray_delay_ms, 0)
   starts = [
