@@ -5,9 +5,8 @@ import ./src/grid { BadGrid, Grid }
 import ./src/ground { Coverage, Ground }
 import ./src/ledger { Microliters, Volumes, max_microliters }
 import ./src/lookout { Lookout }
-import ./src/passes { Pass }
+import ./src/passes { Pass, PassEnd }
 import ./src/patches { Patch }
-import ./src/plane { Point }
 import ./src/reach { Fix }
 import ./src/regions { Axis }
 import ./src/runs { Run }
@@ -53,8 +52,7 @@ pub type Recorder {
   lookout: Lookout? = none,
   pass: Pass? = none,
   pass_count: Size = 0,
-  last_lane: (Point, Point)? = none,
-  last_way: Point? = none,
+  previous_end: PassEnd? = none,
   // The way that the finished passes mostly lie.
   course: Axis = Axis.new(),
   // The cells that had too much when a pass's patches were made from them.
@@ -321,8 +319,7 @@ export fn Recorder.end_flight(edit self) -> List<PassReport> {
     trail: Trail.new(@settings),
     meter: old @meter,
     pass_count: @pass_count,
-    last_lane: @last_lane,
-    last_way: @last_way,
+    previous_end: @previous_end,
     course: @course,
     reported: @reported,
   })
@@ -396,7 +393,7 @@ fn Recorder.record(edit self, slice: Slice) {
   field_before = copy @ground.ledger.field
   cells = @ground.apply(slice)
   if slice.is_wet and @pass is none {
-    @pass = Pass.new(slice.from, @settings.spray_width_m, @last_lane, @last_way)
+    @pass = Pass.new(slice.from, @settings.spray_width_m, @previous_end)
   }
 
   if edit @pass is some(pass) {
@@ -445,7 +442,7 @@ fn Recorder.end_pass(edit self, edit reports: List<PassReport>) {
 
   pass = @pass.take() else return
   @pass_count += 1
-  (@last_lane, @last_way) = (pass.lane(), pass.way())
+  @previous_end = pass.end()
   @course.add_all(pass.course)
   cells = wake.cells(@ground, pass, @settings.spray_width_m)
   with_reach = wake.with_reach(@ground, pass, cells)

@@ -8,6 +8,14 @@ import ./regions { Axis }
 import ./sweep { Pose }
 import ./timeline { Slice }
 
+// How a pass ended, which is all that the next needs to know of it.
+pub data PassEnd {
+  // The line that it ended on.
+  lane: (Point, Point),
+  // The way that its last leg went, of those that are long enough to be a lane.
+  way: Point?,
+}
+
 pub type Pass {
   // The spray's usual width.
   width: F64,
@@ -16,10 +24,8 @@ pub type Pass {
   pub readonly volumes: Volumes = Volumes {},
   // The first and last known positions with the pump on.
   pub readonly ends: (Point, Point)? = none,
-  // The line that the pass before ended on.
-  previous_lane: (Point, Point)?,
-  // The way that its last lane went.
-  previous_way: Point?,
+  // It's none if there was no pass before, or that one had no known position.
+  previous_end: PassEnd?,
   // The spray at each end. It's none if the pass has ground beyond it, skipped or in doubt.
   first_spray: Pose? = none,
   last_spray: Pose? = none,
@@ -38,20 +44,28 @@ pub type Pass {
     every cell: Size { @cells.has(cell) or not (old @cells).has(cell) }
   }
 
-pub fn Pass.new(
-  started_ms: Int,
-  width: F64,
-  previous_lane: (Point, Point)?,
-  previous_way: Point?,
-) -> Pass {
-  Pass { width, started_ms, ended_ms: started_ms, previous_lane, previous_way }
+pub fn Pass.new(started_ms: Int, width: F64, previous_end: PassEnd?) -> Pass {
+  Pass { width, started_ms, ended_ms: started_ms, previous_end }
 }
 
 // Waypoints are this many meters apart, so that a receiver's jitter isn't taken for a turn.
 const stride_m = 3.0
 
-// Whether the drone has gone more than 45 degrees off its course by the time of this slice. A pass
-// under two widths long has no course yet, so the step between lanes isn't a pass of its own.
+// A pass has turned at 45 degrees off its course, and has bent at about 10. These are tangents.
+const turn_tan = 1.0
+const bend_tan = 0.18
+
+// A leg keeps its direction to within about 5 degrees.
+const leg_cos = 0.996
+
+// A part that's over 60 degrees off the course is a step between lanes.
+const step_cos = 0.5
+
+// A pass turns back from the one before if it goes over 120 degrees from that one's way.
+const turn_back_cos = -0.5
+
+// Whether the drone has turned by the time of this slice. A pass under two widths long has no
+// course yet, so the step between lanes isn't a pass of its own.
 pub fn Pass.has_turned(self, slice: Slice) -> Bool {
   (at, _) = slice.path else return false
   (start, _) = @ends else return false
@@ -59,7 +73,7 @@ pub fn Pass.has_turned(self, slice: Slice) -> Bool {
   (course, stride) = (waypoint - start, at - waypoint)
   course.length() >= 2.0 * @width
     and stride.length() >= stride_m
-    and course.cross(stride).abs() > course.dot(stride)
+    and course.cross(stride).abs() > turn_tan * course.dot(stride)
 }
 
 // A unit vector for the way that it mostly lies. With less than a stride, that goes by its ends.
@@ -71,11 +85,11 @@ pub fn Pass.direction(self) -> Point {
   }
 }
 
-// Whether two lines are more than about 10 degrees apart, whichever way each of them points.
-fn is_bent(a: Point, b: Point) -> Bool { a.cross(b).abs() > 0.18 * a.dot(b).abs() }
+// Whether two lines are a bend apart, whichever way each of them points.
+fn is_bent(a: Point, b: Point) -> Bool { a.cross(b).abs() > bend_tan * a.dot(b).abs() }
 
 // The line that the pass has ended on so far. That's the whole of it, unless it has bent.
-pub fn Pass.lane(self) -> (Point, Point)? {
+fn Pass.lane(self) -> (Point, Point)? {
   (start, end) = try @ends
   recent = @waypoints.get(@waypoints.size - 2) else start
   (if is_bent(end - start, end - recent) { recent } else { start }, end)
@@ -83,7 +97,8 @@ pub fn Pass.lane(self) -> (Point, Point)? {
 
 // The line that the pass before ended on, if this one carries straight on from it.
 fn Pass.joined_lane(self) -> (Point, Point)? {
-  if @previous_lane?.1 == @ends?.0 { @previous_lane } else { none }
+  lane = (try @previous_end).lane
+  if lane.1 == @ends?.0 { lane } else { none }
 }
 
 // A unit vector along the nearest part of the pass, if that's off its course as a whole.
@@ -97,13 +112,15 @@ pub fn Pass.bend_near(self, at: Point) -> Point? {
   }
 
   along = try (to - from).normalize()
-
-  // A part that's over 60 degrees off is a step between lanes.
-  if is_bent(along, @direction()) and along.dot(@direction()).abs() >= 0.5 { along } else { none }
+  if is_bent(along, @direction()) and along.dot(@direction()).abs() >= step_cos {
+    along
+  } else {
+    none
+  }
 }
 
 // A unit vector from a waypoint to the next, or to the pass's end.
-fn Pass.stride(self, i: Size) -> Point {
+fn Pass.way_from(self, i: Size) -> Point {
   to = @waypoints.get(i + 1) else @ends?.1 else panic("a pass with a waypoint has ends")
   (to - @waypoints[i]).normalize_or_zero()
 }
@@ -111,7 +128,7 @@ fn Pass.stride(self, i: Size) -> Point {
 pub fn Pass.is_straight(self) -> Bool {
   along = @direction()
   for i in 0..@waypoints.size {
-    if is_bent(@stride(i), along) { return false }
+    if is_bent(@way_from(i), along) { return false }
   }
 
   true
@@ -131,12 +148,12 @@ pub fn Leg.is_beside(self, at: Point, distance: F64) -> Bool {
   -stride_m <= along.dot(offset) <= @length() + stride_m and along.cross(offset).abs() <= distance
 }
 
-// Its parts that keep their direction, to within about 5 degrees, for two strides or more.
+// Its parts that keep their direction for two strides or more.
 pub fn Pass.legs(self) -> List<Leg> {
   var legs = List<Leg>(), first = 0
   for i in 1..@waypoints.size {
     leg = Leg { from: @waypoints[first], to: @waypoints[i] }
-    if i + 1 < @waypoints.size and leg.direction().dot(@stride(i)) > 0.996 { continue }
+    if i + 1 < @waypoints.size and leg.direction().dot(@way_from(i)) > leg_cos { continue }
     if i - first >= 2 { legs.push(leg) }
     first = i
   }
@@ -144,9 +161,9 @@ pub fn Pass.legs(self) -> List<Leg> {
   legs
 }
 
-// The direction of its last leg that's long enough to be a lane.
-pub fn Pass.way(self) -> Point? {
-  (try @legs().last_where(leg => leg.length() >= 2.0 * @width)).direction()
+pub fn Pass.end(self) -> PassEnd? {
+  last_long_leg = @legs().last_where(leg => leg.length() >= 2.0 * @width)
+  PassEnd { lane: try @lane(), way: last_long_leg.map(leg => leg.direction()) }
 }
 
 // A turn to the next lane, even around one that's skipped, is within this many spray widths.
@@ -154,15 +171,16 @@ const longest_turn = 4.0
 
 // The way that the pass before went, if a place is near its end, and this one turns back there.
 pub fn Pass.way_before_turn(self, at: Point) -> Point? {
-  (way, (_, corner), (start, _)) = (try @previous_way, try @previous_lane, try @ends)
-  reach = longest_turn * @width
-  if (at - corner).length() > reach { return none }
+  previous = try @previous_end
+  (way, (_, corner), (start, _)) = (try previous.way, previous.lane, try @ends)
+  radius = longest_turn * @width
+  if (at - corner).length() > radius { return none }
 
   for i, waypoint in @waypoints {
-    if (waypoint - corner).length() > reach { break }
+    if (waypoint - corner).length() > radius { break }
 
     // It has no part in the turn if that was over before the pump came on again.
-    if @stride(i).dot(way) < -0.5 {
+    if @way_from(i).dot(way) < turn_back_cos {
       return if i > 0 or start == corner { way } else { none }
     }
   }
@@ -203,7 +221,7 @@ pub fn Pass.add_outage(edit self, grid: Grid, doubt: Doubt) {
 
 fn Pass.advance(edit self, grid: Grid, from: Point, to: Point) {
   // If the spray has picked up again further along its lane, the ground in between was skipped.
-  if (@lane() else @previous_lane) is some((start, end))
+  if (@lane() else @previous_end?.lane) is some((start, end))
       and is_further_on(start, end, from, @width) {
     @cells.extend(skipped_cells(grid, end, from, (end - start).normalize_or_zero(), @width))
     if @ends is none { @first_spray = none }
