@@ -427,7 +427,7 @@ fn Recorder.end_pass(edit self, edit reports: List<PassReport>) {
   claim @unreported(reports) == (old self).unreported(old reports)
   claim @pass is none and identical(@ground, old @ground) and identical(@timeline, old @timeline)
   claim if old @pass is some(pass) {
-    cells = wake.with_reach(@ground, pass, wake.cells(@ground, pass, @settings.spray_width_m))
+    cells = wake.with_reach(@ground, pass, wake.cells(@ground, pass))
     reports.size == old reports.size + 1
       and identical(reports[..old reports.size], old reports)
       and reports[old reports.size].volumes == pass.volumes
@@ -444,7 +444,7 @@ fn Recorder.end_pass(edit self, edit reports: List<PassReport>) {
   @pass_count += 1
   @previous_end = pass.end()
   @course.add_all(pass.course)
-  cells = wake.cells(@ground, pass, @settings.spray_width_m)
+  cells = wake.cells(@ground, pass)
   with_reach = wake.with_reach(@ground, pass, cells)
   @reported = proof_only(@reported + with_reach.filter(cell => @ground.has_too_much(cell)))
   reports.push(PassReport {

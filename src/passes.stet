@@ -18,20 +18,20 @@ pub data PassEnd {
 
 pub type Pass {
   // The spray's usual width.
-  width: F64,
+  pub readonly width: F64,
   pub readonly started_ms: Int,
   pub readonly ended_ms: Int,
   pub readonly volumes: Volumes = Volumes {},
   // The first and last known positions with the pump on.
   pub readonly ends: (Point, Point)? = none,
   // It's none if there was no pass before, or that one had no known position.
-  previous_end: PassEnd?,
+  pub readonly previous_end: PassEnd?,
   // The spray at each end. It's none if the pass has ground beyond it, skipped or in doubt.
   first_spray: Pose? = none,
   last_spray: Pose? = none,
   // The course is measured from one waypoint to the next. The heading won't do, since a multirotor
   // can fly back without turning its nose.
-  waypoints: List<Point> = [],
+  pub readonly waypoints: List<Point> = [],
   pub readonly course: Axis = Axis.new(),
   // The field's cells that it has flown over.
   pub readonly cells: Set<Size> = Set(),
@@ -58,12 +58,6 @@ const bend_tan = 0.18
 // A leg keeps its direction to within about 5 degrees.
 const leg_cos = 0.996
 
-// A part that's over 60 degrees off the course is a step between lanes.
-const step_cos = 0.5
-
-// A pass turns back from the one before if it goes over 120 degrees from that one's way.
-const turn_back_cos = -0.5
-
 // Whether the drone has turned by the time of this slice. A pass under two widths long has no
 // course yet, so the step between lanes isn't a pass of its own.
 pub fn Pass.has_turned(self, slice: Slice) -> Bool {
@@ -86,7 +80,7 @@ pub fn Pass.direction(self) -> Point {
 }
 
 // Whether two lines are a bend apart, whichever way each of them points.
-fn is_bent(a: Point, b: Point) -> Bool { a.cross(b).abs() > bend_tan * a.dot(b).abs() }
+pub fn is_bent(a: Point, b: Point) -> Bool { a.cross(b).abs() > bend_tan * a.dot(b).abs() }
 
 // The line that the pass has ended on so far. That's the whole of it, unless it has bent.
 fn Pass.lane(self) -> (Point, Point)? {
@@ -96,31 +90,13 @@ fn Pass.lane(self) -> (Point, Point)? {
 }
 
 // The line that the pass before ended on, if this one carries straight on from it.
-fn Pass.joined_lane(self) -> (Point, Point)? {
+pub fn Pass.joined_lane(self) -> (Point, Point)? {
   lane = (try @previous_end).lane
   if lane.1 == @ends?.0 { lane } else { none }
 }
 
-// A unit vector along the nearest part of the pass, if that's off its course as a whole.
-pub fn Pass.bend_near(self, at: Point) -> Point? {
-  (_, end) = try @ends
-  i = try @waypoints.find_min_by(waypoint => (waypoint - at).length_squared())
-  (from, to) = match @joined_lane() {
-    // The two passes look the same way where they join, so no ground falls between them.
-    some(lane) if i == 0 => lane
-    else => (@waypoints[max(i - 1, 0)], @waypoints.get(i + 1) else end)
-  }
-
-  along = try (to - from).normalize()
-  if is_bent(along, @direction()) and along.dot(@direction()).abs() >= step_cos {
-    along
-  } else {
-    none
-  }
-}
-
 // A unit vector from a waypoint to the next, or to the pass's end.
-fn Pass.way_from(self, i: Size) -> Point {
+pub fn Pass.way_from(self, i: Size) -> Point {
   to = @waypoints.get(i + 1) else @ends?.1 else panic("a pass with a waypoint has ends")
   (to - @waypoints[i]).normalize_or_zero()
 }
@@ -164,28 +140,6 @@ pub fn Pass.legs(self) -> List<Leg> {
 pub fn Pass.end(self) -> PassEnd? {
   last_long_leg = @legs().last_where(leg => leg.length() >= 2.0 * @width)
   PassEnd { lane: try @lane(), way: last_long_leg.map(leg => leg.direction()) }
-}
-
-// A turn to the next lane, even around one that's skipped, is within this many spray widths.
-const longest_turn = 4.0
-
-// The way that the pass before went, if a place is near its end, and this one turns back there.
-pub fn Pass.way_before_turn(self, at: Point) -> Point? {
-  previous = try @previous_end
-  (way, (_, corner), (start, _)) = (try previous.way, previous.lane, try @ends)
-  radius = longest_turn * @width
-  if (at - corner).length() > radius { return none }
-
-  for i, waypoint in @waypoints {
-    if (waypoint - corner).length() > radius { break }
-
-    // It has no part in the turn if that was over before the pump came on again.
-    if @way_from(i).dot(way) < turn_back_cos {
-      return if i > 0 or start == corner { way } else { none }
-    }
-  }
-
-  none
 }
 
 // Adds a slice, which put `field_ul` in the field and affected these cells.
