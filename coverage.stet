@@ -455,7 +455,7 @@ fn Recorder.end_pass(edit self, edit reports: List<PassReport>) {
     to: pass.ends.map(((_, to)) => @ground.grid.plane.place_of(to)),
     volumes: pass.volumes,
     patches: patches.find(@ground, with_reach, @settings.min_patch_m2),
-    runs: runs.plan(@ground, cells, pass.direction(), @settings),
+    runs: runs.suggest(@ground, cells, pass.direction(), @settings),
   })
 }
 
@@ -521,7 +521,7 @@ export fn Recorder.survey(self) -> Survey {
   )
   claim identical(
     result.runs,
-    runs.plan(@ground, @ground.flawed_cells(), @course.direction(), @settings),
+    runs.suggest(@ground, @ground.flawed_cells(), @course.direction(), @settings),
   )
 
   var counts = [0; 4], flawed = List<Size>()
@@ -546,7 +546,7 @@ export fn Recorder.survey(self) -> Survey {
     too_much_m2: @ground.grid.area(counts[Int(Coverage.too_much)]),
     unverified_m2: @ground.grid.area(counts[Int(Coverage.unverified)]),
     patches: patches.find(@ground, flawed, @settings.min_patch_m2),
-    runs: runs.plan(@ground, flawed, @course.direction(), @settings),
+    runs: runs.suggest(@ground, flawed, @course.direction(), @settings),
   }
 }
 

@@ -84,6 +84,10 @@ fn Grid.row_from(self, y: F64) -> Size { (y / @cell_m - 0.5).ceil().to_int_clamp
 // The square meters in this many cells.
 pub fn Grid.area(self, cell_count: Int) -> F64 { F64(cell_count) * @cell_m * @cell_m }
 
+// How far apart to space parallel lines, for each to have one cell in each row or column that it
+// crosses. `across` is a unit vector that's square to them.
+pub fn Grid.line_spacing(self, across: Point) -> F64 { @cell_m * across.max_abs_component() }
+
 pub fn Grid.center(self, cell: Size) -> Point {
   point(F64(cell % @columns) + 0.5, F64(cell / @columns) + 0.5).scale(@cell_m)
 }

@@ -11,7 +11,7 @@ fn cells_where(grid: Grid, is_gap: fn(Point) -> Bool) -> List<Size> {
 // The runs over part of an unsprayed field, in a job that's flown north and south.
 fn runs_over(corners: [Place], is_gap: fn(Point) -> Bool) -> List<Run> {
   ground = Ground.new(grid_of(corners, 0.5), sprayer())
-  plan(ground, cells_where(ground.grid, is_gap), point(0.0, 1.0), sprayer())
+  suggest(ground, cells_where(ground.grid, is_gap), point(0.0, 1.0), sprayer())
 }
 
 fn sizes(runs: [Run]) -> List<(F64, F64)> {
@@ -83,7 +83,7 @@ test "runs stay within any star-shaped field, and cover all its gaps" (
   grid = ground.grid
   gaps = cells_where(grid, at => (at.x + at.y * at.y / 30.0).floor_mod(24.0) < F64(stripe))
   var uncovered = copy gaps
-  for run in plan(ground, gaps, direction_of(F64(bearing)), settings) {
+  for run in suggest(ground, gaps, direction_of(F64(bearing)), settings) {
     (from, to) = (grid.plane.point_of(run.from), grid.plane.point_of(run.to))
     for step in 0..=40 {
       expect winds_around(

@@ -67,6 +67,10 @@ pub fn Settings.width_at(self, height_m: F64) -> F64 {
   @boom_width_m + (@spray_width_m - @boom_width_m) * height_m / @spray_height_m
 }
 
+// Whether a run of this length is a stub. If its gap has longer runs too, a stub waits for the next
+// round, where one run in another direction may do for several.
+pub fn Settings.is_stub(self, length_m: F64) -> Bool { length_m < 2.0 * @spray_width_m }
+
 // The height from `lowest_m` to the job's at which the spray is nearest to this width.
 pub fn Settings.height_for(self, width_m: F64, lowest_m: F64) -> F64 {
   spread = @spray_width_m - @boom_width_m

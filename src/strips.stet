@@ -128,9 +128,7 @@ fn strips_in(draft: Draft, gap: [Size], spray_width: F64) -> List<Strip> {
 fn strips_along(draft: Draft, gap: [Size], along: Point, spray_width: F64) -> List<Strip> {
   grid = draft.ground.grid
   across = along.perpendicular()
-
-  // At this spacing, a slanted line has one cell in each row or column that it crosses.
-  spacing = grid.cell_m * across.max_abs_component()
+  spacing = grid.line_spacing(across)
   origin = regions.extent(grid, gap, across).0 - F64(border) * spacing
 
   // The profile has the length of gap on each line, in cells.

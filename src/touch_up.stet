@@ -1,5 +1,9 @@
-// Plans a touch-up that a pilot can fly. Each gap gets runs along its longest strips, and what that
-// leaves is planned again, so a bent or branching gap gets runs for each of its legs.
+// Plans a touch-up that a pilot can fly. Its runs have a real spray's width, and each has to mend
+// more than it harms, so some gaps get none. runs.stet only shows where the gaps are, and its
+// answers differ from these on purpose.
+//
+// Each gap gets runs along its longest strips, and what that leaves is planned again, so a bent or
+// branching gap gets runs for each of its legs.
 
 import ./boundary { Edge, Place }
 import ./clearance
@@ -107,7 +111,7 @@ fn Planner.plan_gaps(edit self) {
     if need == :wanted { wanted.push(cell) }
   }
 
-  var gaps = @gaps_in(wanted)
+  var gaps = @open_gaps_in(wanted)
   while gaps.pop() is some(gap) {
     // A run for another gap may have mended some of this one.
     if gap.all(cell => @draft.is_still_wanted(cell)) {
@@ -117,11 +121,11 @@ fn Planner.plan_gaps(edit self) {
       }
     }
 
-    gaps.append(@gaps_in(gap))
+    gaps.append(@open_gaps_in(gap))
   }
 }
 
-fn Planner.gaps_in(self, cells: [Size]) -> List<List<Size>> {
+fn Planner.open_gaps_in(self, cells: [Size]) -> List<List<Size>> {
   open = cells.filter(cell => @draft.is_still_wanted(cell) and not @is_done[cell])
   regions.connected(@draft.ground.grid, open, @draft.settings.min_patch_m2)
 }
@@ -137,8 +141,7 @@ fn Planner.plan_lane(edit self, lane: Lane, is_alone: Bool) {
     return
   }
 
-  // Stubs wait for the next round, where one run in another direction may do for them all.
-  long = stretches.filter(((start, end)) => end - start >= 2.0 * @draft.settings.spray_width_m)
+  long = stretches.filter(((start, end)) => not @draft.settings.is_stub(end - start))
   if lane.cells.any(cell => @is_in(cell, lane, long)) { stretches = long }
 
   for cell in lane.cells {
