@@ -57,8 +57,12 @@ fn Timeline.patience(self) -> Int { @settings.max_gap_ms + @settings.max_delay_m
 // How far the flight has been heard. It goes by the sensor that's second furthest ahead, so one
 // wild time can't hurry it, and two silent sensors can't stall it.
 fn Timeline.heard_until(self) -> Int {
-  times = [@positions.heard_at, @headings.heard_at, @heights.heard_at, @flow_heard_at]
-  arrays.map(times, time => reached(time)).sorted()[2]
+  heard = [@positions.heard_at, @headings.heard_at, @heights.heard_at, @flow_heard_at]
+
+  // Each poll comes here several times, so it's sorted in place, without making a list.
+  var times = arrays.map(heard, time => reached(time))
+  times.sort()
+  times[2]
 }
 
 // How far the flight is known to have gone on. Two positions, headings or heights are enough.
