@@ -24,7 +24,8 @@ There are none.
    landed while the drone was parked.
 
 ## Other rules
-The settings and their defaults are in src/settings.stet.
+These add to what SPEC.md and README.md say. The settings and their defaults are in
+src/settings.stet.
 
 **The field**
 - It's one outline with no holes, which may be concave but may not touch itself.
@@ -32,10 +33,9 @@ The settings and their defaults are in src/settings.stet.
 
 **Readings**
 - A position, heading or height replaces one with the same time, and is refused once that time has
-  been recorded. A height from -0.5 m up to 0 counts as 0, and a lower one is refused.
+  been recorded.
 - Once a flight has had a known path in the field, a fix counts as no fix if it's too far from the
-  end of the last known path for `max_speed_m_per_s`. A false place that lasts until the drone could
-  have got there is believed.
+  end of the last known path for `max_speed_m_per_s`.
 - A flow reading is the meter's running total, and the job counts from the first. A total that gains
   more than `max_meter_step_ul` is refused.
 - A total that's below the last one, but has a later time and is no lower than the one before that,
@@ -45,63 +45,53 @@ The settings and their defaults are in src/settings.stet.
 - Liquid has an unknown location if any sensor is silent for over `max_gap_ms`, the fix is lost or
   jumps, the drone is above `max_height_m`, or a flow reading's time is out of order. The ground
   along the drone's path is then `unverified`. With the pump off, an outage marks nothing.
-- If the pump was on at the meter's last reading, and it's then silent for over `max_gap_ms` until
-  the flight ends or it's restarted, the ground along the known path in that silence is
-  `unverified`. That's in the survey, and makes no pass. If the pump was off, a known path marks
-  nothing. A restart has no time of its own, so it goes by the other sensors', and if they're held
-  up just then, it may be taken for as late as the meter's next reading.
+- A meter has died with the pump on if its last reading had a gain, and it's then silent for over
+  `max_gap_ms` until the flight ends or it's restarted. The ground that this leaves unverified is in
+  the survey, and makes no pass.
+- A restart has no time of its own, so it goes by the other sensors'. If they're held up just then,
+  it may be taken for as late as the meter's next reading.
 - If a flow reading has a gain and an earlier time than the one before it, either time may be the
   bad one. So the time up to each is treated as wet, even if the one before had no gain.
 - Readings that share one time, over 30 minutes from all the others of their flight, don't make it
   longer and begin no outage, whichever sensors they're from. That goes for each such time, if there
   are several. Their gain is unknown, and is otherwise treated as one whose time is out of order. A
   shorter silence is a loss of the radio, and so is one with two times on either side.
-- Flying over unverified ground doesn't clear it. Liquid that's placed there still counts, so it can
-  come to have too much, and runs stop being suggested once it has enough.
+- Liquid that's placed on unverified ground still counts, so runs stop being suggested for it once
+  it has enough.
 - Liquid that's still waiting for other readings counts as unknown. So does what the meter gains
   between flights, which belongs to no pass.
-- Nothing is known after every reading has stopped for good, so that marks nothing, even with the
-  pump on. If a flow reading has liquid from after the last position, that's a positioning outage.
 
 **Parking**
-- The parked height is unset by default, and then the drone is never parked. One that's negative, or
-  isn't below the job's spray height, is refused.
-- The drone is parked between two heights in a row that are both at or below it, and are at most
-  `max_gap_ms` apart. It's parked until a flight's first height, if that's so low and is within
-  `max_gap_ms` of the flight's first reading. So it is from the last height, if the flight ends
-  within `max_gap_ms` of it, and that includes liquid that the spray delay lands after the end. At
-  any other time it's flying. What the other sections say of liquid and doubt is about flying time.
-- Liquid that lands while it's parked is metered and unknown, with or without a fix. It goes on no
-  cell and belongs to no pass. For passes, it's as if the pump were off.
-- Parked time leaves no ground unverified, whatever the fix and the meter do, even in mid-flight. It
-  clears no doubt. The drone may still be moved in it, so it counts toward the reach of liquid
-  that's sprayed blind before or after, like any time with the pump off.
-- A gain whose time is partly parked is shared out by time, and the flying part is wet as usual.
-- If the last of a meter's liquid landed while parked, its silence from then marks no known path,
-  unless its next reading shows a gain. With no fix, the pump still counts as having been on.
+- What the other sections say of liquid and doubt is about the time when the drone isn't parked.
+- A drone that's parked at a flight's end is parked for any liquid that the spray delay lands later.
+- The drone may be moved while it's parked, so that time counts toward the reach of liquid that's
+  sprayed blind before or after, like any time with the pump off.
+- A gain whose time is partly parked is shared out by time.
+- If the last of a meter's liquid landed while parked, the pump counts as left on for a positioning
+  outage in the silence that follows. A known path is only marked if its next reading has a gain.
 
 **Positioning outages**
-- If liquid may have flowed in one, all ground in reach is `unverified`. Take the ground's distance
-  from the fix before and from the fix after, each less half the spray's width. It's in reach if, at
-  `top_speed_m_per_s`, the drone could fly the first by some moment between the outage's first flow
-  and its last, and the second in the time left. A cell that's partly in reach counts.
+- If a flow reading has liquid from after the last position, that's a positioning outage.
+- To tell whether ground is in an outage's reach, take its distance from the fix before and from the
+  fix after, each less half the spray's width. It's in reach if, at `top_speed_m_per_s`, the drone
+  could fly the first by some moment between the outage's first flow and its last, and the second in
+  the time left. A cell that's partly in reach counts.
 - If the flight has no fix on one side, the other alone limits the reach. That goes for an outage
   that's still going on too, so its doubt can shrink when the fix comes back.
-- The straight line between the fixes is unverified too, even if it's too long for the top speed.
-- If it's too long even for `max_speed_m_per_s`, either fix may be false, so all that's in reach of
+- The straight line between the fixes is marked along with the reach, whatever the top speed. If
+  it's too long even for `max_speed_m_per_s`, either fix may be false, so all that's in reach of
   either one alone is unverified. If a fix in the outage was too far to count, that's so as soon as
   the line is too long for the top speed.
 - Once a flight has had an outage whose line was too long for the top speed, its known path may be
   the false one. So fixes that are too far from that path are taken as lone fixes that jump, and if
   the flight ends with such fixes, the last of them has a reach of its own.
-- The spray's width is the greatest that it had in the outage, up to that at `max_height_m`. If the
-  heights are lost too, it's the usual width, or that at the height on either side if it's wider.
+- The spray's width is the greatest that it had in the outage, up to that at `max_height_m`.
 - Liquid may have flowed while the meter is silent, unless its next reading in that flight shows no
   gain. After the flight's last flow reading, that's so if the pump was on, or if the other readings
   go on for over `max_gap_ms`. It's only marked when the flight is ended. One position, heading or
   height that's far in time from all other readings doesn't make the flight any longer.
-- Nothing is recorded while the meter is silent or only one sensor is heard. The outages since then
-  are shown as one, from the fix before the first, until the record catches up and puts that right.
+- While the meter is silent or only one sensor is heard, the outages since then are shown as one,
+  from the fix before the first, until the record catches up and puts that right.
 - A restarted meter can't show that there was no gain, and nor can the job's first total, unless
   it's nothing. Its silence until then counts if the pump was on, or if other readings go on for
   over `max_gap_ms` of it. If they had stopped too, it counts from when they start again, and not at
@@ -129,21 +119,17 @@ The settings and their defaults are in src/settings.stet.
   line. Being in reach doesn't by itself earn ground a run there.
 - If a silent meter ends a pass before its outage is recorded, that ground is left to the pass in
   which the meter comes back, or else to the survey.
-- A later pass reports the flaws that it makes on that ground. Too much is shown as too much, and a
-  missed strip is `unverified` where it's in doubt. The strip gets its run under the straight line
-  too. But a gap that's all under the line, and over 3/4 of a spray wide, is taken for the lane that
-  was sprayed blind, whose run came with the outage's report.
+- A later pass reports the flaws that it makes on that ground. A missed strip is `unverified` where
+  it's in doubt. The strip gets its run under the straight line too. But a gap that's all under the
+  line, and over 3/4 of a spray wide, is taken for the lane that was sprayed blind, whose run came
+  with the outage's report.
 
 **Runs in reports and surveys**
 - They cover ground that isn't known to have enough, including unverified ground, and say how much
-  of that there is.
-- Their line of flight keeps about 2 cm from the boundary, but a corner of the spray may cross it.
-- Scraps under `min_patch_m2` get no run.
+  of that there is. Scraps under `min_patch_m2` get no run.
+- Their line of flight keeps about 2 cm from the boundary.
 
 **Touch-ups**
-- Planning changes nothing. It's refused for a lowest height that isn't from 0 to the job's or isn't
-  above the parked height, for a tank too small for a run two spray widths long at full width and
-  the target rate, and while any liquid that the meter has counted is waiting to be placed.
 - Wanted ground isn't known to have enough, and includes unverified ground only if I say so.
   Otherwise no run's line crosses ground that's shown as unverified.
 - A run is at least a full spray width long. Its height is from the lowest safe one to the job's,
@@ -151,10 +137,10 @@ The settings and their defaults are in src/settings.stet.
   it to the target on average, and its volume is length times width times rate, rounded up.
 - A run mends the wanted ground that it brings to enough, but not too much. It harms the ground
   under its spray that ends with too much, is outside the field, or is unverified and was to be
-  left. On today's map it has to mend more than it harms, and at least `min_patch_m2`.
-- A run has to pay in the same way after the runs that were planned before it, so strips that cross
-  aren't sprayed twice. Ground that would end within 3% of the run's dose from a limit counts
-  against it, so a run that would only just pay may not be flown.
+  left. On today's map it has to mend more than it harms, and at least `min_patch_m2`. It has to do
+  so again after the runs that were planned before it, so strips that cross aren't sprayed twice.
+- Ground that would end within 3% of a run's dose from a limit counts against the run, so one that
+  would only just pay may not be flown.
 - A straight strip up to a spray wide gets one run down its middle, and a wider gap gets the fewest
   equal runs side by side, if they're worth flying. Half a cell of extra width earns no extra run,
   and nor does a cell and a half if the spray can't be narrowed. A gap that's only a little wider
@@ -163,31 +149,27 @@ The settings and their defaults are in src/settings.stet.
   need be, brings the wanted ground to within 0.8% of the target and not just to it.
 - A run stops short of ground where it wouldn't pay, unless that's only a few meters and there's
   more to mend beyond. One for a shorter gap is lengthened to a spray width.
-- A run that needs more than a tank is cut into the fewest equal pieces that fit. It's judged
-  whole, and its pieces keep its height, width and rate, so the tank never changes what's sprayed.
+- A run that needs more than a tank is cut into the fewest equal pieces that fit. It's judged whole,
+  and its pieces keep its height, width and rate, so the tank never changes what's sprayed.
 - Each load starts full at the refill place, and takes the run with the nearest end of those that
   still fit, until none does. Ties, to within 2 cm, go to the end farther south, then west. Its
   distance includes the straight hops, and the way out and back.
-- The forecast has the survey's four areas after the plan is flown, each to within 2% of the area
-  that's sprayed.
+- Within README.md's limits, the forecast has the survey's four areas after the plan is flown, each
+  to within 2% of the area that's sprayed.
 
 **The sample station**
-- A packet with the same time, sensor and reading as one in the last minute is dropped, even after
-  the flight is ended or the clock restarts.
+- A repeat is a packet with the same time, sensor and reading as one in the last minute. It's
+  dropped even after the flight is ended or the clock restarts.
 - A total that a later one has overtaken isn't pushed. If it shows liquid that the others missed,
   since the meter was zeroed or first heard then, just that is counted, as out of order.
 - A meter that's refused for 3 s is restarted from the first total that was refused, even if the
   radio is lost for up to a minute among them.
-- If a zeroed meter passes its old total while packets are held up, too little may be metered.
-- If the clock goes back by under a minute and the meter is zeroed, its totals are taken for late
-  ones while they fit those that were heard, until a reading differs from one with the same time.
 - When positions that are over a minute behind the last accepted one have been refused for 3 s of
   their own clock, it ends the flight, returns its passes and pushes the refused readings again.
-  Each of those positions has to be within 3 s of the one before, so garbled times end no flight.
-  If a heading or a height has gone back too, only the first have to be over a minute behind. A
-  repeat of the last accepted position begins the 3 s again.
+  Each of those positions has to be within 3 s of the one before, so garbled times end no flight. If
+  a heading or a height has gone back too, only the first have to be over a minute behind.
 - Readings that are so far behind, but that the recorder wouldn't refuse, are held back for those
   3 s, and then any sensor's count toward them. If the old clock's positions carry on, the totals
   are pushed and the rest are dropped.
-- Totals that were accepted in those 3 s aren't counted again. Their gain is unknown, and if there
-  was any, a positioning outage in that time is marked. With a fix, their ground shows too little.
+- Totals that were accepted in those 3 s aren't counted again. If they gained, a positioning outage
+  in that time is marked.

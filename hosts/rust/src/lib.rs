@@ -1,4 +1,4 @@
-//! A small ground station. `Station` is a start for a real one, and `drone` stands in for its radio.
+//! A small ground station. `Station` is a start for a real one, and `drone` stands in for a radio.
 //!
 //! With a perfect radio and drone, a station would only push each packet and poll. This one also
 //! deals with three things that the recorder leaves to its caller, and has a module for each:
