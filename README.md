@@ -231,8 +231,8 @@ flight is ended, or when the record gets to a restarted meter's next reading.
   wait for a fix after switching on, if the meter starts late and is only then restarted.
 - **If all the sensors stop with the pump off, and come back with the meter zeroed,** it's taken for
   a change of battery. Anything that was sprayed meanwhile isn't marked.
-- **Restarting a meter that fell silent with the pump off delays the map.** An outage in the last 3
-  s before the restart isn't shown until 3 s after it.
+- **Restarting a meter that fell silent with the pump off delays the map.** An outage in the last
+  3 s before the restart isn't shown until 3 s after it.
 - **One total that's too high is dropped** when the next true one comes, so the metered volume can
   fall. But a garbled first total, several in a row, or one that's placed before the next comes is
   believed, and nothing more is recorded until a restart. The false gain stays counted.

@@ -1,7 +1,6 @@
 // Lines up the four sensors. The liquid between two flow readings is held until the other sensors
 // have had time to arrive, and is then cut into slices at each of their readings.
 
-import arrays
 import ./ledger { Microliters, split }
 import ./plane { Point }
 import ./settings { Settings }

@@ -57,10 +57,14 @@ fn Timeline.patience(self) -> Int { @settings.max_gap_ms + @settings.max_delay_m
 // How far the flight has been heard. It goes by the sensor that's second furthest ahead, so one
 // wild time can't hurry it, and two silent sensors can't stall it.
 fn Timeline.heard_until(self) -> Int {
-  heard = [@positions.heard_at, @headings.heard_at, @heights.heard_at, @flow_heard_at]
+  var times = [
+    reached(@positions.heard_at),
+    reached(@headings.heard_at),
+    reached(@heights.heard_at),
+    reached(@flow_heard_at),
+  ]
 
   // Each poll comes here several times, so it's sorted in place, without making a list.
-  var times = arrays.map(heard, time => reached(time))
   times.sort()
   times[2]
 }
